@@ -1,0 +1,56 @@
+// Figures are drawn with floats, and rounded to an Outline once they're in place.
+import ./outline { Outline, Point }
+
+// In millimetres, with y running down the screen.
+pub data Vec { x: F64, y: F64 }
+pub Vec is vector
+
+// Whole degrees, clockwise from the table's long side.
+pub type Angle = Int where 0 <= it < 360
+
+pub fn angle_of(degrees: Int) -> Angle { degrees.floor_mod(360) }
+
+pub fn Vec.at(point: Point) -> Vec { Vec { x: F64(point.x), y: F64(point.y) } }
+
+// One millimetre in the direction of `degrees`.
+pub fn Vec.toward(degrees: F64) -> Vec {
+  Vec { x: degrees.to_radians().cos(), y: degrees.to_radians().sin() }
+}
+
+pub fn Vec.length(self) -> F64 { @x.hypot(@y) }
+pub fn Vec.degrees(self) -> F64 { @y.atan2(@x).to_degrees() }
+pub fn Vec.dot(self, other: Vec) -> F64 { @x * other.x + @y * other.y }
+pub fn Vec.cross(self, other: Vec) -> F64 { @x * other.y - @y * other.x }
+
+// Turns the vector as far as `heading` is turned from the x axis.
+pub fn Vec.turned(self, heading: Vec) -> Vec {
+  Vec { x: @x * heading.x - @y * heading.y, y: @x * heading.y + @y * heading.x }
+}
+
+pub fn Vec.rounded(self) -> Point {
+  Point {
+    x: (@x + 0.5).floor().to_int_clamped(-30_000, 30_000),
+    y: (@y + 0.5).floor().to_int_clamped(-30_000, 30_000),
+  }
+}
+
+pub fn outline_of(corners: [Vec]) -> Outline { Outline(corners.map(corner => corner.rounded())) }
+
+// A quarter of a circle, clockwise from the angle `from`.
+pub fn quarter(middle: Vec, radius: F64, from: F64) -> List<Vec> {
+  List.filled_by(7, step => middle + Vec.toward(from + 15.0 * F64(step)) * radius)
+}
+
+// Moves each side of a convex, clockwise figure out by `distance`.
+pub fn widened(corners: [Vec], distance: F64) -> List<Vec> {
+  List.filled_by(corners.size, i => {
+    before = outward(corners[(i + corners.size - 1) % corners.size], corners[i])
+    after = outward(corners[i], corners[(i + 1) % corners.size])
+    corners[i] + (before + after) * (distance / (1.0 + before.dot(after)))
+  })
+}
+
+fn outward(from: Vec, to: Vec) -> Vec {
+  side = to - from
+  Vec { x: side.y, y: -side.x } / side.length()
+}
