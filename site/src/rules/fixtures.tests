@@ -1,7 +1,8 @@
 // Plain hides and patterns, whose answers can be worked out by hand.
 import ./leather { Hide, Mark, MarkKind, Shade }
 import ./outline { Mm, Outline, Point }
-import ./pattern { Part, Pose }
+import ./pattern { Part, Piece, Pose, Style }
+import ./workshop { Workshop }
 
 pub fn box(left: Mm, top: Mm, right: Mm, bottom: Mm) -> Outline {
   corners = [(left, top), (right, top), (right, bottom), (left, bottom)]
@@ -36,3 +37,30 @@ pub const panel = Part {
 }
 
 pub fn pose(x: Mm, y: Mm, angle: Int = 0) -> Pose { Pose { at: Point { x, y }, angle } }
+
+pub const lining = Part { ..panel, id: 2, name: "Lining", grade: :c, is_visible: false }
+
+pub const sleeve = Style {
+  id: 3,
+  name: "Sleeve",
+  look: :pouch,
+  parts: [Part { ..panel, count: 2 }, lining],
+}
+
+// It has an order for two sleeves, and a tan hide and a black one, which are numbers 1 and 2.
+pub fn small_workshop() -> Workshop {
+  var shop = Workshop()
+  _ = shop.add_hide(plain_hide())
+  _ = shop.add_hide(Hide { ..plain_hide(shade: :black), source: "Jessore lot 2" })
+  shop.save_style(sleeve)
+  shop.set_quantity(sleeve.id, 2)
+  shop.set_customer("Meghna Traders")
+  shop
+}
+
+// Lays a whole sleeve along the row `y`, with its panels on hide 1 and its lining on hide 2.
+pub fn lay_sleeve(edit shop: Workshop, y: Mm) {
+  _ = shop.lay(Piece { part: sleeve.parts[0], hide: 1, pose: pose(200, y) })
+  _ = shop.lay(Piece { part: sleeve.parts[0], hide: 1, pose: pose(500, y) })
+  _ = shop.lay(Piece { part: lining, hide: 2, pose: pose(200, y) })
+}

@@ -1,0 +1,138 @@
+// Works out which pieces are accepted, and which bags they make. None of this is saved, so a scar
+// that's marked late, or a pattern that's changed, can't leave an old verdict standing.
+import ./bags { Accepted, Bag, copies, group }
+import ./inspection { Finding, Laid, inspect, is_acceptable }
+import ./outline { Outline }
+import ./pattern { Footprint, Piece, Style }
+import ./workshop { Workshop }
+
+// `findings` has an entry for each piece that isn't cut yet, by its number.
+pub data Plan { findings: Map<Int, List<Finding>>, bags: List<Bag>, spare: List<Accepted> }
+
+// A piece on a hide, with its outlines.
+pub data Placed { key id: Int, piece: Piece, footprint: Footprint }
+
+pub fn Placed.laid(self) -> Laid {
+  Laid { part: @piece.part, angle: @piece.pose.angle, footprint: @footprint }
+}
+
+// The piece isn't cut yet, has its hide's shade, passes inspection there, and overlaps no other.
+pub spec fn is_ready(shop: Workshop, it: Accepted) -> Bool {
+  opaque
+  laid = Laid { part: it.piece.part, angle: it.piece.pose.angle, footprint: it.piece.footprint() }
+  shop.pieces.get(it.id) == it.piece
+    and not shop.is_cut(it.id)
+    and shop.hides.get(it.piece.hide) is some(hide)
+    and hide.shade == it.shade
+    and is_acceptable(hide, laid, [])
+    and every id, other in shop.pieces {
+      id == it.id
+        or other.hide != it.piece.hide
+        or laid.footprint.cut.is_clear_of(other.footprint().cut)
+    }
+}
+
+pub fn of(shop: Workshop) -> Plan {
+  claim every bag in result.bags {
+    every it in bag.pieces { is_ready(shop, it) }
+  }
+
+  // No piece is in two bags, or twice in one.
+  claim every id: Int { result.bags.sum(bag => copies(bag.pieces, id)) <= 1 }
+
+  findings = inspect_all(shop)
+  grouping = group(still_to_make(shop), accepted(shop, findings))
+  Plan { findings, bags: grouping.bags, spare: grouping.spare }
+}
+
+spec fn is_ready_piece(shop: Workshop, id: Int) -> Bool {
+  shop.pieces.get(id) is some(piece)
+    and shop.hides.get(piece.hide) is some(hide)
+    and is_ready(shop, Accepted { id, piece, shade: hide.shade })
+}
+
+fn inspect_all(shop: Workshop) -> Map<Int, List<Finding>> {
+  claim every id, found in result { not found.is_empty() or is_ready_piece(shop, id) }
+
+  var findings = Map<Int, List<Finding>>()
+  for number, _ in shop.hides {
+    invariant every id, found in findings { not found.is_empty() or is_ready_piece(shop, id) }
+
+    // Over the years most hides are used up, and needn't be looked at.
+    if not shop.pieces.any((id, piece) => piece.hide == number and not shop.is_cut(id)) { continue }
+    placed = placed_on(shop, number)
+    for it in placed {
+      invariant every id, found in findings { not found.is_empty() or is_ready_piece(shop, id) }
+
+      if not shop.is_cut(it.id) { findings[it.id] = inspect_one(shop, placed, it) }
+    }
+  }
+
+  findings
+}
+
+fn inspect_one(shop: Workshop, placed: [Placed], it: Placed) -> List<Finding> {
+  proved require is_layout_of(shop, it.piece.hide, placed) and placed.has(it)
+  claim if result.is_empty() and not shop.is_cut(it.id) { is_ready_piece(shop, it.id) }
+
+  inspect(shop.hides[it.piece.hide], it.laid(), neighbours(placed, it.id))
+}
+
+fn accepted(shop: Workshop, findings: Map<Int, List<Finding>>) -> List<Accepted> {
+  proved require every id, found in findings { not found.is_empty() or is_ready_piece(shop, id) }
+  claim every it in result { is_ready(shop, it) }
+  claim every id: Int { copies(result, id) <= 1 }
+
+  var pool = List<Accepted>()
+  for id, piece in shop.pieces {
+    invariant every it in pool { is_ready(shop, it) }
+    invariant every other: Int {
+      copies(pool, other) <= if _rest.has(other) { 0 } else { 1 }
+    }
+
+    if findings.get(id) is some(found) and found.is_empty() {
+      pool.push(Accepted { id, piece, shade: shop.hides[piece.hide].shade })
+    }
+  }
+
+  pool
+}
+
+spec fn is_layout_of(shop: Workshop, number: Int, placed: [Placed]) -> Bool {
+  (every it in placed {
+    shop.pieces.get(it.id) == it.piece
+      and it.piece.hide == number
+      and identical(it.footprint, it.piece.footprint())
+  })
+    and every id, piece in shop.pieces {
+      piece.hide != number or any it in placed { it.id == id }
+    }
+}
+
+// All the pieces of one hide, whether they've been cut or not.
+pub fn placed_on(shop: Workshop, number: Int) -> List<Placed> {
+  claim is_layout_of(shop, number, result)
+
+  var placed = List<Placed>()
+  for id, piece in shop.pieces {
+    if piece.hide == number {
+      placed.push(Placed { id, piece, footprint: piece.footprint() })
+    }
+  }
+
+  placed
+}
+
+// The cutting lines of all but the piece with this number.
+pub fn neighbours(placed: [Placed], id: Int) -> List<Outline> {
+  claim every other in placed { other.id == id or result.has(other.footprint.cut) }
+
+  placed.filter(other => other.id != id).map(other => other.footprint.cut)
+}
+
+// Has an entry for each bag of the order that isn't finished.
+fn still_to_make(shop: Workshop) -> List<Style> {
+  shop.styles.flat_map(
+    style => List.filled(max(0, shop.ordered(style.id) - shop.made(style.id)), style)
+  )
+}

@@ -1,0 +1,177 @@
+// All that the page saves: the hides, the patterns, the order, the pieces and the finished bags.
+import json { Json }
+import time
+import ./bags { Bag }
+import ./leather { Hide }
+import ./pattern { Piece, Pose, Style }
+import ./plan
+
+pub type Quantity = Int where 0 <= it <= 99, "Order from 0 to 99."
+
+// `quantities` goes by the style's id.
+pub data Order { number: Int, customer: Text, quantities: Map<Int, Quantity> }
+
+// The record of a bag whose pieces have been cut.
+pub data Finished is Json { bag: Bag, order: Int, customer: Text, date: time.Date }
+
+// What's stamped in the finished bag at this position.
+pub fn serial(position: Int) -> Text { "B-{(position + 1).zero_pad(4)}" }
+
+pub type Refusal = gone | already_cut | hide_in_record | not_complete
+
+// `cut_for` has the number of each piece that's been cut, and its bag's position in `finished`.
+pub type Workshop {
+  pub readonly hides: Map<Int, Hide> = Map(),
+  pub readonly styles: List<Style> = [],
+  pub readonly order: Order = Order { number: 1, customer: "", quantities: Map() },
+  pub readonly pieces: Map<Int, Piece> = Map(),
+  pub readonly cut_for: Map<Int, Int> = Map(),
+  pub readonly finished: List<Finished> = [],
+  next_hide: Int = 1,
+  next_piece: Int = 1,
+}
+  // No number is given out twice, and every piece has a source hide.
+  claim every number, _ in @hides { number < @next_hide }
+  claim every id, piece in @pieces { id < @next_piece and @hides.has(piece.hide) }
+  claim every id, _ in @cut_for { @pieces.has(id) }
+  // A finished bag is complete. Each of its pieces was cut for that bag alone, is still where it
+  // was cut, and comes from a hide of the recorded shade.
+  claim every position, record in @finished {
+    record.bag.is_complete() and every it in record.bag.pieces {
+      @cut_for.get(it.id) == position
+        and @pieces.get(it.id) == it.piece
+        and @hides.get(it.piece.hide)?.shade == it.shade
+    }
+  }
+  // Records are only ever added.
+  claim every method { (old @finished).is_prefix_of(@finished) }
+
+pub Workshop is Json
+
+pub fn Workshop.new() -> Workshop { Workshop {} }
+
+pub fn Workshop.is_cut(self, id: Int) -> Bool { @cut_for.has(id) }
+
+pub fn Workshop.has_been_cut_from(self, number: Int) -> Bool {
+  @pieces.any((id, piece) => piece.hide == number and @cut_for.has(id))
+}
+
+pub fn Workshop.add_hide(edit self, take hide: Hide) -> Int {
+  number = @next_hide
+  @hides[number] = hide
+  @next_hide += 1
+  number
+}
+
+// What a bag's record says about a hide can't be changed afterward, though its marks can.
+pub fn Workshop.replace_hide(edit self, number: Int, take hide: Hide) {
+  claim if fails { identical(self, old self) } else { @hides.get(number) == old hide }
+  claim if old @has_been_cut_from(number) {
+    @hides.get(number)?.source == (old @hides).get(number)?.source
+  }
+
+  before = @hides.get(number) else fail Refusal.gone
+  is_same_skin =
+    hide.source == before.source and hide.shade == before.shade and hide.outline == before.outline
+  if not is_same_skin and @has_been_cut_from(number) { fail Refusal.hide_in_record }
+  @hides[number] = hide
+}
+
+// The pieces that were laid on it go too.
+pub fn Workshop.remove_hide(edit self, number: Int) {
+  if @has_been_cut_from(number) { fail Refusal.hide_in_record }
+  @pieces.retain((_, piece) => piece.hide != number)
+  @hides.retain((other, _) => other != number)
+}
+
+// A piece may be laid anywhere. Whether it's accepted there is worked out afresh by the plan.
+pub fn Workshop.lay(edit self, take piece: Piece) -> Int {
+  if not @hides.has(piece.hide) { fail Refusal.gone }
+  id = @next_piece
+  @pieces[id] = piece
+  @next_piece += 1
+  id
+}
+
+pub fn Workshop.move(edit self, id: Int, pose: Pose) {
+  piece = @pieces.get(id) else fail Refusal.gone
+  if @is_cut(id) { fail Refusal.already_cut }
+  @pieces[id] = Piece { ..piece, pose }
+}
+
+// Takes these pieces off their hides, apart from any that have been cut.
+pub fn Workshop.lift(edit self, ids: [Int]) {
+  @pieces.retain((id, _) => @cut_for.has(id) or not ids.has(id))
+}
+
+// Adds a style, or replaces the one with its id. Pieces that aren't cut yet follow their patterns.
+pub fn Workshop.save_style(edit self, style: Style) {
+  match @styles.find_where(other => other.id == style.id) {
+    some(position) => @styles[position] = style
+    none => @styles.push(style)
+  }
+
+  @follow_patterns()
+}
+
+pub fn Workshop.remove_style(edit self, id: Int) {
+  @styles.retain(style => style.id != id)
+  @order.quantities.retain((other, _) => other != id)
+  @follow_patterns()
+}
+
+fn Workshop.follow_patterns(edit self) {
+  parts = @styles.flat_map(style => style.parts)
+  for id in @pieces.keys() {
+    invariant @finished == old @finished
+
+    piece = @pieces.get(id) else continue
+    if @is_cut(id) { continue }
+    match parts.first_where(part => part.id == piece.part.id) {
+      some(part) => @pieces[id] = Piece { ..piece, part }
+      none => @lift([id])
+    }
+  }
+}
+
+pub fn Workshop.set_quantity(edit self, style_id: Int, quantity: Quantity) {
+  @order.quantities[style_id] = quantity
+}
+
+pub fn Workshop.set_customer(edit self, take customer: Text) { @order.customer = customer }
+
+// The hides stay, with the gaps that earlier orders left in them.
+pub fn Workshop.start_next_order(edit self) {
+  @order = Order { number: @order.number + 1, customer: "", quantities: Map() }
+  @lift(@pieces.keys())
+}
+
+pub fn Workshop.ordered(self, style_id: Int) -> Quantity { @order.quantities.get(style_id) else 0 }
+
+// How many bags of a style have been finished for this order.
+pub fn Workshop.made(self, style_id: Int) -> Int {
+  @finished.count(record => record.order == @order.number and record.bag.style.id == style_id)
+}
+
+// Records that one of the plan's complete bags has been cut.
+pub fn Workshop.finish(edit self, bag: Bag, date: time.Date) {
+  claim if fails { identical(self, old self) }
+  claim if succeeds {
+    @finished.size == old @finished.size + 1
+      and @finished.last()?.bag == bag
+      and every it in bag.pieces { plan.is_ready(old self, it) }
+  }
+
+  if not bag.is_complete() or not plan.of(self).bags.has(bag) { fail Refusal.not_complete }
+  note_cut(edit @cut_for, bag, @finished.size)
+  @finished.push(Finished { bag, order: @order.number, customer: @order.customer, date })
+}
+
+fn note_cut(edit cut_for: Map<Int, Int>, bag: Bag, position: Int) {
+  claim every id: Int {
+    cut_for.get(id)
+      == if bag.pieces.any(it => it.id == id) { some(position) } else { (old cut_for).get(id) }
+  }
+
+  for it in bag.pieces { cut_for[it.id] = position }
+}

@@ -1,0 +1,83 @@
+import ./fixtures { lay_sleeve, lining, mark, plain_hide, pose, sleeve, small_workshop }
+import ./pattern { Part }
+
+const today = time.Date.of(2027, 1, 8) else panic("that's a date")
+
+fn complete_bags(shop: Workshop) -> Int { plan.of(shop).bags.count(bag => bag.is_complete()) }
+
+fn with_one_laid() -> Workshop {
+  var shop = small_workshop()
+  lay_sleeve(edit shop, 200)
+  shop
+}
+
+fn with_one_cut() -> Workshop {
+  var shop = with_one_laid()
+  shop.finish(plan.of(shop).bags[0], today)
+  shop
+}
+
+test "a scar that's marked under a piece takes it out of its bag" {
+  var shop = with_one_laid()
+  bag = plan.of(shop).bags[0]
+  expect complete_bags(shop) == 1
+  shop.replace_hide(1, plain_hide(marks: [mark(:blemish, 200, 200, 205, 205)]))
+  expect complete_bags(shop) == 0
+  expect shop.finish(bag, today) fails Refusal.not_complete
+}
+
+test "two pieces that overlap are both refused" {
+  var shop = with_one_laid()
+  shop.move(2, pose(419, 200))
+  expect plan.of(shop).bags[0].pieces.map(it => it.id) == [3]
+}
+
+test "a bag is finished once, and counts toward the order" {
+  var shop = with_one_laid()
+  bag = plan.of(shop).bags[0]
+  shop.finish(bag, today)
+  expect shop.finish(bag, today) fails Refusal.not_complete
+  expect shop.made(sleeve.id) == 1
+  expect plan.of(shop).bags.map(it => it.pieces.size) == [0]
+}
+
+test "leather that's been cut can't be used again, even by the next order" {
+  var shop = with_one_cut()
+  shop.start_next_order()
+  shop.set_quantity(sleeve.id, 1)
+  lay_sleeve(edit shop, 319)
+  expect complete_bags(shop) == 0
+  lay_sleeve(edit shop, 600)
+  expect complete_bags(shop) == 1
+}
+
+test "a finished bag's pieces and hides stay as they were recorded" {
+  var shop = with_one_cut()
+  expect shop.move(1, pose(900, 900)) fails Refusal.already_cut
+  expect shop.remove_hide(2) fails Refusal.hide_in_record
+  expect shop.replace_hide(1, plain_hide(shade: :olive)) fails Refusal.hide_in_record
+  shop.lift([1, 2, 3])
+  shop.remove_style(sleeve.id)
+  expect shop.pieces.size == 3 and shop.finished == with_one_cut().finished
+}
+
+test "pieces follow their pattern when it changes, and go when it does" {
+  var shop = with_one_laid()
+  shop.save_style(Style { ..sleeve, parts: [Part { ..sleeve.parts[0], length: 290 }, lining] })
+  expect shop.pieces.values().map(piece => piece.part.length) == [290, 290, 200]
+  expect complete_bags(shop) == 0
+  shop.save_style(Style { ..sleeve, parts: [lining] })
+  expect shop.pieces.keys() == [3]
+}
+
+test "a workshop reads back, unless its records have been tampered with" {
+  shop = with_one_cut()
+  text = json.encode(shop)
+  expect json.try_decode<Workshop>(text) == shop
+
+  record = json.encode(shop.finished[0])
+  expect text.contains(record)
+  expect json.try_decode<Workshop>(text.replace(record, "{record},{record}")) is none
+  expect json.try_decode<Workshop>(text.replace(`lot 1","shade":"tan"`, `lot 1","shade":"olive"`))
+    is none
+}
