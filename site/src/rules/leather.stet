@@ -1,7 +1,7 @@
 // A hide, and what the cutter has marked on it.
 import json { Json }
 import ./figures { Angle }
-import ./outline { Outline }
+import ./outline { Outline, Point }
 
 pub table Grade | letter: Str | title: Str | rank: Int {
   a             | "A"         | "Prime"    | 3
@@ -36,6 +36,18 @@ pub data Hide is Json {
   stretch: Angle,
   outline: Outline,
   marks: List<Mark>,
+}
+
+// The grade that the zones give a point, leaving aside any blemish there.
+pub fn Hide.grade_at(self, point: Point) -> Grade {
+  var worst = @grade
+  for mark in @marks {
+    if mark.kind is :zone(grade) and grade.rank < worst.rank and mark.area.has(point) {
+      worst = grade
+    }
+  }
+
+  worst
 }
 
 // What's chalked on the back of the hide with this number.

@@ -1,0 +1,54 @@
+// Which part of the table is in view, and where on it the pointer is.
+import extra/gestures { Motion, Placement }
+import ../rules/figures { Vec }
+import ../rules/outline { Bounds }
+
+// The zoom and the pan, in the units of the drawing's viewBox.
+pub var place = Placement {}
+
+pub fn reset() { @place = Placement {} }
+
+// The drawing's viewBox, and the size in pixels of the element that it's centred in.
+pub data Frame { home: Bounds, width: F64, height: F64 }
+
+// The viewBox shows `subject` with some table around it.
+pub fn home_for(subject: Bounds) -> Bounds {
+  room = max(subject.width(), subject.height()) / 25 + 20
+  Bounds {
+    left: subject.left - room,
+    top: subject.top - room,
+    right: subject.right + room,
+    bottom: subject.bottom + room,
+  }
+}
+
+fn Frame.units_per_pixel(self) -> F64 {
+  max(F64(@home.width()) / max(@width, 1.0), F64(@home.height()) / max(@height, 1.0))
+}
+
+fn middle_of(home: Bounds) -> Vec {
+  Vec { x: F64(home.left + home.right), y: F64(home.top + home.bottom) } / 2.0
+}
+
+fn Frame.in_view_box(self, x: F64, y: F64) -> Vec {
+  middle_of(@home) + Vec { x: x - @width / 2.0, y: y - @height / 2.0 } * @units_per_pixel()
+}
+
+// The place on the table that's drawn at this pixel of the frame.
+pub fn place_at(frame: Frame, x: F64, y: F64) -> Vec {
+  seen = frame.in_view_box(x, y)
+  (across, down) = @place.point_under(seen.x, seen.y)
+  Vec { x: across, y: down }
+}
+
+pub fn follow(frame: Frame, motion: Motion) {
+  (at, unit) = (frame.in_view_box(motion.x, motion.y), frame.units_per_pixel())
+  move(Motion { ..motion, x: at.x, y: at.y, dx: motion.dx * unit, dy: motion.dy * unit })
+}
+
+pub fn zoom(home: Bounds, scale: F64) {
+  middle = middle_of(home)
+  move(Motion { x: middle.x, y: middle.y, scale })
+}
+
+fn move(motion: Motion) { @place.follow(motion, min_scale: 0.5, max_scale: 16.0) }

@@ -1,0 +1,47 @@
+// The workshop as it's saved in the browser, with its Undo. Every change goes through here.
+import storage
+import extra/undo
+import widgets/toasts
+import ../rules/plan
+import ../rules/workshop { Refusal, Workshop }
+import ../sample/sample
+
+var history = undo.History<Workshop>.new(max_steps: 100)
+
+// After another tab's change, Undo here would erase that tab's work.
+live slot = storage.slot("workshop", sample.workshop(), on.outside_change: @history.clear())
+
+pub live shop = @slot.value
+pub live current = plan.of(@shop)
+pub live is_unreadable = @slot.is_unreadable
+pub live can_undo = @history.can_undo()
+pub live can_redo = @history.can_redo()
+
+// Makes one step that can be undone. If the workshop refuses it, this says why and returns none.
+pub fn change<R: Owned>(make_change: pure fn(edit Workshop) -> R fails Refusal) -> ignorable R? {
+  before = copy @shop
+  answer = @slot.change(make_change) catch refusal {
+    toasts.show(explain(refusal), kind: :error)
+    return none
+  }
+
+  if @shop != before { @history.record(before) }
+  answer
+}
+
+table explain(refusal: Refusal) -> Str {
+  :gone           => "That's no longer there."
+  :already_cut    => "That piece has been cut, so it stays where it is."
+  :hide_in_record => "A finished bag traces back to this hide, so its record has to stay."
+  :not_complete   => "That bag isn't complete any more."
+}
+
+pub fn step_back() {
+  var restored = copy @shop
+  if @history.undo(edit restored) { @slot.set(restored) }
+}
+
+pub fn step_forward() {
+  var restored = copy @shop
+  if @history.redo(edit restored) { @slot.set(restored) }
+}

@@ -1,0 +1,29 @@
+// The hides in stock, from which one is chosen for the table.
+import ../rules/leather { Hide, hide_tag, square_feet }
+import ../state/rack
+import ../state/store
+import ./svg { points, view_box }
+
+pub view Rack(children: view()) {
+  <section class="rack" aria-label="Hides">
+    for number, hide in store.shop.hides key number { <RackedHide number={number} hide={hide}/> }
+    children()
+  </section>
+}
+
+view RackedHide(number: Int, hide: Hide) {
+  live area = hide.outline.area()
+
+  <button
+    class="plain racked"
+    aria-label="Hide {hide_tag(number)}"
+    aria-pressed={rack.number == number}
+    on.click={rack.show(number)}
+  >
+    <svg viewBox={view_box(hide.outline.bounds, room: 20)} aria-hidden="true">
+      <polygon class="small-skin" points={points(hide.outline)} fill={hide.shade.color}/>
+    </svg>
+    <span><b>{hide_tag(number)}</b>" {hide.shade.title}"</span>
+    <small>{square_feet(@area)}</small>
+  </button>
+}

@@ -1,0 +1,46 @@
+/* The bar along the top, and the three columns round the table. */
+body { background: var(--paper) }
+.app { display: grid; grid-template: auto minmax(0, 1fr) / minmax(0, 1fr); height: 100dvh }
+.app > main { min-height: 0; overflow: auto }
+
+.top {
+  display: flex;
+  align-items: center;
+  gap: 0 1.5rem;
+  min-height: 3.5rem;
+  padding: 0 1rem;
+  border-bottom: 1px solid var(--border);
+}
+.top h1 { display: flex; align-items: center; gap: .5rem; margin: 0; font-size: 1.25rem; white-space: nowrap }
+.top h1 svg { color: var(--primary-text) }
+
+.bench { display: grid; grid-template: minmax(0, 1fr) / 10rem minmax(0, 1fr) 24rem; height: 100% }
+.stage { display: flex; flex-direction: column; min-width: 0 }
+.side { display: grid; grid-template-columns: minmax(0, 1fr); align-content: start; gap: 1.25rem; padding: 1rem; overflow: auto }
+.side h2 { margin: 0; font-size: 1.2rem }
+
+.rack { display: flex; flex-direction: column; gap: .4rem; padding: .6rem; overflow: auto }
+.racked {
+  display: grid;
+  flex: none;
+  justify-items: center;
+  gap: 0;
+  padding: .5rem .25rem;
+  border: 1px solid transparent;
+  border-radius: var(--radius);
+  text-align: center;
+}
+.racked:hover { background: var(--card) }
+.racked[aria-pressed=true] { border-color: var(--primary); background: var(--card); box-shadow: 0 1px 4px #0002 }
+.racked svg { width: 100%; height: 5rem; margin-bottom: .25rem }
+.racked small { color: var(--muted-foreground) }
+.small-skin { stroke: light-dark(#0004, #fff5); vector-effect: non-scaling-stroke }
+
+@media screen and (max-width: 62rem) {
+  .app { height: auto; min-height: 100dvh }
+  .bench { grid-template: auto / minmax(0, 1fr); height: auto }
+  .rack { flex-direction: row }
+  .racked { width: 7.5rem; font-size: .85rem }
+  .racked svg { height: 2.75rem }
+  .stage .table { flex: none; height: min(60dvh, 92vw) }
+}
