@@ -93,7 +93,7 @@ pub fn group(wanted: [Style], pool: [Accepted]) -> Grouping {
 }
 
 // Returns the fullest bag of this shade that the pool can make, and the pieces that are left.
-fn fill(style: Style, shade: Shade, pool: [Accepted]) -> (Bag, List<Accepted>) {
+pub fn fill(style: Style, shade: Shade, pool: [Accepted]) -> (Bag, List<Accepted>) {
   claim result.0.style == style
   claim every id: Int {
     copies(result.0.pieces, id) + copies(result.1, id) == copies(pool, id)
