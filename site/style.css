@@ -1,6 +1,7 @@
 @import "stet/look";
 @import "./styles/frame.css";
 @import "./styles/table.css";
+@import "./styles/pieces.css";
 
 @palette { color: #9a4f22; gray: warm }
 

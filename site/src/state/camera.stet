@@ -1,4 +1,5 @@
 // Which part of the table is in view, and where on it the pointer is.
+import page
 import extra/gestures { Motion, Placement }
 import ../rules/figures { Vec }
 import ../rules/outline { Bounds }
@@ -39,6 +40,19 @@ pub fn place_at(frame: Frame, x: F64, y: F64) -> Vec {
   seen = frame.in_view_box(x, y)
   (across, down) = @place.point_under(seen.x, seen.y)
   Vec { x: across, y: down }
+}
+
+// The same, for a pointer that's measured from the window. It's none if that's not over the table.
+pub fn place_under(subject: Bounds, event: PointerEvent) -> Vec? {
+  box = try page.rect("#table")
+  (x, y) = (event.client_x - box.x, event.client_y - box.y)
+  if not (0.0 <= x <= box.width and 0.0 <= y <= box.height) { return none }
+  place_at(Frame { home: home_for(subject), width: box.width, height: box.height }, x, y)
+}
+
+// About a fingertip's radius in millimetres, at the present zoom.
+pub fn reach(subject: Bounds) -> F64 {
+  F64(max(subject.width(), subject.height())) / 80.0 / @place.scale
 }
 
 pub fn follow(frame: Frame, motion: Motion) {

@@ -1,24 +1,55 @@
 // The screen where pieces are laid on the hides.
-import ../rules/leather { hide_tag }
+import ../rules/leather { Hide, hide_tag }
+import ../state/camera
+import ../state/layout
 import ../state/rack
+import ../state/store
 import ./hide_drawing { HideDrawing }
 import ./hide_rack { Rack }
+import ./inspector { Inspector }
+import ./legend { Legend }
+import ./piece_drawing { PieceDrawing, Selection }
 import ./table { Table }
+import ./tray { Tray }
 
 pub view LayoutScreen() {
   <div class="bench">
     <Rack/>
     <div class="stage">
       if rack.number is some(number) and rack.hide is some(hide) {
-        <Table
-          label="Hide {hide_tag(number)} on the table"
-          subject={hide.outline.bounds}
-          is_held={false}
-        >
-          <HideDrawing hide={hide}/>
-        </Table>
+        <LayoutTable number={number} hide={hide}/>
+        if layout.selected is some(shown) {
+          <Inspector shown={shown}/>
+        } else {
+          <div class="strip">
+            <p>
+              "Click a pattern to lay it, or drag it onto the hide. Drag a piece to move it, and its knob to turn it."
+            </p>
+            <Legend/>
+          </div>
+        }
       }
     </div>
-    <aside class="side"></aside>
+    <aside class="side">
+      for style in store.shop.styles key style.id { <Tray style={style}/> }
+    </aside>
   </div>
+}
+
+view LayoutTable(number: Int, hide: Hide) {
+  live reach = camera.reach(hide.outline.bounds)
+
+  <Table
+    label="Hide {hide_tag(number)} on the table"
+    subject={hide.outline.bounds}
+    is_held={layout.in_hand is not none}
+    on.press={layout.grab(value, @reach)}
+    on.drag={layout.drag(value)}
+    on.release={layout.drop()}
+    on.interrupt={layout.let_go()}
+  >
+    <HideDrawing hide={hide}/>
+    for shown in layout.on_hide { <PieceDrawing shown={shown}/> }
+    if layout.selected is some(shown) { <Selection shown={shown} reach={@reach}/> }
+  </Table>
 }

@@ -14,7 +14,8 @@ pub view Table(
   is_held: Bool,
   children: view(),
   on.press: Vec,
-  on.move: Vec,
+  on.drag: Vec,
+  on.hover: Vec,
   on.release,
   on.interrupt,
 ) {
@@ -35,8 +36,12 @@ pub view Table(
   }
 
   fn move(event: PointerEvent) {
-    if @pointers.move(event) is some(motion) and not is_held { camera.follow(frame(event), motion) }
-    on.move(camera.place_at(frame(event), event.x, event.y))
+    at = camera.place_at(frame(event), event.x, event.y)
+    match @pointers.move(event) {
+      some(_) if is_held => on.drag(at)
+      some(motion) => camera.follow(frame(event), motion)
+      none => on.hover(at)
+    }
   }
 
   <div class="table">

@@ -1,0 +1,33 @@
+// Steps that the page tests share.
+import json
+import test_tabs { BrowserTab, css, open_blank_tab }
+import ./rules/workshop { Workshop }
+
+pub fn open_with(shop: Workshop) -> BrowserTab {
+  tab = open_blank_tab()
+  tab.resize(1400, 900)
+  tab.visit("/")
+  tab.store(:local, "workshop", json.encode(shop))
+  tab.reload()
+  tab
+}
+
+pub fn saved(tab: BrowserTab) -> Workshop {
+  json.try_decode<Workshop>(tab.stored(:local, "workshop") else "") else panic("nothing is saved")
+}
+
+// In millimetres, as long as the table hasn't been zoomed or panned.
+pub fn point(tab: BrowserTab, x: Int, y: Int) { tab.point_at(css("#table"), F64(x), F64(y)) }
+
+// Presses at the first place, goes through the others and lets go.
+pub fn stroke(tab: BrowserTab, places: [(Int, Int)]) {
+  for i, (x, y) in places {
+    point(tab, x, y)
+    if i == 0 { tab.pointer_down() }
+  }
+
+  tab.pointer_up()
+}
+
+// A pixel is between two and three millimetres.
+pub fn is_near(found: Int, expected: Int) -> Bool { (found - expected).abs() <= 4 }
