@@ -2,6 +2,7 @@
 @import "./styles/frame.css";
 @import "./styles/table.css";
 @import "./styles/pieces.css";
+@import "./styles/bags.css";
 
 @palette { color: #9a4f22; gray: warm }
 

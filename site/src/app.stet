@@ -1,6 +1,8 @@
 // A planner for cutting bags out of irregular hides.
 import icons { Icon }
+import widgets/dialog
 import widgets/toasts
+import widgets/tooltips
 import ./views/layout_screen { LayoutScreen }
 
 view Page() {
@@ -10,5 +12,7 @@ view Page() {
     </header>
     <main><LayoutScreen/></main>
     <toasts.ToastList/>
+    <dialog.ConfirmDialog/>
+    <tooltips.Tooltips/>
   </div>
 }

@@ -1,8 +1,10 @@
 /* Pieces on the hide, the strip that judges them, and the tray that they come from. */
-.piece { cursor: grab; outline: none }
+.piece { cursor: grab; outline: none; transition: opacity .25s }
+@starting-style { .piece { opacity: 0 } }
 .piece polygon, .gap polygon, .selection * { vector-effect: non-scaling-stroke; stroke-linejoin: round }
 .piece .cut { fill: #fff6e366; stroke: var(--chalk); stroke-width: 1.25 }
 .piece .face { fill: #fff6e3a6; stroke: #5a3a1e; stroke-width: .75; stroke-dasharray: 3 3 }
+.piece.dimmed { opacity: .25 }
 .piece.inside .face { fill: #fff6e34d }
 .piece.refused .cut { fill: #ff4d3d59; stroke: #ff8577 }
 .piece.refused .face { fill: #e5241459; stroke: #fff }
@@ -55,7 +57,8 @@
 }
 .tray-part:hover { border-color: var(--primary) }
 .tray-part .grade { position: absolute; top: .15rem; left: .3rem; color: var(--muted-foreground); font-size: .68rem }
-.pattern-icon { width: 2.5rem; height: 1.75rem; color: light-dark(#e6d2ae, #7d6848) }
+.tray-part .needed { position: absolute; top: -.3rem; right: -.15rem; min-width: 1.1rem; padding: .12rem .25rem; border-radius: 1rem; background: var(--primary); color: var(--primary-foreground); font-size: .7rem }
+.tray-part .pattern-icon { width: 2.5rem; height: 1.6rem; color: light-dark(#e6d2ae, #7d6848) }
 .pattern-icon polygon { fill: currentColor; stroke: light-dark(#6b4a2b, #d9c4a0); vector-effect: non-scaling-stroke }
 
 @media screen and (max-width: 62rem) {

@@ -17,3 +17,9 @@
 .stretchy { stroke: #c9ecff; stroke-dasharray: 4 4; vector-effect: non-scaling-stroke }
 .flaw { fill: #2a120b; stroke: #ffd84d; stroke-width: 1.5; vector-effect: non-scaling-stroke }
 .flaw.hole { fill: var(--mat); stroke: white }
+
+.caption { display: flex; flex-wrap: wrap; align-items: center; gap: .25rem 1.25rem; min-height: 3rem; padding: .4rem 1rem; background: #182a24; color: #c5d3cb; font-size: .9rem }
+.caption h2 { margin: 0; color: var(--chalk); font-size: 1.15rem }
+.caption .compass { display: flex; align-items: center; gap: .35rem }
+.caption .row { margin-inline-start: auto }
+.caption button { border-color: #fff3; background: none; color: var(--chalk) }

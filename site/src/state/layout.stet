@@ -41,6 +41,10 @@ live resting = @placed.map(it => Shown {
   cut_for: store.shop.cut_for.get(it.id),
 })
 
+// Counts the pieces that are cut or accepted, in square millimetres.
+pub live area_used =
+  @resting.filter(it => it.findings.is_empty()).sum(it => it.footprint.cut.area())
+
 pub live in_hand: Shown? = if @held is some(it) and rack.hide is some(hide) {
   moved = Placed { id: it.id, piece: it.piece, footprint: it.piece.footprint() }
   findings = inspect(hide, moved.laid(), plan.neighbours(@placed, it.id))

@@ -3,20 +3,30 @@ import ../rules/leather { Hide, hide_tag }
 import ../state/camera
 import ../state/layout
 import ../state/rack
-import ../state/store
+import ../state/progress
+import ./caption { Caption }
 import ./hide_drawing { HideDrawing }
 import ./hide_rack { Rack }
 import ./inspector { Inspector }
 import ./legend { Legend }
+import ./order_panel { OrderPanel }
 import ./piece_drawing { PieceDrawing, Selection }
 import ./table { Table }
-import ./tray { Tray }
 
 pub view LayoutScreen() {
   <div class="bench">
     <Rack/>
     <div class="stage">
       if rack.number is some(number) and rack.hide is some(hide) {
+        <Caption number={number} hide={hide}>
+          <button
+            class="small"
+            disabled={layout.on_hide.all(it => it.cut_for is not none)}
+            on.click={progress.clear_hide(number)}
+          >
+            "Clear hide"
+          </button>
+        </Caption>
         <LayoutTable number={number} hide={hide}/>
         if layout.selected is some(shown) {
           <Inspector shown={shown}/>
@@ -30,9 +40,7 @@ pub view LayoutScreen() {
         }
       }
     </div>
-    <aside class="side">
-      for style in store.shop.styles key style.id { <Tray style={style}/> }
-    </aside>
+    <aside class="side"><OrderPanel/></aside>
   </div>
 }
 

@@ -3,6 +3,7 @@ import ../rules/figures { Vec }
 import ../rules/pattern { Part, Piece }
 import ../rules/workshop { serial }
 import ../state/layout { Shown }
+import ../state/progress
 import ./svg { points, view_box }
 
 pub view PieceDrawing(shown: Shown) {
@@ -11,13 +12,14 @@ pub view PieceDrawing(shown: Shown) {
   if shown.cut_for is some(position) {
     <g class="gap">
       <polygon points={points(shown.footprint.cut)}/>
-      <Caption piece={@piece} text={serial(position)}/>
+      <PieceLabel piece={@piece} text={serial(position)}/>
     </g>
   } else {
     <g
       class="piece"
       class.refused={not shown.findings.is_empty()}
       class.inside={not @piece.part.is_visible}
+      class.dimmed={not progress.spotlit.is_empty() and not progress.spotlit.has(shown.id)}
       role="button"
       tabindex="0"
       aria-label="{@piece.part.name}, piece {shown.id}, {if shown.findings.is_empty() { "accepted" } else { "refused" }}"
@@ -25,13 +27,13 @@ pub view PieceDrawing(shown: Shown) {
     >
       <polygon class="cut" points={points(shown.footprint.cut)}/>
       <polygon class="face" points={points(shown.footprint.face)}/>
-      <Caption piece={@piece} text={@piece.part.name}/>
+      <PieceLabel piece={@piece} text={@piece.part.name}/>
     </g>
   }
 }
 
 // The words run along the piece, and are never upside down.
-view Caption(piece: Piece, text: Str) {
+view PieceLabel(piece: Piece, text: Str) {
   live angle = if 90 < piece.pose.angle <= 270 { piece.pose.angle - 180 } else { piece.pose.angle }
   live size =
     min(34, min(piece.part.width * 3 / 4, piece.part.length * 3 / 2 / max(text.char_count(), 1)))

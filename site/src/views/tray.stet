@@ -1,18 +1,23 @@
 // A style's patterns, from which pieces are laid.
+import ../rules/bags { Shortage }
 import ../rules/pattern { Part, Style }
 import ../state/camera
 import ../state/layout
 import ../state/rack
 import ./piece_drawing { PatternIcon }
 
-pub view Tray(style: Style) {
+// `missing` is what all of the style's bags lack.
+pub view Tray(style: Style, missing: List<Shortage>) {
   <div class="tray">
-    for part in style.parts key part.id { <TrayPart part={part} style_name={style.name}/> }
+    for part in style.parts key part.id {
+      needed = missing.filter(it => it.part == part).sum(it => it.count)
+      <TrayPart part={part} style_name={style.name} needed={needed}/>
+    }
   </div>
 }
 
 // A click lays the piece in the best place, and a drag lets the cutter choose.
-view TrayPart(part: Part, style_name: Str) {
+view TrayPart(part: Part, style_name: Str, needed: Int) {
   var is_pressed = false
   var was_carried = false
 
@@ -57,5 +62,8 @@ view TrayPart(part: Part, style_name: Str) {
     <PatternIcon part={part}/>
     <span>{part.name}</span>
     <b class="grade">{part.grade.letter}</b>
+    if needed > 0 {
+      <b class="needed" data-tip="{needed} still to lay">"{needed}"</b>
+    }
   </button>
 }

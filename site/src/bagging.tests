@@ -1,0 +1,107 @@
+import test_tabs { BrowserTab, css, open_tab, wait }
+import ./driving { open_with, saved }
+import ./rules/fixtures { box, lay_sleeve, plain_hide, pose, sleeve, small_workshop }
+import ./rules/leather { Hide }
+import ./rules/pattern { Piece }
+import ./rules/workshop { Workshop }
+
+with test_tabs
+
+fn with_one_laid() -> Workshop {
+  var shop = small_workshop()
+  lay_sleeve(edit shop, 200)
+  shop
+}
+
+fn tally(tab: BrowserTab) -> List<Text> { tab.texts(css(".tally")) }
+
+test "the panel says what's missing, until the bag is complete" {
+  tab = open_with(small_workshop())
+  expect tab.texts(css(".needed")) == ["4", "2"] and tab.is_visible("2 bags not started")
+  tab.click("Lay Panel of Sleeve")
+  expect tab.texts(css(".bag small")) == ["Missing Panel ×1, Lining ×1"]
+  expect tab.texts(css(".needed")) == ["3", "2"] and tab.count(css(".slots .open")) == 2
+  tab.click("Lay Panel of Sleeve")
+  tab.click("Hide H-02")
+  tab.click("Lay Lining of Sleeve")
+  expect tab.texts(css(".bag small")) == ["Complete, from H-01, H-02"]
+  expect tally(tab) == ["0 cut · 1 complete · 1 to go"] and tab.has_text(css(".bag"), "Tan")
+}
+
+test "visible pieces of two shades don't make a bag" {
+  var shop = small_workshop()
+  shop.set_quantity(sleeve.id, 1)
+  tab = open_with(shop)
+  tab.click("Lay Panel of Sleeve")
+  tab.click("Lay Lining of Sleeve")
+  tab.click("Hide H-02")
+  tab.click("Lay Panel of Sleeve")
+  expect tab.texts(css(".bag small")) == ["Missing Panel ×1"]
+  expect tab.texts(css(".spare button")) == ["Panel on H-02"]
+  expect not tab.is_visible("Cut Sleeve 1")
+}
+
+test "a refused piece is listed, isn't counted as used, and can be gone to" {
+  var shop = with_one_laid()
+  _ = shop.lay(Piece { part: sleeve.parts[0], hide: 2, pose: pose(0, 600) })
+  tab = open_with(shop)
+
+  // Two panels of 220 by 120 mm, on two square metres.
+  expect tab.texts(css(".usage")) == ["2% used"]
+  tab.click("Panel on H-02")
+  expect tab.texts(css(".caption h2")) == ["H-02 Black"] and tab.texts(css(".usage")) == ["1% used"]
+  expect tab.texts(css(".checks .failed")) == ["Runs off the hide"]
+}
+
+test "cutting a bag fixes its pieces, once the cutter confirms" {
+  tab = open_with(with_one_laid())
+  tab.click("Cut Sleeve 1")
+  tab.click("Cancel")
+  expect tally(tab) == ["0 cut · 1 complete · 1 to go"]
+  tab.click("Cut Sleeve 1")
+  tab.click("Record as cut")
+  expect tab.is_visible("Recorded as B-0001.") and tab.is_visible("1 of 2 cut")
+  expect tally(tab) == ["1 cut · 0 complete · 1 to go"]
+  expect tab.texts(css(".gap")) == ["B-0001", "B-0001"] and tab.count(css(".piece")) == 0
+  expect tab.is_disabled("Clear hide")
+}
+
+test "two tabs can't cut the same bag" {
+  first = open_with(with_one_laid())
+  second = open_tab("/")
+  first.click("Cut Sleeve 1")
+  second.click("Cut Sleeve 1")
+  first.click("Record as cut")
+  second.click("Record as cut")
+  expect second.is_visible("That bag isn't complete any more.")
+  expect saved(second).finished.size == 1
+}
+
+test "the rest of an order is laid out and cut" {
+  tab = open_with(with_one_laid())
+  tab.click("Lay out the rest")
+  wait(1s)
+  expect tab.is_visible("Laid 3 pieces. Every bag is complete.")
+  tab.click("Cut 2 bags")
+  tab.click("Record as cut")
+  expect tab.is_visible("Recorded as B-0001 to B-0002.")
+  expect tally(tab) == ["2 cut · 0 complete · 0 to go"]
+}
+
+test "the page says how many bags it found no room for" {
+  var shop = small_workshop()
+  shop.remove_hide(2)
+  shop.replace_hide(1, Hide { ..plain_hide(), outline: box(0, 0, 900, 130) })
+  shop.set_quantity(sleeve.id, 3)
+  tab = open_with(shop)
+  tab.click("Lay out the rest")
+  wait(1s)
+  expect tab.is_visible("No room was found for 2 bags. Add a hide, or move some pieces.")
+  expect tally(tab) == ["0 cut · 1 complete · 2 to go"]
+}
+
+test "clearing a hide leaves the other hides' pieces" {
+  tab = open_with(with_one_laid())
+  tab.click("Clear hide")
+  expect tab.texts(css(".bag small")) == ["Missing Panel ×2"]
+}

@@ -1,0 +1,88 @@
+// How far the order has got, and the steps that take it further.
+import locale
+import time
+import widgets/dialog
+import widgets/toasts
+import ../nesting/nesting { Nester }
+import ../rules/bags { Bag }
+import ../rules/leather { hide_tag }
+import ../rules/workshop { serial }
+import ./layout
+import ./store
+
+pub live complete = store.current.bags.filter(bag => bag.is_complete())
+pub live incomplete_count = store.current.bags.size - @complete.size
+pub live cut_count = store.shop.finished.count(record => record.order == store.shop.order.number)
+
+// The numbers of the pieces that lie where they can't be cut.
+pub live refused =
+  store.current.findings.keys().filter(id => not store.current.findings[id].is_empty())
+
+// The pieces of the bag that's being pointed at.
+pub var spotlit: List<Int> = []
+
+pub fn spotlight(ids: List<Int>) { @spotlit = ids }
+
+pub fn hide_tags(bag: Bag) -> Text { bag.hides().map(hide_tag).join(", ") }
+
+// The search takes a moment for each bag, so it lets the page draw in between.
+pub action lay_out_the_rest() {
+  skip if running
+
+  layout.select(none)
+  (before, wanted) = (copy store.shop, @incomplete_count)
+  var nester = Nester(before), completed = 0
+  loop {
+    await sleep(1ms)
+    if store.shop != before {
+      toasts.show("The table changed during the search, so nothing was laid.", kind: :warning)
+      return
+    }
+
+    if not nester.complete_a_bag() { break }
+    completed += 1
+  }
+
+  pieces = nester.laid
+  store.change(shop => for piece in pieces { _ = shop.lay(piece) })
+  if completed == wanted {
+    toasts.show(
+      "Laid {pieces.size.with_noun("piece", "pieces")}. Every bag is complete.",
+      kind: :success,
+    )
+  } else {
+    left = (wanted - completed).with_noun("bag", "bags")
+    toasts.show("No room was found for {left}. Add a hide, or move some pieces.", kind: :warning)
+  }
+}
+
+pub fn clear_hide(number: Int) {
+  store.change(shop => shop.lift(shop.pieces.keys().filter(id => shop.pieces[id].hide == number)))
+}
+
+pub action cut(bags: List<Bag>) {
+  skip if running
+
+  pieces = bags.sum(bag => bag.pieces.size).with_noun("piece", "pieces")
+  question = if bags is [bag] {
+    "Record this {bag.style.name} as cut?"
+  } else {
+    "Record {bags.size} bags as cut?"
+  }
+
+  detail = "{pieces} will be fixed in place. Each bag gets a number, and a record of its hides."
+  if not await dialog.confirm(question, detail: detail, accept: "Record as cut") { return }
+
+  now = Clock.now()
+  today = locale.local_date(now) else time.date(now)
+  if store.change(shop => for bag in bags { shop.finish(bag, today) }) is none { return }
+  spotlight([])
+  last = store.shop.finished.size - 1
+  serials = if bags.size == 1 {
+    serial(last)
+  } else {
+    "{serial(last + 1 - bags.size)} to {serial(last)}"
+  }
+
+  toasts.show("Recorded as {serials}.", kind: :success)
+}
