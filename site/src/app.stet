@@ -1,18 +1,55 @@
 // A planner for cutting bags out of irregular hides.
 import icons { Icon }
 import widgets/dialog
+import widgets/shortcuts
 import widgets/toasts
 import widgets/tooltips
+import ./state/commands
+import ./state/store
+import ./views/help { Help }
 import ./views/layout_screen { LayoutScreen }
 
 view Page() {
-  <div class="app">
+  var keys = shortcuts.Listener()
+
+  <div
+    class="app"
+    on.keydown={if @keys.press(event, commands.available) is some(action) { commands.run(action) }}
+  >
     <header class="top">
       <h1><Icon name={icons.scissors}/>"Hide Planner"</h1>
+      <Toolbar/>
     </header>
     <main><LayoutScreen/></main>
+    if commands.shows_help { <Help/> }
     <toasts.ToastList/>
     <dialog.ConfirmDialog/>
     <tooltips.Tooltips/>
+  </div>
+}
+
+view Toolbar() {
+  <div class="toolbar">
+    <button
+      class="ghost icon"
+      aria-label="Undo"
+      data-tip="Undo"
+      disabled={not store.can_undo}
+      on.click={commands.run(:undo)}
+    >
+      <Icon name={icons.undo_2}/>
+    </button>
+    <button
+      class="ghost icon"
+      aria-label="Redo"
+      data-tip="Redo"
+      disabled={not store.can_redo}
+      on.click={commands.run(:redo)}
+    >
+      <Icon name={icons.redo_2}/>
+    </button>
+    <button class="ghost icon" aria-label="Help" data-tip="Help" on.click={commands.run(:help)}>
+      <Icon name={icons.circle_question_mark}/>
+    </button>
   </div>
 }

@@ -13,6 +13,8 @@ body { background: var(--paper) }
 }
 .top h1 { display: flex; align-items: center; gap: .5rem; margin: 0; font-size: 1.25rem; white-space: nowrap }
 .top h1 svg { color: var(--primary-text) }
+.toolbar { display: flex; gap: .1rem; margin-inline-start: auto }
+.help { width: min(36rem, 100%) }
 
 .bench { display: grid; grid-template: minmax(0, 1fr) / 10rem minmax(0, 1fr) 24rem; height: 100% }
 .stage { display: flex; flex-direction: column; min-width: 0 }

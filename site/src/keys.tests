@@ -1,0 +1,62 @@
+import test_tabs { css, open_tab }
+import ./driving { open_with, point, saved }
+import ./rules/fixtures { lay_sleeve, pose, small_workshop }
+import ./rules/workshop { Workshop }
+
+with test_tabs
+
+// Piece 1 is a panel at (200, 200).
+fn with_one_laid() -> Workshop {
+  var shop = small_workshop()
+  lay_sleeve(edit shop, 200)
+  shop
+}
+
+test "a piece is chosen, moved, turned and taken off by the keys alone" {
+  tab = open_with(with_one_laid())
+  tab.focus("Panel, piece 1, accepted")
+  for key in ["down", "down", "up", "left", "shift+right", "r", "r", "shift+r", "."] {
+    tab.press(key)
+  }
+
+  expect saved(tab).pieces[1].pose == pose(191, 210, angle: 16)
+  tab.press("delete")
+  tab.press("delete")
+  expect saved(tab).pieces.keys() == [2, 3]
+}
+
+test "Escape puts a dragged piece back, and letting go then changes nothing" {
+  tab = open_with(with_one_laid())
+  point(tab, 200, 200)
+  tab.pointer_down()
+  point(tab, 900, 700)
+  tab.press("escape")
+  tab.pointer_up()
+  expect saved(tab) == with_one_laid() and tab.is_disabled("Undo")
+}
+
+test "Undo takes back a cut, and Redo records it again" {
+  tab = open_with(with_one_laid())
+  tab.click("Cut Sleeve 1")
+  tab.click("Record as cut")
+  tab.click("Undo")
+  expect saved(tab) == with_one_laid() and tab.is_disabled("Undo")
+  tab.press("ctrl+shift+z")
+  expect tab.texts(css(".gap")) == ["B-0001", "B-0001"]
+}
+
+test "Undo can't erase what another tab has done" {
+  first = open_with(with_one_laid())
+  first.click("Lay Panel of Sleeve")
+  expect not first.is_disabled("Undo")
+  open_tab("/").click("Lay Lining of Sleeve")
+  expect first.count(css(".piece")) == 4 and first.is_disabled("Undo")
+}
+
+test "the help opens and closes" {
+  tab = open_tab("/")
+  tab.press("?")
+  expect tab.is_visible("How it works")
+  tab.click("Close")
+  expect not tab.is_visible("How it works")
+}

@@ -1,0 +1,64 @@
+// What the keys do. One list feeds the keyboard and the help sheet.
+import widgets/shortcuts { Command }
+import ./layout
+import ./store
+
+pub type Action = undo | redo | help | escape | nudge(Int, Int) | turn(Int) | find_a_place | lift
+
+pub var shows_help = false
+
+pub fn close_help() { @shows_help = false }
+
+pub const general: List<Command<Action>> = [
+  Command { id: :undo, label: "Undo", keys: "mod+z" },
+  Command { id: :redo, label: "Redo", keys: "mod+shift+z" },
+  Command { id: :escape, label: "Let go, or cancel", keys: "escape" },
+  Command { id: :help, label: "Help", keys: "?" },
+]
+
+pub const for_a_piece: List<Command<Action>> = [
+  Command { id: :turn(15), label: "Turn right 15°", keys: "r" },
+  Command { id: :turn(-15), label: "Turn left 15°", keys: "shift+r" },
+  Command { id: :turn(1), label: "Turn right 1°", keys: "." },
+  Command { id: :turn(-1), label: "Turn left 1°", keys: "," },
+  Command { id: :find_a_place, label: "Find a place", keys: "f" },
+  Command { id: :lift, label: "Take off the hide", keys: "delete" },
+]
+
+// The help sheet sums these up in a sentence.
+const unlisted_for_a_piece: List<Command<Action>> = [
+  Command { id: :nudge(-10, 0), label: "Move left", keys: "left" },
+  Command { id: :nudge(10, 0), label: "Move right", keys: "right" },
+  Command { id: :nudge(0, -10), label: "Move up", keys: "up" },
+  Command { id: :nudge(0, 10), label: "Move down", keys: "down" },
+  Command { id: :nudge(-1, 0), label: "Nudge left", keys: "shift+left" },
+  Command { id: :nudge(1, 0), label: "Nudge right", keys: "shift+right" },
+  Command { id: :nudge(0, -1), label: "Nudge up", keys: "shift+up" },
+  Command { id: :nudge(0, 1), label: "Nudge down", keys: "shift+down" },
+  Command { id: :lift, label: "Take off the hide", keys: "backspace" },
+]
+
+pub live available = if layout.selected is none {
+  general
+} else {
+  general + for_a_piece + unlisted_for_a_piece
+}
+
+pub fn run(action: Action) {
+  match action {
+    :undo => {
+      layout.let_go()
+      store.step_back()
+    }
+    :redo => {
+      layout.let_go()
+      store.step_forward()
+    }
+    :help => @shows_help = true
+    :escape => layout.escape()
+    :nudge(across, down) => layout.nudge(across, down)
+    :turn(degrees) => layout.turn(degrees)
+    :find_a_place => layout.find_a_place()
+    :lift => layout.lift()
+  }
+}

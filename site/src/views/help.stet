@@ -1,0 +1,30 @@
+// The rules in a cutter's words, and the keys.
+import widgets/dialog
+import widgets/shortcuts
+import ../rules/inspection { stretch_tolerance }
+import ../state/commands
+
+pub view Help() {
+  <dialog.Dialog class="help" aria-label="Help" on.close={commands.close_help()}>
+    <h2>"How it works"</h2>
+    <ul>
+      <li>
+        "A piece is accepted only if all of its face, inside the dashed line, is on leather of its grade or better."
+      </li>
+      <li>
+        "A blemish or poorer leather may fall in the margin, which a seam hides. A hole may not."
+      </li>
+      <li>
+        "A piece that has to be firm, or to give, may be turned up to {stretch_tolerance}° from that direction."
+      </li>
+      <li>
+        "A bag is complete when it has all its pieces, and the visible ones are of one shade."
+      </li>
+      <li>"Once a bag is cut, its pieces are fixed and its hides are on record."</li>
+    </ul>
+    <h3>"Keys"</h3>
+    <p>"The arrows move the chosen piece by 10 mm, or by 1 mm with Shift."</p>
+    <shortcuts.Sheet commands={commands.for_a_piece + commands.general}/>
+    <footer><button on.click={commands.close_help()}>"Close"</button></footer>
+  </dialog.Dialog>
+}
