@@ -25,7 +25,7 @@ pub type Nester {
 }
 
 pub fn Nester.new(shop: Workshop) -> Nester {
-  Nester { shop, sheets: shop.hides.keys().map(number => sheet_of(shop, number, 0)) }
+  Nester { shop, sheets: shop.in_stock().map(number => sheet_of(shop, number, 0)) }
 }
 
 // Completes one more bag, or returns false if it can't. It lays all that the bag lacks or nothing,

@@ -1,7 +1,7 @@
 // The room that's left on a hide, kept as bands across the table so that it's quick to search.
 // It errs toward less room, and only proposes places. Inspection has the last word.
+import ../rules/figures { table_top }
 import ../rules/outline { Outline, Point }
-import ../rules/tracing { table_top }
 
 // In millimetres.
 pub const band_height = 5

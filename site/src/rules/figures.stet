@@ -1,5 +1,5 @@
 // Figures are drawn with floats, and rounded to an Outline once they're in place.
-import ./outline { Outline, Point }
+import ./outline { Bounds, Outline, Point }
 
 // In millimetres, with y running down the screen.
 pub data Vec { x: F64, y: F64 }
@@ -35,6 +35,18 @@ pub fn Vec.rounded(self) -> Point {
 }
 
 pub fn outline_of(corners: [Vec]) -> Outline { Outline(corners.map(corner => corner.rounded())) }
+
+// The cutting table, which is large enough for a whole buffalo hide.
+pub const table_top = Bounds { left: 0, top: 0, right: 3000, bottom: 2200 }
+
+pub fn is_on_table(point: Point) -> Bool {
+  0 <= point.x <= table_top.right and 0 <= point.y <= table_top.bottom
+}
+
+// The nearest place on the table.
+pub fn on_table(at: Vec) -> Vec {
+  Vec { x: at.x.clamp(0.0, F64(table_top.right)), y: at.y.clamp(0.0, F64(table_top.bottom)) }
+}
 
 // A quarter of a circle, clockwise from the angle `from`.
 pub fn quarter(middle: Vec, radius: F64, from: F64) -> List<Vec> {

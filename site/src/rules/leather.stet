@@ -1,6 +1,6 @@
 // A hide, and what the cutter has marked on it.
 import json { Json }
-import ./figures { Angle }
+import ./figures { Angle, is_on_table }
 import ./outline { Outline, Point }
 
 pub table Grade | letter: Str | title: Str | rank: Int {
@@ -36,7 +36,8 @@ pub data Hide is Json {
   stretch: Angle,
   outline: Outline,
   marks: List<Mark>,
-}
+  is_put_away: Bool = false,
+} where outline.corners.all(is_on_table)
 
 // The grade that the zones give a point, leaving aside any blemish there.
 pub fn Hide.grade_at(self, point: Point) -> Grade {

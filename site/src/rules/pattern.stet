@@ -1,6 +1,6 @@
 // The patterns of a bag, and the pieces that are laid on a hide from them.
 import json { Json }
-import ./figures { Angle, Vec, outline_of, quarter, widened }
+import ./figures { Angle, Vec, is_on_table, outline_of, quarter, widened }
 import ./leather { Grade }
 import ./outline { Outline, Point }
 
@@ -51,7 +51,7 @@ pub data Style is Json { id: Int, name: Text, look: Look, parts: List<Part> }
 pub fn Style.piece_count(self) -> Int { @parts.sum(part => Int(part.count)) }
 
 // Where a piece's middle is, and which way its length runs.
-pub data Pose { at: Point, angle: Angle }
+pub data Pose { at: Point, angle: Angle } where is_on_table(at)
 
 // `hide` is the number of the hide that it lies on.
 pub data Piece is Json { part: Part, hide: Int, pose: Pose }

@@ -1,14 +1,7 @@
 // Turns what the cutter draws into outlines.
 import random
-import ./figures { Vec, outline_of }
+import ./figures { Vec, outline_of, table_top }
 import ./outline { Bounds, Outline }
-
-// The cutting table, which is large enough for a whole buffalo hide.
-pub const table_top = Bounds { left: 0, top: 0, right: 3000, bottom: 2200 }
-
-pub fn on_table(at: Vec) -> Vec {
-  Vec { x: at.x.clamp(0.0, F64(table_top.right)), y: at.y.clamp(0.0, F64(table_top.bottom)) }
-}
 
 // A blemish is marked this far beyond where the pointer went.
 const chalk_radius = 6.0

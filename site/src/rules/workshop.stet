@@ -77,16 +77,26 @@ pub fn Workshop.replace_hide(edit self, number: Int, take hide: Hide) {
   @hides[number] = hide
 }
 
-// The pieces that were laid on it go too.
+// Its uncut pieces go too. A hide that a bag traces back to is only put away.
 pub fn Workshop.remove_hide(edit self, number: Int) {
-  if @has_been_cut_from(number) { fail Refusal.hide_in_record }
-  @pieces.retain((_, piece) => piece.hide != number)
-  @hides.retain((other, _) => other != number)
+  if not @hides.has(number) { fail Refusal.gone }
+  if @has_been_cut_from(number) {
+    @hides[number].is_put_away = true
+    @clear_hide(number)
+  } else {
+    @pieces.retain((_, piece) => piece.hide != number)
+    @hides.retain((other, _) => other != number)
+  }
+}
+
+// The numbers of the hides that can be cut from.
+pub fn Workshop.in_stock(self) -> List<Int> {
+  @hides.keys().filter(number => not @hides[number].is_put_away)
 }
 
 // A piece may be laid anywhere. Whether it's accepted there is worked out afresh by the plan.
 pub fn Workshop.lay(edit self, take piece: Piece) -> Int {
-  if not @hides.has(piece.hide) { fail Refusal.gone }
+  if @hides.get(piece.hide)?.is_put_away != false { fail Refusal.gone }
   id = @next_piece
   @pieces[id] = piece
   @next_piece += 1
@@ -102,6 +112,10 @@ pub fn Workshop.move(edit self, id: Int, pose: Pose) {
 // Takes these pieces off their hides, apart from any that have been cut.
 pub fn Workshop.lift(edit self, ids: [Int]) {
   @pieces.retain((id, _) => @cut_for.has(id) or not ids.has(id))
+}
+
+pub fn Workshop.clear_hide(edit self, number: Int) {
+  @pieces.retain((id, piece) => @cut_for.has(id) or piece.hide != number)
 }
 
 // Adds a style, or replaces the one with its id. Pieces that aren't cut yet follow their patterns.

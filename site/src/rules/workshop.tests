@@ -54,7 +54,9 @@ test "leather that's been cut can't be used again, even by the next order" {
 test "a finished bag's pieces and hides stay as they were recorded" {
   var shop = with_one_cut()
   expect shop.move(1, pose(900, 900)) fails Refusal.already_cut
-  expect shop.remove_hide(2) fails Refusal.hide_in_record
+  shop.remove_hide(2)
+  expect shop.hides[2].source == "Jessore lot 2" and shop.in_stock() == [1]
+  expect shop.lay(Piece { part: lining, hide: 2, pose: pose(900, 900) }) fails Refusal.gone
   expect shop.replace_hide(1, plain_hide(shade: :olive)) fails Refusal.hide_in_record
   shop.lift([1, 2, 3])
   shop.remove_style(sleeve.id)

@@ -9,14 +9,14 @@ pub var shows_help = false
 
 pub fn close_help() { @shows_help = false }
 
-pub const general: List<Command<Action>> = [
+const general: List<Command<Action>> = [
   Command { id: :undo, label: "Undo", keys: "mod+z" },
   Command { id: :redo, label: "Redo", keys: "mod+shift+z" },
   Command { id: :escape, label: "Let go, or cancel", keys: "escape" },
   Command { id: :help, label: "Help", keys: "?" },
 ]
 
-pub const for_a_piece: List<Command<Action>> = [
+const for_a_piece: List<Command<Action>> = [
   Command { id: :turn(15), label: "Turn right 15°", keys: "r" },
   Command { id: :turn(-15), label: "Turn left 15°", keys: "shift+r" },
   Command { id: :turn(1), label: "Turn right 1°", keys: "." },
@@ -24,6 +24,8 @@ pub const for_a_piece: List<Command<Action>> = [
   Command { id: :find_a_place, label: "Find a place", keys: "f" },
   Command { id: :lift, label: "Take off the hide", keys: "delete" },
 ]
+
+pub const listed = for_a_piece + general
 
 // The help sheet sums these up in a sentence.
 const unlisted_for_a_piece: List<Command<Action>> = [

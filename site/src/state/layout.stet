@@ -1,12 +1,11 @@
 // The pieces on the hide that's on the table, and what the cutter is doing with them.
 import widgets/toasts
 import ../nesting/nesting
-import ../rules/figures { Vec, angle_of }
+import ../rules/figures { Vec, angle_of, on_table }
 import ../rules/inspection { Finding, inspect }
 import ../rules/leather { hide_tag }
 import ../rules/pattern { Footprint, Part, Piece, Pose }
 import ../rules/plan { Placed }
-import ../rules/tracing { on_table }
 import ./rack
 import ./store
 

@@ -56,9 +56,7 @@ pub action lay_out_the_rest() {
   }
 }
 
-pub fn clear_hide(number: Int) {
-  store.change(shop => shop.lift(shop.pieces.keys().filter(id => shop.pieces[id].hide == number)))
-}
+pub fn clear_hide(number: Int) { store.change(shop => shop.clear_hide(number)) }
 
 pub action cut(bags: List<Bag>) {
   skip if running

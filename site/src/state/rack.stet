@@ -5,12 +5,10 @@ import ./store
 
 var chosen: Int? = none
 
+pub live stock = store.shop.in_stock()
+
 // If the chosen hide has gone, as after Undo, the first takes its place.
-pub live number: Int? = if @chosen is some(it) and store.shop.hides.has(it) {
-  it
-} else {
-  store.shop.hides.keys().first()
-}
+pub live number: Int? = if @chosen is some(it) and @stock.has(it) { it } else { @stock.first() }
 
 pub live hide: Hide? = store.shop.hides.get(@number else -1)
 

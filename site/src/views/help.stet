@@ -24,7 +24,7 @@ pub view Help() {
     </ul>
     <h3>"Keys"</h3>
     <p>"The arrows move the chosen piece by 10 mm, or by 1 mm with Shift."</p>
-    <shortcuts.Sheet commands={commands.for_a_piece + commands.general}/>
+    <shortcuts.Sheet commands={commands.listed}/>
     <footer><button on.click={commands.close_help()}>"Close"</button></footer>
   </dialog.Dialog>
 }

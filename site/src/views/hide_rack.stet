@@ -6,7 +6,9 @@ import ./svg { points, view_box }
 
 pub view Rack(children: view()) {
   <section class="rack" aria-label="Hides">
-    for number, hide in store.shop.hides key number { <RackedHide number={number} hide={hide}/> }
+    for number in rack.stock {
+      <RackedHide number={number} hide={store.shop.hides[number]}/>
+    }
     children()
   </section>
 }
