@@ -3,6 +3,7 @@
 @import "./styles/table.css";
 @import "./styles/pieces.css";
 @import "./styles/bags.css";
+@import "./styles/marking.css";
 
 @palette { color: #9a4f22; gray: warm }
 

@@ -2,11 +2,14 @@
 import icons { Icon }
 import widgets/dialog
 import widgets/shortcuts
+import widgets/tabs
 import widgets/toasts
 import widgets/tooltips
 import ./state/commands
+import ./state/screen { Screen }
 import ./state/store
 import ./views/help { Help }
+import ./views/hides_screen { HidesScreen }
 import ./views/layout_screen { LayoutScreen }
 
 view Page() {
@@ -18,9 +21,25 @@ view Page() {
   >
     <header class="top">
       <h1><Icon name={icons.scissors}/>"Hide Planner"</h1>
+      <tabs.Tabs
+        id="screens"
+        aria-label="Screens"
+        items={Screen.all}
+        selected={screen.current}
+        on.select={screen.go_to(value)}
+      >
+        view label(it) { {it.title} }
+      </tabs.Tabs>
       <Toolbar/>
     </header>
-    <main><LayoutScreen/></main>
+    <main>
+      <tabs.Panel id="screens" class="screen">
+        match screen.current {
+          :hides => <HidesScreen/>
+          :layout => <LayoutScreen/>
+        }
+      </tabs.Panel>
+    </main>
     if commands.shows_help { <Help/> }
     <toasts.ToastList/>
     <dialog.ConfirmDialog/>

@@ -13,6 +13,9 @@ body { background: var(--paper) }
 }
 .top h1 { display: flex; align-items: center; gap: .5rem; margin: 0; font-size: 1.25rem; white-space: nowrap }
 .top h1 svg { color: var(--primary-text) }
+.top [role=tablist] { align-self: stretch; margin: 0; border: 0; box-shadow: none }
+.top [role=tab] { height: auto; font-size: 1rem }
+.screen { height: 100%; margin: 0; padding: 0 }
 .toolbar { display: flex; gap: .1rem; margin-inline-start: auto }
 .help { width: min(36rem, 100%) }
 

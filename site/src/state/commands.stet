@@ -1,9 +1,20 @@
 // What the keys do. One list feeds the keyboard and the help sheet.
 import widgets/shortcuts { Command }
 import ./layout
+import ./marking
 import ./store
 
-pub type Action = undo | redo | help | escape | nudge(Int, Int) | turn(Int) | find_a_place | lift
+pub type Action =
+  | undo
+  | redo
+  | help
+  | escape
+  | nudge(Int, Int)
+  | turn(Int)
+  | find_a_place
+  | lift
+  | remove_mark
+  | take_back_a_point
 
 pub var shows_help = false
 
@@ -40,10 +51,29 @@ const unlisted_for_a_piece: List<Command<Action>> = [
   Command { id: :lift, label: "Take off the hide", keys: "backspace" },
 ]
 
-pub live available = if layout.selected is none {
-  general
+const for_a_mark: List<Command<Action>> = [
+  Command { id: :remove_mark, label: "Remove the mark", keys: "delete" },
+  Command { id: :remove_mark, label: "Remove the mark", keys: "backspace" },
+]
+
+// While a line is being drawn, Undo takes back its last point.
+const for_a_line: List<Command<Action>> = [
+  Command { id: :take_back_a_point, label: "Take back a point", keys: "backspace" },
+  Command { id: :take_back_a_point, label: "Take back a point", keys: "mod+z" },
+]
+
+const with_a_piece = general + for_a_piece + unlisted_for_a_piece
+const with_a_mark = general + for_a_mark
+const with_a_line = for_a_line + general
+
+pub live available = if not marking.line.points.is_empty() {
+  with_a_line
+} else if marking.selected is not none {
+  with_a_mark
+} else if layout.selected is not none {
+  with_a_piece
 } else {
-  general + for_a_piece + unlisted_for_a_piece
+  general
 }
 
 pub fn run(action: Action) {
@@ -57,10 +87,15 @@ pub fn run(action: Action) {
       store.step_forward()
     }
     :help => @shows_help = true
-    :escape => layout.escape()
+    :escape => {
+      layout.escape()
+      marking.cancel()
+    }
     :nudge(across, down) => layout.nudge(across, down)
     :turn(degrees) => layout.turn(degrees)
     :find_a_place => layout.find_a_place()
     :lift => layout.lift()
+    :remove_mark => marking.remove_selected()
+    :take_back_a_point => marking.take_back_a_point()
   }
 }

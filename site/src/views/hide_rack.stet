@@ -1,6 +1,7 @@
 // The hides in stock, from which one is chosen for the table.
 import ../rules/leather { Hide, hide_tag, square_feet }
 import ../state/rack
+import ../state/screen
 import ../state/store
 import ./svg { points, view_box }
 
@@ -20,7 +21,7 @@ view RackedHide(number: Int, hide: Hide) {
     class="plain racked"
     aria-label="Hide {hide_tag(number)}"
     aria-pressed={rack.number == number}
-    on.click={rack.show(number)}
+    on.click={screen.show_hide(number)}
   >
     <svg viewBox={view_box(hide.outline.bounds, room: 20)} aria-hidden="true">
       <polygon class="small-skin" points={points(hide.outline)} fill={hide.shade.color}/>

@@ -12,6 +12,7 @@ pub view Table(
   label: Str,
   subject: Bounds,
   is_held: Bool,
+  is_drawing: Bool = false,
   children: view(),
   on.press: Vec,
   on.drag: Vec,
@@ -44,7 +45,7 @@ pub view Table(
     }
   }
 
-  <div class="table">
+  <div class="table" class.drawing={is_drawing}>
     <svg
       id="table"
       role="group"

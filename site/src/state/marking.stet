@@ -1,0 +1,131 @@
+// Marks the zones and flaws of the hide that's on the table.
+import widgets/toasts
+import ../rules/figures { Angle, Vec, angle_of, outline_of }
+import ../rules/leather { Hide, Mark, MarkKind }
+import ../rules/outline { Outline }
+import ../rules/trace { Trace }
+import ../rules/tracing { patch_round }
+import ../rules/workshop { Refusal }
+import ./rack
+import ./store
+
+pub table Tool | title: Str | hint: Str {
+  pick         | "Select"   | "Click a mark to choose it, and drag to move the table. Choose a tool to add a mark."
+  good         | "Grade B"  | "Draw round the zone, or click its corners. It may run past the hide's edge."
+  utility      | "Grade C"  | "Draw round the zone, or click its corners. It may run past the hide's edge."
+  stretchy     | "Stretchy" | "Draw round the loose leather, and then set the way that it gives."
+  blemish      | "Blemish"  | "Click on a bite, drag along a scar, or draw round a brand."
+  hole         | "Hole"     | "Click on a pinhole, drag along a cut, or draw round a hole."
+}
+
+pub var tool = Tool.pick
+pub var line = Trace()
+
+// The mark itself is kept, since Undo or another tab may change its place in the list.
+var chosen: Mark? = none
+
+pub live selected: Mark? = if @chosen is some(mark)
+    and rack.hide is some(hide)
+    and hide.marks.has(mark) {
+  mark
+} else {
+  none
+}
+
+pub fn use(next: Tool) {
+  cancel()
+  @tool = next
+}
+
+pub fn select(mark: Mark?) { @chosen = mark }
+
+pub fn cancel() { (@line, @chosen) = (Trace(), none) }
+
+pub fn press(at: Vec, reach: F64) {
+  if @tool is :pick { select(mark_at(at, reach)) } else { @line.press(at) }
+}
+
+// Small marks lie inside large ones, so the smallest wins. A flaw may be missed by a little.
+fn mark_at(at: Vec, reach: F64) -> Mark? {
+  under = (try rack.hide).marks.filter(mark => {
+    mark.area.has(at.rounded()) or (Vec.at(mark.area.bounds.middle()) - at).length() <= reach
+  })
+
+  under.min_by(mark => mark.area.area())
+}
+
+pub fn drag(to: Vec, reach: F64) { @line.drag(to, reach) }
+pub fn interrupt() { @line.interrupt() }
+pub fn take_back_a_point() { @line.take_back_a_point() }
+
+pub fn release(reach: F64) {
+  if not @line.is_pressed() { return }
+  if @line.release(reach) is not :open or @tool is :blemish | :hole { finish() }
+}
+
+pub fn finish() {
+  points = replace(edit @line, Trace()).points
+  hide = rack.hide else return
+  area = if @tool is :blemish | :hole { patch_round(points) } else { outline_of(points) }
+  if area.spot_on(hide.outline) is none {
+    toasts.show("That doesn't take in any of the hide, so nothing was marked.", kind: :warning)
+    return
+  }
+
+  mark = Mark { kind: kind_for(@tool, hide, area) else return, area }
+  change_hide(it => it.marks.push(copy mark))
+  select(mark)
+}
+
+fn kind_for(drawn_with: Tool, hide: Hide, area: Outline) -> MarkKind? {
+  match drawn_with {
+    :pick => none
+    :good => MarkKind.zone(:b)
+    :utility => MarkKind.zone(:c)
+    :stretchy => MarkKind.stretchy(outward(hide, area))
+    :blemish => MarkKind.blemish
+    :hole => MarkKind.hole
+  }
+}
+
+// A loose edge mostly gives away from the middle of the hide, which makes a fair first guess.
+fn outward(hide: Hide, area: Outline) -> Angle {
+  degrees = (Vec.at(area.bounds.middle()) - Vec.at(hide.outline.bounds.middle())).degrees()
+  angle_of(5 * (degrees / 5.0).round().to_int_clamped(-36, 36)) % 180
+}
+
+pub fn remove_selected() {
+  mark = copy @selected else return
+  change_hide(it => it.marks.retain(other => other != mark))
+}
+
+pub fn turn_selected(degrees: Int) {
+  before = copy @selected else return
+  after = Mark { kind: :stretchy(angle_of(degrees)), area: before.area }
+  change_hide(it => if it.marks.find(before) is some(position) { it.marks[position] = copy after })
+  select(after)
+}
+
+// Changes the hide that's on the table.
+pub fn change_hide(make_change: pure fn(edit Hide)) {
+  number = rack.number else return
+  store.change(shop => {
+    var hide = copy shop.hides.get(number) else fail Refusal.gone
+    make_change(edit hide)
+    shop.replace_hide(number, hide)
+  })
+}
+
+pub fn remove_hide() {
+  number = rack.number else return
+  store.change(shop => shop.remove_hide(number))
+}
+
+pub fn bring_back(number: Int) {
+  store.change(shop => shop.replace_hide(number, Hide {
+    ..copy shop.hides[number],
+    is_put_away: false,
+  }))
+
+  rack.show(number)
+}

@@ -1,0 +1,81 @@
+// The screen where hides are marked.
+import ../rules/figures { Vec }
+import ../rules/leather { Hide, hide_tag }
+import ../state/camera
+import ../state/layout
+import ../state/marking
+import ../state/rack
+import ./caption { Caption }
+import ./hide_drawing { HideDrawing }
+import ./hide_panel { HidePanel, PutAway }
+import ./hide_rack { Rack }
+import ./legend { Legend }
+import ./svg { points }
+import ./table { Table }
+import ./trace_drawing { TraceDrawing }
+
+pub view HidesScreen() {
+  <div class="bench">
+    <Rack/>
+    <div class="stage">
+      if rack.number is some(number) and rack.hide is some(hide) {
+        <Caption number={number} hide={hide}/>
+        <MarkingTable number={number} hide={hide}/>
+        <div class="strip">
+          <div class="row">
+            <p>{marking.tool.hint}</p>
+            if not marking.line.points.is_empty() and not marking.line.is_pressed() {
+              <button
+                class="small primary"
+                disabled={marking.line.points.size < 3}
+                on.click={marking.finish()}
+              >
+                "Close the zone"
+              </button>
+              <button class="small" on.click={marking.cancel()}>"Cancel"</button>
+            }
+          </div>
+          <Legend/>
+        </div>
+      }
+    </div>
+    <aside class="side">
+      if rack.number is some(number) and rack.hide is some(hide) {
+        <HidePanel key={number} number={number} hide={hide}/>
+      }
+      <PutAway/>
+    </aside>
+  </div>
+}
+
+view MarkingTable(number: Int, hide: Hide) {
+  var pointer: Vec? = none
+  live reach = camera.reach(hide.outline.bounds)
+
+  <Table
+    label="Hide {hide_tag(number)} on the table"
+    subject={hide.outline.bounds}
+    is_held={marking.line.is_pressed()}
+    is_drawing={marking.tool is not :pick}
+    on.press={
+      marking.press(value, @reach)
+      @pointer = none
+    }
+    on.drag={marking.drag(value, @reach)}
+    on.hover={@pointer = value}
+    on.release={marking.release(@reach)}
+    on.interrupt={marking.interrupt()}
+  >
+    <HideDrawing hide={hide}/>
+    for shown in layout.on_hide {
+      <polygon
+        class="trace-of-piece"
+        class.refused={not shown.findings.is_empty()}
+        class.is-cut={shown.cut_for is not none}
+        points={points(shown.footprint.cut)}
+      />
+    }
+    if marking.selected is some(mark) { <polygon class="chosen-mark" points={points(mark.area)}/> }
+    <TraceDrawing points={marking.line.points} pointer={@pointer} reach={@reach}/>
+  </Table>
+}
