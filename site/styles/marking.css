@@ -24,3 +24,16 @@
 .shades input:checked { box-shadow: 0 0 0 2px var(--paper), 0 0 0 4px var(--foreground) }
 .shades input::before { content: none }
 .direction span { display: flex; align-items: center; gap: .4rem }
+
+.table-edge { fill: none; stroke: #fff6e366; stroke-dasharray: 6 6; vector-effect: non-scaling-stroke }
+.backdrop { pointer-events: none; opacity: .85 }
+.backdrop img { display: block; width: 100%; max-width: none; height: auto }
+.over-photo .skin, .over-photo .skin-shadow { fill: none }
+.over-photo .zones { opacity: .5 }
+.over-photo .flaw { fill-opacity: .3 }
+.typical { display: grid; grid-template-columns: repeat(3, minmax(0, 1fr)); gap: .4rem }
+.typical .racked { width: auto; border-color: var(--border) }
+.racked.new { align-content: center; gap: .25rem; padding-block: .9rem; border: 1px dashed var(--muted-foreground); color: var(--primary-text) }
+.racked.new svg { width: 1.25rem; height: 1.25rem; margin: 0 }
+.no-hides { display: grid; flex: 1; place-content: center; justify-items: center; gap: .75rem; padding: 3rem 1.5rem; background: var(--mat); color: var(--chalk); text-align: center }
+.no-hides > h2, .no-hides > p { margin: 0; color: inherit }

@@ -3,6 +3,7 @@ import widgets/shortcuts { Command }
 import ./layout
 import ./marking
 import ./store
+import ./outlining
 
 pub type Action =
   | undo
@@ -66,7 +67,7 @@ const with_a_piece = general + for_a_piece + unlisted_for_a_piece
 const with_a_mark = general + for_a_mark
 const with_a_line = for_a_line + general
 
-pub live available = if not marking.line.points.is_empty() {
+pub live available = if not (marking.line.points.is_empty() and outlining.line.points.is_empty()) {
   with_a_line
 } else if marking.selected is not none {
   with_a_mark
@@ -90,12 +91,16 @@ pub fn run(action: Action) {
     :escape => {
       layout.escape()
       marking.cancel()
+      outlining.interrupt()
     }
     :nudge(across, down) => layout.nudge(across, down)
     :turn(degrees) => layout.turn(degrees)
     :find_a_place => layout.find_a_place()
     :lift => layout.lift()
     :remove_mark => marking.remove_selected()
-    :take_back_a_point => marking.take_back_a_point()
+    :take_back_a_point => {
+      marking.take_back_a_point()
+      outlining.take_back_a_point()
+    }
   }
 }

@@ -6,6 +6,7 @@ import ../rules/outline { Outline }
 import ../rules/trace { Trace }
 import ../rules/tracing { patch_round }
 import ../rules/workshop { Refusal }
+import ./camera
 import ./rack
 import ./store
 
@@ -119,6 +120,8 @@ pub fn change_hide(make_change: pure fn(edit Hide)) {
 pub fn remove_hide() {
   number = rack.number else return
   store.change(shop => shop.remove_hide(number))
+  cancel()
+  camera.reset()
 }
 
 pub fn bring_back(number: Int) {
@@ -127,5 +130,6 @@ pub fn bring_back(number: Int) {
     is_put_away: false,
   }))
 
+  cancel()
   rack.show(number)
 }

@@ -1,6 +1,7 @@
 // Which of the page's screens is showing.
 import ./layout
 import ./marking
+import ./outlining
 import ./progress
 import ./rack
 
@@ -17,13 +18,20 @@ pub fn go_to(next: Screen) {
 }
 
 pub fn show_hide(number: Int) {
-  if number != rack.number { drop_everything() }
+  if number != rack.number or outlining.target is not none { drop_everything() }
   rack.show(number)
+}
+
+pub fn trace_a_hide() {
+  if outlining.target == :new_hide { return }
+  go_to(:hides)
+  outlining.begin(:new_hide)
 }
 
 // Whatever was chosen or half drawn is dropped, so that no key acts on something out of sight.
 fn drop_everything() {
   layout.select(none)
   marking.cancel()
+  outlining.cancel()
   progress.spotlight([])
 }

@@ -3,6 +3,7 @@ import icons { Icon }
 import ../rules/figures { Angle, angle_of }
 import ../rules/leather { Grade, Hide, Mark, MarkKind, Shade, hide_tag }
 import ../state/marking { Tool }
+import ../state/outlining
 import ../state/store
 
 pub view HidePanel(number: Int, hide: Hide) {
@@ -17,6 +18,9 @@ pub view HidePanel(number: Int, hide: Hide) {
         </button>
       }
     </div>
+  </section>
+  <section class="stack">
+    <h2>"Its marks"</h2>
     <Marks hide={hide}/>
   </section>
   <section class="stack">
@@ -28,6 +32,9 @@ pub view HidePanel(number: Int, hide: Hide) {
     }
     <Details hide={hide} is_on_record={@is_on_record}/>
     <div class="row">
+      <button disabled={@is_on_record} on.click={outlining.begin(:again(number))}>
+        <Icon name={icons.pencil_line}/>"Trace again"
+      </button>
       <button on.click={marking.remove_hide()}>
         if @is_on_record {
           <Icon name={icons.archive}/>"Put away"

@@ -1,16 +1,24 @@
 // The hides in stock, from which one is chosen for the table.
+import icons { Icon }
 import ../rules/leather { Hide, hide_tag, square_feet }
+import ../state/outlining
 import ../state/rack
 import ../state/screen
 import ../state/store
 import ./svg { points, view_box }
 
-pub view Rack(children: view()) {
+pub view Rack() {
   <section class="rack" aria-label="Hides">
     for number in rack.stock {
       <RackedHide number={number} hide={store.shop.hides[number]}/>
     }
-    children()
+    <button
+      class="plain racked new"
+      aria-pressed={outlining.target == :new_hide}
+      on.click={screen.trace_a_hide()}
+    >
+      <Icon name={icons.pencil_line}/>"Trace a hide"
+    </button>
   </section>
 }
 
@@ -20,7 +28,7 @@ view RackedHide(number: Int, hide: Hide) {
   <button
     class="plain racked"
     aria-label="Hide {hide_tag(number)}"
-    aria-pressed={rack.number == number}
+    aria-pressed={rack.number == number and outlining.target != :new_hide}
     on.click={screen.show_hide(number)}
   >
     <svg viewBox={view_box(hide.outline.bounds, room: 20)} aria-hidden="true">
@@ -29,4 +37,13 @@ view RackedHide(number: Int, hide: Hide) {
     <span><b>{hide_tag(number)}</b>" {hide.shade.title}"</span>
     <small>{square_feet(@area)}</small>
   </button>
+}
+
+// Takes the table's place while the rack is empty.
+pub view NoHides() {
+  <div class="no-hides">
+    <h2>"The table is empty"</h2>
+    <p>"Trace a hide, mark its zones and scars, and then lay your pieces on it."</p>
+    <button class="primary" on.click={screen.trace_a_hide()}>"Trace your first hide"</button>
+  </div>
 }

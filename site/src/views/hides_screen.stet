@@ -1,50 +1,65 @@
-// The screen where hides are marked.
+// The screen where hides are traced and marked.
 import ../rules/figures { Vec }
 import ../rules/leather { Hide, hide_tag }
 import ../state/camera
 import ../state/layout
 import ../state/marking
+import ../state/outlining
+import ../state/photos
 import ../state/rack
 import ./caption { Caption }
 import ./hide_drawing { HideDrawing }
 import ./hide_panel { HidePanel, PutAway }
-import ./hide_rack { Rack }
+import ./hide_rack { NoHides, Rack }
 import ./legend { Legend }
 import ./svg { points }
 import ./table { Table }
 import ./trace_drawing { TraceDrawing }
+import ./tracing_stage { Backdrop, TracingPanel, TracingStage }
 
 pub view HidesScreen() {
   <div class="bench">
     <Rack/>
     <div class="stage">
-      if rack.number is some(number) and rack.hide is some(hide) {
+      if outlining.target is some(target) {
+        <TracingStage target={target}/>
+      } else if rack.number is some(number) and rack.hide is some(hide) {
         <Caption number={number} hide={hide}/>
         <MarkingTable number={number} hide={hide}/>
-        <div class="strip">
-          <div class="row">
-            <p>{marking.tool.hint}</p>
-            if not marking.line.points.is_empty() and not marking.line.is_pressed() {
-              <button
-                class="small primary"
-                disabled={marking.line.points.size < 3}
-                on.click={marking.finish()}
-              >
-                "Close the zone"
-              </button>
-              <button class="small" on.click={marking.cancel()}>"Cancel"</button>
-            }
-          </div>
-          <Legend/>
-        </div>
+        <MarkingStrip/>
+      } else {
+        <NoHides/>
       }
     </div>
     <aside class="side">
-      if rack.number is some(number) and rack.hide is some(hide) {
-        <HidePanel key={number} number={number} hide={hide}/>
+      if outlining.target is some(target) {
+        <TracingPanel target={target}/>
+      } else {
+        if rack.number is some(number) and rack.hide is some(hide) {
+          <HidePanel key={number} number={number} hide={hide}/>
+        }
+        <PutAway/>
       }
-      <PutAway/>
     </aside>
+  </div>
+}
+
+view MarkingStrip() {
+  <div class="strip">
+    <div class="row">
+      <p>{marking.tool.hint}</p>
+      if not marking.line.points.is_empty() and not marking.line.is_pressed() {
+        <button
+          class="small primary"
+          disabled={marking.line.points.size < 3}
+          on.click={marking.finish()}
+        >
+          "Close the zone"
+        </button>
+        <button class="small" on.click={marking.cancel()}>"Cancel"</button>
+      }
+    </div>
+    <Legend/>
   </div>
 }
 
@@ -66,7 +81,12 @@ view MarkingTable(number: Int, hide: Hide) {
     on.release={marking.release(@reach)}
     on.interrupt={marking.interrupt()}
   >
-    <HideDrawing hide={hide}/>
+    if photos.of(number, hide.outline) is some(photo) {
+      <Backdrop photo={photo}/>
+      <g class="over-photo"><HideDrawing hide={hide}/></g>
+    } else {
+      <HideDrawing hide={hide}/>
+    }
     for shown in layout.on_hide {
       <polygon
         class="trace-of-piece"

@@ -6,7 +6,7 @@ import ../state/rack
 import ../state/progress
 import ./caption { Caption }
 import ./hide_drawing { HideDrawing }
-import ./hide_rack { Rack }
+import ./hide_rack { NoHides, Rack }
 import ./inspector { Inspector }
 import ./legend { Legend }
 import ./order_panel { OrderPanel }
@@ -38,6 +38,8 @@ pub view LayoutScreen() {
             <Legend/>
           </div>
         }
+      } else {
+        <NoHides/>
       }
     </div>
     <aside class="side"><OrderPanel/></aside>

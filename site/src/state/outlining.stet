@@ -1,0 +1,76 @@
+// Traces the outline of a new hide, or of one that was traced badly.
+import widgets/toasts
+import ../rules/figures { Vec, outline_of }
+import ../rules/leather { Hide, hide_tag }
+import ../rules/outline { Outline }
+import ../rules/trace { Trace }
+import ../rules/tracing { Animal }
+import ./camera
+import ./marking
+import ./photos
+import ./rack
+import ./store
+
+// `again` is for the hide with this number.
+pub type Target = new_hide | again(Int)
+
+// Anything under a hand's breadth square is a slip of the pointer.
+const least_area = 100 * 100
+
+pub var target: Target? = none
+pub var line = Trace()
+
+pub fn begin(next: Target) {
+  marking.use(:pick)
+  camera.reset()
+  photos.discard()
+  if next is :again(number) and rack.hide is some(hide) { photos.take_from(number, hide.outline) }
+  (@target, @line) = (next, Trace())
+}
+
+pub fn cancel() {
+  if @target is not none { camera.reset() }
+  (@target, @line) = (none, Trace())
+}
+
+pub fn press(at: Vec) { @line.press(at) }
+pub fn drag(to: Vec, reach: F64) { @line.drag(to, reach) }
+pub fn interrupt() { @line.interrupt() }
+pub fn take_back_a_point() { @line.take_back_a_point() }
+
+// A hide takes several strokes, so only coming back to the start ends it.
+pub fn release(reach: F64) {
+  if @line.release(reach) is :closed { finish() }
+}
+
+pub fn finish() {
+  outline = outline_of(@line.points)
+  if outline.area() < least_area {
+    toasts.show("That's too small to be a hide. Go on tracing, or cancel.", kind: :warning)
+    return
+  }
+
+  match @target {
+    some(:again(number)) if number == rack.number => {
+      marking.change_hide(it => it.outline = copy outline)
+      photos.give_to(number, outline)
+    }
+    some(:new_hide) => add(outline)
+    else => {}
+  }
+
+  cancel()
+}
+
+pub fn add_typical(animal: Animal) {
+  add(animal.outline(u64.wrap(Random.below(1_000_000))))
+  cancel()
+}
+
+fn add(outline: Outline) {
+  hide = Hide { source: "", shade: :natural, grade: :a, stretch: 90, outline, marks: [] }
+  number = store.change(shop => shop.add_hide(copy hide)) else return
+  photos.give_to(number, outline)
+  rack.show(number)
+  toasts.show("{hide_tag(number)} is in stock. Now choose its shade, and mark it.", kind: :success)
+}
