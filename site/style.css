@@ -4,6 +4,7 @@
 @import "./styles/pieces.css";
 @import "./styles/bags.css";
 @import "./styles/marking.css";
+@import "./styles/sheets.css";
 
 @palette { color: #9a4f22; gray: warm }
 

@@ -11,6 +11,7 @@ import ./state/store
 import ./views/help { Help }
 import ./views/hides_screen { HidesScreen }
 import ./views/layout_screen { LayoutScreen }
+import ./views/order_screen { OrderScreen }
 
 view Page() {
   var keys = shortcuts.Listener()
@@ -35,6 +36,7 @@ view Page() {
     <main>
       <tabs.Panel id="screens" class="screen">
         match screen.current {
+          :order => <OrderScreen/>
           :hides => <HidesScreen/>
           :layout => <LayoutScreen/>
         }

@@ -47,8 +47,12 @@ pub table Look | title: Str {
 }
 
 pub data Style is Json { id: Int, name: Text, look: Look, parts: List<Part> }
+  where Set.of(parts.map(part => part.id)).size == parts.size
 
 pub fn Style.piece_count(self) -> Int { @parts.sum(part => Int(part.count)) }
+
+// The leather in one bag, with its margins, in square millimetres.
+pub fn Style.area(self) -> Int { @parts.sum(part => part.flat().cut.area() * part.count) }
 
 // Where a piece's middle is, and which way its length runs.
 pub data Pose { at: Point, angle: Angle } where is_on_table(at)

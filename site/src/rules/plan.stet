@@ -132,7 +132,5 @@ pub fn neighbours(placed: [Placed], id: Int) -> List<Outline> {
 
 // Has an entry for each bag of the order that isn't finished.
 fn still_to_make(shop: Workshop) -> List<Style> {
-  shop.styles.flat_map(
-    style => List.filled(max(0, shop.ordered(style.id) - shop.made(style.id)), style)
-  )
+  shop.styles.flat_map(style => List.filled(shop.left_to_make(style.id), style))
 }

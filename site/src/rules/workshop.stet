@@ -167,6 +167,10 @@ pub fn Workshop.made(self, style_id: Int) -> Int {
   @finished.count(record => record.order == @order.number and record.bag.style.id == style_id)
 }
 
+pub fn Workshop.left_to_make(self, style_id: Int) -> Size {
+  max(0, @ordered(style_id) - @made(style_id))
+}
+
 // Records that one of the plan's complete bags has been cut.
 pub fn Workshop.finish(edit self, bag: Bag, date: time.Date) {
   claim if fails { identical(self, old self) }

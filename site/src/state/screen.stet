@@ -6,6 +6,7 @@ import ./progress
 import ./rack
 
 pub table Screen | title: Str {
+  order          | "Order"
   hides          | "Hides"
   layout         | "Layout"
 }

@@ -63,7 +63,7 @@ view Marks(hide: Hide) {
         class="plain"
         aria-label="Mark {i + 1}, {title(mark.kind)}"
         aria-pressed={marking.selected == mark}
-        on.click={marking.select(mark)}
+        on.click={marking.select(copy mark)}
       >
         {title(mark.kind)}
       </button>

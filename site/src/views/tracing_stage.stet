@@ -74,7 +74,12 @@ pub view TracingStage(target: Target) {
 
 pub view Backdrop(photo: Photo) {
   <foreignObject class="backdrop" width={photo.width * 10} height={table_top.bottom}>
-    <img file={photo.file} alt="Your photo of the hide" draggable="false" on.error={photos.reject()}/>
+    <img
+      file={photo.file}
+      alt="Your photo of the hide"
+      draggable="false"
+      on.error={photos.reject()}
+    />
   </foreignObject>
   <rect width={table_top.right} height={table_top.bottom} fill="url(#grid)"/>
 }

@@ -1,0 +1,112 @@
+import test_tabs { BrowserTab, css, role, wait }
+import ./driving { open_with, saved }
+import ./rules/fixtures { lay_sleeve, small_workshop }
+
+with test_tabs
+
+// One of the two sleeves is laid out.
+fn open_order() -> BrowserTab {
+  var shop = small_workshop()
+  lay_sleeve(edit shop, 200)
+  tab = open_with(shop)
+  tab.click("Order")
+  tab
+}
+
+fn field(piece: Int, name: Str) -> Text { css("[aria-label='Piece {piece}'] [name={name}]") }
+
+test "the totals follow the quantity, and leave out what's been cut" {
+  tab = open_order()
+  tab.type("Bags of Sleeve", "10")
+  tab.press("enter")
+
+  // A sleeve is three pieces of 220 by 120 mm, which is 0.8525 square feet.
+  expect tab.texts(css(".stats dd")) == ["10", "10", "8.5 sq ft"]
+  expect tab.is_visible("3 pieces, 0.9 sq ft")
+  tab.click("Layout")
+  tab.click("Cut Sleeve 1")
+  tab.click("Record as cut")
+  tab.click("Order")
+  expect tab.texts(css(".stats dd")) == ["10", "9", "7.7 sq ft"]
+}
+
+test "a quantity that makes no sense isn't saved" {
+  tab = open_order()
+  tab.type("Bags of Sleeve", each("-1", "100", "2.5", ""))
+  tab.press("tab")
+  expect saved(tab).ordered(3) == 2
+}
+
+test "a new style is typed in, ordered and laid out" {
+  tab = open_order()
+  tab.click("New style")
+  tab.type("Style name", "Belt bag")
+  tab.type(field(1, "name"), "Front")
+  tab.type(field(1, "count"), "2")
+  tab.click("Add a piece")
+  tab.click("Add a piece")
+  for (name, text) in [
+    ("name", "Belt"), ("length", "900"), ("width", "25"), ("margin", "0"), ("stretch", "firm"),
+  ] {
+    tab.type(field(3, name), text)
+  }
+
+  tab.click(field(3, "visible"))
+  tab.click("Remove piece 2")
+  tab.click("Save style")
+  expect tab.texts(css("[aria-label='Belt bag'] .parts small")) == [
+    "200 × 150 mm · 10 mm margin",
+    "900 × 25 mm · raw edge · firm along its length · inside, any shade",
+  ]
+
+  tab.type("Bags of Belt bag", "1")
+  tab.click("Layout")
+  tab.click("Lay out the rest")
+  wait(1s)
+  expect tab.is_visible("Laid 6 pieces. Every bag is complete.")
+}
+
+test "a half-filled form says what it needs, and Cancel saves nothing" {
+  tab = open_order()
+  tab.click("New style")
+  tab.click("Save style")
+  expect tab.texts(role(:alert)) == ["Give the style a name."]
+  tab.type("Style name", "Wallet")
+  expect tab.texts(role(:alert)) == ["Give each piece a name."]
+  tab.type(field(1, "name"), "Back")
+  tab.type(field(1, "width"), "")
+  expect tab.texts(role(:alert)) == ["Fill in all the numbers for Back."]
+  tab.type(field(1, "width"), "5")
+  tab.click("Save style")
+  tab.click("Remove piece 1")
+  expect tab.texts(role(:alert)) == ["A bag needs at least one piece."]
+  tab.click("Cancel")
+  expect saved(tab).styles.size == 1
+}
+
+test "a pattern that grows is inspected again where it lies" {
+  tab = open_order()
+  tab.click("Edit Sleeve")
+  tab.type(field(1, "length"), "290")
+  tab.click("Save style")
+  tab.click("Layout")
+  expect tab.texts(css(".strays.refused button")) == ["Panel on H-01", "Panel on H-01"]
+}
+
+test "the next order starts empty, after a warning about this one" {
+  tab = open_order()
+  tab.click("Start the next order")
+  expect tab.has_text(role(:dialog), "This one still has 2 bags to cut.")
+  tab.click("Start it")
+  expect tab.is_visible("Order 2")
+    and tab.value("Customer") == ""
+    and tab.value("Bags of Sleeve") == "0"
+  expect saved(tab).pieces.is_empty()
+}
+
+test "removing a style takes its pieces off the hides" {
+  tab = open_order()
+  tab.click("Remove Sleeve")
+  tab.click(css("dialog button", text: "Remove"))
+  expect tab.count(css(".style-sheet")) == 0 and saved(tab).pieces.is_empty()
+}
