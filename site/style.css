@@ -5,6 +5,7 @@
 @import "./styles/bags.css";
 @import "./styles/marking.css";
 @import "./styles/sheets.css";
+@import "./styles/records.css";
 
 @palette { color: #9a4f22; gray: warm }
 

@@ -12,6 +12,7 @@ import ./views/help { Help }
 import ./views/hides_screen { HidesScreen }
 import ./views/layout_screen { LayoutScreen }
 import ./views/order_screen { OrderScreen }
+import ./views/records_screen { RecordsScreen }
 
 view Page() {
   var keys = shortcuts.Listener()
@@ -39,6 +40,7 @@ view Page() {
           :order => <OrderScreen/>
           :hides => <HidesScreen/>
           :layout => <LayoutScreen/>
+          :records => <RecordsScreen/>
         }
       </tabs.Panel>
     </main>

@@ -9,6 +9,7 @@ pub table Screen | title: Str {
   order          | "Order"
   hides          | "Hides"
   layout         | "Layout"
+  records | "Records"
 }
 
 pub var current = Screen.layout
