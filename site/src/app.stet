@@ -13,6 +13,7 @@ import ./views/hides_screen { HidesScreen }
 import ./views/layout_screen { LayoutScreen }
 import ./views/order_screen { OrderScreen }
 import ./views/records_screen { RecordsScreen }
+import ./views/toolbar { Toolbar }
 
 view Page() {
   var keys = shortcuts.Listener()
@@ -34,6 +35,9 @@ view Page() {
       </tabs.Tabs>
       <Toolbar/>
     </header>
+    if store.is_unreadable {
+      <p class="alert danger unreadable" role="alert">"What was saved here couldn't be read, so this is the sample. Open a backup from the Workshop menu."</p>
+    }
     <main>
       <tabs.Panel id="screens" class="screen">
         match screen.current {
@@ -48,31 +52,5 @@ view Page() {
     <toasts.ToastList/>
     <dialog.ConfirmDialog/>
     <tooltips.Tooltips/>
-  </div>
-}
-
-view Toolbar() {
-  <div class="toolbar">
-    <button
-      class="ghost icon"
-      aria-label="Undo"
-      data-tip="Undo"
-      disabled={not store.can_undo}
-      on.click={commands.run(:undo)}
-    >
-      <Icon name={icons.undo_2}/>
-    </button>
-    <button
-      class="ghost icon"
-      aria-label="Redo"
-      data-tip="Redo"
-      disabled={not store.can_redo}
-      on.click={commands.run(:redo)}
-    >
-      <Icon name={icons.redo_2}/>
-    </button>
-    <button class="ghost icon" aria-label="Help" data-tip="Help" on.click={commands.run(:help)}>
-      <Icon name={icons.circle_question_mark}/>
-    </button>
   </div>
 }

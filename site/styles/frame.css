@@ -1,12 +1,13 @@
 /* The bar along the top, and the three columns round the table. */
 body { background: var(--paper) }
-.app { display: grid; grid-template: auto minmax(0, 1fr) / minmax(0, 1fr); height: 100dvh }
-.app > main { min-height: 0; overflow: auto }
+.app { display: flex; flex-direction: column; height: 100dvh }
+.app > main { flex: 1; min-height: 0; overflow: auto }
 
 .top {
   display: flex;
   align-items: center;
   gap: 0 1.5rem;
+  flex: none;
   min-height: 3.5rem;
   padding: 0 1rem;
   border-bottom: 1px solid var(--border);
@@ -17,6 +18,9 @@ body { background: var(--paper) }
 .top [role=tab] { height: auto; font-size: 1rem }
 .screen { height: 100%; margin: 0; padding: 0 }
 .toolbar { display: flex; gap: .1rem; margin-inline-start: auto }
+.workshop-menu { display: grid; gap: .4rem }
+.workshop-menu p { margin: 0 0 .25rem }
+.unreadable { margin: .5rem 1rem }
 .help { width: min(36rem, 100%) }
 
 .bench { display: grid; grid-template: minmax(0, 1fr) / 10rem minmax(0, 1fr) 24rem; height: 100% }
@@ -48,4 +52,10 @@ body { background: var(--paper) }
   .racked { width: 7.5rem; font-size: .85rem }
   .racked svg { height: 2.75rem }
   .stage .table { flex: none; height: min(60dvh, 92vw) }
+}
+
+@media screen and (max-width: 44rem) {
+  .top { flex-wrap: wrap; gap: 0; padding-top: .4rem }
+  .top [role=tablist] { order: 1; flex-basis: 100%; height: 2.6rem }
+  .top [role=tab] { flex: 1 }
 }

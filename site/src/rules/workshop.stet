@@ -20,15 +20,16 @@ pub fn serial(position: Int) -> Text { "B-{(position + 1).zero_pad(4)}" }
 pub type Refusal = gone | already_cut | hide_in_record | not_complete
 
 // `cut_for` has the number of each piece that's been cut, and its bag's position in `finished`.
+// No field has a default, or any JSON object would read as an empty workshop.
 pub type Workshop {
-  pub readonly hides: Map<Int, Hide> = Map(),
-  pub readonly styles: List<Style> = [],
-  pub readonly order: Order = Order { number: 1, customer: "", quantities: Map() },
-  pub readonly pieces: Map<Int, Piece> = Map(),
-  pub readonly cut_for: Map<Int, Int> = Map(),
-  pub readonly finished: List<Finished> = [],
-  next_hide: Int = 1,
-  next_piece: Int = 1,
+  pub readonly hides: Map<Int, Hide>,
+  pub readonly styles: List<Style>,
+  pub readonly order: Order,
+  pub readonly pieces: Map<Int, Piece>,
+  pub readonly cut_for: Map<Int, Int>,
+  pub readonly finished: List<Finished>,
+  next_hide: Int,
+  next_piece: Int,
 }
   // No number is given out twice, and every piece has a source hide.
   claim every number, _ in @hides { number < @next_hide }
@@ -48,7 +49,18 @@ pub type Workshop {
 
 pub Workshop is Json
 
-pub fn Workshop.new() -> Workshop { Workshop {} }
+pub fn Workshop.new() -> Workshop {
+  Workshop {
+    hides: Map(),
+    styles: [],
+    order: Order { number: 1, customer: "", quantities: Map() },
+    pieces: Map(),
+    cut_for: Map(),
+    finished: [],
+    next_hide: 1,
+    next_piece: 1,
+  }
+}
 
 pub fn Workshop.is_cut(self, id: Int) -> Bool { @cut_for.has(id) }
 

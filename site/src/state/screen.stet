@@ -1,4 +1,5 @@
 // Which of the page's screens is showing.
+import ./camera
 import ./layout
 import ./marking
 import ./outlining
@@ -28,6 +29,12 @@ pub fn trace_a_hide() {
   if outlining.target == :new_hide { return }
   go_to(:hides)
   outlining.begin(:new_hide)
+}
+
+// For when the whole workshop is replaced.
+pub fn start_afresh() {
+  drop_everything()
+  camera.reset()
 }
 
 // Whatever was chosen or half drawn is dropped, so that no key acts on something out of sight.

@@ -1,0 +1,49 @@
+import json
+import test_tabs { BrowserTab, css, open_tab, role }
+import ./driving { open_with, saved }
+import ./rules/fixtures { small_workshop }
+
+with test_tabs
+
+fn open_backup(tab: BrowserTab, contents: Str) {
+  tab.add_file("backup.json", "application/json", contents.bytes)
+  tab.click("Workshop")
+  tab.type(css("input[type=file]"), "backup.json")
+}
+
+test "a backup brings a workshop to another browser" {
+  home = open_with(small_workshop())
+  home.click("Workshop")
+  home.click("Download a backup")
+
+  away = open_tab("/", browser: "phone")
+  open_backup(away, home.downloads()[0].text())
+  away.click("Replace")
+  expect saved(away) == small_workshop()
+}
+
+test "a file that isn't a sound backup changes nothing" {
+  tab = open_with(small_workshop())
+  with_numbers_reused = json.encode(small_workshop()).replace(`"next_hide":3`, `"next_hide":1`)
+  open_backup(tab, each("", "[1, 2]", `{"name": "another program's file"}`, with_numbers_reused))
+  expect tab.is_visible("That isn't a backup from this page, or it's been damaged.")
+  expect saved(tab) == small_workshop()
+}
+
+test "starting empty can be undone" {
+  tab = open_with(small_workshop())
+  tab.click("Workshop")
+  tab.click("Start an empty workshop")
+  tab.click("Replace")
+  expect tab.is_visible("The table is empty")
+  tab.click("Undo")
+  expect saved(tab) == small_workshop()
+}
+
+test "the page says so if what was saved can't be read" {
+  tab = open_tab("/")
+  expect tab.count(css(".unreadable")) == 0
+  tab.store(:local, "workshop", "\{\"hides\": 7")
+  tab.reload()
+  expect tab.count(css(".unreadable")) == 1
+}

@@ -1,0 +1,41 @@
+// Keeps the whole workshop in a file, and replaces it from one.
+import browser
+import json
+import widgets/dialog
+import widgets/toasts
+import ../rules/workshop { Workshop }
+import ../sample/sample
+import ./screen
+import ./store
+
+pub fn download() { Files.download(File([json.encode(store.shop)], "hide-planner.json")) }
+
+// Reading a workshop tests its claims, so a file that has a piece in two bags isn't opened.
+pub action open(file: File) {
+  queue if running
+
+  text = await Files.read_text(file) else ""
+  match json.try_decode<Workshop>(text) {
+    some(shop) => await replace_with(shop, "Open this backup?")
+    none => toasts.show("That isn't a backup from this page, or it's been damaged.", kind: :error)
+  }
+}
+
+pub action start_empty() {
+  skip if running
+
+  await replace_with(sample.patterns_only(), "Start an empty workshop?")
+}
+
+pub action restore_sample() {
+  skip if running
+
+  await replace_with(sample.workshop(), "Bring back the sample?")
+}
+
+fn replace_with(next: Workshop, question: Str) {
+  detail = "It replaces all the hides, styles and records that are here now."
+  if not await dialog.confirm(question, detail: detail, accept: "Replace", is_destructive: true) { return }
+  screen.start_afresh()
+  store.change(shop => shop = copy next)
+}
