@@ -36,7 +36,9 @@ view Page() {
       <Toolbar/>
     </header>
     if store.is_unreadable {
-      <p class="alert danger unreadable" role="alert">"What was saved here couldn't be read, so this is the sample. Open a backup from the Workshop menu."</p>
+      <p class="alert danger unreadable" role="alert">
+        "What was saved here couldn't be read, so this is the sample. Open a backup from the Workshop menu."
+      </p>
     }
     <main>
       <tabs.Panel id="screens" class="screen">

@@ -1,4 +1,4 @@
-import test_tabs { css, open_tab }
+import test_tabs { css, open_tab, wait }
 
 with test_tabs
 
@@ -10,4 +10,18 @@ test "a first visit shows the sample's hides, and each can be put on the table" 
   tab.click("Hide H-04")
   expect tab.count(css("#table .flaw")) == 1
   expect tab.attribute(css("#table .skin"), "fill") == "#6c6a3c"
+}
+
+test "the sample shows each state of a piece, and can be finished" {
+  set_time_limit(120s)
+  tab = open_tab("/")
+  expect tab.texts(css(".tally")) == ["1 cut · 1 complete · 8 to go"]
+  expect tab.texts(css(".bag small"))
+    == ["Complete, from H-01", "Missing Body ×1, Base ×1, Handle ×2, Inner pocket ×1"]
+
+  tab.click("Flap on H-01")
+  expect tab.texts(css(".checks .failed")) == ["A blemish would show"]
+  tab.click("Lay out the rest")
+  wait(1s)
+  expect tab.texts(css(".tally")) == ["1 cut · 9 complete · 0 to go"]
 }

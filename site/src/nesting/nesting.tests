@@ -14,9 +14,9 @@ fn shades_of_complete_bags(shop: Workshop) -> List<Shade?> {
 }
 
 test "the sample order is laid out in full, with nothing refused or spare" {
-  current = plan.of(nested(sample.workshop()))
-  expect current.bags.size == 7 and current.bags.all(bag => bag.is_complete())
-  expect current.findings.size == 3 * 6 + 2 * 6 + 2 * 4
+  current = plan.of(nested(sample.not_begun()))
+  expect current.bags.size == 10 and current.bags.all(bag => bag.is_complete())
+  expect current.findings.size == 4 * 6 + 3 * 6 + 3 * 4
   expect current.findings.all((_, found) => found.is_empty()) and current.spare.is_empty()
 }
 

@@ -48,7 +48,17 @@ pub fn as_csv(rows: [Entry]) -> Text {
   var out = csv.Writer.for_people(',')
   out.write_row(["Bag", "Style", "Piece", "Hide", "Shade", "Source", "Order", "Customer", "Cut on"])
   for it in rows {
-    out.write_row([it.bag, it.style, it.piece, it.hide, it.shade, it.source, "{it.order}", it.customer, it.date])
+    out.write_row([
+      it.bag,
+      it.style,
+      it.piece,
+      it.hide,
+      it.shade,
+      it.source,
+      "{it.order}",
+      it.customer,
+      it.date,
+    ])
   }
 
   out.take_text()

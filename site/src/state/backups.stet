@@ -8,7 +8,9 @@ import ../sample/sample
 import ./screen
 import ./store
 
-pub fn download() { Files.download(File([json.encode(store.shop)], "hide-planner.json")) }
+pub fn download() {
+  Files.download(File([json.encode(store.shop)], "hide-planner.json"))
+}
 
 // Reading a workshop tests its claims, so a file that has a piece in two bags isn't opened.
 pub action open(file: File) {
@@ -30,12 +32,15 @@ pub action start_empty() {
 pub action restore_sample() {
   skip if running
 
-  await replace_with(sample.workshop(), "Bring back the sample?")
+  await replace_with(sample.first_visit, "Bring back the sample?")
 }
 
 fn replace_with(next: Workshop, question: Str) {
   detail = "It replaces all the hides, styles and records that are here now."
-  if not await dialog.confirm(question, detail: detail, accept: "Replace", is_destructive: true) { return }
+  if not await dialog.confirm(question, detail: detail, accept: "Replace", is_destructive: true) {
+    return
+  }
+
   screen.start_afresh()
   store.change(shop => shop = copy next)
 }

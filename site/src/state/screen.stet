@@ -10,7 +10,7 @@ pub table Screen | title: Str {
   order          | "Order"
   hides          | "Hides"
   layout         | "Layout"
-  records | "Records"
+  records        | "Records"
 }
 
 pub var current = Screen.layout

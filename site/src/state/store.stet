@@ -9,7 +9,7 @@ import ../sample/sample
 var history = undo.History<Workshop>.new(max_steps: 100)
 
 // After another tab's change, Undo here would erase that tab's work.
-live slot = storage.slot("workshop", sample.workshop(), on.outside_change: @history.clear())
+live slot = storage.slot("workshop", sample.first_visit, on.outside_change: @history.clear())
 
 pub live shop = @slot.value
 pub live current = plan.of(@shop)

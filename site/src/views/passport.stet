@@ -1,6 +1,6 @@
 // A finished bag's record, with a map of where each piece lay on its hide.
-import locale
 import icons { Icon }
+import locale
 import widgets/dialog
 import ../rules/bags { Accepted }
 import ../rules/leather { hide_tag }
@@ -21,7 +21,9 @@ pub view Passport(position: Int, record: Finished, on.close) {
       </hgroup>
     </header>
     <div class="origins">
-      for number in @bag.hides() { <Origin number={number} pieces={@bag.pieces.filter(it => it.piece.hide == number)}/> }
+      for number in @bag.hides() {
+        <Origin number={number} pieces={@bag.pieces.filter(it => it.piece.hide == number)}/>
+      }
     </div>
     <footer>
       <button on.click={Window.print()}><Icon name={icons.printer}/>"Print"</button>
@@ -38,19 +40,32 @@ fn summary(record: Finished) -> Text {
 
 view Origin(number: Int, pieces: List<Accepted>) {
   hide = store.shop.hides.get(number) else return
+
   <figure>
-    <svg viewBox={view_box(hide.outline.bounds, room: 30)} role="img" aria-label="Where the pieces lay on {hide_tag(number)}">
+    <svg
+      viewBox={view_box(hide.outline.bounds, room: 30)}
+      role="img"
+      aria-label="Where the pieces lay on {hide_tag(number)}"
+    >
       <polygon class="small-skin" points={points(hide.outline)} fill={hide.shade.color}/>
       for it in pieces key it.id {
         <polygon class="from-here" points={points(it.piece.footprint().cut)}/>
       }
       for i, it in pieces key it.id {
-        <text x={it.piece.pose.at.x} y={it.piece.pose.at.y} font-size={hide.outline.bounds.width() / 28}>"{i + 1}"</text>
+        <text
+          x={it.piece.pose.at.x}
+          y={it.piece.pose.at.y}
+          font-size={hide.outline.bounds.width() / 28}
+        >
+          "{i + 1}"
+        </text>
       }
     </svg>
     <figcaption>
       <h3>"{hide_tag(number)} {hide.shade.title}"</h3>
-      <p class="muted">if hide.source.is_empty() { "No source was noted." } else { {hide.source} }</p>
+      <p class="muted">
+        if hide.source.is_empty() { "No source was noted." } else { {hide.source} }
+      </p>
       <ol>
         for it in pieces key it.id { <li>{it.piece.part.name}</li> }
       </ol>
