@@ -6,6 +6,7 @@
 @import "./styles/marking.css";
 @import "./styles/sheets.css";
 @import "./styles/records.css";
+@import "./styles/print.css";
 
 @palette { color: #9a4f22; gray: warm }
 

@@ -28,6 +28,16 @@ test "the panel says what's missing, until the bag is complete" {
   expect tally(tab) == ["0 cut · 1 complete · 1 to go"] and tab.has_text(css(".bag"), "Tan")
 }
 
+test "each piece is labelled with its bag, and the labels follow a cut" {
+  var shop = with_one_laid()
+  _ = shop.lay(Piece { part: sleeve.parts[0], hide: 1, pose: pose(900, 600) })
+  tab = open_with(shop)
+  expect tab.texts(css(".piece .note")) == ["Sleeve 1", "Sleeve 1", "Sleeve 2"]
+  tab.click("Cut Sleeve 1")
+  tab.click("Record as cut")
+  expect tab.texts(css(".piece .note")) == ["Sleeve 2"] and tab.texts(css(".bag b")) == ["Bag 2"]
+}
+
 test "visible pieces of two shades don't make a bag" {
   var shop = small_workshop()
   shop.set_quantity(sleeve.id, 1)

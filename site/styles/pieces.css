@@ -9,6 +9,7 @@
 .piece.refused .cut { fill: #ff4d3d59; stroke: #ff8577 }
 .piece.refused .face { fill: #e5241459; stroke: #fff }
 .piece text, .gap text { fill: #38200c; font-weight: 600; text-anchor: middle; dominant-baseline: central }
+.piece .note { font-weight: 400 }
 .piece.refused text { fill: white }
 .gap polygon { fill: var(--mat); stroke: #0008 }
 .gap text { fill: #ffffff8c; font-weight: 400 }

@@ -29,7 +29,3 @@
 .origins ol { margin: .5rem 0 0 }
 .from-here { fill: #fff6e3; stroke: #38200c; vector-effect: non-scaling-stroke }
 .origins text { fill: #38200c; stroke: #fff6e3; stroke-width: .3em; stroke-linejoin: round; paint-order: stroke; font-weight: 700; text-anchor: middle; dominant-baseline: central }
-
-@media print {
-  .passport footer { display: none }
-}

@@ -22,4 +22,4 @@
 .caption h2 { margin: 0; color: var(--chalk); font-size: 1.15rem }
 .caption .compass { display: flex; align-items: center; gap: .35rem }
 .caption .row { margin-inline-start: auto }
-.caption button { border-color: #fff3; background: none; color: var(--chalk) }
+.caption button { background: #ffffff1a; color: var(--chalk) }

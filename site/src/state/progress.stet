@@ -6,7 +6,7 @@ import widgets/toasts
 import ../nesting/nesting { Nester }
 import ../rules/bags { Bag }
 import ../rules/leather { hide_tag }
-import ../rules/workshop { serial }
+import ../rules/workshop { Workshop, serial }
 import ./layout
 import ./store
 
@@ -17,6 +17,21 @@ pub live cut_count = store.shop.finished.count(record => record.order == store.s
 // The numbers of the pieces that lie where they can't be cut.
 pub live refused =
   store.current.findings.keys().filter(id => not store.current.findings[id].is_empty())
+
+// The name of the bag that each accepted piece is for, by the piece's number.
+pub live bag_names = names_by_piece(store.shop, store.current.bags)
+
+// A style's bags are numbered on from those that have been cut.
+fn names_by_piece(shop: Workshop, bags: [Bag]) -> Map<Int, Text> {
+  var names = Map<Int, Text>(), numbers = Map<Int, Int>()
+  for bag in bags {
+    edit number = numbers.get_or_insert(bag.style.id, shop.made(bag.style.id))
+    number += 1
+    for it in bag.pieces { names[it.id] = "{bag.style.name} {number}" }
+  }
+
+  names
+}
 
 // The pieces of the bag that's being pointed at.
 pub var spotlit: List<Int> = []

@@ -1,4 +1,5 @@
 // The screen where pieces are laid on the hides.
+import icons { Icon }
 import ../rules/leather { Hide, hide_tag }
 import ../state/camera
 import ../state/layout
@@ -25,6 +26,17 @@ pub view LayoutScreen() {
             on.click={progress.clear_hide(number)}
           >
             "Clear hide"
+          </button>
+          <button
+            class="small"
+            on.click={
+              layout.select(none)
+              camera.reset()
+              await next_draw()
+              Window.print()
+            }
+          >
+            <Icon name={icons.printer}/>"Print"
           </button>
         </Caption>
         <LayoutTable number={number} hide={hide}/>

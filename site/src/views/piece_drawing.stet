@@ -1,6 +1,6 @@
 // Draws pieces: on the hide, and as the little patterns in lists.
 import ../rules/figures { Vec }
-import ../rules/pattern { Part, Piece }
+import ../rules/pattern { Part, Piece, Pose }
 import ../rules/workshop { serial }
 import ../state/layout { Shown }
 import ../state/progress
@@ -8,6 +8,11 @@ import ./svg { points, view_box }
 
 pub view PieceDrawing(shown: Shown) {
   live piece = shown.piece
+  live note = if shown.findings.is_empty() {
+    progress.bag_names.get(shown.id) else ""
+  } else {
+    "Refused"
+  }
 
   if shown.cut_for is some(position) {
     <g class="gap">
@@ -27,23 +32,30 @@ pub view PieceDrawing(shown: Shown) {
     >
       <polygon class="cut" points={points(shown.footprint.cut)}/>
       <polygon class="face" points={points(shown.footprint.face)}/>
-      <PieceLabel piece={@piece} text={@piece.part.name}/>
+      <PieceLabel piece={@piece} text={@piece.part.name} note={@note}/>
     </g>
   }
 }
 
-// The words run along the piece, and are never upside down.
-view PieceLabel(piece: Piece, text: Str) {
-  live angle = if 90 < piece.pose.angle <= 270 { piece.pose.angle - 180 } else { piece.pose.angle }
-  live size =
-    min(34, min(piece.part.width * 3 / 4, piece.part.length * 3 / 2 / max(text.char_count(), 1)))
+// The words run along the piece, and are never upside down. A narrow piece has them on one line.
+view PieceLabel(piece: Piece, text: Str, note: Str = "") {
+  Pose { at, angle } = piece.pose
 
-  <text
-    font-size={@size}
-    transform="translate({piece.pose.at.x} {piece.pose.at.y}) rotate({@angle})"
-  >
-    {text}
-  </text>
+  <g transform="translate({at.x} {at.y}) rotate({if 90 < angle <= 270 { angle - 180 } else { angle }})">
+    if note.is_empty() {
+      <text font-size={font_size(piece.part, text, 34)}>{text}</text>
+    } else if piece.part.width < 70 {
+      <text font-size={font_size(piece.part, "{text} · {note}", 34)}>"{text} · {note}"</text>
+    } else {
+      <text y="-14" font-size={font_size(piece.part, text, 34)}>{text}</text>
+      <text y="20" class="note" font-size={font_size(piece.part, note, 24)}>{note}</text>
+    }
+  </g>
+}
+
+// The largest size, up to `most`, at which the words fit on the part.
+fn font_size(part: Part, words: Str, most: Int) -> Int {
+  min(most, min(part.width * 3 / 4, part.length * 5 / 3 / max(words.char_count(), 1)))
 }
 
 // Rings the chosen piece and each spot that's wrong with it, and adds the knob that turns it.
