@@ -8,13 +8,14 @@
 .meter .is-cut { background: var(--good) }
 .meter .is-complete { background: color-mix(in oklab, var(--good) 50%, var(--paper)) }
 
+.sample-note { font-size: .9rem }
 .strays { display: flex; flex-wrap: wrap; gap: 0 .6rem; padding: .5rem .75rem; border-radius: var(--radius); background: var(--muted); font-size: .9rem }
 .strays.refused { background: color-mix(in oklab, var(--bad) 12%, var(--paper)) }
 .strays.refused > * { color: var(--bad) }
 
 .style-card { display: grid; grid-template-columns: minmax(0, 1fr); gap: .6rem; padding: .75rem }
-.style-card header { display: flex; align-items: baseline; justify-content: space-between; gap: .5rem }
-.style-card h3 { margin: 0; font-size: 1.05rem; overflow-wrap: anywhere }
+.style-card header { display: flex; align-items: baseline; justify-content: space-between; gap: .5rem; margin: 0 }
+.style-card h3 { margin: 0; font-size: 1.15rem; overflow-wrap: anywhere }
 .style-card header small { white-space: nowrap }
 .bags { display: grid; gap: .15rem; margin: 0; padding: 0; list-style: none; font-size: .9rem }
 .bags li { margin: 0 }

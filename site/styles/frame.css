@@ -25,7 +25,7 @@ body { background: var(--paper) }
 
 .bench { display: grid; grid-template: minmax(0, 1fr) / 10rem minmax(0, 1fr) 24rem; height: 100% }
 .stage { display: flex; flex-direction: column; min-width: 0 }
-.side { display: grid; grid-template-columns: minmax(0, 1fr); align-content: start; gap: 1.25rem; padding: 1rem; overflow: auto }
+.side { display: grid; grid-template-columns: minmax(0, 1fr); align-content: start; gap: 1rem; padding: 1rem; overflow: auto }
 .side h2 { margin: 0; font-size: 1.2rem }
 
 .rack { display: flex; flex-direction: column; gap: .4rem; padding: .6rem; overflow: auto }
@@ -43,13 +43,15 @@ body { background: var(--paper) }
 .racked[aria-pressed=true] { border-color: var(--primary); background: var(--card); box-shadow: 0 1px 4px #0002 }
 .racked svg { width: 100%; height: 5rem; margin-bottom: .25rem }
 .racked small { color: var(--muted-foreground) }
+.small-piece { fill: #fff6e3cc }
+.small-piece.is-cut { fill: var(--paper) }
 .small-skin { stroke: light-dark(#0004, #fff5); vector-effect: non-scaling-stroke }
 
 @media screen and (max-width: 62rem) {
   .app { height: auto; min-height: 100dvh }
   .bench { grid-template: auto / minmax(0, 1fr); height: auto }
   .rack { flex-direction: row }
-  .racked { width: 7.5rem; font-size: .85rem }
+  .racked { width: 6.9rem; font-size: .85rem }
   .racked svg { height: 2.75rem }
   .stage .table { flex: none; height: min(60dvh, 92vw) }
 }

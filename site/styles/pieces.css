@@ -37,7 +37,7 @@
 .legend .key-stretchy { border-radius: 3px; background: repeating-linear-gradient(45deg, #c9ecff 0 2px, #9a7c62 2px 5px) }
 .legend .key-grid { border: 1px solid #6d857c; border-radius: 0; background: var(--mat) }
 
-.tray { display: grid; grid-template-columns: repeat(auto-fill, minmax(4rem, 1fr)); gap: .3rem }
+.tray { display: grid; grid-template-columns: repeat(auto-fill, minmax(3.7rem, 1fr)); gap: .3rem }
 .tray-part {
   position: relative;
   display: grid;

@@ -3,6 +3,7 @@
 .tag {
   display: flex;
   align-items: center;
+  justify-content: start;
   gap: .75rem;
   padding: .8rem 1rem;
   border-radius: .6rem;

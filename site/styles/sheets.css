@@ -11,6 +11,7 @@
 .style-sheet { display: grid; grid-template: auto 1fr auto / minmax(0, 1fr); gap: .75rem }
 .style-sheet header { display: grid; grid-template-columns: auto minmax(0, 1fr) 4.5rem; align-items: center; gap: .75rem; margin: 0 }
 .style-sheet h3, .style-sheet p { margin: 0; overflow-wrap: anywhere }
+.style-sheet h3 { font-size: 1.2rem }
 .style-sheet .bag-picture { width: 4.25rem; height: 4.25rem }
 .parts { margin: 0; padding: 0; list-style: none }
 .parts li { display: grid; grid-template-columns: auto minmax(0, 1fr) auto; align-items: center; gap: .75rem; margin: 0; padding: .45rem 0; border-top: 1px solid var(--border) }
@@ -18,8 +19,9 @@
 .parts .pattern-icon, .preview .pattern-icon { width: 2.75rem; height: 2rem; color: light-dark(#e6d2ae, #7d6848) }
 
 .style-editor { width: min(52rem, 100%); max-width: calc(100vw - 1rem) }
-.style-editor form { max-width: none }
-.style-editor form > * { margin: 0 }
+.style-editor form { max-width: none; gap: .75rem }
+.style-editor footer { position: sticky; bottom: -1.5rem; margin-bottom: -1.5rem; padding-block: .75rem 1.25rem; background: var(--popover) }
+.style-editor form > :not(footer) { margin: 0 }
 .style-editor .naming { display: grid; grid-template-columns: 2fr 1fr; gap: .75rem }
 .style-editor .add { margin-inline-end: auto }
 .style-editor input:invalid { border-color: var(--bad); outline-color: var(--bad) }

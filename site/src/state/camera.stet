@@ -50,9 +50,16 @@ pub fn place_under(subject: Bounds, event: PointerEvent) -> Vec? {
   place_at(Frame { home: home_for(subject), width: box.width, height: box.height }, x, y)
 }
 
-// About a fingertip's radius in millimetres, at the present zoom.
+// The table's size in pixels when it was last pressed, and whether that was by a finger.
+var pressed = (900.0, 700.0, false)
+
+pub fn note_press(event: PointerEvent) { @pressed = (event.width, event.height, event.touch) }
+
+// How far a press may miss by, in millimetres at the present zoom.
 pub fn reach(subject: Bounds) -> F64 {
-  F64(max(subject.width(), subject.height())) / 80.0 / @place.scale
+  (width, height, is_finger) = @pressed
+  pixels = if is_finger { 13.0 } else { 10.0 }
+  pixels * Frame { home: home_for(subject), width, height }.units_per_pixel() / @place.scale
 }
 
 pub fn follow(frame: Frame, motion: Motion) {

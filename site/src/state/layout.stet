@@ -40,6 +40,8 @@ live resting = @placed.map(it => Shown {
   cut_for: store.shop.cut_for.get(it.id),
 })
 
+pub live covered = @placed.map(it => it.footprint.cut.bounds)
+
 // Counts the pieces that are cut or accepted, in square millimetres.
 pub live area_used =
   @resting.filter(it => it.findings.is_empty()).sum(it => it.footprint.cut.area())

@@ -13,6 +13,7 @@ live slot = storage.slot("workshop", sample.first_visit, on.outside_change: @his
 
 pub live shop = @slot.value
 pub live current = plan.of(@shop)
+pub live is_untouched = @slot.found is none
 pub live is_unreadable = @slot.is_unreadable
 pub live can_undo = @history.can_undo()
 pub live can_redo = @history.can_redo()

@@ -1,7 +1,9 @@
 // Draws a hide and its marks, in millimetres.
-import ../rules/figures { Angle, Vec }
-import ../rules/leather { Grade, Hide, Mark }
-import ../rules/outline { Outline, Point }
+import ../rules/figures { Angle }
+import ../rules/leather { Grade, Hide }
+import ../rules/outline { Outline }
+import ../state/layout
+import ./grade_letters { GradeLetters }
 import ./svg { points }
 
 pub view HideDrawing(hide: Hide) {
@@ -26,7 +28,7 @@ pub view HideDrawing(hide: Hide) {
     }
   </g>
   <polygon class="skin-edge" points={@skin}/>
-  <GradeLetters hide={hide}/>
+  <GradeLetters hide={hide} covered={layout.covered}/>
 }
 
 view Sheen() {
@@ -59,47 +61,4 @@ view StretchyPatch(number: Int, area: Outline, line: Angle) {
     <path class="wave" d="M0 15q10 -9 20 0t20 0"/>
   </pattern>
   <polygon class="stretchy" points={points(area)} fill="url(#waves-{number})"/>
-}
-
-view GradeLetters(hide: Hide) {
-  live letters = letter_spots(hide)
-
-  for i, (grade, spot) in @letters key i {
-    <text class="grade-letter" x={spot.x} y={spot.y} font-size={hide.outline.bounds.width() / 30}>
-      {grade.letter}
-    </text>
-  }
-}
-
-// Puts a letter in the unmarked leather and in each zone, somewhere that really has that grade.
-fn letter_spots(hide: Hide) -> List<(Grade, Point)> {
-  graded = lattice(hide.outline).map(point => (hide.grade_at(point), point))
-  var regions: List<(Grade, Outline)> = [(hide.grade, hide.outline)]
-  for mark in hide.marks {
-    if mark.kind is :zone(grade) { regions.push((grade, mark.area)) }
-  }
-
-  regions.filter_map(((grade, area)) => {
-    inside = graded.filter(((found, point)) => found == grade and area.has(point))
-    most_central(inside.map(it => it.1)).map(spot => (grade, spot))
-  })
-}
-
-fn lattice(outline: Outline) -> List<Point> {
-  (bounds, step) = (outline.bounds, max(10, outline.bounds.width() / 40))
-  var spots = List<Point>()
-  for y in bounds.top..bounds.bottom by step {
-    for x in bounds.left..bounds.right by step {
-      if outline.has(Point { x, y }) { spots.push(Point { x, y }) }
-    }
-  }
-
-  spots
-}
-
-fn most_central(spots: [Point]) -> Point? {
-  if spots.is_empty() { return none }
-  mean_x = spots.sum(spot => Int(spot.x)) / spots.size
-  mean_y = spots.sum(spot => Int(spot.y)) / spots.size
-  spots.min_by(spot => (spot.x - mean_x).pow(2) + (spot.y - mean_y).pow(2))
 }

@@ -1,6 +1,7 @@
 // The hides in stock, from which one is chosen for the table.
 import icons { Icon }
 import ../rules/leather { Hide, hide_tag, square_feet }
+import ../rules/pattern { Piece }
 import ../state/outlining
 import ../state/rack
 import ../state/screen
@@ -33,10 +34,17 @@ view RackedHide(number: Int, hide: Hide) {
   >
     <svg viewBox={view_box(hide.outline.bounds, room: 20)} aria-hidden="true">
       <polygon class="small-skin" points={points(hide.outline)} fill={hide.shade.color}/>
+      for id, piece in store.shop.pieces if piece.hide == number key id {
+        <SmallPiece piece={piece} is_cut={store.shop.is_cut(id)}/>
+      }
     </svg>
     <span><b>{hide_tag(number)}</b>" {hide.shade.title}"</span>
     <small>{square_feet(@area)}</small>
   </button>
+}
+
+view SmallPiece(piece: Piece, is_cut: Bool) {
+  <polygon class="small-piece" class.is-cut={is_cut} points={points(piece.footprint().face)}/>
 }
 
 // Takes the table's place while the rack is empty.

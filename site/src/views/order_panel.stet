@@ -13,6 +13,11 @@ import ./tray { Tray }
 
 pub view OrderPanel() {
   <Summary/>
+  if store.is_untouched {
+    <p class="sample-note muted">
+      "This is a sample to play with. For your own hides, start afresh under Workshop."
+    </p>
+  }
   <Strays/>
   for style in store.shop.styles if store.shop.ordered(style.id) > 0 key style.id {
     <StyleCard style={style}/>

@@ -3,7 +3,9 @@ import icons { Icon }
 import locale
 import widgets/dialog
 import ../rules/bags { Accepted }
+import ../rules/figures { Vec }
 import ../rules/leather { hide_tag }
+import ../rules/pattern { Piece }
 import ../rules/workshop { Finished, serial }
 import ../state/store
 import ./bag_picture { BagPicture }
@@ -52,13 +54,8 @@ view Origin(number: Int, pieces: List<Accepted>) {
         <polygon class="from-here" points={points(it.piece.footprint().cut)}/>
       }
       for i, it in pieces key it.id {
-        <text
-          x={it.piece.pose.at.x}
-          y={it.piece.pose.at.y}
-          font-size={hide.outline.bounds.width() / 28}
-        >
-          "{i + 1}"
-        </text>
+        at = number_spot(it.piece, i)
+        <text x={at.x} y={at.y} font-size={hide.outline.bounds.width() / 28}>"{i + 1}"</text>
       }
     </svg>
     <figcaption>
@@ -71,4 +68,10 @@ view Origin(number: Int, pieces: List<Accepted>) {
       </ol>
     </figcaption>
   </figure>
+}
+
+// Straps lie side by side, so their numbers are staggered.
+fn number_spot(piece: Piece, index: Int) -> Vec {
+  shift = if piece.part.width < 70 { F64(piece.part.length * (index % 3 - 1)) / 4.0 } else { 0.0 }
+  Vec.at(piece.pose.at) + Vec.toward(F64(piece.pose.angle)) * shift
 }

@@ -29,6 +29,7 @@ pub view Table(
 
   fn press(event: PointerEvent) {
     @pointers.press(event)
+    camera.note_press(event)
     if @pointers.count() > 1 {
       on.interrupt()
     } else if event.button == 0 {
