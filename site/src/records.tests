@@ -17,7 +17,7 @@ fn open_records() -> BrowserTab {
   }
 
   date = time.Date.of(2027, 1, 8) else panic("that's a date")
-  for bag in plan.of(shop).bags { shop.finish(bag, date) }
+  shop.finish(plan.of(shop).bags, date)
   tab = open_with(shop)
   tab.click("Records")
   tab

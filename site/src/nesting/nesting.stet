@@ -2,43 +2,52 @@
 import ../rules/bags { Accepted, Bag, fill }
 import ../rules/leather { Shade }
 import ../rules/pattern { Part, Piece, Pose }
-import ../rules/plan
+import ../rules/plan { Plan }
 import ../rules/workshop { Workshop }
 import ./sheet { Sheet, Spot }
 
 // A place on one hide where the part would be accepted. `moving` is a piece to leave out.
 pub fn spot_on(shop: Workshop, number: Int, part: Part, moving: Int = 0) -> Pose? {
-  sheet_of(shop, number, moving).best_spot(part)?.pose
+  var on_hide = sheet_of(shop, number, moving)
+  on_hide.best_spot(part)?.pose
 }
 
 fn sheet_of(shop: Workshop, number: Int, moving: Int) -> Sheet {
   Sheet(number, shop.hides[number], plan.neighbours(plan.placed_on(shop, number), moving))
 }
 
-// Works on a copy of the workshop, a bag at a time, so that the page can draw in between. `laid`
-// has the pieces that it has added, and `hopeless` the bags that it has found no room for.
+// Works a bag at a time, so that the page can draw in between. `laid` has the pieces that it has
+// found places for, and `hopeless` the bags that it hasn't, since another like them would fail too.
 pub type Nester {
-  shop: Workshop,
   sheets: List<Sheet>,
+  waiting: List<Bag>,
+  spare: List<Accepted>,
   hopeless: List<Bag> = [],
   pub readonly laid: List<Piece> = [],
 }
 
 pub fn Nester.new(shop: Workshop) -> Nester {
-  Nester { shop, sheets: shop.in_stock().map(number => sheet_of(shop, number, 0)) }
+  Plan { bags, spare, .. } = plan.of(shop)
+  sheets = shop.in_stock().map(number => sheet_of(shop, number, 0))
+  Nester { sheets, waiting: bags.filter(bag => not bag.is_complete()).reversed(), spare }
 }
 
-// Completes one more bag, or returns false if it can't. It lays all that the bag lacks or nothing,
+// Tries the next bag, or returns false if there's none. It lays all that the bag lacks or nothing,
 // since half a bag would only use up leather.
-pub fn Nester.complete_a_bag(edit self) -> Bool {
-  current = plan.of(@shop)
-  for bag in current.bags {
-    if bag.is_complete() or @hopeless.has(bag) { continue }
-    for shade in @shades_for(bag) {
-      if @try_to_lay(lacking(bag, shade, current.spare), shade) { return true }
-    }
+pub fn Nester.step(edit self) -> Bool {
+  bag = @waiting.pop() else return false
+  if not @hopeless.has(bag) and not @complete(bag) { @hopeless.push(bag) }
+  true
+}
 
-    @hopeless.push(bag)
+fn Nester.complete(edit self, bag: Bag) -> Bool {
+  pool = bag.pieces + @spare
+  for shade in @shades_for(bag) {
+    (started, left_over) = fill(bag.style, shade, pool)
+    if @try_to_lay(lacking(started), shade) {
+      @spare = left_over
+      return true
+    }
   }
 
   false
@@ -52,37 +61,37 @@ fn Nester.shades_for(self, bag: Bag) -> Set<Shade> {
   shades
 }
 
-// The pieces that the bag would lack if it were of this shade, with the hardest to place first.
-fn lacking(bag: Bag, shade: Shade, spare: [Accepted]) -> List<Part> {
-  missing = fill(bag.style, shade, bag.pieces + spare).0.missing()
-  parts = missing.flat_map(it => List.filled(it.count, it.part))
+// The hardest to place come first.
+fn lacking(bag: Bag) -> List<Part> {
+  parts = bag.missing().flat_map(it => List.filled(it.count, it.part))
   parts.sorted_by(part => (-part.grade.rank, -Int(part.length) * (part.length + part.width)))
 }
 
 fn Nester.try_to_lay(edit self, parts: [Part], shade: Shade) -> Bool {
-  var sheets = copy @sheets, pieces = List<Piece>()
+  // Only the sheets that get a piece are kept as they were, to be put back if the bag doesn't fit.
+  var untouched = Map<Int, Sheet>(), pieces = List<Piece>()
   for part in parts {
-    pieces.push(lay_on_best(edit sheets, part, shade) else return false)
+    (position, spot) = @best_offer(part, shade) else {
+      for at, before in take untouched { @sheets[at] = before }
+      return false
+    }
+
+    if not untouched.has(position) { untouched[position] = copy @sheets[position] }
+    @sheets[position].occupy(part.footprint(spot.pose).cut)
+    pieces.push(Piece { part, hide: @sheets[position].number, pose: spot.pose })
   }
 
-  for piece in pieces {
-    _ = @shop.lay(piece) catch _ { panic("a sheet is one of the workshop's hides") }
-  }
-
-  @sheets = sheets
   @laid.append(pieces)
-  not parts.is_empty()
+  true
 }
 
-fn lay_on_best(edit sheets: List<Sheet>, part: Part, shade: Shade) -> Piece? {
+// The best place on any hide that the part may come from, with that sheet's position.
+fn Nester.best_offer(edit self, part: Part, shade: Shade) -> (Int, Spot)? {
   var offers = List<(Int, Spot)>()
-  for position, candidate in sheets {
+  for position, edit candidate in @sheets {
     if part.is_visible and candidate.hide.shade != shade { continue }
     if candidate.best_spot(part) is some(spot) { offers.push((position, spot)) }
   }
 
-  (position, spot) = try offers.min_by(offer => offer.1.cost)
-  piece = Piece { part, hide: sheets[position].number, pose: spot.pose }
-  sheets[position].occupy(piece.footprint().cut)
-  piece
+  offers.min_by(offer => offer.1.cost)
 }

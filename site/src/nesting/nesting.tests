@@ -1,10 +1,11 @@
 import ../rules/fixtures { box, lining, mark, panel, plain_hide, pose, sleeve, small_workshop }
-import ../rules/leather { Hide }
+import ../rules/leather { Hide, MarkKind }
+import ../rules/pattern { Stretch, Style }
 import ../sample/sample
 
 fn nested(take shop: Workshop) -> Workshop {
   var nester = Nester(shop)
-  while nester.complete_a_bag() {}
+  while nester.step() {}
   for piece in nester.laid { _ = shop.lay(piece) }
   shop
 }
@@ -55,4 +56,38 @@ test "with no hides, nothing is laid" {
   var shop = sample.patterns_only()
   shop.set_quantity(1, 2)
   expect nested(shop).pieces.is_empty()
+}
+
+type Across = Int where 0 <= it <= 700
+type Down = Int where 0 <= it <= 500
+
+fn refused_in(shop: Workshop) -> List<Int> {
+  findings = plan.of(shop).findings
+  findings.keys().filter(id => not findings[id].is_empty())
+}
+
+test "whatever is on the hides, no piece is moved or refused, and none is wasted" (
+  marks: [(MarkKind, Across, Down); 4],
+  by_hand: [(Bool, Across, Down); 3],
+  stretch: Stretch,
+) {
+  set_time_limit(120s)
+  var shop = small_workshop()
+  shop.save_style(Style { ..sleeve, parts: [Part { ..sleeve.parts[0], stretch }, lining] })
+  marked = plain_hide(marks: marks.map(((kind, x, y)) => mark(kind, x, y, x + 90, y + 60)))
+  shop.replace_hide(1, Hide { ..marked, outline: box(0, 0, 700, 500) })
+  shop.replace_hide(2, Hide { ..plain_hide(shade: :black), outline: box(0, 0, 500, 300) })
+  for (is_tan, x, y) in by_hand {
+    _ = shop.lay(Piece {
+      part: shop.styles[0].parts[0],
+      hide: if is_tan { 1 } else { 2 },
+      pose: pose(x, y),
+    })
+  }
+
+  after = nested(shop)
+  expect refused_in(after) == refused_in(shop)
+  expect shop.pieces.all((id, piece) => after.pieces[id] == piece)
+  bagged = plan.of(after).bags.filter(bag => bag.is_complete()).sum(bag => bag.pieces.size)
+  expect bagged >= after.pieces.size - shop.pieces.size
 }

@@ -10,24 +10,33 @@ import ./room { Profile, Room, band_count, band_height }
 const knife_gap = 2
 
 // A hide that pieces are being fitted on. `for_faces` goes by grade, and ignores the other pieces.
+// `beside_patches` has each stretchy patch's line and the room outside it. `known_spots` remembers
+// the best place for each part, by its id.
 pub type Sheet {
   pub readonly number: Int,
   pub readonly hide: Hide,
   taken: List<Outline>,
   for_cuts: Room,
   for_faces: List<Room>,
+  beside_patches: List<(Angle, Room)>,
+  known_spots: Map<Int, Spot?> = Map(),
 }
 
 // `taken` has the cutting lines of the pieces that are on it already.
 pub fn Sheet.new(number: Int, hide: Hide, taken: [Outline]) -> Sheet {
   skin = Room.inside(hide.outline)
-  var for_cuts = copy skin
+  var for_cuts = copy skin, beside_patches = List<(Angle, Room)>()
   for mark in hide.marks {
     if mark.kind is :hole { for_cuts.keep_out(mark.area, gap: knife_gap) }
+    if mark.kind is :stretchy(line) {
+      var beside = copy skin
+      beside.keep_out(mark.area)
+      beside_patches.push((line, beside))
+    }
   }
 
   for_faces = Grade.all.map(grade => room_for_faces(hide, grade, skin))
-  var sheet = Sheet { number, hide, taken: [], for_cuts, for_faces }
+  var sheet = Sheet { number, hide, taken: [], for_cuts, for_faces, beside_patches }
   for outline in taken { sheet.occupy(outline) }
   sheet
 }
@@ -45,14 +54,21 @@ fn room_for_faces(hide: Hide, needed: Grade, take room: Room) -> Room {
 pub fn Sheet.occupy(edit self, cut: Outline) {
   @for_cuts.keep_out(cut, gap: knife_gap)
   @taken.push(cut)
+
+  // A part that had no place has none now either.
+  @known_spots.retain((_, spot) => spot is none)
 }
 
 // The lower the cost, the better the place.
 pub data Spot { pose: Pose, cost: Int }
 
 // Pieces lie square to the backbone if they can, and are only slanted if they must be.
-pub fn Sheet.best_spot(self, part: Part) -> Spot? {
-  @best_among(part, [0, 90, 180, 270]) else @best_among(part, slants)
+pub fn Sheet.best_spot(edit self, part: Part) -> Spot? {
+  if @known_spots.get(part.id) is some(known) { return known }
+  square: List<Int> = if part.shape is :pocket | :tapered { [0, 90, 180, 270] } else { [0, 90] }
+  spot = @best_among(part, square) else @best_among(part, slants)
+  @known_spots[part.id] = spot
+  spot
 }
 
 const slants: List<Int> = [7, 14, 30, 45, 60, 76, 83, 97, 104, 120, 135, 150, 166, 173]
@@ -74,10 +90,15 @@ fn Sheet.passes(self, part: Part, pose: Pose) -> Bool {
 fn Sheet.spots_at(self, part: Part, angle: Angle) -> List<Spot> {
   footprint = part.footprint(Pose { at: Point { x: 0, y: 0 }, angle })
   (cut, face) = (Profile.of(footprint.cut), Profile.of(footprint.face))
-  room = @room_for_cuts(part, angle)
   var spots = List<Spot>()
   for band in 0..band_count {
-    places = @for_faces[Int(part.grade)].fit(face, band, places: room.fit(cut, band))
+    var places = @for_faces[Int(part.grade)].fit(face, band, places: @for_cuts.fit(cut, band))
+    for (line, beside) in @beside_patches {
+      if not stretch_suits(part.stretch, angle, line) {
+        places = beside.fit(cut, band, places: places)
+      }
+    }
+
     for x in places.flat_map(((from, to)) => [from, to - 1]) {
       pose = Pose { at: Point { x, y: band * band_height }, angle }
       spots.push(Spot { pose, cost: @cost(part, pose.at, footprint.cut.bounds) })
@@ -85,17 +106,6 @@ fn Sheet.spots_at(self, part: Part, angle: Angle) -> List<Spot> {
   }
 
   spots
-}
-
-fn Sheet.room_for_cuts(self, part: Part, angle: Angle) -> Room {
-  var room = copy @for_cuts
-  for mark in @hide.marks {
-    if mark.kind is :stretchy(line) and not stretch_suits(part.stretch, angle, line) {
-      room.keep_out(mark.area)
-    }
-  }
-
-  room
 }
 
 // These weigh a place, against how many millimetres the piece reaches to the right.

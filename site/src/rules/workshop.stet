@@ -183,16 +183,35 @@ pub fn Workshop.left_to_make(self, style_id: Int) -> Size {
   max(0, @ordered(style_id) - @made(style_id))
 }
 
-// Records that one of the plan's complete bags has been cut.
-pub fn Workshop.finish(edit self, bag: Bag, date: time.Date) {
+// Records that some of the plan's complete bags have been cut.
+pub fn Workshop.finish(edit self, bags: [Bag], date: time.Date) {
   claim if fails { identical(self, old self) }
   claim if succeeds {
-    @finished.size == old @finished.size + 1
-      and @finished.last()?.bag == bag
-      and every it in bag.pieces { plan.is_ready(old self, it) }
+    @finished.map(record => record.bag) == (old @finished).map(record => record.bag) + bags
+      and every bag in bags {
+        every it in bag.pieces { plan.is_ready(old self, it) }
+      }
   }
 
-  if not bag.is_complete() or not plan.of(self).bags.has(bag) { fail Refusal.not_complete }
+  planned = plan.of(self).bags
+  if not bags.all(bag => planned.has(bag)) { fail Refusal.not_complete }
+  var next = copy self
+  for bag in bags { next.record(bag, date) }
+  self = next
+}
+
+fn Workshop.record(edit self, bag: Bag, date: time.Date) {
+  claim if succeeds {
+    @finished.size == old @finished.size + 1 and @finished.last()?.bag == bag
+  }
+
+  is_on_the_table = bag.pieces.all(it => {
+    not @is_cut(it.id)
+      and @pieces.get(it.id) == it.piece
+      and @hides.get(it.piece.hide)?.shade == it.shade
+  })
+
+  if not is_on_the_table or not bag.is_complete() { fail Refusal.not_complete }
   note_cut(edit @cut_for, bag, @finished.size)
   @finished.push(Finished { bag, order: @order.number, customer: @order.customer, date })
 }

@@ -13,7 +13,7 @@ fn with_one_laid() -> Workshop {
 
 fn with_one_cut() -> Workshop {
   var shop = with_one_laid()
-  shop.finish(plan.of(shop).bags[0], today)
+  shop.finish([plan.of(shop).bags[0]], today)
   shop
 }
 
@@ -23,7 +23,7 @@ test "a scar that's marked under a piece takes it out of its bag" {
   expect complete_bags(shop) == 1
   shop.replace_hide(1, plain_hide(marks: [mark(:blemish, 200, 200, 205, 205)]))
   expect complete_bags(shop) == 0
-  expect shop.finish(bag, today) fails Refusal.not_complete
+  expect shop.finish([bag], today) fails Refusal.not_complete
 }
 
 test "two pieces that overlap are both refused" {
@@ -35,8 +35,10 @@ test "two pieces that overlap are both refused" {
 test "a bag is finished once, and counts toward the order" {
   var shop = with_one_laid()
   bag = plan.of(shop).bags[0]
-  shop.finish(bag, today)
-  expect shop.finish(bag, today) fails Refusal.not_complete
+  expect shop.finish([bag, bag], today) fails Refusal.not_complete
+  expect shop == with_one_laid()
+  shop.finish([bag], today)
+  expect shop.finish([bag], today) fails Refusal.not_complete
   expect shop.made(sleeve.id) == 1
   expect plan.of(shop).bags.map(it => it.pieces.size) == [0]
 }

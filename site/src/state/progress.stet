@@ -40,33 +40,33 @@ pub fn spotlight(ids: List<Int>) { @spotlit = ids }
 
 pub fn hide_tags(bag: Bag) -> Text { bag.hides().map(hide_tag).join(", ") }
 
+// How many bags the search has been through.
+pub var searched = 0
+
 // The search takes a moment for each bag, so it lets the page draw in between.
 pub action lay_out_the_rest() {
   skip if running
 
   layout.select(none)
-  (before, wanted) = (copy store.shop, @incomplete_count)
-  var nester = Nester(before), completed = 0
-  loop {
+  before = copy store.shop
+  var nester = Nester(before)
+  @searched = 0
+  while nester.step() {
+    @searched += 1
     await sleep(1ms)
     if store.shop != before {
       toasts.show("The table changed during the search, so nothing was laid.", kind: :warning)
       return
     }
-
-    if not nester.complete_a_bag() { break }
-    completed += 1
   }
 
   pieces = nester.laid
   store.change(shop => for piece in pieces { _ = shop.lay(piece) })
-  if completed == wanted {
-    toasts.show(
-      "Laid {pieces.size.with_noun("piece", "pieces")}. Every bag is complete.",
-      kind: :success,
-    )
+  if @incomplete_count == 0 {
+    laid = pieces.size.with_noun("piece", "pieces")
+    toasts.show("Laid {laid}. Every bag is complete.", kind: :success)
   } else {
-    left = (wanted - completed).with_noun("bag", "bags")
+    left = @incomplete_count.with_noun("bag", "bags")
     toasts.show("No room was found for {left}. Add a hide, or move some pieces.", kind: :warning)
   }
 }
@@ -88,7 +88,7 @@ pub action cut(bags: List<Bag>) {
 
   now = Clock.now()
   today = locale.local_date(now) else time.date(now)
-  if store.change(shop => for bag in bags { shop.finish(bag, today) }) is none { return }
+  if store.change(shop => shop.finish(bags, today)) is none { return }
   spotlight([])
   last = store.shop.finished.size - 1
   serials = if bags.size == 1 {

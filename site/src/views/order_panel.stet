@@ -54,7 +54,9 @@ view Summary() {
             <Icon name={icons.wand_sparkles}/>"Lay out the rest"
           </button>
         }
-        if progress.complete.size > 1 {
+        if progress.lay_out_the_rest.running {
+          <small class="muted">"Bag {progress.searched} of {progress.incomplete_count}"</small>
+        } else if progress.complete.size > 1 {
           <button
             class.primary={progress.incomplete_count == 0}
             on.click={progress.cut(progress.complete)}
