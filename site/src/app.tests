@@ -25,3 +25,20 @@ test "the sample shows each state of a piece, and can be finished" {
   wait(1s)
   expect tab.texts(css(".tally")) == ["1 cut · 9 complete · 0 to go"]
 }
+
+test "every screen fits a phone" {
+  tab = open_tab("/")
+  tab.resize(360, 740)
+  for name in ["Order", "Hides", "Layout", "Records"] {
+    tab.click(name)
+    expect not tab.overflows_horizontally(css("html"))
+      and not tab.overflows_horizontally(css("main"))
+  }
+}
+
+test "random use doesn't break the page" {
+  set_time_limit(5m)
+  tab = open_tab("/")
+  tab.click(each("Order", "Hides", "Layout", "Records"))
+  tab.run_random_steps(40)
+}

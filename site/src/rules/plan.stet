@@ -33,6 +33,9 @@ pub spec fn is_ready(shop: Workshop, it: Accepted) -> Bool {
 }
 
 pub fn of(shop: Workshop) -> Plan {
+  // Every uncut piece has a verdict, and only one that's ready has nothing against it.
+  claim every id, _ in shop.pieces { shop.is_cut(id) or result.findings.has(id) }
+  claim every id, found in result.findings { not found.is_empty() or is_ready_piece(shop, id) }
   claim every bag in result.bags {
     every it in bag.pieces { is_ready(shop, it) }
   }
@@ -52,16 +55,24 @@ spec fn is_ready_piece(shop: Workshop, id: Int) -> Bool {
 }
 
 fn inspect_all(shop: Workshop) -> Map<Int, List<Finding>> {
+  claim every id, _ in shop.pieces { shop.is_cut(id) or result.has(id) }
   claim every id, found in result { not found.is_empty() or is_ready_piece(shop, id) }
 
   var findings = Map<Int, List<Finding>>()
   for number, _ in shop.hides {
+    invariant every id, piece in shop.pieces {
+      _rest.has(piece.hide) or shop.is_cut(id) or findings.has(id)
+    }
+
     invariant every id, found in findings { not found.is_empty() or is_ready_piece(shop, id) }
 
     // Over the years most hides are used up, and needn't be looked at.
     if not shop.pieces.any((id, piece) => piece.hide == number and not shop.is_cut(id)) { continue }
     placed = placed_on(shop, number)
-    for it in placed {
+    spec earlier = findings
+    for at, it in placed {
+      invariant every id, _ in earlier { findings.has(id) }
+      invariant every done in placed[..at] { shop.is_cut(done.id) or findings.has(done.id) }
       invariant every id, found in findings { not found.is_empty() or is_ready_piece(shop, id) }
 
       if not shop.is_cut(it.id) { findings[it.id] = inspect_one(shop, placed, it) }

@@ -224,3 +224,21 @@ fn note_cut(edit cut_for: Map<Int, Int>, bag: Bag, position: Int) {
 
   for it in bag.pieces { cut_for[it.id] = position }
 }
+
+// The brief's last rule, over the finished bags and the planned ones together. That the planned
+// bags share nothing among themselves is a claim of `plan.of`.
+pub proof fn no_piece_is_in_two_bags(shop: Workshop, id: Int) {
+  claim every i, a in shop.finished {
+    every j, b in shop.finished { i == j or not (holds(a.bag, id) and holds(b.bag, id)) }
+  }
+
+  claim if plan.of(shop) returns planned {
+    every record in shop.finished {
+      every bag in planned.bags { not (holds(record.bag, id) and holds(bag, id)) }
+    }
+  }
+}
+
+spec fn holds(bag: Bag, id: Int) -> Bool {
+  any it in bag.pieces { it.id == id }
+}
