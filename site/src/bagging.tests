@@ -1,3 +1,4 @@
+import json
 import test_tabs { BrowserTab, css, open_tab, wait }
 import ./driving { open_with, saved }
 import ./rules/fixtures { box, lay_sleeve, plain_hide, pose, sleeve, small_workshop }
@@ -114,4 +115,24 @@ test "clearing a hide leaves the other hides' pieces" {
   tab = open_with(with_one_laid())
   tab.click("Clear hide")
   expect tab.texts(css(".bag small")) == ["Missing Panel ×2"]
+}
+
+test "pointing at a bag dims the other pieces, until that bag goes" {
+  tab = open_with(with_one_laid())
+  tab.click("Lay Panel of Sleeve")
+  tab.hover(css(".bag:nth-child(2)"))
+  expect tab.texts(css(".piece.dimmed .note")) == ["Sleeve 1", "Sleeve 1"]
+  tab.press("ctrl+z")
+  expect tab.count(css(".piece.dimmed")) == 0
+}
+
+test "a search that's overtaken by another change lays nothing" {
+  var shop = small_workshop()
+  shop.set_quantity(sleeve.id, 20)
+  tab = open_with(shop)
+  tab.click("Lay out the rest")
+  tab.store(:local, "workshop", json.encode(with_one_laid()))
+  wait(1s)
+  expect tab.is_visible("The table changed during the search, so nothing was laid.")
+  expect saved(tab) == with_one_laid()
 }

@@ -7,6 +7,7 @@ import ../rules/leather { hide_tag }
 import ../rules/pattern { Footprint, Part, Piece, Pose }
 import ../rules/plan { Placed }
 import ./rack
+import ./screen
 import ./store
 
 // A piece with its verdict. `cut_for` is its finished bag's position, once it's been cut.
@@ -151,8 +152,9 @@ pub action lay_somewhere(part: Part) {
   if await toasts.show_with_button(no_room(part, number), "Lay it anyway", kind: :warning) {
     // The pattern may have been changed while the notice was up.
     if not store.shop.styles.any(style => style.parts.has(part)) { return }
+    screen.go_to(:layout)
+    screen.show_hide(number)
     lay(Piece { part, hide: number, pose: middle })
-    rack.show(number)
   }
 }
 

@@ -33,10 +33,16 @@ fn names_by_piece(shop: Workshop, bags: [Bag]) -> Map<Int, Text> {
   names
 }
 
-// The pieces of the bag that's being pointed at.
-pub var spotlit: List<Int> = []
+var pointed_at: Bag? = none
 
-pub fn spotlight(ids: List<Int>) { @spotlit = ids }
+// The pieces of the bag that's being pointed at. Its row may go without the pointer ever leaving.
+pub live spotlit: List<Int> = if @pointed_at is some(bag) and store.current.bags.has(bag) {
+  bag.pieces.map(it => it.id)
+} else {
+  []
+}
+
+pub fn spotlight(bag: Bag?) { @pointed_at = bag }
 
 pub fn hide_tags(bag: Bag) -> Text { bag.hides().map(hide_tag).join(", ") }
 
@@ -89,7 +95,7 @@ pub action cut(bags: List<Bag>) {
   now = Clock.now()
   today = locale.local_date(now) else time.date(now)
   if store.change(shop => shop.finish(bags, today)) is none { return }
-  spotlight([])
+  spotlight(none)
   last = store.shop.finished.size - 1
   serials = if bags.size == 1 {
     serial(last)

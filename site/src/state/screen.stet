@@ -42,5 +42,5 @@ fn drop_everything() {
   layout.select(none)
   marking.cancel()
   outlining.cancel()
-  progress.spotlight([])
+  progress.spotlight(none)
 }

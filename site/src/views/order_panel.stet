@@ -129,8 +129,8 @@ view StyleCard(style: Style) {
 view BagRow(bag: Bag, number: Int) {
   <li
     class="bag"
-    on.pointerenter={progress.spotlight(bag.pieces.map(it => it.id))}
-    on.pointerleave={progress.spotlight([])}
+    on.pointerenter={progress.spotlight(copy bag)}
+    on.pointerleave={progress.spotlight(none)}
   >
     <BagPicture look={bag.style.look} shade={bag.shade()} is_whole={bag.is_complete()}/>
     <div>
