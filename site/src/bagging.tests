@@ -136,3 +136,15 @@ test "a search that's overtaken by another change lays nothing" {
   expect tab.is_visible("The table changed during the search, so nothing was laid.")
   expect saved(tab) == with_one_laid()
 }
+
+test "cutting the second bag doesn't rename the first" {
+  var shop = with_one_laid()
+  shop.set_quantity(sleeve.id, 3)
+  lay_sleeve(edit shop, 400)
+  lay_sleeve(edit shop, 600)
+  tab = open_with(shop)
+  tab.click("Cut Sleeve 2")
+  tab.click("Record as cut")
+  expect tab.texts(css(".bag b")) == ["Bag 1", "Bag 3"]
+  expect tab.texts(css(".piece .note")) == ["Sleeve 1", "Sleeve 1", "Sleeve 3", "Sleeve 3"]
+}

@@ -11,8 +11,8 @@ pub type Quantity = Int where 0 <= it <= 99, "Order from 0 to 99."
 // `quantities` goes by the style's id.
 pub data Order { number: Int, customer: Text, quantities: Map<Int, Quantity> }
 
-// The record of a bag whose pieces have been cut.
-pub data Finished is Json { bag: Bag, order: Int, customer: Text, date: time.Date }
+// The record of a bag whose pieces have been cut. `number` is which of its style it was in the order.
+pub data Finished is Json { bag: Bag, number: Int, order: Int, customer: Text, date: time.Date }
 
 // What's stamped in the finished bag at this position.
 pub fn serial(position: Int) -> Text { "B-{(position + 1).zero_pad(4)}" }
@@ -183,6 +183,24 @@ pub fn Workshop.left_to_make(self, style_id: Int) -> Size {
   max(0, @ordered(style_id) - @made(style_id))
 }
 
+// A style's planned bags take the numbers that its cut ones haven't. So cutting the second bag
+// doesn't rename the first, and a printed sheet stays true.
+pub fn Workshop.number_of(self, bag: Bag, planned: [Bag]) -> Int {
+  var used = Set<Int>()
+  for record in @finished {
+    if record.order == @order.number and record.bag.style.id == bag.style.id { used.add(record.number) }
+  }
+
+  position = planned.find(bag) else panic("the bag is one of the plan's")
+  var ahead = planned[..position].count(other => other.style.id == bag.style.id), number = 1
+  while ahead > 0 or used.has(number) {
+    if not used.has(number) { ahead -= 1 }
+    number += 1
+  }
+
+  number
+}
+
 // Records that some of the plan's complete bags have been cut.
 pub fn Workshop.finish(edit self, bags: [Bag], date: time.Date) {
   claim if fails { identical(self, old self) }
@@ -196,11 +214,11 @@ pub fn Workshop.finish(edit self, bags: [Bag], date: time.Date) {
   planned = plan.of(self).bags
   if not bags.all(bag => planned.has(bag)) { fail Refusal.not_complete }
   var next = copy self
-  for bag in bags { next.record(bag, date) }
+  for bag in bags { next.record(bag, @number_of(bag, planned), date) }
   self = next
 }
 
-fn Workshop.record(edit self, bag: Bag, date: time.Date) {
+fn Workshop.record(edit self, bag: Bag, number: Int, date: time.Date) {
   claim if succeeds {
     @finished.size == old @finished.size + 1 and @finished.last()?.bag == bag
   }
@@ -213,7 +231,7 @@ fn Workshop.record(edit self, bag: Bag, date: time.Date) {
 
   if not is_on_the_table or not bag.is_complete() { fail Refusal.not_complete }
   note_cut(edit @cut_for, bag, @finished.size)
-  @finished.push(Finished { bag, order: @order.number, customer: @order.customer, date })
+  @finished.push(Finished { bag, number, order: @order.number, customer: @order.customer, date })
 }
 
 fn note_cut(edit cut_for: Map<Int, Int>, bag: Bag, position: Int) {

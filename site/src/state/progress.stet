@@ -21,12 +21,11 @@ pub live refused =
 // The name of the bag that each accepted piece is for, by the piece's number.
 pub live bag_names = names_by_piece(store.shop, store.current.bags)
 
-// A style's bags are numbered on from those that have been cut.
 fn names_by_piece(shop: Workshop, bags: [Bag]) -> Map<Int, Text> {
-  var names = Map<Int, Text>(), numbers = Map<Int, Int>()
+  var names = Map<Int, Text>()
   for bag in bags {
-    edit number = numbers.get_or_insert(bag.style.id, shop.made(bag.style.id))
-    number += 1
+    if bag.pieces.is_empty() { continue }
+    number = shop.number_of(bag, bags)
     for it in bag.pieces { names[it.id] = "{bag.style.name} {number}" }
   }
 

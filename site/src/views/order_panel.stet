@@ -115,7 +115,7 @@ view StyleCard(style: Style) {
     if not @bags.is_empty() {
       <Tray style={style} missing={@bags.flat_map(bag => bag.missing())}/>
       <ul class="bags">
-        for i, bag in @started key i { <BagRow bag={bag} number={@made + i + 1}/> }
+        for i, bag in @started key i { <BagRow bag={bag} number={store.shop.number_of(bag, @bags)}/> }
         if @started.size < @bags.size {
           <li class="waiting">
             "{(@bags.size - @started.size).with_noun("bag", "bags")} not started"
