@@ -19,11 +19,13 @@ test "the sample shows each state of a piece, and can be finished" {
   expect tab.texts(css(".bag small"))
     == ["Complete, from H-01", "Missing Body ×1, Base ×1, Handle ×2, Inner pocket ×1"]
 
+  expect tab.has_text(css(".strip"), "This is a sample to play with.")
   tab.click("Flap on H-01")
   expect tab.texts(css(".checks .failed")) == ["A blemish would show"]
   tab.click("Lay out the rest")
   wait(1s)
   expect tab.texts(css(".tally")) == ["1 cut · 9 complete · 0 to go"]
+  expect tab.has_text(css(".strip"), "Click a pattern to lay it")
 }
 
 test "every screen fits a phone" {

@@ -8,10 +8,16 @@
 .meter .is-cut { background: var(--good) }
 .meter .is-complete { background: color-mix(in oklab, var(--good) 50%, var(--paper)) }
 
-.sample-note { font-size: .9rem }
-.strays { display: flex; flex-wrap: wrap; gap: 0 .6rem; padding: .5rem .75rem; border-radius: var(--radius); background: var(--muted); font-size: .9rem }
+/* It stays in sight at the bottom, where its coming and going can't move the patterns. */
+.stray-tray { position: sticky; bottom: 0; display: grid; gap: .4rem }
+.stray-tray:empty { display: none }
+.strays { display: flex; flex-wrap: wrap; gap: 0 .6rem; max-height: 7rem; overflow: auto; box-shadow: 0 2px 12px #0004; padding: .5rem .75rem; border-radius: var(--radius); background: var(--muted); font-size: .9rem }
 .strays.refused { background: color-mix(in oklab, var(--bad) 12%, var(--paper)) }
 .strays.refused > * { color: var(--bad) }
+
+@media screen and (max-width: 62rem) {
+  .stray-tray { position: static }
+}
 
 .style-card { display: grid; grid-template-columns: minmax(0, 1fr); gap: .6rem; padding: .75rem }
 .style-card header { display: flex; align-items: baseline; justify-content: space-between; gap: .5rem; margin: 0 }

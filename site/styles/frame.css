@@ -22,6 +22,7 @@ body { background: var(--paper) }
 .workshop-menu p { margin: 0 0 .25rem }
 .unreadable { margin: .5rem 1rem }
 .help { width: min(36rem, 100%) }
+.help h2 { outline: none }
 
 .bench { display: grid; grid-template: minmax(0, 1fr) / 10rem minmax(0, 1fr) 24rem; height: 100% }
 .stage { display: flex; flex-direction: column; min-width: 0 }
@@ -49,6 +50,7 @@ body { background: var(--paper) }
 
 @media screen and (max-width: 62rem) {
   .app { height: auto; min-height: 100dvh }
+  .app > main, .side { overflow: visible }
   .bench { grid-template: auto / minmax(0, 1fr); height: auto }
   .rack { flex-direction: row }
   .racked { width: 6.9rem; font-size: .85rem }

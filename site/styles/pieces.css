@@ -45,7 +45,7 @@
   align-content: start;
   justify-items: center;
   gap: .15rem;
-  padding: .45rem .15rem .3rem;
+  padding: .95rem .15rem .3rem;
   border: 1px solid var(--border);
   border-radius: var(--radius);
   background: var(--paper);

@@ -4,7 +4,7 @@
   .top, .rack, .side, .table .zoom, .caption .row, .strip p, .passport footer { display: none }
   .app, .screen, .bench, .stage { display: block; height: auto }
   .app > main { overflow: visible }
-  .caption { background: none; color: black }
+  .caption, .strip { background: none; color: black }
   .table > svg { position: static; height: auto; max-height: 80vh }
   .grid { stroke: black }
   .skin-shadow { display: none }

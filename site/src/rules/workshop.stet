@@ -11,7 +11,8 @@ pub type Quantity = Int where 0 <= it <= 99, "Order from 0 to 99."
 // `quantities` goes by the style's id.
 pub data Order { number: Int, customer: Text, quantities: Map<Int, Quantity> }
 
-// The record of a bag whose pieces have been cut. `number` is which of its style it was in the order.
+// The record of a bag whose pieces have been cut. `number` is which of its style it was in the
+// order.
 pub data Finished is Json { bag: Bag, number: Int, order: Int, customer: Text, date: time.Date }
 
 // What's stamped in the finished bag at this position.
@@ -188,7 +189,9 @@ pub fn Workshop.left_to_make(self, style_id: Int) -> Size {
 pub fn Workshop.number_of(self, bag: Bag, planned: [Bag]) -> Int {
   var used = Set<Int>()
   for record in @finished {
-    if record.order == @order.number and record.bag.style.id == bag.style.id { used.add(record.number) }
+    if record.order == @order.number and record.bag.style.id == bag.style.id {
+      used.add(record.number)
+    }
   }
 
   position = planned.find(bag) else panic("the bag is one of the plan's")

@@ -6,11 +6,12 @@ import ../state/commands
 
 pub view Help() {
   <dialog.Dialog class="help" aria-label="Help" on.close={commands.close_help()}>
-    <h2>"How it works"</h2>
+    <h2 tabindex="-1" autofocus>"How it works"</h2>
     <ul>
       <li>
         "A piece is accepted only if all of its face, inside the dashed line, is on leather of its grade or better."
       </li>
+      <li>"Where zones overlap, the poorer grade counts."</li>
       <li>
         "A blemish or poorer leather may fall in the margin, which a seam hides. A hole may not."
       </li>

@@ -3,8 +3,9 @@ import icons { Icon }
 import ../rules/leather { Hide, hide_tag }
 import ../state/camera
 import ../state/layout
-import ../state/rack
 import ../state/progress
+import ../state/rack
+import ../state/store
 import ./caption { Caption }
 import ./hide_drawing { HideDrawing }
 import ./hide_rack { NoHides, Rack }
@@ -19,42 +20,44 @@ pub view LayoutScreen() {
     <Rack/>
     <div class="stage">
       if rack.number is some(number) and rack.hide is some(hide) {
-        <Caption number={number} hide={hide}>
-          <button
-            class="small"
-            disabled={layout.on_hide.all(it => it.cut_for is not none)}
-            on.click={progress.clear_hide(number)}
-          >
-            "Clear hide"
-          </button>
-          <button
-            class="small"
-            on.click={
-              layout.select(none)
-              camera.reset()
-              await next_draw()
-              Window.print()
-            }
-          >
-            <Icon name={icons.printer}/>"Print"
-          </button>
-        </Caption>
+        <Caption number={number} hide={hide}><HideButtons number={number}/></Caption>
         <LayoutTable number={number} hide={hide}/>
-        if layout.selected is some(shown) {
-          <Inspector shown={shown}/>
-        } else {
-          <div class="strip">
-            <p>
-              "Click a pattern to lay it, or drag it onto the hide. Drag a piece to move it, and its knob to turn it."
-            </p>
-            <Legend/>
-          </div>
-        }
+        if layout.selected is some(shown) { <Inspector shown={shown}/> } else { <Hint/> }
       } else {
         <NoHides/>
       }
     </div>
     <aside class="side"><OrderPanel/></aside>
+  </div>
+}
+
+view HideButtons(number: Int) {
+  live is_clear = layout.on_hide.all(it => it.cut_for is not none)
+
+  fn print() {
+    layout.select(none)
+    camera.reset()
+    await next_draw()
+    Window.print()
+  }
+
+  <button class="small" disabled={@is_clear} on.click={progress.clear_hide(number)}>
+    "Clear hide"
+  </button>
+  <button class="small" on.click={await print()}><Icon name={icons.printer}/>"Print"</button>
+}
+
+view Hint() {
+  <div class="strip">
+    <p>
+      if store.is_untouched {
+        <b>"This is a sample to play with. "</b>
+        "Drag the red flap off its scar, or press Lay out the rest."
+      } else {
+        "Click a pattern to lay it, or drag it onto the hide. Drag a piece to move it, and its knob to turn it."
+      }
+    </p>
+    <Legend/>
   </div>
 }
 

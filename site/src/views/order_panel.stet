@@ -13,15 +13,10 @@ import ./tray { Tray }
 
 pub view OrderPanel() {
   <Summary/>
-  if store.is_untouched {
-    <p class="sample-note muted">
-      "This is a sample to play with. For your own hides, start afresh under Workshop."
-    </p>
-  }
-  <Strays/>
   for style in store.shop.styles if store.shop.ordered(style.id) > 0 key style.id {
     <StyleCard style={style}/>
   }
+  <div class="stray-tray"><Strays/></div>
 }
 
 view Summary() {
@@ -115,7 +110,9 @@ view StyleCard(style: Style) {
     if not @bags.is_empty() {
       <Tray style={style} missing={@bags.flat_map(bag => bag.missing())}/>
       <ul class="bags">
-        for i, bag in @started key i { <BagRow bag={bag} number={store.shop.number_of(bag, @bags)}/> }
+        for i, bag in @started key i {
+          <BagRow bag={bag} number={store.shop.number_of(bag, @bags)}/>
+        }
         if @started.size < @bags.size {
           <li class="waiting">
             "{(@bags.size - @started.size).with_noun("bag", "bags")} not started"

@@ -29,52 +29,53 @@ pub view Toolbar() {
     <button class="ghost icon" aria-label="Help" data-tip="Help" on.click={commands.run(:help)}>
       <Icon name={icons.circle_question_mark}/>
     </button>
-    <menus.Popover
-      class="ghost"
-      aria-label="Workshop"
-      popup_label="Workshop"
-      popup_class="workshop-menu"
-    >
+    <menus.Popover class="ghost" aria-label="Workshop" popup_label="Workshop">
       view label() {
         <Icon name={icons.folder}/><span class="wide-only">"Workshop"</span>
       }
-      <p class="muted">
-        "Your work is saved in this browser alone, so keep a backup of your records."
-      </p>
-      <button
-        on.click={
-          menus.close_popover()
-          backups.download()
-        }
-      >
-        "Download a backup"
-      </button>
-      <uploads.FileButton
-        accept=".json,application/json"
-        multiple={false}
-        on.files={
-          for file in value { backups.open(file) }
-          menus.close_popover()
-        }
-      >
-        "Open a backup"
-      </uploads.FileButton>
-      <button
-        on.click={
-          menus.close_popover()
-          backups.start_empty()
-        }
-      >
-        "Start an empty workshop"
-      </button>
-      <button
-        on.click={
-          menus.close_popover()
-          backups.restore_sample()
-        }
-      >
-        "Bring back the sample"
-      </button>
+      <WorkshopMenu/>
     </menus.Popover>
+  </div>
+}
+
+view WorkshopMenu() {
+  <div class="workshop-menu">
+    <p class="muted">
+      "Your work is saved in this browser alone, so keep a backup of your records."
+    </p>
+    <button
+      on.click={
+        menus.close_popover()
+        backups.download()
+      }
+    >
+      "Download a backup"
+    </button>
+    <uploads.FileButton
+      accept=".json,application/json"
+      multiple={false}
+      on.files={
+        for file in value { backups.open(file) }
+        menus.close_popover()
+      }
+    >
+      "Open a backup"
+    </uploads.FileButton>
+    <button
+      on.click={
+        menus.close_popover()
+        backups.start_empty()
+      }
+    >
+      "Start an empty workshop"
+    </button>
+    <button
+      on.click={
+        menus.close_popover()
+        backups.restore_sample()
+      }
+    >
+      "Bring back the sample"
+    </button>
   </div>
 }
