@@ -47,6 +47,17 @@ pub type Workshop {
   }
   // Records are only ever added.
   claim every method { (old @finished).is_prefix_of(@finished) }
+  // A hide that's been cut from keeps its source and its outline.
+  claim every method {
+    every id, piece in old @pieces {
+      not (old @cut_for).has(id)
+        or is_same_skin(@hides.get(piece.hide), (old @hides).get(piece.hide))
+    }
+  }
+
+spec fn is_same_skin(a: Hide?, b: Hide?) -> Bool {
+  a?.source == b?.source and a?.outline == b?.outline
+}
 
 pub Workshop is Json
 
@@ -79,14 +90,11 @@ pub fn Workshop.add_hide(edit self, take hide: Hide) -> Int {
 // What a bag's record says about a hide can't be changed afterward, though its marks can.
 pub fn Workshop.replace_hide(edit self, number: Int, take hide: Hide) {
   claim if fails { identical(self, old self) } else { @hides.get(number) == old hide }
-  claim if old @has_been_cut_from(number) {
-    @hides.get(number)?.source == (old @hides).get(number)?.source
-  }
 
   before = @hides.get(number) else fail Refusal.gone
-  is_same_skin =
+  keeps_record =
     hide.source == before.source and hide.shade == before.shade and hide.outline == before.outline
-  if not is_same_skin and @has_been_cut_from(number) { fail Refusal.hide_in_record }
+  if not keeps_record and @has_been_cut_from(number) { fail Refusal.hide_in_record }
   @hides[number] = hide
 }
 
