@@ -123,3 +123,18 @@ test "a piece that has no room is only laid if the cutter insists" {
   tab.click("Take off the hide")
   expect tab.count(css(".piece")) == 0
 }
+
+test "a piece that's dragged onto another is refused, and so is the other" {
+  var shop = with_a_panel()
+  _ = shop.lay(Piece { part: sleeve.parts[0], hide: 1, pose: pose(700, 700) })
+  tab = open_with(shop)
+  stroke(tab, [(700, 700), (400, 350)])
+  expect failed_checks(tab) == ["Overlaps another piece"]
+  expect tab.texts(css(".piece .note")) == ["Refused", "Refused"]
+}
+
+test "the rack draws each hide with its own pieces" {
+  tab = open_with(with_a_panel())
+  expect tab.count(css("[aria-label='Hide H-01'] .small-piece")) == 1
+  expect tab.count(css("[aria-label='Hide H-02'] .small-piece")) == 0
+}

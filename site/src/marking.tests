@@ -116,3 +116,23 @@ test "a hide that's been cut from keeps its record, and is put away and not remo
   tab.click("Bring back H-01")
   expect tab.texts(css(".racked b")) == ["H-01", "H-02"]
 }
+
+test "a hole in a piece's margin refuses it, where a blemish doesn't" {
+  tab = open_hides()
+  tool = each("Hole", "Blemish")
+  tab.click(tool)
+  stroke(tab, [(611, 200)])
+  tab.click("Layout")
+  stroke(tab, [(500, 200)])
+  expect tab.texts(css(".inspector h2")) == ["Panel"]
+  expect tab.texts(css(".checks .failed")).join("")
+    == if tool == "Hole" { "Crosses a hole" } else { "" }
+}
+
+test "the arrow above the table shows the way that the hide gives" {
+  tab = open_hides()
+  tab.type("The hide gives at", "30")
+  tab.press("tab")
+  expect saved(tab).hides[1].stretch == 30
+  expect (tab.attribute(css(".compass svg"), "style") else "").contains("rotate: 30deg")
+}

@@ -110,3 +110,39 @@ test "removing a style takes its pieces off the hides" {
   tab.click(css("dialog button", text: "Remove"))
   expect tab.count(css(".style-sheet")) == 0 and saved(tab).pieces.is_empty()
 }
+
+fn with_one_cut() -> BrowserTab {
+  tab = open_order()
+  tab.click("Layout")
+  tab.click("Cut Sleeve 1")
+  tab.click("Record as cut")
+  tab.click("Order")
+  tab
+}
+
+test "the last order's bags don't count toward the next" {
+  tab = with_one_cut()
+  tab.click("Start the next order")
+  tab.click("Start it")
+  tab.type("Bags of Sleeve", "1")
+  tab.click("Layout")
+  expect tab.texts(css(".tally")) == ["0 cut · 0 complete · 1 to go"]
+}
+
+test "a new style doesn't inherit the bags of one that was removed" {
+  tab = with_one_cut()
+  tab.click("Remove Sleeve")
+  tab.click(css("dialog button", text: "Remove"))
+
+  // The third new style would be given the sleeve's id, if the records were overlooked.
+  for name in ["One", "Two", "Three"] {
+    tab.click("New style")
+    tab.type("Style name", name)
+    tab.type(field(1, "name"), "Front")
+    tab.click("Save style")
+    tab.type("Bags of {name}", "1")
+    tab.press("enter")
+  }
+
+  expect tab.texts(css(".stats dd"))[..2] == ["3", "3"]
+}
