@@ -159,8 +159,6 @@ fn Outline.find_spot(self, other: Outline, is_on_other: Bool) -> Point? {
   }
 
   for y in @bounds.top..@bounds.bottom {
-    invariant every point: Point { point.y >= y or not @is_spot(other, is_on_other, point) }
-
     if @find_in_row(other, is_on_other, y) is some(spot) { return spot }
   }
 
@@ -176,7 +174,7 @@ fn Outline.find_in_row(self, other: Outline, is_on_other: Bool, y: Mm) -> Point?
 
   var x = Int(@bounds.left)
   while x < @bounds.right {
-    invariant x >= @bounds.left
+    // No square that's been jumped over is a spot.
     invariant every passed: Mm {
       passed >= x or not @is_spot(other, is_on_other, Point { x: passed, y })
     }

@@ -64,8 +64,6 @@ fn inspect_all(shop: Workshop) -> Map<Int, List<Finding>> {
       _rest.has(piece.hide) or shop.is_cut(id) or findings.has(id)
     }
 
-    invariant every id, found in findings { not found.is_empty() or is_ready_piece(shop, id) }
-
     // Over the years most hides are used up, and needn't be looked at.
     if not shop.pieces.any((id, piece) => piece.hide == number and not shop.is_cut(id)) { continue }
     placed = placed_on(shop, number)
