@@ -1,0 +1,94 @@
+// What a stroke of Blemish or Hole marks, as the cutter meets it.
+import json
+import test_tabs { BrowserTab, css }
+import ./driving { open_with, saved, stroke }
+import ./rules/fixtures { box, panel, plain_hide, pose, sleeve }
+import ./rules/leather { Hide }
+import ./rules/outline { Outline, Point }
+import ./rules/pattern { Part, Piece, Style }
+import ./rules/workshop { Workshop }
+
+with test_tabs
+
+type Places = List<(Int, Int)>
+
+const wide_panel = Part { ..panel, margin: 30 }
+const bent: Places = [(1000, 600), (1000, 1200), (1600, 1200)]
+const three_sides: Places = [(1800, 600), (2300, 600), (2300, 1000), (1800, 1000)]
+const would_show = "A blemish would show"
+
+fn open_with_tool(tool: Str) -> BrowserTab {
+  var shop = Workshop()
+  _ = shop.add_hide(Hide { ..plain_hide(), outline: box(500, 400, 2500, 1800) })
+  shop.save_style(Style { ..sleeve, parts: [wide_panel] })
+  tab = open_with(shop)
+  tab.click("Hides")
+  tab.click(tool)
+  tab
+}
+
+fn drawn(tool: Str, places: Places) -> BrowserTab {
+  tab = open_with_tool(tool)
+  stroke(tab, places)
+  tab
+}
+
+fn only_mark(tab: BrowserTab) -> Outline {
+  [mark] = saved(tab).hides[1].marks else panic("expected one mark")
+  mark.area
+}
+
+// Lays the panel alone, and returns "Accepted" or why it's refused.
+fn verdict(tab: BrowserTab, x: Int, y: Int) -> Text {
+  var shop = saved(tab)
+  shop.clear_hide(1)
+  _ = shop.lay(Piece { part: wide_panel, hide: 1, pose: pose(x, y) })
+  tab.store(:local, "workshop", json.encode(shop))
+  tab.click("Layout")
+  stroke(tab, [(x, y)])
+  tab.texts(css(".inspector .badge.success, .checks .failed")).join(", ")
+}
+
+test "a bent scratch leaves its crook sound, and may lie in a margin" {
+  tab = drawn("Blemish", bent)
+  expect verdict(tab, 1170, 1080) == "Accepted"
+  expect verdict(tab, 1000, 900) == would_show
+  expect verdict(tab, 1300, 1200) == would_show
+  expect verdict(tab, 1120, 1080) == "Accepted"
+}
+
+test "a bent cut leaves its crook sound, and may not lie in a margin" {
+  tab = drawn("Hole", bent)
+  expect verdict(tab, 1170, 1080) == "Accepted"
+  expect verdict(tab, 1120, 1080) == "Crosses a hole"
+}
+
+test "a stroke whose ends are far apart is only a line" {
+  expect verdict(drawn("Blemish", three_sides), 2050, 800) == "Accepted"
+}
+
+test "a stroke whose ends are close is a loop, whichever way it's drawn" {
+  places = three_sides + [(1800, 700)]
+  tab = drawn("Blemish", each(places, places.reversed()))
+  expect verdict(tab, 2050, 800) == would_show
+}
+
+test "a hollow in a loop's side stays sound" {
+  tab = drawn("Blemish", [
+    (1000, 600), (1100, 600), (1100, 1100), (1600, 1100), (1600, 1200), (1000, 1200), (1000, 600),
+  ])
+  expect verdict(tab, 1270, 980) == "Accepted"
+  expect only_mark(tab).has(Point { x: 1050, y: 900 })
+  expect verdict(tab, 1050, 900) == would_show
+}
+
+test "a click marks a spot" {
+  tab = drawn("Blemish", [(1500, 900)])
+  expect (only_mark(tab).bounds.width(), only_mark(tab).bounds.height()) == (12, 12)
+  expect verdict(tab, 1500, 900) == would_show
+  expect verdict(tab, 1620, 900) == "Accepted"
+}
+
+test "a zone takes in all between its ends, however far apart they are" {
+  expect verdict(drawn("Grade C", three_sides), 2050, 800) == "Needs grade A, lies on C"
+}
