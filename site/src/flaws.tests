@@ -3,7 +3,7 @@ import json
 import test_tabs { BrowserTab, css }
 import ./driving { open_with, saved, stroke }
 import ./rules/fixtures { box, panel, plain_hide, pose, sleeve }
-import ./rules/leather { Hide }
+import ./rules/leather { Hide, Mark }
 import ./rules/outline { Outline, Point }
 import ./rules/pattern { Part, Piece, Style }
 import ./rules/workshop { Workshop }
@@ -17,9 +17,9 @@ const bent: Places = [(1000, 600), (1000, 1200), (1600, 1200)]
 const three_sides: Places = [(1800, 600), (2300, 600), (2300, 1000), (1800, 1000)]
 const would_show = "A blemish would show"
 
-fn open_with_tool(tool: Str) -> BrowserTab {
+fn open_with_tool(tool: Str, marks: List<Mark> = []) -> BrowserTab {
   var shop = Workshop()
-  _ = shop.add_hide(Hide { ..plain_hide(), outline: box(500, 400, 2500, 1800) })
+  _ = shop.add_hide(Hide { ..plain_hide(marks: marks), outline: box(500, 400, 2500, 1800) })
   shop.save_style(Style { ..sleeve, parts: [wide_panel] })
   tab = open_with(shop)
   tab.click("Hides")
@@ -91,4 +91,22 @@ test "a click marks a spot" {
 
 test "a zone takes in all between its ends, however far apart they are" {
   expect verdict(drawn("Grade C", three_sides), 2050, 800) == "Needs grade A, lies on C"
+}
+
+test "a saved mark keeps its shape, and one with an island is drawn without a seam" {
+  triangle = Outline([(600, 500), (600, 900), (1000, 900)].map(((x, y)) => Point { x, y }))
+  island = box(1600, 600, 2000, 1000).corners.reversed()
+  frame = Outline.of_rings([box(1500, 500, 2100, 1100).corners, island])
+  tab = open_with_tool("Select", marks: [
+    Mark { kind: :blemish, area: triangle },
+    Mark { kind: :hole, area: frame },
+  ])
+  expect tab.attribute(css("#table .flaw:not(.hole)"), "d") == "M600,500 600,900 1000,900Z"
+
+  rings = "M1500,500 2100,500 2100,1100 1500,1100ZM1600,1000 2000,1000 2000,600 1600,600Z"
+  expect tab.attribute(css("#table .flaw.hole"), "d") == rings
+  tab.click("Mark 2, Hole")
+  expect tab.attribute(css(".chosen-mark"), "d") == rings
+  expect verdict(tab, 1800, 800) == "Accepted"
+  expect verdict(tab, 720, 830) == would_show
 }

@@ -78,6 +78,30 @@ pub fn Outline.new(take corners: List<Point>) -> Outline {
   Outline { corners, bounds, edges }
 }
 
+// One outline for a shape that has islands in it, whose rings go the other way round.
+// It visits each ring in turn, and comes back by the same seams, which therefore cover nothing.
+pub fn Outline.of_rings(rings: [List<Point>]) -> Outline {
+  starts = rings.map(ring => ring[0])
+  Outline(rings.flat_map(ring => ring + [ring[0]]) + starts.reversed())
+}
+
+// Cuts a ring off wherever the outline comes back to a corner. Together they cover just what the
+// outline does, and they have no seams to show when they're drawn.
+pub fn Outline.rings(self) -> List<List<Point>> {
+  var rings = List<List<Point>>(), path = Set<Point>()
+  for corner in @corners + @corners[..min(1, @corners.size)] {
+    if path.position(corner) is some(start) {
+      ring = List.filled_by(path.size - start, i => copy path.key_at(start + i))
+      for passed in ring.reversed() { path.swap_remove(passed) }
+      if ring.size >= 3 { rings.push(ring) }
+    }
+
+    path.add(corner)
+  }
+
+  rings
+}
+
 spec fn winding(edges: [Edge], point: Point) -> Int {
   edges.sum(edge => if edge.passes_left_of(point) { edge.turn } else { 0 })
 }

@@ -55,3 +55,22 @@ test "a loop that goes round twice still has an inside" {
   twice = polygon([(0, 0), (9, 0), (9, 9), (0, 9), (0, 0), (9, 0), (9, 9), (0, 9)])
   expect twice.area() == 81
 }
+
+type Tiny = Int where 0 <= it <= 4
+
+// With so few places, an outline often comes back to a corner.
+test "an outline's rings cover what it does, and none visits a corner twice" (
+  corners: List<(Tiny, Tiny)>,
+) {
+  outline = polygon(corners.map(((x, y)) => (3 * x, 3 * y)))
+  rejoined = Outline.of_rings(outline.rings())
+  expect outline.spot_off(rejoined) is none and rejoined.spot_off(outline) is none
+  expect outline.rings().all(ring => Set.of(ring).size == ring.size)
+}
+
+test "a seam to an island covers nothing, and isn't among the rings" {
+  islands = [box(10, 10, 20, 20), box(47, 33, 57, 43)].map(island => island.corners.reversed())
+  shape = Outline.of_rings([box(0, 0, 100, 50).corners] + islands)
+  expect shape.area() == 5000 - 2 * 100
+  expect shape.rings() == [box(0, 0, 100, 50).corners] + islands
+}

@@ -4,7 +4,7 @@ import ../rules/leather { Grade, Hide }
 import ../rules/outline { Outline }
 import ../state/layout
 import ./grade_letters { GradeLetters }
-import ./svg { points }
+import ./svg { points, rings }
 
 pub view HideDrawing(hide: Hide) {
   live skin = points(hide.outline)
@@ -23,7 +23,7 @@ pub view HideDrawing(hide: Hide) {
     }
     for i, mark in hide.marks key i {
       if mark.kind is :blemish | :hole {
-        <polygon class="flaw" class.hole={mark.kind is :hole} points={points(mark.area)}/>
+        <path class="flaw" class.hole={mark.kind is :hole} d={rings(mark.area)}/>
       }
     }
   </g>

@@ -12,7 +12,7 @@ import ./hide_drawing { HideDrawing }
 import ./hide_panel { HidePanel, PutAway }
 import ./hide_rack { NoHides, Rack }
 import ./legend { Legend }
-import ./svg { points }
+import ./svg { points, rings }
 import ./table { Table }
 import ./trace_drawing { TraceDrawing }
 import ./tracing_stage { Backdrop, TracingPanel, TracingStage }
@@ -95,7 +95,7 @@ view MarkingTable(number: Int, hide: Hide) {
         points={points(shown.footprint.cut)}
       />
     }
-    if marking.selected is some(mark) { <polygon class="chosen-mark" points={points(mark.area)}/> }
+    if marking.selected is some(mark) { <path class="chosen-mark" d={rings(mark.area)}/> }
     <TraceDrawing points={marking.line.points} pointer={@pointer} reach={@reach}/>
   </Table>
 }
