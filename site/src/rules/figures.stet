@@ -22,6 +22,13 @@ pub fn Vec.degrees(self) -> F64 { @y.atan2(@x).to_degrees() }
 pub fn Vec.dot(self, other: Vec) -> F64 { @x * other.x + @y * other.y }
 pub fn Vec.cross(self, other: Vec) -> F64 { @x * other.y - @y * other.x }
 
+// How far this place is from the nearest one on the line from `from` to `to`.
+pub fn Vec.distance_to(self, from: Vec, to: Vec) -> F64 {
+  (line, offset) = (to - from, self - from)
+  along = if from == to { 0.0 } else { (offset.dot(line) / line.dot(line)).clamp(0.0, 1.0) }
+  (offset - line * along).length()
+}
+
 // Turns the vector as far as `heading` is turned from the x axis.
 pub fn Vec.turned(self, heading: Vec) -> Vec {
   Vec { x: @x * heading.x - @y * heading.y, y: @x * heading.y + @y * heading.x }

@@ -81,6 +81,7 @@ pub fn Outline.new(take corners: List<Point>) -> Outline {
 // One outline for a shape that has islands in it, whose rings go the other way round.
 // It visits each ring in turn, and comes back by the same seams, which therefore cover nothing.
 pub fn Outline.of_rings(rings: [List<Point>]) -> Outline {
+  if rings is [only] { return Outline(only) }
   starts = rings.map(ring => ring[0])
   Outline(rings.flat_map(ring => ring + [ring[0]]) + starts.reversed())
 }
