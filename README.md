@@ -37,6 +37,14 @@ Where the brief is silent, these were decided:
 
 - A blemish or poorer leather may lie in a margin. A hole, the hide's edge or another piece may not.
   Two uncut pieces that overlap are both refused.
+- A stroke of Blemish or Hole makes one mark, of the leather within about 6 mm of where the pointer
+  went. If its ends are no further apart than a quarter of its length, it's a loop: its ends are
+  joined by a straight line, and all that it goes round is marked too, whichever way it went round.
+  A hollow in the loop's side stays sound, unless its mouth is under about 3 mm. Any other stroke is
+  only a line, even one that crosses itself. Wobbles of under 6 mm don't count toward its length.
+- That rule can't tell what the cutter meant. A scar that curls nearly shut, or a bent one that's
+  gone over several times in one drag, counts as a loop, so mark it in two strokes. A ring that's
+  left too far open, or has a long tail, counts as a line, and its inside stays sound.
 - A piece inside the bag may be of any shade, but its face is inspected like any other.
 - A zone can only lower the hide's grade, and where zones overlap, the poorer one counts.
 - A hide gives along one line, and each stretchy patch along its own. A piece that has to be firm,

@@ -110,3 +110,33 @@ test "a saved mark keeps its shape, and one with an island is drawn without a se
   expect verdict(tab, 1800, 800) == "Accepted"
   expect verdict(tab, 720, 830) == would_show
 }
+
+test "a stroke that crosses itself is one mark, which goes with one Undo or one Delete" {
+  tab = drawn("Blemish", [(600, 900), (1400, 900), (1400, 500), (1000, 500), (1000, 1700)])
+  expect tab.texts(css(".marks button")) == ["Blemish"] and tab.count(css("#table .flaw")) == 1
+
+  // What's drawn is read back, and has to cover what's inspected.
+  path = tab.attribute(css("#table .flaw"), "d") else ""
+  rings = path.replace("Z", "").split('M').list()[1..].map(ring => ring.words().list().map(corner))
+  (shown, inspected) = (Outline.of_rings(rings), only_mark(tab))
+  expect rings.size == 2 and shown.spot_off(inspected) is none and inspected.spot_off(shown) is none
+
+  tab.press(each("control+z", "delete"))
+  expect saved(tab).hides[1].marks.is_empty() and tab.count(css("#table .flaw")) == 0
+}
+
+fn corner(text: Str) -> Point {
+  (x, y) = json.decode<(Int, Int)>("[{text}]")
+  Point { x, y }
+}
+
+test "a place is found in the crook of a cut, when there's no other" {
+  tab = drawn("Hole", [(1000, 600), (1000, 1200), (1600, 1200)])
+  var shop = saved(tab)
+  shop.replace_hide(1, Hide { ..shop.hides[1], outline: box(990, 1010, 1290, 1210) })
+  shop.set_quantity(sleeve.id, 1)
+  tab.store(:local, "workshop", json.encode(shop))
+  tab.click("Layout")
+  tab.click("Lay Panel of Sleeve")
+  expect tab.texts(css(".inspector .badge")) == ["Accepted"]
+}

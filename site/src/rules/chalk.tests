@@ -1,8 +1,6 @@
 // Compares a flaw's mark with the rule in README.md, square by square.
 import random
-import ./figures { Vec }
-import ./outline { Outline, Point }
-import ./tracing { patch_round }
+import ./outline { Bounds, Point }
 
 // "About 6 mm" is at least the first of these, and at most the second.
 const surely_marked = 4.0
@@ -120,4 +118,71 @@ test "so does a stroke that curves" (seed: u64) {
   // On the very limit, it's a matter of how finely a curve is measured.
   if excess(stroke, 0.23) > 0.0 and excess(stroke, 0.27) < 0.0 { return }
   expect wrong_square(stroke) is none
+}
+
+test "a blemish covers every point of its stroke" (steps: List<(u8, u8)>) {
+  stroke = steps.map(((x, y)) => Vec { x: F64(x), y: F64(y) })
+  patch = patch_round(stroke)
+  expect stroke.all(at => patch.has(at.rounded()))
+}
+
+test "a click marks a spot about 12 mm wide" {
+  spot = patch_round([Vec { x: 100.0, y: 50.0 }])
+  expect spot.bounds == Bounds { left: 94, top: 44, right: 106, bottom: 56 }
+}
+
+fn through(places: [(Int, Int)]) -> List<Vec> {
+  places.map(((x, y)) => Vec { x: F64(x), y: F64(y) })
+}
+
+fn marks(places: [(Int, Int)], x: Int, y: Int) -> Bool {
+  patch_round(through(places)).has(Point { x, y })
+}
+
+test "the ticket's scratch takes about 150 sq cm, and is one ring of a few corners" {
+  patch = patch_round(through([(1000, 600), (1000, 1200), (1600, 1200)]))
+  expect 13_500 <= patch.area() <= 15_000
+  expect patch.rings().size == 1 and patch.corners.size <= 20
+}
+
+test "ends that are just a quarter of the length apart make a loop, with its closing line" {
+  (on_the_limit, short) =
+    ([(0, 0), (600, 0), (600, 400), (0, 400)], [(0, 0), (600, 0), (600, 400), (1, 400)])
+  expect marks(on_the_limit, 300, 200) and marks(on_the_limit, -4, 200)
+  expect not marks(on_the_limit, -9, 200)
+  expect not marks(short, 300, 200) and not marks(short, 0, 200)
+}
+
+test "a line that crosses itself is only a line" {
+  curl = [(0, 300), (600, 300), (600, 100), (400, 100), (400, 900)]
+  expect marks(curl, 400, 300) and not marks(curl, 500, 200)
+}
+
+test "a loop takes in all that it goes round, however often and whichever way" {
+  square: List<(Int, Int)> = [(0, 0), (200, 0), (200, 200), (0, 200), (0, 0)]
+  expect marks(square + square, 100, 100) and marks(square + square.reversed(), 100, 100)
+
+  eight = [(0, 0), (400, 200), (400, 0), (0, 200), (0, 0)]
+  expect marks(eight, 50, 100) and marks(eight, 350, 100) and not marks(eight, 200, 20)
+}
+
+test "a hollow stays sound though the chalk closes its mouth" {
+  horseshoe = [
+    (0, 0), (196, 0), (196, 50), (50, 50), (50, 350), (350, 350), (350, 50), (204, 50), (204, 0),
+    (400, 0), (400, 400), (0, 400), (0, 0),
+  ]
+  expect marks(horseshoe, 200, 25) and marks(horseshoe, 25, 200) and not marks(horseshoe, 200, 200)
+}
+
+test "the steps of a slope's pixels don't make a line a loop" {
+  // These are three sides of a slanting box, whose ends are 2/7 of their length apart.
+  var stroke = through([(0, 0)])
+  for (count, across, down) in [(250, 2.0, 2.0), (200, -2.0, 2.0), (250, -2.0, -2.0)] {
+    for _ in 0..count {
+      at = stroke[stroke.size - 1]
+      stroke.extend([at + Vec { x: across, y: 0.0 }, at + Vec { x: across, y: down }])
+    }
+  }
+
+  expect not is_loop(stroke)
 }

@@ -1,32 +1,7 @@
-// Turns what the cutter draws into outlines.
+// Smooth outlines, and the typical hides that can stand in for a tracing.
 import random
 import ./figures { Vec, outline_of, table_top }
-import ./outline { Bounds, Outline }
-
-// A blemish is marked this far beyond where the pointer went.
-const chalk_radius = 6.0
-
-// Covers all of a stroke and whatever it goes round. So a click marks a tick bite, a line marks a
-// scratch and a loop marks a brand.
-pub fn patch_round(stroke: [Vec]) -> Outline {
-  dabs = stroke.flat_map(
-    at => List.filled_by(8, step => at + Vec.toward(45.0 * F64(step)) * chalk_radius)
-  )
-  sorted = dabs.sorted_by(at => (at.x.ordered_bits(), at.y.ordered_bits()))
-  outline_of(half_hull(sorted) + half_hull(sorted.reversed()))
-}
-
-// Half of Andrew's monotone chain. It leaves out its last corner, where the other half starts.
-fn half_hull(sorted: [Vec]) -> List<Vec> {
-  var chain = List<Vec>()
-  for at in sorted {
-    while chain is [.., before, last] and (last - before).cross(at - last) <= 0.0 { chain.pop() }
-    chain.push(at)
-  }
-
-  chain.pop()
-  chain
-}
+import ./outline { Outline }
 
 // Cuts each corner off a closed figure, as Chaikin's method does.
 pub fn smoothed(corners: [Vec]) -> List<Vec> {
@@ -68,17 +43,6 @@ pub fn Animal.outline(self, seed: u64) -> Outline {
     ((along, across)) => @place(along + 3.0 * rng.float() - 1.5, across + 3.0 * rng.float() - 1.5)
   )
   outline_of(smoothed(smoothed(corners)))
-}
-
-test "a blemish covers every point of its stroke" (steps: List<(u8, u8)>) {
-  stroke = steps.map(((x, y)) => Vec { x: F64(x), y: F64(y) })
-  patch = patch_round(stroke)
-  expect stroke.all(at => patch.has(at.rounded()))
-}
-
-test "a click marks a spot about 12 mm wide" {
-  spot = patch_round([Vec { x: 100.0, y: 50.0 }])
-  expect spot.bounds == Bounds { left: 94, top: 44, right: 106, bottom: 56 }
 }
 
 test "a typical hide fits on the table" (animal: Animal, seed: u64) {

@@ -1,7 +1,8 @@
 // The sample workshop's four hides, as a cutter would have marked them.
+import ../rules/chalk { patch_round }
 import ../rules/figures { Vec, outline_of }
 import ../rules/leather { Hide, Mark, MarkKind, Shade }
-import ../rules/tracing { Animal, patch_round, smoothed }
+import ../rules/tracing { Animal, smoothed }
 
 // Hundredths along the backbone and across it, as `Animal.place` takes them.
 type Places = List<(Int, Int)>
@@ -19,10 +20,10 @@ pub fn all() -> List<Hide> {
   [
     hide(:cow, 1, :cognac, "Savar tannery, lot 41", [
       (:blemish, [(60, 10), (66, 14)]),
-      (:blemish, [(89, -14), (90, -16), (92, -16), (93, -13), (92, -11), (90, -11)]),
+      (:blemish, [(89, -14), (90, -16), (92, -16), (93, -13), (92, -11), (90, -11), (89, -14)]),
       (:blemish, [(42, 13)]),
       (:blemish, [(44, 16)]),
-      (:hole, [(55, 33), (56, 34), (58, 33), (57, 32)]),
+      (:hole, [(55, 33), (56, 34), (58, 33), (57, 32), (55, 33)]),
     ]),
     hide(:cow, 2, :cognac, "Savar tannery, lot 41", [
       (:blemish, [(48, -18), (52, -9)]),
@@ -61,4 +62,10 @@ fn zone(animal: Animal, kind: MarkKind, places: Places, flip: Int = 1) -> Mark {
 
 fn on(animal: Animal, places: Places, flip: Int) -> List<Vec> {
   places.map(((along, across)) => animal.place(F64(along), F64(across * flip)))
+}
+
+test "the brand and the large hole are solid, like every other flaw here" {
+  for mark in all().flat_map(it => it.marks) {
+    if mark.kind is :blemish | :hole { expect mark.area.has(mark.area.bounds.middle()) }
+  }
 }

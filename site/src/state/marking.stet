@@ -1,10 +1,10 @@
 // Marks the zones and flaws of the hide that's on the table.
 import widgets/toasts
+import ../rules/chalk { patch_round }
 import ../rules/figures { Angle, Vec, angle_of, outline_of }
 import ../rules/leather { Hide, Mark, MarkKind }
 import ../rules/outline { Outline }
 import ../rules/trace { Trace }
-import ../rules/tracing { patch_round }
 import ../rules/workshop { Refusal }
 import ./camera
 import ./rack

@@ -4,9 +4,7 @@ import ../rules/outline { Bounds, Outline, Point }
 pub fn points(outline: Outline) -> Text { listed(outline.corners) }
 
 // For a path's `d`. Unlike a polygon, it draws an outline that has islands without its seams.
-pub fn rings(outline: Outline) -> Text {
-  outline.rings().map(ring => "M{listed(ring)}Z").join("")
-}
+pub fn rings(outline: Outline) -> Text { outline.rings().map(ring => "M{listed(ring)}Z").join("") }
 
 fn listed(corners: [Point]) -> Text { corners.map(corner => "{corner.x},{corner.y}").join(" ") }
 
