@@ -2,7 +2,7 @@
 import json
 import test_tabs { BrowserTab, css }
 import ./driving { open_with, saved, stroke }
-import ./rules/fixtures { box, panel, plain_hide, pose, sleeve }
+import ./rules/fixtures { box, panel, plain_hide, pose, sleeve, small_workshop }
 import ./rules/leather { Hide, Mark }
 import ./rules/outline { Outline, Point }
 import ./rules/pattern { Part, Piece, Style }
@@ -139,4 +139,17 @@ test "a place is found in the crook of a cut, when there's no other" {
   tab.click("Layout")
   tab.click("Lay Panel of Sleeve")
   expect tab.texts(css(".inspector .badge")) == ["Accepted"]
+}
+
+test "a mark reaches as far as the pointer did, however short its last move was" {
+  tab = drawn("Blemish", [(each(1000, 1300), 600), (1300, 600), (1308, 600)])
+  expect only_mark(tab).has(Point { x: 1310, y: 600 })
+}
+
+test "a stroke beside the table doesn't mark a hide at the table's edge" {
+  tab = open_with(small_workshop())
+  tab.click("Hides")
+  tab.click("Hole")
+  stroke(tab, [(300, -50), (900, -50)])
+  expect saved(tab).hides[1].marks.is_empty()
 }
