@@ -2,6 +2,7 @@
 import json
 import test_tabs { BrowserTab, css }
 import ./driving { open_with, saved, stroke }
+import ./rules/figures { Vec }
 import ./rules/fixtures { box, panel, plain_hide, pose, sleeve, small_workshop }
 import ./rules/leather { Hide, Mark }
 import ./rules/outline { Outline, Point }
@@ -152,4 +153,40 @@ test "a stroke beside the table doesn't mark a hide at the table's edge" {
   tab.click("Hole")
   stroke(tab, [(300, -50), (900, -50)])
   expect saved(tab).hides[1].marks.is_empty()
+}
+
+type Move = Int where -40 <= it <= 40
+type Moves = List<(Move, Move)> where it.size <= 6
+
+// A phone's pixel is about 6 mm, and the stroke starts near the table's edge.
+test "a mark is where the mouse or the finger went" (moves: Moves, is_finger: Bool) {
+  set_time_limit(5m)
+  tab = open_with(small_workshop())
+  tab.resize(390, 800)
+  tab.click("Hides")
+  tab.click("Blemish")
+  var places: List<Vec> = [Vec { x: 1000.0, y: 10.0 }]
+  for (x, y) in moves {
+    places.push(places[places.size - 1] + Vec { x: F64(x), y: F64(y) })
+  }
+
+  for i, at in places {
+    if not is_finger {
+      tab.point_at(css("#table"), at.x, at.y)
+      if i == 0 { tab.pointer_down() }
+    } else if i == 0 {
+      tab.finger_down(css("#table"), at.x, at.y)
+    } else {
+      tab.finger_move(css("#table"), at.x, at.y)
+    }
+  }
+
+  if is_finger { tab.finger_up() } else { tab.pointer_up() }
+  area = only_mark(tab)
+  expect places.all(at => area.has(at.rounded()))
+  for edge in area.corners.map(corner => Vec.at(corner)) {
+    away =
+      List.filled_by(places.size, i => edge.distance_to(places[i], places[(i + 1) % places.size]))
+    expect (away.min() else 0.0) <= 8.0
+  }
 }
