@@ -19,6 +19,13 @@ pub fn Trace.drag(edit self, to: Vec, reach: F64) {
   if @is_pressed() and (on_table(to) - last).length() >= reach / 2.0 { @points.push(on_table(to)) }
 }
 
+// A flaw is just where the pointer went, so these two leave out no place and move none.
+pub fn Trace.exactly_from(at: Vec) -> Trace { Trace { points: [at], stroke_start: 0 } }
+
+pub fn Trace.drag_exactly(edit self, to: Vec) {
+  if @is_pressed() { @points.push(to) }
+}
+
 // How the line stands when a press ends. A lasso is a single drag, however far apart its ends are.
 pub type Ending = open | lasso | closed
 

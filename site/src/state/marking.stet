@@ -21,6 +21,7 @@ pub table Tool | title: Str | hint: Str {
 
 pub var tool = Tool.pick
 pub var line = Trace()
+pub live is_marking_a_flaw = @tool is :blemish | :hole
 
 // The mark itself is kept, since Undo or another tab may change its place in the list.
 var chosen: Mark? = none
@@ -43,7 +44,13 @@ pub fn select(mark: Mark?) { @chosen = mark }
 pub fn cancel() { (@line, @chosen) = (Trace(), none) }
 
 pub fn press(at: Vec, reach: F64) {
-  if @tool is :pick { select(mark_at(at, reach)) } else { @line.press(at) }
+  if @tool is :pick {
+    select(mark_at(at, reach))
+  } else if @is_marking_a_flaw {
+    @line = Trace.exactly_from(at)
+  } else {
+    @line.press(at)
+  }
 }
 
 // Small marks lie inside large ones, so the smallest wins. A flaw may be missed by a little.
@@ -55,19 +62,22 @@ fn mark_at(at: Vec, reach: F64) -> Mark? {
   under.min_by(mark => mark.area.area())
 }
 
-pub fn drag(to: Vec, reach: F64) { @line.drag(to, reach) }
+pub fn drag(to: Vec, reach: F64) {
+  if @is_marking_a_flaw { @line.drag_exactly(to) } else { @line.drag(to, reach) }
+}
+
 pub fn interrupt() { @line.interrupt() }
 pub fn take_back_a_point() { @line.take_back_a_point() }
 
 pub fn release(reach: F64) {
   if not @line.is_pressed() { return }
-  if @line.release(reach) is not :open or @tool is :blemish | :hole { finish() }
+  if @line.release(reach) is not :open or @is_marking_a_flaw { finish() }
 }
 
 pub fn finish() {
   points = replace(edit @line, Trace()).points
   hide = rack.hide else return
-  area = if @tool is :blemish | :hole { patch_round(points) } else { outline_of(points) }
+  area = if @is_marking_a_flaw { patch_round(points) } else { outline_of(points) }
   if area.spot_on(hide.outline) is none {
     toasts.show("That doesn't take in any of the hide, so nothing was marked.", kind: :warning)
     return

@@ -72,6 +72,7 @@ view MarkingTable(number: Int, hide: Hide) {
     subject={hide.outline.bounds}
     is_held={marking.line.is_pressed()}
     is_drawing={marking.tool is not :pick}
+    is_exact={marking.is_marking_a_flaw}
     on.press={
       marking.press(value, @reach)
       @pointer = none

@@ -7,12 +7,14 @@ import ../state/camera { Frame }
 import ./svg { view_box }
 
 // A drag pans the table, unless the caller says that it `is_held` by a gesture of its own. A second
-// finger interrupts that gesture, and pinches.
+// finger interrupts that gesture, and pinches. A press may slip a little before it's a drag, unless
+// the gesture `is_exact`.
 pub view Table(
   label: Str,
   subject: Bounds,
   is_held: Bool,
   is_drawing: Bool = false,
+  is_exact: Bool = false,
   children: view(),
   on.press: Vec,
   on.drag: Vec,
@@ -21,6 +23,7 @@ pub view Table(
   on.interrupt,
 ) {
   var pointers = gestures.Pointers.new()
+  var pressing: Int? = none
   live home = camera.home_for(subject)
 
   fn frame(event: PointerEvent) -> Frame {
@@ -33,6 +36,7 @@ pub view Table(
     if @pointers.count() > 1 {
       on.interrupt()
     } else if event.button == 0 {
+      @pressing = event.id
       on.press(camera.place_at(frame(event), event.x, event.y))
     }
   }
@@ -42,9 +46,18 @@ pub view Table(
     match @pointers.move(event) {
       some(_) if is_held => on.drag(at)
       some(motion) => camera.follow(frame(event), motion)
+      none if is_followed(event) => on.drag(at)
       none => on.hover(at)
     }
   }
+
+  fn lift(event: PointerEvent) {
+    @pointers.lift(event)
+    if is_followed(event) { on.drag(camera.place_at(frame(event), event.x, event.y)) }
+    on.release()
+  }
+
+  fn is_followed(event: PointerEvent) -> Bool { is_exact and is_held and @pressing == event.id }
 
   <div class="table" class.drawing={is_drawing}>
     <svg
@@ -55,10 +68,7 @@ pub view Table(
       viewBox={view_box(@home)}
       on.pointerdown={press(event)}
       on.pointermove={move(event)}
-      on.pointerup={
-        @pointers.lift(event)
-        on.release()
-      }
+      on.pointerup={lift(event)}
       on.pointercancel={
         @pointers.cancel(event)
         on.interrupt()
