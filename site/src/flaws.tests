@@ -1,5 +1,6 @@
 // What a stroke of Blemish or Hole marks, as the cutter meets it.
 import json
+import random
 import test_tabs { BrowserTab, css }
 import ./driving { open_with, saved, stroke }
 import ./rules/figures { Vec }
@@ -155,21 +156,7 @@ test "a stroke beside the table doesn't mark a hide at the table's edge" {
   expect saved(tab).hides[1].marks.is_empty()
 }
 
-type Move = Int where -40 <= it <= 40
-type Moves = List<(Move, Move)> where it.size <= 6
-
-// A phone's pixel is about 6 mm, and the stroke starts near the table's edge.
-test "a mark is where the mouse or the finger went" (moves: Moves, is_finger: Bool) {
-  set_time_limit(5m)
-  tab = open_with(small_workshop())
-  tab.resize(390, 800)
-  tab.click("Hides")
-  tab.click("Blemish")
-  var places: List<Vec> = [Vec { x: 1000.0, y: 10.0 }]
-  for (x, y) in moves {
-    places.push(places[places.size - 1] + Vec { x: F64(x), y: F64(y) })
-  }
-
+fn drag_through(tab: BrowserTab, places: [Vec], is_finger: Bool) {
   for i, at in places {
     if not is_finger {
       tab.point_at(css("#table"), at.x, at.y)
@@ -182,11 +169,29 @@ test "a mark is where the mouse or the finger went" (moves: Moves, is_finger: Bo
   }
 
   if is_finger { tab.finger_up() } else { tab.pointer_up() }
-  area = only_mark(tab)
-  expect places.all(at => area.has(at.rounded()))
-  for edge in area.corners.map(corner => Vec.at(corner)) {
-    away =
-      List.filled_by(places.size, i => edge.distance_to(places[i], places[(i + 1) % places.size]))
-    expect (away.min() else 0.0) <= 8.0
+}
+
+// A phone's pixel is about 6 mm, and the strokes start near the table's edge.
+test "a mark is where the mouse or the finger went" {
+  set_time_limit(5m)
+  tab = open_with(small_workshop())
+  tab.resize(390, 800)
+  tab.click("Hides")
+  tab.click("Blemish")
+  is_finger = each(false, true)
+  var rng = random.new(1)
+  for number in 0..14 {
+    var places: List<Vec> = [Vec { x: 1000.0, y: 10.0 }]
+    for i in 0..number % 7 {
+      places.push(places[i] + Vec.toward(360.0 * rng.float()) * (50.0 * rng.float()))
+    }
+
+    drag_through(tab, places, is_finger)
+    area = saved(tab).hides[1].marks[number].area
+    expect places.all(at => area.has(at.rounded()))
+    sides = List.filled_by(places.size, i => (places[i], places[(i + 1) % places.size]))
+    for edge in area.corners {
+      expect sides.any(((from, to)) => Vec.at(edge).distance_to(from, to) <= 8.0)
+    }
   }
 }
