@@ -195,3 +195,12 @@ test "a mark is where the mouse or the finger went" {
     }
   }
 }
+
+test "a bent scratch is chosen from just beside it, and not from the leather that it bends round" {
+  tab = drawn("Blemish", three_sides)
+  tab.click("Select")
+  stroke(tab, [(2050, 800)])
+  expect tab.count(css(".chosen-mark")) == 0
+  stroke(tab, [(1900, 618)])
+  expect tab.count(css(".chosen-mark")) == 1
+}

@@ -53,9 +53,14 @@ pub fn press(at: Vec, reach: F64) {
   }
 }
 
-// Small marks lie inside large ones, so the smallest wins. A flaw may be missed by a little.
+// Small marks lie inside large ones, so the smallest wins. A flaw may be missed by a little,
+// anywhere along it, and a zone if it's tiny.
 fn mark_at(at: Vec, reach: F64) -> Mark? {
+  // Zoomed right in, a fingertip still has to cover a square.
+  radius = max(reach, 2.0)
+  fingertip = outline_of(List.filled_by(12, step => at + Vec.toward(30.0 * F64(step)) * radius))
   under = (try rack.hide).marks.filter(mark => {
+    if mark.kind is :blemish | :hole { return fingertip.spot_on(mark.area) is not none }
     mark.area.has(at.rounded()) or (Vec.at(mark.area.bounds.middle()) - at).length() <= reach
   })
 
