@@ -2,7 +2,7 @@
 import json
 import random
 import test_tabs { BrowserTab, css }
-import ./driving { open_with, saved, stroke }
+import ./driving { open_with, point, saved, stroke }
 import ./rules/figures { Vec }
 import ./rules/fixtures { box, panel, plain_hide, pose, sleeve, small_workshop }
 import ./rules/leather { Hide, Mark }
@@ -203,4 +203,17 @@ test "a bent scratch is chosen from just beside it, and not from the leather tha
   expect tab.count(css(".chosen-mark")) == 0
   stroke(tab, [(1900, 618)])
   expect tab.count(css(".chosen-mark")) == 1
+}
+
+test "a flaw that's being drawn is only shaded in once it's a loop, where a zone always is" {
+  tool = each("Blemish", "Grade C")
+  tab = open_with_tool(tool)
+  for i, (x, y) in three_sides {
+    point(tab, x, y)
+    if i == 0 { tab.pointer_down() }
+  }
+
+  expect tab.count(css(".trace.filled")) == if tool == "Blemish" { 0 } else { 1 }
+  point(tab, 1800, 700)
+  expect tab.count(css(".trace.filled")) == 1
 }

@@ -2,7 +2,7 @@
 .table.drawing > svg { cursor: crosshair }
 .trace *, .chosen-mark, .trace-of-piece { vector-effect: non-scaling-stroke; stroke-linejoin: round }
 .trace { fill: none; stroke: #7dffbe; stroke-width: 2 }
-.trace polyline { fill: #7dffbe22 }
+.trace.filled polyline { fill: #7dffbe22 }
 .trace line { stroke-dasharray: 4 4 }
 .chosen-mark { fill: #7dffbe1f; stroke: #7dffbe; stroke-width: 2.5 }
 .trace-of-piece { fill: #fff6e31a; stroke: #fff6e380 }

@@ -1,4 +1,5 @@
 // The screen where hides are traced and marked.
+import ../rules/chalk { is_loop }
 import ../rules/figures { Vec }
 import ../rules/leather { Hide, hide_tag }
 import ../state/camera
@@ -97,6 +98,6 @@ view MarkingTable(number: Int, hide: Hide) {
       />
     }
     if marking.selected is some(mark) { <path class="chosen-mark" d={rings(mark.area)}/> }
-    <TraceDrawing points={marking.line.points} pointer={@pointer} reach={@reach}/>
+    <TraceDrawing points={marking.line.points} pointer={@pointer} reach={@reach} is_filled={not marking.is_marking_a_flaw or is_loop(marking.line.points)}/>
   </Table>
 }
