@@ -217,3 +217,18 @@ test "a flaw that's being drawn is only shaded in once it's a loop, where a zone
   point(tab, 1800, 700)
   expect tab.count(css(".trace.filled")) == 1
 }
+
+test "a scribble of 60 metres is one mark, which can be chosen and laid round" {
+  set_time_limit(120s)
+  tab = drawn("Hole", List.filled_by(48, i => (520 + 30 * i, if i % 2 == 0 { 450 } else { 1750 })))
+  tab.click("Select")
+  stroke(tab, [(520, 450)])
+  expect tab.count(css(".chosen-mark")) == 1 and tab.count(css("#table .flaw")) == 1
+
+  var shop = saved(tab)
+  shop.set_quantity(sleeve.id, 1)
+  tab.store(:local, "workshop", json.encode(shop))
+  tab.click("Layout")
+  tab.click("Lay Panel of Sleeve")
+  expect tab.texts(css(".inspector .badge")) == ["Accepted"]
+}

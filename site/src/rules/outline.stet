@@ -221,12 +221,18 @@ fn Outline.find_in_row(self, other: Outline, is_on_other: Bool, y: Mm) -> Point?
 }
 
 // The stretches of row `y` that are covered, from left to right, each as its start and its end.
+// A scribbled mark crosses a row hundreds of times, so this goes through the edges just once.
 pub fn Outline.spans(self, y: Mm) -> List<(Int, Int)> {
-  var spans = List<(Int, Int)>(), x = Int(@bounds.left)
-  while x < @bounds.right {
-    run = @run_from(Point { x, y })
-    if run.is_inside { spans.push((x, run.end)) }
-    x = run.end
+  var crossings = List<(Int, Turn)>()
+  for edge in @edges {
+    if edge.upper.y <= y < edge.lower.y { crossings.push((edge.crossing(y), edge.turn)) }
+  }
+
+  crossings.sort()
+  var spans = List<(Int, Int)>(), turns = 0, start = 0
+  for (x, turn) in crossings {
+    if turns != 0 and start < x { spans.push((start, x)) }
+    (turns, start) = (turns + turn, x)
   }
 
   spans

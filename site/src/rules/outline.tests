@@ -30,6 +30,7 @@ test "outlines agree with a count of every square" (
     for x in -1..16 {
       is_inside = winds_round(a, x, y)
       expect first.has(Point { x, y }) == is_inside
+      expect first.spans(y).any(((from, to)) => from <= x < to) == is_inside
       if is_inside { area += 1 }
       if is_inside and winds_round(b, x, y) { shared += 1 }
     }
