@@ -82,6 +82,9 @@ incomplete, mixes shades, shares a piece with another, or has lost a hide.
 
 - Turning a pattern or a stroke into corners, and corners into the edges and bounds that the proofs
   start from. Outlines are compared with an independent count of every square.
+- Which leather a stroke of Blemish or Hole marks. Generated strokes are compared with the rule,
+  square by square: all that's within 4 mm or inside a loop is marked, and nothing else beyond 8 mm.
+  A flaw is drawn from the outline that pieces are inspected against, and a test reads that back.
 - That a good piece is really put in a bag, that as many bags are completed as the pieces allow, and
   that a complete bag can be cut.
 - *Lay out the rest* and *Find a place*. They only propose, and their pieces are inspected like any

@@ -53,8 +53,8 @@ pub fn press(at: Vec, reach: F64) {
   }
 }
 
-// Small marks lie inside large ones, so the smallest wins. A flaw may be missed by a little,
-// anywhere along it, and a zone if it's tiny.
+// Small marks lie inside large ones, so the smallest wins. A press may miss any part of a flaw by a
+// little, or the middle of another mark.
 fn mark_at(at: Vec, reach: F64) -> Mark? {
   // Zoomed right in, a fingertip still has to cover a square.
   radius = max(reach, 2.0)

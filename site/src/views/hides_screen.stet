@@ -98,6 +98,11 @@ view MarkingTable(number: Int, hide: Hide) {
       />
     }
     if marking.selected is some(mark) { <path class="chosen-mark" d={rings(mark.area)}/> }
-    <TraceDrawing points={marking.line.points} pointer={@pointer} reach={@reach} is_filled={not marking.is_marking_a_flaw or is_loop(marking.line.points)}/>
+    <TraceDrawing
+      points={marking.line.points}
+      pointer={@pointer}
+      reach={@reach}
+      is_filled={not marking.is_marking_a_flaw or is_loop(marking.line.points)}
+    />
   </Table>
 }
