@@ -2,6 +2,7 @@ import json
 import test_tabs { BrowserTab, css, open_tab, role }
 import ./driving { open_with, saved }
 import ./rules/fixtures { small_workshop }
+import ./sample/sample
 
 with test_tabs
 
@@ -27,6 +28,28 @@ test "a file that isn't a sound backup changes nothing" {
   with_numbers_reused = json.encode(small_workshop()).replace(`"next_hide":3`, `"next_hide":1`)
   open_backup(tab, each("", "[1, 2]", `{"name": "another program's file"}`, with_numbers_reused))
   expect tab.is_visible("That isn't a backup from this page, or it's been damaged.")
+  expect saved(tab) == small_workshop()
+}
+
+test "a backup whose records don't add up isn't opened" {
+  shop = sample.first_visit
+  (bag, text) = (shop.finished[0].bag, json.encode(shop))
+  with_a_piece_twice = text.replace(json.encode(bag.pieces[1]), json.encode(bag.pieces[0]))
+  with_a_piece_in_no_bag = text.replace(`"cut_for":[`, `"cut_for":[[5,0],`)
+  with_an_id_twice =
+    text.replace(`"id":2,"name":"Meghna satchel"`, `"id":1,"name":"Meghna satchel"`)
+
+  tab = open_with(small_workshop())
+  open_backup(tab, each(with_a_piece_twice, with_a_piece_in_no_bag, with_an_id_twice))
+  expect tab.is_visible("That isn't a backup from this page, or it's been damaged.")
+  expect saved(tab) == small_workshop()
+}
+
+test "a sound backup replaces nothing until the cutter agrees" {
+  tab = open_with(small_workshop())
+  open_backup(tab, json.encode(sample.first_visit))
+  expect tab.has_text(css("dialog"), "Open this backup?")
+  tab.click("Cancel")
   expect saved(tab) == small_workshop()
 }
 

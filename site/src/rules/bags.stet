@@ -17,6 +17,12 @@ pub type Bag { pub readonly style: Style, pub readonly pieces: List<Accepted> }
       not (a.is_visible() and b.is_visible()) or a.shade == b.shade
     }
   }
+  // It has no piece that its style doesn't call for.
+  // allow(slow-guard): As above.
+  claim every it in @pieces {
+    @style.parts.has(it.piece.part)
+      and @pieces.count(other => other.piece.part == it.piece.part) <= it.piece.part.count
+  }
 
 pub Bag is Json
 

@@ -1,7 +1,7 @@
 // All that the page saves: the hides, the patterns, the order, the pieces and the finished bags.
 import json { Json }
 import time
-import ./bags { Bag }
+import ./bags { Bag, copies }
 import ./leather { Hide }
 import ./pattern { Piece, Pose, Style }
 import ./plan
@@ -33,9 +33,22 @@ pub type Workshop {
   next_piece: Int,
 }
   // No number is given out twice, and every piece has a source hide.
-  claim every number, _ in @hides { number < @next_hide }
-  claim every id, piece in @pieces { id < @next_piece and @hides.has(piece.hide) }
-  claim every id, _ in @cut_for { @pieces.has(id) }
+  claim @next_hide >= 1 and every number, _ in @hides { 1 <= number < @next_hide }
+  claim @next_piece >= 1
+    and every id, piece in @pieces { 1 <= id < @next_piece and @hides.has(piece.hide) }
+  // No two styles have one id.
+  // allow(slow-guard): Styles are typed in by hand, so there are hundreds at most.
+  claim every i, a in @styles {
+    every j, b in @styles { i == j or a.id != b.id }
+  }
+  // Every cut piece is in the bag that it was cut for.
+  claim every id, position in @cut_for {
+    @pieces.has(id) and 0 <= position < @finished.size and holds(@finished[position].bag, id)
+  }
+  // A finished bag lists no piece twice, and can't count toward an order that's still to come.
+  claim every record in @finished {
+    lists_each_once(record.bag) and record.order <= @order.number
+  }
   // A finished bag is complete. Each of its pieces was cut for that bag alone, is still where it
   // was cut, and comes from a hide of the recorded shade.
   claim every position, record in @finished {
@@ -54,6 +67,10 @@ pub type Workshop {
         or is_same_skin(@hides.get(piece.hide), (old @hides).get(piece.hide))
     }
   }
+
+spec fn lists_each_once(bag: Bag) -> Bool {
+  every it in bag.pieces { copies(bag.pieces, it.id) <= 1 }
+}
 
 spec fn is_same_skin(a: Hide?, b: Hide?) -> Bool {
   a?.source == b?.source and a?.outline == b?.outline
@@ -230,6 +247,7 @@ pub fn Workshop.finish(edit self, bags: [Bag], date: time.Date) {
 }
 
 fn Workshop.record(edit self, bag: Bag, number: Int, date: time.Date) {
+  proved require lists_each_once(bag)
   claim if succeeds {
     @finished.size == old @finished.size + 1 and @finished.last()?.bag == bag
   }

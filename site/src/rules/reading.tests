@@ -1,0 +1,122 @@
+// Which saved workshops and backups can be read.
+import json { Json }
+import time
+import ./bags { Accepted }
+import ./fixtures { lay_sleeve, lining, mark, panel, plain_hide, pose, sleeve, small_workshop }
+import ./leather { Hide }
+import ./pattern { Part, Piece, Style }
+import ./plan
+import ./workshop { Order, Workshop }
+
+const wallet = Style { id: 4, name: "Wallet", look: :pouch, parts: [Part { ..panel, id: 7 }] }
+
+// A sleeve was cut for the first order, and since then its pattern has changed, its hide has been
+// marked and its lining's hide put away. A wallet is laid for the second.
+fn well_used() -> Workshop {
+  var shop = small_workshop()
+  lay_sleeve(edit shop, 200)
+  shop.finish([plan.of(shop).bags[0]], time.Date.of(2027, 1, 8) else panic("that's a date"))
+  shop.save_style(Style { ..sleeve, parts: [Part { ..sleeve.parts[0], width: 150 }, lining] })
+  shop.replace_hide(1, plain_hide(marks: [mark(:blemish, 200, 200, 205, 205)]))
+  shop.remove_hide(2)
+  shop.start_next_order()
+  shop.save_style(wallet)
+  shop.set_quantity(wallet.id, 1)
+  _ = shop.lay(Piece { part: wallet.parts[0], hide: 1, pose: pose(900, 600) })
+  shop
+}
+
+// The page wrote this before it checked backups as closely as it does now. Don't write it afresh.
+const first_format: Str = embed "golden/first_format.json"
+
+test "a backup from an earlier version still opens" {
+  expect json.try_decode<Workshop>(first_format) == well_used()
+}
+
+// A backup's fields without any of its rules, so that a test can break them.
+data Backup is Json {
+  hides: Map<Int, Hide>,
+  styles: List<Style>,
+  order: Order,
+  pieces: Map<Int, Piece>,
+  cut_for: Map<Int, Int>,
+  finished: List<Record>,
+  next_hide: Int,
+  next_piece: Int,
+}
+
+data Record { bag: LooseBag, number: Int, order: Int, customer: Text, date: time.Date }
+data LooseBag { style: Style, pieces: List<Accepted> }
+
+// Pieces 1 and 2 are the cut sleeve's panels, 3 is its lining, and 4 is the wallet's.
+fn opens_after(tamper: fn(edit Backup)) -> Bool {
+  var backup = json.decode<Backup>(json.encode(well_used()))
+  tamper(edit backup)
+  json.try_decode<Workshop>(json.encode(backup)) is not none
+}
+
+fn Backup.add_to_the_bag(edit self, part: Part) {
+  @pieces[4].part = part
+  @cut_for[4] = 0
+  @finished[0].bag.pieces.push(Accepted { id: 4, piece: @pieces[4], shade: :tan })
+}
+
+test "a backup opens after a change that breaks no rule" {
+  expect opens_after(it => it.order.customer = "Someone else")
+}
+
+test "a recorded bag can't list one piece in place of two" {
+  is_other_still_cut = each(true, false)
+  expect not opens_after(it => {
+    it.finished[0].bag.pieces[1] = copy it.finished[0].bag.pieces[0]
+    if not is_other_still_cut { it.cut_for.swap_remove(2) }
+  })
+}
+
+test "a recorded bag can't be short of a piece" {
+  expect not opens_after(it => {
+    it.finished[0].bag.pieces.pop()
+    it.cut_for.swap_remove(3)
+  })
+}
+
+test "a recorded bag can't have a piece too many, or one of another style" {
+  part = each(lining, wallet.parts[0])
+  expect not opens_after(it => it.add_to_the_bag(part))
+}
+
+test "a recorded bag can't mix shades, even if its hides agree with it" {
+  expect not opens_after(it => {
+    it.pieces[2].hide = 2
+    it.finished[0].bag.pieces[1] = Accepted { id: 2, piece: it.pieces[2], shade: :black }
+  })
+}
+
+test "a cut piece has to be in the bag that it was cut for" {
+  position = each(-1, 0, 1)
+  expect not opens_after(it => it.cut_for[4] = position)
+  expect not opens_after(it => it.finished.clear())
+}
+
+test "a recorded piece has to be cut, where it was, on a hide that's still there" {
+  expect not opens_after(it => _ = it.cut_for.swap_remove(3))
+  expect not opens_after(it => it.pieces[3].pose = pose(900, 900))
+  expect not opens_after(it => _ = it.hides.swap_remove(2))
+}
+
+test "a bag can't have been cut for an order that hasn't begun" {
+  expect not opens_after(it => it.finished[0].order = 3)
+}
+
+test "two styles can't have one id" {
+  expect not opens_after(it => it.styles[1].id = sleeve.id)
+  expect not opens_after(it => it.styles.push(wallet))
+}
+
+// The page uses the numbers below 1 for "none".
+test "hides and pieces are numbered from 1, and no number comes round again" {
+  expect not opens_after(it => it.pieces[0] = copy it.pieces[4])
+  expect not opens_after(it => it.hides[-1] = plain_hide())
+  expect not opens_after(it => it.next_piece = 4)
+  expect not opens_after(it => it.next_hide = 2)
+}
