@@ -39,12 +39,28 @@ pub fn Bag.is_complete(self) -> Bool {
   not @style.parts.is_empty() and @missing().is_empty()
 }
 
+spec fn Bag.is_short_of(self, part: Part) -> Bool {
+  @pieces.count(it => it.piece.part == part) < part.count
+}
+
+// The bag is short of this piece's part, and would still be of one shade with it.
+pub spec fn Bag.needs(self, candidate: Accepted) -> Bool {
+  @style.parts.has(candidate.piece.part)
+    and @is_short_of(candidate.piece.part)
+    and every it in @pieces {
+      not (it.is_visible() and candidate.is_visible()) or it.shade == candidate.shade
+    }
+}
+
 pub data Shortage { part: Part, count: Int }
 
 pub fn Bag.missing(self) -> List<Shortage> {
+  // It names each part that's short, once, and no other.
+  claim result.map(shortage => shortage.part) == @style.parts.filter(part => @is_short_of(part))
   claim every shortage in result {
     @style.parts.has(shortage.part)
       and shortage.count == shortage.part.count - @count_of(shortage.part)
+      and shortage.count > 0
   }
 
   @style.parts
@@ -88,9 +104,19 @@ pub fn group(wanted: [Style], pool: [Accepted]) -> Grouping {
     every it in bag.pieces { pool.has(it) }
   }
 
+  // A piece is only spare if no bag needs it.
+  claim every it in result.spare {
+    pool.has(it) and every bag in result.bags { not bag.needs(it) }
+  }
+
   var bags = List<Bag>(), spare: List<Accepted> = pool
   for style in wanted {
+    invariant every it in spare {
+      pool.has(it) and every bag in bags { not bag.needs(it) }
+    }
+
     (bag, rest) = fill(style, best_shade(style, spare), spare)
+    prove every it in rest { not bag.needs(it) }
     bags.push(bag)
     spare = rest
   }
@@ -107,6 +133,11 @@ pub fn fill(style: Style, shade: Shade, pool: [Accepted]) -> (Bag, List<Accepted
 
   claim every it in result.0.pieces { pool.has(it) }
   claim every it in result.1 { pool.has(it) }
+  claim every it in result.0.pieces { not it.is_visible() or it.shade == shade }
+  claim if has_to_show(style, shade, pool) { result.0.pieces.any(it => it.is_visible()) }
+  claim every it in result.1 {
+    not result.0.needs(it) or (it.is_visible() and it.shade != shade)
+  }
 
   var pieces = List<Accepted>(), rest = List<Accepted>()
   for candidate in pool {
@@ -122,12 +153,30 @@ pub fn fill(style: Style, shade: Shade, pool: [Accepted]) -> (Bag, List<Accepted
   (Bag { style, pieces }, rest)
 }
 
+// The pool has a visible piece of this shade for the style.
+spec fn has_to_show(style: Style, shade: Shade, pool: [Accepted]) -> Bool {
+  any it in pool {
+    it.is_visible() and style.parts.has(it.piece.part) and it.shade == shade
+  }
+}
+
 // A tie goes to the shade whose piece was laid first.
 fn best_shade(style: Style, pool: [Accepted]) -> Shade {
+  claim every it in pool {
+    if it.is_visible() and style.parts.has(it.piece.part) { has_to_show(style, result, pool) }
+  }
+
   shown = pool.filter(it => it.is_visible() and style.parts.has(it.piece.part))
   shades = Set.of(shown.map(it => it.shade))
   var best = Shade.natural, most = 0
   for shade in shades {
+    invariant if most > 0 {
+      has_to_show(style, best, pool)
+    } else {
+      most == 0 and every other in shades { _rest.has(other) }
+    }
+
+    prove has_to_show(style, shade, shown)
     size = fill(style, shade, shown).0.pieces.size
     if size > most { (best, most) = (shade, size) }
   }
