@@ -33,15 +33,31 @@ pub spec fn is_ready(shop: Workshop, it: Accepted) -> Bool {
 }
 
 pub fn of(shop: Workshop) -> Plan {
-  // Every uncut piece has a verdict, and only one that's ready has nothing against it.
+  // Every uncut piece has a verdict, with nothing against it exactly if it's ready.
   claim every id, _ in shop.pieces { shop.is_cut(id) or result.findings.has(id) }
-  claim every id, found in result.findings { not found.is_empty() or is_ready_piece(shop, id) }
+  claim every id, found in result.findings { found.is_empty() == is_ready_piece(shop, id) }
   claim every bag in result.bags {
     every it in bag.pieces { is_ready(shop, it) }
   }
 
   // No piece is in two bags, or twice in one.
   claim every id: Int { result.bags.sum(bag => copies(bag.pieces, id)) <= 1 }
+
+  // A piece that's ready is in a bag, or else it's spare and no bag needs it.
+  claim every id, _ in shop.pieces {
+    result.bags.sum(bag => copies(bag.pieces, id)) + copies(result.spare, id)
+      == if is_ready_piece(shop, id) { 1 } else { 0 }
+  }
+
+  claim every it in result.spare {
+    is_ready(shop, it) and every bag in result.bags { not bag.needs(it) }
+  }
+
+  // There's a bag for each that's left of the order, and no other.
+  claim every bag in result.bags { shop.styles.has(bag.style) }
+  claim every style in shop.styles {
+    result.bags.count(bag => bag.style == style) == shop.left_to_make(style.id)
+  }
 
   findings = inspect_all(shop)
   grouping = group(still_to_make(shop), accepted(shop, findings))
@@ -56,7 +72,7 @@ spec fn is_ready_piece(shop: Workshop, id: Int) -> Bool {
 
 fn inspect_all(shop: Workshop) -> Map<Int, List<Finding>> {
   claim every id, _ in shop.pieces { shop.is_cut(id) or result.has(id) }
-  claim every id, found in result { not found.is_empty() or is_ready_piece(shop, id) }
+  claim every id, found in result { found.is_empty() == is_ready_piece(shop, id) }
 
   var findings = Map<Int, List<Finding>>()
   for number, _ in shop.hides {
@@ -71,7 +87,7 @@ fn inspect_all(shop: Workshop) -> Map<Int, List<Finding>> {
     for at, it in placed {
       invariant every id, _ in earlier { findings.has(id) }
       invariant every done in placed[..at] { shop.is_cut(done.id) or findings.has(done.id) }
-      invariant every id, found in findings { not found.is_empty() or is_ready_piece(shop, id) }
+      invariant every id, found in findings { found.is_empty() == is_ready_piece(shop, id) }
 
       if not shop.is_cut(it.id) { findings[it.id] = inspect_one(shop, placed, it) }
     }
@@ -82,7 +98,7 @@ fn inspect_all(shop: Workshop) -> Map<Int, List<Finding>> {
 
 fn inspect_one(shop: Workshop, placed: [Placed], it: Placed) -> List<Finding> {
   proved require is_layout_of(shop, it.piece.hide, placed) and placed.has(it)
-  claim if result.is_empty() and not shop.is_cut(it.id) { is_ready_piece(shop, it.id) }
+  claim if not shop.is_cut(it.id) { result.is_empty() == is_ready_piece(shop, it.id) }
 
   inspect(shop.hides[it.piece.hide], it.laid(), neighbours(placed, it.id))
 }
@@ -91,12 +107,14 @@ fn accepted(shop: Workshop, findings: Map<Int, List<Finding>>) -> List<Accepted>
   proved require every id, found in findings { not found.is_empty() or is_ready_piece(shop, id) }
   claim every it in result { is_ready(shop, it) }
   claim every id: Int { copies(result, id) <= 1 }
+  claim every id, _ in shop.pieces { copies(result, id) == Int(has_passed(findings, id)) }
 
   var pool = List<Accepted>()
   for id, piece in shop.pieces {
     invariant every it in pool { is_ready(shop, it) }
     invariant every other: Int {
-      copies(pool, other) <= if _rest.has(other) { 0 } else { 1 }
+      copies(pool, other)
+        == Int(shop.pieces.has(other) and not _rest.has(other) and has_passed(findings, other))
     }
 
     if findings.get(id) is some(found) and found.is_empty() {
@@ -105,6 +123,10 @@ fn accepted(shop: Workshop, findings: Map<Int, List<Finding>>) -> List<Accepted>
   }
 
   pool
+}
+
+spec fn has_passed(findings: Map<Int, List<Finding>>, id: Int) -> Bool {
+  findings.get(id) is some(found) and found.is_empty()
 }
 
 spec fn is_layout_of(shop: Workshop, number: Int, placed: [Placed]) -> Bool {
@@ -135,11 +157,28 @@ pub fn placed_on(shop: Workshop, number: Int) -> List<Placed> {
 // The cutting lines of all but the piece with this number.
 pub fn neighbours(placed: [Placed], id: Int) -> List<Outline> {
   claim every other in placed { other.id == id or result.has(other.footprint.cut) }
+  claim every line in result {
+    any other in placed { other.id != id and identical(other.footprint.cut, line) }
+  }
 
   placed.filter(other => other.id != id).map(other => other.footprint.cut)
 }
 
 // Has an entry for each bag of the order that isn't finished.
 fn still_to_make(shop: Workshop) -> List<Style> {
-  shop.styles.flat_map(style => List.filled(shop.left_to_make(style.id), style))
+  claim every style in result { shop.styles.has(style) }
+  claim every style in shop.styles {
+    result.count(other => other == style) == shop.left_to_make(style.id)
+  }
+
+  var wanted = List<Style>()
+  for at, style in shop.styles {
+    invariant every i, other in shop.styles {
+      wanted.count(it => it == other) == if i < at { shop.left_to_make(other.id) } else { 0 }
+    }
+
+    wanted.grow_by(shop.left_to_make(style.id), style)
+  }
+
+  wanted
 }
