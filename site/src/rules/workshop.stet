@@ -6,6 +6,8 @@ import ./leather { Hide }
 import ./pattern { Piece, Pose, Style }
 import ./plan
 
+part proofs/workshop
+
 pub type Quantity = Int where 0 <= it <= 99, "Order from 0 to 99."
 
 // `quantities` goes by the style's id.
@@ -239,11 +241,34 @@ pub fn Workshop.finish(edit self, bags: [Bag], date: time.Date) {
       }
   }
 
+  // It refuses no bags that the plan has completed.
+  claim if plan.of(old self) returns before { succeeds or not are_ready_to_cut(bags, before.bags) }
+
   planned = plan.of(self).bags
   if not bags.all(bag => planned.has(bag)) { fail Refusal.not_complete }
+  proof bags_share_nothing(planned)
   var next = copy self
-  for bag in bags { next.record(bag, @number_of(bag, planned), date) }
+  for at, bag in bags {
+    invariant if are_ready_to_cut(bags, planned) {
+      every i in at..bags.size { next.is_on_the_table(bags[i]) }
+    }
+
+    next.record(bag, @number_of(bag, planned), date)
+  }
+
   self = next
+}
+
+spec fn are_ready_to_cut(bags: [Bag], planned: [Bag]) -> Bool {
+  bags.all_distinct(bag => bag) and every bag in bags { planned.has(bag) and bag.is_complete() }
+}
+
+fn Workshop.is_on_the_table(self, bag: Bag) -> Bool {
+  bag.pieces.all(it => {
+    not @is_cut(it.id)
+      and @pieces.get(it.id) == it.piece
+      and @hides.get(it.piece.hide)?.shade == it.shade
+  })
 }
 
 fn Workshop.record(edit self, bag: Bag, number: Int, date: time.Date) {
@@ -252,13 +277,7 @@ fn Workshop.record(edit self, bag: Bag, number: Int, date: time.Date) {
     @finished.size == old @finished.size + 1 and @finished.last()?.bag == bag
   }
 
-  is_on_the_table = bag.pieces.all(it => {
-    not @is_cut(it.id)
-      and @pieces.get(it.id) == it.piece
-      and @hides.get(it.piece.hide)?.shade == it.shade
-  })
-
-  if not is_on_the_table or not bag.is_complete() { fail Refusal.not_complete }
+  if not @is_on_the_table(bag) or not bag.is_complete() { fail Refusal.not_complete }
   note_cut(edit @cut_for, bag, @finished.size)
   @finished.push(Finished { bag, number, order: @order.number, customer: @order.customer, date })
 }
