@@ -1,4 +1,4 @@
-import test_tabs { BrowserTab, css, role, wait }
+import test_tabs { BrowserTab, css, open_tab, role, wait }
 import ./driving { open_with, saved }
 import ./rules/fixtures { lay_sleeve, small_workshop }
 
@@ -145,4 +145,36 @@ test "a new style doesn't inherit the bags of one that was removed" {
   }
 
   expect tab.texts(css(".stats dd"))[..2] == ["3", "3"]
+}
+
+test "a piece keeps its own pattern, though two tabs gave two patterns one id" {
+  first = open_order()
+  second = open_tab("/")
+  second.click("Order")
+
+  // The lining's id is given to a new piece while the first tab's form still has the lining.
+  first.click("Edit Sleeve")
+  second.click("Edit Sleeve")
+  second.click("Remove piece 2")
+  second.click("Save style")
+  second.click("New style")
+  second.type("Style name", "Wallet")
+  second.type(field(1, "name"), "Back")
+  second.type(field(1, "length"), "600")
+  second.click("Save style")
+  first.click("Save style")
+  expect saved(first).styles.map(style => style.parts.map(part => part.id)) == [[1, 2], [2]]
+
+  first.type("Bags of Wallet", "1")
+  first.click("Layout")
+  first.click("Lay out the rest")
+  wait(1s)
+  expect first.texts(css(".tally")) == ["0 cut · 3 complete · 0 to go"]
+
+  first.click("Order")
+  first.click("Edit Sleeve")
+  first.type(field(2, "name"), "Inner")
+  first.click("Save style")
+  names = saved(first).pieces.values().map(piece => piece.part.name)
+  expect names.sorted() == ["Back", "Inner", "Inner", "Panel", "Panel", "Panel", "Panel"]
 }

@@ -52,6 +52,14 @@ test "a bag that's been started is finished in its own shade" {
   expect shades_of_complete_bags(laid) == [some(Shade.black)] and laid.pieces.size == 3
 }
 
+test "two styles' parts that have one id each get a place of their own" {
+  var shop = small_workshop()
+  shop.save_style(Style { ..sleeve, parts: [Part { ..lining, length: 2000, width: 2000 }] })
+  shop.save_style(Style { ..sleeve, id: 4, parts: [lining] })
+  shop.set_quantity(4, 1)
+  expect nested(shop).pieces.values().map(piece => piece.part) == [lining]
+}
+
 test "with no hides, nothing is laid" {
   var shop = sample.patterns_only()
   shop.set_quantity(1, 2)

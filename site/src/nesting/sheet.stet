@@ -11,7 +11,7 @@ const knife_gap = 2
 
 // A hide that pieces are being fitted on. `for_faces` goes by grade, and ignores the other pieces.
 // `beside_patches` has each stretchy patch's line and the room outside it. `known_spots` remembers
-// the best place for each part, by its id.
+// the best place for each part.
 pub type Sheet {
   pub readonly number: Int,
   pub readonly hide: Hide,
@@ -19,7 +19,7 @@ pub type Sheet {
   for_cuts: Room,
   for_faces: List<Room>,
   beside_patches: List<(Angle, Room)>,
-  known_spots: Map<Int, Spot?> = Map(),
+  known_spots: Map<Part, Spot?> = Map(),
 }
 
 // `taken` has the cutting lines of the pieces that are on it already.
@@ -64,10 +64,10 @@ pub data Spot { pose: Pose, cost: Int }
 
 // Pieces lie square to the backbone if they can, and are only slanted if they must be.
 pub fn Sheet.best_spot(edit self, part: Part) -> Spot? {
-  if @known_spots.get(part.id) is some(known) { return known }
+  if @known_spots.get(part) is some(known) { return known }
   square: List<Int> = if part.shape is :pocket | :tapered { [0, 90, 180, 270] } else { [0, 90] }
   spot = @best_among(part, square) else @best_among(part, slants)
-  @known_spots[part.id] = spot
+  @known_spots[part] = spot
   spot
 }
 

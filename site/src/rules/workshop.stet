@@ -3,7 +3,7 @@ import json { Json }
 import time
 import ./bags { Bag, copies }
 import ./leather { Hide }
-import ./pattern { Piece, Pose, Style }
+import ./pattern { Part, Piece, Pose, Style }
 import ./plan
 
 part proofs/workshop
@@ -165,23 +165,24 @@ pub fn Workshop.save_style(edit self, style: Style) {
     none => @styles.push(style)
   }
 
-  @follow_patterns()
+  @follow_patterns(style.parts)
 }
 
 pub fn Workshop.remove_style(edit self, id: Int) {
   @styles.retain(style => style.id != id)
   @order.quantities.retain((other, _) => other != id)
-  @follow_patterns()
+  @follow_patterns([])
 }
 
-fn Workshop.follow_patterns(edit self) {
+// Two tabs can give parts of two styles one id, so an id is only looked for among the `changed`.
+fn Workshop.follow_patterns(edit self, changed: [Part]) {
   parts = @styles.flat_map(style => style.parts)
   for id in @pieces.keys() {
     invariant @finished == old @finished
 
     piece = @pieces.get(id) else continue
-    if @is_cut(id) { continue }
-    match parts.first_where(part => part.id == piece.part.id) {
+    if @is_cut(id) or parts.has(piece.part) { continue }
+    match changed.first_where(part => part.id == piece.part.id) {
       some(part) => @pieces[id] = Piece { ..piece, part }
       none => @lift([id])
     }
