@@ -1,6 +1,7 @@
 // The record of every piece that's been cut, as rows for a table or a spreadsheet.
 import csv
 import fields
+import ./bags { copies }
 import ./leather { hide_tag }
 import ./workshop { Workshop, serial }
 
@@ -21,10 +22,48 @@ pub data Entry {
 
 pub Entry is fields.Fields
 
+// The row is about a cut piece, and names the bag that has it and the hide that it was cut from.
+// This starts from the piece's number, where `entries` starts from the bags.
+spec fn traces_its_piece(shop: Workshop, row: Entry) -> Bool {
+  shop.cut_for.get(row.id) == row.position
+    and shop.finished.get(row.position) is some(record)
+    and record.bag.pieces.any(it => it.id == row.id)
+    and row.bag == serial(row.position)
+    and row.style == record.bag.style.name
+    and row.order == record.order
+    and row.customer == record.customer
+    and row.date == "{record.date}"
+    and shop.pieces.get(row.id) is some(piece)
+    and row.piece == piece.part.name
+    and row.hide == hide_tag(piece.hide)
+    and shop.hides.get(piece.hide) is some(hide)
+    and row.shade == hide.shade.title
+    and row.source == hide.source
+}
+
+spec fn was_cut_before(shop: Workshop, id: Int, position: Int) -> Bool {
+  shop.cut_for.get(id) is some(own) and own < position
+}
+
 pub fn entries(shop: Workshop) -> List<Entry> {
+  // Each cut piece has one row, and no other piece has any.
+  claim every id: Int { result.count(row => row.id == id) == Int(shop.is_cut(id)) }
+  claim every row in result { traces_its_piece(shop, row) }
+
   var rows = List<Entry>()
   for position, record in shop.finished {
-    for it in record.bag.pieces {
+    invariant every row in rows { traces_its_piece(shop, row) }
+    invariant every id: Int {
+      rows.count(row => row.id == id) == Int(was_cut_before(shop, id, position))
+    }
+
+    for at, it in record.bag.pieces {
+      invariant every row in rows { traces_its_piece(shop, row) }
+      invariant every id: Int {
+        rows.count(row => row.id == id)
+          == Int(was_cut_before(shop, id, position)) + copies(record.bag.pieces[..at], id)
+      }
+
       rows.push(Entry {
         id: it.id,
         position,
@@ -44,10 +83,37 @@ pub fn entries(shop: Workshop) -> List<Entry> {
   rows
 }
 
+spec fn cells_of(row: Entry) -> List<Text> {
+  [
+    row.bag,
+    row.style,
+    row.piece,
+    row.hide,
+    row.shade,
+    row.source,
+    "{row.order}",
+    row.customer,
+    row.date,
+  ]
+}
+
+const headings: List<Text> = [
+  "Bag", "Style", "Piece", "Hide", "Shade", "Source", "Order", "Customer", "Cut on",
+]
+
 pub fn as_csv(rows: [Entry]) -> Text {
+  // It has the headings and then a line for each row, which reads back as that row's cells.
+  claim csv.is_written_table(result, [headings] + rows.map(cells_of), ',', true)
+
   var out = csv.Writer.for_people(',')
-  out.write_row(["Bag", "Style", "Piece", "Hide", "Shade", "Source", "Order", "Customer", "Cut on"])
-  for it in rows {
+  spec lines = [headings] + rows.map(cells_of)
+  out.write_row(headings)
+  proof csv.written_table_grows(out.pending_text(), "", lines, 0, out)
+  for at, it in rows {
+    invariant out.escapes_formulas() and out.separator_byte() == ','
+    invariant csv.is_written_table(out.pending_text(), lines[..at + 1], ',', true)
+
+    spec before = out.pending_text()
     out.write_row([
       it.bag,
       it.style,
@@ -59,7 +125,14 @@ pub fn as_csv(rows: [Entry]) -> Text {
       it.customer,
       it.date,
     ])
+    proof csv.written_table_grows(out.pending_text(), before, lines, at + 1, out)
   }
 
   out.take_text()
+}
+
+// So a row's bag and hide can't be mistaken for another.
+pub proof fn names_are_unique(a: Size, b: Size) {
+  claim (serial(a) == serial(b)) == (a == b)
+  claim (hide_tag(a) == hide_tag(b)) == (a == b)
 }

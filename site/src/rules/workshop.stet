@@ -20,6 +20,8 @@ pub data Finished is Json { bag: Bag, number: Int, order: Int, customer: Text, d
 // What's stamped in the finished bag at this position.
 pub fn serial(position: Int) -> Text { "B-{(position + 1).zero_pad(4)}" }
 
+expect serial(0) == "B-0001" and serial(9999) == "B-10000"
+
 pub type Refusal = gone | already_cut | hide_in_record | not_complete
 
 // `cut_for` has the number of each piece that's been cut, and its bag's position in `finished`.
