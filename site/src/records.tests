@@ -1,7 +1,9 @@
+import csv
 import test_tabs { BrowserTab, css, open_tab }
 import time
 import ./driving { open_with }
-import ./rules/fixtures { lay_sleeve, lining, pose, sleeve, small_workshop }
+import ./rules/fixtures { lay_sleeve, lining, plain_hide, pose, sleeve, small_workshop }
+import ./rules/leather { Hide }
 import ./rules/pattern { Piece }
 import ./rules/plan
 import ./rules/workshop { Workshop }
@@ -16,8 +18,16 @@ fn open_records() -> BrowserTab {
     _ = shop.lay(Piece { part, hide, pose: pose(x, 600) })
   }
 
-  date = time.Date.of(2027, 1, 8) else panic("that's a date")
-  shop.finish(plan.of(shop).bags, date)
+  cut(edit shop, 8)
+  records_of(shop)
+}
+
+// Cuts all of the order's bags on this day of January.
+fn cut(edit shop: Workshop, day: Int) {
+  shop.finish(plan.of(shop).bags, time.Date.of(2027, 1, day) else panic("that's a date"))
+}
+
+fn records_of(shop: Workshop) -> BrowserTab {
   tab = open_with(shop)
   tab.click("Records")
   tab
@@ -63,4 +73,66 @@ test "a record outlasts its style, its order and a reload" {
   lines = tab.downloads()[0].text().lines()
   expect lines.size == 7
   expect lines[3] == "B-0001,Sleeve,Lining,H-02,Black,Jessore lot 2,1,Meghna Traders,2027-01-08"
+}
+
+// Each of nine orders has one sleeve, whose panels come from a new hide and its lining from hide 2.
+// A tenth is laid out and not cut. That's more pieces than the table has on a page.
+fn after_nine_orders() -> Workshop {
+  var shop = small_workshop()
+  for order in 1..=10 {
+    shop.set_customer("Buyer {order}")
+    shop.set_quantity(sleeve.id, 1)
+    hide = shop.add_hide(Hide { ..plain_hide(), source: "Lot {order}" })
+    _ = shop.lay(Piece { part: sleeve.parts[0], hide, pose: pose(200, 200) })
+    _ = shop.lay(Piece { part: lining, hide: 2, pose: pose(180 * order, 500, angle: 90) })
+    _ = shop.lay(Piece { part: sleeve.parts[0], hide, pose: pose(500, 200) })
+    if order < 10 {
+      cut(edit shop, 10 + order)
+      shop.start_next_order()
+    }
+  }
+
+  shop
+}
+
+fn rows_of_nine_orders() -> List<List<Text>> {
+  var rows = List<List<Text>>()
+  for order in 1..=9 {
+    panel: List<Text> = ["Panel", "H-{(order + 2).zero_pad(2)}", "Tan", "Lot {order}"]
+    for piece in [panel, ["Lining", "H-02", "Black", "Jessore lot 2"], panel] {
+      rows.push(
+        ["B-000{order}", "Sleeve"] + piece + ["{order}", "Buyer {order}", "2027-01-1{order}"]
+      )
+    }
+  }
+
+  rows
+}
+
+test "the table's pages show each cut piece once, in every column" {
+  tab = records_of(after_nine_orders())
+  first_page = tab.texts(css("tbody td"))
+  tab.click("Next page")
+
+  // Only the CSV has the order's number.
+  expect first_page + tab.texts(css("tbody td"))
+    == rows_of_nine_orders().flat_map(row => row[..6] + row[7..])
+  tab.click(css("tbody tr:last-child button"))
+  expect tab.texts(css(".passport h2")) == ["B-0009 Sleeve"]
+  expect tab.texts(css(".origins p")) == ["Jessore lot 2", "Lot 9"]
+}
+
+test "the CSV has each cut piece once, whatever the table is showing" {
+  tab = records_of(after_nine_orders())
+  tab.type(css("input[type=search]"), "Buyer 9")
+  tab.click("Download CSV")
+  rows = csv.rows(tab.downloads()[0].text(), ',')
+  expect rows[0].join(",") == "Bag,Style,Piece,Hide,Shade,Source,Order,Customer,Cut on"
+  expect rows[1..] == rows_of_nine_orders()
+}
+
+test "the CSV says that it's UTF-8, or Excel would garble a Bengali name" {
+  tab = open_records()
+  tab.click("Download CSV")
+  expect tab.downloads()[0].body.starts_with("\u{feff}Bag,")
 }

@@ -101,11 +101,20 @@ const headings: List<Text> = [
   "Bag", "Style", "Piece", "Hide", "Shade", "Source", "Order", "Customer", "Cut on",
 ]
 
+// A spreadsheet would make a number of the lot 007, and a date of 3-4, unless they're words.
+const formats: List<csv.ColumnFormat> = [
+  :general, :words, :words, :general, :general, :words, :general, :words, :general,
+]
+
+// Without this, Excel garbles a name that's written in Bengali.
+const byte_order_mark = "\u{feff}"
+
 pub fn as_csv(rows: [Entry]) -> Text {
   // It has the headings and then a line for each row, which reads back as that row's cells.
-  claim csv.is_written_table(result, [headings] + rows.map(cells_of), ',', true)
+  claim result.bytes.strip_prefix(byte_order_mark) is some(text)
+    and csv.is_written_table(text, [headings] + rows.map(cells_of), ',', true)
 
-  var out = csv.Writer.for_people(',')
+  var out = csv.Writer.for_people(',', columns: formats)
   spec lines = [headings] + rows.map(cells_of)
   out.write_row(headings)
   proof csv.written_table_grows(out.pending_text(), "", lines, 0, out)
@@ -128,7 +137,7 @@ pub fn as_csv(rows: [Entry]) -> Text {
     proof csv.written_table_grows(out.pending_text(), before, lines, at + 1, out)
   }
 
-  out.take_text()
+  byte_order_mark + out.take_text()
 }
 
 // So a row's bag and hide can't be mistaken for another.

@@ -1,0 +1,27 @@
+import time
+import ./fixtures { lay_sleeve, plain_hide, small_workshop }
+import ./leather { Hide }
+import ./plan
+
+// One sleeve is cut, and `name` is both its panels' source and its customer.
+fn csv_with(name: Str) -> List<List<Text>> {
+  var shop = small_workshop()
+  shop.replace_hide(1, Hide { ..plain_hide(), source: name })
+  shop.set_customer(name)
+  lay_sleeve(edit shop, 200)
+  shop.finish([plan.of(shop).bags[0]], time.Date.of(2027, 1, 8) else panic("that's a date"))
+  csv.rows(as_csv(entries(shop)), ',')
+}
+
+test "a source stays in its own cell of the CSV, whatever is in it" {
+  name = each("Savar, lot 4", `The "good" lot`, "Two\nlines", "সাভার ট্যানারি", "")
+  rows = csv_with(name)
+  expect rows.size == 4
+  expect rows[1] == ["B-0001", "Sleeve", "Panel", "H-01", "Tan", name, "1", name, "2027-01-08"]
+}
+
+test "a spreadsheet can't take a lot for a number, a date or a formula" {
+  name = each("007", "3-4", "1E5", "=A1")
+  row = csv_with(name)[1]
+  expect row[5] == "'{name}" and row[7] == "'{name}"
+}
