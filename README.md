@@ -37,6 +37,8 @@ Where the brief is silent, these were decided:
 
 - A blemish or poorer leather may lie in a margin. A hole, the hide's edge or another piece may not.
   Two uncut pieces that overlap are both refused.
+- A margin has its width along every side, and comes to a point at a corner. If that corner is
+  sharper than 60°, as on a thin tapered or oval piece, the point is cut off at the margin's width.
 - A stroke of Blemish or Hole makes one mark, of the leather within about 6 mm of where the pointer
   went. If its ends are no further apart than a quarter of its length, it's a loop: its ends are
   joined by a straight line, and all that it goes round is marked too, whichever way it went round.

@@ -60,13 +60,28 @@ pub fn quarter(middle: Vec, radius: F64, from: F64) -> List<Vec> {
   List.filled_by(7, step => middle + Vec.toward(from + 15.0 * F64(step)) * radius)
 }
 
-// Moves each side of a convex, clockwise figure out by `distance`.
+// Moves each side of a convex, clockwise figure out by `distance`. At a corner of under 60° the
+// sides would meet more than twice that far out, so the point is cut off square.
 pub fn widened(corners: [Vec], distance: F64) -> List<Vec> {
-  List.filled_by(corners.size, i => {
-    before = outward(corners[(i + corners.size - 1) % corners.size], corners[i])
-    after = outward(corners[i], corners[(i + 1) % corners.size])
-    corners[i] + (before + after) * (distance / (1.0 + before.dot(after)))
-  })
+  var wider = List<Vec>()
+  for i, corner in corners {
+    before = outward(corners[(i + corners.size - 1) % corners.size], corner)
+    after = outward(corner, corners[(i + 1) % corners.size])
+    if before.dot(after) >= -0.5 or distance == 0.0 {
+      wider.push(corner + meeting(before, after, distance))
+    } else {
+      tip = (before + after) / (before + after).length()
+      wider.push(corner + meeting(before, tip, distance))
+      wider.push(corner + meeting(tip, after, distance))
+    }
+  }
+
+  wider
+}
+
+// Where two lines through the origin meet, once each has moved `distance` the way that it faces.
+fn meeting(one: Vec, other: Vec, distance: F64) -> Vec {
+  (one + other) * (distance / (1.0 + one.dot(other)))
 }
 
 fn outward(from: Vec, to: Vec) -> Vec {

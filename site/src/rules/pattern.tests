@@ -16,6 +16,45 @@ test "every shape is as long and as wide as its pattern says" {
   expect (face.bounds.width(), face.bounds.height()) == (301, 75)
 }
 
+// How far the figure reaches to the left of the line from `from` to `to`, which is its outside.
+fn reach_past(figure: [Vec], from: Vec, to: Vec) -> F64 {
+  var most = -1e9
+  for corner in figure {
+    most = max(most, (corner - from).cross(to - from) / (to - from).length())
+  }
+
+  most
+}
+
+test "before it's rounded, each side of either line is exactly the margin from the other line" (
+  shape: Shape,
+  length: Length,
+  width: Length,
+  margin: Margin,
+) {
+  face = part_of(shape, length, width, margin).face_corners()
+  cut = widened(face, F64(margin))
+  for i, from in face {
+    expect (reach_past(cut, from, face[(i + 1) % face.size]) - F64(margin)).abs() < 1e-6
+  }
+
+  for i, from in cut {
+    expect (reach_past(face, from, cut[(i + 1) % cut.size]) + F64(margin)).abs() < 1e-6
+  }
+}
+
+// Each is worked out for true curves, which the straight sides follow to within 0.7%.
+test "each shape's face has the area that it should" {
+  (shape, area) = each(
+    (Shape.tapered, 182_000),
+    (Shape.pointed, 150_000),
+    (Shape.rounded, 196_910),
+    (Shape.pocket, 191_588),
+    (Shape.oval, 157_080),
+  )
+  expect (part_of(shape, 500, 400, 10).flat().face.area() - area).abs() <= area * 7 / 1000
+}
+
 test "a piece turns clockwise about its middle" {
   pose = Pose { at: Point { x: 500, y: 400 }, angle: 90 }
   face = part_of(:tapered, 200, 100, 0).footprint(pose).face
