@@ -22,6 +22,7 @@
 /* Its height is fixed, or choosing a piece would move the table under the pointer. */
 .strip { display: grid; flex: none; align-content: center; gap: .5rem; height: 6.5rem; padding: .5rem 1rem; overflow: auto; background: var(--card) }
 .strip p { margin: 0 }
+@media screen { .inspector + .strip { display: none } }
 .inspector header { display: flex; flex-wrap: wrap; align-items: center; gap: .25rem .6rem }
 .inspector header .row { --gap: .3rem; margin-inline-start: auto }
 .inspector h2 { margin: 0; font-size: 1.15rem }

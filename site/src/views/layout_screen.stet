@@ -22,7 +22,8 @@ pub view LayoutScreen() {
       if rack.number is some(number) and rack.hide is some(hide) {
         <Caption number={number} hide={hide}><HideButtons number={number}/></Caption>
         <LayoutTable number={number} hide={hide}/>
-        if layout.selected is some(shown) { <Inspector shown={shown}/> } else { <Hint/> }
+        if layout.selected is some(shown) { <Inspector shown={shown}/> }
+        <Hint/>
       } else {
         <NoHides/>
       }
@@ -34,19 +35,13 @@ pub view LayoutScreen() {
 view HideButtons(number: Int) {
   live is_clear = layout.on_hide.all(it => it.cut_for is not none)
 
-  fn print() {
-    layout.select(none)
-    camera.reset()
-    await next_draw()
-    Window.print()
-  }
-
   <button class="small" disabled={@is_clear} on.click={progress.clear_hide(number)}>
     "Clear hide"
   </button>
-  <button class="small" on.click={await print()}><Icon name={icons.printer}/>"Print"</button>
+  <button class="small" on.click={Window.print()}><Icon name={icons.printer}/>"Print"</button>
 }
 
+// On the screen, the inspector takes its place. On paper it stays, for its legend.
 view Hint() {
   <div class="strip">
     <p>

@@ -1,0 +1,180 @@
+// The printed sheet, which is what the cutter cuts from.
+import test_tabs { BoundingBox, BrowserTab, css, open_tab }
+import time
+import ./driving { open_with }
+import ./rules/fixtures { box, lay_sleeve, lining, mark, plain_hide, pose, sleeve, small_workshop }
+import ./rules/leather { Hide }
+import ./rules/pattern { Piece }
+import ./rules/plan
+import ./rules/workshop { Workshop }
+
+with test_tabs
+
+// In pixels, inside margins of 1 cm.
+table Paper     | width: Int | height: Int {
+  a4_upright    | 718        | 1046
+  a4_across     | 1046       | 718
+  letter_across | 980        | 740
+}
+
+// Hide 1 has a piece in each state, and one in each far corner. A cut sleeve's panels are at the
+// top, the second sleeve is complete, a lining is spare, and a panel lies on a scar.
+fn under_way() -> Workshop {
+  var shop = small_workshop()
+  marks = [mark(:blemish, 990, 490, 1010, 510), mark(:hole, 1500, 200, 1540, 230)]
+  shop.replace_hide(1, plain_hide(marks: marks))
+  lay_sleeve(edit shop, 200)
+  shop.finish([plan.of(shop).bags[0]], time.Date.of(2027, 1, 8) else panic("that's a date"))
+  for (part, at) in [
+    (sleeve.parts[0], pose(1890, 60)),
+    (sleeve.parts[0], pose(60, 890, angle: 90)),
+    (lining, pose(1890, 940, angle: 180)),
+    (lining, pose(600, 700)),
+    (sleeve.parts[0], pose(1000, 500)),
+  ] {
+    _ = shop.lay(Piece { part, hide: 1, pose: at })
+  }
+
+  shop
+}
+
+fn print_on(tab: BrowserTab, paper: Paper) {
+  tab.resize(paper.width, paper.height)
+  tab.set_printing(true)
+}
+
+fn printed(shop: Workshop, paper: Paper = :a4_upright) -> BrowserTab {
+  tab = open_with(shop)
+  print_on(tab, paper)
+  tab
+}
+
+fn is_inside(inner: BoundingBox, outer: BoundingBox) -> Bool {
+  outer.x <= inner.x
+    and outer.y <= inner.y
+    and inner.x + inner.width <= outer.x + outer.width
+    and inner.y + inner.height <= outer.y + outer.height
+}
+
+// Measures each match on the paper as a cutter would, from the corner of the hide and by its 2 m
+// length, and compares its left, top, right and bottom in millimetres.
+fn expect_drawn_at(tab: BrowserTab, selector: Str, expected: [[Int; 4]]) {
+  skin = tab.bounding_box(css("#table .skin"))
+  boxes = tab.bounding_boxes(css("#table {selector}"))
+  expect boxes.size == expected.size
+  for i, it in boxes {
+    (left, top) = (it.x - skin.x, it.y - skin.y)
+    for side, pixels in [left, top, left + it.width, top + it.height] {
+      expect (pixels * 2000.0 / skin.width - F64(expected[i][side])).abs() < 1.0
+    }
+  }
+}
+
+// The whole hide and its legend are on one sheet.
+fn expect_it_fits(tab: BrowserTab, paper: Paper) {
+  sheet = BoundingBox { x: 0.0, y: 0.0, width: F64(paper.width), height: F64(paper.height) }
+  expect is_inside(tab.bounding_box(css("#table .skin")), tab.bounding_box(css("#table")))
+  for part in [".app", "#table", ".caption", ".legend"] {
+    expect is_inside(tab.bounding_box(css(part)), sheet)
+  }
+}
+
+test "the sheet draws each cutting line, face and flaw in its place, to one scale" {
+  tab = printed(under_way(), paper: each(Paper.a4_upright, Paper.a4_across))
+  expect_drawn_at(tab, ".skin", [[0, 0, 2000, 1000]])
+  expect_drawn_at(tab, ".gap polygon", [[90, 140, 310, 260], [390, 140, 610, 260]])
+  expect_drawn_at(tab, ".flaw", [[990, 490, 1010, 510], [1500, 200, 1540, 230]])
+  expect_drawn_at(tab, ".piece .cut", [
+    [1780, 0, 2000, 120],
+    [0, 780, 120, 1000],
+    [1780, 880, 2000, 1000],
+    [490, 640, 710, 760],
+    [890, 440, 1110, 560],
+  ])
+  expect_drawn_at(tab, ".piece .face", [
+    [1790, 10, 1990, 110],
+    [10, 790, 110, 990],
+    [1790, 890, 1990, 990],
+    [500, 650, 700, 750],
+    [900, 450, 1100, 550],
+  ])
+
+  // The legend says that the mat's squares are 10 cm.
+  expect tab.attribute(css("#grid"), "width") == "100"
+    and tab.attribute(css("#grid"), "height") == "100"
+}
+
+test "the sheet names the hide, and says on each piece what it's for" {
+  tab = printed(under_way())
+  expect tab.texts(css(".caption > :is(h2, span)"))
+    == ["H-01 Tan", "Savar lot 1", "Gives this way", "7% used"]
+  expect tab.texts(css(".gap text")) == ["B-0001", "B-0001"]
+  expect tab.texts(css(".piece text")) == [
+    "Panel", "Sleeve 2", "Panel", "Sleeve 2", "Lining", "Sleeve 2", "Lining", "Panel", "Refused",
+  ]
+
+  lines = tab.bounding_boxes(css(".piece .cut"))
+  for i, label in tab.bounding_boxes(css(".piece > g")) { expect is_inside(label, lines[i]) }
+}
+
+test "the sheet is of the hide that's on the table, with only its own pieces" {
+  tab = open_with(under_way())
+  tab.click("Hide H-02")
+  print_on(tab, :a4_upright)
+  expect tab.texts(css(".caption h2")) == ["H-02 Black"] and tab.is_visible("Jessore lot 2")
+  expect_drawn_at(tab, ".gap polygon", [[90, 140, 310, 260]])
+  expect tab.count(css("#table :is(.piece, .flaw)")) == 0
+}
+
+const longest_source =
+  "Hazaribagh Tannery and Finishing Works, Savar Estate, chrome-tanned, lot 2027/41"
+
+test "a hide of any shape fits one sheet, either way round" {
+  var shop = small_workshop()
+  outline = each(box(0, 0, 3000, 2200), box(0, 0, 3000, 300), box(900, 0, 1300, 2200))
+  shop.replace_hide(1, Hide { ..plain_hide(), outline, source: longest_source })
+
+  tab = open_with(shop)
+  for paper in Paper.all {
+    print_on(tab, paper)
+    expect_it_fits(tab, paper)
+  }
+}
+
+// The browser's own Print command doesn't go through the page's button.
+test "the sheet is the same however the table was left, and has no controls" {
+  tab = open_with(under_way())
+  tab.click("Panel on H-01")
+  tab.click("Zoom in")
+  expect tab.count(css(".selection")) == 1 and tab.is_visible("Find a place")
+  if each(true, false) { tab.click("Print") }
+  print_on(tab, :a4_upright)
+  expect_it_fits(tab, :a4_upright)
+  expect tab.texts(css("button, .selection, .inspector, .toast")) == []
+  expect tab.texts(css(".legend li"))
+    == ["A prime, B good, C utility", "Blemish", "Hole", "Stretchy, along the waves", "10 cm"]
+}
+
+test "the sample's sheet has each piece's bag, within its cutting line" {
+  tab = open_tab("/")
+  print_on(tab, :a4_upright)
+  expect_it_fits(tab, :a4_upright)
+  expect tab.texts(css(".piece text")) == [
+    "Body", "Padma tote 1", "Body", "Padma tote 1", "Base", "Padma tote 1", "Inner pocket",
+    "Padma tote 1", "Handle · Padma tote 1", "Handle · Padma tote 1", "Body", "Padma tote 2",
+    "Flap", "Refused",
+  ]
+
+  lines = tab.bounding_boxes(css(".piece .cut"))
+  for i, label in tab.bounding_boxes(css(".piece > g")) { expect is_inside(label, lines[i]) }
+}
+
+test "a passport is printed alone" {
+  tab = open_with(under_way())
+  tab.click("Records")
+  tab.click("Passport of B-0001")
+  print_on(tab, :a4_upright)
+  expect tab.texts(css("h2, h3")) == ["B-0001 Sleeve", "H-01 Tan", "H-02 Black"]
+  expect tab.texts(css(".origins li")) == ["Panel", "Panel", "Lining"]
+  expect tab.texts(css("button, table")) == []
+}
