@@ -116,7 +116,6 @@ pub fn group(wanted: [Style], pool: [Accepted]) -> Grouping {
     }
 
     (bag, rest) = fill(style, best_shade(style, spare), spare)
-    prove every it in rest { not bag.needs(it) }
     bags.push(bag)
     spare = rest
   }

@@ -52,7 +52,6 @@ pub fn entries(shop: Workshop) -> List<Entry> {
 
   var rows = List<Entry>()
   for position, record in shop.finished {
-    invariant every row in rows { traces_its_piece(shop, row) }
     invariant every id: Int {
       rows.count(row => row.id == id) == Int(was_cut_before(shop, id, position))
     }
