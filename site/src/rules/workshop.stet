@@ -126,6 +126,11 @@ pub fn Workshop.remove_hide(edit self, number: Int) {
     @hides[number].is_put_away = true
     @clear_hide(number)
   } else {
+    // So no record loses its hide.
+    prove every record in @finished {
+      every it in record.bag.pieces { it.piece.hide != number }
+    }
+
     @pieces.retain((_, piece) => piece.hide != number)
     @hides.retain((other, _) => other != number)
   }
