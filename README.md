@@ -39,6 +39,7 @@ Where the brief is silent, these were decided:
   Two uncut pieces that overlap are both refused.
 - A margin has its width along every side, and comes to a point at a corner. If that corner is
   sharper than 60°, as on a thin tapered or oval piece, the point is cut off at the margin's width.
+- On the sheet, a piece has its bag's name or "Refused". A spare piece has neither.
 - A stroke of Blemish or Hole makes one mark, of the leather within about 6 mm of where the pointer
   went. If its ends are no further apart than a quarter of its length, it's a loop: its ends are
   joined by a straight line, and all that it goes round is marked too, whichever way it went round.
@@ -62,38 +63,61 @@ Where the brief is silent, these were decided:
 
 ## What's proved
 
-These hold for every input. They're claims in site/src/rules.
+These hold for every input. They're claims in site/src/rules, and they stop at the values that the
+page is given to draw.
 
 - **Inspection.** In a piece that passes, every square of the face is on the hide, of the required
   grade or better, and free of blemishes. Every square of the whole piece is on the hide, clear of
-  holes and of other pieces, and stretches the right way. Inspection refuses a piece only for
-  breaking one of the rules above.
-- **Bags.** Every uncut piece gets a verdict, and only accepted ones go into bags. A bag's visible
-  pieces are of one shade, which is their hides'. It's called complete exactly when it has the right
-  number of each of its style's parts.
-- **No piece is in two bags,** whether they're both planned, both cut, or one of each.
+  holes and of other pieces, and stretches the right way. Every uncut piece gets a verdict, and is
+  refused only for breaking one of the rules above. Working out a piece's outlines is only tested.
+- **Bags.** Only accepted pieces go into bags. Each accepted piece is in a bag, or else it's spare,
+  and then every bag has enough of that part or is of another shade. A bag's visible pieces are of
+  one shade, which is their hides'. It's called complete exactly when it has the right number of each
+  of its style's parts, and it never has any other piece.
+- **What's missing.** A bag's list names each part that's short, with how many, and no other. The
+  plan has one bag for each that's left of the order. Counting how many are left is only tested.
+- **No piece is in two bags,** whether they're both planned, both cut, or one of each, or twice in one.
 - **Records.** A bag is recorded only if it's complete and all its pieces are accepted at that
-  moment. No later edit of the workshop changes the record, moves those pieces, or loses their hides
-  or changes their source, shade or outline. Undo and backups aren't edits: they replace the whole
-  workshop with another.
+  moment, and cutting the plan's complete bags is never refused. No later edit of the workshop changes
+  the record, moves those pieces, or loses their hides or changes their source, shade or outline. Undo
+  and backups aren't edits: they replace the whole workshop with another.
+- **Traceability.** The rows for the table of pieces have each cut piece once, and no other. Each has
+  that piece's own bag, order and date, and its own hide's tag, shade and source. No two bags have one
+  serial number, and no two hides one tag. The CSV has a line for each row, with the same cells, apart
+  from a `'` that stops a spreadsheet from changing one, as it would the lot 007.
 
-A saved workshop or a backup is checked as it's read. It isn't opened if a recorded bag is
-incomplete, mixes shades, shares a piece with another, or has lost a hide.
+## What's checked as it's read
+
+A saved workshop or a backup isn't opened if:
+
+- a recorded bag is incomplete, lists a piece twice, has one that its style doesn't call for, mixes
+  shades, shares a piece with another, has lost a hide, or is for an order that hasn't begun
+- a cut piece is in no recorded bag, or isn't where its record says
+- two styles have one id, or a hide or a piece has a number that hasn't been given out
+
+No edit is able to break these, which is proved. Cut pieces aren't inspected again, since their hide
+may have been marked since. So a backup opens if it was forged to agree with itself, even with two cut
+pieces on one spot.
 
 ## What's only tested
 
 - Turning a pattern or a stroke into corners, and corners into the edges and bounds that the proofs
   start from. Outlines are compared with an independent count of every square.
+- A margin's width, on generated patterns of every shape, size and angle. It's exact before the corners
+  are rounded to the millimetre, and within 1.5 mm after.
 - Which leather a stroke of Blemish or Hole marks. Generated strokes are compared with the rule,
   square by square: all that's within 4 mm or inside a loop is marked, and nothing else beyond 8 mm.
   A flaw is drawn from the outline that pieces are inspected against, and a test reads that back.
-- That a good piece is really put in a bag, that as many bags are completed as the pieces allow, and
-  that a complete bag can be cut.
+- That as many bags are completed as the pieces allow, and that cutting one bag doesn't move a piece
+  to another or rename it, so a printed sheet stays true. Both are tried on generated layouts.
 - *Lay out the rest* and *Find a place*. They only propose, and their pieces are inspected like any
   other. They're greedy, so they may miss a layout that a cutter would find.
-- All that the page shows and does: the drawings, figures, gestures, forms, Undo, backups, and two
-  tabs at once. The largest order that's tested is 60 bags on 20 hides, which takes a few seconds to
-  lay out. The printed sheet has only been looked at.
+- The printed sheet, under Chromium's print styles. Each cutting line, face and flaw is measured
+  against the hide, and each label is read back. The whole hide and the legend fit one sheet of A4 or
+  Letter, even if the table was zoomed. Its colors have only been looked at, and never on paper.
+- All else that the page shows and does: the drawings, figures, gestures, forms, Undo, backups, and two
+  tabs at once. The table of pieces and the downloaded CSV are read back cell by cell. The largest
+  order that's tested is 60 bags on 20 hides, which takes a few seconds to lay out.
 
 ## The code
 

@@ -11,10 +11,11 @@ import ./rules/workshop { Workshop }
 with test_tabs
 
 // In pixels, inside margins of 1 cm.
-table Paper     | width: Int | height: Int {
-  a4_upright    | 718        | 1046
-  a4_across     | 1046       | 718
-  letter_across | 980        | 740
+table Paper      | width: Int | height: Int {
+  a4_upright     | 718        | 1046
+  a4_across      | 1046       | 718
+  letter_across  | 980        | 740
+  letter_upright | 740        | 980
 }
 
 // Hide 1 has a piece in each state, and one in each far corner. A cut sleeve's panels are at the
