@@ -70,3 +70,21 @@ test "the page says so if what was saved can't be read" {
   tab.reload()
   expect tab.count(css(".unreadable")) == 1
 }
+
+fn download_backup(tab: BrowserTab) -> Text {
+  tab.click("Workshop")
+  tab.click("Download a backup")
+  (tab.downloads().last() else panic("nothing was downloaded")).text()
+}
+
+fn open_with_text(text: Str) -> BrowserTab {
+  tab = open_tab("/")
+  tab.store(:local, "workshop", text)
+  tab.reload()
+  tab
+}
+
+test "a workshop that can't be read can still be downloaded, to be mended" {
+  damaged = json.encode(small_workshop()).replace(`"next_hide":3`, `"next_hide":1`)
+  expect download_backup(open_with_text(damaged)) == damaged
+}
