@@ -88,3 +88,25 @@ test "a workshop that can't be read can still be downloaded, to be mended" {
   damaged = json.encode(small_workshop()).replace(`"next_hide":3`, `"next_hide":1`)
   expect download_backup(open_with_text(damaged)) == damaged
 }
+
+test "however it's damaged, what was saved is kept until the cutter agrees to replace it" {
+  text = json.encode(small_workshop())
+  damaged = each(
+    text.first_bytes(text.size - 1),
+    text.replace(`"tan"`, `"teal"`),
+    text.replace(`"next_piece":1`, `"next_piece":0`),
+    "[]",
+  )
+  tab = open_with_text(damaged)
+  for target in ["Clear hide", "Hides", "Remove hide", "Undo", "Redo"] {
+    if tab.is_visible(target) and not tab.is_disabled(target) { tab.click(target) }
+  }
+
+  tab.reload()
+  expect tab.count(css(".unreadable")) == 1 and download_backup(tab) == damaged
+
+  open_backup(tab, text)
+  tab.click("Replace")
+  expect tab.count(css(".unreadable")) == 0 and saved(tab) == small_workshop()
+  expect tab.is_disabled("Undo")
+}
