@@ -35,19 +35,9 @@ view Page() {
       </tabs.Tabs>
       <Toolbar/>
     </header>
-    if store.is_unreadable {
-      <p class="alert danger unreadable" role="alert">
-        "What was saved here couldn't be read, so this is the sample. Open a backup from the Workshop menu."
-      </p>
-    }
     <main>
       <tabs.Panel id="screens" class="screen">
-        match screen.current {
-          :order => <OrderScreen/>
-          :hides => <HidesScreen/>
-          :layout => <LayoutScreen/>
-          :records => <RecordsScreen/>
-        }
+        if store.is_unreadable { <Unreadable/> } else { <CurrentScreen/> }
       </tabs.Panel>
     </main>
     if commands.shows_help { <Help/> }
@@ -55,4 +45,19 @@ view Page() {
     <dialog.ConfirmDialog/>
     <tooltips.Tooltips/>
   </div>
+}
+
+view CurrentScreen() {
+  match screen.current {
+    :order => <OrderScreen/>
+    :hides => <HidesScreen/>
+    :layout => <LayoutScreen/>
+    :records => <RecordsScreen/>
+  }
+}
+
+view Unreadable() {
+  <p class="alert danger unreadable" role="alert">
+    "What was saved here couldn't be read. From the Workshop menu, download a backup of it, since it may be mended. Then open an earlier backup, or start again."
+  </p>
 }

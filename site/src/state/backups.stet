@@ -9,7 +9,7 @@ import ./screen
 import ./store
 
 pub fn download() {
-  Files.download(File([json.encode(store.shop)], "hide-planner.json"))
+  Files.download(File([store.as_text()], "hide-planner.json"))
 }
 
 // Reading a workshop tests its claims, so a file that has a piece in two bags isn't opened.
@@ -42,5 +42,5 @@ fn replace_with(next: Workshop, question: Str) {
   }
 
   screen.start_afresh()
-  store.change(shop => shop = copy next)
+  store.replace_all(next)
 }
