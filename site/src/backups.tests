@@ -1,6 +1,6 @@
 import json
 import test_tabs { BrowserTab, css, open_tab, role }
-import ./driving { open_with, saved }
+import ./driving { download_backup, open_with, saved }
 import ./rules/fixtures { small_workshop }
 import ./sample/sample
 
@@ -69,12 +69,6 @@ test "the page says so if what was saved can't be read" {
   tab.store(:local, "workshop", "\{\"hides\": 7")
   tab.reload()
   expect tab.count(css(".unreadable")) == 1
-}
-
-fn download_backup(tab: BrowserTab) -> Text {
-  tab.click("Workshop")
-  tab.click("Download a backup")
-  (tab.downloads().last() else panic("nothing was downloaded")).text()
 }
 
 fn open_with_text(text: Str) -> BrowserTab {

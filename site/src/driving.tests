@@ -16,6 +16,12 @@ pub fn saved(tab: BrowserTab) -> Workshop {
   json.try_decode<Workshop>(tab.stored(:local, "workshop") else "") else panic("nothing is saved")
 }
 
+pub fn download_backup(tab: BrowserTab) -> Text {
+  tab.click("Workshop")
+  tab.click("Download a backup")
+  (tab.downloads().last() else panic("nothing was downloaded")).text()
+}
+
 // In millimetres, as long as the table hasn't been zoomed or panned.
 pub fn point(tab: BrowserTab, x: Int, y: Int) { tab.point_at(css("#table"), F64(x), F64(y)) }
 

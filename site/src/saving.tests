@@ -1,7 +1,7 @@
 // What's left of the workshop after a power cut, and after years of use.
 import json
 import test_tabs { BrowserTab, css, open_tab }
-import ./driving { open_with }
+import ./driving { download_backup, open_with }
 import ./rules/fixtures { lay_sleeve, plain_hide, small_workshop }
 import ./rules/leather { Hide }
 import ./rules/workshop { Workshop }
@@ -34,6 +34,44 @@ test "a bag that's been cut is still on record after a power cut" {
   tab = open_with(with_one_laid())
   lose_power_after(tab, () => cut_a_bag(tab))
   expect tab.texts(css(".gap")) == ["B-0001", "B-0001"]
+}
+
+type Step = clear | cut | new_hide | shade | quantity | next_order | start_empty | undo
+
+fn carry_out(tab: BrowserTab, step: Step) {
+  (screen, presses): (Str, List<Text>) = match step {
+    :clear => ("Layout", ["Clear hide"])
+    :cut => ("Layout", ["Cut Sleeve 1", "Record as cut"])
+    :new_hide => ("Hides", ["Trace a hide", "Goat"])
+    :shade => ("Hides", ["Olive"])
+    :quantity => ("Order", [])
+    :next_order => ("Order", ["Start the next order", "Start it"])
+    :start_empty => ("Order", ["Workshop", "Start an empty workshop", "Replace"])
+    :undo => ("Order", ["Undo"])
+  }
+
+  tab.click(screen)
+  for target in presses {
+    if tab.is_visible(target) and not tab.is_disabled(target) { tab.click(target) }
+  }
+
+  if step is :quantity and tab.is_visible("Bags of Sleeve") {
+    tab.type("Bags of Sleeve", "3")
+    tab.press("enter")
+  }
+}
+
+test "whatever was done, the page opens after a power cut as it was left" {
+  set_time_limit(120s)
+  steps = [each(Step.all), each(Step.cut, Step.undo)]
+  tab = open_with(with_one_laid())
+  var as_left = ""
+  lose_power_after(tab, () => {
+    for step in steps { carry_out(tab, step) }
+    as_left = download_backup(tab)
+  })
+
+  expect download_backup(tab) == as_left
 }
 
 // The long source stands in for the records of a thousand bags, which take as much room.
