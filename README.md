@@ -23,8 +23,11 @@ It opens on a sample that's part of the way through an order. **Workshop** start
 4. **Records.** Each cut bag has a passport that maps its pieces on their hides. The table of pieces
    can be searched by hide or lot, and downloaded as CSV.
 
-Press `?` for the keys. All of it is saved in this browser alone, in about 5 MB, so download a backup
-now and then. A photo isn't saved. Tracing and marking need a pointer or a finger.
+Press `?` for the keys. Tracing and marking need a pointer or a finger.
+
+All of it is saved in this browser alone, so download a backup now and then. A change is on the disk a
+moment later, and outlasts a power cut. A photo isn't saved. If what's saved can't be read, it's kept
+until you replace it, and *Download a backup* gives it as it is.
 
 ## The rules
 

@@ -33,11 +33,17 @@ view Page() {
       >
         view label(it) { {it.title} }
       </tabs.Tabs>
-      <Toolbar/>
+      if not store.is_loading { <Toolbar/> }
     </header>
     <main>
       <tabs.Panel id="screens" class="screen">
-        if store.is_unreadable { <Unreadable/> } else { <CurrentScreen/> }
+        if store.is_loading {
+          <p class="empty">"Opening the workshop…"</p>
+        } else if store.is_unreadable {
+          <Unreadable/>
+        } else {
+          <CurrentScreen/>
+        }
       </tabs.Panel>
     </main>
     if commands.shows_help { <Help/> }

@@ -1,6 +1,6 @@
 import json
 import test_tabs { BrowserTab, css, open_tab, role }
-import ./driving { download_backup, open_with, saved }
+import ./driving { download_backup, open_with, saved, saved_file }
 import ./rules/fixtures { small_workshop }
 import ./sample/sample
 
@@ -71,9 +71,15 @@ test "the page says so if what was saved can't be read" {
   expect tab.count(css(".unreadable")) == 1
 }
 
+// It's saved where this version keeps it, or where earlier ones did.
 fn open_with_text(text: Str) -> BrowserTab {
   tab = open_tab("/")
-  tab.store(:local, "workshop", text)
+  if each(true, false) {
+    tab.store_file(saved_file, text.bytes)
+  } else {
+    tab.store(:local, "workshop", text)
+  }
+
   tab.reload()
   tab
 }

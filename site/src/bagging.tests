@@ -1,6 +1,6 @@
 import json
 import test_tabs { BrowserTab, css, open_tab, wait }
-import ./driving { open_with, saved }
+import ./driving { open_with, save_from_another_tab, saved }
 import ./rules/fixtures { box, lay_sleeve, plain_hide, pose, sleeve, small_workshop }
 import ./rules/leather { Hide }
 import ./rules/pattern { Piece }
@@ -131,7 +131,7 @@ test "a search that's overtaken by another change lays nothing" {
   shop.set_quantity(sleeve.id, 20)
   tab = open_with(shop)
   tab.click("Lay out the rest")
-  tab.store(:local, "workshop", json.encode(with_one_laid()))
+  save_from_another_tab(tab, with_one_laid())
   wait(1s)
   expect tab.is_visible("The table changed during the search, so nothing was laid.")
   expect saved(tab) == with_one_laid()

@@ -7,13 +7,20 @@ pub fn open_with(shop: Workshop) -> BrowserTab {
   tab = open_blank_tab()
   tab.resize(1400, 900)
   tab.visit("/")
-  tab.store(:local, "workshop", json.encode(shop))
+  save_from_another_tab(tab, shop)
   tab.reload()
   tab
 }
 
+pub const saved_file = "workshop/all"
+
+pub fn save_from_another_tab(tab: BrowserTab, shop: Workshop) {
+  tab.store_file(saved_file, json.encode(shop).bytes)
+}
+
 pub fn saved(tab: BrowserTab) -> Workshop {
-  json.try_decode<Workshop>(tab.stored(:local, "workshop") else "") else panic("nothing is saved")
+  json.try_decode<Workshop>(tab.stored_file(saved_file)?.text() else "")
+    else panic("nothing is saved")
 }
 
 pub fn download_backup(tab: BrowserTab) -> Text {

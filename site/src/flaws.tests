@@ -2,7 +2,7 @@
 import json
 import random
 import test_tabs { BrowserTab, css }
-import ./driving { open_with, point, saved, stroke }
+import ./driving { open_with, point, save_from_another_tab, saved, stroke }
 import ./rules/figures { Vec }
 import ./rules/fixtures { box, panel, plain_hide, pose, sleeve, small_workshop }
 import ./rules/leather { Hide, Mark }
@@ -45,7 +45,7 @@ fn verdict(tab: BrowserTab, x: Int, y: Int) -> Text {
   var shop = saved(tab)
   shop.clear_hide(1)
   _ = shop.lay(Piece { part: wide_panel, hide: 1, pose: pose(x, y) })
-  tab.store(:local, "workshop", json.encode(shop))
+  save_from_another_tab(tab, shop)
   tab.click("Layout")
   stroke(tab, [(x, y)])
   tab.texts(css(".inspector .badge.success, .checks .failed")).join(", ")
@@ -137,7 +137,7 @@ test "a place is found in the crook of a cut, when there's no other" {
   var shop = saved(tab)
   shop.replace_hide(1, Hide { ..shop.hides[1], outline: box(990, 1010, 1290, 1210) })
   shop.set_quantity(sleeve.id, 1)
-  tab.store(:local, "workshop", json.encode(shop))
+  save_from_another_tab(tab, shop)
   tab.click("Layout")
   tab.click("Lay Panel of Sleeve")
   expect tab.texts(css(".inspector .badge")) == ["Accepted"]
@@ -227,7 +227,7 @@ test "a scribble of 60 metres is one mark, which can be chosen and laid round" {
 
   var shop = saved(tab)
   shop.set_quantity(sleeve.id, 1)
-  tab.store(:local, "workshop", json.encode(shop))
+  save_from_another_tab(tab, shop)
   tab.click("Layout")
   tab.click("Lay Panel of Sleeve")
   expect tab.texts(css(".inspector .badge")) == ["Accepted"]

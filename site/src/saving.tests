@@ -1,7 +1,7 @@
 // What's left of the workshop after a power cut, and after years of use.
 import json
 import test_tabs { BrowserTab, css, open_tab }
-import ./driving { download_backup, open_with }
+import ./driving { download_backup, open_with, saved }
 import ./rules/fixtures { lay_sleeve, plain_hide, small_workshop }
 import ./rules/leather { Hide }
 import ./rules/workshop { Workshop }
@@ -87,4 +87,15 @@ test "a workshop of more than 5 MB is saved" {
   cut_a_bag(tab)
   tab.reload()
   expect tab.texts(css(".gap")) == ["B-0001", "B-0001"]
+}
+
+test "a workshop that an earlier version saved is carried on, and never comes back over later work" {
+  tab = open_tab("/")
+  tab.store(:local, "workshop", json.encode(with_one_laid()))
+  tab.reload()
+  expect not tab.has_text(css(".strip"), "This is a sample")
+  cut_a_bag(tab)
+  tab.reload()
+  expect tab.texts(css(".gap")) == ["B-0001", "B-0001"]
+  expect saved(tab).hides == with_one_laid().hides
 }

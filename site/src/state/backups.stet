@@ -8,8 +8,13 @@ import ../sample/sample
 import ./screen
 import ./store
 
-pub fn download() {
-  Files.download(File([store.as_text()], "hide-planner.json"))
+pub action download() {
+  skip if running
+
+  match await store.as_text() {
+    some(text) => Files.download(File([text], "hide-planner.json"))
+    none => toasts.show("The browser wouldn't hand over what's saved.", kind: :error)
+  }
 }
 
 // Reading a workshop tests its claims, so a file that has a piece in two bags isn't opened.

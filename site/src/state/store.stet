@@ -1,6 +1,5 @@
 // The workshop as it's saved in the browser, with its Undo. Every change goes through here.
 import json
-import page
 import storage
 import extra/undo
 import widgets/toasts
@@ -8,41 +7,66 @@ import ../rules/plan
 import ../rules/workshop { Refusal, Workshop }
 import ../sample/sample
 
-const key = "workshop"
+const name = "workshop"
+const key = "all"
 
 var history = undo.History<Workshop>.new(max_steps: 100)
 
-// After another tab's change, Undo here would erase that tab's work.
-live slot = storage.slot(key, sample.first_visit, on.outside_change: @history.clear())
+// It's one record, since a slot has only 5 MB, and can lose a minute's work in a power cut. After
+// another tab's change, Undo here would erase that tab's work.
+live disk = storage.records<Workshop>(name, on.outside_change: @history.clear())
 
-pub live shop = @slot.value
+// Earlier versions of the page saved it here. It stands in until the first change.
+live slot = storage.slot(name, sample.first_visit)
+
+// If the browser won't say what's on the disk, changes are held here so as not to save over it.
+var held_back: Workshop? = none
+
+pub live shop = @held_back else @disk.all.get(key) else @slot.value
 pub live current = plan.of(@shop)
-pub live is_untouched = @slot.found is none
-pub live is_unreadable = @slot.is_unreadable
+live is_from_slot = @held_back is none and not @disk.all.has(key)
+pub live is_loading = @disk.is_loading
+pub live is_untouched = @is_from_slot and @slot.found is none
+pub live is_unreadable = @disk.unreadable.has(key) or (@is_from_slot and @slot.is_unreadable)
 pub live can_undo = @history.can_undo()
 pub live can_redo = @history.can_redo()
 
+fn save(take next: Workshop) {
+  if @disk.is_unavailable or @held_back is not none {
+    @held_back = next
+  } else {
+    @disk.set(key, next)
+  }
+}
+
 // Makes one step that can be undone. If the workshop refuses it, this says why and returns none.
 pub fn change<R: Owned>(make_change: pure fn(edit Workshop) -> R fails Refusal) -> ignorable R? {
-  if @is_unreadable { return none }
-  before = copy @shop
-  answer = @slot.change(make_change) catch refusal {
+  if @is_loading or @is_unreadable { return none }
+  var next = copy @shop
+  answer = make_change(edit next) catch refusal {
     toasts.show(explain(refusal), kind: :error)
     return none
   }
 
-  if @shop != before { @history.record(before) }
+  if next != @shop {
+    @history.record(copy @shop)
+    save(next)
+  }
+
   answer
 }
 
 // Only this can save over a workshop that couldn't be read.
 pub fn replace_all(next: Workshop) {
-  if @is_unreadable { @slot.set(next) } else { change(it => it = copy next) }
+  if @is_unreadable { save(next) } else { change(it => it = copy next) }
 }
 
 // A workshop that can't be read is given just as it was saved, so that someone can mend it.
-pub fn as_text() -> Text {
-  if @is_unreadable { Storage.get(:local, key) else "" } else { json.encode(@shop) }
+pub fn as_text() -> Text? {
+  if not @is_unreadable { return json.encode(@shop) }
+  if not @disk.unreadable.has(key) { return Storage.get(:local, name) }
+  :found(file) = await Storage.get_file("{name}/{key}") else return none
+  await Files.read_text(file)
 }
 
 table explain(refusal: Refusal) -> Str {
@@ -54,10 +78,10 @@ table explain(refusal: Refusal) -> Str {
 
 pub fn step_back() {
   var restored = copy @shop
-  if @history.undo(edit restored) { @slot.set(restored) }
+  if @history.undo(edit restored) { save(restored) }
 }
 
 pub fn step_forward() {
   var restored = copy @shop
-  if @history.redo(edit restored) { @slot.set(restored) }
+  if @history.redo(edit restored) { save(restored) }
 }
