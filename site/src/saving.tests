@@ -1,6 +1,6 @@
 // What's left of the workshop after a power cut, and after years of use.
 import json
-import test_tabs { BrowserTab, css, open_tab }
+import test_tabs { BrowserTab, css, open_tab, wait }
 import ./driving { download_backup, open_with, saved }
 import ./rules/fixtures { lay_sleeve, plain_hide, small_workshop }
 import ./rules/leather { Hide }
@@ -98,4 +98,18 @@ test "a workshop that an earlier version saved is carried on, and never comes ba
   tab.reload()
   expect tab.texts(css(".gap")) == ["B-0001", "B-0001"]
   expect saved(tab).hides == with_one_laid().hides
+}
+
+fn is_warned(tab: BrowserTab) -> Bool { tab.has_text(css("body"), "couldn't be saved") }
+
+test "the page goes on saying that a cut isn't saved, and the browser asks before it's lost" {
+  tab = open_with(with_one_laid())
+  tab.set_storage_full(true)
+  cut_a_bag(tab)
+  if tab.is_visible("Dismiss") { tab.click(css("[role=alert] button", text: "Dismiss")) }
+  tab.click("Lay Panel of Sleeve")
+  wait(1m)
+  expect is_warned(tab)
+  tab.reload()
+  expect tab.browser_messages() == ["Leave site?"]
 }
