@@ -26,8 +26,9 @@ It opens on a sample that's part of the way through an order. **Workshop** start
 Press `?` for the keys. Tracing and marking need a pointer or a finger.
 
 All of it is saved in this browser alone, so download a backup now and then. A change is on the disk a
-moment later, and outlasts a power cut. A photo isn't saved. If what's saved can't be read, it's kept
-until you replace it, and *Download a backup* gives it as it is.
+moment later, and outlasts a power cut. If it can't be saved, the page says so until it is. A photo
+isn't saved. If what's saved can't be read, it's kept until you replace it, and *Download a backup*
+gives it as it is.
 
 ## The rules
 

@@ -10,6 +10,7 @@ import ./state/screen { Screen }
 import ./state/store
 import ./views/help { Help }
 import ./views/hides_screen { HidesScreen }
+import ./views/keep_open { KeepOpen }
 import ./views/layout_screen { LayoutScreen }
 import ./views/order_screen { OrderScreen }
 import ./views/records_screen { RecordsScreen }
@@ -35,6 +36,7 @@ view Page() {
       </tabs.Tabs>
       if not store.is_loading { <Toolbar/> }
     </header>
+    if store.is_unsaved { <Unsaved/> }
     <main>
       <tabs.Panel id="screens" class="screen">
         if store.is_loading {
@@ -66,4 +68,12 @@ view Unreadable() {
   <p class="alert danger unreadable" role="alert">
     "What was saved here couldn't be read. From the Workshop menu, download a backup of it, since it may be mended. Then open an earlier backup, or start again."
   </p>
+}
+
+// It can't be dismissed, since everything else on the page looks as if all were well.
+view Unsaved() {
+  <p class="alert danger unsaved" role="alert">
+    "Your latest changes couldn't be saved on this device, which may be full. Download a backup from the Workshop menu before you close the page."
+  </p>
+  <KeepOpen/>
 }

@@ -106,10 +106,22 @@ test "the page goes on saying that a cut isn't saved, and the browser asks befor
   tab = open_with(with_one_laid())
   tab.set_storage_full(true)
   cut_a_bag(tab)
-  if tab.is_visible("Dismiss") { tab.click(css("[role=alert] button", text: "Dismiss")) }
+  expect tab.count(css("[role=alert] button")) == 0
   tab.click("Lay Panel of Sleeve")
   wait(1m)
   expect is_warned(tab)
   tab.reload()
   expect tab.browser_messages() == ["Leave site?"]
+}
+
+test "what couldn't be saved is in the backup, and is saved with the next change that can be" {
+  tab = open_with(with_one_laid())
+  tab.set_storage_full(true)
+  cut_a_bag(tab)
+  expect json.decode<Workshop>(download_backup(tab)).finished.size == 1
+  tab.set_storage_full(false)
+  carry_out(tab, :quantity)
+  expect not is_warned(tab) and saved(tab).finished.size == 1
+  tab.reload()
+  expect tab.browser_messages() == []
 }

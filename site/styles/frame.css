@@ -20,7 +20,7 @@ body { background: var(--paper) }
 .toolbar { display: flex; gap: .1rem; margin-inline-start: auto }
 .workshop-menu { display: grid; gap: .4rem }
 .workshop-menu p { margin: 0 0 .25rem }
-.unreadable { margin: .5rem 1rem }
+.unreadable, .unsaved { margin: .5rem 1rem }
 .help { width: min(36rem, 100%) }
 .help h2 { outline: none }
 

@@ -1,7 +1,7 @@
 /* On paper the layout is a cutting sheet: the hide and its pieces, without the mat. */
 @media print {
   body { --mat: white; --chalk: #222; --paper: white }
-  .top, .rack, .side, .table .zoom, .caption .row, .strip p, .passport footer { display: none }
+  .top, .unsaved, .rack, .side, .table .zoom, .caption .row, .strip p, .passport footer { display: none }
   /* A zoom, a chosen piece or a bag that's pointed at mustn't leave anything off the sheet. */
   .table > svg > g { transform: none }
   .selection { visibility: hidden }

@@ -14,7 +14,7 @@ var history = undo.History<Workshop>.new(max_steps: 100)
 
 // It's one record, since a slot has only 5 MB, and can lose a minute's work in a power cut. After
 // another tab's change, Undo here would erase that tab's work.
-live disk = storage.records<Workshop>(name, on.outside_change: @history.clear())
+live disk = storage.records<Workshop>(name, shows_notice: false, on.outside_change: @history.clear())
 
 // Earlier versions of the page saved it here. It stands in until the first change.
 live slot = storage.slot(name, sample.first_visit)
@@ -28,6 +28,7 @@ live is_from_slot = @held_back is none and not @disk.all.has(key)
 pub live is_loading = @disk.is_loading
 pub live is_untouched = @is_from_slot and @slot.found is none
 pub live is_unreadable = @disk.unreadable.has(key) or (@is_from_slot and @slot.is_unreadable)
+pub live is_unsaved = @disk.has_failed or @held_back is not none
 pub live can_undo = @history.can_undo()
 pub live can_redo = @history.can_redo()
 

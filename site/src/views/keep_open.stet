@@ -1,0 +1,9 @@
+// Guards work that would go with the page.
+import router
+
+// While this is drawn, the browser asks before the page is closed or reloaded.
+pub view KeepOpen() {
+  task ask {
+    await router.ask_before_leaving("Leave without saving?")
+  }
+}
