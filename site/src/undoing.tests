@@ -1,7 +1,9 @@
 // What Undo and Redo mustn't take away by surprise.
+import json
 import test_tabs { BrowserTab, css }
 import ./driving { open_with, saved }
 import ./rules/fixtures { lay_sleeve, small_workshop }
+import ./sample/sample
 
 with test_tabs
 
@@ -21,4 +23,41 @@ test "one Undo too many doesn't take a cut bag off the record" {
   tab.press("ctrl+z")
   tab.press("ctrl+z")
   expect saved(tab).in_stock() == [1, 2] and saved(tab).finished.size == 1
+}
+
+// Each way that the records can differ from one step to the next.
+type Past = cut | emptied | emptied_and_undone | other_records | other_records_and_undone
+
+fn after(past: Past) -> BrowserTab {
+  tab = with_one_cut()
+  if past is :cut { return tab }
+  tab.click("Workshop")
+  if past is :emptied | :emptied_and_undone {
+    tab.click("Start an empty workshop")
+  } else {
+    tab.add_file("backup.json", "application/json", json.encode(sample.first_visit).bytes)
+    tab.type(css("input[type=file]"), "backup.json")
+  }
+
+  tab.click("Replace")
+  if past is :emptied_and_undone | :other_records_and_undone {
+    tab.click("Undo")
+    if tab.count(css("dialog")) > 0 { tab.click("Take it off") }
+  }
+
+  tab
+}
+
+test "whatever came before, no record goes unless the cutter agrees" {
+  tab = after(each(Past.all))
+  for key in each(["ctrl+z", "ctrl+z"], ["ctrl+shift+z", "ctrl+z"]) {
+    before = saved(tab)
+    tab.press(key)
+    if tab.count(css("dialog")) > 0 {
+      tab.click("Cancel")
+      expect saved(tab) == before
+    }
+
+    expect saved(tab).finished.starts_with(before.finished)
+  }
 }
