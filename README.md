@@ -60,8 +60,8 @@ Where the brief is silent, these were decided:
 - There are ten shades, and hides of the same shade match. An order doesn't ask for a shade.
 - Until a bag is cut, its pieces are grouped afresh after each change. Once it's cut, its pieces are
   fixed, and so are its hides' source, shade and outline. Such a hide is put away, and not removed.
-- Undo can take back a cut, and that bag's serial number is then given out again. Opening a backup
-  or starting empty replaces the records too, after asking.
+- Undo can take back a cut, after asking, and that bag's serial number is then given out again.
+  Opening a backup or starting empty replaces the records too, after asking.
 - The table is 3 by 2.2 m, and is judged by the millimetre. An outline covers a millimetre square if
   it goes round that square's middle.
 

@@ -40,6 +40,8 @@ test "Undo takes back a cut, and Redo records it again" {
   tab.click("Cut Sleeve 1")
   tab.click("Record as cut")
   tab.click("Undo")
+  expect tab.has_text(css("dialog"), "Take 1 cut bag off the record?")
+  tab.click("Take off the record")
   expect saved(tab) == with_one_laid() and tab.is_disabled("Undo")
   tab.press("ctrl+shift+z")
   expect tab.texts(css(".gap")) == ["B-0001", "B-0001"]

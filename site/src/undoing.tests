@@ -42,7 +42,7 @@ fn after(past: Past) -> BrowserTab {
   tab.click("Replace")
   if past is :emptied_and_undone | :other_records_and_undone {
     tab.click("Undo")
-    if tab.count(css("dialog")) > 0 { tab.click("Take it off") }
+    if past is :other_records_and_undone { tab.click("Take off the record") }
   }
 
   tab
@@ -60,4 +60,14 @@ test "whatever came before, no record goes unless the cutter agrees" {
 
     expect saved(tab).finished.starts_with(before.finished)
   }
+}
+
+test "saying no leaves Undo and Redo as they were" {
+  tab = with_one_cut()
+  tab.click("Hides")
+  tab.click("Put away")
+  for target in ["Undo", "Undo", "Cancel", "Redo"] { tab.click(target) }
+  expect saved(tab).in_stock() == [2] and tab.is_disabled("Redo")
+  for target in ["Undo", "Undo", "Take off the record"] { tab.click(target) }
+  expect saved(tab).finished.is_empty() and tab.is_disabled("Undo")
 }

@@ -81,11 +81,11 @@ pub fn run(action: Action) {
   match action {
     :undo => {
       layout.let_go()
-      store.step_back()
+      store.step(:back)
     }
     :redo => {
       layout.let_go()
-      store.step_forward()
+      store.step(:forward)
     }
     :help => @shows_help = true
     :escape => {

@@ -2,6 +2,7 @@
 import json
 import storage
 import extra/undo
+import widgets/dialog
 import widgets/toasts
 import ../rules/plan
 import ../rules/workshop { Refusal, Workshop }
@@ -77,12 +78,35 @@ table explain(refusal: Refusal) -> Str {
   :not_complete   => "That bag isn't complete any more."
 }
 
-pub fn step_back() {
-  var restored = copy @shop
-  if @history.undo(edit restored) { save(restored) }
+pub type Way = back | forward
+
+// Undo and Redo put back a whole workshop, so nothing but this question keeps its records.
+pub action step(way: Way) {
+  skip if running
+
+  before = copy @shop
+  var restored = copy before
+  if not travel(way, edit restored) { return }
+  lost = before.finished.size - before.finished.common_prefix(restored.finished).size
+  if lost > 0 {
+    // The history stays where it was until there's an answer.
+    _ = travel(if way is :back { :forward } else { :back }, edit restored)
+    if not await agrees_to_lose(lost) or @shop != before { return }
+    if not travel(way, edit restored) { return }
+  }
+
+  save(restored)
 }
 
-pub fn step_forward() {
-  var restored = copy @shop
-  if @history.redo(edit restored) { save(restored) }
+fn travel(way: Way, edit value: Workshop) -> Bool {
+  if way is :back { @history.undo(edit value) } else { @history.redo(edit value) }
+}
+
+fn agrees_to_lose(bags: Int) -> Bool {
+  await dialog.confirm(
+    "Take {bags.with_noun("cut bag", "cut bags")} off the record?",
+    detail: "The leather will count as uncut, and each serial number will go to another bag.",
+    accept: "Take off the record",
+    is_destructive: true,
+  )
 }
