@@ -1,7 +1,7 @@
 // What Undo and Redo mustn't take away by surprise.
 import json
 import test_tabs { BrowserTab, css }
-import ./driving { open_with, saved }
+import ./driving { open_with, saved, stroke }
 import ./rules/fixtures { lay_sleeve, small_workshop }
 import ./sample/sample
 
@@ -70,4 +70,21 @@ test "saying no leaves Undo and Redo as they were" {
   expect saved(tab).in_stock() == [2] and tab.is_disabled("Redo")
   for target in ["Undo", "Undo", "Take off the record"] { tab.click(target) }
   expect saved(tab).finished.is_empty() and tab.is_disabled("Undo")
+}
+
+fn click_corners(tab: BrowserTab) {
+  for corner in [(900, 700), (1400, 700), (1400, 950), (900, 950)] { stroke(tab, [corner]) }
+}
+
+test "while a zone is being drawn, the Undo button takes back a corner, and not the last scar" {
+  tab = open_with(small_workshop())
+  tab.click("Hides")
+  tab.click("Blemish")
+  stroke(tab, [(200, 200)])
+  tab.click("Grade C")
+  click_corners(tab)
+  tab.click("Undo")
+  tab.click("Close the zone")
+  marks = saved(tab).hides[1].marks
+  expect marks.map(it => it.kind) == [:blemish, :zone(:c)] and marks[1].area.corners.size == 3
 }
