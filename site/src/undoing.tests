@@ -1,7 +1,7 @@
 // What Undo and Redo mustn't take away by surprise.
 import json
 import test_tabs { BrowserTab, css }
-import ./driving { open_with, saved, stroke }
+import ./driving { open_with, save_from_another_tab, saved, stroke }
 import ./rules/fixtures { lay_sleeve, small_workshop }
 import ./sample/sample
 
@@ -87,4 +87,34 @@ test "while a zone is being drawn, the Undo button takes back a corner, and not 
   tab.click("Close the zone")
   marks = saved(tab).hides[1].marks
   expect marks.map(it => it.kind) == [:blemish, :zone(:c)] and marks[1].area.corners.size == 3
+}
+
+// A cow has just been added, as hide 3, and is on the table.
+fn with_a_new_hide() -> BrowserTab {
+  tab = open_with(small_workshop())
+  tab.click("Trace a hide")
+  tab.click("Cow")
+  tab
+}
+
+test "the button and the key both take back a point of any line, and change nothing that's saved" {
+  tab = with_a_new_hide()
+  before = saved(tab)
+  tab.click(each("Stretchy", "Trace again", "Trace a hide"))
+  click_corners(tab)
+  if each(true, false) { tab.click("Undo") } else { tab.press("ctrl+z") }
+  expect saved(tab) == before
+  expect (tab.attribute(css(".trace polyline"), "points") else "").words().list().size == 3
+}
+
+test "if a hide goes while it's being drawn on, no other is changed and no tracing is lost" {
+  tab = with_a_new_hide()
+  is_tracing = each(true, false)
+  tab.click(if is_tracing { "Trace again" } else { "Grade C" })
+  click_corners(tab)
+  save_from_another_tab(tab, small_workshop())
+  stroke(tab, [(900, 700)])
+  hides = saved(tab).hides.values()
+  expect hides[..2] == small_workshop().hides.values()
+  expect hides.size == if is_tracing { 3 } else { 2 }
 }
