@@ -57,17 +57,18 @@ const for_a_mark: List<Command<Action>> = [
   Command { id: :remove_mark, label: "Remove the mark", keys: "backspace" },
 ]
 
-// While a line is being drawn, Undo takes back its last point.
 const for_a_line: List<Command<Action>> = [
   Command { id: :take_back_a_point, label: "Take back a point", keys: "backspace" },
-  Command { id: :take_back_a_point, label: "Take back a point", keys: "mod+z" },
 ]
 
 const with_a_piece = general + for_a_piece + unlisted_for_a_piece
 const with_a_mark = general + for_a_mark
 const with_a_line = for_a_line + general
 
-pub live available = if not (marking.line.points.is_empty() and outlining.line.points.is_empty()) {
+live is_drawing = not (marking.line.points.is_empty() and outlining.line.points.is_empty())
+pub live can_undo = @is_drawing or store.can_undo
+
+pub live available = if @is_drawing {
   with_a_line
 } else if marking.selected is not none {
   with_a_mark
@@ -79,6 +80,7 @@ pub live available = if not (marking.line.points.is_empty() and outlining.line.p
 
 pub fn run(action: Action) {
   match action {
+    :undo if @is_drawing => take_back_a_point()
     :undo => {
       layout.let_go()
       store.step(:back)
@@ -98,9 +100,11 @@ pub fn run(action: Action) {
     :find_a_place => layout.find_a_place()
     :lift => layout.lift()
     :remove_mark => marking.remove_selected()
-    :take_back_a_point => {
-      marking.take_back_a_point()
-      outlining.take_back_a_point()
-    }
+    :take_back_a_point => take_back_a_point()
   }
+}
+
+fn take_back_a_point() {
+  marking.take_back_a_point()
+  outlining.take_back_a_point()
 }

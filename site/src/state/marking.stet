@@ -34,6 +34,13 @@ pub live selected: Mark? = if @chosen is some(mark)
   none
 }
 
+// Redo or another tab can take the hide away, and its line mustn't end up on the next one.
+task drop_the_line {
+  restart on rack.number
+
+  @line = Trace()
+}
+
 pub fn use(next: Tool) {
   cancel()
   @tool = next

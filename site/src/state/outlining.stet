@@ -55,8 +55,8 @@ pub fn finish() {
       marking.change_hide(it => it.outline = copy outline)
       photos.give_to(number, outline)
     }
-    some(:new_hide) => add(outline)
-    else => {}
+    // If the hide has gone meanwhile, its tracing is kept as a new one.
+    else => add(outline)
   }
 
   cancel()

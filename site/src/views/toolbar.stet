@@ -12,7 +12,7 @@ pub view Toolbar() {
       class="ghost icon"
       aria-label="Undo"
       data-tip="Undo"
-      disabled={not store.can_undo}
+      disabled={not commands.can_undo}
       on.click={commands.run(:undo)}
     >
       <Icon name={icons.undo_2}/>
