@@ -38,3 +38,62 @@ test "a half-typed style outlasts Escape" {
   decline(tab)
   expect tab.count(css(".style-editor")) == 1 and tab.value("Style name") == "Belt bag"
 }
+
+test "no way out of a tracing but Cancel drops it unasked" {
+  (start, way_out) = each(
+    ("Trace a hide", "Order"),
+    ("Trace a hide", "Layout"),
+    ("Trace a hide", "Records"),
+    ("Trace again", "Hide H-01"),
+    ("Trace again", "Trace a hide"),
+  )
+  tab = half_traced(start: start)
+  line = tab.attribute(css(".trace polyline"), "points")
+  tab.click(way_out)
+  decline(tab)
+  expect tab.count(css(".trace")) == 1 and tab.attribute(css(".trace polyline"), "points") == line
+  tab.click(way_out)
+  tab.click("Throw it away")
+  expect tab.count(css(".trace")) == 0
+}
+
+fn typed_into(screen: Str, field: Str) -> BrowserTab {
+  tab = open_with(small_workshop())
+  tab.click(screen)
+  tab.type(field, "Natore")
+  tab
+}
+
+type Work = tracing | new_style | changed_style | customer | source
+
+test "the browser asks before any unsaved work is closed, and not once it's saved or given up" {
+  work = each(Work.all)
+  tab = match work {
+    :tracing => half_traced()
+    :new_style => half_typed()
+    :changed_style => half_typed(start: "Edit Sleeve")
+    :customer => typed_into("Order", "Customer")
+    :source => typed_into("Hides", "Source")
+  }
+
+  is_left_open = each(true, false)
+  if not is_left_open {
+    if work is :customer | :source { tab.press("enter") } else { tab.click("Cancel") }
+  }
+
+  tab.reload()
+  expect tab.browser_messages().has("Leave site?") == is_left_open
+}
+
+test "Escape closes a style at once if nothing was changed, and otherwise after a yes" {
+  tab = half_typed(start: "Edit Sleeve")
+  if each(true, false) {
+    tab.type("Style name", "Sleeve")
+    tab.press("escape")
+  } else {
+    tab.press("escape")
+    tab.click("Throw it away")
+  }
+
+  expect tab.count(css("dialog")) == 0 and tab.is_visible("Edit Sleeve")
+}
