@@ -21,21 +21,17 @@ fn half_typed(start: Str = "New style") -> BrowserTab {
   tab
 }
 
-fn decline(tab: BrowserTab) {
-  if tab.is_visible("Keep working") { tab.click("Keep working") }
-}
-
 test "a half-traced hide outlasts a stray click on the rack" {
   tab = half_traced()
   tab.click("Hide H-02")
-  decline(tab)
+  tab.click("Keep working")
   expect tab.count(css(".trace")) == 1
 }
 
 test "a half-typed style outlasts Escape" {
   tab = half_typed()
   tab.press("escape")
-  decline(tab)
+  tab.click("Keep working")
   expect tab.count(css(".style-editor")) == 1 and tab.value("Style name") == "Belt bag"
 }
 
@@ -50,7 +46,7 @@ test "no way out of a tracing but Cancel drops it unasked" {
   tab = half_traced(start: start)
   line = tab.attribute(css(".trace polyline"), "points")
   tab.click(way_out)
-  decline(tab)
+  tab.click("Keep working")
   expect tab.count(css(".trace")) == 1 and tab.attribute(css(".trace polyline"), "points") == line
   tab.click(way_out)
   tab.click("Throw it away")

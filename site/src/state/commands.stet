@@ -65,7 +65,7 @@ const with_a_piece = general + for_a_piece + unlisted_for_a_piece
 const with_a_mark = general + for_a_mark
 const with_a_line = for_a_line + general
 
-live is_drawing = not (marking.line.points.is_empty() and outlining.line.points.is_empty())
+live is_drawing = outlining.is_under_way or not marking.line.points.is_empty()
 pub live can_undo = @is_drawing or store.can_undo
 
 pub live available = if @is_drawing {

@@ -6,6 +6,7 @@ import ../rules/inspection { Finding, inspect }
 import ../rules/leather { hide_tag }
 import ../rules/pattern { Footprint, Part, Piece, Pose }
 import ../rules/plan { Placed }
+import ./outlining
 import ./rack
 import ./screen
 import ./store
@@ -150,6 +151,8 @@ pub action lay_somewhere(part: Part) {
 
   middle = Pose { at: hide.outline.bounds.middle(), angle: 0 }
   if await toasts.show_with_button(no_room(part, number), "Lay it anyway", kind: :warning) {
+    if outlining.is_under_way and not await screen.give_up_tracing() { return }
+
     // The pattern may have been changed while the notice was up.
     if not store.shop.styles.any(style => style.parts.has(part)) { return }
     screen.go_to(:layout)

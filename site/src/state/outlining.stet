@@ -19,6 +19,7 @@ const least_area = 100 * 100
 
 pub var target: Target? = none
 pub var line = Trace()
+pub live is_under_way = not @line.points.is_empty()
 
 pub fn begin(next: Target) {
   marking.use(:pick)

@@ -5,6 +5,7 @@ import ./marking
 import ./outlining
 import ./progress
 import ./rack
+import ./unsaved
 
 pub table Screen | title: Str {
   order          | "Order"
@@ -15,20 +16,36 @@ pub table Screen | title: Str {
 
 pub var current = Screen.layout
 
-pub fn go_to(next: Screen) {
-  if next != @current { drop_everything() }
+pub action go_to(next: Screen) {
+  skip if running
+
+  if next == @current or (outlining.is_under_way and not await give_up_tracing()) { return }
+  drop_everything()
   @current = next
 }
 
-pub fn show_hide(number: Int) {
+pub action show_hide(number: Int) {
+  skip if running
+
+  if outlining.is_under_way and not await give_up_tracing() { return }
   if number != rack.number or outlining.target is not none { drop_everything() }
   rack.show(number)
 }
 
-pub fn trace_a_hide() {
+pub action trace_a_hide() {
+  skip if running
+
   if outlining.target == :new_hide { return }
+  if outlining.is_under_way and not await give_up_tracing() { return }
   go_to(:hides)
   outlining.begin(:new_hide)
+}
+
+// Returns false if the cutter would rather go on with it.
+pub fn give_up_tracing() -> Bool {
+  if not await unsaved.agrees_to_lose("this tracing") { return false }
+  outlining.cancel()
+  true
 }
 
 // For when the whole workshop is replaced.

@@ -5,6 +5,7 @@ import ../rules/leather { Grade, Hide, Mark, MarkKind, Shade, hide_tag }
 import ../state/marking { Tool }
 import ../state/outlining
 import ../state/store
+import ./keep_open { SavedWhenLeft }
 
 pub view HidePanel(number: Int, hide: Hide) {
   live is_on_record = store.shop.has_been_cut_from(number)
@@ -99,12 +100,12 @@ fn title(kind: MarkKind) -> Text {
 view Details(hide: Hide, is_on_record: Bool) {
   <label>
     "Source"
-    <input
-      value={hide.source}
+    <SavedWhenLeft
+      text={hide.source}
       placeholder="Tannery and lot"
       maxlength="80"
       disabled={is_on_record}
-      on.change={marking.change_hide(it => it.source = value.trim())}
+      on.save={marking.change_hide(it => it.source = value.trim())}
     />
   </label>
   <fieldset class="shades" disabled={is_on_record}>

@@ -6,6 +6,7 @@ import ../rules/pattern { Part, Style }
 import ../state/ordering
 import ../state/store
 import ./bag_picture { BagPicture }
+import ./keep_open { SavedWhenLeft }
 import ./piece_drawing { PatternIcon }
 import ./style_editor { StyleEditor }
 
@@ -21,11 +22,11 @@ pub view OrderScreen() {
     <div class="order-facts">
       <label>
         "Customer"
-        <input
+        <SavedWhenLeft
           key={@order.number}
-          value={@order.customer}
+          text={@order.customer}
           maxlength="80"
-          on.change={ordering.set_customer(value)}
+          on.save={ordering.set_customer(value)}
         />
       </label>
       <Totals/>

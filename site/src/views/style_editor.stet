@@ -5,6 +5,8 @@ import ../rules/draft { PartDraft, StyleDraft }
 import ../rules/leather { Grade }
 import ../rules/pattern { Look, Shape, Stretch }
 import ../state/ordering
+import ../state/unsaved
+import ./keep_open { KeepOpen }
 import ./piece_drawing { PatternIcon }
 
 pub view StyleEditor(first: StyleDraft, on.close) {
@@ -18,8 +20,16 @@ pub view StyleEditor(first: StyleDraft, on.close) {
     on.close()
   }
 
+  action escape() {
+    skip if running
+
+    if @draft == first or await unsaved.agrees_to_lose("what you've typed") { await on.close() }
+  }
+
+  if @draft != first { <KeepOpen/> }
+
   // A stray click outside mustn't throw the form away, so this is an AlertDialog.
-  <dialog.AlertDialog class="style-editor" aria-label="Style" on.close={on.close()}>
+  <dialog.AlertDialog class="style-editor" aria-label="Style" on.close={escape()}>
     <form on.submit={save()}>
       <h2>
         if first.id is none { "New style" } else { "Edit {first.name}" }

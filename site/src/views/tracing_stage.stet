@@ -8,6 +8,7 @@ import ../state/camera
 import ../state/outlining { Target }
 import ../state/photos { Photo }
 import ../state/rack
+import ./keep_open { KeepOpen }
 import ./svg { points, view_box }
 import ./table { Table }
 import ./trace_drawing { TraceDrawing }
@@ -17,6 +18,7 @@ pub view TracingStage(target: Target) {
   live reach = camera.reach(table_top)
   live size = outline_of(outlining.line.points).bounds
 
+  if outlining.is_under_way { <KeepOpen/> }
   <header class="caption">
     <h2>
       if target is :again(number) {
