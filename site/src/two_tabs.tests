@@ -27,3 +27,21 @@ test "a form that was left open doesn't put back a pattern's old size" {
   stale.click("Save style")
   expect saved(stale).styles[0].parts[0].length == 290
 }
+
+test "nothing that was begun before another tab's work is carried out over it" {
+  (opening, answer): (List<Text>, Text) = each(
+    (["Edit Sleeve"], "Save style"),
+    (["Start the next order"], "Start it"),
+    (["Remove Sleeve"], css("dialog button", text: "Remove")),
+    (["Workshop", "Start an empty workshop"], "Replace"),
+    (["Workshop", "Bring back the sample"], "Replace"),
+  )
+  (stale, busy) = two_tabs()
+  for target in opening { stale.click(target) }
+  for target in ["Start the next order", "Start it"] { busy.click(target) }
+  lengthen_the_panel(busy)
+  latest = saved(busy)
+  stale.click(answer)
+  expect saved(stale) == latest
+  expect stale.has_text(css("body"), "has changed")
+}
