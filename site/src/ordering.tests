@@ -163,6 +163,7 @@ test "a piece keeps its own pattern, though two tabs gave two patterns one id" {
   second.type(field(1, "length"), "600")
   second.click("Save style")
   first.click("Save style")
+  first.click("Save over it")
   expect saved(first).styles.map(style => style.parts.map(part => part.id)) == [[1, 2], [2]]
 
   first.type("Bags of Wallet", "1")

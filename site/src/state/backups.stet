@@ -1,7 +1,6 @@
 // Keeps the whole workshop in a file, and replaces it from one.
 import browser
 import json
-import widgets/dialog
 import widgets/toasts
 import ../rules/workshop { Workshop }
 import ../sample/sample
@@ -42,10 +41,7 @@ pub action restore_sample() {
 
 fn replace_with(next: Workshop, question: Str) {
   detail = "It replaces all the hides, styles and records that are here now."
-  if not await dialog.confirm(question, detail: detail, accept: "Replace", is_destructive: true) {
-    return
-  }
-
+  if not await store.confirm(question, detail, "Replace") { return }
   screen.start_afresh()
   store.replace_all(next)
 }

@@ -1,5 +1,4 @@
 // Changes to the order and to the pattern book.
-import widgets/dialog
 import ../rules/draft { StyleDraft }
 import ../rules/pattern { Style }
 import ../rules/workshop { Quantity }
@@ -11,18 +10,23 @@ pub fn set_quantity(style_id: Int, quantity: Quantity) {
   store.change(shop => shop.set_quantity(style_id, quantity))
 }
 
-pub fn save_style(draft: StyleDraft) { store.change(shop => shop.save_style(draft.style(shop))) }
+// `opened` is the form as it began. Returns false if the cutter backs out.
+pub fn save_style(draft: StyleDraft, opened: StyleDraft) -> Bool {
+  if opened.id is not none and not store.shop.styles.any(style => StyleDraft.of(style) == opened) {
+    question = "{opened.name} has changed in another tab. Save over it?"
+    detail = "The patterns in this form will take the place of that tab's."
+    if not await store.confirm(question, detail, "Save over it") { return false }
+  }
+
+  store.change(shop => shop.save_style(draft.style(shop)))
+  true
+}
 
 pub action remove_style(style: Style) {
   skip if running
 
   detail = "Its uncut pieces come off the hides. Bags that have been cut stay on record."
-  if await dialog.confirm(
-    "Remove {style.name}?",
-    detail: detail,
-    accept: "Remove",
-    is_destructive: true,
-  ) {
+  if await store.confirm("Remove {style.name}?", detail, "Remove") {
     store.change(shop => shop.remove_style(style.id))
   }
 }
@@ -38,7 +42,7 @@ pub action start_next_order() {
   }
 
   detail = "{warning}Uncut pieces come off the hides. The hides, patterns and records stay."
-  if await dialog.confirm("Start the next order?", detail: detail, accept: "Start it") {
+  if await store.confirm("Start the next order?", detail, "Start it", is_destructive: false) {
     store.change(shop => shop.start_next_order())
   }
 }

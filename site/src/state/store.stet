@@ -78,20 +78,39 @@ table explain(refusal: Refusal) -> Str {
   :not_complete   => "That bag isn't complete any more."
 }
 
+// Asks before a change that takes something away. A yes only counts for the workshop as it was when
+// the question was put, and not for what another tab has done since.
+pub fn confirm(question: Str, detail: Str, accept: Str, is_destructive: Bool = true) -> Bool {
+  before = copy @shop
+  if not await dialog.confirm(
+    question,
+    detail: detail,
+    accept: accept,
+    is_destructive: is_destructive,
+  ) {
+    return false
+  }
+
+  if @shop == before { return true }
+  toasts.show("The workshop has changed meanwhile, so nothing was done.", kind: :warning)
+  false
+}
+
 pub type Way = back | forward
 
 // Undo and Redo put back a whole workshop, so nothing but this question keeps its records.
 pub action step(way: Way) {
   skip if running
 
-  before = copy @shop
-  var restored = copy before
+  var restored = copy @shop
   if not travel(way, edit restored) { return }
-  lost = before.finished.size - before.finished.common_prefix(restored.finished).size
+  lost = @shop.finished.size - @shop.finished.common_prefix(restored.finished).size
   if lost > 0 {
     // The history stays where it was until there's an answer.
     _ = travel(if way is :back { :forward } else { :back }, edit restored)
-    if not await agrees_to_lose(lost) or @shop != before { return }
+    question = "Take {lost.with_noun("cut bag", "cut bags")} off the record?"
+    detail = "The leather will count as uncut, and each serial number will go to another bag."
+    if not await confirm(question, detail, "Take off the record") { return }
     if not travel(way, edit restored) { return }
   }
 
@@ -100,13 +119,4 @@ pub action step(way: Way) {
 
 fn travel(way: Way, edit value: Workshop) -> Bool {
   if way is :back { @history.undo(edit value) } else { @history.redo(edit value) }
-}
-
-fn agrees_to_lose(bags: Int) -> Bool {
-  await dialog.confirm(
-    "Take {bags.with_noun("cut bag", "cut bags")} off the record?",
-    detail: "The leather will count as uncut, and each serial number will go to another bag.",
-    accept: "Take off the record",
-    is_destructive: true,
-  )
 }

@@ -13,11 +13,12 @@ pub view StyleEditor(first: StyleDraft, on.close) {
   var draft = first
   var has_tried = false
 
-  fn save() {
+  action save() {
+    skip if running
+
     @has_tried = true
     if @draft.problem() is not none { return }
-    ordering.save_style(@draft)
-    on.close()
+    if await ordering.save_style(copy @draft, first) { await on.close() }
   }
 
   action escape() {
