@@ -84,6 +84,16 @@ test "a half-filled form says what it needs, and Cancel saves nothing" {
   expect saved(tab).styles.size == 1
 }
 
+test "a new style can't take another's name, or both would have a Sleeve 1 on the sheet" {
+  tab = open_order()
+  tab.click("New style")
+  tab.type("Style name", "Sleeve")
+  tab.type(field(1, "name"), "Panel")
+  tab.click("Save style")
+  expect saved(tab).styles.size == 1
+  expect tab.texts(role(:alert)) == ["Another style is called Sleeve."]
+}
+
 test "a pattern that grows is inspected again where it lies" {
   tab = open_order()
   tab.click("Edit Sleeve")

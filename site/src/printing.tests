@@ -111,7 +111,8 @@ test "the sheet names the hide, and says on each piece what it's for" {
     == ["H-01 Tan", "Savar lot 1", "Gives this way", "7% used"]
   expect tab.texts(css(".gap text")) == ["B-0001", "B-0001"]
   expect tab.texts(css(".piece text")) == [
-    "Panel", "Sleeve 2", "Panel", "Sleeve 2", "Lining", "Sleeve 2", "Lining", "Panel", "Refused",
+    "Panel", "Sleeve 2", "Panel", "Sleeve 2", "Lining", "Sleeve 2", "Lining", "Spare", "Panel",
+    "Refused",
   ]
 
   lines = tab.bounding_boxes(css(".piece .cut"))
