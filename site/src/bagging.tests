@@ -148,3 +148,13 @@ test "cutting the second bag doesn't rename the first" {
   expect tab.texts(css(".bag b")) == ["Bag 1", "Bag 3"]
   expect tab.texts(css(".piece .note")) == ["Sleeve 1", "Sleeve 1", "Sleeve 3", "Sleeve 3"]
 }
+
+test "however many are ordered, every uncut piece says what it's for" {
+  var shop = with_one_laid()
+  lay_sleeve(edit shop, 400)
+  _ = shop.lay(Piece { part: sleeve.parts[0], hide: 1, pose: pose(0, 800) })
+  ordered = each(0..=3)
+  shop.set_quantity(sleeve.id, ordered)
+  rows = [1, 1, 2, 2].map(bag => if bag <= ordered { "Sleeve {bag}" } else { "Spare" })
+  expect open_with(shop).texts(css(".piece .note")) == rows + ["Refused"]
+}

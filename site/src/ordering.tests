@@ -94,6 +94,19 @@ test "a new style can't take another's name, or both would have a Sleeve 1 on th
   expect tab.texts(role(:alert)) == ["Another style is called Sleeve."]
 }
 
+test "no two styles get names that read alike, whether one is new or renamed" {
+  tab = open_tab("/")
+  tab.click("Order")
+  tab.click(each("New style", "Edit Teesta pouch"))
+  tab.type("Style name", each("Padma tote", " PADMA Tote ", "Padma  tote"))
+  tab.type(field(1, "name"), "Front")
+  tab.click("Save style")
+  expect tab.texts(role(:alert)) == ["Another style is called Padma tote."]
+  tab.type("Style name", "Padma tote 2")
+  tab.click("Save style")
+  expect saved(tab).styles.count(style => style.name.starts_with("Padma")) == 2
+}
+
 test "a pattern that grows is inspected again where it lies" {
   tab = open_order()
   tab.click("Edit Sleeve")
