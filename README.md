@@ -46,7 +46,8 @@ Where the brief is silent, these were decided:
   Two uncut pieces that overlap are both refused.
 - A margin has its width along every side, and comes to a point at a corner. If that corner is
   sharper than 60°, as on a thin tapered or oval piece, the point is cut off at the margin's width.
-- On the sheet, a piece has its bag's name or "Refused". A spare piece has neither.
+- On the sheet, a piece has its bag's name, "Spare" or "Refused". The form won't give a style
+  another's name, whatever its capitals and spaces, so that a bag's name is its own.
 - A stroke of Blemish or Hole makes one mark, of the leather within about 6 mm of where the pointer
   went. If its ends are no further apart than a quarter of its length, it's a loop: its ends are
   joined by a straight line, and all that it goes round is marked too, whichever way it went round.

@@ -1,4 +1,5 @@
 // A style as it's being typed in, when its fields may still be blank.
+import unicode
 import ./leather { Grade }
 import ./pattern { Count, Length, Look, Margin, Part, Shape, Stretch, Style }
 import ./workshop { Workshop }
@@ -56,8 +57,16 @@ pub fn PartDraft.part(self, new_id: Int) -> Part? {
 }
 
 // What has to be put right before the style can be saved.
-pub fn StyleDraft.problem(self) -> Text? {
+pub fn StyleDraft.problem(self, styles: [Style]) -> Text? {
   if @name.is_blank() { return "Give the style a name." }
+
+  // On the sheet, only its style's name and a number tell one bag from another.
+  for other in styles {
+    if other.id != @id and as_read(other.name) == as_read(@name) {
+      return "Another style is called {other.name}."
+    }
+  }
+
   if @parts.is_empty() { return "A bag needs at least one piece." }
   for part in @parts {
     if part.name.is_blank() { return "Give each piece a name." }
@@ -67,9 +76,11 @@ pub fn StyleDraft.problem(self) -> Text? {
   none
 }
 
+fn as_read(name: Str) -> Text { unicode.name_key(name).words().list().join(" ") }
+
 // New ids are higher than any in the workshop, so nothing is mistaken for an earlier style or part.
 pub fn StyleDraft.style(self, shop: Workshop) -> Style {
-  require @problem() is none
+  require @problem(shop.styles) is none
 
   known = shop.styles + shop.finished.map(record => record.bag.style)
   last_style = known.map(style => style.id).max() else 0

@@ -6,6 +6,7 @@ import widgets/toasts
 import ../nesting/nesting { Nester }
 import ../rules/bags { Bag }
 import ../rules/leather { hide_tag }
+import ../rules/plan { Plan }
 import ../rules/workshop { Workshop, serial }
 import ./layout
 import ./store
@@ -18,11 +19,13 @@ pub live cut_count = store.shop.finished.count(record => record.order == store.s
 pub live refused =
   store.current.findings.keys().filter(id => not store.current.findings[id].is_empty())
 
-// The name of the bag that each accepted piece is for, by the piece's number.
-pub live bag_names = names_by_piece(store.shop, store.current.bags)
+// What each accepted piece is for, by its number: its bag's name, or that it's spare.
+pub live purposes = purposes_in(store.shop, store.current)
 
-fn names_by_piece(shop: Workshop, bags: [Bag]) -> Map<Int, Text> {
+fn purposes_in(shop: Workshop, current: Plan) -> Map<Int, Text> {
+  Plan { bags, spare, .. } = current
   var names = Map<Int, Text>()
+  for it in spare { names[it.id] = "Spare" }
   for bag in bags {
     if bag.pieces.is_empty() { continue }
     number = shop.number_of(bag, bags)

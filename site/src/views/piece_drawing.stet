@@ -9,7 +9,7 @@ import ./svg { points, view_box }
 pub view PieceDrawing(shown: Shown) {
   live piece = shown.piece
   live note = if shown.findings.is_empty() {
-    progress.bag_names.get(shown.id) else ""
+    progress.purposes.get(shown.id) else ""
   } else {
     "Refused"
   }

@@ -5,6 +5,7 @@ import ../rules/draft { PartDraft, StyleDraft }
 import ../rules/leather { Grade }
 import ../rules/pattern { Look, Shape, Stretch }
 import ../state/ordering
+import ../state/store
 import ../state/unsaved
 import ./keep_open { KeepOpen }
 import ./piece_drawing { PatternIcon }
@@ -12,12 +13,13 @@ import ./piece_drawing { PatternIcon }
 pub view StyleEditor(first: StyleDraft, on.close) {
   var draft = first
   var has_tried = false
+  live problem = @draft.problem(store.shop.styles)
 
   action save() {
     skip if running
 
     @has_tried = true
-    if @draft.problem() is not none { return }
+    if @problem is not none { return }
     if await ordering.save_style(copy @draft, first) { await on.close() }
   }
 
@@ -54,7 +56,7 @@ pub view StyleEditor(first: StyleDraft, on.close) {
           on.remove={@draft.parts.retain(other => other.row != part.row)}
         />
       }
-      if @has_tried and @draft.problem() is some(problem) {
+      if @has_tried and @problem is some(problem) {
         <p class="alert danger" role="alert">{problem}</p>
       }
       <footer>
