@@ -1,7 +1,9 @@
 import json
 import test_tabs { BrowserTab, css, open_tab, role }
+import time
 import ./driving { download_backup, open_with, saved, saved_file }
-import ./rules/fixtures { small_workshop }
+import ./rules/fixtures { lay_sleeve, small_workshop }
+import ./rules/plan
 import ./sample/sample
 
 with test_tabs
@@ -43,6 +45,23 @@ test "a backup whose records don't add up isn't opened" {
   open_backup(tab, each(with_a_piece_twice, with_a_piece_in_no_bag, with_an_id_twice))
   expect tab.is_visible("That isn't a backup from this page, or it's been damaged.")
   expect saved(tab) == small_workshop()
+}
+
+// Two sleeves are cut, along the rows 200 and 600. Then the second's pieces are moved by hand.
+fn with_cut_pieces_moved(from: Str, to: Str) -> Text {
+  var shop = small_workshop()
+  lay_sleeve(edit shop, 200)
+  lay_sleeve(edit shop, 600)
+  shop.finish(plan.of(shop).bags, time.Date.of(2027, 1, 8) else panic("that's a date"))
+  text = json.encode(shop)
+  expect text.contains(from)
+  text.replace(from, to)
+}
+
+test "a backup that has the same leather in two bags isn't opened" {
+  tab = open_with(small_workshop())
+  open_backup(tab, with_cut_pieces_moved(`"y":600`, `"y":200`))
+  expect tab.is_visible("That isn't a backup from this page, or it's been damaged.")
 }
 
 test "a sound backup replaces nothing until the cutter agrees" {
