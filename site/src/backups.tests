@@ -64,6 +64,21 @@ test "a backup that has the same leather in two bags isn't opened" {
   expect tab.is_visible("That isn't a backup from this page, or it's been damaged.")
 }
 
+// A face is 200 by 100 mm. There are panels at x = 200 and 500, and each lining is on another hide.
+test "a backup opens just if no two cut faces share a millimetre, in one bag or in two" {
+  (x, y, opens) = each(
+    (500, 299, false),
+    (500, 300, true),
+    (699, 200, false),
+    (700, 200, true),
+    (399, 600, false),
+    (400, 600, true),
+  )
+  tab = open_with(small_workshop())
+  open_backup(tab, with_cut_pieces_moved(`"x":500,"y":600`, "\"x\":{x},\"y\":{y}"))
+  expect tab.is_visible("Replace") == opens
+}
+
 test "a sound backup replaces nothing until the cutter agrees" {
   tab = open_with(small_workshop())
   open_backup(tab, json.encode(sample.first_visit))
