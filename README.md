@@ -103,9 +103,10 @@ A saved workshop or a backup isn't opened if:
 - a cut piece is in no recorded bag, or isn't where its record says
 - two styles have one id, or a hide or a piece has a number that hasn't been given out
 
-No edit is able to break these, which is proved. Cut pieces aren't inspected again, since their hide
-may have been marked since. So a backup opens if it was forged to agree with itself, even with two cut
-pieces on one spot.
+No edit is able to break these, which is proved. Nor is a backup opened if the faces of two cut pieces
+overlap. That check is proved to find every such pair, but isn't made on what's saved in the browser.
+Otherwise cut pieces aren't inspected again, since their hide may have been marked since. A backup isn't
+signed, so a source or a date that's been changed by hand goes unnoticed.
 
 ## What's only tested
 

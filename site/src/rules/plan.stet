@@ -164,6 +164,53 @@ pub fn neighbours(placed: [Placed], id: Int) -> List<Outline> {
   placed.filter(other => other.id != id).map(other => other.footprint.cut)
 }
 
+// It goes by faces, so that a record stays good if a later version draws its margins differently.
+spec fn share_leather(shop: Workshop, number: Int, a: Int, b: Int) -> Bool {
+  a != b
+    and shop.is_cut(a)
+    and shop.is_cut(b)
+    and shop.pieces.get(a) is some(one)
+    and shop.pieces.get(b) is some(other)
+    and one.hide == number
+    and other.hide == number
+    and not one.footprint().face.is_clear_of(other.footprint().face)
+}
+
+spec fn is_cut_twice(shop: Workshop, number: Int) -> Bool {
+  any a, _ in shop.pieces {
+    any b, _ in shop.pieces { share_leather(shop, number, a, b) }
+  }
+}
+
+// The page can't do this, but a backup that's been changed by hand can have it.
+pub fn has_leather_cut_twice(shop: Workshop) -> Bool {
+  claim result == any number, _ in shop.hides { is_cut_twice(shop, number) }
+
+  shop.hides.any((number, _) => has_cuts_that_overlap(shop, number))
+}
+
+fn has_cuts_that_overlap(shop: Workshop, number: Int) -> Bool {
+  claim result == is_cut_twice(shop, number)
+
+  placed = placed_on(shop, number)
+  for at, one in placed {
+    invariant every done in placed[..at] {
+      every other in placed { not share_leather(shop, number, done.id, other.id) }
+    }
+
+    for next, other in placed {
+      invariant every done in placed[..next] { not share_leather(shop, number, one.id, done.id) }
+
+      are_both_cut = one.id != other.id and shop.is_cut(one.id) and shop.is_cut(other.id)
+      if are_both_cut and one.footprint.face.spot_on(other.footprint.face) is not none {
+        return true
+      }
+    }
+  }
+
+  false
+}
+
 // Has an entry for each bag of the order that isn't finished.
 fn still_to_make(shop: Workshop) -> List<Style> {
   claim every style in result { shop.styles.has(style) }

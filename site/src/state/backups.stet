@@ -2,6 +2,7 @@
 import browser
 import json
 import widgets/toasts
+import ../rules/plan
 import ../rules/workshop { Workshop }
 import ../sample/sample
 import ./screen
@@ -22,8 +23,9 @@ pub action open(file: File) {
 
   text = await Files.read_text(file) else ""
   match json.try_decode<Workshop>(text) {
-    some(shop) => await replace_with(shop, "Open this backup?")
-    none => toasts.show("That isn't a backup from this page, or it's been damaged.", kind: :error)
+    some(shop) if not plan.has_leather_cut_twice(shop) =>
+      await replace_with(shop, "Open this backup?")
+    else => toasts.show("That isn't a backup from this page, or it's been damaged.", kind: :error)
   }
 }
 

@@ -15,7 +15,8 @@ var history = undo.History<Workshop>.new(max_steps: 100)
 
 // It's one record, since a slot has only 5 MB, and can lose a minute's work in a power cut. After
 // another tab's change, Undo here would erase that tab's work.
-live disk = storage.records<Workshop>(name, shows_notice: false, on.outside_change: @history.clear())
+live disk =
+  storage.records<Workshop>(name, shows_notice: false, on.outside_change: @history.clear())
 
 // Earlier versions of the page saved it here. It stands in until the first change.
 live slot = storage.slot(name, sample.first_visit)

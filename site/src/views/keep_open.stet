@@ -3,9 +3,7 @@ import router
 
 // While this is drawn, the browser asks before the page is closed or reloaded.
 pub view KeepOpen() {
-  task ask {
-    await router.ask_before_leaving("Leave without saving?")
-  }
+  task ask { await router.ask_before_leaving("Leave without saving?") }
 }
 
 // A field that's only saved at Enter or when it's left, so that its text is one step of Undo.
