@@ -249,6 +249,11 @@ pub fn Workshop.finish(edit self, bags: [Bag], date: time.Date) {
       }
   }
 
+  // Each is recorded for the present order and its customer, on this date.
+  claim every position in old @finished.size..@finished.size {
+    is_stamped(@finished[position], old @order, date)
+  }
+
   // It refuses no bags that the plan has completed.
   claim if plan.of(old self) returns before { succeeds or not are_ready_to_cut(bags, before.bags) }
 
@@ -261,10 +266,19 @@ pub fn Workshop.finish(edit self, bags: [Bag], date: time.Date) {
       every i in at..bags.size { next.is_on_the_table(bags[i]) }
     }
 
+    invariant identical(next.order, @order)
+    invariant every position in @finished.size..next.finished.size {
+      is_stamped(next.finished[position], @order, date)
+    }
+
     next.record(bag, @number_of(bag, planned), date)
   }
 
   self = next
+}
+
+spec fn is_stamped(record: Finished, order: Order, date: time.Date) -> Bool {
+  record.order == order.number and record.customer == order.customer and record.date == date
 }
 
 spec fn are_ready_to_cut(bags: [Bag], planned: [Bag]) -> Bool {
