@@ -55,6 +55,15 @@ test "each shape's face has the area that it should" {
   expect (part_of(shape, 500, 400, 10).flat().face.area() - area).abs() <= area * 7 / 1000
 }
 
+// A record has a piece's pattern and pose, but not its outline. So drawing a shape differently
+// would also change which leather has been cut, in every workshop that's saved.
+test "each shape is drawn as it was when the saved records were made" {
+  pose = Pose { at: Point { x: 500, y: 400 }, angle: 37 }
+  drawn = Shape.all.map(shape => part_of(shape, 301, 75, 8).footprint(pose))
+  expect drawn.map(it => it.cut.area()) == [28_974, 28_417, 28_355, 26_509, 25_002, 22_972]
+  expect drawn.map(it => it.face.area()) == [22_650, 22_469, 22_299, 20_565, 19_785, 17_669]
+}
+
 test "a piece turns clockwise about its middle" {
   pose = Pose { at: Point { x: 500, y: 400 }, angle: 90 }
   face = part_of(:tapered, 200, 100, 0).footprint(pose).face
