@@ -1,6 +1,6 @@
-import test_tabs { css, open_tab }
+import test_tabs { BrowserTab, css, open_tab }
 import ./driving { open_with, point, saved }
-import ./rules/fixtures { lay_sleeve, pose, small_workshop }
+import ./rules/fixtures { box, lay_sleeve, pose, small_workshop }
 import ./rules/workshop { Workshop }
 
 with test_tabs
@@ -61,4 +61,33 @@ test "the help opens and closes" {
   expect tab.is_visible("How it works")
   tab.click("Close")
   expect not tab.is_visible("How it works")
+}
+
+// The table has to be among the places that Tab goes to.
+fn tab_to_the_table(tab: BrowserTab) {
+  tab.focus("Trace a hide")
+  for _ in 0..5 {
+    if not tab.is_focused(css("#table")) { tab.press("tab") }
+  }
+
+  expect tab.is_focused(css("#table"))
+}
+
+// Each is a key, and how many times it's pressed.
+fn press_all(tab: BrowserTab, presses: [(Str, Int)]) {
+  for (key, times) in presses {
+    for _ in 0..times { tab.press(key) }
+  }
+}
+
+test "a hide is traced by the keys alone" {
+  tab = open_with(small_workshop())
+  tab.press_in("Trace a hide", "enter")
+  tab_to_the_table(tab)
+  for (key, times) in [("left", 1), ("right", 20), ("down", 15), ("left", 20)] {
+    press_all(tab, [(key, times), ("enter", 1)])
+  }
+
+  tab.press_in("Close the outline", "enter")
+  expect saved(tab).hides[3].outline == box(1490, 1100, 1690, 1250)
 }
