@@ -1,6 +1,7 @@
 import test_tabs { BrowserTab, css, open_tab }
 import ./driving { open_with, point, saved }
 import ./rules/fixtures { box, lay_sleeve, pose, small_workshop }
+import ./rules/leather { MarkKind }
 import ./rules/workshop { Workshop }
 
 with test_tabs
@@ -90,4 +91,56 @@ test "a hide is traced by the keys alone" {
 
   tab.press_in("Close the outline", "enter")
   expect saved(tab).hides[3].outline == box(1490, 1100, 1690, 1250)
+}
+
+// The pen starts at the hide's middle, (1000, 500).
+test "each kind of mark is drawn by the keys alone, where the pen went" {
+  (tool, kind, chalk) = each(
+    ("Grade B", MarkKind.zone(:b), 0),
+    ("Grade C", MarkKind.zone(:c), 0),
+    ("Stretchy", MarkKind.stretchy(45), 0),
+    ("Blemish", MarkKind.blemish, 6),
+    ("Hole", MarkKind.hole, 6),
+  )
+  tab = open_with(small_workshop())
+  tab.click("Hides")
+  tab.press_in(tool, "enter")
+  tab_to_the_table(tab)
+  press_all(tab, [("shift+right", 1), ("shift+down", 1), ("space", 1)])
+  press_all(tab, [("right", 10), ("down", 10), ("space", 1)])
+  [mark] = saved(tab).hides[1].marks else panic("expected one mark")
+  expect mark.kind == kind
+  expect mark.area.bounds == box(1001 - chalk, 501 - chalk, 1101 + chalk, 601 + chalk).bounds
+}
+
+fn is_in_view(tab: BrowserTab, selector: Str) -> Bool {
+  (it, table) = (tab.bounding_box(css(selector)), tab.bounding_box(css(".table")))
+  (x, y) = (it.x + it.width / 2.0 - table.x, it.y + it.height / 2.0 - table.y)
+  0.0 <= x <= table.width and 0.0 <= y <= table.height
+}
+
+test "a zoomed table is moved by the keys, unless they're moving a piece" {
+  tab = open_with(with_one_laid())
+  tab_to_the_table(tab)
+  press_all(tab, [("+", 4)])
+  first_panel = "[aria-label^='Panel, piece 1,']"
+  expect not is_in_view(tab, first_panel)
+  press_all(tab, [("left", 8), ("up", 4)])
+  expect is_in_view(tab, first_panel) and saved(tab) == with_one_laid()
+
+  tab.focus("Panel, piece 1, accepted")
+  tab.focus(css("#table"))
+  view = tab.attribute(css("#table > g"), "transform")
+  tab.press("down")
+  expect saved(tab).pieces[1].pose == pose(200, 210)
+  expect tab.attribute(css("#table > g"), "transform") == view
+}
+
+test "a zoomed table follows the pen" {
+  tab = open_with(small_workshop())
+  tab.click("Hides")
+  tab.click("Hole")
+  tab_to_the_table(tab)
+  press_all(tab, [("+", 10), (each("left", "down"), 40)])
+  expect is_in_view(tab, ".pen")
 }
