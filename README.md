@@ -23,7 +23,7 @@ It opens on a sample that's part of the way through an order. **Workshop** start
 4. **Records.** Each cut bag has a passport that maps its pieces on their hides. The table of pieces
    can be searched by hide or lot, and downloaded as CSV.
 
-Press `?` for the keys. Tracing and marking need a pointer or a finger.
+Press `?` for the keys. They can trace, mark and move the table too.
 
 All of it is saved in this browser alone, so download a backup now and then. A change is on the disk a
 moment later, and outlasts a power cut. If it can't be saved, the page says so until it is. A photo

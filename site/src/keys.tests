@@ -122,7 +122,7 @@ fn is_in_view(tab: BrowserTab, selector: Str) -> Bool {
 test "a zoomed table is moved by the keys, unless they're moving a piece" {
   tab = open_with(with_one_laid())
   tab_to_the_table(tab)
-  press_all(tab, [("+", 4)])
+  tab.press("+")
   first_panel = "[aria-label^='Panel, piece 1,']"
   expect not is_in_view(tab, first_panel)
   press_all(tab, [("left", 8), ("up", 4)])
@@ -141,6 +141,6 @@ test "a zoomed table follows the pen" {
   tab.click("Hides")
   tab.click("Hole")
   tab_to_the_table(tab)
-  press_all(tab, [("+", 10), (each("left", "down"), 40)])
+  press_all(tab, [("+", 4), (each("left", "down"), 20)])
   expect is_in_view(tab, ".pen")
 }

@@ -4,6 +4,7 @@
   .top, .unsaved, .rack, .side, .table .zoom, .caption .row, .strip p, .passport footer { display: none }
   /* A zoom, a chosen piece or a bag that's pointed at mustn't leave anything off the sheet. */
   .table > svg > g { transform: none }
+  .table > svg:focus-visible { outline: none }
   .selection { visibility: hidden }
   .strip.inspector { display: none }
   .piece, .piece.dimmed { opacity: 1; transition: none }

@@ -1,6 +1,8 @@
 /* The mat, and the hide that lies on it. Lengths are millimetres, unless a stroke doesn't scale. */
 .table { position: relative; flex: 1; min-height: 0; background: var(--mat) }
 .table > svg { position: absolute; inset: 0; width: 100%; height: 100%; outline: none; touch-action: none; user-select: none }
+.table > svg:focus-visible { outline: 2px solid #7dffbe; outline-offset: -2px }
+.pen path { stroke: white; stroke-width: 2; vector-effect: non-scaling-stroke; filter: drop-shadow(0 0 .1px black) }
 .table .zoom { position: absolute; right: .75rem; bottom: .75rem; display: grid; gap: .25rem }
 .table .zoom button { border-color: #fff3; background: #0006; color: var(--chalk) }
 .grid { fill: none; stroke: #fff; stroke-opacity: .13; stroke-width: 3 }

@@ -72,4 +72,24 @@ pub fn zoom(home: Bounds, scale: F64) {
   move(Motion { x: middle.x, y: middle.y, scale })
 }
 
+// Returns false if it isn't a key that pans or zooms.
+pub fn follow_key(home: Bounds, event: KeyEvent) -> Bool {
+  frame = Frame { home, width: F64(home.width()), height: F64(home.height()) }
+  follow(frame, gestures.key(event, frame.width, frame.height) else return false)
+  true
+}
+
+pub fn middle_in_view(home: Bounds) -> Vec {
+  middle = middle_of(home)
+  (x, y) = @place.point_under(middle.x, middle.y)
+  Vec { x: x.round(), y: y.round() }
+}
+
+// Pans no further than it must.
+pub fn bring_into_view(home: Bounds, at: Vec) {
+  seen = at * @place.scale + Vec { x: @place.x, y: @place.y }
+  @place.x += seen.x.clamp(F64(home.left), F64(home.right)) - seen.x
+  @place.y += seen.y.clamp(F64(home.top), F64(home.bottom)) - seen.y
+}
+
 fn move(motion: Motion) { @place.follow(motion, min_scale: 0.5, max_scale: 16.0) }

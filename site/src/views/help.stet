@@ -25,6 +25,9 @@ pub view Help() {
     </ul>
     <h3>"Keys"</h3>
     <p>"The arrows move the chosen piece by 10 mm, or by 1 mm with Shift."</p>
+    <p>
+      "Tab goes to the table too. There + and - zoom, and the arrows pan. While you're tracing or marking they move a pen instead: Enter clicks with it, and Space begins or ends a drag."
+    </p>
     <shortcuts.Sheet commands={commands.listed}/>
     <footer><button on.click={commands.close_help()}>"Close"</button></footer>
   </dialog.Dialog>

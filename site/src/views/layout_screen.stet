@@ -63,6 +63,7 @@ view LayoutTable(number: Int, hide: Hide) {
     label="Hide {hide_tag(number)} on the table"
     subject={hide.outline.bounds}
     is_held={layout.in_hand is not none}
+    takes_arrows={layout.selected is not none}
     on.press={layout.grab(value, @reach)}
     on.drag={layout.drag(value)}
     on.release={layout.drop()}
