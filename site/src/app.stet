@@ -36,6 +36,11 @@ view Page() {
       </tabs.Tabs>
       if not store.is_loading { <Toolbar/> }
     </header>
+    if store.is_unavailable {
+      <p class="alert danger unsaved" role="alert">
+        "The browser wouldn't open what's saved, so this may not be your latest work. Reload to try again."
+      </p>
+    }
     if store.is_unsaved { <Unsaved/> }
     <main>
       <tabs.Panel id="screens" class="screen">

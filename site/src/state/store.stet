@@ -28,6 +28,7 @@ pub live shop = @held_back else @disk.all.get(key) else @slot.value
 pub live current = plan.of(@shop)
 live is_from_slot = @held_back is none and not @disk.all.has(key)
 pub live is_loading = @disk.is_loading
+pub live is_unavailable = @disk.is_unavailable
 pub live is_untouched = @is_from_slot and @slot.found is none
 pub live is_unreadable = @disk.unreadable.has(key) or (@is_from_slot and @slot.is_unreadable)
 pub live is_unsaved = @disk.has_failed or @held_back is not none

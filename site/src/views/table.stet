@@ -73,7 +73,8 @@ pub view Table(
     }
   }
 
-  // Enter is a click, and Space presses or lets go. Neither does more than show a pen that's hidden.
+  // Enter is a click, and Space presses or lets go. Neither does more than show a pen that's
+  // hidden.
   fn use_pen(event: KeyEvent) {
     was_shown = @pen is not none
     var at = @pen else camera.middle_in_view(@home)
