@@ -11,6 +11,23 @@ It's written in Stet, whose pages are experimental. It has only been tried in Ch
     stet prove          # proves the claims
     stet release        # writes the site to site/dist
 
+## Questions for the owner
+
+The brief doesn't settle these. Each says what the page does now, and then what it could do.
+
+1. **May a serial number be used twice?** After an agreed Undo of a cut, an older backup or an empty
+   start, numbers are given out again, though a real bag may carry one. They could be skipped for good.
+2. **Should printing fix the bags?** A change after printing can regroup the pieces, and *Cut* records
+   the new grouping, not the paper's. Bags could be locked once they're printed.
+3. **Should a hide need a source and a shade before it's cut?** A new one is Natural with no source, so
+   two that nobody has looked at count as matching. Both are fixed by the first cut, even if blank.
+4. **Should marks follow an outline that's traced again?** They stay put on the table. If the new
+   outline is shifted or scaled, a face can be accepted on the real scar. They could be cleared.
+5. **Should the cutter say whether a flaw is a loop?** The page guesses, by the rule below. A brand
+   that's ringed with a long tail has its inside left sound, as the drawing then shows.
+6. **Do small pieces need a key on the sheet?** A label shrinks to fit, so on a 60 by 20 mm tab it
+   prints about 0.3 mm high. Pieces could be numbered, with a list beside the hide.
+
 ## Using it
 
 It opens on a sample that's part of the way through an order. **Workshop** starts an empty one.
@@ -86,13 +103,14 @@ page is given to draw.
   plan has one bag for each that's left of the order. Counting how many are left is only tested.
 - **No piece is in two bags,** whether they're both planned, both cut, or one of each, or twice in one.
 - **Records.** A bag is recorded only if it's complete and all its pieces are accepted at that
-  moment, and cutting the plan's complete bags is never refused. No later edit of the workshop changes
-  the record, moves those pieces, or loses their hides or changes their source, shade or outline. Undo
-  and backups aren't edits: they replace the whole workshop with another.
+  moment, and cutting the plan's complete bags is never refused. It's recorded with the present order
+  and customer, and the date that the page passes in. No later edit of the workshop changes the record,
+  moves those pieces, or loses their hides or changes their source, shade or outline. Undo and backups
+  aren't edits: they replace the whole workshop with another. That they ask first is only tested.
 - **Traceability.** The rows for the table of pieces have each cut piece once, and no other. Each has
-  that piece's own bag, order and date, and its own hide's tag, shade and source. No two bags have one
-  serial number, and no two hides one tag. The CSV has a line for each row, with the same cells, apart
-  from a `'` that stops a spreadsheet from changing one, as it would the lot 007.
+  that piece's own bag, order and date, and its own hide's tag, shade and source. No two bags on record
+  have one serial number, and no two hides one tag. The CSV has a line for each row, with the same
+  cells, apart from a `'` that stops a spreadsheet from changing one, as it would the lot 007.
 
 ## What's checked as it's read
 
@@ -124,6 +142,9 @@ signed, so a source or a date that's been changed by hand goes unnoticed.
 - The printed sheet, under Chromium's print styles. Each cutting line, face and flaw is measured
   against the hide, and each label is read back. The whole hide and the legend fit one sheet of A4 or
   Letter, even if the table was zoomed. Its colors have only been looked at, and never on paper.
+- Saving, through a simulated power cut, a full device and damaged data. By hand, Chromium was killed
+  a second after a cut, and was made to refuse a read. If two tabs save at the same moment, the later
+  one wins. Each change saves the whole workshop, which takes about 0.6 s with 3,000 bags on record.
 - All else that the page shows and does: the drawings, figures, gestures, forms, Undo, backups, and two
   tabs at once. The table of pieces and the downloaded CSV are read back cell by cell. The largest
   order that's tested is 60 bags on 20 hides, which takes a few seconds to lay out.
@@ -133,6 +154,9 @@ signed, so a source or a date that's been changed by hand goes unnoticed.
 In site/src, rules/ has the geometry, the inspection and the records, with no vars or views. nesting/
 searches for places, state/ has the page's vars, views/ draws them, and sample/ is the first visit's
 workshop. The page tests are beside app.stet, and the styles are in site/styles.
+
+The workshop is one of Stet's stored records. Earlier versions kept it in a slot, which is read until
+the first change and never written. So to go back to one of those, take a backup with you.
 
 It uses Stet's look, data_table, undo, gestures, uploads, icons, dialog, toasts, tabs, menus, tooltips
 and shortcuts. It leaves extra/zoomable, which takes a drag for panning where this page needs it for
