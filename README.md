@@ -47,8 +47,8 @@ moment later, and outlasts a power cut. If it can't be saved, the page says so u
 isn't saved. If what's saved can't be read, it's kept until you replace it, and *Download a backup*
 gives it as it is.
 
-The page asks before it drops a tracing, or a style that's being typed, and the browser asks before
-it's closed on them. A half-drawn zone is dropped at once by Escape, or another tool, hide or screen.
+Only Cancel drops a tracing unasked, or a style that's being typed, and the browser asks before it's
+closed on them. A half-drawn zone is dropped at once by Escape, or another tool, hide or screen.
 
 ## The rules
 

@@ -30,8 +30,8 @@ test "a half-traced hide outlasts a stray click on the rack" {
 
 test "a half-typed style outlasts Escape" {
   tab = half_typed()
-  tab.press("escape")
-  tab.click("Keep working")
+  for _ in 0..4 { tab.press("escape") }
+  expect tab.count(css("dialog")) == 1
   expect tab.count(css(".style-editor")) == 1 and tab.value("Style name") == "Belt bag"
 }
 
@@ -81,15 +81,11 @@ test "the browser asks before any unsaved work is closed, and not once it's save
   expect tab.browser_messages().has("Leave site?") == is_left_open
 }
 
-test "Escape closes a style at once if nothing was changed, and otherwise after a yes" {
+test "Escape only closes a style if nothing is changed, and otherwise says what will" {
   tab = half_typed(start: "Edit Sleeve")
-  if each(true, false) {
-    tab.type("Style name", "Sleeve")
-    tab.press("escape")
-  } else {
-    tab.press("escape")
-    tab.click("Throw it away")
-  }
-
+  tab.press("escape")
+  expect tab.is_visible("Press Save style to keep your changes, or Cancel to throw them away.")
+  tab.type("Style name", "Sleeve")
+  tab.press("escape")
   expect tab.count(css("dialog")) == 0 and tab.is_visible("Edit Sleeve")
 }

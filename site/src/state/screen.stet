@@ -1,11 +1,11 @@
 // Which of the page's screens is showing.
+import widgets/dialog
 import ./camera
 import ./layout
 import ./marking
 import ./outlining
 import ./progress
 import ./rack
-import ./unsaved
 
 pub table Screen | title: Str {
   order          | "Order"
@@ -43,9 +43,14 @@ pub action trace_a_hide() {
 
 // Returns false if the cutter would rather go on with it.
 pub fn give_up_tracing() -> Bool {
-  if not await unsaved.agrees_to_lose("this tracing") { return false }
-  outlining.cancel()
-  true
+  agrees = await dialog.confirm(
+    "Throw away this tracing?",
+    accept: "Throw it away",
+    decline: "Keep working",
+    is_destructive: true,
+  )
+  if agrees { outlining.cancel() }
+  agrees
 }
 
 // For when the whole workshop is replaced.

@@ -1,12 +1,12 @@
 // The form for a style and its patterns. Nothing changes until it's saved.
 import icons { Icon }
 import widgets/dialog
+import widgets/toasts
 import ../rules/draft { PartDraft, StyleDraft }
 import ../rules/leather { Grade }
 import ../rules/pattern { Look, Shape, Stretch }
 import ../state/ordering
 import ../state/store
-import ../state/unsaved
 import ./keep_open { KeepOpen }
 import ./piece_drawing { PatternIcon }
 
@@ -23,10 +23,12 @@ pub view StyleEditor(first: StyleDraft, on.close) {
     if await ordering.save_style(copy @draft, first) { await on.close() }
   }
 
-  action escape() {
-    skip if running
-
-    if @draft == first or await unsaved.agrees_to_lose("what you've typed") { await on.close() }
+  fn escape() {
+    if @draft == first {
+      on.close()
+    } else {
+      toasts.show("Press Save style to keep your changes, or Cancel to throw them away.")
+    }
   }
 
   if @draft != first { <KeepOpen/> }
