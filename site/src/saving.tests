@@ -47,7 +47,7 @@ fn carry_out(tab: BrowserTab, step: Step) {
     :quantity => ("Order", [])
     :next_order => ("Order", ["Start the next order", "Start it"])
     :start_empty => ("Order", ["Workshop", "Start an empty workshop", "Replace"])
-    :undo => ("Order", ["Undo"])
+    :undo => ("Order", ["Undo", "Take off the record"])
   }
 
   tab.click(screen)
