@@ -1,18 +1,12 @@
 import json
 import test_tabs { BrowserTab, css, open_tab, role }
 import time
-import ./driving { download_backup, open_with, saved, saved_file }
+import ./driving { download_backup, open_backup, open_with, saved, saved_file }
 import ./rules/fixtures { lay_sleeve, small_workshop }
 import ./rules/plan
 import ./sample/sample
 
 with test_tabs
-
-fn open_backup(tab: BrowserTab, contents: Str) {
-  tab.add_file("backup.json", "application/json", contents.bytes)
-  tab.click("Workshop")
-  tab.type(css("input[type=file]"), "backup.json")
-}
 
 test "a backup brings a workshop to another browser" {
   home = open_with(small_workshop())

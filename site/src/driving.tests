@@ -3,11 +3,13 @@ import json
 import test_tabs { BrowserTab, css, open_blank_tab }
 import ./rules/workshop { Workshop }
 
-pub fn open_with(shop: Workshop) -> BrowserTab {
+pub fn open_with(shop: Workshop) -> BrowserTab { open_as_saved(json.encode(shop)) }
+
+pub fn open_as_saved(text: Str) -> BrowserTab {
   tab = open_blank_tab()
   tab.resize(1400, 900)
   tab.visit("/")
-  save_from_another_tab(tab, shop)
+  tab.store_file(saved_file, text.bytes)
   tab.reload()
   tab
 }
@@ -27,6 +29,12 @@ pub fn download_backup(tab: BrowserTab) -> Text {
   tab.click("Workshop")
   tab.click("Download a backup")
   (tab.downloads().last() else panic("nothing was downloaded")).text()
+}
+
+pub fn open_backup(tab: BrowserTab, contents: Str) {
+  tab.add_file("backup.json", "application/json", contents.bytes)
+  tab.click("Workshop")
+  tab.type(css("input[type=file]"), "backup.json")
 }
 
 // In millimetres, as long as the table hasn't been zoomed or panned.

@@ -64,3 +64,8 @@ pub fn lay_sleeve(edit shop: Workshop, y: Mm) {
   _ = shop.lay(Piece { part: sleeve.parts[0], hide: 1, pose: pose(500, y) })
   _ = shop.lay(Piece { part: lining, hide: 2, pose: pose(200, y) })
 }
+
+// The page saved this before records had serials of their own, so don't write it afresh. Nine
+// wallets were cut from hide 1, and the tenth from hide 2, which has no source. One more is laid
+// there.
+pub const ten_bags: Str = embed "golden/ten_bags.json"

@@ -1,0 +1,103 @@
+// A serial is stamped in a real bag, so it's never given to another.
+import test_tabs { BrowserTab, css, open_tab, wait }
+import ./driving { download_backup, open_as_saved, open_backup }
+import ./rules/fixtures { ten_bags }
+
+with test_tabs
+
+fn click_all(tab: BrowserTab, targets: [Str]) {
+  for target in targets { tab.click(target) }
+}
+
+fn lay_out_the_rest(tab: BrowserTab) {
+  click_all(tab, ["Layout", "Lay out the rest"])
+  wait(1s)
+}
+
+// It begins from the sample.
+fn cut_the_nine(tab: BrowserTab) {
+  lay_out_the_rest(tab)
+  click_all(tab, ["Cut 9 bags", "Record as cut"])
+  expect tab.is_visible("Recorded as B-0002 to B-0010.")
+}
+
+fn cut_the_first_tote(tab: BrowserTab) {
+  click_all(tab, ["Layout", "Cut Padma tote 1", "Record as cut"])
+}
+
+fn cut_a_pouch_after_an_empty_start(tab: BrowserTab) {
+  click_all(tab, ["Workshop", "Start an empty workshop", "Replace"])
+  tab.reload()
+  click_all(tab, ["Trace a hide", "Cow", "Order"])
+  tab.type("Bags of Teesta pouch", "1")
+  tab.press("enter")
+  lay_out_the_rest(tab)
+  click_all(tab, ["Cut Teesta pouch 1", "Record as cut"])
+}
+
+// The newest is first.
+fn on_record(tab: BrowserTab) -> List<Text> {
+  tab.click("Records")
+  tab.texts(css(".tag b"))
+}
+
+test "Redo brings bags back with their own serials, and a cut after Undo goes on from them" {
+  set_time_limit(120s)
+  tab = open_tab("/")
+  cut_the_nine(tab)
+  tab.click("Records")
+  as_cut = tab.texts(css(".tag"))
+  click_all(tab, ["Undo", "Take off the record", "Redo"])
+  expect tab.texts(css(".tag")) == as_cut and as_cut.size == 10
+
+  click_all(tab, ["Undo", "Take off the record"])
+  cut_the_first_tote(tab)
+  expect tab.has_text(css("body"), "Recorded as B-0011.")
+  expect tab.texts(css(".gap")) == List.filled(6, "B-0011")
+  expect on_record(tab) == ["B-0011", "B-0001"]
+  tab.click("Download CSV")
+  expect tab.downloads()[0].text().lines()[1..].map(line => line.cut(',').0)
+    == List.filled(4, "B-0001") + List.filled(6, "B-0011")
+  tab.click(css("tbody tr:last-child button"))
+  expect tab.texts(css(".passport h2")) == ["B-0011 Padma tote"]
+}
+
+test "an older backup, an empty start and a reload don't bring a serial round again" {
+  set_time_limit(120s)
+  tab = open_tab("/")
+  backup = download_backup(tab)
+  cut_the_nine(tab)
+  tab.reload()
+  open_backup(tab, backup)
+  tab.click("Replace")
+  cut_the_first_tote(tab)
+  expect on_record(tab) == ["B-0011", "B-0001"]
+  cut_a_pouch_after_an_empty_start(tab)
+  expect on_record(tab) == ["B-0012"]
+}
+
+test "a backup tells another browser of serials that are no longer on record" {
+  set_time_limit(120s)
+  home = open_tab("/")
+  cut_the_nine(home)
+  click_all(home, ["Undo", "Take off the record"])
+  away = open_tab("/", browser: "phone")
+  open_backup(away, download_backup(home))
+  away.click("Replace")
+  cut_the_first_tote(away)
+  expect on_record(away) == ["B-0011", "B-0001"]
+}
+
+test "an earlier version's bags keep their serials, and an empty start goes on from them" {
+  set_time_limit(120s)
+  tab = open_as_saved(ten_bags)
+  expect on_record(tab) == List.filled_by(10, i => "B-{(10 - i).zero_pad(4)}")
+  cut_a_pouch_after_an_empty_start(tab)
+  expect on_record(tab) == ["B-0011"]
+}
+
+test "the sample's serial counts too" {
+  tab = open_tab("/")
+  cut_a_pouch_after_an_empty_start(tab)
+  expect on_record(tab) == ["B-0002"]
+}
