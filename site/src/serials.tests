@@ -1,7 +1,9 @@
 // A serial is stamped in a real bag, so it's never given to another.
+import json
 import test_tabs { BrowserTab, css, open_tab, wait }
-import ./driving { download_backup, open_as_saved, open_backup }
-import ./rules/fixtures { ten_bags }
+import ./driving { download_backup, open_as_saved, open_backup, open_with, saved_file }
+import ./rules/fixtures { lay_sleeve, sleeve, small_workshop, ten_bags }
+import ./rules/workshop { Workshop }
 
 with test_tabs
 
@@ -100,4 +102,64 @@ test "the sample's serial counts too" {
   tab = open_tab("/")
   cut_a_pouch_after_an_empty_start(tab)
   expect on_record(tab) == ["B-0002"]
+}
+
+fn three_to_cut() -> Workshop {
+  var shop = small_workshop()
+  shop.set_quantity(sleeve.id, 3)
+  for y in [200, 400, 600] { lay_sleeve(edit shop, y) }
+  shop
+}
+
+// Returns the serial that the page gives, or none if there's no bag to cut.
+fn cut_any(tab: BrowserTab) -> Int? {
+  name = try ["Cut Sleeve 1", "Cut Sleeve 2", "Cut Sleeve 3", "Cut Padma tote 1"].first_where(
+    it => tab.is_visible(it)
+  )
+  click_all(tab, [name, "Record as cut"])
+  notice = tab.texts(css(".toast", showing: "Recorded as")).last() else panic("there's no notice")
+  (notice.cut('-').1 else "").cut('.').0.to_int() else panic("the notice has no serial")
+}
+
+type Step = cut | undo | redo | old_backup | start_empty | sample | reload | other_tab | damage
+
+type Steps = List<Step> where it.size <= 8
+
+test "whatever happens between two cuts, the second has the next serial" (steps: Steps) {
+  set_time_limit(5m)
+  backup = json.encode(three_to_cut())
+  var tab = open_with(three_to_cut()), other = open_tab("/")
+
+  // The sample has B-0001.
+  var highest = 1
+  for step in [Step.cut] + steps + [Step.old_backup, Step.cut] {
+    match step {
+      :cut => if cut_any(tab) is some(serial) {
+        expect serial == highest + 1
+        highest = serial
+      }
+      :undo => tab.press("ctrl+z")
+      :redo => tab.press("ctrl+shift+z")
+      :old_backup => open_backup(tab, backup)
+      :start_empty => click_all(tab, ["Workshop", "Start an empty workshop"])
+      :sample => click_all(tab, ["Workshop", "Bring back the sample"])
+      :reload => tab.reload()
+      :other_tab => (tab, other) = (other, tab)
+      :damage => tab.store_file(saved_file, "[]".bytes)
+    }
+
+    for answer in ["Replace", "Take off the record"] {
+      if tab.is_visible(answer) { tab.click(answer) }
+    }
+
+    wait(10s)
+  }
+}
+
+test "serials go on from those that a full device couldn't save" {
+  tab = open_with(three_to_cut())
+  tab.set_storage_full(true)
+  expect cut_any(tab) == 2
+  click_all(tab, ["Undo", "Take off the record"])
+  expect cut_any(tab) == 3
 }
