@@ -11,23 +11,6 @@ It's written in Stet, whose pages are experimental. It has only been tried in Ch
     stet prove          # proves the claims
     stet release        # writes the site to site/dist
 
-## Questions for the owner
-
-The brief doesn't settle these. Each says what the page does now, and then what it could do.
-
-1. **May a serial number be used twice?** After an agreed Undo of a cut, an older backup or an empty
-   start, numbers are given out again, though a real bag may carry one. They could be skipped for good.
-2. **Should printing fix the bags?** A change after printing can regroup the pieces, and *Cut* records
-   the new grouping, not the paper's. Bags could be locked once they're printed.
-3. **Should a hide need a source and a shade before it's cut?** A new one is Natural with no source, so
-   two that nobody has looked at count as matching. Both are fixed by the first cut, even if blank.
-4. **Should marks follow an outline that's traced again?** They stay put on the table. If the new
-   outline is shifted or scaled, a face can be accepted on the real scar. They could be cleared.
-5. **Should the cutter say whether a flaw is a loop?** The page guesses, by the rule below. A brand
-   that's ringed with a long tail has its inside left sound, as the drawing then shows.
-6. **Do small pieces need a key on the sheet?** A label shrinks to fit, so on a 60 by 20 mm tab it
-   prints about 0.3 mm high. Pieces could be numbered, with a list beside the hide.
-
 ## Using it
 
 It opens on a sample that's part of the way through an order. **Workshop** starts an empty one.
@@ -56,6 +39,16 @@ closed on them. A half-drawn zone is dropped at once by Escape, or another tool,
    face is all of the piece but its hidden margin.
 2. A bag is complete only with all its pieces, and its visible ones are of one shade.
 3. No piece ever belongs to two bags.
+4. Cut never gives out a serial that has been on record in this browser.
+
+**Serials.** Cut gives the number after the highest that has ever been on record here. That includes
+the sample's B-0001, so a first bag of your own is B-0002. Undo, a backup, an empty start, the sample
+and a reload never lower it. A recorded bag keeps its serial, through Redo too, so the run may have
+gaps. A backup carries the highest number, and opening it can only raise this browser's.
+
+Another browser knows only what a backup tells it, so two that both cut can give out one serial. So can
+this one, if its data is cleared, if it's closed on a cut that a full device couldn't save, or if two
+tabs cut at the same moment. Nor can it know of bags that an earlier version took off the record.
 
 Where the brief is silent, these were decided:
 
@@ -81,8 +74,8 @@ Where the brief is silent, these were decided:
 - There are ten shades, and hides of the same shade match. An order doesn't ask for a shade.
 - Until a bag is cut, its pieces are grouped afresh after each change. Once it's cut, its pieces are
   fixed, and so are its hides' source, shade and outline. Such a hide is put away, and not removed.
-- Undo can take back a cut, after asking, and that bag's serial number is then given out again.
-  Opening a backup or starting empty replaces the records too, after asking.
+- Undo can take back a cut, after asking. Opening a backup or starting empty replaces the records too,
+  after asking.
 - The table is 3 by 2.2 m, and is judged by the millimetre. An outline covers a millimetre square if
   it goes round that square's middle.
 
@@ -107,6 +100,9 @@ page is given to draw.
   and customer, and the date that the page passes in. No later edit of the workshop changes the record,
   moves those pieces, or loses their hides or changes their source, shade or outline. Undo and backups
   aren't edits: they replace the whole workshop with another. That they ask first is only tested.
+- **Serials.** The bags that are cut take the numbers after the workshop's highest, in turn. No record
+  is above that highest, and no edit lowers it. An earlier version's bags keep their serials as they're
+  read. Carrying the highest through Undo, backups, an empty start and a reload is only tested.
 - **Traceability.** The rows for the table of pieces have each cut piece once, and no other. Each has
   that piece's own bag, order and date, and its own hide's tag, shade and source. No two bags on record
   have one serial number, and no two hides one tag. The CSV has a line for each row, with the same
@@ -119,12 +115,13 @@ A saved workshop or a backup isn't opened if:
 - a recorded bag is incomplete, lists a piece twice, has one that its style doesn't call for, mixes
   shades, shares a piece with another, has lost a hide, or is for an order that hasn't begun
 - a cut piece is in no recorded bag, or isn't where its record says
+- the serials don't rise from one record to the next, or one is above the highest
 - two styles have one id, or a hide or a piece has a number that hasn't been given out
 
 No edit is able to break these, which is proved. Nor is a backup opened if the faces of two cut pieces
 overlap. That check is proved to find every such pair, but isn't made on what's saved in the browser.
 Otherwise cut pieces aren't inspected again, since their hide may have been marked since. A backup isn't
-signed, so a source or a date that's been changed by hand goes unnoticed.
+signed, so a source, a date or a highest serial that's been changed by hand goes unnoticed.
 
 ## What's only tested
 
@@ -155,8 +152,9 @@ In site/src, rules/ has the geometry, the inspection and the records, with no va
 searches for places, state/ has the page's vars, views/ draws them, and sample/ is the first visit's
 workshop. The page tests are beside app.stet, and the styles are in site/styles.
 
-The workshop is one of Stet's stored records. Earlier versions kept it in a slot, which is read until
-the first change and never written. So to go back to one of those, take a backup with you.
+The workshop is one of Stet's stored records, and a slot has a second copy of its highest serial. The
+first versions kept the workshop in a slot too, which is still read and never written. Their format is
+in rules/earlier. An earlier version can't read what this one saves, or its backups.
 
 It uses Stet's look, data_table, undo, gestures, uploads, icons, dialog, toasts, tabs, menus, tooltips
 and shortcuts. It leaves extra/zoomable, which takes a drag for panning where this page needs it for

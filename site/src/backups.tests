@@ -16,7 +16,7 @@ test "a backup brings a workshop to another browser" {
   away = open_tab("/", browser: "phone")
   open_backup(away, home.downloads()[0].text())
   away.click("Replace")
-  expect saved(away) == small_workshop()
+  expect saved(away) == small_workshop().counting_on_from(1)
 }
 
 test "a file that isn't a sound backup changes nothing" {
@@ -88,7 +88,7 @@ test "starting empty can be undone" {
   tab.click("Replace")
   expect tab.is_visible("The table is empty")
   tab.click("Undo")
-  expect saved(tab) == small_workshop()
+  expect saved(tab) == small_workshop().counting_on_from(1)
 }
 
 test "the page says so if what was saved can't be read" {
@@ -135,6 +135,6 @@ test "however it's damaged, what was saved is kept until the cutter agrees to re
 
   open_backup(tab, text)
   tab.click("Replace")
-  expect tab.count(css(".unreadable")) == 0 and saved(tab) == small_workshop()
+  expect tab.count(css(".unreadable")) == 0 and saved(tab) == small_workshop().counting_on_from(1)
   expect tab.is_disabled("Undo")
 }

@@ -71,9 +71,9 @@ test "cutting a bag fixes its pieces, once the cutter confirms" {
   expect tally(tab) == ["0 cut · 1 complete · 1 to go"]
   tab.click("Cut Sleeve 1")
   tab.click("Record as cut")
-  expect tab.is_visible("Recorded as B-0001.") and tab.is_visible("1 of 2 cut")
+  expect tab.is_visible("Recorded as B-0002.") and tab.is_visible("1 of 2 cut")
   expect tally(tab) == ["1 cut · 0 complete · 1 to go"]
-  expect tab.texts(css(".gap")) == ["B-0001", "B-0001"] and tab.count(css(".piece")) == 0
+  expect tab.texts(css(".gap")) == ["B-0002", "B-0002"] and tab.count(css(".piece")) == 0
   expect tab.is_disabled("Clear hide")
 }
 
@@ -95,7 +95,7 @@ test "the rest of an order is laid out and cut" {
   expect tab.is_visible("Laid 3 pieces. Every bag is complete.")
   tab.click("Cut 2 bags")
   tab.click("Record as cut")
-  expect tab.is_visible("Recorded as B-0001 to B-0002.")
+  expect tab.is_visible("Recorded as B-0002 to B-0003.")
   expect tally(tab) == ["2 cut · 0 complete · 0 to go"]
 }
 

@@ -3,6 +3,7 @@ import json
 import test_tabs { BrowserTab, css, open_blank_tab }
 import ./rules/workshop { Workshop }
 
+// The browser has shown the sample first, as any has, so B-0001 is taken.
 pub fn open_with(shop: Workshop) -> BrowserTab { open_as_saved(json.encode(shop)) }
 
 pub fn open_as_saved(text: Str) -> BrowserTab {

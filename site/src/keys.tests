@@ -43,9 +43,9 @@ test "Undo takes back a cut, and Redo records it again" {
   tab.click("Undo")
   expect tab.has_text(css("dialog"), "Take 1 cut bag off the record?")
   tab.click("Take off the record")
-  expect saved(tab) == with_one_laid() and tab.is_disabled("Undo")
+  expect saved(tab) == with_one_laid().counting_on_from(2) and tab.is_disabled("Undo")
   tab.press("ctrl+shift+z")
-  expect tab.texts(css(".gap")) == ["B-0001", "B-0001"]
+  expect tab.texts(css(".gap")) == ["B-0002", "B-0002"]
 }
 
 test "Undo can't erase what another tab has done" {

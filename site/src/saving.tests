@@ -33,7 +33,7 @@ fn lose_power_after(tab: BrowserTab, steps: fn()) {
 test "a bag that's been cut is still on record after a power cut" {
   tab = open_with(with_one_laid())
   lose_power_after(tab, () => cut_a_bag(tab))
-  expect tab.texts(css(".gap")) == ["B-0001", "B-0001"]
+  expect tab.texts(css(".gap")) == ["B-0002", "B-0002"]
 }
 
 type Step = clear | cut | new_hide | shade | quantity | next_order | start_empty | undo
@@ -86,7 +86,7 @@ test "a workshop of more than 5 MB is saved" {
   tab.click("Replace")
   cut_a_bag(tab)
   tab.reload()
-  expect tab.texts(css(".gap")) == ["B-0001", "B-0001"]
+  expect tab.texts(css(".gap")) == ["B-0002", "B-0002"]
 }
 
 test "a workshop that an earlier version saved is carried on, and never comes back over later work" {
@@ -96,7 +96,7 @@ test "a workshop that an earlier version saved is carried on, and never comes ba
   expect not tab.has_text(css(".strip"), "This is a sample")
   cut_a_bag(tab)
   tab.reload()
-  expect tab.texts(css(".gap")) == ["B-0001", "B-0001"]
+  expect tab.texts(css(".gap")) == ["B-0002", "B-0002"]
   expect saved(tab).hides == with_one_laid().hides
 }
 

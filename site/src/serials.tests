@@ -1,6 +1,6 @@
 // A serial is stamped in a real bag, so it's never given to another.
 import json
-import test_tabs { BrowserTab, css, open_tab, wait }
+import test_tabs { BrowserTab, css, open_blank_tab, open_tab, wait }
 import ./driving { download_backup, open_as_saved, open_backup, open_with, saved_file }
 import ./rules/fixtures { lay_sleeve, sleeve, small_workshop, ten_bags }
 import ./rules/workshop { Workshop }
@@ -117,22 +117,25 @@ fn cut_any(tab: BrowserTab) -> Int? {
     it => tab.is_visible(it)
   )
   click_all(tab, [name, "Record as cut"])
-  notice = tab.texts(css(".toast", showing: "Recorded as")).last() else panic("there's no notice")
+  notice = tab.texts(css(".toast", showing: "Recorded as")).first() else panic("there's no notice")
   (notice.cut('-').1 else "").cut('.').0.to_int() else panic("the notice has no serial")
 }
 
 type Step = cut | undo | redo | old_backup | start_empty | sample | reload | other_tab | damage
 
-type Steps = List<Step> where it.size <= 8
-
-test "whatever happens between two cuts, the second has the next serial" (steps: Steps) {
+test "whatever happens between two cuts, the second has the next serial" {
   set_time_limit(5m)
+  steps: List<Step> = [:cut, each(Step.all), each(Step.all), :cut, :old_backup, :cut]
   backup = json.encode(three_to_cut())
-  var tab = open_with(three_to_cut()), other = open_tab("/")
+
+  // It starts from where earlier versions saved, since drawing the sample each time is slow.
+  var tab = open_blank_tab()
+  tab.store(:local, "workshop", backup)
+  tab.visit("/")
 
   // The sample has B-0001.
   var highest = 1
-  for step in [Step.cut] + steps + [Step.old_backup, Step.cut] {
+  for step in steps {
     match step {
       :cut => if cut_any(tab) is some(serial) {
         expect serial == highest + 1
@@ -144,16 +147,25 @@ test "whatever happens between two cuts, the second has the next serial" (steps:
       :start_empty => click_all(tab, ["Workshop", "Start an empty workshop"])
       :sample => click_all(tab, ["Workshop", "Bring back the sample"])
       :reload => tab.reload()
-      :other_tab => (tab, other) = (other, tab)
+      :other_tab => tab = open_tab("/")
       :damage => tab.store_file(saved_file, "[]".bytes)
     }
 
     for answer in ["Replace", "Take off the record"] {
       if tab.is_visible(answer) { tab.click(answer) }
     }
-
-    wait(10s)
   }
+
+  expect highest >= 3
+}
+
+test "two tabs that are both open take turns at the serials" {
+  (first, second) = (open_with(three_to_cut()), open_tab("/"))
+  first.click("Cut Sleeve 3")
+  expect cut_any(second) == 2
+  click_all(second, ["Undo", "Take off the record"])
+  first.click("Record as cut")
+  expect first.is_visible("Recorded as B-0003.") and cut_any(second) == 4
 }
 
 test "serials go on from those that a full device couldn't save" {

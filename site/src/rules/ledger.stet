@@ -3,7 +3,7 @@ import csv
 import fields
 import ./bags { copies }
 import ./leather { hide_tag }
-import ./workshop { Workshop, serial }
+import ./workshop { Workshop, bag_tag }
 
 // `position` is the bag's among the finished ones.
 pub data Entry {
@@ -28,7 +28,7 @@ spec fn traces_its_piece(shop: Workshop, row: Entry) -> Bool {
   shop.cut_for.get(row.id) == row.position
     and shop.finished.get(row.position) is some(record)
     and record.bag.pieces.any(it => it.id == row.id)
-    and row.bag == serial(row.position)
+    and row.bag == bag_tag(record.serial)
     and row.style == record.bag.style.name
     and row.order == record.order
     and row.customer == record.customer
@@ -66,7 +66,7 @@ pub fn entries(shop: Workshop) -> List<Entry> {
       rows.push(Entry {
         id: it.id,
         position,
-        bag: serial(position),
+        bag: bag_tag(record.serial),
         style: record.bag.style.name,
         piece: it.piece.part.name,
         hide: hide_tag(it.piece.hide),
@@ -141,6 +141,6 @@ pub fn as_csv(rows: [Entry]) -> Text {
 
 // So a row's bag and hide can't be mistaken for another.
 pub proof fn names_are_unique(a: Size, b: Size) {
-  claim (serial(a) == serial(b)) == (a == b)
+  claim (bag_tag(a) == bag_tag(b)) == (a == b)
   claim (hide_tag(a) == hide_tag(b)) == (a == b)
 }

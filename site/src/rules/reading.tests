@@ -2,7 +2,9 @@
 import json { Json }
 import time
 import ./bags { Accepted }
-import ./fixtures { lay_sleeve, lining, mark, panel, plain_hide, pose, sleeve, small_workshop }
+import ./fixtures {
+  lay_sleeve, lining, mark, panel, plain_hide, pose, sleeve, small_workshop, ten_bags,
+}
 import ./leather { Hide }
 import ./pattern { Part, Piece, Style }
 import ./plan
@@ -33,24 +35,39 @@ test "a backup from an earlier version still opens" {
   expect json.try_decode<Workshop>(first_format) == well_used()
 }
 
-// A backup's fields without any of its rules, so that a test can break them.
+// A backup's fields without any of its rules, so that a test can break them. The optional ones
+// aren't in an earlier version's.
 data Backup is Json {
+  stet_version: Int?,
   hides: Map<Int, Hide>,
   styles: List<Style>,
   order: Order,
   pieces: Map<Int, Piece>,
   cut_for: Map<Int, Int>,
   finished: List<Record>,
+  highest_serial: Int?,
   next_hide: Int,
   next_piece: Int,
 }
 
-data Record { bag: LooseBag, number: Int, order: Int, customer: Text, date: time.Date }
+data Record {
+  serial: Int?,
+  bag: LooseBag,
+  number: Int,
+  order: Int,
+  customer: Text,
+  date: time.Date,
+}
+
 data LooseBag { style: Style, pieces: List<Accepted> }
 
 // Pieces 1 and 2 are the cut sleeve's panels, 3 is its lining, and 4 is the wallet's.
 fn opens_after(tamper: fn(edit Backup)) -> Bool {
-  var backup = json.decode<Backup>(json.encode(well_used()))
+  opens_changed(each(json.encode(well_used()), first_format), tamper)
+}
+
+fn opens_changed(text: Str, tamper: fn(edit Backup)) -> Bool {
+  var backup = json.decode<Backup>(text)
   tamper(edit backup)
   json.try_decode<Workshop>(json.encode(backup)) is not none
 }
@@ -119,4 +136,20 @@ test "hides and pieces are numbered from 1, and no number comes round again" {
   expect not opens_after(it => it.hides[-1] = plain_hide())
   expect not opens_after(it => it.next_piece = 4)
   expect not opens_after(it => it.next_hide = 2)
+}
+
+test "serials may have gaps, but have to rise, from 1 to no more than the highest" {
+  text = json.encode(json.decode<Workshop>(ten_bags))
+  (position, serial, highest, opens) = each(
+    (9, 25, 25, true),
+    (9, 10, 25, true),
+    (9, 11, 10, false),
+    (9, 9, 10, false),
+    (0, 11, 11, false),
+    (0, 0, 10, false),
+  )
+  expect opens == opens_changed(
+    text,
+    it => (it.finished[position].serial, it.highest_serial) = (serial, highest),
+  )
 }

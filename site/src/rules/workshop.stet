@@ -6,6 +6,7 @@ import ./leather { Hide }
 import ./pattern { Part, Piece, Pose, Style }
 import ./plan
 
+part earlier/workshop
 part proofs/workshop
 
 pub type Quantity = Int where 0 <= it <= 99, "Order from 0 to 99."
@@ -15,16 +16,24 @@ pub data Order { number: Int, customer: Text, quantities: Map<Int, Quantity> }
 
 // The record of a bag whose pieces have been cut. `number` is which of its style it was in the
 // order.
-pub data Finished is Json { bag: Bag, number: Int, order: Int, customer: Text, date: time.Date }
+pub data Finished is Json {
+  serial: Int,
+  bag: Bag,
+  number: Int,
+  order: Int,
+  customer: Text,
+  date: time.Date,
+}
 
-// What's stamped in the finished bag at this position.
-pub fn serial(position: Int) -> Text { "B-{(position + 1).zero_pad(4)}" }
+// What's stamped in the bag with this serial.
+pub fn bag_tag(serial: Int) -> Text { "B-{serial.zero_pad(4)}" }
 
-expect serial(0) == "B-0001" and serial(9999) == "B-10000"
+expect bag_tag(1) == "B-0001" and bag_tag(10_000) == "B-10000"
 
 pub type Refusal = gone | already_cut | hide_in_record | not_complete
 
 // `cut_for` has the number of each piece that's been cut, and its bag's position in `finished`.
+// `highest_serial` also counts bags that are no longer on record, as after Undo.
 // No field has a default, or any JSON object would read as an empty workshop.
 pub type Workshop {
   pub readonly hides: Map<Int, Hide>,
@@ -33,6 +42,7 @@ pub type Workshop {
   pub readonly pieces: Map<Int, Piece>,
   pub readonly cut_for: Map<Int, Int>,
   pub readonly finished: List<Finished>,
+  pub readonly highest_serial: Int,
   next_hide: Int,
   next_piece: Int,
 }
@@ -62,8 +72,12 @@ pub type Workshop {
         and @hides.get(it.piece.hide)?.shade == it.shade
     }
   }
-  // Records are only ever added.
+  // Serials rise from one record to the next, and none is above the highest.
+  claim every i in 1..@finished.size { @finished[i - 1].serial < @finished[i].serial }
+  claim @highest_serial >= 0 and every record in @finished { 1 <= record.serial <= @highest_serial }
+  // Records are only ever added, and the highest serial never falls.
   claim every method { (old @finished).is_prefix_of(@finished) }
+  claim every method { @highest_serial >= old @highest_serial }
   // A hide that's been cut from keeps its source and its outline.
   claim every method {
     every id, piece in old @pieces {
@@ -80,7 +94,11 @@ spec fn is_same_skin(a: Hide?, b: Hide?) -> Bool {
   a?.source == b?.source and a?.outline == b?.outline
 }
 
-pub Workshop is Json
+pub Workshop is Json {
+  is_saved = true
+  version = 2
+  fn upgrade(take old: WorkshopV1) -> Workshop { with_serials(old) }
+}
 
 pub fn Workshop.new() -> Workshop {
   Workshop {
@@ -90,9 +108,18 @@ pub fn Workshop.new() -> Workshop {
     pieces: Map(),
     cut_for: Map(),
     finished: [],
+    highest_serial: 0,
     next_hide: 1,
     next_piece: 1,
   }
+}
+
+// The same workshop, in a browser that has had the serials up to `used` on record.
+pub fn Workshop.counting_on_from(take self, used: Int) -> Workshop {
+  claim identical(result, Workshop { ..self, highest_serial: max(@highest_serial, used) })
+
+  @highest_serial = max(@highest_serial, used)
+  self
 }
 
 pub fn Workshop.is_cut(self, id: Int) -> Bool { @cut_for.has(id) }
@@ -254,6 +281,12 @@ pub fn Workshop.finish(edit self, bags: [Bag], date: time.Date) {
     is_stamped(@finished[position], old @order, date)
   }
 
+  // They take the serials after the highest, in turn, so none has one that's been on record.
+  claim if succeeds { @highest_serial == old @highest_serial + bags.size }
+  claim every position in old @finished.size..@finished.size {
+    @finished[position].serial == old @highest_serial + 1 + position - old @finished.size
+  }
+
   // It refuses no bags that the plan has completed.
   claim if plan.of(old self) returns before { succeeds or not are_ready_to_cut(bags, before.bags) }
 
@@ -301,7 +334,15 @@ fn Workshop.record(edit self, bag: Bag, number: Int, date: time.Date) {
 
   if not @is_on_the_table(bag) or not bag.is_complete() { fail Refusal.not_complete }
   note_cut(edit @cut_for, bag, @finished.size)
-  @finished.push(Finished { bag, number, order: @order.number, customer: @order.customer, date })
+  @highest_serial += 1
+  @finished.push(Finished {
+    serial: @highest_serial,
+    bag,
+    number,
+    order: @order.number,
+    customer: @order.customer,
+    date,
+  })
 }
 
 fn note_cut(edit cut_for: Map<Int, Int>, bag: Bag, position: Int) {
@@ -325,6 +366,13 @@ pub proof fn no_piece_is_in_two_bags(shop: Workshop, id: Int) {
       every bag in planned.bags { not (holds(record.bag, id) and holds(bag, id)) }
     }
   }
+}
+
+pub proof fn no_two_bags_have_one_serial(shop: Workshop, earlier: Int, later: Int) {
+  require 0 <= earlier < later < shop.finished.size
+  claim shop.finished[earlier].serial < shop.finished[later].serial
+
+  if earlier < later - 1 { no_two_bags_have_one_serial(shop, earlier, later - 1) }
 }
 
 spec fn holds(bag: Bag, id: Int) -> Bool {

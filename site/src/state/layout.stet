@@ -11,7 +11,7 @@ import ./rack
 import ./screen
 import ./store
 
-// A piece with its verdict. `cut_for` is its finished bag's position, once it's been cut.
+// A piece with its verdict. `cut_for` is its finished bag's serial, once it's been cut.
 pub data Shown {
   key id: Int,
   piece: Piece,
@@ -39,7 +39,7 @@ live resting = @placed.map(it => Shown {
   piece: it.piece,
   footprint: it.footprint,
   findings: store.current.findings.get(it.id) else [],
-  cut_for: store.shop.cut_for.get(it.id),
+  cut_for: store.shop.cut_for.get(it.id).map(position => store.shop.finished[position].serial),
 })
 
 pub live covered = @placed.map(it => it.footprint.cut.bounds)

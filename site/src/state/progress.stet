@@ -7,7 +7,7 @@ import ../nesting/nesting { Nester }
 import ../rules/bags { Bag }
 import ../rules/leather { hide_tag }
 import ../rules/plan { Plan }
-import ../rules/workshop { Workshop, serial }
+import ../rules/workshop { Workshop, bag_tag }
 import ./layout
 import ./store
 
@@ -98,11 +98,11 @@ pub action cut(bags: List<Bag>) {
   today = locale.local_date(now) else time.date(now)
   if store.change(shop => shop.finish(bags, today)) is none { return }
   spotlight(none)
-  last = store.shop.finished.size - 1
+  last = store.shop.highest_serial
   serials = if bags.size == 1 {
-    serial(last)
+    bag_tag(last)
   } else {
-    "{serial(last + 1 - bags.size)} to {serial(last)}"
+    "{bag_tag(last + 1 - bags.size)} to {bag_tag(last)}"
   }
 
   toasts.show("Recorded as {serials}.", kind: :success)

@@ -24,7 +24,26 @@ live slot = storage.slot(name, sample.first_visit)
 // If the browser won't say what's on the disk, changes are held here so as not to save over it.
 var held_back: Workshop? = none
 
-pub live shop = @held_back else @disk.all.get(key) else @slot.value
+// A workshop is saved with its highest serial. This copy is for when that workshop is damaged, or
+// the browser won't open it.
+live noted_serial =
+  storage.slot("highest-serial", sample.first_visit.highest_serial, shows_notice: false)
+
+live latest = @held_back else @disk.all.get(key) else @slot.value
+
+// The highest that has ever been on record in this browser. Every workshop that's shown or saved
+// counts on from it, wherever that workshop came from.
+live highest_serial =
+  max(@latest.highest_serial, max(@slot.value.highest_serial, @noted_serial.value))
+
+task note_the_highest_serial {
+  restart on @highest_serial
+
+  highest = @highest_serial
+  if highest > @noted_serial.value { @noted_serial.change(it => it = max(it, highest)) }
+}
+
+pub live shop = @latest.counting_on_from(@highest_serial)
 pub live current = plan.of(@shop)
 live is_from_slot = @held_back is none and not @disk.all.has(key)
 pub live is_loading = @disk.is_loading
@@ -35,7 +54,8 @@ pub live is_unsaved = @disk.has_failed or @held_back is not none
 pub live can_undo = @history.can_undo()
 pub live can_redo = @history.can_redo()
 
-fn save(take next: Workshop) {
+fn save(take changed: Workshop) {
+  next = changed.counting_on_from(@highest_serial)
   if @disk.is_unavailable or @held_back is not none {
     @held_back = next
   } else {
@@ -62,7 +82,11 @@ pub fn change<R: Owned>(make_change: pure fn(edit Workshop) -> R fails Refusal) 
 
 // Only this can save over a workshop that couldn't be read.
 pub fn replace_all(next: Workshop) {
-  if @is_unreadable { save(next) } else { change(it => it = copy next) }
+  if @is_unreadable {
+    save(next)
+  } else {
+    change(it => it = next.counting_on_from(it.highest_serial))
+  }
 }
 
 // A workshop that can't be read is given just as it was saved, so that someone can mend it.
@@ -111,7 +135,7 @@ pub action step(way: Way) {
     // The history stays where it was until there's an answer.
     _ = travel(if way is :back { :forward } else { :back }, edit restored)
     question = "Take {lost.with_noun("cut bag", "cut bags")} off the record?"
-    detail = "The leather will count as uncut, and each serial number will go to another bag."
+    detail = "The leather will count as uncut, and each serial number will stay out of use."
     if not await confirm(question, detail, "Take off the record") { return }
     if not travel(way, edit restored) { return }
   }

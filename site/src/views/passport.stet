@@ -6,19 +6,19 @@ import ../rules/bags { Accepted }
 import ../rules/figures { Vec }
 import ../rules/leather { hide_tag }
 import ../rules/pattern { Piece }
-import ../rules/workshop { Finished, serial }
+import ../rules/workshop { Finished, bag_tag }
 import ../state/store
 import ./bag_picture { BagPicture }
 import ./svg { points, view_box }
 
-pub view Passport(position: Int, record: Finished, on.close) {
+pub view Passport(record: Finished, on.close) {
   live bag = record.bag
 
   <dialog.Dialog class="passport" aria-label="Passport" on.close={on.close()}>
     <header>
       <BagPicture look={@bag.style.look} shade={@bag.shade()}/>
       <hgroup>
-        <h2>"{serial(position)} {@bag.style.name}"</h2>
+        <h2>"{bag_tag(record.serial)} {@bag.style.name}"</h2>
         <p>{summary(record)}</p>
       </hgroup>
     </header>

@@ -1,7 +1,7 @@
 // Draws pieces: on the hide, and as the little patterns in lists.
 import ../rules/figures { Vec }
 import ../rules/pattern { Part, Piece, Pose }
-import ../rules/workshop { serial }
+import ../rules/workshop { bag_tag }
 import ../state/layout { Shown }
 import ../state/progress
 import ./svg { points, view_box }
@@ -14,10 +14,10 @@ pub view PieceDrawing(shown: Shown) {
     "Refused"
   }
 
-  if shown.cut_for is some(position) {
+  if shown.cut_for is some(serial) {
     <g class="gap">
       <polygon points={points(shown.footprint.cut)}/>
-      <PieceLabel piece={@piece} text={serial(position)}/>
+      <PieceLabel piece={@piece} text={bag_tag(serial)}/>
     </g>
   } else {
     <g

@@ -3,7 +3,7 @@ import browser
 import icons { Icon }
 import extra/data_table { DataTable }
 import ../rules/ledger
-import ../rules/workshop { Finished, serial }
+import ../rules/workshop { Finished, bag_tag }
 import ../state/progress
 import ../state/screen
 import ../state/store
@@ -33,26 +33,22 @@ pub view RecordsScreen() {
     } else {
       <div class="tags">
         for position in reverse max(0, @count - most_tags)..@count {
-          <Tag
-            position={position}
-            record={store.shop.finished[position]}
-            on.open={@opened = position}
-          />
+          <Tag record={store.shop.finished[position]} on.open={@opened = position}/>
         }
       </div>
       <Ledger on.open={@opened = value}/>
     }
   </div>
   if @opened is some(position) and store.shop.finished.get(position) is some(record) {
-    <Passport position={position} record={record} on.close={@opened = none}/>
+    <Passport record={record} on.close={@opened = none}/>
   }
 }
 
-view Tag(position: Int, record: Finished, on.open) {
-  <button class="plain tag" aria-label="Passport of {serial(position)}" on.click={on.open()}>
+view Tag(record: Finished, on.open) {
+  <button class="plain tag" aria-label="Passport of {bag_tag(record.serial)}" on.click={on.open()}>
     <BagPicture look={record.bag.style.look} shade={record.bag.shade()}/>
     <span>
-      <b>{serial(position)}</b>
+      <b>{bag_tag(record.serial)}</b>
       <span>{record.bag.style.name}</span>
       <small>"From {progress.hide_tags(record.bag)}"</small>
     </span>
