@@ -1,0 +1,69 @@
+// Every hide has a source and a shade, which are what its bags trace back to.
+import test_tabs { BrowserTab, css }
+import ./driving { open_as_saved, open_with, saved, stroke }
+import ./rules/fixtures { small_workshop, ten_bags }
+import ./sample/sample
+
+with test_tabs
+
+const source_field = css("dialog input:not([type=radio])")
+
+fn trace_four_corners(tab: BrowserTab) {
+  for corner in [(500, 400), (2500, 400), (2500, 1800), (500, 1800)] { stroke(tab, [corner]) }
+}
+
+test "a traced hide goes into stock only with a source and a shade, and backing out keeps it" {
+  tab = open_with(sample.patterns_only())
+  tab.click("Trace your first hide")
+  trace_four_corners(tab)
+  corners = tab.attribute(css(".trace polyline"), "points")
+  for (source, has_shade, problem) in [
+    ("   ", true, "Give the hide's source."),
+    ("Savar lot 9", false, "Choose the hide's shade."),
+  ] {
+    tab.click("Close the outline")
+    expect saved(tab).hides.is_empty()
+    tab.type(source_field, source)
+    if has_shade { tab.click("Tan") }
+    tab.click("Add to stock")
+    expect saved(tab).hides.is_empty() and tab.is_visible(problem)
+    if has_shade { tab.click("Back to tracing") } else { tab.press("escape") }
+    expect tab.count(css("dialog")) == 0
+    expect tab.attribute(css(".trace polyline"), "points") == corners
+  }
+
+  tab.click("Close the outline")
+  tab.type(source_field, "Savar lot 9")
+  tab.click("Tan")
+  tab.click("Add to stock")
+  hide = saved(tab).hides[1]
+  expect (hide.source, hide.shade, hide.outline.corners.size) == ("Savar lot 9", :tan, 4)
+  expect tab.texts(css(".racked span")) == ["H-01 Tan"] and tab.value("Source") == "Savar lot 9"
+}
+
+test "a source can't be blanked" {
+  tab = open_with(small_workshop())
+  tab.click("Hides")
+  tab.type("Source", each("", "   ", "\u{a0}"))
+  tab.press("enter")
+  expect saved(tab).hides[1].source == "Savar lot 1" and tab.value("Source") == "Savar lot 1"
+  expect tab.is_visible("A hide needs a source, so that its bags can be traced.")
+}
+
+test "a hide that was saved with no source is still cut, and its source can be filled in once" {
+  tab = open_as_saved(ten_bags)
+  for target in ["Cut Wallet 11", "Record as cut", "Hides", "Hide H-02"] { tab.click(target) }
+  expect tab.is_enabled("Source") and tab.is_disabled("Olive") and tab.is_disabled("Trace again")
+  tab.type("Source", "Savar lot 9")
+  tab.press("enter")
+  expect tab.is_disabled("Source") and tab.is_disabled("Olive") and tab.is_disabled("Trace again")
+
+  tab.click("Records")
+  tab.click("Download CSV")
+  expect tab.downloads()[0].text().lines()[10..] == [
+    "B-0010,Wallet,Panel,H-02,Natural,Savar lot 9,1,,2027-01-08",
+    "B-0011,Wallet,Panel,H-02,Natural,Savar lot 9,1,,2027-03-01",
+  ]
+  tab.click("Passport of B-0010")
+  expect tab.texts(css(".origins p")) == ["Savar lot 9"]
+}
