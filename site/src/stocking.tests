@@ -1,7 +1,8 @@
 // Every hide has a source and a shade, which are what its bags trace back to.
 import test_tabs { BrowserTab, css }
-import ./driving { open_as_saved, open_with, saved, stroke }
-import ./rules/fixtures { small_workshop, ten_bags }
+import ./driving { open_as_saved, open_with, save_from_another_tab, saved, stroke }
+import ./rules/fixtures { plain_hide, small_workshop, ten_bags }
+import ./rules/leather { Shade }
 import ./sample/sample
 
 with test_tabs
@@ -66,4 +67,62 @@ test "a hide that was saved with no source is still cut, and its source can be f
   ]
   tab.click("Passport of B-0010")
   expect tab.texts(css(".origins p")) == ["Savar lot 9"]
+}
+
+// `orphaned` is a hide that's traced again, and is removed by another tab meanwhile.
+type Way = button | click_on_the_ring | tap_on_the_ring | drag | typical(Text) | orphaned
+
+fn close_a_new_outline(tab: BrowserTab, way: Way) {
+  for target in [
+    "Hides",
+    "Hide H-03",
+    if way is :orphaned { "Trace again" } else { "Trace a hide" },
+  ] {
+    tab.click(target)
+  }
+
+  if way is not :drag { trace_four_corners(tab) }
+  if way is :orphaned { save_from_another_tab(tab, small_workshop()) }
+  match way {
+    :button | :orphaned => tab.click("Close the outline")
+    :click_on_the_ring => stroke(tab, [(500, 400)])
+    :tap_on_the_ring => {
+      tab.finger_down(css("#table"), 500.0, 400.0)
+      tab.finger_up()
+    }
+    :drag => stroke(tab, [(500, 400), (2500, 400), (2500, 1800), (500, 1800), (500, 410)])
+    :typical(animal) => tab.click(animal)
+  }
+}
+
+test "however a hide comes in, it has just the source and the shade that the cutter gave" {
+  set_time_limit(120s)
+  (way, shade): (Way, Shade) = each(
+    (:button, :natural),
+    (:click_on_the_ring, :honey),
+    (:tap_on_the_ring, :cognac),
+    (:drag, :chestnut),
+    (:typical("Cow"), :oxblood),
+    (:typical("Buffalo"), :espresso),
+    (:typical("Goat"), :indigo),
+    (:orphaned, :black),
+  )
+  var shop = small_workshop()
+  _ = shop.add_hide(plain_hide())
+  tab = open_with(shop)
+  close_a_new_outline(tab, way)
+  before = saved(tab).hides.values()
+  expect before.size == if way is :orphaned { 2 } else { 3 }
+  expect tab.value(source_field) == "" and Shade.all.all(it => not tab.is_checked(it.title))
+
+  // Backing out loses nothing, even if it's from a typical hide.
+  tab.click("Back to tracing")
+  expect tab.count(css(".trace")) == 1 and saved(tab).hides.values() == before
+  tab.click(if way is :typical(animal) { animal } else { "Close the outline" })
+  tab.type(source_field, " Natore lot 3 ")
+  tab.click(shade.title)
+  tab.click("Add to stock")
+  after = saved(tab).hides.values()
+  expect after[..before.size] == before
+  expect after[before.size..].map(it => (it.source, it.shade)) == [("Natore lot 3", shade)]
 }

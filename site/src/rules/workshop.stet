@@ -78,6 +78,12 @@ pub type Workshop {
   // Records are only ever added, and the highest serial never falls.
   claim every method { (old @finished).is_prefix_of(@finished) }
   claim every method { @highest_serial >= old @highest_serial }
+  // No hide comes in without a source, or loses it. Only an earlier version's can have none.
+  claim every method {
+    every number, hide in @hides {
+      not hide.source.is_blank() or (old @hides).get(number)?.source == hide.source
+    }
+  }
   // A hide that's been cut from keeps its source and its outline.
   claim every method {
     every id, piece in old @pieces {
