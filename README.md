@@ -16,8 +16,8 @@ It's written in Stet, whose pages are experimental. It has only been tried in Ch
 It opens on a sample that's part of the way through an order. **Workshop** starts an empty one.
 
 1. **Order.** Choose how many bags of each style, or enter your own styles and patterns.
-2. **Hides.** Trace an outline, by hand or over a photo, and choose its shade. Draw round its poorer
-   zones and stretchy edges, and mark its blemishes and holes.
+2. **Hides.** Trace an outline, by hand or over a photo, and give its source and shade. Draw round its
+   poorer zones and stretchy edges, and mark its blemishes and holes.
 3. **Layout.** Click or drag patterns onto a hide, or press *Lay out the rest*. A refused piece turns
    red, and says why when it's chosen. Print the sheet, and press *Cut* for each complete bag.
 4. **Records.** Each cut bag has a passport that maps its pieces on their hides. The table of pieces
@@ -40,6 +40,7 @@ closed on them. A half-drawn zone is dropped at once by Escape, or another tool,
 2. A bag is complete only with all its pieces, and its visible ones are of one shade.
 3. No piece ever belongs to two bags.
 4. Cut never gives out a serial that has been on record in this browser.
+5. No new hide goes into stock without a source and a shade that the cutter gave.
 
 **Serials.** Cut gives the number after the highest that has ever been on record here. That includes
 the sample's B-0001, so a first bag of your own is B-0002. Undo, a backup, an empty start, the sample
@@ -49,6 +50,11 @@ gaps. A backup carries the highest number, and opening it can only raise this br
 Another browser knows only what a backup tells it, so two that both cut can give out one serial. So can
 this one, if its data is cleared, if it's closed on a cut that a full device couldn't save, or if two
 tabs cut at the same moment. Nor can it know of bags that an earlier version took off the record.
+
+**Sources.** Closing a new outline, or choosing a typical hide, asks for its source and shade. Backing
+out keeps the tracing. A source of only spaces is blank, and a source can't be blanked later. A hide
+that an earlier version saved with a blank source can still be cut. That blank can be filled in once,
+even after a cut, and the records then show it. Only Undo or a backup brings the blank back.
 
 Where the brief is silent, these were decided:
 
@@ -73,7 +79,8 @@ Where the brief is silent, these were decided:
   too unless it's wholly inside one patch.
 - There are ten shades, and hides of the same shade match. An order doesn't ask for a shade.
 - Until a bag is cut, its pieces are grouped afresh after each change. Once it's cut, its pieces are
-  fixed, and so are its hides' source, shade and outline. Such a hide is put away, and not removed.
+  fixed, and so are its hides' shade, outline and any source that they have. Such a hide is put away,
+  and not removed.
 - Undo can take back a cut, after asking. Opening a backup or starting empty replaces the records too,
   after asking.
 - The table is 3 by 2.2 m, and is judged by the millimetre. An outline covers a millimetre square if
@@ -98,8 +105,11 @@ page is given to draw.
 - **Records.** A bag is recorded only if it's complete and all its pieces are accepted at that
   moment, and cutting the plan's complete bags is never refused. It's recorded with the present order
   and customer, and the date that the page passes in. No later edit of the workshop changes the record,
-  moves those pieces, or loses their hides or changes their source, shade or outline. Undo and backups
-  aren't edits: they replace the whole workshop with another. That they ask first is only tested.
+  moves those pieces, or loses their hides or changes their shade, outline or source, unless that was
+  blank. Undo and backups aren't edits: they replace the whole workshop with another. That they ask
+  before a record goes is only tested.
+- **Sources.** A new hide is refused just if its source is blank, and no edit blanks a source. That the
+  form has no shade chosen beforehand, and passes on what the cutter gave, is only tested.
 - **Serials.** The bags that are cut take the numbers after the workshop's highest, in turn. No record
   is above that highest, and no edit lowers it. An earlier version's bags keep their serials as they're
   read. Carrying the highest through Undo, backups, an empty start and a reload is only tested.

@@ -38,6 +38,15 @@ pub fn open_backup(tab: BrowserTab, contents: Str) {
   tab.type(css("input[type=file]"), "backup.json")
 }
 
+pub const source_field = css("dialog input:not([type=radio])")
+
+// Answers the form for a new hide.
+pub fn add_to_stock(tab: BrowserTab, source: Str = "Savar lot 9", shade: Str = "Tan") {
+  tab.type(source_field, source)
+  tab.click(shade)
+  tab.click("Add to stock")
+}
+
 // In millimetres, as long as the table hasn't been zoomed or panned.
 pub fn point(tab: BrowserTab, x: Int, y: Int) { tab.point_at(css("#table"), F64(x), F64(y)) }
 
@@ -49,6 +58,23 @@ pub fn stroke(tab: BrowserTab, places: [(Int, Int)]) {
   }
 
   tab.pointer_up()
+}
+
+// Traces an outline by taps, with its ring just where `target` will be once it's closed.
+pub fn close_by_a_tap_under(tab: BrowserTab, target: Str) {
+  others: List<(Int, Int)> = [(2500, 1800), (2500, 400), (500, 400)]
+  for corner in others { stroke(tab, [corner]) }
+  tab.click("Close the outline")
+  (it, table) = (tab.bounding_box(target), tab.bounding_box(css(".table-edge")))
+  tab.click("Back to tracing")
+  for _ in others { tab.click("Take back a point") }
+
+  x = ((it.x + it.width / 2.0 - table.x) * 3000.0 / table.width).to_int_clamped(0, 3000)
+  y = ((it.y + it.height / 2.0 - table.y) * 2200.0 / table.height).to_int_clamped(0, 2200)
+  for (across, down) in [(x, y)] + others + [(x, y)] {
+    tab.finger_down(css("#table"), F64(across), F64(down))
+    tab.finger_up()
+  }
 }
 
 // A pixel is between two and three millimetres.

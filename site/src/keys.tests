@@ -90,6 +90,8 @@ test "a hide is traced by the keys alone" {
   }
 
   tab.press_in("Close the outline", "enter")
+  for key in ["k", "7", "tab", "space", "tab", "tab", "enter"] { tab.press(key) }
+  expect saved(tab).hides[3].source == "k7"
   expect saved(tab).hides[3].outline == box(1490, 1100, 1690, 1250)
 }
 

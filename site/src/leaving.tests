@@ -1,6 +1,6 @@
 // Work that isn't saved yet, and the ways of leaving it.
 import test_tabs { BrowserTab, css }
-import ./driving { open_with, stroke }
+import ./driving { open_with, source_field, stroke }
 import ./rules/fixtures { small_workshop }
 
 with test_tabs
@@ -60,12 +60,21 @@ fn typed_into(screen: Str, field: Str) -> BrowserTab {
   tab
 }
 
-type Work = tracing | new_style | changed_style | customer | source
+fn half_described() -> BrowserTab {
+  tab = open_with(small_workshop())
+  tab.click("Trace a hide")
+  tab.click("Goat")
+  tab.type(source_field, "Natore")
+  tab
+}
+
+type Work = tracing | new_hide | new_style | changed_style | customer | source
 
 test "the browser asks before any unsaved work is closed, and not once it's saved or given up" {
   work = each(Work.all)
   tab = match work {
     :tracing => half_traced()
+    :new_hide => half_described()
     :new_style => half_typed()
     :changed_style => half_typed(start: "Edit Sleeve")
     :customer => typed_into("Order", "Customer")
@@ -74,6 +83,7 @@ test "the browser asks before any unsaved work is closed, and not once it's save
 
   is_left_open = each(true, false)
   if not is_left_open {
+    if work is :new_hide { tab.click("Back to tracing") }
     if work is :customer | :source { tab.press("enter") } else { tab.click("Cancel") }
   }
 

@@ -1,7 +1,7 @@
 // What's left of the workshop after a power cut, and after years of use.
 import json
 import test_tabs { BrowserTab, css, open_tab, wait }
-import ./driving { download_backup, open_with, saved }
+import ./driving { add_to_stock, download_backup, open_with, saved }
 import ./rules/fixtures { lay_sleeve, plain_hide, small_workshop }
 import ./rules/leather { Hide }
 import ./rules/workshop { Workshop }
@@ -55,6 +55,7 @@ fn carry_out(tab: BrowserTab, step: Step) {
     if tab.is_visible(target) and not tab.is_disabled(target) { tab.click(target) }
   }
 
+  if step is :new_hide { add_to_stock(tab) }
   if step is :quantity and tab.is_visible("Bags of Sleeve") {
     tab.type("Bags of Sleeve", "3")
     tab.press("enter")

@@ -1,7 +1,9 @@
 // A serial is stamped in a real bag, so it's never given to another.
 import json
 import test_tabs { BrowserTab, css, open_blank_tab, open_tab, wait }
-import ./driving { download_backup, open_as_saved, open_backup, open_with, saved_file }
+import ./driving {
+  add_to_stock, download_backup, open_as_saved, open_backup, open_with, saved_file,
+}
 import ./rules/fixtures { lay_sleeve, sleeve, small_workshop, ten_bags }
 import ./rules/workshop { Workshop }
 
@@ -30,7 +32,9 @@ fn cut_the_first_tote(tab: BrowserTab) {
 fn cut_a_pouch_after_an_empty_start(tab: BrowserTab) {
   click_all(tab, ["Workshop", "Start an empty workshop", "Replace"])
   tab.reload()
-  click_all(tab, ["Trace a hide", "Cow", "Order"])
+  click_all(tab, ["Trace a hide", "Cow"])
+  add_to_stock(tab)
+  tab.click("Order")
   tab.type("Bags of Teesta pouch", "1")
   tab.press("enter")
   lay_out_the_rest(tab)

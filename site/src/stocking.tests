@@ -1,13 +1,14 @@
 // Every hide has a source and a shade, which are what its bags trace back to.
 import test_tabs { BrowserTab, css }
-import ./driving { open_as_saved, open_with, save_from_another_tab, saved, stroke }
+import ./driving {
+  add_to_stock, close_by_a_tap_under, open_as_saved, open_with, save_from_another_tab, saved,
+  source_field, stroke,
+}
 import ./rules/fixtures { plain_hide, small_workshop, ten_bags }
 import ./rules/leather { Shade }
 import ./sample/sample
 
 with test_tabs
-
-const source_field = css("dialog input:not([type=radio])")
 
 fn trace_four_corners(tab: BrowserTab) {
   for corner in [(500, 400), (2500, 400), (2500, 1800), (500, 1800)] { stroke(tab, [corner]) }
@@ -34,9 +35,7 @@ test "a traced hide goes into stock only with a source and a shade, and backing 
   }
 
   tab.click("Close the outline")
-  tab.type(source_field, "Savar lot 9")
-  tab.click("Tan")
-  tab.click("Add to stock")
+  add_to_stock(tab, source: "Savar lot 9", shade: "Tan")
   hide = saved(tab).hides[1]
   expect (hide.source, hide.shade, hide.outline.corners.size) == ("Savar lot 9", :tan, 4)
   expect tab.texts(css(".racked span")) == ["H-01 Tan"] and tab.value("Source") == "Savar lot 9"
@@ -70,7 +69,7 @@ test "a hide that was saved with no source is still cut, and its source can be f
 }
 
 // `orphaned` is a hide that's traced again, and is removed by another tab meanwhile.
-type Way = button | click_on_the_ring | tap_on_the_ring | drag | typical(Text) | orphaned
+type Way = button | click_on_the_ring | drag | typical(Text) | orphaned
 
 fn close_a_new_outline(tab: BrowserTab, way: Way) {
   for target in [
@@ -86,10 +85,6 @@ fn close_a_new_outline(tab: BrowserTab, way: Way) {
   match way {
     :button | :orphaned => tab.click("Close the outline")
     :click_on_the_ring => stroke(tab, [(500, 400)])
-    :tap_on_the_ring => {
-      tab.finger_down(css("#table"), 500.0, 400.0)
-      tab.finger_up()
-    }
     :drag => stroke(tab, [(500, 400), (2500, 400), (2500, 1800), (500, 1800), (500, 410)])
     :typical(animal) => tab.click(animal)
   }
@@ -100,7 +95,6 @@ test "however a hide comes in, it has just the source and the shade that the cut
   (way, shade): (Way, Shade) = each(
     (:button, :natural),
     (:click_on_the_ring, :honey),
-    (:tap_on_the_ring, :cognac),
     (:drag, :chestnut),
     (:typical("Cow"), :oxblood),
     (:typical("Buffalo"), :espresso),
@@ -119,10 +113,17 @@ test "however a hide comes in, it has just the source and the shade that the cut
   tab.click("Back to tracing")
   expect tab.count(css(".trace")) == 1 and saved(tab).hides.values() == before
   tab.click(if way is :typical(animal) { animal } else { "Close the outline" })
-  tab.type(source_field, " Natore lot 3 ")
-  tab.click(shade.title)
-  tab.click("Add to stock")
+  add_to_stock(tab, source: " Natore lot 3 ", shade: shade.title)
   after = saved(tab).hides.values()
   expect after[..before.size] == before
   expect after[before.size..].map(it => (it.source, it.shade)) == [("Natore lot 3", shade)]
+}
+
+test "a tap on the ring doesn't choose the shade that opens under the finger" {
+  tab = open_with(small_workshop())
+  tab.click("Trace a hide")
+  close_by_a_tap_under(tab, "Tan")
+  expect tab.texts(css("legend")) == ["Shade: not chosen"]
+  tab.tap("Olive")
+  expect tab.texts(css("legend")) == ["Shade: Olive"]
 }

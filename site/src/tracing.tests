@@ -1,6 +1,6 @@
 import codec
 import test_tabs { BrowserTab, becomes_true, css }
-import ./driving { open_with, saved, stroke }
+import ./driving { add_to_stock, open_with, saved, stroke }
 import ./rules/fixtures { small_workshop }
 import ./sample/sample
 
@@ -20,6 +20,7 @@ test "a hide is traced in two strokes, and joins the rack at its true size" {
   stroke(tab, [(500, 500), (1500, 500), (2500, 500)])
   expect tab.count(css(".racked b")) == 0
   stroke(tab, [(2500, 1500), (500, 1500), (500, 510)])
+  add_to_stock(tab)
   expect tab.texts(css(".racked b")) == ["H-01"] and tab.is_visible("About H-01")
   expect is_about(saved(tab).hides[1].outline.area(), 2000 * 1000)
 }
@@ -51,9 +52,11 @@ test "tracing a hide again changes only its outline" {
 test "a removed hide's number isn't given to another" {
   tab = begin_tracing()
   tab.click("Goat")
+  add_to_stock(tab)
   tab.click("Remove hide")
   tab.click("Trace a hide")
   tab.click("Buffalo")
+  add_to_stock(tab)
   expect tab.texts(css(".racked b")) == ["H-02"]
 }
 
@@ -72,6 +75,7 @@ test "a photo is shown at the width that's given, and stays under its hide" {
   expect (photo.width / table.width).is_near(0.6, 0.01)
   expect (photo.height / table.height).is_near(135.0 / 220.0, 0.01)
   stroke(tab, [(200, 200), (1500, 200), (1500, 1200), (200, 1200), (200, 210)])
+  add_to_stock(tab)
   expect tab.is_visible("About H-01") and tab.attribute(css(".backdrop"), "width") == "1800"
   tab.click("Trace a hide")
   expect tab.count(css(".backdrop")) == 0

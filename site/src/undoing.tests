@@ -1,7 +1,7 @@
 // What Undo and Redo mustn't take away by surprise.
 import json
 import test_tabs { BrowserTab, css }
-import ./driving { open_with, save_from_another_tab, saved, stroke }
+import ./driving { add_to_stock, open_with, save_from_another_tab, saved, stroke }
 import ./rules/fixtures { lay_sleeve, small_workshop }
 import ./sample/sample
 
@@ -94,6 +94,7 @@ fn with_a_new_hide() -> BrowserTab {
   tab = open_with(small_workshop())
   tab.click("Trace a hide")
   tab.click("Cow")
+  add_to_stock(tab)
   tab
 }
 
@@ -114,6 +115,7 @@ test "if a hide goes while it's being drawn on, no other is changed and no traci
   click_corners(tab)
   save_from_another_tab(tab, small_workshop())
   stroke(tab, [(900, 700)])
+  if is_tracing { add_to_stock(tab) }
   hides = saved(tab).hides.values()
   expect hides[..2] == small_workshop().hides.values()
   expect hides.size == if is_tracing { 3 } else { 2 }

@@ -1,12 +1,14 @@
+import json
 import time
-import ./fixtures { lay_sleeve, plain_hide, small_workshop }
-import ./leather { Hide }
+import ./fixtures { lay_sleeve, small_workshop }
 import ./plan
 
 // One sleeve is cut, and `name` is both its panels' source and its customer.
 fn csv_with(name: Str) -> List<List<Text>> {
   var shop = small_workshop()
-  shop.replace_hide(1, Hide { ..plain_hide(), source: name })
+
+  // Only a saved hide can have a blank source.
+  shop = json.decode<Workshop>(json.encode(shop).replace(`"Savar lot 1"`, json.quote(name)))
   shop.set_customer(name)
   lay_sleeve(edit shop, 200)
   shop.finish([plan.of(shop).bags[0]], time.Date.of(2027, 1, 8) else panic("that's a date"))

@@ -30,7 +30,7 @@ pub fn bag_tag(serial: Int) -> Text { "B-{serial.zero_pad(4)}" }
 
 expect bag_tag(1) == "B-0001" and bag_tag(10_000) == "B-10000"
 
-pub type Refusal = gone | already_cut | hide_in_record | not_complete
+pub type Refusal = gone | already_cut | hide_in_record | no_source | not_complete
 
 // `cut_for` has the number of each piece that's been cut, and its bag's position in `finished`.
 // `highest_serial` also counts bags that are no longer on record, as after Undo.
@@ -84,7 +84,7 @@ pub type Workshop {
       not hide.source.is_blank() or (old @hides).get(number)?.source == hide.source
     }
   }
-  // A hide that's been cut from keeps its source and its outline.
+  // A hide that's been cut from keeps its outline, and its source if it has one.
   claim every method {
     every id, piece in old @pieces {
       not (old @cut_for).has(id)
@@ -96,8 +96,9 @@ spec fn lists_each_once(bag: Bag) -> Bool {
   every it in bag.pieces { copies(bag.pieces, it.id) <= 1 }
 }
 
-spec fn is_same_skin(a: Hide?, b: Hide?) -> Bool {
-  a?.source == b?.source and a?.outline == b?.outline
+spec fn is_same_skin(now: Hide?, before: Hide?) -> Bool {
+  now?.outline == before?.outline
+    and (now?.source == before?.source or (before is some(it) and it.source.is_blank()))
 }
 
 pub Workshop is Json {
@@ -135,19 +136,26 @@ pub fn Workshop.has_been_cut_from(self, number: Int) -> Bool {
 }
 
 pub fn Workshop.add_hide(edit self, take hide: Hide) -> Int {
+  claim fails == hide.source.is_blank()
+  claim if fails { identical(self, old self) } else { @hides.get(result) == hide }
+
+  if hide.source.is_blank() { fail Refusal.no_source }
   number = @next_hide
   @hides[number] = hide
   @next_hide += 1
   number
 }
 
-// What a bag's record says about a hide can't be changed afterward, though its marks can.
+// What a bag's record says about a hide can't be changed afterward, though its marks can, and a
+// blank source can be filled in.
 pub fn Workshop.replace_hide(edit self, number: Int, take hide: Hide) {
   claim if fails { identical(self, old self) } else { @hides.get(number) == old hide }
 
   before = @hides.get(number) else fail Refusal.gone
-  keeps_record =
-    hide.source == before.source and hide.shade == before.shade and hide.outline == before.outline
+  if hide.source != before.source and hide.source.is_blank() { fail Refusal.no_source }
+  keeps_record = (hide.source == before.source or before.source.is_blank())
+    and hide.shade == before.shade
+    and hide.outline == before.outline
   if not keeps_record and @has_been_cut_from(number) { fail Refusal.hide_in_record }
   @hides[number] = hide
 }

@@ -1,4 +1,6 @@
-import ./fixtures { lay_sleeve, lining, mark, plain_hide, pose, sleeve, small_workshop }
+import ./fixtures {
+  box, lay_sleeve, lining, mark, plain_hide, pose, sleeve, small_workshop, ten_bags,
+}
 import ./pattern { Part }
 
 const today = time.Date.of(2027, 1, 8) else panic("that's a date")
@@ -84,4 +86,21 @@ test "a workshop reads back, unless its records have been tampered with" {
   expect json.try_decode<Workshop>(text.replace(record, "{record},{record}")) is none
   expect json.try_decode<Workshop>(text.replace(`lot 1","shade":"tan"`, `lot 1","shade":"olive"`))
     is none
+}
+
+test "a cut hide's blank source is filled in once, and nothing else of its record changes" {
+  var shop = json.decode<Workshop>(ten_bags)
+  blank = copy shop.hides[2]
+  filled = Hide { ..blank, source: "Savar lot 9" }
+  expect shop.replace_hide(2, Hide { ..filled, shade: :olive }) fails Refusal.hide_in_record
+  expect shop.replace_hide(2, Hide {
+    ..filled,
+    outline: box(0, 0, 900, 900),
+  }) fails Refusal.hide_in_record
+
+  expect shop.replace_hide(2, Hide { ..blank, source: " " }) fails Refusal.no_source
+  shop.replace_hide(2, Hide { ..blank, grade: :b })
+  shop.replace_hide(2, filled)
+  expect shop.replace_hide(2, Hide { ..filled, source: "Lot 8" }) fails Refusal.hide_in_record
+  expect shop.replace_hide(2, blank) fails Refusal.no_source
 }

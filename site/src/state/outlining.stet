@@ -1,7 +1,7 @@
 // Traces the outline of a new hide, or of one that was traced badly.
 import widgets/toasts
 import ../rules/figures { Vec, outline_of }
-import ../rules/leather { Hide, hide_tag }
+import ../rules/leather { Hide, Shade, hide_tag }
 import ../rules/outline { Outline }
 import ../rules/trace { Trace }
 import ../rules/tracing { Animal }
@@ -19,6 +19,10 @@ const least_area = 100 * 100
 
 pub var target: Target? = none
 pub var line = Trace()
+
+// A new hide's outline, while it waits for a source and a shade. The line is kept until then.
+pub var unstocked: Outline? = none
+
 pub live is_under_way = not @line.points.is_empty()
 
 pub fn begin(next: Target) {
@@ -32,7 +36,10 @@ pub fn begin(next: Target) {
 pub fn cancel() {
   if @target is not none { camera.reset() }
   (@target, @line) = (none, Trace())
+  go_back()
 }
+
+pub fn go_back() { @unstocked = none }
 
 pub fn press(at: Vec) { @line.press(at) }
 pub fn drag(to: Vec, reach: F64) { @line.drag(to, reach) }
@@ -55,23 +62,23 @@ pub fn finish() {
     some(:again(number)) if number == rack.number => {
       marking.change_hide(it => it.outline = copy outline)
       photos.give_to(number, outline)
+      cancel()
     }
     // If the hide has gone meanwhile, its tracing is kept as a new one.
-    else => add(outline)
+    else => @unstocked = outline
   }
-
-  cancel()
 }
 
-pub fn add_typical(animal: Animal) {
-  add(animal.outline(u64.wrap(Random.below(1_000_000))))
-  cancel()
+pub fn choose_typical(animal: Animal) {
+  @unstocked = animal.outline(u64.wrap(Random.below(1_000_000)))
 }
 
-fn add(outline: Outline) {
-  hide = Hide { source: "", shade: :natural, grade: :a, stretch: 90, outline, marks: [] }
+pub fn add(source: Text, shade: Shade) {
+  outline = copy @unstocked else return
+  hide = Hide { source, shade, grade: :a, stretch: 90, outline, marks: [] }
   number = store.change(shop => shop.add_hide(copy hide)) else return
   photos.give_to(number, outline)
   rack.show(number)
-  toasts.show("{hide_tag(number)} is in stock. Now choose its shade, and mark it.", kind: :success)
+  cancel()
+  toasts.show("{hide_tag(number)} is in stock. Now mark it.", kind: :success)
 }

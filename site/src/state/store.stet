@@ -101,6 +101,7 @@ table explain(refusal: Refusal) -> Str {
   :gone           => "That's no longer there."
   :already_cut    => "That piece has been cut, so it stays where it is."
   :hide_in_record => "A finished bag traces back to this hide, so its record has to stay."
+  :no_source      => "A hide needs a source, so that its bags can be traced."
   :not_complete   => "That bag isn't complete any more."
 }
 

@@ -28,7 +28,11 @@ pub view HidePanel(number: Int, hide: Hide) {
     <h2>"About {hide_tag(number)}"</h2>
     if @is_on_record {
       <p class="muted">
-        "A finished bag traces back to this hide, so its source, shade and outline are fixed."
+        if hide.source.is_blank() {
+          "A finished bag traces back to this hide, so its shade and outline are fixed. Its source can be filled in once."
+        } else {
+          "A finished bag traces back to this hide, so its source, shade and outline are fixed."
+        }
       </p>
     }
     <Details hide={hide} is_on_record={@is_on_record}/>
@@ -104,24 +108,15 @@ view Details(hide: Hide, is_on_record: Bool) {
       text={hide.source}
       placeholder="Tannery and lot"
       maxlength="80"
-      disabled={is_on_record}
+      disabled={is_on_record and not hide.source.is_blank()}
       on.save={marking.change_hide(it => it.source = value.trim())}
     />
   </label>
-  <fieldset class="shades" disabled={is_on_record}>
-    <legend>"Shade: {hide.shade.title}"</legend>
-    for shade in Shade.all {
-      <input
-        type="radio"
-        name="shade"
-        aria-label={shade.title}
-        data-tip={shade.title}
-        style.background-color={shade.color}
-        checked={hide.shade == shade}
-        on.change={marking.change_hide(it => it.shade = shade)}
-      />
-    }
-  </fieldset>
+  <ShadePicker
+    chosen={hide.shade}
+    disabled={is_on_record}
+    on.choose={marking.change_hide(it => it.shade = value)}
+  />
   <label>
     "Unmarked leather"
     <select value={hide.grade} on.change={marking.change_hide(it => it.grade = value)}>
@@ -135,6 +130,23 @@ view Details(hide: Hide, is_on_record: Bool) {
     angle={hide.stretch}
     on.turn={marking.change_hide(it => it.stretch = angle_of(value))}
   />
+}
+
+pub view ShadePicker(chosen: Shade?, on.choose: Shade, ...fieldset) {
+  <fieldset class="shades" ...>
+    <legend>"Shade: {chosen?.title else "not chosen"}"</legend>
+    for shade in Shade.all {
+      <input
+        type="radio"
+        name="shade"
+        aria-label={shade.title}
+        data-tip={shade.title}
+        style.background-color={shade.color}
+        checked={chosen == shade}
+        on.change={on.choose(shade)}
+      />
+    }
+  </fieldset>
 }
 
 // The arrow follows the slider, and the change is made when it's let go.

@@ -13,6 +13,7 @@ import ./hide_drawing { HideDrawing }
 import ./hide_panel { HidePanel, PutAway }
 import ./hide_rack { NoHides, Rack }
 import ./legend { Legend }
+import ./new_hide { NewHideForm }
 import ./svg { points, rings }
 import ./table { Table }
 import ./trace_drawing { TraceDrawing }
@@ -21,7 +22,8 @@ import ./tracing_stage { Backdrop, TracingPanel, TracingStage }
 pub view HidesScreen() {
   <div class="bench">
     <Rack/>
-    <div class="stage">
+    // A tap that closes an outline mustn't go on to press what has opened under the finger.
+    <div class="stage" on.touchend={if outlining.unstocked is not none { event.prevent_default() }}>
       if outlining.target is some(target) {
         <TracingStage target={target}/>
       } else if rack.number is some(number) and rack.hide is some(hide) {
@@ -43,6 +45,7 @@ pub view HidesScreen() {
       }
     </aside>
   </div>
+  if outlining.unstocked is not none { <NewHideForm/> }
 }
 
 view MarkingStrip() {

@@ -61,7 +61,7 @@ view Origin(number: Int, pieces: List<Accepted>) {
     <figcaption>
       <h3>"{hide_tag(number)} {hide.shade.title}"</h3>
       <p class="muted">
-        if hide.source.is_empty() { "No source was noted." } else { {hide.source} }
+        if hide.source.is_blank() { "No source was noted." } else { {hide.source} }
       </p>
       <ol>
         for it in pieces key it.id { <li>{it.piece.part.name}</li> }

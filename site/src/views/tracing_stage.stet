@@ -117,7 +117,7 @@ pub view TracingPanel(target: Target) {
       <h2>"Or try a typical hide"</h2>
       <div class="typical">
         for animal in Animal.all {
-          <button class="plain racked" on.click={outlining.add_typical(animal)}>
+          <button class="plain racked" on.click={outlining.choose_typical(animal)}>
             <svg viewBox={view_box(table_top, room: -150)} aria-hidden="true">
               <polygon class="small-skin" points={points(animal.outline(1))} fill="#dcb88c"/>
             </svg>
