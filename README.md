@@ -56,6 +56,11 @@ out keeps the tracing. A source of only spaces is blank, and a source can't be b
 that an earlier version saved with a blank source can still be cut. That blank can be filled in once,
 even after a cut, and the records then show it. Only Undo or a backup brings the blank back.
 
+**Tracing again.** The hide's marks are shown meanwhile. If it has any, closing the outline asks whether
+to keep them where they are, clear them all, or go back to tracing. Keeping or clearing is one Undo step
+with the outline. Its pieces stay, and are inspected afresh. Marks never move by themselves, so if the
+new outline is shifted or scaled, clear them and mark the hide again.
+
 Where the brief is silent, these were decided:
 
 - A blemish or poorer leather may lie in a margin. A hole, the hide's edge or another piece may not.

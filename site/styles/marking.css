@@ -29,8 +29,9 @@
 .backdrop { pointer-events: none; opacity: .85 }
 .backdrop img { display: block; width: 100%; max-width: none; height: auto }
 .over-photo .skin, .over-photo .skin-shadow { fill: none }
-.over-photo .zones { opacity: .5 }
-.over-photo .flaw { fill-opacity: .3 }
+.over-photo .zones, .loose-marks .zones { opacity: .5 }
+.over-photo .flaw, .backdrop ~ .loose-marks .flaw { fill-opacity: .3 }
+.marks-question { width: min(32rem, 100%) }
 .typical { display: grid; grid-template-columns: repeat(3, minmax(0, 1fr)); gap: .4rem }
 .typical .racked { width: auto; border-color: var(--border) }
 .racked.new { align-content: center; gap: .25rem; padding-block: .9rem; border: 1px dashed var(--muted-foreground); color: var(--primary-text) }

@@ -5,6 +5,7 @@ import ../rules/leather { Hide, Shade, hide_tag }
 import ../rules/outline { Outline }
 import ../rules/trace { Trace }
 import ../rules/tracing { Animal }
+import ../rules/workshop { Workshop }
 import ./camera
 import ./marking
 import ./photos
@@ -14,16 +15,19 @@ import ./store
 // `again` is for the hide with this number.
 pub type Target = new_hide | again(Int)
 
+// What the cutter has to answer before an outline is saved. The line is kept until then.
+pub type Question = source_and_shade(Outline) | marks(Outline, as_asked: Workshop)
+
 // Anything under a hand's breadth square is a slip of the pointer.
 const least_area = 100 * 100
 
 pub var target: Target? = none
 pub var line = Trace()
-
-// A new hide's outline, while it waits for a source and a shade. The line is kept until then.
-pub var unstocked: Outline? = none
-
+pub var question: Question? = none
 pub live is_under_way = not @line.points.is_empty()
+
+// The hide that's being traced again, as long as it's there.
+pub live original: Hide? = if @target is some(:again(number)) and number == rack.number { rack.hide } else { none }
 
 pub fn begin(next: Target) {
   marking.use(:pick)
@@ -39,7 +43,7 @@ pub fn cancel() {
   go_back()
 }
 
-pub fn go_back() { @unstocked = none }
+pub fn go_back() { @question = none }
 
 pub fn press(at: Vec) { @line.press(at) }
 pub fn drag(to: Vec, reach: F64) { @line.drag(to, reach) }
@@ -58,23 +62,36 @@ pub fn finish() {
     return
   }
 
-  match @target {
-    some(:again(number)) if number == rack.number => {
-      marking.change_hide(it => it.outline = copy outline)
-      photos.give_to(number, outline)
-      cancel()
-    }
-    // If the hide has gone meanwhile, its tracing is kept as a new one.
-    else => @unstocked = outline
+  match @original {
+    // If a hide has gone while it was traced again, its tracing is kept as a new one.
+    none => @question = :source_and_shade(outline)
+    some(hide) if hide.marks.is_empty() => replace_outline(outline, keeps_marks: true)
+    some(_) => @question = :marks(outline, copy store.shop)
   }
 }
 
+pub fn answer_for_marks(keeps_marks: Bool) {
+  some(:marks(outline, as_asked)) = @question.take() else return
+  if store.is_unchanged_since(as_asked) { replace_outline(outline, keeps_marks) }
+}
+
+fn replace_outline(outline: Outline, keeps_marks: Bool) {
+  number = rack.number else return
+  marking.change_hide(it => {
+    it.outline = copy outline
+    if not keeps_marks { it.marks.clear() }
+  })
+
+  photos.give_to(number, outline)
+  cancel()
+}
+
 pub fn choose_typical(animal: Animal) {
-  @unstocked = animal.outline(u64.wrap(Random.below(1_000_000)))
+  @question = :source_and_shade(animal.outline(u64.wrap(Random.below(1_000_000))))
 }
 
 pub fn add(source: Text, shade: Shade) {
-  outline = copy @unstocked else return
+  some(:source_and_shade(outline)) = copy @question else return
   hide = Hide { source, shade, grade: :a, stretch: 90, outline, marks: [] }
   number = store.change(shop => shop.add_hide(copy hide)) else return
   photos.give_to(number, outline)

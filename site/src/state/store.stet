@@ -118,6 +118,11 @@ pub fn confirm(question: Str, detail: Str, accept: Str, is_destructive: Bool = t
     return false
   }
 
+  is_unchanged_since(before)
+}
+
+// If it has changed, this says so.
+pub fn is_unchanged_since(before: Workshop) -> Bool {
   if @shop == before { return true }
   toasts.show("The workshop has changed meanwhile, so nothing was done.", kind: :warning)
   false

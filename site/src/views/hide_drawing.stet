@@ -16,19 +16,31 @@ pub view HideDrawing(hide: Hide) {
   <g clip-path="url(#skin)" style.color={hide.shade.color}>
     for grade in Grade.all if grade.rank < hide.grade.rank { <Zones hide={hide} grade={grade}/> }
     <polygon points={@skin} fill="url(#sheen)"/>
-    for i, mark in hide.marks key i {
-      if mark.kind is :stretchy(line) {
-        <StretchyPatch number={i} area={mark.area} line={line}/>
-      }
-    }
-    for i, mark in hide.marks key i {
-      if mark.kind is :blemish | :hole {
-        <path class="flaw" class.hole={mark.kind is :hole} d={rings(mark.area)}/>
-      }
-    }
+    <PatchesAndFlaws hide={hide}/>
   </g>
   <polygon class="skin-edge" points={@skin}/>
   <GradeLetters hide={hide} covered={layout.covered}/>
+}
+
+// The marks alone, for tracing over. They aren't cut off at the old edge, since a new outline may take in more of them.
+pub view LooseMarks(hide: Hide) {
+  <g class="loose-marks" style.color={hide.shade.color}>
+    for grade in Grade.all { <Zones hide={hide} grade={grade}/> }
+    <PatchesAndFlaws hide={hide}/>
+  </g>
+}
+
+view PatchesAndFlaws(hide: Hide) {
+  for i, mark in hide.marks key i {
+    if mark.kind is :stretchy(line) {
+      <StretchyPatch number={i} area={mark.area} line={line}/>
+    }
+  }
+  for i, mark in hide.marks key i {
+    if mark.kind is :blemish | :hole {
+      <path class="flaw" class.hole={mark.kind is :hole} d={rings(mark.area)}/>
+    }
+  }
 }
 
 view Sheen() {

@@ -13,7 +13,7 @@ import ./hide_drawing { HideDrawing }
 import ./hide_panel { HidePanel, PutAway }
 import ./hide_rack { NoHides, Rack }
 import ./legend { Legend }
-import ./new_hide { NewHideForm }
+import ./outline_questions { MarksQuestion, NewHideForm }
 import ./svg { points, rings }
 import ./table { Table }
 import ./trace_drawing { TraceDrawing }
@@ -23,7 +23,7 @@ pub view HidesScreen() {
   <div class="bench">
     <Rack/>
     // A tap that closes an outline mustn't go on to press what has opened under the finger.
-    <div class="stage" on.touchend={if outlining.unstocked is not none { event.prevent_default() }}>
+    <div class="stage" on.touchend={if outlining.question is not none { event.prevent_default() }}>
       if outlining.target is some(target) {
         <TracingStage target={target}/>
       } else if rack.number is some(number) and rack.hide is some(hide) {
@@ -45,7 +45,8 @@ pub view HidesScreen() {
       }
     </aside>
   </div>
-  if outlining.unstocked is not none { <NewHideForm/> }
+  if outlining.question is some(:source_and_shade(_)) { <NewHideForm/> }
+  if outlining.question is some(:marks(_, _)) { <MarksQuestion/> }
 }
 
 view MarkingStrip() {

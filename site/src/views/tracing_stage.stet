@@ -7,7 +7,7 @@ import ../rules/tracing { Animal }
 import ../state/camera
 import ../state/outlining { Target }
 import ../state/photos { Photo }
-import ../state/rack
+import ./hide_drawing { LooseMarks }
 import ./keep_open { KeepOpen }
 import ./svg { points, view_box }
 import ./table { Table }
@@ -45,8 +45,9 @@ pub view TracingStage(target: Target) {
   >
     if photos.waiting is some(photo) { <Backdrop photo={photo}/> }
     <rect class="table-edge" width={table_top.right} height={table_top.bottom}/>
-    if target is :again(_) and rack.hide is some(hide) {
+    if outlining.original is some(hide) {
       <polygon class="trace-of-piece" points={points(hide.outline)}/>
+      <LooseMarks hide={hide}/>
     }
     <TraceDrawing points={outlining.line.points} pointer={@pointer} reach={@reach}/>
   </Table>

@@ -1,4 +1,4 @@
-// Asks for the source and the shade that a new hide needs before it goes into stock.
+// What's asked once an outline is closed: a new hide's source and shade, or an old one's marks.
 import widgets/dialog
 import ../rules/leather { Shade }
 import ../state/outlining
@@ -35,5 +35,20 @@ pub view NewHideForm() {
         <button class="primary">"Add to stock"</button>
       </footer>
     </form>
+  </dialog.AlertDialog>
+}
+
+// The focus starts on going back, since the key that closed the outline may still be down.
+pub view MarksQuestion() {
+  <dialog.AlertDialog class="marks-question" aria-label="Its marks" on.close={outlining.go_back()}>
+    <h2>"Keep this hide's marks?"</h2>
+    <p>
+      "They stay where they are on the table, and don't move with the outline. If they no longer lie on the real scars and zones, clear them all, and mark the hide again."
+    </p>
+    <footer>
+      <button autofocus on.click={outlining.go_back()}>"Back to tracing"</button>
+      <button on.click={outlining.answer_for_marks(keeps_marks: false)}>"Clear the marks"</button>
+      <button on.click={outlining.answer_for_marks(keeps_marks: true)}>"Keep the marks"</button>
+    </footer>
   </dialog.AlertDialog>
 }
