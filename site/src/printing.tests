@@ -1,11 +1,14 @@
 // The printed sheet, which is what the cutter cuts from.
-import test_tabs { BoundingBox, BrowserTab, css, open_tab }
+import test_tabs { BoundingBox, BrowserTab, css, open_tab, wait }
 import time
 import ./driving { open_with }
-import ./rules/fixtures { box, lay_sleeve, lining, mark, plain_hide, pose, sleeve, small_workshop }
+import ./rules/fixtures {
+  box, lay_sleeve, lining, mark, panel, plain_hide, pose, sleeve, small_workshop,
+}
 import ./rules/leather { Hide }
-import ./rules/pattern { Piece }
+import ./rules/pattern { Part, Piece, Style }
 import ./rules/plan
+import ./rules/tracing { Animal }
 import ./rules/workshop { Workshop }
 
 with test_tabs
@@ -179,4 +182,72 @@ test "a passport is printed alone" {
   expect tab.texts(css("h2, h3")) == ["B-0001 Sleeve", "H-01 Tan", "H-02 Black"]
   expect tab.texts(css(".origins li")) == ["Panel", "Panel", "Lining"]
   expect tab.texts(css("button, table")) == []
+}
+
+const pixels_per_mm = 96.0 / 25.4
+
+// Each row of the list has a number, a part and a bag.
+fn listed(tab: BrowserTab) -> List<List<Text>> {
+  tab.texts(css(".piece-list td")).chunks(3).map(row => row.map(cell => copy cell))
+}
+
+fn counting_to(last: Int) -> List<Text> { List.filled_by(last, i => "{i + 1}") }
+
+// The size of the numbers' type, in pixels on the paper.
+fn number_type(tab: BrowserTab, hide: Hide) -> F64 {
+  size =
+    (tab.attribute(css(".numbers"), "font-size") else "").to_float() else panic("it has no size")
+  size * tab.bounding_box(css("#table .skin")).width / F64(hide.outline.bounds.width())
+}
+
+// No digit covers another. Each number runs along its piece, which lies level or upright, and a
+// digit is under three quarters as high as its type.
+fn expect_numbers_apart(tab: BrowserTab, hide: Hide) {
+  (pieces, high) = (tab.bounding_boxes(css(".piece .cut")), 0.75 * number_type(tab, hide))
+  var inked = List<BoundingBox>()
+  for i, it in tab.bounding_boxes(css(".numbers text")) {
+    ink = if pieces[i].width > pieces[i].height {
+      BoundingBox { ..it, y: it.y + (it.height - high) / 2.0, height: high }
+    } else {
+      BoundingBox { ..it, x: it.x + (it.width - high) / 2.0, width: high }
+    }
+
+    expect not inked.any(other => other.overlaps(ink))
+    inked.push(ink)
+  }
+}
+
+fn lay_out_the_rest(tab: BrowserTab) {
+  tab.click("Lay out the rest")
+  wait(1s)
+}
+
+test "the sample's card slip can be told by its number" {
+  set_time_limit(120s)
+  tab = open_tab("/")
+  lay_out_the_rest(tab)
+  tab.click("Hide H-02")
+  print_on(tab, :a4_upright)
+  expect tab.texts(css(".numbers text")) == counting_to(20)
+  expect listed(tab).map(row => row[0]) == counting_to(20)
+  expect listed(tab).filter(row => row[1] == "Card slip").map(row => row[2]) == ["Teesta pouch 3"]
+  expect_it_fits(tab, :a4_upright)
+}
+
+test "eighty tabs each have a number that can be read, and the list has each bag twice" {
+  set_time_limit(120s)
+  var shop = Workshop()
+  hide = Hide { ..plain_hide(), outline: Animal.cow.outline(7) }
+  _ = shop.add_hide(hide)
+  tabs = Part { ..panel, name: "Tab", length: 60, width: 20, margin: 0, count: 2 }
+  shop.save_style(Style { id: 1, name: "Zip pull", look: :pouch, parts: [tabs] })
+  shop.set_quantity(1, 40)
+  tab = open_with(shop)
+  lay_out_the_rest(tab)
+  print_on(tab, :a4_upright)
+  expect tab.texts(css(".numbers text")) == counting_to(80)
+  expect number_type(tab, hide) >= 2.0 * pixels_per_mm
+  expect_numbers_apart(tab, hide)
+  expect listed(tab).map(row => row[2]).sorted()
+    == List.filled_by(80, i => "Zip pull {i / 2 + 1}").sorted()
 }
