@@ -251,3 +251,91 @@ test "eighty tabs each have a number that can be read, and the list has each bag
   expect listed(tab).map(row => row[2]).sorted()
     == List.filled_by(80, i => "Zip pull {i / 2 + 1}").sorted()
 }
+
+// In the sheet's own words, these are the pieces that aren't cut yet.
+const pieces_under_way: List<List<Text>> = [
+  ["1", "Panel", "Sleeve 2"],
+  ["2", "Panel", "Sleeve 2"],
+  ["3", "Lining", "Sleeve 2"],
+  ["4", "Lining", "Spare"],
+  ["5", "Panel", "Refused"],
+]
+
+test "each uncut piece has its number on it and its bag in the list, which names the hide" {
+  tab = printed(under_way())
+  expect listed(tab) == pieces_under_way and tab.texts(css(".numbers text")) == counting_to(5)
+  expect tab.texts(css(".piece-list thead tr")) == ["H-01 Tan · Savar lot 1", "No. Part Bag"]
+  (lines, words) = (tab.bounding_boxes(css(".piece .cut")), tab.bounding_boxes(css(".piece > g")))
+  for i, number in tab.bounding_boxes(css(".numbers text")) {
+    expect is_inside(number, lines[i]) and not number.overlaps(words[i])
+  }
+
+  tab.set_printing(false)
+  expect tab.texts(css(".numbers text, .piece-list")) == []
+}
+
+test "the numbers start from 1 on each hide, and the list follows a cut" {
+  var shop = small_workshop()
+  for y in [200, 600] { lay_sleeve(edit shop, y) }
+  tab = open_with(shop)
+  tab.click("Hide H-02")
+  tab.set_printing(true)
+  expect listed(tab) == [["1", "Lining", "Sleeve 1"], ["2", "Lining", "Sleeve 2"]]
+  tab.set_printing(false)
+  for target in ["Cut Sleeve 1", "Record as cut"] { tab.click(target) }
+  tab.set_printing(true)
+  expect listed(tab) == [["1", "Lining", "Sleeve 2"]]
+}
+
+test "on any hide and any paper, the type is large enough, and no number is off the sheet" {
+  set_time_limit(120s)
+  outline = each(
+    box(0, 0, 3000, 2200),
+    box(0, 0, 3000, 300),
+    box(900, 0, 1300, 2200),
+    box(900, 100, 1100, 300),
+    Animal.goat.outline(1),
+  )
+  var shop = small_workshop()
+  hide = Hide { ..plain_hide(), outline, source: longest_source }
+  shop.replace_hide(1, hide)
+  least = Part { ..panel, length: 10, width: 10, margin: 0 }
+  for at in [pose(0, 0), pose(1000, 200, angle: 45), pose(3000, 2200, angle: 90)] {
+    _ = shop.lay(Piece { part: least, hide: 1, pose: at })
+  }
+
+  tab = open_with(shop)
+  for paper in Paper.all {
+    print_on(tab, paper)
+    expect_it_fits(tab, paper)
+    expect number_type(tab, hide) >= 2.0 * pixels_per_mm
+    expect tab.texts(css(".numbers text")) == counting_to(3)
+    for number in tab.bounding_boxes(css(".numbers text")) {
+      expect is_inside(number, tab.bounding_box(css("#table")))
+    }
+
+    // A line of type is at most 1.2 times as high as its size.
+    for number in tab.bounding_boxes(css(".piece-list td b")) {
+      expect number.height / 1.2 >= 2.5 * pixels_per_mm
+    }
+  }
+}
+
+test "numbers don't run together on the smallest pieces that README.md gives" {
+  set_time_limit(120s)
+  (outline, length, width) = each(
+    (Animal.goat.outline(1), 17, 10),
+    (Animal.cow.outline(1), 30, 18),
+    (Animal.buffalo.outline(1), 38, 22),
+    (box(0, 0, 3000, 2200), 48, 28),
+  )
+  var shop = small_workshop()
+  hide = Hide { ..plain_hide(), outline }
+  shop.replace_hide(1, hide)
+  part = Part { ..panel, length, width, margin: 0 }
+  for i in 0..20 {
+    _ = shop.lay(Piece { part, hide: 1, pose: pose(1400 + i % 4 * length, 1000 + i / 4 * width) })
+  }
+
+  expect_numbers_apart(printed(shop), hide)
+}
