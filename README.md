@@ -41,6 +41,7 @@ closed on them. A half-drawn zone is dropped at once by Escape, or another tool,
 3. No piece ever belongs to two bags.
 4. Cut never gives out a serial that has been on record in this browser.
 5. No new hide goes into stock without a source and a shade that the cutter gave.
+6. The printed list gives each piece the bag that the page has it in.
 
 **Serials.** Cut gives the number after the highest that has ever been on record here. That includes
 the sample's B-0001, so a first bag of your own is B-0002. Undo, a backup, an empty start, the sample
@@ -61,14 +62,30 @@ to keep them where they are, clear them all, or go back to tracing. Keeping or c
 with the outline. Its pieces stay, and are inspected afresh. Marks never move by themselves, so if the
 new outline is shifted or scaled, clear them and mark the hide again.
 
+**The sheet.** Each uncut piece has a number, from 1 for each hide, in type of at least 2 mm on A4 or
+Letter, with margins of up to 15 mm. Its words stay too if there's room. A list gives each number's
+part and its bag's name, "Spare" or "Refused", in 3.2 mm type. It may run on to more sheets, each of
+which names the hide. Printing fixes no bag and no number, so **print again after any change.**
+
+A number may overhang a tiny piece. Numbers can run together on pieces that are cut smaller than this,
+or on refused ones that overlap or lie far off the hide. From number 100, a piece needs half as much
+length again.
+
+| Hide | Length by width |
+|-|-|
+| A typical goat, 1 m long | 17 by 10 mm |
+| A typical cow, 1.8 m | 30 by 18 mm |
+| A typical buffalo, 2.3 m | 40 by 24 mm |
+| One that fills the table | 48 by 28 mm |
+
 Where the brief is silent, these were decided:
 
 - A blemish or poorer leather may lie in a margin. A hole, the hide's edge or another piece may not.
   Two uncut pieces that overlap are both refused.
 - A margin has its width along every side, and comes to a point at a corner. If that corner is
   sharper than 60°, as on a thin tapered or oval piece, the point is cut off at the margin's width.
-- On the sheet, a piece has its bag's name, "Spare" or "Refused". The form won't give a style
-  another's name, whatever its capitals and spaces, so that a bag's name is its own.
+- The form won't give a style another's name, whatever its capitals and spaces, so that a bag's name
+  is its own.
 - A stroke of Blemish or Hole makes one mark, of the leather within about 6 mm of where the pointer
   went. If its ends are no further apart than a quarter of its length, it's a loop: its ends are
   joined by a straight line, and all that it goes round is marked too, whichever way it went round.
@@ -118,6 +135,9 @@ page is given to draw.
 - **Serials.** The bags that are cut take the numbers after the workshop's highest, in turn. No record
   is above that highest, and no edit lowers it. An earlier version's bags keep their serials as they're
   read. Carrying the highest through Undo, backups, an empty start and a reload is only tested.
+- **The printed list.** It has each of the hide's uncut pieces once, numbered from 1. A piece that's in
+  a bag or is spare has a name that says so, and any other is "Refused". Which number a bag has in its
+  name, and that the sheet draws each number on its own piece, are only tested.
 - **Traceability.** The rows for the table of pieces have each cut piece once, and no other. Each has
   that piece's own bag, order and date, and its own hide's tag, shade and source. No two bags on record
   have one serial number, and no two hides one tag. The CSV has a line for each row, with the same
@@ -152,13 +172,14 @@ signed, so a source, a date or a highest serial that's been changed by hand goes
 - *Lay out the rest* and *Find a place*. They only propose, and their pieces are inspected like any
   other. They're greedy, so they may miss a layout that a cutter would find.
 - The printed sheet, under Chromium's print styles. Each cutting line, face and flaw is measured
-  against the hide, and each label is read back. The whole hide and the legend fit one sheet of A4 or
-  Letter, even if the table was zoomed. Its colors have only been looked at, and never on paper.
+  against the hide, each label is read back, and the type of the numbers and the list is measured. The
+  whole hide and the legend fit one sheet of A4 or Letter, even if the table was zoomed. Its colors, and
+  the hide's name on each sheet of a long list, have only been looked at in a PDF, and never on paper.
 - Saving, through a simulated power cut, a full device and damaged data. By hand, Chromium was killed
   a second after a cut, and was made to refuse a read. If two tabs save at the same moment, the later
   one wins. Each change saves the whole workshop, which takes about 0.6 s with 3,000 bags on record.
-- All else that the page shows and does: the drawings, figures, gestures, forms, Undo, backups, and two
-  tabs at once. The table of pieces and the downloaded CSV are read back cell by cell. The largest
+- All else that the page shows and does: the drawings, figures, gestures, forms, tracing again, Undo,
+  backups, and two tabs at once. The table of pieces and the downloaded CSV are read back cell by cell. The largest
   order that's tested is 60 bags on 20 hides, which takes a few seconds to lay out.
 
 ## The code
@@ -174,4 +195,5 @@ in rules/earlier. An earlier version can't read what this one saves, or its back
 It uses Stet's look, data_table, undo, gestures, uploads, icons, dialog, toasts, tabs, menus, tooltips
 and shortcuts. It leaves extra/zoomable, which takes a drag for panning where this page needs it for
 pieces and tracing, and uses extra/gestures instead. It leaves extra/panes too, since the side columns
-gain nothing from resizing, and become rows on a phone.
+gain nothing from resizing, and become rows on a phone. The printed list is a plain table, since
+data_table's pages, sorting and search have no use on paper, and its head has to name the hide.

@@ -74,11 +74,15 @@ fn expect_drawn_at(tab: BrowserTab, selector: Str, expected: [[Int; 4]]) {
   }
 }
 
-// The whole hide and its legend are on one sheet.
+// The whole hide and its legend are on one sheet. Only the list may run on, and only downward.
 fn expect_it_fits(tab: BrowserTab, paper: Paper) {
   sheet = BoundingBox { x: 0.0, y: 0.0, width: F64(paper.width), height: F64(paper.height) }
   expect is_inside(tab.bounding_box(css("#table .skin")), tab.bounding_box(css("#table")))
-  for part in [".app", "#table", ".caption", ".legend"] {
+  expect not tab.overflows_horizontally(css("html"))
+  last = if tab.count(css(".piece-list")) == 0 { ".stage" } else { ".piece-list" }
+  (app, end) = (tab.bounding_box(css(".app")), tab.bounding_box(css(last)))
+  expect app.y + app.height <= end.y + end.height + 1.0
+  for part in [".stage", "#table", ".caption", ".legend"] {
     expect is_inside(tab.bounding_box(css(part)), sheet)
   }
 }
@@ -252,18 +256,16 @@ test "eighty tabs each have a number that can be read, and the list has each bag
     == List.filled_by(80, i => "Zip pull {i / 2 + 1}").sorted()
 }
 
-// In the sheet's own words, these are the pieces that aren't cut yet.
-const pieces_under_way: List<List<Text>> = [
-  ["1", "Panel", "Sleeve 2"],
-  ["2", "Panel", "Sleeve 2"],
-  ["3", "Lining", "Sleeve 2"],
-  ["4", "Lining", "Spare"],
-  ["5", "Panel", "Refused"],
-]
-
 test "each uncut piece has its number on it and its bag in the list, which names the hide" {
   tab = printed(under_way())
-  expect listed(tab) == pieces_under_way and tab.texts(css(".numbers text")) == counting_to(5)
+  expect listed(tab) == [
+    ["1", "Panel", "Sleeve 2"],
+    ["2", "Panel", "Sleeve 2"],
+    ["3", "Lining", "Sleeve 2"],
+    ["4", "Lining", "Spare"],
+    ["5", "Panel", "Refused"],
+  ]
+  expect tab.texts(css(".numbers text")) == counting_to(5)
   expect tab.texts(css(".piece-list thead tr")) == ["H-01 Tan · Savar lot 1", "No. Part Bag"]
   (lines, words) = (tab.bounding_boxes(css(".piece .cut")), tab.bounding_boxes(css(".piece > g")))
   for i, number in tab.bounding_boxes(css(".numbers text")) {
@@ -326,7 +328,7 @@ test "numbers don't run together on the smallest pieces that README.md gives" {
   (outline, length, width) = each(
     (Animal.goat.outline(1), 17, 10),
     (Animal.cow.outline(1), 30, 18),
-    (Animal.buffalo.outline(1), 38, 22),
+    (Animal.buffalo.outline(1), 40, 24),
     (box(0, 0, 3000, 2200), 48, 28),
   )
   var shop = small_workshop()

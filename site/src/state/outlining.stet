@@ -27,7 +27,11 @@ pub var question: Question? = none
 pub live is_under_way = not @line.points.is_empty()
 
 // The hide that's being traced again, as long as it's there.
-pub live original: Hide? = if @target is some(:again(number)) and number == rack.number { rack.hide } else { none }
+pub live original: Hide? = if @target is some(:again(number)) and number == rack.number {
+  rack.hide
+} else {
+  none
+}
 
 pub fn begin(next: Target) {
   marking.use(:pick)

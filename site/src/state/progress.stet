@@ -5,10 +5,11 @@ import widgets/dialog
 import widgets/toasts
 import ../nesting/nesting { Nester }
 import ../rules/bags { Bag }
+import ../rules/labels
 import ../rules/leather { hide_tag }
-import ../rules/plan { Plan }
-import ../rules/workshop { Workshop, bag_tag }
+import ../rules/workshop { bag_tag }
 import ./layout
+import ./rack
 import ./store
 
 pub live complete = store.current.bags.filter(bag => bag.is_complete())
@@ -20,19 +21,13 @@ pub live refused =
   store.current.findings.keys().filter(id => not store.current.findings[id].is_empty())
 
 // What each accepted piece is for, by its number: its bag's name, or that it's spare.
-pub live purposes = purposes_in(store.shop, store.current)
+pub live purposes = labels.purposes(store.shop, store.current)
 
-fn purposes_in(shop: Workshop, current: Plan) -> Map<Int, Text> {
-  Plan { bags, spare, .. } = current
-  var names = Map<Int, Text>()
-  for it in spare { names[it.id] = "Spare" }
-  for bag in bags {
-    if bag.pieces.is_empty() { continue }
-    number = shop.number_of(bag, bags)
-    for it in bag.pieces { names[it.id] = "{bag.style.name} {number}" }
-  }
-
-  names
+// The printed list for the hide that's on the table.
+pub live listed = if rack.number is some(number) {
+  labels.listed(store.shop, number, @purposes)
+} else {
+  []
 }
 
 var pointed_at: Bag? = none

@@ -22,7 +22,8 @@ pub view HideDrawing(hide: Hide) {
   <GradeLetters hide={hide} covered={layout.covered}/>
 }
 
-// The marks alone, for tracing over. They aren't cut off at the old edge, since a new outline may take in more of them.
+// The marks alone, for tracing over. They aren't cut off at the old edge, since a new outline may
+// take in more of them.
 pub view LooseMarks(hide: Hide) {
   <g class="loose-marks" style.color={hide.shade.color}>
     for grade in Grade.all { <Zones hide={hide} grade={grade}/> }

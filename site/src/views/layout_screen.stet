@@ -13,6 +13,7 @@ import ./inspector { Inspector }
 import ./legend { Legend }
 import ./order_panel { OrderPanel }
 import ./piece_drawing { PieceDrawing, Selection }
+import ./piece_numbers { PieceList, PieceNumbers, number_size }
 import ./table { Table }
 
 pub view LayoutScreen() {
@@ -28,6 +29,9 @@ pub view LayoutScreen() {
         <NoHides/>
       }
     </div>
+    if rack.number is some(number) and rack.hide is some(hide) {
+      <PieceList number={number} hide={hide}/>
+    }
     <aside class="side"><OrderPanel/></aside>
   </div>
 }
@@ -58,6 +62,7 @@ view Hint() {
 
 view LayoutTable(number: Int, hide: Hide) {
   live reach = camera.reach(hide.outline.bounds)
+  live size = number_size(hide)
 
   <Table
     label="Hide {hide_tag(number)} on the table"
@@ -70,7 +75,8 @@ view LayoutTable(number: Int, hide: Hide) {
     on.interrupt={layout.let_go()}
   >
     <HideDrawing hide={hide}/>
-    for shown in layout.on_hide { <PieceDrawing shown={shown}/> }
+    for shown in layout.on_hide { <PieceDrawing shown={shown} number_size={@size}/> }
+    <PieceNumbers hide={hide} size={@size}/>
     if layout.selected is some(shown) { <Selection shown={shown} reach={@reach}/> }
   </Table>
 }

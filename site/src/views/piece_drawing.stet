@@ -6,7 +6,7 @@ import ../state/layout { Shown }
 import ../state/progress
 import ./svg { points, view_box }
 
-pub view PieceDrawing(shown: Shown) {
+pub view PieceDrawing(shown: Shown, number_size: Int) {
   live piece = shown.piece
   live note = if shown.findings.is_empty() {
     progress.purposes.get(shown.id) else ""
@@ -25,6 +25,7 @@ pub view PieceDrawing(shown: Shown) {
       class.refused={not shown.findings.is_empty()}
       class.inside={not @piece.part.is_visible}
       class.dimmed={not progress.spotlit.is_empty() and not progress.spotlit.has(shown.id)}
+      class.crowded={beside_words(@piece.part, @note, number_size) is none}
       role="button"
       tabindex="0"
       aria-label="{@piece.part.name}, piece {shown.id}, {if shown.findings.is_empty() { "accepted" } else { "refused" }}"
@@ -37,14 +38,21 @@ pub view PieceDrawing(shown: Shown) {
   }
 }
 
-// The words run along the piece, and are never upside down. A narrow piece has them on one line.
-view PieceLabel(piece: Piece, text: Str, note: Str = "") {
-  Pose { at, angle } = piece.pose
+// Writing runs along the piece, and is never upside down.
+pub fn along(pose: Pose) -> Int {
+  if 90 < pose.angle <= 270 { pose.angle - 180 } else { pose.angle }
+}
 
-  <g transform="translate({at.x} {at.y}) rotate({if 90 < angle <= 270 { angle - 180 } else { angle }})">
+// A piece that's narrower than this has its words on one line.
+const two_lines = 70
+
+view PieceLabel(piece: Piece, text: Str, note: Str = "") {
+  at = piece.pose.at
+
+  <g transform="translate({at.x} {at.y}) rotate({along(piece.pose)})">
     if note.is_empty() {
       <text font-size={font_size(piece.part, text, 34)}>{text}</text>
-    } else if piece.part.width < 70 {
+    } else if piece.part.width < two_lines {
       <text font-size={font_size(piece.part, "{text} · {note}", 34)}>"{text} · {note}"</text>
     } else {
       <text y="-14" font-size={font_size(piece.part, text, 34)}>{text}</text>
@@ -56,6 +64,27 @@ view PieceLabel(piece: Piece, text: Str, note: Str = "") {
 // The largest size, up to `most`, at which the words fit on the part.
 fn font_size(part: Part, words: Str, most: Int) -> Int {
   min(most, min(part.width * 3 / 4, part.length * 5 / 3 / max(words.char_count(), 1)))
+}
+
+// Where a number in type of this size goes, from the piece's middle: above its words, or before
+// them. It's none if there's no room, and then the number takes their place on paper.
+pub fn beside_words(part: Part, note: Str, size: Int) -> Vec? {
+  // Two lines of words reach this far above the middle.
+  (top, line) = (34, size * 5 / 4)
+  if part.width / 2 + part.margin >= top + line { return Vec { x: 0.0, y: -F64(top + line / 2) } }
+
+  words = if part.width < two_lines {
+    length_of(part, "{part.name} · {note}", 34)
+  } else {
+    max(length_of(part, part.name, 34), length_of(part, note, 24))
+  }
+
+  if (part.length - words) / 2 < size * 3 / 2 { return none }
+  Vec { x: -F64(part.length + words) / 4.0, y: 0.0 }
+}
+
+fn length_of(part: Part, words: Str, most: Int) -> Int {
+  font_size(part, words, most) * words.char_count() * 3 / 5
 }
 
 // Rings the chosen piece and each spot that's wrong with it, and adds the knob that turns it.
