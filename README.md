@@ -179,8 +179,8 @@ signed, so a source, a date or a highest serial that's been changed by hand goes
   a second after a cut, and was made to refuse a read. If two tabs save at the same moment, the later
   one wins. Each change saves the whole workshop, which takes about 0.6 s with 3,000 bags on record.
 - All else that the page shows and does: the drawings, figures, gestures, forms, tracing again, Undo,
-  backups, and two tabs at once. The table of pieces and the downloaded CSV are read back cell by cell. The largest
-  order that's tested is 60 bags on 20 hides, which takes a few seconds to lay out.
+  backups, and two tabs at once. The table of pieces and the downloaded CSV are read back cell by cell.
+  The largest order that's tested is 60 bags on 20 hides, which takes a few seconds to lay out.
 
 ## The code
 
@@ -189,8 +189,8 @@ searches for places, state/ has the page's vars, views/ draws them, and sample/ 
 workshop. The page tests are beside app.stet, and the styles are in site/styles.
 
 The workshop is one of Stet's stored records, and a slot has a second copy of its highest serial. The
-first versions kept the workshop in a slot too, which is still read and never written. Their format is
-in rules/earlier. An earlier version can't read what this one saves, or its backups.
+first versions kept the workshop in a slot too, which is still read and never written. rules/earlier has
+the format that earlier versions saved. They can't read what this one saves, or its backups.
 
 It uses Stet's look, data_table, undo, gestures, uploads, icons, dialog, toasts, tabs, menus, tooltips
 and shortcuts. It leaves extra/zoomable, which takes a drag for panning where this page needs it for

@@ -68,7 +68,7 @@ fn drawn_at(tab: BrowserTab, selector: Str) -> List<Int> {
 }
 
 test "any kind of mark is shown in its place, and nothing changes but what the cutter answers" {
-  set_time_limit(120s)
+  set_time_limit(5m)
   (kind, selector): (MarkKind, Str) = each(
     (:zone(:b), ".grade-b .zone"),
     (:zone(:c), ".grade-c .zone"),

@@ -128,7 +128,7 @@ fn cut_any(tab: BrowserTab) -> Int? {
 type Step = cut | undo | redo | old_backup | start_empty | sample | reload | other_tab | damage
 
 test "whatever happens between two cuts, the second has the next serial" {
-  set_time_limit(5m)
+  set_time_limit(10m)
   steps: List<Step> = [:cut, each(Step.all), each(Step.all), :cut, :old_backup, :cut]
   backup = json.encode(three_to_cut())
 

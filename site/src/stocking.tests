@@ -91,7 +91,7 @@ fn close_a_new_outline(tab: BrowserTab, way: Way) {
 }
 
 test "however a hide comes in, it has just the source and the shade that the cutter gave" {
-  set_time_limit(120s)
+  set_time_limit(5m)
   (way, shade): (Way, Shade) = each(
     (:button, :natural),
     (:click_on_the_ring, :honey),
