@@ -19,9 +19,10 @@ It opens on a sample that's part of the way through an order. **Workshop** start
 2. **Hides.** Trace an outline, by hand or over a photo, and give its source and shade. Draw round its
    poorer zones and stretchy edges, and mark its blemishes and holes.
 3. **Layout.** Click or drag patterns onto a hide, or press *Lay out the rest*. A refused piece turns
-   red, and says why when it's chosen. Print the sheet, and press *Cut* for each complete bag.
-4. **Records.** Each cut bag has a passport that maps its pieces on their hides. The table of pieces
-   can be searched by hide or lot, and downloaded as CSV.
+   red, and says why when it's chosen. Print the sheet, and press *Cut this hide*, or *Cut* for a
+   complete bag. If a piece is spoiled, click its gap and press *Spoiled*.
+4. **Records.** Each bag with a serial has a passport that maps its pieces on their hides. The table of
+   pieces can be searched by hide or lot, and downloaded as CSV.
 
 Press `?` for the keys. They can trace, mark and move the table too.
 
@@ -42,6 +43,28 @@ closed on them. A half-drawn zone is dropped at once by Escape, or another tool,
 4. Cut never gives out a serial that has been on record in this browser.
 5. No new hide goes into stock without a source and a shade that the cutter gave.
 6. The printed list gives each piece the bag that the page has it in.
+7. Once a piece is cut, no edit moves it, changes its bag or drops it from the records, even if it's
+   spoiled.
+8. A bag is called finished only when all its pieces are cut and unspoiled, and the visible ones are of
+   one shade.
+9. Cutting or spoiling takes no uncut piece out of its bag, and renames no bag.
+
+**Cutting.** *Cut this hide* cuts each of the hide's pieces that's in a bag, and leaves the refused and
+spare ones. A bag's own *Cut* needs it complete, and cuts what remains of it. Each piece has its own
+date. A bag gets its serial with its first cut piece, and several take theirs in the order that the page
+lists them. It's *finished* once all its pieces are cut and unspoiled, and *open* until then.
+
+**Open bags.** An open bag's visible pieces have the shade of its unspoiled, cut, visible ones, if it has
+any. A newly laid piece goes to an open bag that's missing it before any other, lowest serial first, and
+*Lay out the rest* serves open bags first. An open bag counts toward its order. It stays, with its own
+order, customer and patterns, whatever becomes of the quantity, the style or the order. One from an
+earlier order is named by its serial. Rule 9 and open bags come before completing as many bags as
+possible.
+
+**Spoiled and Give up.** A spoiled piece stays in its bag's record with the date, and its leather stays
+used. Its bag is then missing that part, and is open again under the same serial. Giving up an open bag
+frees its uncut pieces and spoils its cut ones. It stays in Records, takes no more pieces, and no longer
+counts toward its order.
 
 **Serials.** Cut gives the number after the highest that has ever been on record here. That includes
 the sample's B-0001, so a first bag of your own is B-0002. Undo, a backup, an empty start, the sample
@@ -100,10 +123,10 @@ Where the brief is silent, these were decided:
   or to give, may be 15° off. It has to suit every patch that it touches, and the hide's own line
   too unless it's wholly inside one patch.
 - There are ten shades, and hides of the same shade match. An order doesn't ask for a shade.
-- Until a bag is cut, its pieces are grouped afresh after each change. Once it's cut, its pieces are
-  fixed, and so are its hides' shade, outline and any source that they have. Such a hide is put away,
-  and not removed.
-- Undo can take back a cut, after asking. Opening a backup or starting empty replaces the records too,
+- Uncut pieces may be grouped afresh after any change but a cut or a spoiled piece. Once a piece is cut
+  it's fixed, and so are its hide's shade, outline and any source. Such a hide is put away, and not
+  removed.
+- Undo can take back a cut piece, after asking. Opening a backup or starting empty replaces the records too,
   after asking.
 - The table is 3 by 2.2 m, and is judged by the millimetre. An outline covers a millimetre square if
   it goes round that square's middle.
