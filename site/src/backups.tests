@@ -29,8 +29,8 @@ test "a file that isn't a sound backup changes nothing" {
 
 test "a backup whose records don't add up isn't opened" {
   shop = sample.first_visit
-  (bag, text) = (shop.finished[0].bag, json.encode(shop))
-  with_a_piece_twice = text.replace(json.encode(bag.pieces[1]), json.encode(bag.pieces[0]))
+  (cuts, text) = (shop.records[0].cuts, json.encode(shop))
+  with_a_piece_twice = text.replace(json.encode(cuts[1]), json.encode(cuts[0]))
   with_a_piece_in_no_bag = text.replace(`"cut_for":[`, `"cut_for":[[5,0],`)
   with_an_id_twice =
     text.replace(`"id":2,"name":"Meghna satchel"`, `"id":1,"name":"Meghna satchel"`)

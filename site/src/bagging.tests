@@ -85,7 +85,7 @@ test "two tabs can't cut the same bag" {
   first.click("Record as cut")
   second.click("Record as cut")
   expect second.is_visible("That bag isn't complete any more.")
-  expect saved(second).finished.size == 1
+  expect saved(second).records.size == 1
 }
 
 test "the rest of an order is laid out and cut" {

@@ -119,10 +119,10 @@ test "what couldn't be saved is in the backup, and is saved with the next change
   tab = open_with(with_one_laid())
   tab.set_storage_full(true)
   cut_a_bag(tab)
-  expect json.decode<Workshop>(download_backup(tab)).finished.size == 1
+  expect json.decode<Workshop>(download_backup(tab)).records.size == 1
   tab.set_storage_full(false)
   carry_out(tab, :quantity)
-  expect not is_warned(tab) and saved(tab).finished.size == 1
+  expect not is_warned(tab) and saved(tab).records.size == 1
   tab.reload()
   expect tab.browser_messages() == []
 }

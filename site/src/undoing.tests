@@ -22,7 +22,7 @@ test "one Undo too many doesn't take a cut bag off the record" {
   tab.click("Put away")
   tab.press("ctrl+z")
   tab.press("ctrl+z")
-  expect saved(tab).in_stock() == [1, 2] and saved(tab).finished.size == 1
+  expect saved(tab).in_stock() == [1, 2] and saved(tab).records.size == 1
 }
 
 // Each way that the records can differ from one step to the next.
@@ -58,7 +58,7 @@ test "whatever came before, no record goes unless the cutter agrees" {
       expect saved(tab) == before
     }
 
-    expect saved(tab).finished.starts_with(before.finished)
+    expect saved(tab).records.starts_with(before.records)
   }
 }
 
@@ -69,7 +69,7 @@ test "saying no leaves Undo and Redo as they were" {
   for target in ["Undo", "Undo", "Cancel", "Redo"] { tab.click(target) }
   expect saved(tab).in_stock() == [2] and tab.is_disabled("Redo")
   for target in ["Undo", "Undo", "Take off the record"] { tab.click(target) }
-  expect saved(tab).finished.is_empty() and tab.is_disabled("Undo")
+  expect saved(tab).records.is_empty() and tab.is_disabled("Undo")
 }
 
 fn click_corners(tab: BrowserTab) {

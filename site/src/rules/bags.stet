@@ -26,15 +26,35 @@ pub type Bag { pub readonly style: Style, pub readonly pieces: List<Accepted> }
 
 pub Bag is Json
 
+// These pieces could be a bag of this style, though it may be short of some.
+pub spec fn fit_together(style: Style, pieces: [Accepted]) -> Bool {
+  every a in pieces {
+    style.parts.has(a.piece.part)
+      and pieces.count(other => other.piece.part == a.piece.part) <= a.piece.part.count
+      and every b in pieces {
+        not (a.is_visible() and b.is_visible()) or a.shade == b.shade
+      }
+  }
+}
+
+pub spec fn is_whole(style: Style, pieces: [Accepted]) -> Bool {
+  style.parts.size > 0
+    and every part in style.parts { pieces.count(it => it.piece.part == part) == part.count }
+}
+
+pub fn Bag.of(style: Style, take pieces: List<Accepted>) -> Bag {
+  proved require fit_together(style, pieces)
+
+  Bag { style, pieces }
+}
+
 // It's none until the bag has a visible piece.
 pub fn Bag.shade(self) -> Shade? { @pieces.first_where(it => it.is_visible())?.shade }
 
 pub fn Bag.count_of(self, part: Part) -> Int { @pieces.count(it => it.piece.part == part) }
 
 pub fn Bag.is_complete(self) -> Bool {
-  claim result
-    == (@style.parts.size > 0
-      and every part in @style.parts { @pieces.count(it => it.piece.part == part) == part.count })
+  claim result == is_whole(@style, @pieces)
 
   not @style.parts.is_empty() and @missing().is_empty()
 }

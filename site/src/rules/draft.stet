@@ -82,7 +82,7 @@ fn as_read(name: Str) -> Text { unicode.name_key(name).words().list().join(" ") 
 pub fn StyleDraft.style(self, shop: Workshop) -> Style {
   require @problem(shop.styles) is none
 
-  known = shop.styles + shop.finished.map(record => record.bag.style)
+  known = shop.styles + shop.records.map(record => record.style)
   last_style = known.map(style => style.id).max() else 0
   part_ids =
     known.flat_map(style => style.parts.map(part => part.id)) + @parts.filter_map(part => part.id)

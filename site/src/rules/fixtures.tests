@@ -69,3 +69,9 @@ pub fn lay_sleeve(edit shop: Workshop, y: Mm) {
 // wallets were cut from hide 1, and the tenth from hide 2, which has no source. One more is laid
 // there.
 pub const ten_bags: Str = embed "golden/ten_bags.json"
+
+// The page saved these when it could only cut whole bags, so don't write them afresh. They're the
+// sample with all ten bags cut, as B-0001 and B-0004 to B-0012, and its CSV after the byte order
+// mark.
+pub const sample_cut: Str = embed "golden/sample_cut.json"
+pub const sample_cut_csv: Str = embed "golden/sample_cut.csv"

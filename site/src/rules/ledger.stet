@@ -1,11 +1,11 @@
 // The record of every piece that's been cut, as rows for a table or a spreadsheet.
 import csv
 import fields
-import ./bags { copies }
 import ./leather { hide_tag }
-import ./workshop { Workshop, bag_tag }
+import ./record { bag_tag }
+import ./workshop { Workshop }
 
-// `position` is the bag's among the finished ones.
+// `position` is the bag's among the records.
 pub data Entry {
   id: Int,
   position: Int,
@@ -26,13 +26,12 @@ pub Entry is fields.Fields
 // This starts from the piece's number, where `entries` starts from the bags.
 spec fn traces_its_piece(shop: Workshop, row: Entry) -> Bool {
   shop.cut_for.get(row.id) == row.position
-    and shop.finished.get(row.position) is some(record)
-    and record.bag.pieces.any(it => it.id == row.id)
+    and shop.records.get(row.position) is some(record)
+    and (any cut in record.cuts { cut.id == row.id and row.date == "{cut.date}" })
     and row.bag == bag_tag(record.serial)
-    and row.style == record.bag.style.name
+    and row.style == record.style.name
     and row.order == record.order
     and row.customer == record.customer
-    and row.date == "{record.date}"
     and shop.pieces.get(row.id) is some(piece)
     and row.piece == piece.part.name
     and row.hide == hide_tag(piece.hide)
@@ -51,30 +50,30 @@ pub fn entries(shop: Workshop) -> List<Entry> {
   claim every row in result { traces_its_piece(shop, row) }
 
   var rows = List<Entry>()
-  for position, record in shop.finished {
+  for position, record in shop.records {
     invariant every id: Int {
       rows.count(row => row.id == id) == Int(was_cut_before(shop, id, position))
     }
 
-    for at, it in record.bag.pieces {
+    for at, it in record.cuts {
       invariant every row in rows { traces_its_piece(shop, row) }
       invariant every id: Int {
         rows.count(row => row.id == id)
-          == Int(was_cut_before(shop, id, position)) + copies(record.bag.pieces[..at], id)
+          == Int(was_cut_before(shop, id, position)) + record.cuts[..at].count(cut => cut.id == id)
       }
 
       rows.push(Entry {
         id: it.id,
         position,
         bag: bag_tag(record.serial),
-        style: record.bag.style.name,
+        style: record.style.name,
         piece: it.piece.part.name,
         hide: hide_tag(it.piece.hide),
         shade: it.shade.title,
         source: shop.hides[it.piece.hide].source,
         order: record.order,
         customer: record.customer,
-        date: "{record.date}",
+        date: "{it.date}",
       })
     }
   }

@@ -1,6 +1,6 @@
 import json
 import time
-import ./fixtures { lay_sleeve, small_workshop }
+import ./fixtures { lay_sleeve, sample_cut, sample_cut_csv, small_workshop }
 import ./plan
 
 // One sleeve is cut, and `name` is both its panels' source and its customer.
@@ -26,4 +26,10 @@ test "a spreadsheet can't take a lot for a number, a date or a formula" {
   name = each("007", "3-4", "1E5", "=A1")
   row = csv_with(name)[1]
   expect row[5] == "'{name}" and row[7] == "'{name}"
+}
+
+test "ten bags that an earlier version cut are ten finished bags, with the same CSV" {
+  shop = json.decode<Workshop>(sample_cut)
+  expect shop.records.map(record => record.status.title) == List.filled(10, "Finished")
+  expect as_csv(entries(shop)) == byte_order_mark + sample_cut_csv
 }

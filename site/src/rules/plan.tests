@@ -61,7 +61,7 @@ test "as many of each style are completed as the sound pieces allow" (
 fn bag_names(shop: Workshop) -> Map<Int, (Text, Int)> {
   planned = of(shop).bags
   numbered = planned.map(bag => (bag, shop.number_of(bag, planned)))
-    + shop.finished.map(record => (record.bag, record.number))
+    + shop.records.map(record => (record.bag(), record.number))
   var names = Map<Int, (Text, Int)>()
   for (bag, number) in numbered {
     for it in bag.pieces { names[it.id] = (bag.style.name, number) }

@@ -8,6 +8,7 @@ import ./fixtures {
 import ./leather { Hide }
 import ./pattern { Part, Piece, Style }
 import ./plan
+import ./record { Cut, Status }
 import ./workshop { Order, Workshop }
 
 const wallet = Style { id: 4, name: "Wallet", look: :pouch, parts: [Part { ..panel, id: 7 }] }
@@ -35,23 +36,33 @@ test "a backup from an earlier version still opens" {
   expect json.try_decode<Workshop>(first_format) == well_used()
 }
 
-// A backup's fields without any of its rules, so that a test can break them. The optional ones
-// aren't in an earlier version's.
+// A backup's fields without any of its rules, so that a test can break them.
 data Backup is Json {
-  stet_version: Int?,
+  stet_version: Int,
   hides: Map<Int, Hide>,
   styles: List<Style>,
   order: Order,
   pieces: Map<Int, Piece>,
   cut_for: Map<Int, Int>,
-  finished: List<Record>,
-  highest_serial: Int?,
+  records: List<LooseRecord>,
+  highest_serial: Int,
   next_hide: Int,
   next_piece: Int,
 }
 
-data Record {
-  serial: Int?,
+data LooseRecord is Json {
+  serial: Int,
+  status: Status,
+  style: Style,
+  cuts: List<Cut>,
+  number: Int,
+  order: Int,
+  customer: Text,
+}
+
+// A record as earlier versions wrote it. The first had no use for its serial.
+data WholeBag is Json {
+  serial: Int,
   bag: LooseBag,
   number: Int,
   order: Int,
@@ -61,21 +72,34 @@ data Record {
 
 data LooseBag { style: Style, pieces: List<Accepted> }
 
-// Pieces 1 and 2 are the cut sleeve's panels, 3 is its lining, and 4 is the wallet's.
-fn opens_after(tamper: fn(edit Backup)) -> Bool {
-  opens_changed(each(json.encode(well_used()), first_format), tamper)
+fn Backup.in_format(self, version: Int) -> Text {
+  text = json.encode(Backup { ..self, stet_version: version })
+  if version == 3 { return text }
+  finished = @records.map(it => WholeBag {
+    serial: it.serial,
+    bag: LooseBag { style: it.style, pieces: it.cuts.map(cut => cut.accepted()) },
+    number: it.number,
+    order: it.order,
+    customer: it.customer,
+    date: it.cuts[0].date,
+  })
+
+  text.replace("\"records\":{json.encode(@records)}", "\"finished\":{json.encode(finished)}")
 }
 
-fn opens_changed(text: Str, tamper: fn(edit Backup)) -> Bool {
-  var backup = json.decode<Backup>(text)
+// Pieces 1 and 2 are the cut sleeve's panels, 3 is its lining, and 4 is the wallet's.
+fn opens_after(tamper: fn(edit Backup)) -> Bool { opens_changed(well_used(), each(1..=3), tamper) }
+
+fn opens_changed(shop: Workshop, version: Int, tamper: fn(edit Backup)) -> Bool {
+  var backup = json.decode<Backup>(json.encode(shop))
   tamper(edit backup)
-  json.try_decode<Workshop>(json.encode(backup)) is not none
+  json.try_decode<Workshop>(backup.in_format(version)) is not none
 }
 
 fn Backup.add_to_the_bag(edit self, part: Part) {
   @pieces[4].part = part
   @cut_for[4] = 0
-  @finished[0].bag.pieces.push(Accepted { id: 4, piece: @pieces[4], shade: :tan })
+  @records[0].cuts.push(Cut { ..@records[0].cuts[0], id: 4, piece: @pieces[4] })
 }
 
 test "a backup opens after a change that breaks no rule" {
@@ -85,14 +109,14 @@ test "a backup opens after a change that breaks no rule" {
 test "a recorded bag can't list one piece in place of two" {
   is_other_still_cut = each(true, false)
   expect not opens_after(it => {
-    it.finished[0].bag.pieces[1] = copy it.finished[0].bag.pieces[0]
+    it.records[0].cuts[1] = copy it.records[0].cuts[0]
     if not is_other_still_cut { it.cut_for.swap_remove(2) }
   })
 }
 
-test "a recorded bag can't be short of a piece" {
+test "a finished bag can't be short of a piece" {
   expect not opens_after(it => {
-    it.finished[0].bag.pieces.pop()
+    it.records[0].cuts.pop()
     it.cut_for.swap_remove(3)
   })
 }
@@ -105,14 +129,14 @@ test "a recorded bag can't have a piece too many, or one of another style" {
 test "a recorded bag can't mix shades, even if its hides agree with it" {
   expect not opens_after(it => {
     it.pieces[2].hide = 2
-    it.finished[0].bag.pieces[1] = Accepted { id: 2, piece: it.pieces[2], shade: :black }
+    it.records[0].cuts[1] = Cut { ..it.records[0].cuts[1], piece: it.pieces[2], shade: :black }
   })
 }
 
 test "a cut piece has to be in the bag that it was cut for" {
   position = each(-1, 0, 1)
   expect not opens_after(it => it.cut_for[4] = position)
-  expect not opens_after(it => it.finished.clear())
+  expect not opens_after(it => it.records.clear())
 }
 
 test "a recorded piece has to be cut, where it was, on a hide that's still there" {
@@ -122,7 +146,7 @@ test "a recorded piece has to be cut, where it was, on a hide that's still there
 }
 
 test "a bag can't have been cut for an order that hasn't begun" {
-  expect not opens_after(it => it.finished[0].order = 3)
+  expect not opens_after(it => it.records[0].order = 3)
 }
 
 test "two styles can't have one id" {
@@ -139,7 +163,7 @@ test "hides and pieces are numbered from 1, and no number comes round again" {
 }
 
 test "serials may have gaps, but have to rise, from 1 to no more than the highest" {
-  text = json.encode(json.decode<Workshop>(ten_bags))
+  shop = json.decode<Workshop>(ten_bags)
   (position, serial, highest, opens) = each(
     (9, 25, 25, true),
     (9, 10, 25, true),
@@ -149,7 +173,8 @@ test "serials may have gaps, but have to rise, from 1 to no more than the highes
     (0, 0, 10, false),
   )
   expect opens == opens_changed(
-    text,
-    it => (it.finished[position].serial, it.highest_serial) = (serial, highest),
+    shop,
+    each(2, 3),
+    it => (it.records[position].serial, it.highest_serial) = (serial, highest),
   )
 }

@@ -1,10 +1,11 @@
-// All that the page saves: the hides, the patterns, the order, the pieces and the finished bags.
+// All that the page saves: the hides, the patterns, the order, the pieces and the bags' records.
 import json { Json }
 import time
 import ./bags { Bag, copies }
 import ./leather { Hide }
 import ./pattern { Part, Piece, Pose, Style }
 import ./plan
+import ./record { Cut, Record }
 
 part earlier/workshop
 part proofs/workshop
@@ -14,25 +15,9 @@ pub type Quantity = Int where 0 <= it <= 99, "Order from 0 to 99."
 // `quantities` goes by the style's id.
 pub data Order { number: Int, customer: Text, quantities: Map<Int, Quantity> }
 
-// The record of a bag whose pieces have been cut. `number` is which of its style it was in the
-// order.
-pub data Finished is Json {
-  serial: Int,
-  bag: Bag,
-  number: Int,
-  order: Int,
-  customer: Text,
-  date: time.Date,
-}
-
-// What's stamped in the bag with this serial.
-pub fn bag_tag(serial: Int) -> Text { "B-{serial.zero_pad(4)}" }
-
-expect bag_tag(1) == "B-0001" and bag_tag(10_000) == "B-10000"
-
 pub type Refusal = gone | already_cut | hide_in_record | no_source | not_complete
 
-// `cut_for` has the number of each piece that's been cut, and its bag's position in `finished`.
+// `cut_for` has the number of each piece that's been cut, and its bag's position in `records`.
 // `highest_serial` also counts bags that are no longer on record, as after Undo.
 // No field has a default, or any JSON object would read as an empty workshop.
 pub type Workshop {
@@ -41,7 +26,7 @@ pub type Workshop {
   pub readonly order: Order,
   pub readonly pieces: Map<Int, Piece>,
   pub readonly cut_for: Map<Int, Int>,
-  pub readonly finished: List<Finished>,
+  pub readonly records: List<Record>,
   pub readonly highest_serial: Int,
   next_hide: Int,
   next_piece: Int,
@@ -57,26 +42,24 @@ pub type Workshop {
   }
   // Every cut piece is in the bag that it was cut for.
   claim every id, position in @cut_for {
-    @pieces.has(id) and 0 <= position < @finished.size and holds(@finished[position].bag, id)
+    @pieces.has(id) and 0 <= position < @records.size and @records[position].holds(id)
   }
-  // A finished bag lists no piece twice, and can't count toward an order that's still to come.
-  claim every record in @finished {
-    lists_each_once(record.bag) and record.order <= @order.number
-  }
-  // A finished bag is complete. Each of its pieces was cut for that bag alone, is still where it
-  // was cut, and comes from a hide of the recorded shade.
-  claim every position, record in @finished {
-    record.bag.is_complete() and every it in record.bag.pieces {
-      @cut_for.get(it.id) == position
-        and @pieces.get(it.id) == it.piece
-        and @hides.get(it.piece.hide)?.shade == it.shade
+  // A bag can't count toward an order that's still to come.
+  claim every record in @records { record.order <= @order.number }
+  // Each of a bag's pieces was cut for that bag alone, is still where it was cut, and comes from a
+  // hide of the recorded shade. That goes for spoiled ones too.
+  claim every position, record in @records {
+    every cut in record.cuts {
+      @cut_for.get(cut.id) == position
+        and @pieces.get(cut.id) == cut.piece
+        and @hides.get(cut.piece.hide)?.shade == cut.shade
     }
   }
   // Serials rise from one record to the next, and none is above the highest.
-  claim every i in 1..@finished.size { @finished[i - 1].serial < @finished[i].serial }
-  claim @highest_serial >= 0 and every record in @finished { 1 <= record.serial <= @highest_serial }
+  claim every i in 1..@records.size { @records[i - 1].serial < @records[i].serial }
+  claim @highest_serial >= 0 and every record in @records { 1 <= record.serial <= @highest_serial }
   // Records are only ever added, and the highest serial never falls.
-  claim every method { (old @finished).is_prefix_of(@finished) }
+  claim every method { (old @records).is_prefix_of(@records) }
   claim every method { @highest_serial >= old @highest_serial }
   // No hide comes in without a source, or loses it. Only an earlier version's can have none.
   claim every method {
@@ -103,8 +86,8 @@ spec fn is_same_skin(now: Hide?, before: Hide?) -> Bool {
 
 pub Workshop is Json {
   is_saved = true
-  version = 2
-  fn upgrade(take old: WorkshopV1) -> Workshop { with_serials(old) }
+  version = 3
+  fn upgrade(take old: WorkshopV2) -> Workshop { with_dated_pieces(old) }
 }
 
 pub fn Workshop.new() -> Workshop {
@@ -114,7 +97,7 @@ pub fn Workshop.new() -> Workshop {
     order: Order { number: 1, customer: "", quantities: Map() },
     pieces: Map(),
     cut_for: Map(),
-    finished: [],
+    records: [],
     highest_serial: 0,
     next_hide: 1,
     next_piece: 1,
@@ -168,8 +151,8 @@ pub fn Workshop.remove_hide(edit self, number: Int) {
     @clear_hide(number)
   } else {
     // So no record loses its hide.
-    prove every record in @finished {
-      every it in record.bag.pieces { it.piece.hide != number }
+    prove every record in @records {
+      every cut in record.cuts { cut.piece.hide != number }
     }
 
     @pieces.retain((_, piece) => piece.hide != number)
@@ -226,7 +209,7 @@ pub fn Workshop.remove_style(edit self, id: Int) {
 fn Workshop.follow_patterns(edit self, changed: [Part]) {
   parts = @styles.flat_map(style => style.parts)
   for id in @pieces.keys() {
-    invariant @finished == old @finished
+    invariant @records == old @records
 
     piece = @pieces.get(id) else continue
     if @is_cut(id) or parts.has(piece.part) { continue }
@@ -253,7 +236,7 @@ pub fn Workshop.ordered(self, style_id: Int) -> Quantity { @order.quantities.get
 
 // How many bags of a style have been finished for this order.
 pub fn Workshop.made(self, style_id: Int) -> Int {
-  @finished.count(record => record.order == @order.number and record.bag.style.id == style_id)
+  @records.count(record => record.order == @order.number and record.style.id == style_id)
 }
 
 pub fn Workshop.left_to_make(self, style_id: Int) -> Size {
@@ -264,10 +247,8 @@ pub fn Workshop.left_to_make(self, style_id: Int) -> Size {
 // doesn't rename the first, and a printed sheet stays true.
 pub fn Workshop.number_of(self, bag: Bag, planned: [Bag]) -> Int {
   var used = Set<Int>()
-  for record in @finished {
-    if record.order == @order.number and record.bag.style.id == bag.style.id {
-      used.add(record.number)
-    }
+  for record in @records {
+    if record.order == @order.number and record.style.id == bag.style.id { used.add(record.number) }
   }
 
   position = planned.find(bag) else panic("the bag is one of the plan's")
@@ -284,21 +265,21 @@ pub fn Workshop.number_of(self, bag: Bag, planned: [Bag]) -> Int {
 pub fn Workshop.finish(edit self, bags: [Bag], date: time.Date) {
   claim if fails { identical(self, old self) }
   claim if succeeds {
-    @finished.map(record => record.bag) == (old @finished).map(record => record.bag) + bags
+    @records.map(record => record.bag()) == (old @records).map(record => record.bag()) + bags
       and every bag in bags {
         every it in bag.pieces { plan.is_ready(old self, it) }
       }
   }
 
   // Each is recorded for the present order and its customer, on this date.
-  claim every position in old @finished.size..@finished.size {
-    is_stamped(@finished[position], old @order, date)
+  claim every position in old @records.size..@records.size {
+    is_stamped(@records[position], old @order, date)
   }
 
   // They take the serials after the highest, in turn, so none has one that's been on record.
   claim if succeeds { @highest_serial == old @highest_serial + bags.size }
-  claim every position in old @finished.size..@finished.size {
-    @finished[position].serial == old @highest_serial + 1 + position - old @finished.size
+  claim every position in old @records.size..@records.size {
+    @records[position].serial == old @highest_serial + 1 + position - old @records.size
   }
 
   // It refuses no bags that the plan has completed.
@@ -314,8 +295,8 @@ pub fn Workshop.finish(edit self, bags: [Bag], date: time.Date) {
     }
 
     invariant identical(next.order, @order)
-    invariant every position in @finished.size..next.finished.size {
-      is_stamped(next.finished[position], @order, date)
+    invariant every position in @records.size..next.records.size {
+      is_stamped(next.records[position], @order, date)
     }
 
     next.record(bag, @number_of(bag, planned), date)
@@ -324,8 +305,10 @@ pub fn Workshop.finish(edit self, bags: [Bag], date: time.Date) {
   self = next
 }
 
-spec fn is_stamped(record: Finished, order: Order, date: time.Date) -> Bool {
-  record.order == order.number and record.customer == order.customer and record.date == date
+spec fn is_stamped(record: Record, order: Order, date: time.Date) -> Bool {
+  record.order == order.number
+    and record.customer == order.customer
+    and every cut in record.cuts { cut.date == date }
 }
 
 spec fn are_ready_to_cut(bags: [Bag], planned: [Bag]) -> Bool {
@@ -343,20 +326,13 @@ fn Workshop.is_on_the_table(self, bag: Bag) -> Bool {
 fn Workshop.record(edit self, bag: Bag, number: Int, date: time.Date) {
   proved require lists_each_once(bag)
   claim if succeeds {
-    @finished.size == old @finished.size + 1 and @finished.last()?.bag == bag
+    @records.size == old @records.size + 1 and @records.last()?.bag() == bag
   }
 
   if not @is_on_the_table(bag) or not bag.is_complete() { fail Refusal.not_complete }
-  note_cut(edit @cut_for, bag, @finished.size)
+  note_cut(edit @cut_for, bag, @records.size)
   @highest_serial += 1
-  @finished.push(Finished {
-    serial: @highest_serial,
-    bag,
-    number,
-    order: @order.number,
-    customer: @order.customer,
-    date,
-  })
+  @records.push(Record(@highest_serial, bag, number, @order.number, @order.customer, date))
 }
 
 fn note_cut(edit cut_for: Map<Int, Int>, bag: Bag, position: Int) {
@@ -371,20 +347,20 @@ fn note_cut(edit cut_for: Map<Int, Int>, bag: Bag, position: Int) {
 // The brief's last rule, over the finished bags and the planned ones together. That the planned
 // bags share nothing among themselves is a claim of `plan.of`.
 pub proof fn no_piece_is_in_two_bags(shop: Workshop, id: Int) {
-  claim every i, a in shop.finished {
-    every j, b in shop.finished { i == j or not (holds(a.bag, id) and holds(b.bag, id)) }
+  claim every i, a in shop.records {
+    every j, b in shop.records { i == j or not (a.holds(id) and b.holds(id)) }
   }
 
   claim if plan.of(shop) returns planned {
-    every record in shop.finished {
-      every bag in planned.bags { not (holds(record.bag, id) and holds(bag, id)) }
+    every record in shop.records {
+      every bag in planned.bags { not (record.holds(id) and holds(bag, id)) }
     }
   }
 }
 
 pub proof fn no_two_bags_have_one_serial(shop: Workshop, earlier: Int, later: Int) {
-  require 0 <= earlier < later < shop.finished.size
-  claim shop.finished[earlier].serial < shop.finished[later].serial
+  require 0 <= earlier < later < shop.records.size
+  claim shop.records[earlier].serial < shop.records[later].serial
 
   if earlier < later - 1 { no_two_bags_have_one_serial(shop, earlier, later - 1) }
 }

@@ -64,7 +64,7 @@ test "a finished bag's pieces and hides stay as they were recorded" {
   expect shop.replace_hide(1, plain_hide(shade: :olive)) fails Refusal.hide_in_record
   shop.lift([1, 2, 3])
   shop.remove_style(sleeve.id)
-  expect shop.pieces.size == 3 and shop.finished == with_one_cut().finished
+  expect shop.pieces.size == 3 and shop.records == with_one_cut().records
 }
 
 test "pieces follow their pattern when it changes, and go when it does" {
@@ -81,7 +81,7 @@ test "a workshop reads back, unless its records have been tampered with" {
   text = json.encode(shop)
   expect json.try_decode<Workshop>(text) == shop
 
-  record = json.encode(shop.finished[0])
+  record = json.encode(shop.records[0])
   expect text.contains(record)
   expect json.try_decode<Workshop>(text.replace(record, "{record},{record}")) is none
   expect json.try_decode<Workshop>(text.replace(`lot 1","shade":"tan"`, `lot 1","shade":"olive"`))

@@ -39,7 +39,7 @@ live resting = @placed.map(it => Shown {
   piece: it.piece,
   footprint: it.footprint,
   findings: store.current.findings.get(it.id) else [],
-  cut_for: store.shop.cut_for.get(it.id).map(position => store.shop.finished[position].serial),
+  cut_for: store.shop.cut_for.get(it.id).map(position => store.shop.records[position].serial),
 })
 
 pub live covered = @placed.map(it => it.footprint.cut.bounds)

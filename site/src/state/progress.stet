@@ -7,14 +7,14 @@ import ../nesting/nesting { Nester }
 import ../rules/bags { Bag }
 import ../rules/labels
 import ../rules/leather { hide_tag }
-import ../rules/workshop { bag_tag }
+import ../rules/record { bag_tag }
 import ./layout
 import ./rack
 import ./store
 
 pub live complete = store.current.bags.filter(bag => bag.is_complete())
 pub live incomplete_count = store.current.bags.size - @complete.size
-pub live cut_count = store.shop.finished.count(record => record.order == store.shop.order.number)
+pub live cut_count = store.shop.records.count(record => record.order == store.shop.order.number)
 
 // The numbers of the pieces that lie where they can't be cut.
 pub live refused =

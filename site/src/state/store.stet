@@ -136,7 +136,7 @@ pub action step(way: Way) {
 
   var restored = copy @shop
   if not travel(way, edit restored) { return }
-  lost = @shop.finished.size - @shop.finished.common_prefix(restored.finished).size
+  lost = @shop.records.size - @shop.records.common_prefix(restored.records).size
   if lost > 0 {
     // The history stays where it was until there's an answer.
     _ = travel(if way is :back { :forward } else { :back }, edit restored)

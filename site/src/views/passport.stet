@@ -6,13 +6,13 @@ import ../rules/bags { Accepted }
 import ../rules/figures { Vec }
 import ../rules/leather { hide_tag }
 import ../rules/pattern { Piece }
-import ../rules/workshop { Finished, bag_tag }
+import ../rules/record { Record, bag_tag }
 import ../state/store
 import ./bag_picture { BagPicture }
 import ./svg { points, view_box }
 
-pub view Passport(record: Finished, on.close) {
-  live bag = record.bag
+pub view Passport(record: Record, on.close) {
+  live bag = record.bag()
 
   <dialog.Dialog class="passport" aria-label="Passport" on.close={on.close()}>
     <header>
@@ -34,10 +34,10 @@ pub view Passport(record: Finished, on.close) {
   </dialog.Dialog>
 }
 
-fn summary(record: Finished) -> Text {
-  shade = if record.bag.shade() is some(it) { "{it.title}. " } else { "" }
+fn summary(record: Record) -> Text {
+  shade = if record.bag().shade() is some(it) { "{it.title}. " } else { "" }
   customer = if record.customer.is_empty() { "" } else { ", {record.customer}" }
-  "{shade}Cut on {locale.date(record.date)} for order {record.order}{customer}."
+  "{shade}Cut on {locale.date(record.cuts[0].date)} for order {record.order}{customer}."
 }
 
 view Origin(number: Int, pieces: List<Accepted>) {

@@ -1,7 +1,7 @@
 // Draws pieces: on the hide, and as the little patterns in lists.
 import ../rules/figures { Vec }
 import ../rules/pattern { Part, Piece, Pose }
-import ../rules/workshop { bag_tag }
+import ../rules/record { bag_tag }
 import ../state/layout { Shown }
 import ../state/progress
 import ./svg { points, view_box }

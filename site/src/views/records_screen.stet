@@ -3,7 +3,7 @@ import browser
 import icons { Icon }
 import extra/data_table { DataTable }
 import ../rules/ledger
-import ../rules/workshop { Finished, bag_tag }
+import ../rules/record { Record, bag_tag }
 import ../state/progress
 import ../state/screen
 import ../state/store
@@ -15,7 +15,7 @@ const most_tags = 12
 
 pub view RecordsScreen() {
   var opened: Int? = none
-  live count = store.shop.finished.size
+  live count = store.shop.records.size
 
   <div class="sheet">
     <header>
@@ -33,24 +33,24 @@ pub view RecordsScreen() {
     } else {
       <div class="tags">
         for position in reverse max(0, @count - most_tags)..@count {
-          <Tag record={store.shop.finished[position]} on.open={@opened = position}/>
+          <Tag record={store.shop.records[position]} on.open={@opened = position}/>
         }
       </div>
       <Ledger on.open={@opened = value}/>
     }
   </div>
-  if @opened is some(position) and store.shop.finished.get(position) is some(record) {
+  if @opened is some(position) and store.shop.records.get(position) is some(record) {
     <Passport record={record} on.close={@opened = none}/>
   }
 }
 
-view Tag(record: Finished, on.open) {
+view Tag(record: Record, on.open) {
   <button class="plain tag" aria-label="Passport of {bag_tag(record.serial)}" on.click={on.open()}>
-    <BagPicture look={record.bag.style.look} shade={record.bag.shade()}/>
+    <BagPicture look={record.style.look} shade={record.bag().shade()}/>
     <span>
       <b>{bag_tag(record.serial)}</b>
-      <span>{record.bag.style.name}</span>
-      <small>"From {progress.hide_tags(record.bag)}"</small>
+      <span>{record.style.name}</span>
+      <small>"From {progress.hide_tags(record.bag())}"</small>
     </span>
   </button>
 }

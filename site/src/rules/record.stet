@@ -1,0 +1,90 @@
+// The record of a bag, from its first cut piece on.
+import json { Json }
+import time
+import ./bags { Accepted, Bag, copies, fit_together, is_whole }
+import ./leather { Shade }
+import ./pattern { Piece, Style }
+
+// A piece that's been cut, with the shade of its hide. Once it's spoiled it no longer counts.
+pub data Cut is Json {
+  key id: Int,
+  piece: Piece,
+  shade: Shade,
+  date: time.Date,
+  spoiled_on: time.Date?,
+}
+
+pub fn Cut.of(it: Accepted, date: time.Date) -> Cut {
+  Cut { id: it.id, piece: it.piece, shade: it.shade, date, spoiled_on: none }
+}
+
+pub fn Cut.accepted(self) -> Accepted { Accepted { id: @id, piece: @piece, shade: @shade } }
+
+pub fn Cut.is_spoiled(self) -> Bool { @spoiled_on is not none }
+
+pub fn unspoiled(cuts: [Cut]) -> List<Accepted> {
+  cuts.filter(cut => not cut.is_spoiled()).map(cut => cut.accepted())
+}
+
+pub table Status | title: Str {
+  open           | "Open"
+  finished       | "Finished"
+  given_up       | "Given up"
+}
+
+// `number` is which of its style it was in the order. The status is saved, so that a finished bag
+// that has lost a piece from a backup isn't taken for an open one.
+pub type Record {
+  pub readonly serial: Int,
+  pub readonly status: Status,
+  pub readonly style: Style,
+  pub readonly cuts: List<Cut>,
+  pub readonly number: Int,
+  pub readonly order: Int,
+  pub readonly customer: Text,
+}
+  // It has a cut piece, lists none twice, and has none that its style doesn't call for.
+  // allow(slow-guard): A bag has a few dozen pieces at most.
+  claim not @cuts.is_empty() and every cut in @cuts {
+    @cuts.count(other => other.id == cut.id) <= 1 and @style.parts.has(cut.piece.part)
+  }
+  // Of its unspoiled pieces, the visible ones are of one shade, and none is one too many.
+  claim fit_together(@style, unspoiled(@cuts))
+  // It's finished just when all its pieces are cut and unspoiled.
+  claim (@status is :finished) == is_whole(@style, unspoiled(@cuts))
+  claim @status is not :given_up or every cut in @cuts { cut.is_spoiled() }
+
+pub Record is Json
+
+// What's stamped in the bag with this serial.
+pub fn bag_tag(serial: Int) -> Text { "B-{serial.zero_pad(4)}" }
+
+expect bag_tag(1) == "B-0001" and bag_tag(10_000) == "B-10000"
+
+// Begins with the bag's first cut pieces.
+pub fn Record.new(
+  serial: Int,
+  bag: Bag,
+  number: Int,
+  order: Int,
+  customer: Str,
+  date: time.Date,
+) -> Record {
+  proved require not bag.pieces.is_empty()
+  proved require every it in bag.pieces { copies(bag.pieces, it.id) <= 1 }
+
+  Record {
+    serial,
+    status: if bag.is_complete() { :finished } else { :open },
+    style: bag.style,
+    cuts: bag.pieces.map(it => Cut.of(it, date)),
+    number,
+    order,
+    customer,
+  }
+}
+
+// The pieces that it's made of so far.
+pub fn Record.bag(self) -> Bag { Bag.of(@style, unspoiled(@cuts)) }
+
+pub fn Record.holds(self, id: Int) -> Bool { @cuts.any(cut => cut.id == id) }
