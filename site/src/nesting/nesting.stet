@@ -29,7 +29,11 @@ pub type Nester {
 pub fn Nester.new(shop: Workshop) -> Nester {
   Plan { bags, spare, .. } = plan.of(shop)
   sheets = shop.in_stock().map(number => sheet_of(shop, number, 0))
-  Nester { sheets, waiting: bags.filter(bag => not bag.is_complete()).reversed(), spare }
+  Nester {
+    sheets,
+    waiting: bags.map(it => it.bag).filter(bag => not bag.is_complete()).reversed(),
+    spare,
+  }
 }
 
 // Tries the next bag, or returns false if there's none. It lays all that the bag lacks or nothing,
@@ -43,7 +47,7 @@ pub fn Nester.step(edit self) -> Bool {
 fn Nester.complete(edit self, bag: Bag) -> Bool {
   pool = bag.pieces + @spare
   for shade in @shades_for(bag) {
-    (started, left_over) = fill(bag.style, shade, pool)
+    (started, left_over) = fill(Bag.of(bag.style, []), shade, pool)
     if @try_to_lay(lacking(started), shade) {
       @spare = left_over
       return true

@@ -11,12 +11,12 @@ fn nested(take shop: Workshop) -> Workshop {
 }
 
 fn shades_of_complete_bags(shop: Workshop) -> List<Shade?> {
-  plan.of(shop).bags.filter(bag => bag.is_complete()).map(bag => bag.shade())
+  plan.of(shop).bags.map(it => it.bag).filter(bag => bag.is_complete()).map(bag => bag.shade())
 }
 
 test "the sample order is laid out in full, with nothing refused or spare" {
   current = plan.of(nested(sample.not_begun()))
-  expect current.bags.size == 10 and current.bags.all(bag => bag.is_complete())
+  expect current.bags.size == 10 and current.bags.all(it => it.bag.is_complete())
   expect current.findings.size == 4 * 6 + 3 * 6 + 3 * 4
   expect current.findings.all((_, found) => found.is_empty()) and current.spare.is_empty()
 }
@@ -96,6 +96,6 @@ test "whatever is on the hides, no piece is moved or refused, and none is wasted
   after = nested(shop)
   expect refused_in(after) == refused_in(shop)
   expect shop.pieces.all((id, piece) => after.pieces[id] == piece)
-  bagged = plan.of(after).bags.filter(bag => bag.is_complete()).sum(bag => bag.pieces.size)
+  bagged = plan.of(after).bags.filter(it => it.bag.is_complete()).sum(it => it.bag.pieces.size)
   expect bagged >= after.pieces.size - shop.pieces.size
 }

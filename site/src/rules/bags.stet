@@ -48,6 +48,11 @@ pub fn Bag.of(style: Style, take pieces: List<Accepted>) -> Bag {
   Bag { style, pieces }
 }
 
+// The same bag, with just the pieces that have these numbers.
+pub fn Bag.only(self, ids: Set<Int>) -> Bag {
+  Bag { style: @style, pieces: @pieces.filter(it => ids.has(it.id)) }
+}
+
 // It's none until the bag has a visible piece.
 pub fn Bag.shade(self) -> Shade? { @pieces.first_where(it => it.is_visible())?.shade }
 
@@ -135,7 +140,7 @@ pub fn group(wanted: [Style], pool: [Accepted]) -> Grouping {
       pool.has(it) and every bag in bags { not bag.needs(it) }
     }
 
-    (bag, rest) = fill(style, best_shade(style, spare), spare)
+    (bag, rest) = top_up(Bag.of(style, []), spare)
     bags.push(bag)
     spare = rest
   }
@@ -143,22 +148,38 @@ pub fn group(wanted: [Style], pool: [Accepted]) -> Grouping {
   Grouping { bags, spare }
 }
 
-// Returns the fullest bag of this shade that the pool can make, and the pieces that are left.
-pub fn fill(style: Style, shade: Shade, pool: [Accepted]) -> (Bag, List<Accepted>) {
-  claim result.0.style == style
-  claim every id: Int {
-    copies(result.0.pieces, id) + copies(result.1, id) == copies(pool, id)
-  }
+// Adds all that the bag needs from the pool, and returns it with the pieces that are left. A bag
+// that has no shade yet takes the one that fills it best.
+pub fn top_up(started: Bag, pool: [Accepted]) -> (Bag, List<Accepted>) {
+  claim is_filled_from(started, pool, result.0, result.1)
+  claim every it in result.1 { not result.0.needs(it) }
 
-  claim every it in result.0.pieces { pool.has(it) }
-  claim every it in result.1 { pool.has(it) }
+  fill(started, started.shade() else best_shade(started.style, pool), pool)
+}
+
+// The bag keeps what it started with, and each piece of the pool goes to it or to the rest.
+pub spec fn is_filled_from(started: Bag, pool: [Accepted], bag: Bag, rest: [Accepted]) -> Bool {
+  bag.style == started.style
+    and started.pieces.is_prefix_of(bag.pieces)
+    and (every id: Int {
+      copies(bag.pieces, id) + copies(rest, id) == copies(started.pieces, id) + copies(pool, id)
+    })
+    and (every it in bag.pieces { started.pieces.has(it) or pool.has(it) })
+    and every it in rest { pool.has(it) }
+}
+
+// Returns the fullest bag of this shade that the pool can make of it, and the pieces that are left.
+pub fn fill(started: Bag, shade: Shade, pool: [Accepted]) -> (Bag, List<Accepted>) {
+  require every it in started.pieces { not it.is_visible() or it.shade == shade }
+  claim is_filled_from(started, pool, result.0, result.1)
   claim every it in result.0.pieces { not it.is_visible() or it.shade == shade }
-  claim if has_to_show(style, shade, pool) { result.0.pieces.any(it => it.is_visible()) }
+  claim if has_to_show(started.style, shade, pool) { result.0.pieces.any(it => it.is_visible()) }
   claim every it in result.1 {
     not result.0.needs(it) or (it.is_visible() and it.shade != shade)
   }
 
-  var pieces = List<Accepted>(), rest = List<Accepted>()
+  style = started.style
+  var pieces = started.pieces, rest = List<Accepted>()
   for candidate in pool {
     part = candidate.piece.part
     is_needed = style.parts.has(part) and pieces.count(it => it.piece.part == part) < part.count
@@ -196,7 +217,7 @@ fn best_shade(style: Style, pool: [Accepted]) -> Shade {
     }
 
     prove has_to_show(style, shade, shown)
-    size = fill(style, shade, shown).0.pieces.size
+    size = fill(Bag.of(style, []), shade, shown).0.pieces.size
     if size > most { (best, most) = (shade, size) }
   }
 

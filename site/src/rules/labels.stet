@@ -1,34 +1,42 @@
 // What each piece is said to be for, on the table and in the printed list.
-import ./bags { Bag }
 import ./pattern { Piece }
-import ./plan { Plan }
+import ./plan { Plan, Planned }
+import ./record { bag_tag }
 import ./workshop { Workshop }
 
 // Whether the plan has this piece in a bag of that name, or among the spares if that's the name.
 spec fn is_for(shop: Workshop, current: Plan, id: Int, name: Str) -> Bool {
-  (name == "Spare" and any it in current.spare { it.id == id }) or any bag in current.bags {
-    name == name_of(shop, bag, current.bags) and any it in bag.pieces { it.id == id }
+  (name == "Spare" and any it in current.spare { it.id == id }) or any planned in current.bags {
+    name == name_of(shop, planned) and any it in planned.bag.pieces { it.id == id }
   }
 }
 
-fn name_of(shop: Workshop, bag: Bag, planned: [Bag]) -> Text {
-  "{bag.style.name} {shop.number_of(bag, planned)}"
+// It's none until the bag has a cut piece.
+pub fn serial_of(shop: Workshop, planned: Planned) -> Int? {
+  shop.records.get(try planned.position)?.serial
+}
+
+// Each order numbers its bags from 1, so one from an earlier order goes by its serial.
+pub fn name_of(shop: Workshop, planned: Planned) -> Text {
+  match serial_of(shop, planned) {
+    some(serial) if planned.order != shop.order.number => bag_tag(serial)
+    else => "{planned.bag.style.name} {planned.number}"
+  }
 }
 
 // What each accepted piece is for, by its number: its bag's name, or that it's spare.
 pub fn purposes(shop: Workshop, current: Plan) -> Map<Int, Text> {
   claim every id, name in result { is_for(shop, current, id, name) }
   claim every it in current.spare { result.has(it.id) }
-  claim every bag in current.bags {
-    every it in bag.pieces { result.has(it.id) }
+  claim every planned in current.bags {
+    every it in planned.bag.pieces { result.has(it.id) }
   }
 
   var names = Map<Int, Text>()
   for it in current.spare { names[it.id] = "Spare" }
-  for bag in current.bags {
-    if bag.pieces.is_empty() { continue }
-    name = name_of(shop, bag, current.bags)
-    for it in bag.pieces { names[it.id] = name }
+  for planned in current.bags {
+    name = name_of(shop, planned)
+    for it in planned.bag.pieces { names[it.id] = name }
   }
 
   names

@@ -1,13 +1,20 @@
 // Works out which pieces are accepted, and which bags they make. None of this is saved, so a scar
 // that's marked late, or a pattern that's changed, can't leave an old verdict standing.
-import ./bags { Accepted, Bag, copies, group }
+import ./bags { Accepted, Bag, copies }
 import ./inspection { Finding, Laid, inspect, is_acceptable }
 import ./outline { Outline }
 import ./pattern { Footprint, Piece, Style }
+import ./record { unspoiled }
+import ./sharing { Open, share_out }
 import ./workshop { Workshop }
 
-// `findings` has an entry for each piece that isn't cut yet, by its number.
-pub data Plan { findings: Map<Int, List<Finding>>, bags: List<Bag>, spare: List<Accepted> }
+// A bag that's still to be finished, with its cut, unspoiled pieces and then its laid ones.
+// `number` is which of its style it is in its order. If it's open, `position` is its record's.
+pub data Planned { bag: Bag, order: Int, number: Int, position: Int? }
+
+// `findings` has an entry for each piece that isn't cut yet, by its number. The open bags come
+// first, by serial, and then the new ones, as the page lists them.
+pub data Plan { findings: Map<Int, List<Finding>>, bags: List<Planned>, spare: List<Accepted> }
 
 // A piece on a hide, with its outlines.
 pub data Placed { key id: Int, piece: Piece, footprint: Footprint }
@@ -36,32 +43,88 @@ pub fn of(shop: Workshop) -> Plan {
   // Every uncut piece has a verdict, with nothing against it exactly if it's ready.
   claim every id, _ in shop.pieces { shop.is_cut(id) or result.findings.has(id) }
   claim every id, found in result.findings { found.is_empty() == is_ready_piece(shop, id) }
-  claim every bag in result.bags {
-    every it in bag.pieces { is_ready(shop, it) }
-  }
+  claim every planned in result.bags { is_made_of_sound_pieces(shop, planned) }
 
-  // No piece is in two bags, or twice in one.
-  claim every id: Int { result.bags.sum(bag => copies(bag.pieces, id)) <= 1 }
-
-  // A piece that's ready is in a bag, or else it's spare and no bag needs it.
-  claim every id, _ in shop.pieces {
-    result.bags.sum(bag => copies(bag.pieces, id)) + copies(result.spare, id)
-      == if is_ready_piece(shop, id) { 1 } else { 0 }
+  // No uncut piece is in two bags, or twice in one. One that's ready is in a bag, or else it's
+  // spare and no bag needs it.
+  claim every id: Int {
+    shop.is_cut(id)
+      or result.bags.sum(it => copies(it.bag.pieces, id)) + copies(result.spare, id)
+        == if is_ready_piece(shop, id) { 1 } else { 0 }
   }
 
   claim every it in result.spare {
-    is_ready(shop, it) and every bag in result.bags { not bag.needs(it) }
+    is_ready(shop, it) and every planned in result.bags { not planned.bag.needs(it) }
   }
 
-  // There's a bag for each that's left of the order, and no other.
-  claim every bag in result.bags { shop.styles.has(bag.style) }
+  // Each open bag is there once. There's a new bag for each that's left of the order, and no other.
+  claim every position, record in shop.records {
+    result.bags.count(it => it.position == position) == Int(record.status is :open)
+  }
+
+  claim every it in result.bags { it.position is not none or shop.styles.has(it.bag.style) }
   claim every style in shop.styles {
-    result.bags.count(bag => bag.style == style) == shop.left_to_make(style.id)
+    result.bags.count(it => it.position is none and it.bag.style == style)
+      == shop.left_to_make(style.id)
   }
 
   findings = inspect_all(shop)
-  grouping = group(still_to_make(shop), accepted(shop, findings))
-  Plan { findings, bags: grouping.bags, spare: grouping.spare }
+  open = open_bags(shop)
+  grouping = share_out(open, still_to_make(shop), accepted(shop, findings), copy shop.kept_for)
+  Plan { findings, bags: numbered(shop, open, grouping.bags), spare: grouping.spare }
+}
+
+// An open bag has its record's style and unspoiled pieces. Any other piece is ready to cut.
+pub spec fn is_made_of_sound_pieces(shop: Workshop, planned: Planned) -> Bool {
+  match planned.position {
+    none => every it in planned.bag.pieces { is_ready(shop, it) }
+    some(position) => shop.records.get(position) is some(record)
+      and record.status is :open
+      and planned.bag.style == record.style
+      and unspoiled(record.cuts).is_prefix_of(planned.bag.pieces)
+      and every it in planned.bag.pieces { unspoiled(record.cuts).has(it) or is_ready(shop, it) }
+  }
+}
+
+fn open_bags(shop: Workshop) -> List<Open> {
+  var open = List<Open>()
+  for position, record in shop.records {
+    if record.status is :open { open.push(Open { position, bag: record.bag() }) }
+  }
+
+  open
+}
+
+fn numbered(shop: Workshop, open: [Open], bags: [Bag]) -> List<Planned> {
+  numbers = shop.styles.flat_map(style => shop.next_numbers(style))
+  var planned = List<Planned>()
+  for at, bag in bags {
+    planned.push(
+      if open.get(at) is some(it) {
+        record = shop.records[it.position]
+        Planned { bag, order: record.order, number: record.number, position: it.position }
+      } else {
+        Planned { bag, order: shop.order.number, number: numbers[at - open.size], position: none }
+      }
+    )
+  }
+
+  planned
+}
+
+// Each piece that was in a bag, and is still uncut, is in the same bag under the same name.
+pub fn keeps_bags(before: Plan, shop: Workshop, after: Plan) -> Bool {
+  before.bags.all(was => was.bag.pieces.all(it => {
+    shop.is_cut(it.id) or after.bags.any(now => is_same_bag(was, now) and now.bag.pieces.has(it))
+  }))
+}
+
+// A new bag may have been opened meanwhile.
+fn is_same_bag(was: Planned, now: Planned) -> Bool {
+  was.number == now.number
+    and was.order == now.order
+    and was.bag.style == now.bag.style
+    and (was.position is none or was.position == now.position)
 }
 
 spec fn is_ready_piece(shop: Workshop, id: Int) -> Bool {
@@ -211,7 +274,7 @@ fn has_cuts_that_overlap(shop: Workshop, number: Int) -> Bool {
   false
 }
 
-// Has an entry for each bag of the order that isn't finished.
+// Has an entry for each bag of the order that has no cut piece yet.
 fn still_to_make(shop: Workshop) -> List<Style> {
   claim every style in result { shop.styles.has(style) }
   claim every style in shop.styles {

@@ -37,7 +37,7 @@ fn laid_out(layout: Layout, sleeves: Few, wallets: Few) -> Workshop {
   shop
 }
 
-fn complete(shop: Workshop) -> List<Bag> { of(shop).bags.filter(bag => bag.is_complete()) }
+fn complete(shop: Workshop) -> List<Planned> { of(shop).bags.filter(it => it.bag.is_complete()) }
 
 test "as many of each style are completed as the sound pieces allow" (
   layout: Layout,
@@ -51,35 +51,38 @@ test "as many of each style are completed as the sound pieces allow" (
   }
 
   bags = complete(laid_out(layout, sleeves, wallets))
-  expect bags.count(bag => bag.style == sleeve)
+  expect bags.count(it => it.bag.style == sleeve)
     == min(min(tan[0] / 2 + black[0] / 2, tan[1] + black[1]), sleeves)
-  expect bags.count(bag => bag.style == wallet)
+  expect bags.count(it => it.bag.style == wallet)
     == min(min(tan[2], tan[3]) + min(black[2], black[3]), wallets)
 }
 
 // The name of each piece's bag, whether that's cut or planned.
 fn bag_names(shop: Workshop) -> Map<Int, (Text, Int)> {
-  planned = of(shop).bags
-  numbered = planned.map(bag => (bag, shop.number_of(bag, planned)))
+  all = of(shop).bags.map(it => (it.bag, it.number))
     + shop.records.map(record => (record.bag(), record.number))
   var names = Map<Int, (Text, Int)>()
-  for (bag, number) in numbered {
+  for (bag, number) in all {
     for it in bag.pieces { names[it.id] = (bag.style.name, number) }
   }
 
   names
 }
 
-test "a printed sheet stays true, and a backup opens, whichever bags are cut first" (
+test "a printed sheet stays true, and a backup opens, whichever bags or hides are cut first" (
   layout: Layout,
-  choices: [u8; 4],
+  choices: [(u8, HideNumber?); 4],
 ) {
   var shop = laid_out(layout, 4, 4)
   printed = bag_names(shop)
-  for choice in choices {
+  for (choice, hide) in choices {
     bags = complete(shop)
-    if bags.is_empty() { break }
-    shop.finish([bags[Int(choice) % bags.size]], today)
+    match hide {
+      some(number) => shop.cut_hide(number, today)
+      none if bags.is_empty() => continue
+      none => shop.finish([bags[Int(choice) % bags.size]], today)
+    }
+
     expect bag_names(shop) == printed
     expect json.try_decode<Workshop>(json.encode(shop)) == shop
   }

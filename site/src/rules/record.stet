@@ -88,3 +88,30 @@ pub fn Record.new(
 pub fn Record.bag(self) -> Bag { Bag.of(@style, unspoiled(@cuts)) }
 
 pub fn Record.holds(self, id: Int) -> Bool { @cuts.any(cut => cut.id == id) }
+
+// Records that more of an open bag's pieces have been cut.
+pub fn Record.add(edit self, pieces: [Accepted], date: time.Date) {
+  proved require @status is :open and fit_together(@style, unspoiled(@cuts) + pieces)
+  proved require every it in pieces { copies(pieces, it.id) <= 1 and not @holds(it.id) }
+
+  @cuts.append(pieces.map(it => Cut.of(it, date)))
+  if Bag.of(@style, unspoiled(@cuts)).is_complete() { @status = :finished }
+}
+
+// It's the same bag as `earlier`, with all the same cuts, though some may have been spoiled since.
+pub spec fn Record.follows(self, earlier: Record) -> Bool {
+  @serial == earlier.serial
+    and @style == earlier.style
+    and @number == earlier.number
+    and @order == earlier.order
+    and @customer == earlier.customer
+    and every at, cut in earlier.cuts {
+      @cuts.get(at) is some(now)
+        and (now == cut or (not cut.is_spoiled() and Cut { ..now, spoiled_on: none } == cut))
+    }
+}
+
+// Its unspoiled pieces are this bag's, in some order.
+pub spec fn Record.is_made_of(self, bag: Bag) -> Bool {
+  @style == bag.style and is_permutation(unspoiled(@cuts), bag.pieces)
+}

@@ -1,11 +1,12 @@
 // All that the page saves: the hides, the patterns, the order, the pieces and the bags' records.
 import json { Json }
 import time
-import ./bags { Bag, copies }
+import ./bags { Accepted, Bag, copies }
 import ./leather { Hide }
 import ./pattern { Part, Piece, Pose, Style }
-import ./plan
+import ./plan { Plan, Planned }
 import ./record { Cut, Record }
+import ./sharing { Keeper }
 
 part earlier/workshop
 part proofs/workshop
@@ -19,7 +20,8 @@ pub type Refusal = gone | already_cut | hide_in_record | no_source | not_complet
 
 // `cut_for` has the number of each piece that's been cut, and its bag's position in `records`.
 // `highest_serial` also counts bags that are no longer on record, as after Undo.
-// No field has a default, or any JSON object would read as an empty workshop.
+// `kept_for` holds uncut pieces to their bags, so that a cut leaves the printed sheets true.
+// No other field has a default, or any JSON object would read as an empty workshop.
 pub type Workshop {
   pub readonly hides: Map<Int, Hide>,
   pub readonly styles: List<Style>,
@@ -27,6 +29,7 @@ pub type Workshop {
   pub readonly pieces: Map<Int, Piece>,
   pub readonly cut_for: Map<Int, Int>,
   pub readonly records: List<Record>,
+  pub readonly kept_for: Map<Int, Keeper> = Map(),
   pub readonly highest_serial: Int,
   next_hide: Int,
   next_piece: Int,
@@ -58,8 +61,13 @@ pub type Workshop {
   // Serials rise from one record to the next, and none is above the highest.
   claim every i in 1..@records.size { @records[i - 1].serial < @records[i].serial }
   claim @highest_serial >= 0 and every record in @records { 1 <= record.serial <= @highest_serial }
-  // Records are only ever added, and the highest serial never falls.
-  claim every method { (old @records).is_prefix_of(@records) }
+  // No edit moves a cut piece, changes its bag or drops it from the records.
+  claim every method {
+    every position, record in old @records {
+      @records.get(position) is some(now) and now.follows(record)
+    }
+  }
+  // The highest serial never falls.
   claim every method { @highest_serial >= old @highest_serial }
   // No hide comes in without a source, or loses it. Only an earlier version's can have none.
   claim every method {
@@ -234,85 +242,153 @@ pub fn Workshop.start_next_order(edit self) {
 
 pub fn Workshop.ordered(self, style_id: Int) -> Quantity { @order.quantities.get(style_id) else 0 }
 
-// How many bags of a style have been finished for this order.
+// How many of this order's bags of a style are open or finished.
+pub fn Workshop.begun(self, style_id: Int) -> Int {
+  @records.count(record => {
+    record.order == @order.number and record.style.id == style_id and record.status is not :given_up
+  })
+}
+
+// How many of them are finished.
 pub fn Workshop.made(self, style_id: Int) -> Int {
-  @records.count(record => record.order == @order.number and record.style.id == style_id)
+  @records.count(record => {
+    record.order == @order.number and record.style.id == style_id and record.status is :finished
+  })
 }
 
+// How many of them have no cut piece yet.
 pub fn Workshop.left_to_make(self, style_id: Int) -> Size {
-  max(0, @ordered(style_id) - @made(style_id))
+  max(0, @ordered(style_id) - @begun(style_id))
 }
 
-// A style's planned bags take the numbers that its cut ones haven't. So cutting the second bag
+// A style's new bags take the numbers that its recorded ones haven't. So cutting the second bag
 // doesn't rename the first, and a printed sheet stays true.
-pub fn Workshop.number_of(self, bag: Bag, planned: [Bag]) -> Int {
+pub fn Workshop.next_numbers(self, style: Style) -> List<Int> {
   var used = Set<Int>()
   for record in @records {
-    if record.order == @order.number and record.style.id == bag.style.id { used.add(record.number) }
+    if record.order == @order.number and record.style.id == style.id { used.add(record.number) }
   }
 
-  position = planned.find(bag) else panic("the bag is one of the plan's")
-  var ahead = planned[..position].count(other => other.style.id == bag.style.id), number = 1
-  while ahead > 0 or used.has(number) {
-    if not used.has(number) { ahead -= 1 }
+  wanted = @left_to_make(style.id)
+  var numbers = List<Int>(), number = 1
+  while numbers.size < wanted {
+    if not used.has(number) { numbers.push(number) }
     number += 1
   }
 
-  number
+  numbers
 }
 
-// Records that some of the plan's complete bags have been cut.
-pub fn Workshop.finish(edit self, bags: [Bag], date: time.Date) {
+// Cuts what remains of some of the plan's complete bags.
+pub fn Workshop.finish(edit self, bags: [Planned], date: time.Date) {
   claim if fails { identical(self, old self) }
+  claim is_after_a_cut(self, old self, date)
+
+  // Each of them is then on record as finished, and no other piece is cut.
   claim if succeeds {
-    @records.map(record => record.bag()) == (old @records).map(record => record.bag()) + bags
-      and every bag in bags {
-        every it in bag.pieces { plan.is_ready(old self, it) }
+    every planned in bags {
+      any record in @records {
+        record.status is :finished and record.is_made_of(planned.bag)
       }
-  }
-
-  // Each is recorded for the present order and its customer, on this date.
-  claim every position in old @records.size..@records.size {
-    is_stamped(@records[position], old @order, date)
-  }
-
-  // They take the serials after the highest, in turn, so none has one that's been on record.
-  claim if succeeds { @highest_serial == old @highest_serial + bags.size }
-  claim every position in old @records.size..@records.size {
-    @records[position].serial == old @highest_serial + 1 + position - old @records.size
-  }
-
-  // It refuses no bags that the plan has completed.
-  claim if plan.of(old self) returns before { succeeds or not are_ready_to_cut(bags, before.bags) }
-
-  planned = plan.of(self).bags
-  if not bags.all(bag => planned.has(bag)) { fail Refusal.not_complete }
-  proof bags_share_nothing(planned)
-  var next = copy self
-  for at, bag in bags {
-    invariant if are_ready_to_cut(bags, planned) {
-      every i in at..bags.size { next.is_on_the_table(bags[i]) }
     }
-
-    invariant identical(next.order, @order)
-    invariant every position in @records.size..next.records.size {
-      is_stamped(next.records[position], @order, date)
-    }
-
-    next.record(bag, @number_of(bag, planned), date)
   }
 
-  self = next
+  claim every id, _ in @cut_for {
+    (old self).is_cut(id) or any it in bags { holds(it.bag, id) }
+  }
+
+  // It refuses no bags that the plan has completed, and leaves each uncut piece in its bag.
+  claim if plan.of(old self) returns before { succeeds == are_ready_to_cut(bags, before.bags) }
+  claim if succeeds { keeps_bags_of(old self, self) }
+
+  before = plan.of(self)
+  if not are_ready_to_cut(bags, before.bags) { fail Refusal.not_complete }
+  @cut(before, Set.of(bags.flat_map(it => @laid_for(it)).map(it => it.id)), date)
 }
 
-spec fn is_stamped(record: Record, order: Order, date: time.Date) -> Bool {
-  record.order == order.number
-    and record.customer == order.customer
-    and every cut in record.cuts { cut.date == date }
+fn are_ready_to_cut(bags: [Planned], planned: [Planned]) -> Bool {
+  bags.all(it => planned.has(it) and it.bag.is_complete() and bags.count(other => other == it) == 1)
 }
 
-spec fn are_ready_to_cut(bags: [Bag], planned: [Bag]) -> Bool {
-  bags.all_distinct(bag => bag) and every bag in bags { planned.has(bag) and bag.is_complete() }
+// Each newly cut piece was ready, and has this date. Each new record is for the present order and
+// its customer. They take the serials after the highest, in turn, so none has been on record.
+spec fn is_after_a_cut(now: Workshop, before: Workshop, date: time.Date) -> Bool {
+  added = now.records.size - before.records.size
+  now.highest_serial == before.highest_serial + added
+    and (every position in before.records.size..now.records.size {
+      record = now.records[position]
+      record.serial == before.highest_serial + 1 + position - before.records.size
+        and record.order == before.order.number
+        and record.customer == before.order.customer
+    })
+    and every record in now.records {
+      every cut in record.cuts {
+        before.is_cut(cut.id)
+          or (cut.date == date and not cut.is_spoiled() and plan.is_ready(before, cut.accepted()))
+      }
+    }
+}
+
+spec fn keeps_bags_of(before: Workshop, now: Workshop) -> Bool {
+  if plan.of(before) returns was and plan.of(now) returns after { plan.keeps_bags(was, now, after) }
+}
+
+// The bag's pieces that are still to be cut.
+pub fn Workshop.laid_for(self, planned: Planned) -> List<Accepted> {
+  planned.bag.pieces.filter(it => not @is_cut(it.id))
+}
+
+// The numbers of the hide's uncut pieces that are in one of these bags.
+pub fn Workshop.to_cut_from(self, hide: Int, bags: [Planned]) -> Set<Int> {
+  Set.of(bags.flat_map(it => @laid_for(it)).filter(it => it.piece.hide == hide).map(it => it.id))
+}
+
+// Cuts each of the hide's pieces that's in a bag, complete or not.
+pub fn Workshop.cut_hide(edit self, hide: Int, date: time.Date) {
+  claim is_after_a_cut(self, old self, date) and keeps_bags_of(old self, self)
+  claim if plan.of(old self) returns before {
+    every id, piece in @pieces {
+      @is_cut(id)
+        == ((old self).is_cut(id)
+          or (piece.hide == hide and any it in before.bags { holds(it.bag, id) }))
+    }
+  }
+
+  before = plan.of(self)
+  @cut(before, @to_cut_from(hide, before.bags), date)
+}
+
+fn Workshop.cut(edit self, before: Plan, ids: Set<Int>, date: time.Date) {
+  for planned in before.bags {
+    bag = planned.bag.only(ids)
+    if bag.pieces.is_empty() { continue }
+    match planned.position {
+      some(position) => @add_to_record(position, bag, date)
+      none => @begin_record(bag, planned.number, date)
+    }
+  }
+
+  @keep_bags(before)
+}
+
+// Holds each uncut piece to the bag that it had in the plan.
+fn Workshop.keep_bags(edit self, before: Plan) {
+  @kept_for = keepers(before.bags, @cut_for)
+  if not plan.keeps_bags(before, self, plan.of(self)) { panic("no uncut piece leaves its bag") }
+}
+
+fn keepers(bags: [Planned], cut_for: Map<Int, Int>) -> Map<Int, Keeper> {
+  var kept_for = Map<Int, Keeper>()
+  for planned in bags {
+    pieces = planned.bag.pieces
+    position = planned.position else pieces.filter_map(it => cut_for.get(it.id)).first()
+    keeper: Keeper = if position is some(it) { :open_bag(it) } else { :new_bags }
+    for it in pieces {
+      if not cut_for.has(it.id) { kept_for[it.id] = keeper }
+    }
+  }
+
+  kept_for
 }
 
 fn Workshop.is_on_the_table(self, bag: Bag) -> Bool {
@@ -323,16 +399,19 @@ fn Workshop.is_on_the_table(self, bag: Bag) -> Bool {
   })
 }
 
-fn Workshop.record(edit self, bag: Bag, number: Int, date: time.Date) {
-  proved require lists_each_once(bag)
-  claim if succeeds {
-    @records.size == old @records.size + 1 and @records.last()?.bag() == bag
-  }
+fn Workshop.begin_record(edit self, bag: Bag, number: Int, date: time.Date) {
+  proved require not bag.pieces.is_empty() and lists_each_once(bag) and @is_on_the_table(bag)
 
-  if not @is_on_the_table(bag) or not bag.is_complete() { fail Refusal.not_complete }
   note_cut(edit @cut_for, bag, @records.size)
   @highest_serial += 1
   @records.push(Record(@highest_serial, bag, number, @order.number, @order.customer, date))
+}
+
+fn Workshop.add_to_record(edit self, position: Int, bag: Bag, date: time.Date) {
+  proved require lists_each_once(bag) and @is_on_the_table(bag)
+
+  note_cut(edit @cut_for, bag, position)
+  @records[position].add(bag.pieces, date)
 }
 
 fn note_cut(edit cut_for: Map<Int, Int>, bag: Bag, position: Int) {
@@ -344,7 +423,7 @@ fn note_cut(edit cut_for: Map<Int, Int>, bag: Bag, position: Int) {
   for it in bag.pieces { cut_for[it.id] = position }
 }
 
-// The brief's last rule, over the finished bags and the planned ones together. That the planned
+// The brief's last rule, over the recorded bags and the planned ones together. That the planned
 // bags share nothing among themselves is a claim of `plan.of`.
 pub proof fn no_piece_is_in_two_bags(shop: Workshop, id: Int) {
   claim every i, a in shop.records {
@@ -352,8 +431,10 @@ pub proof fn no_piece_is_in_two_bags(shop: Workshop, id: Int) {
   }
 
   claim if plan.of(shop) returns planned {
-    every record in shop.records {
-      every bag in planned.bags { not (record.holds(id) and holds(bag, id)) }
+    every position, record in shop.records {
+      every it in planned.bags {
+        it.position == position or not (record.holds(id) and holds(it.bag, id))
+      }
     }
   }
 }

@@ -5,7 +5,7 @@ import ./pattern { Part }
 
 const today = time.Date.of(2027, 1, 8) else panic("that's a date")
 
-fn complete_bags(shop: Workshop) -> Int { plan.of(shop).bags.count(bag => bag.is_complete()) }
+fn complete_bags(shop: Workshop) -> Int { plan.of(shop).bags.count(it => it.bag.is_complete()) }
 
 fn with_one_laid() -> Workshop {
   var shop = small_workshop()
@@ -31,7 +31,7 @@ test "a scar that's marked under a piece takes it out of its bag" {
 test "two pieces that overlap are both refused" {
   var shop = with_one_laid()
   shop.move(2, pose(419, 200))
-  expect plan.of(shop).bags[0].pieces.map(it => it.id) == [3]
+  expect plan.of(shop).bags[0].bag.pieces.map(it => it.id) == [3]
 }
 
 test "a bag is finished once, and counts toward the order" {
@@ -42,7 +42,7 @@ test "a bag is finished once, and counts toward the order" {
   shop.finish([bag], today)
   expect shop.finish([bag], today) fails Refusal.not_complete
   expect shop.made(sleeve.id) == 1
-  expect plan.of(shop).bags.map(it => it.pieces.size) == [0]
+  expect plan.of(shop).bags.map(it => it.bag.pieces.size) == [0]
 }
 
 test "leather that's been cut can't be used again, even by the next order" {

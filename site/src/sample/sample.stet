@@ -35,7 +35,7 @@ fn under_way() -> Workshop {
     (0, 1420, 1030, 0), (0, 1420, 1170, 0), (1, 1470, 945, 0), (2, 1200, 1100, 90),
   ])
   date = time.Date.of(2027, 1, 7) else panic("that's a date")
-  shop.finish(plan.of(shop).bags.filter(bag => bag.is_complete()), date)
+  shop.finish(plan.of(shop).bags.filter(it => it.bag.is_complete()), date)
 
   lay(edit shop, tote, 1, [
     (0, 1359, 925, 0), (0, 1734, 910, 180), (1, 896, 975, 90), (3, 715, 985, 90),

@@ -7,12 +7,13 @@ import ../nesting/nesting { Nester }
 import ../rules/bags { Bag }
 import ../rules/labels
 import ../rules/leather { hide_tag }
+import ../rules/plan { Planned }
 import ../rules/record { bag_tag }
 import ./layout
 import ./rack
 import ./store
 
-pub live complete = store.current.bags.filter(bag => bag.is_complete())
+pub live complete = store.current.bags.filter(it => it.bag.is_complete())
 pub live incomplete_count = store.current.bags.size - @complete.size
 pub live cut_count = store.shop.records.count(record => record.order == store.shop.order.number)
 
@@ -33,7 +34,8 @@ pub live listed = if rack.number is some(number) {
 var pointed_at: Bag? = none
 
 // The pieces of the bag that's being pointed at. Its row may go without the pointer ever leaving.
-pub live spotlit: List<Int> = if @pointed_at is some(bag) and store.current.bags.has(bag) {
+pub live spotlit: List<Int> = if @pointed_at is some(bag)
+    and store.current.bags.any(it => it.bag == bag) {
   bag.pieces.map(it => it.id)
 } else {
   []
@@ -76,12 +78,12 @@ pub action lay_out_the_rest() {
 
 pub fn clear_hide(number: Int) { store.change(shop => shop.clear_hide(number)) }
 
-pub action cut(bags: List<Bag>) {
+pub action cut(bags: List<Planned>) {
   skip if running
 
-  pieces = bags.sum(bag => bag.pieces.size).with_noun("piece", "pieces")
-  question = if bags is [bag] {
-    "Record this {bag.style.name} as cut?"
+  pieces = bags.sum(it => store.shop.laid_for(it).size).with_noun("piece", "pieces")
+  question = if bags is [it] {
+    "Record this {it.bag.style.name} as cut?"
   } else {
     "Record {bags.size} bags as cut?"
   }

@@ -3,6 +3,7 @@ import icons { Icon }
 import ../rules/bags { Bag, Shortage }
 import ../rules/leather { hide_tag }
 import ../rules/pattern { Style }
+import ../rules/plan { Planned }
 import ../state/layout
 import ../state/progress
 import ../state/rack
@@ -98,8 +99,8 @@ view StrayLink(id: Int) {
 }
 
 view StyleCard(style: Style) {
-  live bags = store.current.bags.filter(bag => bag.style.id == style.id)
-  live started = @bags.filter(bag => not bag.pieces.is_empty())
+  live bags = store.current.bags.filter(it => it.bag.style.id == style.id)
+  live started = @bags.filter(it => not it.bag.pieces.is_empty())
   live made = store.shop.made(style.id)
 
   <section class="card style-card" aria-label={style.name}>
@@ -108,11 +109,9 @@ view StyleCard(style: Style) {
       <small class="muted">"{@made} of {store.shop.ordered(style.id)} cut"</small>
     </header>
     if not @bags.is_empty() {
-      <Tray style={style} missing={@bags.flat_map(bag => bag.missing())}/>
+      <Tray style={style} missing={@bags.flat_map(it => it.bag.missing())}/>
       <ul class="bags">
-        for i, bag in @started key i {
-          <BagRow bag={bag} number={store.shop.number_of(bag, @bags)}/>
-        }
+        for i, planned in @started key i { <BagRow planned={planned}/> }
         if @started.size < @bags.size {
           <li class="waiting">
             "{(@bags.size - @started.size).with_noun("bag", "bags")} not started"
@@ -123,7 +122,9 @@ view StyleCard(style: Style) {
   </section>
 }
 
-view BagRow(bag: Bag, number: Int) {
+view BagRow(planned: Planned) {
+  Planned { bag, number, .. } = planned
+
   <li
     class="bag"
     on.pointerenter={progress.spotlight(copy bag)}
@@ -144,7 +145,7 @@ view BagRow(bag: Bag, number: Int) {
       <button
         class="small"
         aria-label="Cut {bag.style.name} {number}"
-        on.click={progress.cut([bag])}
+        on.click={progress.cut([planned])}
       >
         <Icon name={icons.scissors}/>"Cut"
       </button>

@@ -1,0 +1,97 @@
+// Cutting a hide at a time, and the open bags that it leaves.
+import time
+import ./fixtures { lay_sleeve, lining, mark, plain_hide, pose, sleeve, small_workshop }
+import ./labels
+import ./pattern { Part, Piece }
+import ./plan
+import ./workshop { Refusal, Workshop }
+
+const monday = time.Date.of(2027, 1, 11) else panic("that's a date")
+const tuesday = time.Date.of(2027, 1, 12) else panic("that's a date")
+const panel = sleeve.parts[0]
+
+// Pieces 1, 2, 4 and 5 are panels on the tan hide, and 3 and 6 are linings on the black one.
+fn two_laid() -> Workshop {
+  var shop = small_workshop()
+  for y in [200, 400] { lay_sleeve(edit shop, y) }
+  shop
+}
+
+// Each piece gets a place of its own.
+fn lay(edit shop: Workshop, part: Part, hide: Int) -> Int {
+  count = shop.pieces.keys().max() else 0
+  shop.lay(Piece { part, hide, pose: pose(125 + 250 * (count % 8), 600 + 130 * (count / 8)) })
+}
+
+fn purpose(shop: Workshop, id: Int) -> Text {
+  labels.purposes(shop, plan.of(shop)).get(id) else "Refused"
+}
+
+fn statuses(shop: Workshop) -> List<Text> {
+  shop.records.map(record => "{record.serial} {record.status.name}")
+}
+
+test "a hide's bagged pieces are cut, and its spare and refused ones aren't" {
+  var shop = two_laid()
+  spare = lay(edit shop, panel, 1)
+  refused = shop.lay(Piece { part: panel, hide: 1, pose: pose(0, 0) })
+  shop.cut_hide(1, monday)
+  expect shop.cut_for.keys() == [1, 2, 4, 5] and statuses(shop) == ["1 open", "2 open"]
+  expect purpose(shop, spare) == "Spare" and purpose(shop, refused) == "Refused"
+  expect shop.made(sleeve.id) == 0 and shop.left_to_make(sleeve.id) == 0
+  expect shop.move(1, pose(900, 900)) fails Refusal.already_cut
+  expect shop.replace_hide(1, plain_hide(shade: :olive)) fails Refusal.hide_in_record
+}
+
+test "a bag's own Cut needs it complete, and cuts what remains on that day" {
+  var shop = two_laid()
+  shop.cut_hide(1, monday)
+  shop.lift([6])
+  expect shop.finish([plan.of(shop).bags[1]], tuesday) fails Refusal.not_complete
+  shop.finish([plan.of(shop).bags[0]], tuesday)
+  expect statuses(shop) == ["1 finished", "2 open"] and shop.made(sleeve.id) == 1
+  expect shop.records[0].cuts.map(cut => cut.date) == [monday, monday, tuesday]
+}
+
+test "a scar on a later hide moves no cut piece, and leaves the other bag alone" {
+  var shop = two_laid()
+  shop.cut_hide(1, monday)
+  records = copy shop.records
+  shop.replace_hide(2, plain_hide(shade: :black, marks: [mark(:blemish, 200, 200, 205, 205)]))
+  expect shop.records == records and purpose(shop, 3) == "Refused"
+  expect purpose(shop, 6) == "Sleeve 2"
+}
+
+test "a newly laid piece goes to the open bag with the lowest serial that can take it" {
+  var shop = two_laid()
+  shop.set_quantity(sleeve.id, 3)
+  shop.cut_hide(1, monday)
+  shop.clear_hide(2)
+  for name in ["Sleeve 1", "Sleeve 2", "Sleeve 3", "Spare"] {
+    id = lay(edit shop, lining, 2)
+    expect purpose(shop, id) == name
+  }
+}
+
+test "an open bag takes only the shade of its cut, visible pieces, if it has any" {
+  var shop = two_laid()
+  shop.lift([2, 4, 5])
+  shop.cut_hide(1, monday)
+  shop.cut_hide(2, monday)
+  for name in ["Sleeve 2", "Sleeve 2", "Spare"] {
+    id = lay(edit shop, panel, 2)
+    expect purpose(shop, id) == name
+  }
+}
+
+test "a piece that a new bag no longer wants goes to an open one, ahead of a later piece" {
+  var shop = two_laid()
+  shop.set_quantity(sleeve.id, 3)
+  third = lay(edit shop, lining, 2)
+  shop.cut_hide(1, monday)
+  shop.lift([3, 6])
+  expect purpose(shop, third) == "Sleeve 3"
+  shop.set_quantity(sleeve.id, 0)
+  later = lay(edit shop, lining, 2)
+  expect purpose(shop, third) == "Sleeve 1" and purpose(shop, later) == "Sleeve 2"
+}
