@@ -3,6 +3,7 @@ import ../rules/bags { Accepted, Bag, fill }
 import ../rules/leather { Shade }
 import ../rules/pattern { Part, Piece, Pose }
 import ../rules/plan { Plan }
+import ../rules/sharing { Open }
 import ../rules/workshop { Workshop }
 import ./sheet { Sheet, Spot }
 
@@ -20,41 +21,85 @@ fn sheet_of(shop: Workshop, number: Int, moving: Int) -> Sheet {
 // found places for, and `hopeless` the bags that it hasn't, since another like them would fail too.
 pub type Nester {
   sheets: List<Sheet>,
-  waiting: List<Bag>,
+  waiting: List<Waiting>,
   spare: List<Accepted>,
   hopeless: List<Bag> = [],
+  served: List<Served> = [],
   pub readonly laid: List<Piece> = [],
 }
+
+data Waiting { bag: Bag, open: Open? }
+
+// An open bag is to have the pieces with the numbers in `staying`, and `laid[from..to]`.
+data Served { position: Int, staying: List<Int>, from: Size, to: Size }
 
 pub fn Nester.new(shop: Workshop) -> Nester {
   Plan { bags, spare, .. } = plan.of(shop)
   sheets = shop.in_stock().map(number => sheet_of(shop, number, 0))
-  Nester {
-    sheets,
-    waiting: bags.map(it => it.bag).filter(bag => not bag.is_complete()).reversed(),
-    spare,
-  }
+  waiting = bags.filter(it => not it.bag.is_complete()).map(it => Waiting {
+    bag: it.bag,
+    open: it.position.map(position => Open { position, bag: shop.records[position].bag() }),
+  })
+
+  Nester { sheets, waiting: waiting.reversed(), spare }
 }
 
-// Tries the next bag, or returns false if there's none. It lays all that the bag lacks or nothing,
-// since half a bag would only use up leather.
+// Tries the next bag, or returns false if there's none. For a new bag it lays all that's lacking or
+// nothing, since half a bag would only use up leather.
 pub fn Nester.step(edit self) -> Bool {
-  bag = @waiting.pop() else return false
-  if not @hopeless.has(bag) and not @complete(bag) { @hopeless.push(bag) }
+  Waiting { bag, open } = @waiting.pop() else return false
+  if open is some(it) {
+    @serve(it, bag)
+  } else if not @hopeless.has(bag) and @complete(Bag.of(bag.style, []), bag) is none {
+    @hopeless.push(bag)
+  }
+
   true
 }
 
-fn Nester.complete(edit self, bag: Bag) -> Bool {
-  pool = bag.pieces + @spare
+// Lays what it has found on the workshop that it began from.
+pub fn Nester.lay_on(self, edit shop: Workshop) {
+  var ids = List<Int>()
+  for piece in @laid { ids.push(shop.lay(piece)) }
+  for it in @served { shop.keep_for(it.position, it.staying + ids[it.from..it.to]) }
+}
+
+// An open bag gets whatever fits, since it would take such a piece from any later bag.
+fn Nester.serve(edit self, open: Open, bag: Bag) {
+  from = @laid.size
+  completed = @complete(open.bag, bag)
+  if completed is none { @lay_what_fits(bag) }
+  staying = (completed else bag).pieces[open.bag.pieces.size..].map(it => it.id)
+  @served.push(Served { position: open.position, staying, from, to: @laid.size })
+}
+
+// `cut` has the bag's cut pieces, which fix its shade if they show. If there's room for all that it
+// lacks, this returns the pieces that it has besides.
+fn Nester.complete(edit self, cut: Bag, bag: Bag) -> Bag? {
+  pool = bag.pieces[cut.pieces.size..] + @spare
   for shade in @shades_for(bag) {
-    (started, left_over) = fill(Bag.of(bag.style, []), shade, pool)
+    if cut.shade() is some(fixed) and fixed != shade { continue }
+    (started, left_over) = fill(cut, shade, pool)
     if @try_to_lay(lacking(started), shade) {
       @spare = left_over
-      return true
+      return started
     }
   }
 
-  false
+  none
+}
+
+// A bag that has no shade yet takes that of the first visible piece that there's room for.
+fn Nester.lay_what_fits(edit self, bag: Bag) {
+  var own = bag.shade()
+  for part in lacking(bag) {
+    for shade in @shades_for(bag) {
+      if own is some(it) and it != shade { continue }
+      if not @try_to_lay([part], shade) { continue }
+      if part.is_visible { own = shade }
+      break
+    }
+  }
 }
 
 // A bag that's been started keeps its shade if it can.

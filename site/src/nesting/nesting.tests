@@ -1,4 +1,7 @@
-import ../rules/fixtures { box, lining, mark, panel, plain_hide, pose, sleeve, small_workshop }
+import time
+import ../rules/fixtures {
+  box, lay_sleeve, lining, mark, panel, plain_hide, pose, sleeve, small_workshop,
+}
 import ../rules/leather { Hide, MarkKind }
 import ../rules/pattern { Stretch, Style }
 import ../sample/sample
@@ -6,7 +9,7 @@ import ../sample/sample
 fn nested(take shop: Workshop) -> Workshop {
   var nester = Nester(shop)
   while nester.step() {}
-  for piece in nester.laid { _ = shop.lay(piece) }
+  nester.lay_on(edit shop)
   shop
 }
 
@@ -64,6 +67,49 @@ test "with no hides, nothing is laid" {
   var shop = sample.patterns_only()
   shop.set_quantity(1, 2)
   expect nested(shop).pieces.is_empty()
+}
+
+const today = time.Date.of(2027, 1, 11) else panic("that's a date")
+
+// One sleeve is open, with just its black lining cut. Both its panels are laid on the tan hide.
+fn with_the_lining_cut() -> Workshop {
+  var shop = small_workshop()
+  lay_sleeve(edit shop, 200)
+  shop.cut_hide(2, today)
+  shop
+}
+
+// Leaves room for so many panels along the row 200, from x = 90.
+fn narrow_the_tan_hide(edit shop: Workshop, panels: Int) {
+  shop.replace_hide(1, Hide { ..plain_hide(), outline: box(85, 135, 95 + 224 * panels, 265) })
+}
+
+fn sizes(shop: Workshop) -> List<Int> { plan.of(shop).bags.map(it => it.bag.pieces.size) }
+
+test "an open bag is served before a new one" {
+  var shop = with_the_lining_cut()
+  shop.clear_hide(1)
+  shop.remove_hide(2)
+  narrow_the_tan_hide(edit shop, 3)
+  expect sizes(nested(shop)) == [3, 0]
+}
+
+test "an open bag gets what fits, even if that isn't all that it lacks" {
+  var shop = with_the_lining_cut()
+  shop.clear_hide(1)
+  shop.remove_hide(2)
+  narrow_the_tan_hide(edit shop, 1)
+  expect sizes(nested(shop)) == [2, 0]
+}
+
+test "an open bag changes shade for want of room, but not once a visible piece is cut" {
+  var shop = with_the_lining_cut()
+  shop.set_quantity(sleeve.id, 1)
+  shop.lift([2])
+  narrow_the_tan_hide(edit shop, 1)
+  expect shades_of_complete_bags(nested(shop)) == [some(Shade.black)]
+  shop.cut_hide(1, today)
+  expect nested(shop).pieces == shop.pieces
 }
 
 type Across = Int where 0 <= it <= 700

@@ -182,6 +182,12 @@ pub fn Workshop.lay(edit self, take piece: Piece) -> Int {
   id
 }
 
+// Holds these uncut pieces to an open bag, in place of any that it had.
+pub fn Workshop.keep_for(edit self, position: Int, ids: [Int]) {
+  @kept_for.retain((_, keeper) => keeper != :open_bag(position))
+  for id in ids { @kept_for[id] = :open_bag(position) }
+}
+
 pub fn Workshop.move(edit self, id: Int, pose: Pose) {
   piece = @pieces.get(id) else fail Refusal.gone
   if @is_cut(id) { fail Refusal.already_cut }

@@ -65,10 +65,9 @@ pub action lay_out_the_rest() {
     }
   }
 
-  pieces = nester.laid
-  store.change(shop => for piece in pieces { _ = shop.lay(piece) })
+  store.change(shop => nester.lay_on(edit shop))
   if @incomplete_count == 0 {
-    laid = pieces.size.with_noun("piece", "pieces")
+    laid = nester.laid.size.with_noun("piece", "pieces")
     toasts.show("Laid {laid}. Every bag is complete.", kind: :success)
   } else {
     left = @incomplete_count.with_noun("bag", "bags")
