@@ -72,7 +72,7 @@ test "a record outlasts its style, its order and a reload" {
   tab.click("Download CSV")
   lines = tab.downloads()[0].text().lines()
   expect lines.size == 7
-  expect lines[3] == "B-0001,Sleeve,Lining,H-02,Black,Jessore lot 2,1,Meghna Traders,2027-01-08"
+  expect lines[3] == "B-0001,Sleeve,Lining,H-02,Black,Jessore lot 2,1,Meghna Traders,2027-01-08,"
 }
 
 // Each of nine orders has one sleeve, whose panels come from a new hide and its lining from hide 2.
@@ -101,7 +101,7 @@ fn rows_of_nine_orders() -> List<List<Text>> {
     panel: List<Text> = ["Panel", "H-{(order + 2).zero_pad(2)}", "Tan", "Lot {order}"]
     for piece in [panel, ["Lining", "H-02", "Black", "Jessore lot 2"], panel] {
       rows.push(
-        ["B-000{order}", "Sleeve"] + piece + ["{order}", "Buyer {order}", "2027-01-1{order}"]
+        ["B-000{order}", "Sleeve"] + piece + ["{order}", "Buyer {order}", "2027-01-1{order}", ""]
       )
     }
   }
@@ -127,7 +127,7 @@ test "the CSV has each cut piece once, whatever the table is showing" {
   tab.type(css("input[type=search]"), "Buyer 9")
   tab.click("Download CSV")
   rows = csv.rows(tab.downloads()[0].text(), ',')
-  expect rows[0].join(",") == "Bag,Style,Piece,Hide,Shade,Source,Order,Customer,Cut on"
+  expect rows[0].join(",") == "Bag,Style,Piece,Hide,Shade,Source,Order,Customer,Cut on,Spoiled on"
   expect rows[1..] == rows_of_nine_orders()
 }
 

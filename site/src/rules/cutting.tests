@@ -95,3 +95,52 @@ test "a piece that a new bag no longer wants goes to an open one, ahead of a lat
   later = lay(edit shop, lining, 2)
   expect purpose(shop, third) == "Sleeve 1" and purpose(shop, later) == "Sleeve 2"
 }
+
+fn missing(shop: Workshop) -> List<Text> {
+  plan.of(shop).bags.map(it => it.bag.missing().map(short => short.part.name).join(" "))
+}
+
+test "a spoiled piece opens its bag again, and takes no other bag's piece" {
+  var shop = two_laid()
+  shop.finish([plan.of(shop).bags[0]], monday)
+  shop.spoil(1, tuesday)
+  expect statuses(shop) == ["1 open"] and missing(shop) == ["Panel", ""]
+  expect shop.spoil(1, tuesday) fails Refusal.already_spoiled
+  expect shop.spoil(4, tuesday) fails Refusal.gone
+
+  // Its leather stays used.
+  on_the_gap = shop.lay(Piece { part: panel, hide: 1, pose: pose(200, 200) })
+  expect purpose(shop, on_the_gap) == "Refused"
+  again = lay(edit shop, panel, 1)
+  expect purpose(shop, again) == "Sleeve 1" and purpose(shop, 4) == "Sleeve 2"
+  shop.finish([plan.of(shop).bags[0]], tuesday)
+  expect statuses(shop) == ["1 finished"] and shop.highest_serial == 1
+  expect shop.records[0].cuts.map(cut => cut.spoiled_on) == [some(tuesday), none, none, none]
+}
+
+test "spoiling a bag's last cut, visible piece doesn't swap its laid one for spares" {
+  var shop = small_workshop()
+  shop.set_quantity(sleeve.id, 1)
+  cut = lay(edit shop, panel, 1)
+  shop.cut_hide(1, monday)
+  (tan, black, other) =
+    (lay(edit shop, panel, 1), lay(edit shop, panel, 2), lay(edit shop, panel, 2))
+  shop.spoil(cut, tuesday)
+  expect [tan, black, other].map(id => purpose(shop, id)) == ["Sleeve 1", "Spare", "Spare"]
+}
+
+test "a bag that's given up frees its uncut pieces, spoils its cut ones and no longer counts" {
+  var shop = two_laid()
+  shop.cut_hide(1, monday)
+  shop.spoil(1, monday)
+  shop.lift([6])
+  shop.give_up(0, tuesday)
+  expect statuses(shop) == ["1 given_up", "2 open"] and shop.left_to_make(sleeve.id) == 1
+  expect shop.records[0].cuts.map(cut => cut.spoiled_on) == [some(monday), some(tuesday)]
+  expect purpose(shop, 3) == "Sleeve 2"
+  next = lay(edit shop, panel, 1)
+  expect purpose(shop, next) == "Sleeve 3"
+  expect shop.give_up(0, tuesday) fails Refusal.not_open
+  shop.cut_hide(2, tuesday)
+  expect shop.give_up(1, tuesday) fails Refusal.not_open
+}

@@ -2,7 +2,7 @@
 import csv
 import fields
 import ./leather { hide_tag }
-import ./record { bag_tag }
+import ./record { Cut, bag_tag }
 import ./workshop { Workshop }
 
 // `position` is the bag's among the records.
@@ -18,6 +18,7 @@ pub data Entry {
   order: Int,
   customer: Text,
   date: Text,
+  spoiled_on: Text,
 }
 
 pub Entry is fields.Fields
@@ -27,7 +28,7 @@ pub Entry is fields.Fields
 spec fn traces_its_piece(shop: Workshop, row: Entry) -> Bool {
   shop.cut_for.get(row.id) == row.position
     and shop.records.get(row.position) is some(record)
-    and (any cut in record.cuts { cut.id == row.id and row.date == "{cut.date}" })
+    and (any cut in record.cuts { cut.id == row.id and has_its_dates(row, cut) })
     and row.bag == bag_tag(record.serial)
     and row.style == record.style.name
     and row.order == record.order
@@ -38,6 +39,11 @@ spec fn traces_its_piece(shop: Workshop, row: Entry) -> Bool {
     and shop.hides.get(piece.hide) is some(hide)
     and row.shade == hide.shade.title
     and row.source == hide.source
+}
+
+spec fn has_its_dates(row: Entry, cut: Cut) -> Bool {
+  row.date == "{cut.date}"
+    and if cut.spoiled_on is some(day) { row.spoiled_on == "{day}" } else { row.spoiled_on == "" }
 }
 
 spec fn was_cut_before(shop: Workshop, id: Int, position: Int) -> Bool {
@@ -74,6 +80,7 @@ pub fn entries(shop: Workshop) -> List<Entry> {
         order: record.order,
         customer: record.customer,
         date: "{it.date}",
+        spoiled_on: if it.spoiled_on is some(day) { "{day}" } else { "" },
       })
     }
   }
@@ -92,16 +99,17 @@ spec fn cells_of(row: Entry) -> List<Text> {
     "{row.order}",
     row.customer,
     row.date,
+    row.spoiled_on,
   ]
 }
 
 const headings: List<Text> = [
-  "Bag", "Style", "Piece", "Hide", "Shade", "Source", "Order", "Customer", "Cut on",
+  "Bag", "Style", "Piece", "Hide", "Shade", "Source", "Order", "Customer", "Cut on", "Spoiled on",
 ]
 
 // A spreadsheet would make a number of the lot 007, and a date of 3-4, unless they're words.
 const formats: List<csv.ColumnFormat> = [
-  :general, :words, :words, :general, :general, :words, :general, :words, :general,
+  :general, :words, :words, :general, :general, :words, :general, :words, :general, :general,
 ]
 
 // Without this, Excel garbles a name that's written in Bengali.
@@ -131,6 +139,7 @@ pub fn as_csv(rows: [Entry]) -> Text {
       "{it.order}",
       it.customer,
       it.date,
+      it.spoiled_on,
     ])
     proof csv.written_table_grows(out.pending_text(), before, lines, at + 1, out)
   }

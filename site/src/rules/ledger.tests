@@ -19,7 +19,7 @@ test "a source stays in its own cell of the CSV, whatever is in it" {
   name = each("Savar, lot 4", `The "good" lot`, "Two\nlines", "সাভার ট্যানারি", "")
   rows = csv_with(name)
   expect rows.size == 4
-  expect rows[1] == ["B-0001", "Sleeve", "Panel", "H-01", "Tan", name, "1", name, "2027-01-08"]
+  expect rows[1] == ["B-0001", "Sleeve", "Panel", "H-01", "Tan", name, "1", name, "2027-01-08", ""]
 }
 
 test "a spreadsheet can't take a lot for a number, a date or a formula" {
@@ -28,8 +28,18 @@ test "a spreadsheet can't take a lot for a number, a date or a formula" {
   expect row[5] == "'{name}" and row[7] == "'{name}"
 }
 
-test "ten bags that an earlier version cut are ten finished bags, with the same CSV" {
+test "ten bags that an earlier version cut are ten finished bags, with the same CSV and a new column" {
   shop = json.decode<Workshop>(sample_cut)
   expect shop.records.map(record => record.status.title) == List.filled(10, "Finished")
-  expect as_csv(entries(shop)) == byte_order_mark + sample_cut_csv
+  expect as_csv(entries(shop))
+    == byte_order_mark
+      + sample_cut_csv.replace("\r\n", ",\r\n").replace("Cut on,", "Cut on,Spoiled on")
+}
+
+test "a spoiled piece keeps its row, with the day that it was spoiled" {
+  var shop = json.decode<Workshop>(sample_cut)
+  shop.spoil(2, time.Date.of(2027, 1, 9) else panic("that's a date"))
+  rows = csv.rows(as_csv(entries(shop)), ',')
+  expect rows.size == 55 and rows[2][8..] == ["2027-01-07", "2027-01-09"]
+  expect rows[1..].count(row => row[9] != "") == 1
 }

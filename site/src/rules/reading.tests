@@ -162,6 +162,38 @@ test "hides and pieces are numbered from 1, and no number comes round again" {
   expect not opens_after(it => it.next_hide = 2)
 }
 
+// Two sleeves are open, with their tan panels cut: 1 and 2, and 4 and 5. Hide 2 is black.
+fn opens_while_open(tamper: fn(edit Backup)) -> Bool {
+  var shop = small_workshop()
+  for y in [200, 400] { lay_sleeve(edit shop, y) }
+  shop.cut_hide(1, time.Date.of(2027, 1, 8) else panic("that's a date"))
+  opens_changed(shop, 3, tamper)
+}
+
+test "an open bag may be short of pieces, but can't share one or be called anything else" {
+  expect opens_while_open(_ => {})
+  expect not opens_while_open(it => it.records[1].cuts[0] = copy it.records[0].cuts[0])
+  status = each(Status.finished, Status.given_up)
+  expect not opens_while_open(it => it.records[0].status = status)
+  expect not opens_changed(well_used(), 3, it => it.records[0].status = :open)
+}
+
+test "an open bag's cut pieces can't mix shades, unless one of them is spoiled" {
+  is_spoiled = each(true, false)
+  expect is_spoiled == opens_while_open(it => {
+    it.pieces[2].hide = 2
+    cut = copy it.records[0].cuts[1]
+    spoiled_on = if is_spoiled { some(cut.date) } else { none }
+    it.records[0].cuts[1] = Cut { ..cut, piece: it.pieces[2], shade: :black, spoiled_on }
+  })
+}
+
+test "a finished bag can't count a spoiled piece" {
+  expect not opens_changed(well_used(), 3, it => {
+    it.records[0].cuts[0].spoiled_on = it.records[0].cuts[0].date
+  })
+}
+
 test "serials may have gaps, but have to rise, from 1 to no more than the highest" {
   shop = json.decode<Workshop>(ten_bags)
   (position, serial, highest, opens) = each(

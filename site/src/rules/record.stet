@@ -98,6 +98,20 @@ pub fn Record.add(edit self, pieces: [Accepted], date: time.Date) {
   if Bag.of(@style, unspoiled(@cuts)).is_complete() { @status = :finished }
 }
 
+// The bag is then missing that part, so it's open.
+pub fn Record.spoil(edit self, at: Int, date: time.Date) {
+  proved require 0 <= at < @cuts.size and not @cuts[at].is_spoiled()
+
+  @cuts[at].spoiled_on = date
+  @status = :open
+}
+
+// A piece that was spoiled already keeps its date.
+pub fn Record.give_up(edit self, date: time.Date) {
+  @cuts = @cuts.map(cut => Cut { ..cut, spoiled_on: cut.spoiled_on else date })
+  @status = :given_up
+}
+
 // It's the same bag as `earlier`, with all the same cuts, though some may have been spoiled since.
 pub spec fn Record.follows(self, earlier: Record) -> Bool {
   @serial == earlier.serial

@@ -16,7 +16,14 @@ pub type Quantity = Int where 0 <= it <= 99, "Order from 0 to 99."
 // `quantities` goes by the style's id.
 pub data Order { number: Int, customer: Text, quantities: Map<Int, Quantity> }
 
-pub type Refusal = gone | already_cut | hide_in_record | no_source | not_complete
+pub type Refusal =
+  | gone
+  | already_cut
+  | hide_in_record
+  | no_source
+  | not_complete
+  | already_spoiled
+  | not_open
 
 // `cut_for` has the number of each piece that's been cut, and its bag's position in `records`.
 // `highest_serial` also counts bags that are no longer on record, as after Undo.
@@ -375,6 +382,43 @@ fn Workshop.cut(edit self, before: Plan, ids: Set<Int>, date: time.Date) {
   }
 
   @keep_bags(before)
+}
+
+// The piece stays in its bag's record, and its leather stays used.
+pub fn Workshop.spoil(edit self, id: Int, date: time.Date) {
+  claim if fails { identical(self, old self) } else { keeps_bags_of(old self, self) }
+  claim identical(@cut_for, old @cut_for) and @highest_serial == old @highest_serial
+
+  // That piece is spoiled on this date, and its bag is open. Nothing else on record changes.
+  claim if succeeds {
+    every position, record in @records {
+      before = (old @records)[position]
+      record.status == (if before.holds(id) { :open } else { before.status })
+        and record.cuts == before.cuts.map(cut => if cut.id == id {
+          Cut { ..cut, spoiled_on: date }
+        } else {
+          cut
+        })
+    }
+  }
+
+  position = @cut_for.get(id) else fail Refusal.gone
+  at = @records[position].cuts.find_where(cut => cut.id == id) else panic("it's in its bag")
+  if @records[position].cuts[at].is_spoiled() { fail Refusal.already_spoiled }
+  before = plan.of(self)
+  @records[position].spoil(at, date)
+  @keep_bags(before)
+}
+
+// Frees an open bag's uncut pieces, and spoils its cut ones.
+pub fn Workshop.give_up(edit self, position: Int, date: time.Date) {
+  claim succeeds == ((old @records).get(position)?.status == :open)
+  claim if fails { identical(self, old self) } else { @records[position].status is :given_up }
+  claim every other, record in old @records { other == position or @records[other] == record }
+
+  if @records.get(position)?.status != :open { fail Refusal.not_open }
+  @kept_for = keepers(plan.of(self).bags.filter(it => it.position != position), @cut_for)
+  @records[position].give_up(date)
 }
 
 // Holds each uncut piece to the bag that it had in the plan.

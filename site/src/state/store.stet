@@ -103,6 +103,8 @@ table explain(refusal: Refusal) -> Str {
   :hide_in_record => "A finished bag traces back to this hide, so its record has to stay."
   :no_source      => "A hide needs a source, so that its bags can be traced."
   :not_complete   => "That bag isn't complete any more."
+  :already_spoiled => "That piece is spoiled already."
+  :not_open => "That bag isn't open any more."
 }
 
 // Asks before a change that takes something away. A yes only counts for the workshop as it was when

@@ -66,6 +66,7 @@ view Ledger(on.open: Int) {
     data_table.column("source", "Source"),
     data_table.column("customer", "Customer", filter: true),
     data_table.column("date", "Cut on"),
+    data_table.column("spoiled_on", "Spoiled on"),
   ]
   live table = data_table.table(@rows, row => "{row.id}", @columns)
 
