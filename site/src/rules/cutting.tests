@@ -2,7 +2,7 @@
 import time
 import ./fixtures { lay_sleeve, lining, mark, plain_hide, pose, sleeve, small_workshop }
 import ./labels
-import ./pattern { Part, Piece }
+import ./pattern { Part, Piece, Style }
 import ./plan
 import ./workshop { Refusal, Workshop }
 
@@ -143,4 +143,47 @@ test "a bag that's given up frees its uncut pieces, spoils its cut ones and no l
   expect shop.give_up(0, tuesday) fails Refusal.not_open
   shop.cut_hide(2, tuesday)
   expect shop.give_up(1, tuesday) fails Refusal.not_open
+}
+
+test "an open bag and its laid pieces keep their patterns, and other pieces follow the style" {
+  var shop = two_laid()
+  shop.lift([4, 5])
+  shop.cut_hide(1, monday)
+  shop.save_style(Style { ..sleeve, parts: [panel, Part { ..lining, length: 150 }] })
+  expect [3, 6].map(id => (shop.pieces[id].part.length, purpose(shop, id)))
+    == [(200, "Sleeve 1"), (150, "Sleeve 2")]
+
+  // It's refused, and so in no bag, but only the open bag has a use for it.
+  shop.move(3, pose(0, 0))
+  shop.save_style(Style { ..sleeve, id: 4, name: "Case", parts: [Part { ..panel, id: 9 }] })
+  shop.move(3, pose(200, 200))
+  shop.remove_style(sleeve.id)
+  expect shop.pieces.keys() == [1, 2, 3] and purpose(shop, 3) == "Sleeve 1"
+}
+
+test "an open bag from an earlier order goes by its serial, and is finished for that order" {
+  var shop = two_laid()
+  shop.cut_hide(1, monday)
+  shop.start_next_order()
+  shop.set_quantity(sleeve.id, 1)
+  for name in ["B-0001", "B-0002", "Sleeve 1"] {
+    id = lay(edit shop, lining, 2)
+    expect purpose(shop, id) == name
+  }
+
+  shop.cut_hide(2, tuesday)
+  expect shop.records.map(it => (it.status, it.order, it.customer))
+    == [(:finished, 1, "Meghna Traders"), (:finished, 1, "Meghna Traders"), (:open, 2, "")]
+  expect shop.made(sleeve.id) == 0
+}
+
+test "a new style that takes a removed one's name doesn't take its open bags' names" {
+  var shop = two_laid()
+  shop.cut_hide(1, monday)
+  shop.remove_style(sleeve.id)
+  front = Part { ..panel, id: 9 }
+  shop.save_style(Style { ..sleeve, id: 4, name: "sleeve", parts: [front] })
+  shop.set_quantity(4, 1)
+  id = lay(edit shop, front, 1)
+  expect [3, 6, id].map(it => purpose(shop, it)) == ["Sleeve 1", "Sleeve 2", "sleeve 3"]
 }

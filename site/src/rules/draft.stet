@@ -1,7 +1,6 @@
 // A style as it's being typed in, when its fields may still be blank.
-import unicode
 import ./leather { Grade }
-import ./pattern { Count, Length, Look, Margin, Part, Shape, Stretch, Style }
+import ./pattern { Count, Length, Look, Margin, Part, Shape, Stretch, Style, as_read }
 import ./workshop { Workshop }
 
 // `row` tells the form's rows apart, and `id` is none for a part that's new.
@@ -75,8 +74,6 @@ pub fn StyleDraft.problem(self, styles: [Style]) -> Text? {
 
   none
 }
-
-fn as_read(name: Str) -> Text { unicode.name_key(name).words().list().join(" ") }
 
 // New ids are higher than any in the workshop, so nothing is mistaken for an earlier style or part.
 pub fn StyleDraft.style(self, shop: Workshop) -> Style {

@@ -1,5 +1,6 @@
 // The patterns of a bag, and the pieces that are laid on a hide from them.
 import json { Json }
+import unicode
 import ./figures { Angle, Vec, is_on_table, outline_of, quarter, widened }
 import ./leather { Grade }
 import ./outline { Outline, Point }
@@ -48,6 +49,9 @@ pub table Look | title: Str {
 
 pub data Style is Json { id: Int, name: Text, look: Look, parts: List<Part> }
   where Set.of(parts.map(part => part.id)).size == parts.size
+
+// Two names are one to a cutter, whatever their capitals and spaces.
+pub fn as_read(name: Str) -> Text { unicode.name_key(name).words().list().join(" ") }
 
 pub fn Style.piece_count(self) -> Int { @parts.sum(part => Int(part.count)) }
 

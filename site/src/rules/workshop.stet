@@ -3,7 +3,7 @@ import json { Json }
 import time
 import ./bags { Accepted, Bag, copies }
 import ./leather { Hide }
-import ./pattern { Part, Piece, Pose, Style }
+import ./pattern { Part, Piece, Pose, Style, as_read }
 import ./plan { Plan, Planned }
 import ./record { Cut, Record }
 import ./sharing { Keeper }
@@ -210,30 +210,52 @@ pub fn Workshop.clear_hide(edit self, number: Int) {
   @pieces.retain((id, piece) => @cut_for.has(id) or piece.hide != number)
 }
 
-// Adds a style, or replaces the one with its id. Pieces that aren't cut yet follow their patterns.
+// Adds a style, or replaces the one with its id. Pieces that aren't cut yet follow their patterns,
+// unless they're for an open bag.
 pub fn Workshop.save_style(edit self, style: Style) {
+  staying = @laid_for_open_bags()
   match @styles.find_where(other => other.id == style.id) {
     some(position) => @styles[position] = style
     none => @styles.push(style)
   }
 
-  @follow_patterns(style.parts)
+  @follow_patterns(style.parts, staying)
 }
 
 pub fn Workshop.remove_style(edit self, id: Int) {
+  staying = @laid_for_open_bags()
   @styles.retain(style => style.id != id)
   @order.quantities.retain((other, _) => other != id)
-  @follow_patterns([])
+  @follow_patterns([], staying)
+}
+
+// The pieces that are in open bags, and any others of a pattern that only an open bag still has.
+fn Workshop.laid_for_open_bags(self) -> Set<Int> {
+  var ids = Set<Int>(), own_parts = Set<Part>()
+  if not @records.any(record => record.status is :open) { return ids }
+  for planned in plan.of(self).bags {
+    if planned.position is none { continue }
+    for it in planned.bag.pieces { ids.add(it.id) }
+    for part in planned.bag.style.parts {
+      if not @styles.any(style => style.parts.has(part)) { own_parts.add(part) }
+    }
+  }
+
+  for id, piece in @pieces {
+    if own_parts.has(piece.part) { ids.add(id) }
+  }
+
+  ids
 }
 
 // Two tabs can give parts of two styles one id, so an id is only looked for among the `changed`.
-fn Workshop.follow_patterns(edit self, changed: [Part]) {
+fn Workshop.follow_patterns(edit self, changed: [Part], staying: Set<Int>) {
   parts = @styles.flat_map(style => style.parts)
   for id in @pieces.keys() {
     invariant @records == old @records
 
     piece = @pieces.get(id) else continue
-    if @is_cut(id) or parts.has(piece.part) { continue }
+    if @is_cut(id) or staying.has(id) or parts.has(piece.part) { continue }
     match changed.first_where(part => part.id == piece.part.id) {
       some(part) => @pieces[id] = Piece { ..piece, part }
       none => @lift([id])
@@ -279,7 +301,9 @@ pub fn Workshop.left_to_make(self, style_id: Int) -> Size {
 pub fn Workshop.next_numbers(self, style: Style) -> List<Int> {
   var used = Set<Int>()
   for record in @records {
-    if record.order == @order.number and record.style.id == style.id { used.add(record.number) }
+    if record.order == @order.number and @is_numbered_with(record.style, style) {
+      used.add(record.number)
+    }
   }
 
   wanted = @left_to_make(style.id)
@@ -290,6 +314,13 @@ pub fn Workshop.next_numbers(self, style: Style) -> List<Int> {
   }
 
   numbers
+}
+
+// A recorded bag keeps its style's name, even once another style has been given that name.
+fn Workshop.is_numbered_with(self, recorded: Style, style: Style) -> Bool {
+  recorded.id == style.id
+    or (not @styles.any(it => it.id == recorded.id and it.name == recorded.name)
+      and as_read(recorded.name) == as_read(style.name))
 }
 
 // Cuts what remains of some of the plan's complete bags.
