@@ -1,6 +1,7 @@
 // Steps that the page tests share.
+import csv
 import json
-import test_tabs { BrowserTab, css, open_blank_tab }
+import test_tabs { BrowserTab, css, open_blank_tab, open_tab, wait }
 import ./rules/workshop { Workshop }
 
 // The browser has shown the sample first, as any has, so B-0001 is taken.
@@ -79,3 +80,44 @@ pub fn close_by_a_tap_under(tab: BrowserTab, target: Str) {
 
 // A pixel is between two and three millimetres.
 pub fn is_near(found: Int, expected: Int) -> Bool { (found - expected).abs() <= 4 }
+
+pub fn click_all(tab: BrowserTab, targets: [Str]) {
+  for target in targets { tab.click(target) }
+}
+
+pub fn lay_out_the_rest(tab: BrowserTab) {
+  click_all(tab, ["Layout", "Lay out the rest"])
+  wait(1s)
+}
+
+// The sample, with 17 pieces on H-01, 20 on H-02 and 14 on H-03.
+pub fn open_laid_out() -> BrowserTab {
+  tab = open_tab("/")
+  lay_out_the_rest(tab)
+  tab
+}
+
+pub fn cut_hide(tab: BrowserTab, tag: Str) {
+  click_all(tab, ["Layout", "Hide {tag}", "Cut this hide", "Record as cut"])
+}
+
+// The cells of a hide's printed list.
+pub fn printed_list(tab: BrowserTab, tag: Str) -> List<Text> {
+  click_all(tab, ["Layout", "Hide {tag}"])
+  tab.set_printing(true)
+  cells = tab.texts(css(".piece-list td"))
+  tab.set_printing(false)
+  cells
+}
+
+// The CSV's rows, without its headings.
+pub fn csv_rows(tab: BrowserTab) -> List<List<Text>> {
+  click_all(tab, ["Records", "Download CSV"])
+  csv.rows((tab.downloads().last() else panic("nothing was downloaded")).text(), ',')[1..]
+}
+
+// All that the Layout screen says of each open bag, apart from its buttons.
+pub fn open_bags(tab: BrowserTab) -> List<Text> {
+  tab.click("Layout")
+  tab.texts(css(".bag > div:has(.serial)"))
+}

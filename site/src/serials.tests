@@ -1,22 +1,13 @@
 // A serial is stamped in a real bag, so it's never given to another.
 import json
-import test_tabs { BrowserTab, css, open_blank_tab, open_tab, wait }
+import test_tabs { BrowserTab, css, open_blank_tab, open_tab }
 import ./driving {
-  add_to_stock, download_backup, open_as_saved, open_backup, open_with, saved_file,
+  add_to_stock, click_all, download_backup, lay_out_the_rest, open_as_saved, open_backup, open_with, saved_file,
 }
 import ./rules/fixtures { lay_sleeve, sleeve, small_workshop, ten_bags }
 import ./rules/workshop { Workshop }
 
 with test_tabs
-
-fn click_all(tab: BrowserTab, targets: [Str]) {
-  for target in targets { tab.click(target) }
-}
-
-fn lay_out_the_rest(tab: BrowserTab) {
-  click_all(tab, ["Layout", "Lay out the rest"])
-  wait(1s)
-}
 
 // It begins from the sample.
 fn cut_the_nine(tab: BrowserTab) {

@@ -30,9 +30,11 @@
 .bag:hover { background: var(--paper) }
 .bag small { display: block; color: var(--muted-foreground) }
 .bag .complete { color: var(--good) }
+.bag .actions { display: grid; gap: .2rem }
 .slots { display: flex; flex-wrap: wrap; gap: .15rem }
 .slots span { display: flex }
 .slots .pattern-icon { width: 1.5rem; height: 1.15rem }
+.slots .is-cut { border-bottom: 2px solid var(--good) }
 .slots .open polygon { stroke-dasharray: 2 2; opacity: .7 }
 
 .bag-picture { width: 3.25rem; height: 3.25rem; fill: none; stroke-linecap: round; stroke-linejoin: round }

@@ -11,6 +11,8 @@
 .piece text, .gap text { fill: #38200c; font-weight: 600; text-anchor: middle; dominant-baseline: central }
 .piece .note { font-weight: 400 }
 .piece.refused text { fill: white }
+.gap { cursor: pointer; outline: none }
+@media screen { .gap.chosen polygon { stroke: #7dffbe; stroke-width: 2.5 } }
 .gap polygon { fill: var(--mat); stroke: #0008 }
 .gap text { fill: #ffffff8c; font-weight: 400 }
 

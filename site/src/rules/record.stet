@@ -61,6 +61,21 @@ pub fn bag_tag(serial: Int) -> Text { "B-{serial.zero_pad(4)}" }
 
 expect bag_tag(1) == "B-0001" and bag_tag(10_000) == "B-10000"
 
+// Names these bags, with each run of serials by its ends.
+pub fn bag_tags(serials: Set<Int>) -> Text {
+  var runs = List<Text>()
+  for first in serials.keys().sorted() {
+    if serials.has(first - 1) { continue }
+    var last = first
+    while serials.has(last + 1) { last += 1 }
+    runs.push(if last == first { bag_tag(first) } else { "{bag_tag(first)} to {bag_tag(last)}" })
+  }
+
+  runs.join(", ")
+}
+
+expect bag_tags(Set.of([8, 3, 5, 4])) == "B-0003 to B-0005, B-0008"
+
 // Begins with the bag's first cut pieces.
 pub fn Record.new(
   serial: Int,
@@ -88,6 +103,17 @@ pub fn Record.new(
 pub fn Record.bag(self) -> Bag { Bag.of(@style, unspoiled(@cuts)) }
 
 pub fn Record.holds(self, id: Int) -> Bool { @cuts.any(cut => cut.id == id) }
+
+// How many of its cut pieces `other` doesn't have on record for this bag, spoiled or not.
+pub fn Record.cuts_missing_from(self, other: Record?) -> Int {
+  it = other else return @cuts.size
+  is_same_bag = it.serial == @serial
+    and it.style == @style
+    and it.order == @order
+    and it.customer == @customer
+  if not is_same_bag { return @cuts.size }
+  @cuts.count(cut => not it.cuts.any(kept => Cut { ..kept, spoiled_on: cut.spoiled_on } == cut))
+}
 
 // Records that more of an open bag's pieces have been cut.
 pub fn Record.add(edit self, pieces: [Accepted], date: time.Date) {

@@ -129,6 +129,11 @@ pub fn Workshop.counting_on_from(take self, used: Int) -> Workshop {
 
 pub fn Workshop.is_cut(self, id: Int) -> Bool { @cut_for.has(id) }
 
+// What's on record of a piece, if it's been cut.
+pub fn Workshop.cut_of(self, id: Int) -> Cut? {
+  @records[try @cut_for.get(id)].cuts.first_where(cut => cut.id == id)
+}
+
 pub fn Workshop.has_been_cut_from(self, number: Int) -> Bool {
   @pieces.any((id, piece) => piece.hide == number and @cut_for.has(id))
 }
@@ -294,6 +299,13 @@ pub fn Workshop.made(self, style_id: Int) -> Int {
 // How many of them have no cut piece yet.
 pub fn Workshop.left_to_make(self, style_id: Int) -> Size {
   max(0, @ordered(style_id) - @begun(style_id))
+}
+
+// The leather that this order's open and new bags still need, in square millimetres.
+pub fn Workshop.area_to_cut(self) -> Int {
+  open = @records.filter(record => record.order == @order.number and record.status is :open)
+  @styles.sum(style => style.area() * @left_to_make(style.id))
+    + open.sum(record => record.bag().missing().sum(it => it.part.flat().cut.area() * it.count))
 }
 
 // A style's new bags take the numbers that its recorded ones haven't. So cutting the second bag

@@ -11,7 +11,7 @@ import ./rack
 import ./screen
 import ./store
 
-// A piece with its verdict. `cut_for` is its finished bag's serial, once it's been cut.
+// A piece with its verdict. `cut_for` is its bag's serial, once it's been cut.
 pub data Shown {
   key id: Int,
   piece: Piece,
@@ -66,6 +66,9 @@ pub live on_hide: List<Shown> = match @in_hand {
 pub live selected: Shown? =
   @in_hand else @resting.first_where(it => it.id == @chosen and it.cut_for is none)
 
+// The gap that a cut piece has left can be chosen too, though it can't be moved.
+pub live chosen_gap: Shown? = @resting.first_where(it => it.id == @chosen and it.cut_for is not none)
+
 pub fn select(id: Int?) { (@chosen, @held) = (id, none) }
 
 // A press moves the focus too, and has already chosen its own piece.
@@ -84,26 +87,30 @@ pub fn grab(at: Vec, reach: F64) {
   if @selected is some(it) and (knob_of(it.piece, reach) - at).length() <= 1.5 * reach {
     @held = Held { id: it.id, piece: it.piece, grip: :turn }
   } else if (piece_at(at) else piece_near(at, reach)) is some(it) {
-    @chosen = it.id
-    @held = Held { id: it.id, piece: it.piece, grip: :slide(at - Vec.at(it.piece.pose.at)) }
+    select(it.id)
+    if it.cut_for is none {
+      @held = Held { id: it.id, piece: it.piece, grip: :slide(at - Vec.at(it.piece.pose.at)) }
+    }
   } else {
     select(none)
   }
 }
 
-// In a pile, the chosen piece comes first, and then the one on top.
+// In a pile, the chosen piece comes first, then the one on top, and then a gap.
 fn piece_at(at: Vec) -> Shown? {
-  under = @resting.filter(it => it.cut_for is none and it.footprint.cut.has(at.rounded()))
-  under.first_where(it => it.id == @chosen) else under.last()
+  under = @resting.filter(it => it.footprint.cut.has(at.rounded()))
+  uncut = under.filter(it => it.cut_for is none)
+  uncut.first_where(it => it.id == @chosen) else uncut.last() else under.last()
 }
 
-// A strap is thinner than a fingertip.
+// A strap is thinner than a fingertip. An uncut piece comes before a gap.
 fn piece_near(at: Vec, reach: F64) -> Shown? {
+  var near = List<Shown>()
   for degrees in 0..360 by 45 {
-    if piece_at(at + Vec.toward(F64(degrees)) * reach * 0.8) is some(it) { return it }
+    if piece_at(at + Vec.toward(F64(degrees)) * reach * 0.8) is some(it) { near.push(it) }
   }
 
-  none
+  near.first_where(it => it.cut_for is none) else near.first()
 }
 
 // Takes a new piece from the tray, turned the way that this hide needs it.
@@ -154,7 +161,8 @@ pub action lay_somewhere(part: Part) {
     if outlining.is_under_way and not await screen.give_up_tracing() { return }
 
     // The pattern may have been changed while the notice was up.
-    if not store.shop.styles.any(style => style.parts.has(part)) { return }
+    styles = store.shop.styles + store.current.bags.map(it => it.bag.style)
+    if not styles.any(style => style.parts.has(part)) { return }
     screen.go_to(:layout)
     screen.show_hide(number)
     lay(Piece { part, hide: number, pose: middle })

@@ -2,6 +2,7 @@
 import ../rules/draft { StyleDraft }
 import ../rules/pattern { Style }
 import ../rules/workshop { Quantity }
+import ./progress
 import ./store
 
 pub fn set_customer(name: Text) { store.change(shop => shop.set_customer(name.trim())) }
@@ -25,7 +26,7 @@ pub fn save_style(draft: StyleDraft, opened: StyleDraft) -> Bool {
 pub action remove_style(style: Style) {
   skip if running
 
-  detail = "Its uncut pieces come off the hides. Bags that have been cut stay on record."
+  detail = "Its open and finished bags stay. Any other uncut pieces of it come off the hides."
   if await store.confirm("Remove {style.name}?", detail, "Remove") {
     store.change(shop => shop.remove_style(style.id))
   }
@@ -34,14 +35,14 @@ pub action remove_style(style: Style) {
 pub action start_next_order() {
   skip if running
 
-  unfinished = store.current.bags.size
+  unfinished = progress.of_this_order.size
   warning = if unfinished == 0 {
     ""
   } else {
     "This one still has {unfinished.with_noun("bag", "bags")} to cut. "
   }
 
-  detail = "{warning}Uncut pieces come off the hides. The hides, patterns and records stay."
+  detail = "{warning}Uncut pieces come off the hides. The hides, patterns, records and open bags stay."
   if await store.confirm("Start the next order?", detail, "Start it", is_destructive: false) {
     store.change(shop => shop.start_next_order())
   }

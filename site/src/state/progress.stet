@@ -8,14 +8,19 @@ import ../rules/bags { Bag }
 import ../rules/labels
 import ../rules/leather { hide_tag }
 import ../rules/plan { Planned }
-import ../rules/record { bag_tag }
+import ../rules/record { Cut, bag_tag, bag_tags }
 import ./layout
 import ./rack
 import ./store
 
 pub live complete = store.current.bags.filter(it => it.bag.is_complete())
 pub live incomplete_count = store.current.bags.size - @complete.size
-pub live cut_count = store.shop.records.count(record => record.order == store.shop.order.number)
+pub live cut_count = store.shop.records.count(
+  record => record.order == store.shop.order.number and record.status is :finished
+)
+
+// The rest of the plan's bags are open ones from earlier orders.
+pub live of_this_order = store.current.bags.filter(it => it.order == store.shop.order.number)
 
 // The numbers of the pieces that lie where they can't be cut.
 pub live refused =
@@ -87,19 +92,78 @@ pub action cut(bags: List<Planned>) {
     "Record {bags.size} bags as cut?"
   }
 
-  detail = "{pieces} will be fixed in place. Each bag gets a number, and a record of its hides."
+  detail = "{pieces} will be fixed in place. Each bag has a number, and a record of its hides."
   if not await dialog.confirm(question, detail: detail, accept: "Record as cut") { return }
 
-  now = Clock.now()
-  today = locale.local_date(now) else time.date(now)
-  if store.change(shop => shop.finish(bags, today)) is none { return }
+  date = today()
+  if store.change(shop => shop.finish(bags, date)) is none { return }
   spotlight(none)
-  last = store.shop.highest_serial
-  serials = if bags.size == 1 {
-    bag_tag(last)
+  layout.select(none)
+  toasts.show("Recorded as {tags_of(bags.map(it => it.bag.pieces[0].id))}.", kind: :success)
+}
+
+// The pieces that Cut this hide would cut.
+pub live to_cut = if rack.number is some(number) {
+  store.shop.to_cut_from(number, store.current.bags).keys()
+} else {
+  []
+}
+
+pub action cut_hide(number: Int) {
+  skip if running
+
+  ids = copy @to_cut
+  pieces = ids.size.with_noun("piece", "pieces")
+  others = @listed.size - ids.size
+  left = if others == 0 {
+    ""
   } else {
-    "{bag_tag(last + 1 - bags.size)} to {bag_tag(last)}"
+    " {others.with_noun("refused or spare piece stays", "refused or spare pieces stay")} uncut."
   }
 
-  toasts.show("Recorded as {serials}.", kind: :success)
+  question = "Record {hide_tag(number)} as cut?"
+  detail = "{pieces} will be fixed in place, and each bag that has one will have a number.{left}"
+  if not await store.confirm(question, detail, "Record as cut", is_destructive: false) { return }
+
+  date = today()
+  if store.change(shop => shop.cut_hide(number, date)) is none { return }
+  layout.select(none)
+  toasts.show("Recorded {pieces}, for {tags_of(ids)}.", kind: :success)
+}
+
+pub action spoil(cut: Cut) {
+  skip if running
+
+  (part, tag) = (cut.piece.part.name, tags_of([cut.id]))
+  question = "Record this {part} of {tag} as spoiled?"
+  detail = "It stays on record, and its leather stays used. {tag} will be open, and need another."
+  if not await store.confirm(question, detail, "Record as spoiled") { return }
+
+  (date, spare) = (today(), copy store.current.spare)
+  if store.change(shop => shop.spoil(cut.id, date)) is none { return }
+  match spare.first_where(it => not store.current.spare.has(it)) {
+    some(it) => toasts.show("{tag} takes a spare piece, so print {hide_tag(it.piece.hide)} again.")
+    none => toasts.show("{tag} needs another {part}.")
+  }
+}
+
+pub action give_up(position: Int) {
+  skip if running
+
+  question = "Give up {bag_tag(store.shop.records[position].serial)}?"
+  detail = "Its cut pieces will be spoiled, and its uncut ones freed for other bags. It stays in Records, and no longer counts toward its order."
+  if not await store.confirm(question, detail, "Give it up") { return }
+
+  date = today()
+  store.change(shop => shop.give_up(position, date))
+}
+
+// Names the bags that these pieces were cut for.
+fn tags_of(ids: [Int]) -> Text {
+  bag_tags(Set.of(ids.map(id => store.shop.records[store.shop.cut_for[id]].serial)))
+}
+
+fn today() -> time.Date {
+  now = Clock.now()
+  locale.local_date(now) else time.date(now)
 }

@@ -100,7 +100,7 @@ pub fn as_text() -> Text? {
 table explain(refusal: Refusal) -> Str {
   :gone           => "That's no longer there."
   :already_cut    => "That piece has been cut, so it stays where it is."
-  :hide_in_record => "A finished bag traces back to this hide, so its record has to stay."
+  :hide_in_record => "A bag traces back to this hide, so its record has to stay."
   :no_source      => "A hide needs a source, so that its bags can be traced."
   :not_complete   => "That bag isn't complete any more."
   :already_spoiled => "That piece is spoiled already."
@@ -138,17 +138,34 @@ pub action step(way: Way) {
 
   var restored = copy @shop
   if not travel(way, edit restored) { return }
-  lost = @shop.records.size - @shop.records.common_prefix(restored.records).size
-  if lost > 0 {
+  if what_is_lost(@shop, restored) is some(lost) {
     // The history stays where it was until there's an answer.
     _ = travel(if way is :back { :forward } else { :back }, edit restored)
-    question = "Take {lost.with_noun("cut bag", "cut bags")} off the record?"
-    detail = "The leather will count as uncut, and each serial number will stay out of use."
+    question = "Take {lost} off the record?"
+    detail = "The leather will count as uncut, and any serial number that goes will stay out of use."
     if not await confirm(question, detail, "Take off the record") { return }
     if not travel(way, edit restored) { return }
   }
 
   save(restored)
+}
+
+// Counts the cut pieces that `restored` doesn't have, as bags if they're all of finished ones.
+fn what_is_lost(now: Workshop, restored: Workshop) -> Text? {
+  var pieces = 0, bags = 0, are_all_whole = true
+  for position, record in now.records {
+    lost = record.cuts_missing_from(restored.records.get(position))
+    if lost == 0 { continue }
+    (pieces, bags) = (pieces + lost, bags + 1)
+    are_all_whole = are_all_whole and lost == record.cuts.size and record.status is :finished
+  }
+
+  if pieces == 0 { return none }
+  if are_all_whole {
+    bags.with_noun("cut bag", "cut bags")
+  } else {
+    pieces.with_noun("cut piece", "cut pieces")
+  }
 }
 
 fn travel(way: Way, edit value: Workshop) -> Bool {

@@ -21,7 +21,10 @@ pub view Help() {
       <li>
         "A bag is complete when it has all its pieces, and the visible ones are of one shade."
       </li>
-      <li>"Once a bag is cut, its pieces are fixed and its hides are on record."</li>
+      <li>
+        "Once a piece is cut, it's fixed and its hide is on record. Its bag is open until all its pieces are cut, and gets newly laid ones first."
+      </li>
+      <li>"If a cut piece is spoiled, say so from its gap or its passport, and cut another."</li>
     </ul>
     <h3>"Keys"</h3>
     <p>"The arrows move the chosen piece by 10 mm, or by 1 mm with Shift."</p>

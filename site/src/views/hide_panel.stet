@@ -29,9 +29,9 @@ pub view HidePanel(number: Int, hide: Hide) {
     if @is_on_record {
       <p class="muted">
         if hide.source.is_blank() {
-          "A finished bag traces back to this hide, so its shade and outline are fixed. Its source can be filled in once."
+          "A bag traces back to this hide, so its shade and outline are fixed. Its source can be filled in once."
         } else {
-          "A finished bag traces back to this hide, so its source, shade and outline are fixed."
+          "A bag traces back to this hide, so its source, shade and outline are fixed."
         }
       </p>
     }

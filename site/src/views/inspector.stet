@@ -1,8 +1,13 @@
-// The strip under the table, which says why the chosen piece is accepted or refused.
+// The strip under the table, which says why the chosen piece is accepted or refused, or what
+// became of the piece from the chosen gap.
 import icons { Icon }
+import locale
 import ../rules/inspection { Fault }
 import ../rules/pattern { Part, Stretch }
+import ../rules/record { bag_tag }
 import ../state/layout { Shown }
+import ../state/progress
+import ../state/store
 
 pub view Inspector(shown: Shown) {
   live part = shown.piece.part
@@ -58,6 +63,24 @@ pub view Inspector(shown: Shown) {
         </li>
       }
     </ul>
+  </section>
+}
+
+pub view GapInspector(shown: Shown) {
+  (some(serial), some(cut)) = (shown.cut_for, store.shop.cut_of(shown.id)) else return
+
+  <section class="strip inspector" aria-label="Chosen gap">
+    <header>
+      <h2>"{cut.piece.part.name} of {bag_tag(serial)}"</h2>
+      <small class="muted">"Cut on {locale.date(cut.date)}"</small>
+      if cut.spoiled_on is some(day) {
+        <span class="badge danger" role="status">"Spoiled on {locale.date(day)}"</span>
+      } else {
+        <div class="row end">
+          <button class="small" on.click={progress.spoil(cut)}>"Spoiled"</button>
+        </div>
+      }
+    </header>
   </section>
 }
 

@@ -9,7 +9,7 @@ import ../state/store
 import ./caption { Caption }
 import ./hide_drawing { HideDrawing }
 import ./hide_rack { NoHides, Rack }
-import ./inspector { Inspector }
+import ./inspector { GapInspector, Inspector }
 import ./legend { Legend }
 import ./order_panel { OrderPanel }
 import ./piece_drawing { PieceDrawing, Selection }
@@ -23,7 +23,11 @@ pub view LayoutScreen() {
       if rack.number is some(number) and rack.hide is some(hide) {
         <Caption number={number} hide={hide}><HideButtons number={number}/></Caption>
         <LayoutTable number={number} hide={hide}/>
-        if layout.selected is some(shown) { <Inspector shown={shown}/> }
+        if layout.selected is some(shown) {
+          <Inspector shown={shown}/>
+        } else if layout.chosen_gap is some(shown) {
+          <GapInspector shown={shown}/>
+        }
         <Hint/>
       } else {
         <NoHides/>
@@ -39,6 +43,9 @@ pub view LayoutScreen() {
 view HideButtons(number: Int) {
   live is_clear = layout.on_hide.all(it => it.cut_for is not none)
 
+  <button class="small" disabled={progress.to_cut.is_empty()} on.click={progress.cut_hide(number)}>
+    <Icon name={icons.scissors}/>"Cut this hide"
+  </button>
   <button class="small" disabled={@is_clear} on.click={progress.clear_hide(number)}>
     "Clear hide"
   </button>
@@ -53,7 +60,7 @@ view Hint() {
         <b>"This is a sample to play with. "</b>
         "Drag the red flap off its scar, or press Lay out the rest."
       } else {
-        "Click a pattern to lay it, or drag it onto the hide. Drag a piece to move it, and its knob to turn it."
+        "Click a pattern to lay it, or drag it onto the hide. Drag a piece to move it, and its knob to turn it. Click a gap if its piece is spoiled."
       }
     </p>
     <Legend/>

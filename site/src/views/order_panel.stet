@@ -1,27 +1,36 @@
 // The panel beside the table: the order's bags, and what each of them still lacks.
 import icons { Icon }
-import ../rules/bags { Bag, Shortage }
+import ../rules/bags { Bag }
+import ../rules/labels
 import ../rules/leather { hide_tag }
 import ../rules/pattern { Style }
 import ../rules/plan { Planned }
+import ../rules/record { bag_tag }
 import ../state/layout
 import ../state/progress
 import ../state/rack
 import ../state/store
 import ./bag_picture { BagPicture }
+import ./part_lists { missing_from, parts_of }
 import ./piece_drawing { PatternIcon }
 import ./tray { Tray }
 
 pub view OrderPanel() {
+  live open_styles = Set.of(store.current.bags.filter(it => it.position is not none).map(it => it.bag.style))
+
   <Summary/>
-  for style in store.shop.styles if store.shop.ordered(style.id) > 0 key style.id {
-    <StyleCard style={style}/>
+  for style in store.shop.styles key style.id {
+    if store.shop.ordered(style.id) > 0 or @open_styles.has(style) { <StyleCard style={style}/> }
+  }
+  for i, style in @open_styles.keys() key i {
+    if not store.shop.styles.has(style) { <StyleCard style={style} is_earlier={true}/> }
   }
   <div class="stray-tray"><Strays/></div>
 }
 
 view Summary() {
   live total = progress.cut_count + store.current.bags.size
+  live earlier = store.current.bags.size - progress.of_this_order.size
 
   <section class="summary" aria-label="Progress">
     <hgroup>
@@ -39,6 +48,11 @@ view Summary() {
       <p class="tally">
         "{progress.cut_count} cut · {progress.complete.size} complete · {progress.incomplete_count} to go"
       </p>
+      if @earlier > 0 {
+        <small class="muted">
+          "That counts {@earlier.with_noun("open bag", "open bags")} from before this order."
+        </small>
+      }
       <div class="row">
         if progress.incomplete_count > 0 {
           <button
@@ -98,18 +112,24 @@ view StrayLink(id: Int) {
   </button>
 }
 
-view StyleCard(style: Style) {
-  live bags = store.current.bags.filter(it => it.bag.style.id == style.id)
-  live started = @bags.filter(it => not it.bag.pieces.is_empty())
-  live made = store.shop.made(style.id)
+// A style that's been changed or removed has a card of its own while any of its bags is open.
+view StyleCard(style: Style, is_earlier: Bool = false) {
+  live bags = store.current.bags.filter(it => it.bag.style == style)
+  live started = @bags.filter(it => it.position is not none or not it.bag.pieces.is_empty())
+  live name = if is_earlier { "{style.name}, earlier patterns" } else { copy style.name }
+  live ordered = store.shop.ordered(style.id)
 
-  <section class="card style-card" aria-label={style.name}>
+  <section class="card style-card" aria-label={@name}>
     <header>
       <h3>{style.name}</h3>
-      <small class="muted">"{@made} of {store.shop.ordered(style.id)} cut"</small>
+      if is_earlier {
+        <small class="muted">"Earlier patterns"</small>
+      } else if @ordered > 0 {
+        <small class="muted">"{store.shop.made(style.id)} of {@ordered} cut"</small>
+      }
     </header>
     if not @bags.is_empty() {
-      <Tray style={style} missing={@bags.flat_map(it => it.bag.missing())}/>
+      <Tray style={style} name={@name} missing={@bags.flat_map(it => it.bag.missing())}/>
       <ul class="bags">
         for i, planned in @started key i { <BagRow planned={planned}/> }
         if @started.size < @bags.size {
@@ -123,38 +143,55 @@ view StyleCard(style: Style) {
 }
 
 view BagRow(planned: Planned) {
-  Planned { bag, number, .. } = planned
+  live bag = planned.bag
+  live serial = labels.serial_of(store.shop, planned)
 
   <li
     class="bag"
-    on.pointerenter={progress.spotlight(copy bag)}
+    on.pointerenter={progress.spotlight(copy @bag)}
     on.pointerleave={progress.spotlight(none)}
   >
-    <BagPicture look={bag.style.look} shade={bag.shade()} is_whole={bag.is_complete()}/>
+    <BagPicture look={@bag.style.look} shade={@bag.shade()} is_whole={@bag.is_complete()}/>
     <div>
-      <b>"Bag {number}"</b>
-      if bag.shade() is some(shade) { " · {shade.title}" }
-      <Slots bag={bag}/>
-      if bag.is_complete() {
-        <small class="complete">"Complete, from {progress.hide_tags(bag)}"</small>
+      if planned.order == store.shop.order.number {
+        <b>"Bag {planned.number}"</b>
       } else {
-        <small>"Missing {listed(bag.missing())}"</small>
+        "Order {planned.order}"
+      }
+      if @serial is some(it) { " · "<b class="serial">{bag_tag(it)}</b> }
+      if @bag.shade() is some(shade) { " · {shade.title}" }
+      <Slots bag={@bag}/>
+      if @serial is not none {
+        <small>"Cut: {parts_of(@bag.pieces.filter(it => store.shop.is_cut(it.id)))}"</small>
+        <small>"Laid: {parts_of(store.shop.laid_for(planned))}"</small>
+      }
+      if @bag.is_complete() {
+        <small class="complete">"Complete, from {progress.hide_tags(@bag)}"</small>
+      } else {
+        <small>"Missing {missing_from(@bag)}"</small>
       }
     </div>
-    if bag.is_complete() {
-      <button
-        class="small"
-        aria-label="Cut {bag.style.name} {number}"
-        on.click={progress.cut([planned])}
-      >
-        <Icon name={icons.scissors}/>"Cut"
-      </button>
-    }
+    <div class="actions">
+      if @bag.is_complete() {
+        <button
+          class="small"
+          aria-label="Cut {labels.name_of(store.shop, planned)}"
+          on.click={progress.cut([planned])}
+        >
+          <Icon name={icons.scissors}/>"Cut"
+        </button>
+      }
+      if planned.position is some(position) and @serial is some(it) {
+        <button
+          class="small ghost"
+          aria-label="Give up {bag_tag(it)}"
+          on.click={progress.give_up(position)}
+        >
+          "Give up"
+        </button>
+      }
+    </div>
   </li>
-}
-
-fn listed(missing: [Shortage]) -> Text {
-  missing.map(it => "{it.part.name} ×{it.count}").join(", ")
 }
 
 // Has a pattern for each piece of the bag, which is filled in once there's leather for it.
@@ -165,6 +202,7 @@ view Slots(bag: Bag) {
       for i in 0..part.count {
         <span
           class.open={i >= found.size}
+          class.is-cut={found.get(i) is some(it) and store.shop.is_cut(it.id)}
           style.color={found.get(i)?.shade.color else "transparent"}
         >
           <PatternIcon part={part}/>

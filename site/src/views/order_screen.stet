@@ -4,6 +4,7 @@ import ../rules/draft { StyleDraft }
 import ../rules/leather { square_feet }
 import ../rules/pattern { Part, Style }
 import ../state/ordering
+import ../state/progress
 import ../state/store
 import ./bag_picture { BagPicture }
 import ./keep_open { SavedWhenLeft }
@@ -56,10 +57,10 @@ view Totals() {
     <div>
       <dt>"Bags ordered"</dt><dd>"{@shop.styles.sum(style => Int(@shop.ordered(style.id)))}"</dd>
     </div>
-    <div><dt>"Still to cut"</dt><dd>"{store.current.bags.size}"</dd></div>
+    <div><dt>"Still to cut"</dt><dd>"{progress.of_this_order.size}"</dd></div>
     <div>
       <dt>"Their pieces cover"</dt>
-      <dd>{square_feet(@shop.styles.sum(style => style.area() * @shop.left_to_make(style.id)))}</dd>
+      <dd>{square_feet(@shop.area_to_cut())}</dd>
     </div>
   </dl>
 }

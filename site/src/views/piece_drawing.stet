@@ -4,6 +4,7 @@ import ../rules/pattern { Part, Piece, Pose }
 import ../rules/record { bag_tag }
 import ../state/layout { Shown }
 import ../state/progress
+import ../state/store
 import ./svg { points, view_box }
 
 pub view PieceDrawing(shown: Shown, number_size: Int) {
@@ -15,9 +16,17 @@ pub view PieceDrawing(shown: Shown, number_size: Int) {
   }
 
   if shown.cut_for is some(serial) {
-    <g class="gap">
+    is_spoiled = store.shop.cut_of(shown.id)?.spoiled_on is not none
+    <g
+      class="gap"
+      class.chosen={layout.chosen_gap?.id == shown.id}
+      role="button"
+      tabindex="0"
+      aria-label="{@piece.part.name}, piece {shown.id}, {if is_spoiled { "spoiled" } else { "cut" }} for {bag_tag(serial)}"
+      on.focus={layout.focus(shown.id)}
+    >
       <polygon points={points(shown.footprint.cut)}/>
-      <PieceLabel piece={@piece} text={bag_tag(serial)}/>
+      <PieceLabel piece={@piece} text={bag_tag(serial)} note={if is_spoiled { "Spoiled" } else { "" }}/>
     </g>
   } else {
     <g

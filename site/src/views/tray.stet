@@ -7,11 +7,11 @@ import ../state/rack
 import ./piece_drawing { PatternIcon }
 
 // `missing` is what all of the style's bags lack.
-pub view Tray(style: Style, missing: List<Shortage>) {
+pub view Tray(style: Style, name: Str, missing: List<Shortage>) {
   <div class="tray">
     for part in style.parts key part.id {
       needed = missing.filter(it => it.part == part).sum(it => it.count)
-      <TrayPart part={part} style_name={style.name} needed={needed}/>
+      <TrayPart part={part} style_name={name} needed={needed}/>
     }
   </div>
 }
