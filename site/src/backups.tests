@@ -1,9 +1,14 @@
 import json
 import test_tabs { BrowserTab, css, open_tab, role }
 import time
-import ./driving { download_backup, open_backup, open_with, saved, saved_file }
+import ./driving {
+  cut_hide, download_backup, open_backup, open_bags, open_laid_out, open_with, saved, saved_file,
+}
 import ./rules/fixtures { lay_sleeve, small_workshop }
+import ./rules/leather { Shade }
 import ./rules/plan
+import ./rules/record { Cut }
+import ./rules/workshop { Workshop }
 import ./sample/sample
 
 with test_tabs
@@ -39,6 +44,43 @@ test "a backup whose records don't add up isn't opened" {
   open_backup(tab, each(with_a_piece_twice, with_a_piece_in_no_bag, with_an_id_twice))
   expect tab.is_visible("That isn't a backup from this page, or it's been damaged.")
   expect saved(tab) == small_workshop()
+}
+
+test "a backup has its open bags, unless they share a cut piece or one has two shades" {
+  set_time_limit(120s)
+  home = open_laid_out()
+  cut_hide(home, "H-01")
+  (text, shop) = (download_backup(home), saved(home))
+  away = open_tab("/", browser: "phone")
+  open_backup(away, text)
+  away.click("Replace")
+  expect open_bags(away) == open_bags(home) and open_bags(away).size == 5
+
+  // B-0003 has one Body cut. It's given a second, or B-0004 is given that one.
+  body = shop.records[2].cuts[0]
+  given = json.encode(body)
+  fourth = json.encode(shop.records[3].cuts[0])
+  for (damaged, opens) in [
+    (text.replace(fourth, "{fourth},{given}"), false),
+    (with_a_body_cut(shop, 3, :honey), false),
+    (with_a_body_cut(shop, 2, :cognac), true),
+  ] {
+    open_backup(away, damaged)
+    expect away.is_visible("Replace") == opens
+  }
+}
+
+// By hand, one of this hide's Bodies is recorded as cut for B-0003.
+fn with_a_body_cut(shop: Workshop, hide: Int, shade: Shade) -> Text {
+  body = shop.records[2].cuts[0]
+  id = shop.pieces.keys().first_where(it => {
+    shop.pieces[it].hide == hide and shop.pieces[it].part == body.piece.part
+  }) else panic("that hide has a Body")
+
+  added = json.encode(Cut { ..body, id, piece: shop.pieces[id], shade })
+  json.encode(shop)
+    .replace(json.encode(body), "{json.encode(body)},{added}")
+    .replace(`"cut_for":[`, "\"cut_for\":[[{id},2],")
 }
 
 // Two sleeves are cut, along the rows 200 and 600. Then the second's pieces are moved by hand.

@@ -184,7 +184,7 @@ test "a passport is printed alone" {
   tab.click("Passport of B-0001")
   print_on(tab, :a4_upright)
   expect tab.texts(css("h2, h3")) == ["B-0001 Sleeve", "H-01 Tan", "H-02 Black"]
-  expect tab.texts(css(".origins li")) == ["Panel", "Panel", "Lining"]
+  expect tab.texts(css(".origins li span")) == ["Panel", "Panel", "Lining"]
   expect tab.texts(css("button, table")) == []
 }
 

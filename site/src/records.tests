@@ -1,8 +1,8 @@
 import csv
 import test_tabs { BrowserTab, css, open_tab }
 import time
-import ./driving { open_with }
-import ./rules/fixtures { lay_sleeve, lining, plain_hide, pose, sleeve, small_workshop }
+import ./driving { click_all, open_as_saved, open_with }
+import ./rules/fixtures { lay_sleeve, lining, plain_hide, pose, sample_cut, sleeve, small_workshop }
 import ./rules/leather { Hide }
 import ./rules/pattern { Piece }
 import ./rules/plan
@@ -23,9 +23,9 @@ fn open_records() -> BrowserTab {
 }
 
 // Cuts all of the order's bags on this day of January.
-fn cut(edit shop: Workshop, day: Int) {
-  shop.finish(plan.of(shop).bags, time.Date.of(2027, 1, day) else panic("that's a date"))
-}
+fn cut(edit shop: Workshop, day: Int) { shop.finish(plan.of(shop).bags, january(day)) }
+
+fn january(day: Int) -> time.Date { time.Date.of(2027, 1, day) else panic("that's a date") }
 
 fn records_of(shop: Workshop) -> BrowserTab {
   tab = open_with(shop)
@@ -55,7 +55,7 @@ test "a passport draws the bag's own pieces on each of its hides" {
   expect tab.is_visible("Black. Cut on Jan 8, 2027 for order 1, Meghna Traders.")
   expect tab.texts(css(".origins h3")) == ["H-01 Tan", "H-02 Black"]
   expect tab.texts(css(".origins p")) == ["Savar lot 1", "Jessore lot 2"]
-  expect tab.texts(css(".origins li")) == ["Lining", "Panel", "Panel"]
+  expect tab.texts(css(".origins li span")) == ["Lining", "Panel", "Panel"]
   expect tab.attribute(css("figure:first-child .from-here"), "points")
     == "790,540 1010,540 1010,660 790,660"
 }
@@ -135,4 +135,73 @@ test "the CSV says that it's UTF-8, or Excel would garble a Bengali name" {
   tab = open_records()
   tab.click("Download CSV")
   expect tab.downloads()[0].body.starts_with("\u{feff}Bag,")
+}
+
+// Three sleeves had their panels cut on the 8th. The first was finished on the 9th, and the second
+// given up. The third has had a panel spoiled, and has its lining laid.
+fn one_of_each() -> Workshop {
+  var shop = small_workshop()
+  shop.set_quantity(sleeve.id, 3)
+  for y in [200, 400, 600] { lay_sleeve(edit shop, y) }
+  shop.cut_hide(1, january(8))
+  shop.finish([plan.of(shop).bags[0]], january(9))
+  shop.give_up(1, january(10))
+  shop.spoil(7, january(11))
+  shop
+}
+
+test "finished, open and given-up bags are told apart, and only finished ones are done" {
+  tab = records_of(one_of_each())
+  expect tab.texts(css(".counts")) == ["1 finished · 1 open · 1 given up"]
+  expect tab.texts(css(".sheet h2, .tag"))[..6] == [
+    "Open bags",
+    "B-0003 Sleeve Open, with 1 of 3 cut",
+    "Finished bags",
+    "B-0001 Sleeve From H-01, H-02",
+    "Given up",
+    "B-0002 Sleeve Given up",
+  ]
+  expect tab.texts(css("tbody td:last-child"))
+    == ["", "", "", "2027-01-10", "2027-01-10", "2027-01-11", ""]
+  tab.click("Layout")
+  expect tab.is_visible("1 of 3 cut") and tab.has_text(css(".tally"), "1 cut ·")
+}
+
+test "a passport gives each piece's date, what's waited for, and the spoiled pieces apart" {
+  tab = records_of(one_of_each())
+  tab.click("Passport of B-0001")
+  expect tab.is_visible("Tan. Cut from Jan 8, 2027 to Jan 9, 2027 for order 1, Meghna Traders.")
+  expect tab.texts(css(".made-of small"))
+    == ["Cut on Jan 8, 2027", "Cut on Jan 8, 2027", "Cut on Jan 9, 2027"]
+  expect tab.texts(css(".passport :is(.badge, .waiting-for, .spoiled)")) == ["Finished"]
+
+  click_all(tab, ["Close", "Passport of B-0003"])
+  expect tab.texts(css(".passport :is(.badge, .waiting-for li)"))
+    == ["Open", "Waiting for Lining ×1 to be cut from H-02", "Waiting for Panel ×1 to be laid"]
+  expect tab.texts(css(".made-of li span")) == ["Panel"]
+  expect tab.texts(css(".spoiled li")) == ["Panel Cut on Jan 8, 2027, spoiled on Jan 11, 2027"]
+  expect tab.attribute(css(".spoiled .from-here"), "points") == "90,540 310,540 310,660 90,660"
+
+  click_all(tab, ["Give up", "Give it up"])
+  expect tab.texts(css(".passport :is(.badge, .waiting-for, .made-of li)")) == ["Given up"]
+  expect tab.count(css(".spoiled li")) == 2
+}
+
+test "a piece is spoiled from its passport, however old its order, and then cut again" {
+  var shop = after_nine_orders()
+  shop.start_next_order()
+  tab = records_of(shop)
+  click_all(tab, ["Passport of B-0001", "Spoiled: Lining, piece 2", "Record as spoiled"])
+  expect tab.is_visible("Waiting for Lining ×1 to be laid")
+  click_all(tab, ["Close", "Layout", "Lay Lining of Sleeve", "Cut B-0001", "Record as cut"])
+  click_all(tab, ["Records", "Passport of B-0001"])
+  expect tab.texts(css(".made-of li span")) == ["Lining", "Panel", "Panel"]
+  expect tab.texts(css(".spoiled li span")) == ["Lining"] and tab.is_visible("Finished")
+  expect tab.is_visible("Tan. Cut from Jan 11, 2027 to Mar 1, 2027 for order 1, Buyer 1.")
+}
+
+test "ten bags that an earlier version saved open as ten finished bags" {
+  tab = open_as_saved(sample_cut)
+  tab.click("Records")
+  expect tab.texts(css(".counts")) == ["10 finished · 0 open · 0 given up"]
 }

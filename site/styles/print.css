@@ -2,7 +2,7 @@
 @media screen { .numbers :is(text, circle), .piece-list { display: none } }
 @media print {
   body { --mat: white; --chalk: #222; --paper: white }
-  .top, .unsaved, .rack, .side, .table .zoom, .caption .row, .strip p, .passport footer { display: none }
+  .top, .unsaved, .rack, .side, .table .zoom, .caption .row, .strip p, .passport footer, .passport li button { display: none }
   /* A zoom, a chosen piece or a bag that's pointed at mustn't leave anything off the sheet. */
   .table > svg > g { transform: none }
   .table > svg:focus-visible { outline: none }

@@ -1,33 +1,45 @@
-// A finished bag's record, with a map of where each piece lay on its hide.
+// A bag's record, with a map of where each piece lay on its hide.
 import icons { Icon }
 import locale
 import widgets/dialog
-import ../rules/bags { Accepted }
 import ../rules/figures { Vec }
 import ../rules/leather { hide_tag }
 import ../rules/pattern { Piece }
-import ../rules/record { Record, bag_tag }
+import ../rules/record { Cut, Record, bag_tag }
+import ../state/progress
 import ../state/store
 import ./bag_picture { BagPicture }
+import ./part_lists { missing_from, parts_of }
 import ./svg { points, view_box }
 
-pub view Passport(record: Record, on.close) {
-  live bag = record.bag()
+pub view Passport(position: Int, record: Record, on.close) {
+  live spoiled = record.cuts.filter(cut => cut.is_spoiled())
 
   <dialog.Dialog class="passport" aria-label="Passport" on.close={on.close()}>
     <header>
-      <BagPicture look={@bag.style.look} shade={@bag.shade()}/>
+      <BagPicture
+        look={record.style.look}
+        shade={record.bag().shade()}
+        is_whole={record.status is :finished}
+      />
       <hgroup>
-        <h2>"{bag_tag(record.serial)} {@bag.style.name}"</h2>
+        <h2>"{bag_tag(record.serial)} {record.style.name}"</h2>
         <p>{summary(record)}</p>
       </hgroup>
+      <span class="badge" class.success={record.status is :finished}>{record.status.title}</span>
     </header>
-    <div class="origins">
-      for number in @bag.hides() {
-        <Origin number={number} pieces={@bag.pieces.filter(it => it.piece.hide == number)}/>
-      }
+    <Waiting position={position}/>
+    <div class="origins made-of">
+      <Origins cuts={record.cuts.filter(cut => not cut.is_spoiled())}/>
     </div>
+    if not @spoiled.is_empty() {
+      <section class="origins spoiled" aria-label="Spoiled pieces">
+        <h3>"Spoiled, and not in the bag"</h3>
+        <Origins cuts={@spoiled}/>
+      </section>
+    }
     <footer>
+      if record.status is :open { <button on.click={progress.give_up(position)}>"Give up"</button> }
       <button on.click={Window.print()}><Icon name={icons.printer}/>"Print"</button>
       <button autofocus on.click={on.close()}>"Close"</button>
     </footer>
@@ -37,10 +49,41 @@ pub view Passport(record: Record, on.close) {
 fn summary(record: Record) -> Text {
   shade = if record.bag().shade() is some(it) { "{it.title}. " } else { "" }
   customer = if record.customer.is_empty() { "" } else { ", {record.customer}" }
-  "{shade}Cut on {locale.date(record.cuts[0].date)} for order {record.order}{customer}."
+  "{shade}{when_cut(record)} for order {record.order}{customer}."
 }
 
-view Origin(number: Int, pieces: List<Accepted>) {
+fn when_cut(record: Record) -> Text {
+  if record.status is not :finished { return "Begun on {locale.date(record.cuts[0].date)}" }
+  dates = record.cuts.filter(cut => not cut.is_spoiled()).map(cut => cut.date)
+  (some(first), some(last)) = (dates.min(), dates.max()) else panic("a finished bag has pieces")
+  if first == last {
+    "Cut on {locale.date(first)}"
+  } else {
+    "Cut from {locale.date(first)} to {locale.date(last)}"
+  }
+}
+
+// Only an open bag is in the plan.
+view Waiting(position: Int) {
+  planned = store.current.bags.first_where(it => it.position == position) else return
+  laid = store.shop.laid_for(planned)
+
+  <ul class="waiting-for">
+    for number in planned.bag.hides() {
+      here = laid.filter(it => it.piece.hide == number)
+      if not here.is_empty() { <li>"Waiting for {parts_of(here)} to be cut from {hide_tag(number)}"</li> }
+    }
+    if not planned.bag.is_complete() { <li>"Waiting for {missing_from(planned.bag)} to be laid"</li> }
+  </ul>
+}
+
+view Origins(cuts: List<Cut>) {
+  for number in Set.of(cuts.map(cut => cut.piece.hide)).keys().sorted() {
+    <Origin number={number} pieces={cuts.filter(cut => cut.piece.hide == number)}/>
+  }
+}
+
+view Origin(number: Int, pieces: List<Cut>) {
   hide = store.shop.hides.get(number) else return
 
   <figure>
@@ -64,10 +107,28 @@ view Origin(number: Int, pieces: List<Accepted>) {
         if hide.source.is_blank() { "No source was noted." } else { {hide.source} }
       </p>
       <ol>
-        for it in pieces key it.id { <li>{it.piece.part.name}</li> }
+        for it in pieces { <CutPiece cut={it}/> }
       </ol>
     </figcaption>
   </figure>
+}
+
+view CutPiece(cut: Cut) {
+  <li>
+    <span>{cut.piece.part.name}</span>
+    if cut.spoiled_on is some(day) {
+      <small>"Cut on {locale.date(cut.date)}, spoiled on {locale.date(day)}"</small>
+    } else {
+      <button
+        class="link"
+        aria-label="Spoiled: {cut.piece.part.name}, piece {cut.id}"
+        on.click={progress.spoil(cut)}
+      >
+        "Spoiled"
+      </button>
+      <small>"Cut on {locale.date(cut.date)}"</small>
+    }
+  </li>
 }
 
 // Straps lie side by side, so their numbers are staggered.
