@@ -35,7 +35,7 @@
 .origins figcaption { flex: 2 1 11rem; color: inherit; font-size: inherit }
 .origins h3, .origins p, .origins li { margin: 0 }
 .origins ol { margin: .5rem 0 0 }
-.origins li button { float: inline-end; font-size: .85rem }
+.origins li button { float: inline-end; margin-top: .2rem }
 .origins li small { display: block; color: var(--muted-foreground) }
 .origins.spoiled > h3 { margin-bottom: .4rem; color: var(--bad) }
 .spoiled .from-here { fill: #ffb4ab }

@@ -120,11 +120,11 @@ view CutPiece(cut: Cut) {
       <small>"Cut on {locale.date(cut.date)}, spoiled on {locale.date(day)}"</small>
     } else {
       <button
-        class="link"
+        class="small"
         aria-label="Spoiled: {cut.piece.part.name}, piece {cut.id}"
         on.click={progress.spoil(cut)}
       >
-        "Spoiled"
+        "Spoiled…"
       </button>
       <small>"Cut on {locale.date(cut.date)}"</small>
     }

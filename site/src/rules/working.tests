@@ -1,0 +1,194 @@
+// Generated days at the bench. After each step, the rules are checked without the plan's own
+// helpers.
+import json
+import time
+import ../nesting/nesting { Nester }
+import ./fixtures { box, lining, panel, plain_hide, pose, sleeve }
+import ./labels
+import ./leather { Hide, Shade }
+import ./pattern { Part, Piece, Style }
+import ./plan { Planned }
+import ./workshop { Workshop }
+
+const front = Part { ..panel, id: 7, name: "Front" }
+const back = Part { ..panel, id: 8, name: "Back" }
+const wallet = Style { id: 4, name: "Wallet", look: :pouch, parts: [front, back] }
+const narrow = Style { ..sleeve, parts: [Part { ..sleeve.parts[0], width: 80 }, lining] }
+const parts: List<Part> = sleeve.parts + wallet.parts + [narrow.parts[0]]
+const today = time.Date.of(2027, 1, 8) else panic("that's a date")
+
+// Hides 1 and 2 are tan, and 3 and 4 are black.
+type HideNumber = Int where 1 <= it <= 4
+type PartNumber = Int where 0 <= it <= 4
+type Few = Int where 0 <= it <= 4
+
+// A u8 chooses one of the pieces or bags that there are.
+type Step =
+  | lay(PartNumber, HideNumber)
+  | lay_another(u8, HideNumber)
+  | lift(u8)
+  | cut_hide(HideNumber)
+  | cut_bag(u8)
+  | spoil(u8)
+  | give_up(u8)
+  | order(Few, Few)
+  | change_style(Bool)
+  | next_order
+
+// Each hide is a grid of 4 by 3 places.
+fn begun(laid: [(PartNumber, HideNumber)]) -> Workshop {
+  var shop = Workshop()
+  for shade in [Shade.tan, :tan, :black, :black] {
+    _ = shop.add_hide(Hide { ..plain_hide(shade: shade), outline: box(0, 0, 920, 390) })
+  }
+
+  for style in [sleeve, wallet] {
+    shop.save_style(style)
+    shop.set_quantity(style.id, 3)
+  }
+
+  for (part, hide) in laid { _ = lay(edit shop, parts[part], hide) }
+  shop
+}
+
+// Returns none if the hide is full.
+fn lay(edit shop: Workshop, part: Part, hide: Int) -> Int? {
+  places = List.filled_by(12, cell => pose(115 + 230 * (cell % 4), 65 + 130 * (cell / 4)))
+  free =
+    try places.first_where(at => not shop.pieces.any((_, it) => it.hide == hide and it.pose == at))
+  shop.lay(Piece { part, hide, pose: free })
+}
+
+fn one_of<T: Copy>(items: [T], choice: u8) -> T? {
+  if items.is_empty() { none } else { copy items[Int(choice) % items.size] }
+}
+
+fn names(shop: Workshop) -> Map<Int, Text> { labels.purposes(shop, plan.of(shop)) }
+
+fn can_take(planned: Planned, part: Part, hide: Hide) -> Bool {
+  pieces = planned.bag.pieces
+  planned.bag.style.parts.has(part)
+    and pieces.count(it => it.piece.part == part) < part.count
+    and (not part.is_visible
+      or pieces.all(it => not it.piece.part.is_visible or it.shade == hide.shade))
+}
+
+// An open bag that has no cut, visible piece may change shade to take it, if its serial is lower.
+fn lay_and_check(edit shop: Workshop, part: Part, hide: Int) {
+  first = plan.of(shop).bags
+    .first_where(it => it.position is not none and can_take(it, part, shop.hides[hide]))
+  id = lay(edit shop, part, hide) else return
+  wanted = first?.position else return
+  found = plan.of(shop).bags.first_where(it => it.bag.pieces.any(piece => piece.id == id))?.position
+  expect found is some(position)
+    and (position == wanted or (position < wanted and shop.records[position].bag().shade() is none))
+}
+
+fn take_step(edit shop: Workshop, step: Step) {
+  match step {
+    :lay(part, hide) => lay_and_check(edit shop, parts[part], hide)
+    :lay_another(choice, hide) => {
+      missing = plan.of(shop).bags.flat_map(it => it.bag.missing())
+      if one_of(missing, choice) is some(it) { lay_and_check(edit shop, it.part, hide) }
+    }
+    :lift(choice) => if one_of(shop.pieces.keys(), choice) is some(id) { shop.lift([id]) }
+    :cut_hide(hide) => shop.cut_hide(hide, today)
+    :cut_bag(choice) => {
+      complete = plan.of(shop).bags.filter(it => it.bag.is_complete())
+      if one_of(complete, choice) is some(it) { shop.finish([it], today) }
+    }
+    :spoil(choice) => {
+      good = shop.records.flat_map(it => it.bag().pieces)
+      if one_of(good, choice) is some(it) { shop.spoil(it.id, today) }
+    }
+    :give_up(choice) => {
+      open = plan.of(shop).bags.filter_map(it => it.position)
+      if one_of(open, choice) is some(position) { shop.give_up(position, today) }
+    }
+    :order(sleeves, wallets) => {
+      shop.set_quantity(sleeve.id, sleeves)
+      shop.set_quantity(wallet.id, wallets)
+    }
+    :change_style(is_narrow) => shop.save_style(if is_narrow { narrow } else { sleeve })
+    :next_order => shop.start_next_order()
+  }
+}
+
+// Each cut piece, with its bag's serial.
+fn cut_pieces(shop: Workshop) -> List<(Int, Piece, Int)> {
+  shop.records.flat_map(it => it.cuts.map(cut => (cut.id, shop.pieces[cut.id], it.serial)))
+}
+
+test "whatever the day's work, cut pieces stay put and the sheets stay true" (
+  laid: [(PartNumber, HideNumber); 16],
+  first_cut: HideNumber,
+  steps: [Step; 14],
+) {
+  set_time_limit(5m)
+  var shop = begun(laid)
+  for step in [Step.cut_hide(first_cut)] + steps[..] {
+    (printed, cut) = (names(shop), cut_pieces(shop))
+    take_step(edit shop, step)
+    if step is :cut_hide(_) | :cut_bag(_) | :spoil(_) {
+      now = names(shop)
+      expect printed.all((id, name) => shop.is_cut(id) or name == "Spare" or now[id] == name)
+    }
+
+    still_cut = cut_pieces(shop)
+    expect cut.all(it => still_cut.has(it))
+    for record in shop.records {
+      good = record.cuts.filter(it => it.spoiled_on is none)
+      expect (record.status is :finished) == (good.size == record.style.piece_count())
+      expect Set.of(good.filter(it => it.piece.part.is_visible).map(it => it.shade)).size <= 1
+    }
+
+    bags = plan.of(shop).bags
+    expect Set.of(bags.map(it => labels.name_of(shop, it))).size == bags.size
+  }
+
+  expect json.try_decode<Workshop>(json.encode(shop)) == shop
+}
+
+fn laid_out(take shop: Workshop) -> Workshop {
+  var nester = Nester(shop)
+  while nester.step() {}
+  nester.lay_on(edit shop)
+  shop
+}
+
+test "after any day's work, Lay out the rest serves open bags first, and with room all the others" (
+  laid: [(PartNumber, HideNumber); 16],
+  first_cut: HideNumber,
+  steps: [Step; 6],
+  has_room: Bool,
+) {
+  set_time_limit(5m)
+  var shop = begun(laid)
+  for step in [Step.cut_hide(first_cut)] + steps[..] { take_step(edit shop, step) }
+  if has_room {
+    for shade in [Shade.tan, :black] { _ = shop.add_hide(plain_hide(shade: shade)) }
+  } else {
+    for hide in [2, 4] { shop.remove_hide(hide) }
+  }
+
+  (before, after) = (plan.of(shop), laid_out(shop))
+  current = plan.of(after)
+  if has_room {
+    expect current.bags.all(it => it.bag.is_complete())
+    expect current.spare.all(it => shop.pieces.has(it.id))
+  }
+
+  open = current.bags.filter(it => it.position is not none)
+  for id, piece in after.pieces {
+    if shop.pieces.has(id) { continue }
+    hide = after.hides[piece.hide]
+    ahead = open.find_where(it => it.bag.pieces.any(own => own.id == id)) else open.size
+    expect not open[..ahead].any(it => can_take(it, piece.part, hide))
+  }
+
+  for at, it in before.bags {
+    if it.position is not none {
+      expect current.bags[at].bag.pieces.size >= it.bag.pieces.size
+    }
+  }
+}
