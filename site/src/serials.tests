@@ -2,7 +2,8 @@
 import json
 import test_tabs { BrowserTab, css, open_blank_tab, open_tab }
 import ./driving {
-  add_to_stock, click_all, download_backup, lay_out_the_rest, open_as_saved, open_backup, open_with, saved_file,
+  add_to_stock, click_all, download_backup, lay_out_the_rest, open_as_saved, open_backup, open_with,
+  saved_file,
 }
 import ./rules/fixtures { lay_sleeve, sleeve, small_workshop, ten_bags }
 import ./rules/workshop { Workshop }

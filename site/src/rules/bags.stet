@@ -153,18 +153,24 @@ pub fn group(wanted: [Style], pool: [Accepted]) -> Grouping {
 pub fn top_up(started: Bag, pool: [Accepted]) -> (Bag, List<Accepted>) {
   claim is_filled_from(started, pool, result.0, result.1)
   claim every it in result.1 { not result.0.needs(it) }
+  claim result.0.pieces.size > started.pieces.size or result.1 == pool
 
   fill(started, started.shade() else best_shade(started.style, pool), pool)
 }
 
-// The bag keeps what it started with, and each piece of the pool goes to it or to the rest.
-pub spec fn is_filled_from(started: Bag, pool: [Accepted], bag: Bag, rest: [Accepted]) -> Bool {
+// The bag keeps what it started with, and has the rest from the pool.
+pub spec fn has_grown(started: Bag, pool: [Accepted], bag: Bag) -> Bool {
   bag.style == started.style
     and started.pieces.is_prefix_of(bag.pieces)
+    and every at in started.pieces.size..bag.pieces.size { pool.has(bag.pieces[at]) }
+}
+
+// Each piece of the pool has gone to the bag or to the rest.
+pub spec fn is_filled_from(started: Bag, pool: [Accepted], bag: Bag, rest: [Accepted]) -> Bool {
+  has_grown(started, pool, bag)
     and (every id: Int {
       copies(bag.pieces, id) + copies(rest, id) == copies(started.pieces, id) + copies(pool, id)
     })
-    and (every it in bag.pieces { started.pieces.has(it) or pool.has(it) })
     and every it in rest { pool.has(it) }
 }
 
@@ -173,6 +179,7 @@ pub fn fill(started: Bag, shade: Shade, pool: [Accepted]) -> (Bag, List<Accepted
   require every it in started.pieces { not it.is_visible() or it.shade == shade }
   claim is_filled_from(started, pool, result.0, result.1)
   claim every it in result.0.pieces { not it.is_visible() or it.shade == shade }
+  claim result.0.pieces.size > started.pieces.size or result.1 == pool
   claim if has_to_show(started.style, shade, pool) { result.0.pieces.any(it => it.is_visible()) }
   claim every it in result.1 {
     not result.0.needs(it) or (it.is_visible() and it.shade != shade)

@@ -82,13 +82,40 @@ pub spec fn is_made_of_sound_pieces(shop: Workshop, planned: Planned) -> Bool {
       and record.status is :open
       and planned.bag.style == record.style
       and unspoiled(record.cuts).is_prefix_of(planned.bag.pieces)
-      and every it in planned.bag.pieces { unspoiled(record.cuts).has(it) or is_ready(shop, it) }
+      and every at in unspoiled(record.cuts).size..planned.bag.pieces.size {
+        is_ready(shop, planned.bag.pieces[at])
+      }
   }
 }
 
+spec fn is_open(shop: Workshop, it: Open) -> Bool {
+  shop.records.get(it.position) is some(record)
+    and record.status is :open
+    and it.bag.style == record.style
+    and it.bag.pieces == unspoiled(record.cuts)
+}
+
 fn open_bags(shop: Workshop) -> List<Open> {
+  claim every it in result { is_open(shop, it) }
+  claim every id: Int {
+    shop.is_cut(id) or result.sum(it => copies(it.bag.pieces, id)) == 0
+  }
+
+  claim every position, record in shop.records {
+    result.count(it => it.position == position) == Int(record.status is :open)
+  }
+
   var open = List<Open>()
   for position, record in shop.records {
+    invariant every it in open { is_open(shop, it) }
+    invariant every id: Int {
+      shop.is_cut(id) or open.sum(it => copies(it.bag.pieces, id)) == 0
+    }
+
+    invariant every i, other in shop.records {
+      open.count(it => it.position == i) == Int(i < position and other.status is :open)
+    }
+
     if record.status is :open { open.push(Open { position, bag: record.bag() }) }
   }
 
@@ -96,9 +123,37 @@ fn open_bags(shop: Workshop) -> List<Open> {
 }
 
 fn numbered(shop: Workshop, open: [Open], bags: [Bag]) -> List<Planned> {
+  proved require open.size <= bags.size
+  claim every id: Int {
+    result.sum(it => copies(it.bag.pieces, id)) == bags.sum(bag => copies(bag.pieces, id))
+  }
+
+  claim result.size == bags.size
+  claim every at, it in result { it.bag == bags[at] and it.position == open.get(at)?.position }
+  claim every position: Int {
+    result.count(it => it.position == position) == open.count(it => it.position == position)
+  }
+
+  claim every style in shop.styles {
+    result.count(it => it.position is none and it.bag.style == style)
+      == bags[open.size..].count(bag => bag.style == style)
+  }
+
   numbers = shop.styles.flat_map(style => shop.next_numbers(style))
   var planned = List<Planned>()
   for at, bag in bags {
+    invariant planned.size == at and planned.map(it => it.bag) == bags[..at]
+    invariant every i, it in planned { it.bag == bags[i] and it.position == open.get(i)?.position }
+    invariant every position: Int {
+      planned.count(it => it.position == position)
+        == open[..min(at, open.size)].count(it => it.position == position)
+    }
+
+    invariant every style in shop.styles {
+      planned.count(it => it.position is none and it.bag.style == style)
+        == bags[open.size..max(at, open.size)].count(other => other.style == style)
+    }
+
     planned.push(
       if open.get(at) is some(it) {
         record = shop.records[it.position]
@@ -170,7 +225,9 @@ fn accepted(shop: Workshop, findings: Map<Int, List<Finding>>) -> List<Accepted>
   proved require every id, found in findings { not found.is_empty() or is_ready_piece(shop, id) }
   claim every it in result { is_ready(shop, it) }
   claim every id: Int { copies(result, id) <= 1 }
-  claim every id, _ in shop.pieces { copies(result, id) == Int(has_passed(findings, id)) }
+  claim every id: Int {
+    copies(result, id) == Int(shop.pieces.has(id) and has_passed(findings, id))
+  }
 
   var pool = List<Accepted>()
   for id, piece in shop.pieces {

@@ -3,7 +3,9 @@ import json { Json }
 import time
 import ./bags { Accepted, Bag, copies, fit_together, is_whole }
 import ./leather { Shade }
-import ./pattern { Piece, Style }
+import ./pattern { Part, Piece, Style }
+
+part proofs/record
 
 // A piece that's been cut, with the shade of its hide. Once it's spoiled it no longer counts.
 pub data Cut is Json {
@@ -87,6 +89,10 @@ pub fn Record.new(
 ) -> Record {
   proved require not bag.pieces.is_empty()
   proved require every it in bag.pieces { copies(bag.pieces, it.id) <= 1 }
+  claim result.serial == serial and result.style == bag.style
+  claim result.order == order and result.customer == customer
+  claim result.cuts == bag.pieces.map(it => Cut.of(it, date))
+    and unspoiled(result.cuts) == bag.pieces
 
   Record {
     serial,
@@ -105,12 +111,10 @@ pub fn Record.bag(self) -> Bag { Bag.of(@style, unspoiled(@cuts)) }
 pub fn Record.holds(self, id: Int) -> Bool { @cuts.any(cut => cut.id == id) }
 
 // How many of its cut pieces `other` doesn't have on record for this bag, spoiled or not.
-pub fn Record.cuts_missing_from(self, other: Record?) -> Int {
+pub fn Record.cuts_missing_from(self, other: read Record?) -> Int {
   it = other else return @cuts.size
-  is_same_bag = it.serial == @serial
-    and it.style == @style
-    and it.order == @order
-    and it.customer == @customer
+  is_same_bag =
+    it.serial == @serial and it.style == @style and it.order == @order and it.customer == @customer
   if not is_same_bag { return @cuts.size }
   @cuts.count(cut => not it.cuts.any(kept => Cut { ..kept, spoiled_on: cut.spoiled_on } == cut))
 }
@@ -119,6 +123,8 @@ pub fn Record.cuts_missing_from(self, other: Record?) -> Int {
 pub fn Record.add(edit self, pieces: [Accepted], date: time.Date) {
   proved require @status is :open and fit_together(@style, unspoiled(@cuts) + pieces)
   proved require every it in pieces { copies(pieces, it.id) <= 1 and not @holds(it.id) }
+  claim @follows(old self) and @cuts == old @cuts + pieces.map(it => Cut.of(it, date))
+  claim unspoiled(@cuts) == unspoiled(old @cuts) + pieces
 
   @cuts.append(pieces.map(it => Cut.of(it, date)))
   if Bag.of(@style, unspoiled(@cuts)).is_complete() { @status = :finished }
@@ -127,31 +133,43 @@ pub fn Record.add(edit self, pieces: [Accepted], date: time.Date) {
 // The bag is then missing that part, so it's open.
 pub fn Record.spoil(edit self, at: Int, date: time.Date) {
   proved require 0 <= at < @cuts.size and not @cuts[at].is_spoiled()
+  claim @follows(old self) and @status is :open and @cuts.size == old @cuts.size
+  claim every i, cut in old @cuts {
+    @cuts[i] == if i == at { Cut { ..cut, spoiled_on: date } } else { cut }
+  }
 
+  spec before = @cuts
   @cuts[at].spoiled_on = date
+  proof one_fewer(@style, before, @cuts, at)
   @status = :open
 }
 
 // A piece that was spoiled already keeps its date.
 pub fn Record.give_up(edit self, date: time.Date) {
+  proved require @status is :open
+  claim @follows(old self) and @status is :given_up
+  claim @cuts.size == old @cuts.size
+  claim every i, cut in old @cuts { @cuts[i].spoiled_on == (cut.spoiled_on else date) }
+
   @cuts = @cuts.map(cut => Cut { ..cut, spoiled_on: cut.spoiled_on else date })
   @status = :given_up
 }
 
 // It's the same bag as `earlier`, with all the same cuts, though some may have been spoiled since.
+// A bag that's been given up doesn't change at all.
 pub spec fn Record.follows(self, earlier: Record) -> Bool {
   @serial == earlier.serial
     and @style == earlier.style
     and @number == earlier.number
     and @order == earlier.order
     and @customer == earlier.customer
+    and (earlier.status is not :given_up or self == earlier)
     and every at, cut in earlier.cuts {
       @cuts.get(at) is some(now)
         and (now == cut or (not cut.is_spoiled() and Cut { ..now, spoiled_on: none } == cut))
     }
 }
 
-// Its unspoiled pieces are this bag's, in some order.
 pub spec fn Record.is_made_of(self, bag: Bag) -> Bool {
-  @style == bag.style and is_permutation(unspoiled(@cuts), bag.pieces)
+  @style == bag.style and unspoiled(@cuts) == bag.pieces
 }

@@ -1,11 +1,11 @@
 // All that the page saves: the hides, the patterns, the order, the pieces and the bags' records.
 import json { Json }
 import time
-import ./bags { Accepted, Bag, copies }
+import ./bags { Accepted, Bag, copies, fit_together, is_whole }
 import ./leather { Hide }
 import ./pattern { Part, Piece, Pose, Style, as_read }
 import ./plan { Plan, Planned }
-import ./record { Cut, Record }
+import ./record { Cut, Record, unspoiled }
 import ./sharing { Keeper }
 
 part earlier/workshop
@@ -342,11 +342,7 @@ pub fn Workshop.finish(edit self, bags: [Planned], date: time.Date) {
 
   // Each of them is then on record as finished, and no other piece is cut.
   claim if succeeds {
-    every planned in bags {
-      any record in @records {
-        record.status is :finished and record.is_made_of(planned.bag)
-      }
-    }
+    every it in bags { has_finished(self, it.bag) }
   }
 
   claim every id, _ in @cut_for {
@@ -359,30 +355,52 @@ pub fn Workshop.finish(edit self, bags: [Planned], date: time.Date) {
 
   before = plan.of(self)
   if not are_ready_to_cut(bags, before.bags) { fail Refusal.not_complete }
-  @cut(before, Set.of(bags.flat_map(it => @laid_for(it)).map(it => it.id)), date)
+  ids = @uncut_in(bags)
+  prove every it in bags { is_cut_whole(self, it.bag, ids) }
+  proof a_plan_can_be_cut(self, before.bags, ids)
+  @cut(before, ids, date)
 }
 
 fn are_ready_to_cut(bags: [Planned], planned: [Planned]) -> Bool {
+  claim result == every it in bags {
+    planned.has(it)
+      and is_whole(it.bag.style, it.bag.pieces)
+      and bags.count(other => other == it) == 1
+  }
+
   bags.all(it => planned.has(it) and it.bag.is_complete() and bags.count(other => other == it) == 1)
 }
 
-// Each newly cut piece was ready, and has this date. Each new record is for the present order and
-// its customer. They take the serials after the highest, in turn, so none has been on record.
+// Each newly cut piece was ready, and has this date.
 spec fn is_after_a_cut(now: Workshop, before: Workshop, date: time.Date) -> Bool {
+  has_the_next_serials(now, before) and every position, record in now.records {
+    every cut in record.cuts {
+      has_on_record(before, position, cut)
+        or (cut.date == date and not cut.is_spoiled() and plan.is_ready(before, cut.accepted()))
+    }
+  }
+}
+
+spec fn has_on_record(shop: Workshop, position: Int, cut: Cut) -> Bool {
+  shop.records.get(position) is some(record) and record.cuts.has(cut)
+}
+
+// Each new record is for the present order and its customer. They take the serials after the
+// highest, in turn, so none has one that's been on record.
+spec fn has_the_next_serials(now: Workshop, before: Workshop) -> Bool {
   added = now.records.size - before.records.size
-  now.highest_serial == before.highest_serial + added
-    and (every position in before.records.size..now.records.size {
+  added >= 0
+    and now.highest_serial == before.highest_serial + added
+    and every position in before.records.size..now.records.size {
       record = now.records[position]
       record.serial == before.highest_serial + 1 + position - before.records.size
         and record.order == before.order.number
         and record.customer == before.order.customer
-    })
-    and every record in now.records {
-      every cut in record.cuts {
-        before.is_cut(cut.id)
-          or (cut.date == date and not cut.is_spoiled() and plan.is_ready(before, cut.accepted()))
-      }
     }
+}
+
+spec fn has_finished(shop: Workshop, bag: Bag) -> Bool {
+  any record in shop.records { record.status is :finished and record.is_made_of(bag) }
 }
 
 spec fn keeps_bags_of(before: Workshop, now: Workshop) -> Bool {
@@ -396,7 +414,42 @@ pub fn Workshop.laid_for(self, planned: Planned) -> List<Accepted> {
 
 // The numbers of the hide's uncut pieces that are in one of these bags.
 pub fn Workshop.to_cut_from(self, hide: Int, bags: [Planned]) -> Set<Int> {
-  Set.of(bags.flat_map(it => @laid_for(it)).filter(it => it.piece.hide == hide).map(it => it.id))
+  claim every id: Int {
+    result.has(id)
+      == (not @is_cut(id)
+        and @pieces.get(id)?.hide == hide
+        and any it in bags { holds(it.bag, id) })
+  }
+
+  var ids = @uncut_in(bags)
+  ids.retain(id => @pieces.get(id)?.hide == hide)
+  ids
+}
+
+fn Workshop.uncut_in(self, bags: [Planned]) -> Set<Int> {
+  claim every id: Int {
+    result.has(id) == (not @is_cut(id) and any it in bags { holds(it.bag, id) })
+  }
+
+  var ids = Set<Int>()
+  for at, planned in bags {
+    invariant every id: Int {
+      ids.has(id) == (not @is_cut(id) and any it in bags[..at] { holds(it.bag, id) })
+    }
+
+    spec earlier = ids
+    for next, it in planned.bag.pieces {
+      invariant every id: Int {
+        ids.has(id)
+          == (earlier.has(id)
+            or (not @is_cut(id) and any done in planned.bag.pieces[..next] { done.id == id }))
+      }
+
+      if not @is_cut(it.id) { ids.add(it.id) }
+    }
+  }
+
+  ids
 }
 
 // Cuts each of the hide's pieces that's in a bag, complete or not.
@@ -411,20 +464,76 @@ pub fn Workshop.cut_hide(edit self, hide: Int, date: time.Date) {
   }
 
   before = plan.of(self)
-  @cut(before, @to_cut_from(hide, before.bags), date)
+  ids = @to_cut_from(hide, before.bags)
+  proof a_plan_can_be_cut(self, before.bags, ids)
+  @cut(before, ids, date)
 }
 
 fn Workshop.cut(edit self, before: Plan, ids: Set<Int>, date: time.Date) {
-  for planned in before.bags {
-    bag = planned.bag.only(ids)
-    if bag.pieces.is_empty() { continue }
-    match planned.position {
-      some(position) => @add_to_record(position, bag, date)
-      none => @begin_record(bag, planned.number, date)
+  proved require can_all_be_cut(self, before.bags, ids)
+  claim is_after_a_cut(self, old self, date) and identical(@pieces, old @pieces)
+  claim has_cut(self, old self, before.bags, ids)
+  claim every it in before.bags {
+    not is_cut_whole(old self, it.bag, ids) or has_finished(self, it.bag)
+  }
+
+  claim if plan.of(self) returns after { plan.keeps_bags(before, self, after) }
+
+  for at, planned in before.bags {
+    invariant every i in at..before.bags.size { can_be_cut(self, before.bags[i], ids) }
+    invariant is_after_a_cut(self, old self, date)
+    invariant identical(@pieces, old @pieces) and identical(@order, old @order)
+    invariant has_cut(self, old self, before.bags[..at], ids)
+    invariant every i in 0..at {
+      not is_cut_whole(old self, before.bags[i].bag, ids) or has_finished(self, before.bags[i].bag)
     }
+
+    @cut_from(planned, ids, date)
   }
 
   @keep_bags(before)
+}
+
+fn Workshop.cut_from(edit self, planned: Planned, ids: Set<Int>, date: time.Date) {
+  proved require can_be_cut(self, planned, ids)
+  claim identical(@pieces, old @pieces)
+    and identical(@hides, old @hides)
+    and identical(@order, old @order)
+  claim every id: Int {
+    @is_cut(id) == ((old self).is_cut(id) or (ids.has(id) and holds(planned.bag, id)))
+  }
+
+  claim every position, record in old @records {
+    position == planned.position or @records[position] == record
+  }
+
+  claim has_the_next_serials(self, old self)
+  claim every position, record in @records {
+    every cut in record.cuts {
+      has_on_record(old self, position, cut)
+        or (cut.date == date
+          and not cut.is_spoiled()
+          and ids.has(cut.id)
+          and planned.bag.pieces.has(cut.accepted()))
+    }
+  }
+
+  claim not is_cut_whole(old self, planned.bag, ids) or has_finished(self, planned.bag)
+
+  bag = planned.bag.only(ids)
+  proof only_those(planned.bag.pieces, ids)
+  if bag.pieces.is_empty() { return }
+  match planned.position {
+    some(position) => {
+      prove every it in unspoiled(@records[position].cuts) {
+        @is_cut(it.id) and planned.bag.pieces.has(it)
+      }
+
+      proof fit_with_those_cut(planned.bag, unspoiled(@records[position].cuts), ids)
+      @add_to_record(position, bag, date)
+    }
+    none => @begin_record(bag, planned.number, date)
+  }
 }
 
 // The piece stays in its bag's record, and its leather stays used.
@@ -437,17 +546,17 @@ pub fn Workshop.spoil(edit self, id: Int, date: time.Date) {
     every position, record in @records {
       before = (old @records)[position]
       record.status == (if before.holds(id) { :open } else { before.status })
-        and record.cuts == before.cuts.map(cut => if cut.id == id {
-          Cut { ..cut, spoiled_on: date }
-        } else {
-          cut
-        })
+        and record.cuts.size == before.cuts.size
+        and every i, cut in before.cuts {
+          record.cuts[i] == if cut.id == id { Cut { ..cut, spoiled_on: date } } else { cut }
+        }
     }
   }
 
   position = @cut_for.get(id) else fail Refusal.gone
   at = @records[position].cuts.find_where(cut => cut.id == id) else panic("it's in its bag")
   if @records[position].cuts[at].is_spoiled() { fail Refusal.already_spoiled }
+  proof listed_once(@records[position].cuts, at)
   before = plan.of(self)
   @records[position].spoil(at, date)
   @keep_bags(before)
@@ -494,6 +603,11 @@ fn Workshop.is_on_the_table(self, bag: Bag) -> Bool {
 
 fn Workshop.begin_record(edit self, bag: Bag, number: Int, date: time.Date) {
   proved require not bag.pieces.is_empty() and lists_each_once(bag) and @is_on_the_table(bag)
+  claim has_only_cut(self, old self, bag) and has_the_next_serials(self, old self)
+  claim @records.size == old @records.size + 1 and (old @records).is_prefix_of(@records)
+  claim @records.last() is some(record)
+    and record.is_made_of(bag)
+    and record.cuts == bag.pieces.map(it => Cut.of(it, date))
 
   note_cut(edit @cut_for, bag, @records.size)
   @highest_serial += 1
@@ -502,6 +616,15 @@ fn Workshop.begin_record(edit self, bag: Bag, number: Int, date: time.Date) {
 
 fn Workshop.add_to_record(edit self, position: Int, bag: Bag, date: time.Date) {
   proved require lists_each_once(bag) and @is_on_the_table(bag)
+  proved require @records.get(position) is some(record)
+    and record.status is :open
+    and fit_together(record.style, unspoiled(record.cuts) + bag.pieces)
+  claim has_only_cut(self, old self, bag)
+  claim @records.size == old @records.size and @highest_serial == old @highest_serial
+  claim every other, record in old @records { other == position or @records[other] == record }
+  claim @records[position].cuts
+    == old @records[position].cuts + bag.pieces.map(it => Cut.of(it, date))
+  claim unspoiled(@records[position].cuts) == unspoiled(old @records[position].cuts) + bag.pieces
 
   note_cut(edit @cut_for, bag, position)
   @records[position].add(bag.pieces, date)
@@ -529,6 +652,14 @@ pub proof fn no_piece_is_in_two_bags(shop: Workshop, id: Int) {
         it.position == position or not (record.holds(id) and holds(it.bag, id))
       }
     }
+  }
+
+  prove every it: Planned {
+    if plan.is_made_of_sound_pieces(shop, it) and holds(it.bag, id) {
+      shop.cut_for.get(id) is none or shop.cut_for.get(id) == it.position
+    }
+  } by {
+    cut_pieces_are_its_own(shop, it)
   }
 }
 

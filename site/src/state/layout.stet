@@ -67,7 +67,8 @@ pub live selected: Shown? =
   @in_hand else @resting.first_where(it => it.id == @chosen and it.cut_for is none)
 
 // The gap that a cut piece has left can be chosen too, though it can't be moved.
-pub live chosen_gap: Shown? = @resting.first_where(it => it.id == @chosen and it.cut_for is not none)
+pub live chosen_gap: Shown? =
+  @resting.first_where(it => it.id == @chosen and it.cut_for is not none)
 
 pub fn select(id: Int?) { (@chosen, @held) = (id, none) }
 

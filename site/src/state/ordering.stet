@@ -42,7 +42,8 @@ pub action start_next_order() {
     "This one still has {unfinished.with_noun("bag", "bags")} to cut. "
   }
 
-  detail = "{warning}Uncut pieces come off the hides. The hides, patterns, records and open bags stay."
+  detail =
+    "{warning}Uncut pieces come off the hides. The hides, patterns, records and open bags stay."
   if await store.confirm("Start the next order?", detail, "Start it", is_destructive: false) {
     store.change(shop => shop.start_next_order())
   }

@@ -15,6 +15,7 @@ import ./store
 
 pub live complete = store.current.bags.filter(it => it.bag.is_complete())
 pub live incomplete_count = store.current.bags.size - @complete.size
+
 pub live cut_count = store.shop.records.count(
   record => record.order == store.shop.order.number and record.status is :finished
 )

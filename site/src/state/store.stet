@@ -98,13 +98,13 @@ pub fn as_text() -> Text? {
 }
 
 table explain(refusal: Refusal) -> Str {
-  :gone           => "That's no longer there."
-  :already_cut    => "That piece has been cut, so it stays where it is."
-  :hide_in_record => "A bag traces back to this hide, so its record has to stay."
-  :no_source      => "A hide needs a source, so that its bags can be traced."
-  :not_complete   => "That bag isn't complete any more."
+  :gone            => "That's no longer there."
+  :already_cut     => "That piece has been cut, so it stays where it is."
+  :hide_in_record  => "A bag traces back to this hide, so its record has to stay."
+  :no_source       => "A hide needs a source, so that its bags can be traced."
+  :not_complete    => "That bag isn't complete any more."
   :already_spoiled => "That piece is spoiled already."
-  :not_open => "That bag isn't open any more."
+  :not_open        => "That bag isn't open any more."
 }
 
 // Asks before a change that takes something away. A yes only counts for the workshop as it was when
@@ -142,7 +142,8 @@ pub action step(way: Way) {
     // The history stays where it was until there's an answer.
     _ = travel(if way is :back { :forward } else { :back }, edit restored)
     question = "Take {lost} off the record?"
-    detail = "The leather will count as uncut, and any serial number that goes will stay out of use."
+    detail =
+      "The leather will count as uncut, and any serial number that goes will stay out of use."
     if not await confirm(question, detail, "Take off the record") { return }
     if not travel(way, edit restored) { return }
   }

@@ -16,7 +16,8 @@ import ./piece_drawing { PatternIcon }
 import ./tray { Tray }
 
 pub view OrderPanel() {
-  live open_styles = Set.of(store.current.bags.filter(it => it.position is not none).map(it => it.bag.style))
+  live open_styles =
+    Set.of(store.current.bags.filter(it => it.position is not none).map(it => it.bag.style))
 
   <Summary/>
   for style in store.shop.styles key style.id {

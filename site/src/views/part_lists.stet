@@ -5,7 +5,11 @@ import ../rules/pattern { Part }
 pub fn parts_of(pieces: [Accepted]) -> Text {
   var counts = Map<Part, Int>()
   for it in pieces { counts.get_or_insert(it.piece.part, 0) += 1 }
-  if counts.is_empty() { "nothing" } else { counts.map((part, count) => times(part, count)).join(", ") }
+  if counts.is_empty() {
+    "nothing"
+  } else {
+    counts.map((part, count) => times(part, count)).join(", ")
+  }
 }
 
 pub fn missing_from(bag: Bag) -> Text {

@@ -39,7 +39,9 @@ pub view Passport(position: Int, record: Record, on.close) {
       </section>
     }
     <footer>
-      if record.status is :open { <button on.click={progress.give_up(position)}>"Give up"</button> }
+      if record.status is :open {
+        <button on.click={progress.give_up(position)}>"Give up"</button>
+      }
       <button on.click={Window.print()}><Icon name={icons.printer}/>"Print"</button>
       <button autofocus on.click={on.close()}>"Close"</button>
     </footer>
@@ -71,9 +73,13 @@ view Waiting(position: Int) {
   <ul class="waiting-for">
     for number in planned.bag.hides() {
       here = laid.filter(it => it.piece.hide == number)
-      if not here.is_empty() { <li>"Waiting for {parts_of(here)} to be cut from {hide_tag(number)}"</li> }
+      if not here.is_empty() {
+        <li>"Waiting for {parts_of(here)} to be cut from {hide_tag(number)}"</li>
+      }
     }
-    if not planned.bag.is_complete() { <li>"Waiting for {missing_from(planned.bag)} to be laid"</li> }
+    if not planned.bag.is_complete() {
+      <li>"Waiting for {missing_from(planned.bag)} to be laid"</li>
+    }
   </ul>
 }
 

@@ -26,7 +26,11 @@ pub view PieceDrawing(shown: Shown, number_size: Int) {
       on.focus={layout.focus(shown.id)}
     >
       <polygon points={points(shown.footprint.cut)}/>
-      <PieceLabel piece={@piece} text={bag_tag(serial)} note={if is_spoiled { "Spoiled" } else { "" }}/>
+      <PieceLabel
+        piece={@piece}
+        text={bag_tag(serial)}
+        note={if is_spoiled { "Spoiled" } else { "" }}
+      />
     </g>
   } else {
     <g
