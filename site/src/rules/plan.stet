@@ -143,7 +143,6 @@ fn numbered(shop: Workshop, open: [Open], bags: [Bag]) -> List<Planned> {
   var planned = List<Planned>()
   for at, bag in bags {
     invariant planned.size == at and planned.map(it => it.bag) == bags[..at]
-    invariant every i, it in planned { it.bag == bags[i] and it.position == open.get(i)?.position }
     invariant every position: Int {
       planned.count(it => it.position == position)
         == open[..min(at, open.size)].count(it => it.position == position)

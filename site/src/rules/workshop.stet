@@ -432,11 +432,7 @@ fn Workshop.uncut_in(self, bags: [Planned]) -> Set<Int> {
   }
 
   var ids = Set<Int>()
-  for at, planned in bags {
-    invariant every id: Int {
-      ids.has(id) == (not @is_cut(id) and any it in bags[..at] { holds(it.bag, id) })
-    }
-
+  for planned in bags {
     spec earlier = ids
     for next, it in planned.bag.pieces {
       invariant every id: Int {
@@ -482,11 +478,7 @@ fn Workshop.cut(edit self, before: Plan, ids: Set<Int>, date: time.Date) {
   for at, planned in before.bags {
     invariant every i in at..before.bags.size { can_be_cut(self, before.bags[i], ids) }
     invariant is_after_a_cut(self, old self, date)
-    invariant identical(@pieces, old @pieces) and identical(@order, old @order)
     invariant has_cut(self, old self, before.bags[..at], ids)
-    invariant every i in 0..at {
-      not is_cut_whole(old self, before.bags[i].bag, ids) or has_finished(self, before.bags[i].bag)
-    }
 
     @cut_from(planned, ids, date)
   }

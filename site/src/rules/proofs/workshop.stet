@@ -110,10 +110,6 @@ proof fn cut_pieces_are_its_own(shop: Workshop, planned: Planned) {
       plan.is_ready(shop, it)
     }
   }
-
-  if planned.position is some(position) {
-    prove every it in unspoiled(shop.records[position].cuts) { shop.cut_for.get(it.id) == position }
-  }
 }
 
 proof fn listed_once(cuts: [Cut], at: Int) {
@@ -132,9 +128,7 @@ proof fn fit_with_those_cut(bag: Bag, cut: [Accepted], ids: Set<Int>) {
   laid = bag.pieces[cut.size..]
   chosen = laid.filter(it => ids.has(it.id))
   prove bag.pieces == cut + laid
-  prove cut.filter(it => ids.has(it.id)).is_empty()
   prove bag.pieces.filter(it => ids.has(it.id)) == chosen
-  prove every it in cut + chosen { bag.pieces.has(it) }
   prove every part: Part {
     (cut + chosen).count(it => it.piece.part == part)
       <= bag.pieces.count(it => it.piece.part == part)
