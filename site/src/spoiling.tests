@@ -40,7 +40,10 @@ test "a finished bag with a spoiled piece is open, and is finished again under i
     "B-0001 Card slip H-04 2027-01-07 ",
     "B-0001 Side H-04 2027-03-01 ",
   ]
-  click_all(tab, ["Layout", "Cut Padma tote 1", "Record as cut"])
+  tab.click("Passport of B-0001")
+  expect tab.texts(css(".made-of li span")) == ["Side", "Wrist loop", "Card slip", "Side"]
+  expect tab.texts(css(".spoiled li span")) == ["Side"]
+  click_all(tab, ["Close", "Layout", "Cut Padma tote 1", "Record as cut"])
   expect tab.has_text(css("body"), "Recorded as B-0002.")
 }
 

@@ -531,6 +531,10 @@ fn Workshop.cut_from(edit self, planned: Planned, ids: Set<Int>, date: time.Date
 // The piece stays in its bag's record, and its leather stays used.
 pub fn Workshop.spoil(edit self, id: Int, date: time.Date) {
   claim if fails { identical(self, old self) } else { keeps_bags_of(old self, self) }
+  claim succeeds == any record in old @records {
+    any cut in record.cuts { cut.id == id and not cut.is_spoiled() }
+  }
+
   claim identical(@cut_for, old @cut_for) and @highest_serial == old @highest_serial
 
   // That piece is spoiled on this date, and its bag is open. Nothing else on record changes.
