@@ -11,6 +11,13 @@ It's written in Stet, whose pages are experimental. It has only been tried in Ch
     stet prove          # proves the claims
     stet release        # writes the site to site/dist
 
+## Questions for the owner
+
+- **Should a spare piece take a spoiled one's place?** It does, since no piece is spare while a bag needs
+  it. Its sheet still says "Spare", so the page says which hide to print again.
+- **Should an open bag take a piece from another bag when there's no room for a new one?** It doesn't, so
+  that the sheets stay true. To give it that piece, take the piece off its hide and lay it again.
+
 ## Using it
 
 It opens on a sample that's part of the way through an order. **Workshop** starts an empty one.
@@ -21,8 +28,8 @@ It opens on a sample that's part of the way through an order. **Workshop** start
 3. **Layout.** Click or drag patterns onto a hide, or press *Lay out the rest*. A refused piece turns
    red, and says why when it's chosen. Print the sheet, and press *Cut this hide*, or *Cut* for a
    complete bag. If a piece is spoiled, click its gap and press *Spoiled*.
-4. **Records.** Each bag with a serial has a passport that maps its pieces on their hides. The table of
-   pieces can be searched by hide or lot, and downloaded as CSV.
+4. **Records.** Finished, open and given-up bags each have a passport that maps their pieces on the hides.
+   The table of pieces can be searched by hide or lot, and downloaded as CSV.
 
 Press `?` for the keys. They can trace, mark and move the table too.
 
@@ -126,8 +133,14 @@ Where the brief is silent, these were decided:
 - Uncut pieces may be grouped afresh after any change but a cut or a spoiled piece. Once a piece is cut
   it's fixed, and so are its hide's shade, outline and any source. Such a hide is put away, and not
   removed.
-- Undo can take back a cut piece, after asking. Opening a backup or starting empty replaces the records too,
-  after asking.
+- *Lay out the rest* lays whatever fits for an open bag, and all or nothing for any other. It may change
+  an open bag's shade for want of room, but only if the bag has no unspoiled, cut, visible piece.
+- The pieces that are laid for an open bag stay as they are when its style is changed or removed, and its
+  own patterns stay beside the table. Starting the next order takes them off, like all uncut pieces.
+- The bag that's made in place of a given-up one has a new number, so "Teesta pouch 2" never means two
+  bags. Nor does a style reuse the numbers of an earlier one that had its name in the same order.
+- Undo can take back a cut piece, after asking. It takes back Spoiled or Give up unasked. Opening a
+  backup or starting empty replaces the records too, after asking.
 - The table is 3 by 2.2 m, and is judged by the millimetre. An outline covers a millimetre square if
   it goes round that square's middle.
 
@@ -145,33 +158,48 @@ page is given to draw.
   one shade, which is their hides'. It's called complete exactly when it has the right number of each
   of its style's parts, and it never has any other piece.
 - **What's missing.** A bag's list names each part that's short, with how many, and no other. The
-  plan has one bag for each that's left of the order. Counting how many are left is only tested.
+  plan has each open bag once, with its own patterns and its unspoiled pieces, and one new bag for each
+  that's left of the order. Counting how many are left is only tested.
 - **No piece is in two bags,** whether they're both planned, both cut, or one of each, or twice in one.
-- **Records.** A bag is recorded only if it's complete and all its pieces are accepted at that
-  moment, and cutting the plan's complete bags is never refused. It's recorded with the present order
-  and customer, and the date that the page passes in. No later edit of the workshop changes the record,
-  moves those pieces, or loses their hides or changes their shade, outline or source, unless that was
-  blank. Undo and backups aren't edits: they replace the whole workshop with another. That they ask
-  before a record goes is only tested.
+- **Cutting.** A piece is cut only if it's accepted at that moment, and has the date that the page
+  passes in. Cutting a hide cuts just those of its pieces that are in a bag. A bag's own Cut is refused
+  unless the bag is complete, and otherwise finishes it and cuts nothing else. A new record has the
+  present order and customer. That a hide's pieces are recorded under the bags on its sheet is only tested.
+- **Records.** A bag is finished exactly when all its pieces are cut and unspoiled, and its unspoiled,
+  visible pieces are always of one shade. No edit moves a cut piece, changes its bag or its date, or
+  drops it from the records, even if it's spoiled. None loses its hide, or changes that hide's shade,
+  outline or source, unless that was blank. Undo and backups aren't edits: they replace the whole
+  workshop with another. That they ask before a cut piece goes is only tested.
+- **Spoiled and Give up.** Any cut piece can be spoiled, once. That dates the one piece, opens its bag,
+  and changes no other record. Only an open bag can be given up. All its pieces are then spoiled, and its
+  record never changes again.
 - **Sources.** A new hide is refused just if its source is blank, and no edit blanks a source. That the
   form has no shade chosen beforehand, and passes on what the cutter gave, is only tested.
-- **Serials.** The bags that are cut take the numbers after the workshop's highest, in turn. No record
-  is above that highest, and no edit lowers it. An earlier version's bags keep their serials as they're
-  read. Carrying the highest through Undo, backups, an empty start and a reload is only tested.
+- **Serials.** New records take the numbers after the workshop's highest, in turn. No record
+  is above that highest, and no edit lowers it. An earlier version's bags keep their serials, pieces
+  and dates as they're read. Carrying the highest through Undo, backups, an empty start and a reload is
+  only tested, and so is that several bags take theirs in the page's order.
 - **The printed list.** It has each of the hide's uncut pieces once, numbered from 1. A piece that's in
   a bag or is spare has a name that says so, and any other is "Refused". Which number a bag has in its
   name, and that the sheet draws each number on its own piece, are only tested.
 - **Traceability.** The rows for the table of pieces have each cut piece once, and no other. Each has
-  that piece's own bag, order and date, and its own hide's tag, shade and source. No two bags on record
-  have one serial number, and no two hides one tag. The CSV has a line for each row, with the same
-  cells, apart from a `'` that stops a spreadsheet from changing one, as it would the lot 007.
+  that piece's own bag, order, date and any date that it was spoiled, and its own hide's tag, shade and
+  source. No two bags on record have one serial number, and no two hides one tag. The CSV has a line for
+  each row, with the same cells, apart from a `'` that stops a spreadsheet from changing one, as it would
+  the lot 007.
+
+Rule 9, that cutting or spoiling takes no uncut piece out of its bag and renames none, is **checked on
+every call**. The bags are worked out again afterward, and if a piece had moved, the step would fail and
+save nothing. That no step does fail so is only tested, on generated days of work.
 
 ## What's checked as it's read
 
 A saved workshop or a backup isn't opened if:
 
-- a recorded bag is incomplete, lists a piece twice, has one that its style doesn't call for, mixes
-  shades, shares a piece with another, has lost a hide, or is for an order that hasn't begun
+- a finished bag is short of an unspoiled piece, an open one isn't, or a given-up one has any
+- a recorded bag has no piece, lists one twice, has one that its style doesn't call for, mixes shades
+  among its unspoiled pieces, shares a piece with another, has lost a hide, or is for an order that
+  hasn't begun
 - a cut piece is in no recorded bag, or isn't where its record says
 - the serials don't rise from one record to the next, or one is above the highest
 - two styles have one id, or a hide or a piece has a number that hasn't been given out
@@ -190,8 +218,10 @@ signed, so a source, a date or a highest serial that's been changed by hand goes
 - Which leather a stroke of Blemish or Hole marks. Generated strokes are compared with the rule,
   square by square: all that's within 4 mm or inside a loop is marked, and nothing else beyond 8 mm.
   A flaw is drawn from the outline that pieces are inspected against, and a test reads that back.
-- That as many bags are completed as the pieces allow, and that cutting one bag doesn't move a piece
-  to another or rename it, so a printed sheet stays true. Both are tried on generated layouts.
+- That as many bags are completed as the pieces allow, while none is open, and that a newly laid piece
+  goes to the first open bag that's missing it. Both are tried on generated layouts.
+- That the pieces laid for an open bag keep their patterns when its style changes, and that Give up
+  frees them.
 - *Lay out the rest* and *Find a place*. They only propose, and their pieces are inspected like any
   other. They're greedy, so they may miss a layout that a cutter would find.
 - The printed sheet, under Chromium's print styles. Each cutting line, face and flaw is measured
@@ -211,9 +241,12 @@ In site/src, rules/ has the geometry, the inspection and the records, with no va
 searches for places, state/ has the page's vars, views/ draws them, and sample/ is the first visit's
 workshop. The page tests are beside app.stet, and the styles are in site/styles.
 
+The bags are worked out afresh after each change. To keep the sheets true, a cut or a spoiled piece notes
+who each uncut piece is kept for: one open bag, or the new bags together. rules/sharing goes by that.
+
 The workshop is one of Stet's stored records, and a slot has a second copy of its highest serial. The
 first versions kept the workshop in a slot too, which is still read and never written. rules/earlier has
-the format that earlier versions saved. They can't read what this one saves, or its backups.
+the formats that earlier versions saved. They can't read what this one saves, or its backups.
 
 It uses Stet's look, data_table, undo, gestures, uploads, icons, dialog, toasts, tabs, menus, tooltips
 and shortcuts. It leaves extra/zoomable, which takes a drag for panning where this page needs it for
