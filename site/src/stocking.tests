@@ -61,8 +61,8 @@ test "a hide that was saved with no source is still cut, and its source can be f
   tab.click("Records")
   tab.click("Download CSV")
   expect tab.downloads()[0].text().lines()[10..] == [
-    "B-0010,Wallet,Panel,H-02,Natural,Savar lot 9,1,,2027-01-08",
-    "B-0011,Wallet,Panel,H-02,Natural,Savar lot 9,1,,2027-03-01",
+    "B-0010,Wallet,Panel,H-02,Natural,Savar lot 9,1,,2027-01-08,",
+    "B-0011,Wallet,Panel,H-02,Natural,Savar lot 9,1,,2027-03-01,",
   ]
   tab.click("Passport of B-0010")
   expect tab.texts(css(".origins p")) == ["Savar lot 9"]
