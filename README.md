@@ -13,16 +13,17 @@ It's written in Stet, whose pages are experimental. It has only been tried in Ch
 
 ## Questions for the owner
 
-- **Should a spare piece take a spoiled one's place?** It does, since no piece is spare while a bag needs
-  it. Its sheet still says "Spare", so the page says which hide to print again.
-- **Should an open bag take a piece from another bag when there's no room for a new one?** It doesn't, so
-  that the sheets stay true. To give it that piece, take the piece off its hide and lay it again.
+- **Should an open bag that was begun in another shade still count toward the order?** It does, and is
+  finished in the shade that it was begun in, since a bag can't mix shades. Its row says so. To have it
+  made in the ordered shade instead, give it up.
+- **Should an open bag keep its order's shade once the next order starts?** It does, since its customer
+  still wants that shade, though the Order screen then shows Any. That shade can't be changed afterward.
 
 ## Using it
 
 It opens on a sample that's part of the way through an order. **Workshop** starts an empty one.
 
-1. **Order.** Choose how many bags of each style, or enter your own styles and patterns.
+1. **Order.** Choose how many bags of each style and in what shade, or enter your own styles and patterns.
 2. **Hides.** Trace an outline, by hand or over a photo, and give its source and shade. Draw round its
    poorer zones and stretchy edges, and mark its blemishes and holes.
 3. **Layout.** Click or drag patterns onto a hide, or press *Lay out the rest*. A refused piece turns
@@ -55,6 +56,22 @@ closed on them. A half-drawn zone is dropped at once by Escape, or another tool,
 8. A bag is called finished only when all its pieces are cut and unspoiled, and the visible ones are of
    one shade.
 9. Cutting or spoiling takes no uncut piece out of its bag, and renames no bag.
+10. Choosing a shade moves no piece, and takes none off its hide.
+11. With Any for every style, in this order and in any open bag's own, pieces are laid and grouped just as
+    they were before an order could ask for a shade.
+
+**Shades.** Each style is ordered in Any shade, or in one of the ten, in stock or not. Its bags then take
+their visible pieces from hides of that shade, and a visible piece of another is spare. *Lay out the
+rest* tries no other shade, and names each one that it found no room in. The shade can be changed at any
+time, as one Undo step, and finished bags still count. It stays when the quantity or the patterns change,
+and the next order starts with Any, as do older work and backups.
+
+An open bag goes by its own order's shade, even once its style is removed or the next order has started.
+Rules 8 and 9 come first, so there are two exceptions:
+
+- A bag that has an unspoiled, cut, visible piece stays in that piece's shade.
+- If the last such piece is spoiled, the visible pieces that are laid for the bag stay in it. It keeps their
+  shade until they're all taken off, or the style's shade is changed.
 
 **Cutting.** *Cut this hide* cuts each of the hide's pieces that's in a bag, and leaves the refused and
 spare ones. A bag's own *Cut* needs it complete, and cuts what remains of it. Each piece has its own
@@ -68,10 +85,16 @@ order, customer and patterns, whatever becomes of the quantity, the style or the
 earlier order is named by its serial. Rule 9 and open bags come before completing as many bags as
 possible.
 
+An open bag takes no other bag's piece, even if there's no room for a new one, so that the sheets stay
+true. To give it that piece, take the piece off its hide and lay it again.
+
 **Spoiled and Give up.** A spoiled piece stays in its bag's record with the date, and its leather stays
 used. Its bag is then missing that part, and is open again under the same serial. Giving up an open bag
 frees its uncut pieces and spoils its cut ones. It stays in Records, takes no more pieces, and no longer
 counts toward its order.
+
+A spare piece takes a spoiled one's place, since no piece is spare while a bag needs it. Its sheet still
+says "Spare", so the page says which hide to print again.
 
 **Serials.** Cut gives the number after the highest that has ever been on record here. That includes
 the sample's B-0001, so a first bag of your own is B-0002. Undo, a backup, an empty start, the sample
@@ -129,12 +152,13 @@ Where the brief is silent, these were decided:
 - A hide gives along one line, and each stretchy patch along its own. A piece that has to be firm,
   or to give, may be 15° off. It has to suit every patch that it touches, and the hide's own line
   too unless it's wholly inside one patch.
-- There are ten shades, and hides of the same shade match. An order doesn't ask for a shade.
+- There are ten shades, and hides of the same shade match.
 - Uncut pieces may be grouped afresh after any change but a cut or a spoiled piece. Once a piece is cut
   it's fixed, and so are its hide's shade, outline and any source. Such a hide is put away, and not
   removed.
 - *Lay out the rest* lays whatever fits for an open bag, and all or nothing for any other. It may change
-  an open bag's shade for want of room, but only if the bag has no unspoiled, cut, visible piece.
+  an open bag's shade for want of room, but only if it's ordered in Any, and has no unspoiled, cut,
+  visible piece.
 - The pieces that are laid for an open bag stay as they are when its style is changed or removed, and its
   own patterns stay beside the table. Starting the next order takes them off, like all uncut pieces.
 - The bag that's made in place of a given-up one has a new number, so "Teesta pouch 2" never means two
