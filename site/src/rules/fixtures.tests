@@ -75,3 +75,8 @@ pub const ten_bags: Str = embed "golden/ten_bags.json"
 // mark.
 pub const sample_cut: Str = embed "golden/sample_cut.json"
 pub const sample_cut_csv: Str = embed "golden/sample_cut.csv"
+
+// The page saved these before an order could ask for a shade, so don't write them afresh. They're a
+// first visit after Lay out the rest and cutting H-01, and its CSV after the byte order mark.
+pub const one_hide_cut: Str = embed "golden/one_hide_cut.json"
+pub const one_hide_cut_csv: Str = embed "golden/one_hide_cut.csv"
