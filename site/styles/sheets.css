@@ -8,8 +8,9 @@
 .order-facts .stats { flex: 2 1 22rem; margin: 0 }
 
 .styles { display: grid; grid-template-columns: repeat(auto-fill, minmax(min(21rem, 100%), 1fr)); gap: 1rem }
-.style-sheet { display: grid; grid-template: auto 1fr auto / minmax(0, 1fr); gap: .75rem }
-.style-sheet header { display: grid; grid-template-columns: auto minmax(0, 1fr) 4.5rem; align-items: center; gap: .75rem; margin: 0 }
+.style-sheet { display: grid; grid-template: auto auto 1fr auto / minmax(0, 1fr); gap: .75rem }
+.style-sheet header { display: grid; grid-template-columns: auto minmax(0, 1fr); align-items: center; gap: .75rem; margin: 0 }
+.style-sheet .ordered { display: grid; grid-template-columns: 4.5rem minmax(0, 1fr); gap: .75rem }
 .style-sheet h3, .style-sheet p { margin: 0; overflow-wrap: anywhere }
 .style-sheet h3 { font-size: 1.2rem }
 .style-sheet .bag-picture { width: 4.25rem; height: 4.25rem }

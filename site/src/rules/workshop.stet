@@ -2,7 +2,7 @@
 import json { Json }
 import time
 import ./bags { Accepted, Bag, copies, fit_together, is_whole }
-import ./leather { Hide }
+import ./leather { Hide, Shade }
 import ./pattern { Part, Piece, Pose, Style, as_read }
 import ./plan { Plan, Planned }
 import ./record { Cut, Record, unspoiled }
@@ -13,8 +13,13 @@ part proofs/workshop
 
 pub type Quantity = Int where 0 <= it <= 99, "Order from 0 to 99."
 
-// `quantities` goes by the style's id.
-pub data Order { number: Int, customer: Text, quantities: Map<Int, Quantity> }
+// `quantities` and `shades` go by the style's id. A style that's not in `shades` may be of any.
+pub data Order {
+  number: Int,
+  customer: Text,
+  quantities: Map<Int, Quantity>,
+  shades: Map<Int, Shade> = Map(),
+}
 
 pub type Refusal =
   | gone
@@ -231,6 +236,7 @@ pub fn Workshop.remove_style(edit self, id: Int) {
   staying = @laid_for_open_bags()
   @styles.retain(style => style.id != id)
   @order.quantities.retain((other, _) => other != id)
+  @order.shades.retain((other, _) => other != id)
   @follow_patterns([], staying)
 }
 
@@ -272,15 +278,25 @@ pub fn Workshop.set_quantity(edit self, style_id: Int, quantity: Quantity) {
   @order.quantities[style_id] = quantity
 }
 
+// With none, the style's bags may be of any shade.
+pub fn Workshop.set_shade(edit self, style_id: Int, shade: Shade?) {
+  match shade {
+    some(it) => @order.shades[style_id] = it
+    none => @order.shades.retain((other, _) => other != style_id)
+  }
+}
+
 pub fn Workshop.set_customer(edit self, take customer: Text) { @order.customer = customer }
 
 // The hides stay, with the gaps that earlier orders left in them.
 pub fn Workshop.start_next_order(edit self) {
-  @order = Order { number: @order.number + 1, customer: "", quantities: Map() }
+  @order = Order { number: @order.number + 1, customer: "", quantities: Map(), shades: Map() }
   @lift(@pieces.keys())
 }
 
 pub fn Workshop.ordered(self, style_id: Int) -> Quantity { @order.quantities.get(style_id) else 0 }
+
+pub fn Workshop.ordered_shade(self, style_id: Int) -> Shade? { @order.shades.get(style_id) }
 
 // How many of this order's bags of a style are open or finished.
 pub fn Workshop.begun(self, style_id: Int) -> Int {

@@ -1,5 +1,6 @@
 // Changes to the order and to the pattern book.
 import ../rules/draft { StyleDraft }
+import ../rules/leather { Shade }
 import ../rules/pattern { Style }
 import ../rules/workshop { Quantity }
 import ./progress
@@ -9,6 +10,10 @@ pub fn set_customer(name: Text) { store.change(shop => shop.set_customer(name.tr
 
 pub fn set_quantity(style_id: Int, quantity: Quantity) {
   store.change(shop => shop.set_quantity(style_id, quantity))
+}
+
+pub fn set_shade(style_id: Int, shade: Shade?) {
+  store.change(shop => shop.set_shade(style_id, shade))
 }
 
 // `opened` is the form as it began. Returns false if the cutter backs out.

@@ -1,7 +1,7 @@
 // The screen with the order, and the patterns of each style.
 import icons { Icon }
 import ../rules/draft { StyleDraft }
-import ../rules/leather { square_feet }
+import ../rules/leather { Shade, square_feet }
 import ../rules/pattern { Part, Style }
 import ../state/ordering
 import ../state/progress
@@ -66,13 +66,17 @@ view Totals() {
 }
 
 view StyleSheet(style: Style, on.edit) {
+  live shade = store.shop.ordered_shade(style.id)
+
   <section class="card style-sheet" aria-label={style.name}>
     <header>
-      <BagPicture look={style.look} shade={:tan}/>
+      <BagPicture look={style.look} shade={@shade else :tan}/>
       <hgroup>
         <h3>{style.name}</h3>
         <p>"{style.piece_count().with_noun("piece", "pieces")}, {square_feet(style.area())}"</p>
       </hgroup>
+    </header>
+    <div class="ordered">
       <label>
         "Bags"
         <input
@@ -84,7 +88,18 @@ view StyleSheet(style: Style, on.edit) {
           on.change={ordering.set_quantity(style.id, value)}
         />
       </label>
-    </header>
+      <label>
+        "Shade"
+        <select
+          aria-label="Shade of {style.name}"
+          value={@shade}
+          on.change={ordering.set_shade(style.id, value)}
+        >
+          <option value="">"Any"</option>
+          for it in Shade.all { <option value={it.name}>{it.title}</option> }
+        </select>
+      </label>
+    </div>
     <ul class="parts">
       for part in style.parts key part.id {
         <li>
