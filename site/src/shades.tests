@@ -2,10 +2,17 @@
 import json
 import test_tabs { BrowserTab, css, open_tab }
 import ./driving {
-  click_all, cut_hide, download_backup, open_backup, open_laid_out, open_with, saved,
+  add_to_stock, click_all, cut_hide, download_backup, lay_out_the_rest, open_backup, open_laid_out,
+  open_with, printed_list, saved,
 }
-import ./rules/fixtures { one_hide_cut, one_hide_cut_csv, sleeve, small_workshop }
+import ./rules/fixtures { box, one_hide_cut, one_hide_cut_csv, plain_hide, sleeve, small_workshop }
+import ./rules/labels
+import ./rules/leather { Hide }
+import ./rules/pattern { Piece, Style }
+import ./rules/plan
 import ./rules/workshop { Workshop }
+import ./sample/sample
+import ./sample/styles { pouch, satchel }
 
 with test_tabs
 
@@ -35,6 +42,22 @@ fn bags_of(tab: BrowserTab, style: Str) -> List<Text> {
   tab.texts(css("[aria-label='{style}'] .bag > div:has(.slots)"))
     .map(row => Text(row.cut_text(", from").0))
 }
+
+fn tally(tab: BrowserTab) -> Text { tab.texts(css(".tally")).join("") }
+
+fn no_room_for(bags: Str) -> Text {
+  "No room was found for {bags}. Add a hide, or move some pieces."
+}
+
+// The hide of each uncut, visible piece of a style.
+fn visible_on(tab: BrowserTab, style: Style) -> List<Int> {
+  shop = saved(tab)
+  uncut = shop.pieces.keys().filter(id => not shop.is_cut(id)).map(id => shop.pieces[id])
+  uncut.filter(it => it.part.is_visible and style.parts.has(it.part)).map(it => it.hide)
+}
+
+// A first visit has four cut pieces and eight laid ones.
+fn newly_laid(tab: BrowserTab) -> List<Piece> { saved(tab).pieces.values()[12..] }
 
 test "with no shade chosen, the sample is laid and grouped just as it was" {
   set_time_limit(120s)
@@ -102,4 +125,120 @@ test "a new style starts as Any, even with the id of a removed one" {
   shop.remove_style(sleeve.id)
   shop.save_style(sleeve)
   expect shades(open_with(shop)) == ["Any"]
+}
+
+test "a fourth cognac tote waits for cognac leather" {
+  set_time_limit(120s)
+  tab = open_tab("/")
+  choose(tab, "Padma tote", "Cognac")
+  lay_out_the_rest(tab)
+  expect newly_laid(tab).size == 37 and tally(tab) == "1 cut · 8 complete · 1 to go"
+  expect tab.is_visible("1 bag not started") and tab.is_visible(no_room_for("1 bag in Cognac"))
+
+  click_all(tab, ["Hides", "Trace a hide", "Cow"])
+  add_to_stock(tab, shade: "Cognac")
+  lay_out_the_rest(tab)
+  expect tab.is_visible("Laid 6 pieces. Every bag is complete.")
+  expect bags_of(tab, "Padma tote") == [1, 2, 3, 4].map(bag => "Bag {bag} · Cognac Complete")
+}
+
+test "pieces of another shade stay where they are, and are spare until Undo" {
+  set_time_limit(120s)
+  tab = open_tab("/")
+  choose(tab, "Padma tote", "Honey")
+  expect saved(tab).pieces == sample.first_visit.pieces
+  expect printed_list(tab, "H-01").chunks(3).map(row => "{row[1]}: {row[2]}") == [
+    "Body: Spare",
+    "Body: Spare",
+    "Base: Spare",
+    "Inner pocket: Padma tote 1",
+    "Handle: Spare",
+    "Handle: Spare",
+    "Body: Spare",
+    "Flap: Refused",
+  ]
+  expect tab.count(css(".piece[aria-label$=accepted]")) == 7
+    and tab.count(css(".spare button")) == 6
+  expect bags_of(tab, "Padma tote") == ["Bag 1 Missing Body ×2, Base ×1, Handle ×2"]
+  expect tally(tab) == "1 cut · 0 complete · 9 to go"
+
+  tab.click("Undo")
+  expect shades(tab)[0] == "Any" and bags_of(tab, "Padma tote")[0] == "Bag 1 · Cognac Complete"
+}
+
+fn purposes(shop: Workshop) -> Map<Int, Text> { labels.purposes(shop, plan.of(shop)) }
+
+test "choosing Cognac after the layout only makes the honey tote's visible pieces spare" {
+  set_time_limit(120s)
+  tab = open_laid_out()
+  before = purposes(saved(tab))
+  choose(tab, "Padma tote", "Cognac")
+  after = purposes(saved(tab))
+  tab.click("Layout")
+  expect tab.texts(css(".spare button")).sorted()
+    == ["Base", "Body", "Body", "Handle", "Handle"].map(part => "{part} on H-03")
+  expect before.count((id, name) => after[id] != name) == 5
+  expect tally(tab) == "1 cut · 8 complete · 1 to go"
+
+  choose(tab, "Padma tote", "Any")
+  expect purposes(saved(tab)) == before
+    and bags_of(tab, "Padma tote")[3] == "Bag 4 · Honey Complete"
+}
+
+test "honey satchels are laid on the honey hide, and their card says so" {
+  set_time_limit(120s)
+  tab = open_tab("/")
+  order(tab, "Padma tote", 0)
+  order(tab, "Meghna satchel", 2)
+  choose(tab, "Meghna satchel", "Honey")
+  tab.click("Layout")
+  expect tab.texts(css(".style-card h3")) == ["Meghna satchel Honey", "Teesta pouch"]
+  lay_out_the_rest(tab)
+  expect bags_of(tab, "Meghna satchel") == ["Bag 1 · Honey Complete", "Bag 2 · Honey Complete"]
+
+  // The first is the sample's refused Flap.
+  expect visible_on(tab, satchel) == [1] + List.filled(10, 3)
+}
+
+test "nothing is laid for a shade that's not in stock" {
+  set_time_limit(120s)
+  tab = open_tab("/")
+  choose(tab, "Meghna satchel", "Indigo")
+  lay_out_the_rest(tab)
+  expect newly_laid(tab).size == 25 and not newly_laid(tab).any(it => satchel.parts.has(it.part))
+  expect tally(tab) == "1 cut · 6 complete · 3 to go"
+  expect tab.is_visible(no_room_for("3 bags in Indigo"))
+}
+
+test "the notice counts the bags of each shade, among those of any" {
+  var shop = sample.patterns_only()
+  _ = shop.add_hide(Hide { ..plain_hide(), outline: box(0, 0, 50, 50) })
+  for id in 1..=3 { shop.set_quantity(id, id) }
+  (for_pouches, listed) =
+    each(("Any", "2 in Indigo"), ("Tan", "2 in Indigo, 3 in Tan"), ("Indigo", "5 in Indigo"))
+  tab = open_with(shop)
+  choose(tab, "Meghna satchel", "Indigo")
+  choose(tab, "Teesta pouch", for_pouches)
+  lay_out_the_rest(tab)
+  expect tab.is_visible(no_room_for("6 bags ({listed})"))
+}
+
+test "an olive pouch is laid, cut and recorded as olive" {
+  set_time_limit(120s)
+  tab = open_tab("/")
+  choose(tab, "Teesta pouch", "Olive")
+  lay_out_the_rest(tab)
+  expect visible_on(tab, pouch) == List.filled(6, 4)
+  click_all(tab, ["Cut Teesta pouch 2", "Record as cut"])
+  expect tab.is_visible("Recorded as B-0002.") and saved(tab).records[1].status is :finished
+  click_all(tab, ["Records", "Passport of B-0002"])
+  expect tab.has_text(css("dialog"), "Olive. Cut on")
+}
+
+test "a finished bag of another shade still counts" {
+  tab = open_tab("/")
+  choose(tab, "Teesta pouch", "Black")
+  tab.click("Layout")
+  expect tab.is_visible("1 of 3 cut")
+    and tab.has_text(css("[aria-label='Teesta pouch']"), "2 bags not started")
 }

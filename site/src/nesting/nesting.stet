@@ -102,8 +102,9 @@ fn Nester.lay_what_fits(edit self, bag: Bag) {
   }
 }
 
-// A bag that's been started keeps its shade if it can.
+// A bag that's been started keeps its shade if it can. One that's ordered in a shade gets no other.
 fn Nester.shades_for(self, bag: Bag) -> Set<Shade> {
+  if bag.required is some(shade) { return Set.of([shade]) }
   var shades = Set<Shade>()
   if bag.shade() is some(shade) { shades.add(shade) }
   for sheet in @sheets { shades.add(sheet.hide.shade) }

@@ -8,8 +8,12 @@ pub data Accepted is Json { id: Int, piece: Piece, shade: Shade }
 
 fn Accepted.is_visible(self) -> Bool { @piece.part.is_visible }
 
-// A bag that may still be short of pieces.
-pub type Bag { pub readonly style: Style, pub readonly pieces: List<Accepted> }
+// A bag that may still be short of pieces. `required` is none if it may be of any shade.
+pub type Bag {
+  pub readonly style: Style,
+  pub readonly pieces: List<Accepted>,
+  pub readonly required: Shade? = none,
+}
   // The pieces that show are all of one shade.
   // allow(slow-guard): A bag has a few dozen pieces at most.
   claim every a in @pieces {
@@ -23,8 +27,16 @@ pub type Bag { pub readonly style: Style, pub readonly pieces: List<Accepted> }
     @style.parts.has(it.piece.part)
       and @pieces.count(other => other.piece.part == it.piece.part) <= it.piece.part.count
   }
+  // The pieces that show have the required shade.
+  // allow(slow-guard): As above.
+  claim every it in @pieces { it.suits(@required) }
 
-pub Bag is Json
+// Only earlier versions saved a bag, and they required no shade.
+pub Bag is Json { skip required }
+
+pub spec fn Accepted.suits(self, required: Shade?) -> Bool {
+  required is none or not @is_visible() or required == @shade
+}
 
 // These pieces could be a bag of this style, though it may be short of some.
 pub spec fn fit_together(style: Style, pieces: [Accepted]) -> Bool {
@@ -42,15 +54,15 @@ pub spec fn is_whole(style: Style, pieces: [Accepted]) -> Bool {
     and every part in style.parts { pieces.count(it => it.piece.part == part) == part.count }
 }
 
-pub fn Bag.of(style: Style, take pieces: List<Accepted>) -> Bag {
-  proved require fit_together(style, pieces)
+pub fn Bag.of(style: Style, take pieces: List<Accepted>, required: Shade? = none) -> Bag {
+  proved require fit_together(style, pieces) and every it in pieces { it.suits(required) }
 
-  Bag { style, pieces }
+  Bag { style, pieces, required }
 }
 
 // The same bag, with just the pieces that have these numbers.
 pub fn Bag.only(self, ids: Set<Int>) -> Bag {
-  Bag { style: @style, pieces: @pieces.filter(it => ids.has(it.id)) }
+  Bag { style: @style, pieces: @pieces.filter(it => ids.has(it.id)), required: @required }
 }
 
 // It's none until the bag has a visible piece.
@@ -68,10 +80,12 @@ spec fn Bag.is_short_of(self, part: Part) -> Bool {
   @pieces.count(it => it.piece.part == part) < part.count
 }
 
-// The bag is short of this piece's part, and would still be of one shade with it.
+// The bag is short of this piece's part, and would still be of one shade with it, which is any
+// that's required.
 pub spec fn Bag.needs(self, candidate: Accepted) -> Bool {
   @style.parts.has(candidate.piece.part)
     and @is_short_of(candidate.piece.part)
+    and candidate.suits(@required)
     and every it in @pieces {
       not (it.is_visible() and candidate.is_visible()) or it.shade == candidate.shade
     }
@@ -118,10 +132,11 @@ pub spec fn Grouping.copies_of(self, id: Int) -> Int {
   @bags.sum(bag => copies(bag.pieces, id)) + copies(@spare, id)
 }
 
-// `wanted` has an entry for each bag to make. Each takes the shade that fills it best from what's
-// left, so the complete bags of a style come first.
-pub fn group(wanted: [Style], pool: [Accepted]) -> Grouping {
+// `wanted` has an entry for each bag to make. Each takes its style's shade in `shades`, or else the
+// one that fills it best from what's left, so the complete bags of a style come first.
+pub fn group(wanted: [Style], shades: Map<Int, Shade>, pool: [Accepted]) -> Grouping {
   claim result.bags.map(bag => bag.style) == wanted
+  claim every bag in result.bags { bag.required == shades.get(bag.style.id) }
 
   // Every piece ends up in just one place.
   claim every id: Int { result.copies_of(id) == copies(pool, id) }
@@ -140,7 +155,7 @@ pub fn group(wanted: [Style], pool: [Accepted]) -> Grouping {
       pool.has(it) and every bag in bags { not bag.needs(it) }
     }
 
-    (bag, rest) = top_up(Bag.of(style, []), spare)
+    (bag, rest) = top_up(Bag.of(style, [], required: shades.get(style.id)), spare)
     bags.push(bag)
     spare = rest
   }
@@ -155,12 +170,13 @@ pub fn top_up(started: Bag, pool: [Accepted]) -> (Bag, List<Accepted>) {
   claim every it in result.1 { not result.0.needs(it) }
   claim result.0.pieces.size > started.pieces.size or result.1 == pool
 
-  fill(started, started.shade() else best_shade(started.style, pool), pool)
+  fill(started, started.required else started.shade() else best_shade(started.style, pool), pool)
 }
 
 // The bag keeps what it started with, and has the rest from the pool.
 pub spec fn has_grown(started: Bag, pool: [Accepted], bag: Bag) -> Bool {
   bag.style == started.style
+    and bag.required == started.required
     and started.pieces.is_prefix_of(bag.pieces)
     and every at in started.pieces.size..bag.pieces.size { pool.has(bag.pieces[at]) }
 }
@@ -177,6 +193,7 @@ pub spec fn is_filled_from(started: Bag, pool: [Accepted], bag: Bag, rest: [Acce
 // Returns the fullest bag of this shade that the pool can make of it, and the pieces that are left.
 pub fn fill(started: Bag, shade: Shade, pool: [Accepted]) -> (Bag, List<Accepted>) {
   require every it in started.pieces { not it.is_visible() or it.shade == shade }
+  require started.required is none or started.required == shade
   claim is_filled_from(started, pool, result.0, result.1)
   claim every it in result.0.pieces { not it.is_visible() or it.shade == shade }
   claim result.0.pieces.size > started.pieces.size or result.1 == pool
@@ -197,7 +214,7 @@ pub fn fill(started: Bag, shade: Shade, pool: [Accepted]) -> (Bag, List<Accepted
     }
   }
 
-  (Bag { style, pieces }, rest)
+  (Bag { style, pieces, required: started.required }, rest)
 }
 
 // The pool has a visible piece of this shade for the style.

@@ -16,22 +16,22 @@ fn missing_from(bag: Bag) -> List<Text> { bag.missing().map(it => "{it.count} {i
 
 test "a piece inside the bag may be of another shade" {
   pool = pool_of([(panel, :tan), (handle, :tan), (handle, :tan), (lining, :black)])
-  bag = group([tote], pool).bags[0]
+  bag = group([tote], Map(), pool).bags[0]
   expect bag.is_complete() and bag.shade() == :tan
   expect bag.hides() == [Int(Shade.tan), Int(Shade.black)]
 }
 
 test "a visible piece of another shade leaves the bag short" {
   pool = pool_of([(handle, :black), (panel, :tan), (handle, :tan), (lining, :tan)])
-  Grouping { bags, spare } = group([tote], pool)
+  Grouping { bags, spare } = group([tote], Map(), pool)
   expect not bags[0].is_complete()
   expect missing_from(bags[0]) == ["1 Handle"]
   expect spare.map(it => it.id) == [0]
 }
 
 test "an empty bag lacks everything, and a style with no parts is never complete" {
-  expect missing_from(group([tote], []).bags[0]) == ["1 Panel", "2 Handle", "1 Lining"]
-  expect not group([Style { ..tote, parts: [] }], []).bags[0].is_complete()
+  expect missing_from(group([tote], Map(), []).bags[0]) == ["1 Panel", "2 Handle", "1 Lining"]
+  expect not group([Style { ..tote, parts: [] }], Map(), []).bags[0].is_complete()
 }
 
 type Few = Int where 0 <= it <= 4
@@ -55,6 +55,6 @@ test "as many bags are completed as the pieces allow" (counts: [Few; 7], bags: F
   rng.shuffle(edit pieces)
 
   outsides = min(Int(tan_panels), tan_handles / 2) + min(Int(black_panels), black_handles / 2)
-  grouping = group(List.filled(bags, tote), pool_of(pieces))
+  grouping = group(List.filled(bags, tote), Map(), pool_of(pieces))
   expect grouping.bags.count(bag => bag.is_complete()) == min(min(outsides, linings), bags)
 }

@@ -70,7 +70,13 @@ pub fn of(shop: Workshop) -> Plan {
 
   findings = inspect_all(shop)
   open = open_bags(shop)
-  grouping = share_out(open, still_to_make(shop), accepted(shop, findings), copy shop.kept_for)
+  grouping = share_out(
+    open,
+    still_to_make(shop),
+    shop.order.shades,
+    accepted(shop, findings),
+    copy shop.kept_for,
+  )
   Plan { findings, bags: numbered(shop, open, grouping.bags), spare: grouping.spare }
 }
 

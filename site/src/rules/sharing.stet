@@ -1,5 +1,6 @@
 // Shares the accepted pieces out between the open bags and the new ones.
 import ./bags { Accepted, Bag, Grouping, copies, group, has_grown, is_filled_from, top_up }
+import ./leather { Shade }
 import ./pattern { Style }
 
 // Who a piece was for at the last cut. An open bag goes by its position among the records. The new
@@ -14,10 +15,11 @@ pub data Open { position: Int, bag: Bag }
 pub fn share_out(
   open: [Open],
   wanted: [Style],
+  shades: Map<Int, Shade>,
   pool: [Accepted],
   take kept_for: Map<Int, Keeper>,
 ) -> Grouping {
-  claim is_shared_out(open, wanted, pool, result)
+  claim is_shared_out(open, wanted, shades, pool, result)
 
   // A piece is only spare if no bag needs it.
   claim every it in result.spare {
@@ -25,7 +27,7 @@ pub fn share_out(
   }
 
   loop {
-    grouping = share_once(open, wanted, pool, kept_for)
+    grouping = share_once(open, wanted, shades, pool, kept_for)
     if open.is_empty() or not grouping.spare.any(it => kept_for.has(it.id)) { return grouping }
 
     // Its keeper has no more use for such a piece, but an open bag may have.
@@ -34,12 +36,19 @@ pub fn share_out(
 }
 
 // Each open bag keeps its cut pieces, and every piece of the pool ends up in just one place.
-pub spec fn is_shared_out(open: [Open], wanted: [Style], pool: [Accepted], to: Grouping) -> Bool {
+pub spec fn is_shared_out(
+  open: [Open],
+  wanted: [Style],
+  shades: Map<Int, Shade>,
+  pool: [Accepted],
+  to: Grouping,
+) -> Bool {
   to.bags.size == open.size + wanted.size
     and (every at, it in open { has_grown(it.bag, pool, to.bags[at]) })
     and to.bags[open.size..].map(bag => bag.style) == wanted
     and (every at in open.size..to.bags.size {
-      every it in to.bags[at].pieces { pool.has(it) }
+      to.bags[at].required == shades.get(to.bags[at].style.id)
+        and every it in to.bags[at].pieces { pool.has(it) }
     })
     and (every it in to.spare { pool.has(it) })
     and every id: Int {
@@ -50,10 +59,11 @@ pub spec fn is_shared_out(open: [Open], wanted: [Style], pool: [Accepted], to: G
 fn share_once(
   open: [Open],
   wanted: [Style],
+  shades: Map<Int, Shade>,
   pool: [Accepted],
   kept_for: Map<Int, Keeper>,
 ) -> Grouping {
-  claim is_shared_out(open, wanted, pool, result)
+  claim is_shared_out(open, wanted, shades, pool, result)
   claim every it in result.spare {
     every at, bag in result.bags {
       not bag.needs(it) or (at < open.size and kept_for.has(it.id))
@@ -76,7 +86,7 @@ fn share_once(
     served.push(serve(own, edit rest, kept_for, none))
   }
 
-  Grouping { bags, spare } = group(wanted, rest)
+  Grouping { bags, spare } = group(wanted, shades, rest)
   Grouping { bags: served + bags, spare }
 }
 

@@ -6,7 +6,7 @@ import widgets/toasts
 import ../nesting/nesting { Nester }
 import ../rules/bags { Bag }
 import ../rules/labels
-import ../rules/leather { hide_tag }
+import ../rules/leather { Shade, hide_tag }
 import ../rules/plan { Planned }
 import ../rules/record { Cut, bag_tag, bag_tags }
 import ./layout
@@ -76,8 +76,25 @@ pub action lay_out_the_rest() {
     laid = nester.laid.size.with_noun("piece", "pieces")
     toasts.show("Laid {laid}. Every bag is complete.", kind: :success)
   } else {
-    left = @incomplete_count.with_noun("bag", "bags")
+    left = incomplete_bags()
     toasts.show("No room was found for {left}. Add a hide, or move some pieces.", kind: :warning)
+  }
+}
+
+// Counts them, and names each shade that's required, which is the leather to fetch.
+fn incomplete_bags() -> Text {
+  all = @incomplete_count.with_noun("bag", "bags")
+  var counts = Map<Shade, Int>()
+  for it in store.current.bags {
+    if it.bag.required is some(shade) and not it.bag.is_complete() {
+      counts.get_or_insert(shade, 0) += 1
+    }
+  }
+
+  match counts.keys() {
+    [] => all
+    [shade] if counts[shade] == @incomplete_count => "{all} in {shade.title}"
+    else => "{all} ({counts.map((shade, count) => "{count} in {shade.title}").join(", ")})"
   }
 }
 

@@ -122,7 +122,12 @@ view StyleCard(style: Style, is_earlier: Bool = false) {
 
   <section class="card style-card" aria-label={@name}>
     <header>
-      <h3>{style.name}</h3>
+      <h3>
+        {style.name}
+        if not is_earlier and store.shop.ordered_shade(style.id) is some(shade) {
+          " "<span class="badge">{shade.title}</span>
+        }
+      </h3>
       if is_earlier {
         <small class="muted">"Earlier patterns"</small>
       } else if @ordered > 0 {
