@@ -71,7 +71,7 @@ Rules 8 and 9 come first, so there are two exceptions:
 
 - A bag that has an unspoiled, cut, visible piece stays in that piece's shade.
 - If the last such piece is spoiled, the visible pieces that are laid for the bag stay in it. It keeps their
-  shade until they're all taken off, or the style's shade is changed.
+  shade until they're all taken off or refused, or the style's shade is changed.
 
 **Cutting.** *Cut this hide* cuts each of the hide's pieces that's in a bag, and leaves the refused and
 spare ones. A bag's own *Cut* needs it complete, and cuts what remains of it. Each piece has its own

@@ -85,6 +85,11 @@ pub fn click_all(tab: BrowserTab, targets: [Str]) {
   for target in targets { tab.click(target) }
 }
 
+pub fn choose_shade(tab: BrowserTab, style: Str, shade: Str) {
+  tab.click("Order")
+  tab.type("Shade of {style}", shade)
+}
+
 pub fn lay_out_the_rest(tab: BrowserTab) {
   click_all(tab, ["Layout", "Lay out the rest"])
   wait(1s)

@@ -2,8 +2,8 @@
 import json
 import test_tabs { BrowserTab, css, open_tab }
 import ./driving {
-  add_to_stock, click_all, cut_hide, download_backup, lay_out_the_rest, open_backup, open_laid_out,
-  open_with, printed_list, saved,
+  add_to_stock, choose_shade, click_all, cut_hide, download_backup, lay_out_the_rest, open_backup,
+  open_laid_out, open_with, printed_list, saved,
 }
 import ./rules/fixtures { box, one_hide_cut, one_hide_cut_csv, plain_hide, sleeve, small_workshop }
 import ./rules/labels
@@ -15,11 +15,6 @@ import ./sample/sample
 import ./sample/styles { pouch, satchel }
 
 with test_tabs
-
-fn choose(tab: BrowserTab, style: Str, shade: Str) {
-  tab.click("Order")
-  tab.type("Shade of {style}", shade)
-}
 
 fn order(tab: BrowserTab, style: Str, quantity: Int) {
   tab.click("Order")
@@ -79,7 +74,7 @@ test "with no shade chosen, the sample is laid and grouped just as it was" {
 test "a backup from before shades opens with Any for every style, and the same CSV" {
   set_time_limit(120s)
   tab = open_tab("/")
-  choose(tab, "Padma tote", "Cognac")
+  choose_shade(tab, "Padma tote", "Cognac")
   open_backup(tab, one_hide_cut)
   click_all(tab, ["Replace", "Records", "Download CSV"])
   expect tab.downloads()[0].text() == "\u{feff}{one_hide_cut_csv}"
@@ -88,7 +83,7 @@ test "a backup from before shades opens with Any for every style, and the same C
 
 test "each of the ten shades can be chosen, and each choice is one Undo" {
   tab = open_with(small_workshop())
-  for shade in ["Indigo", "Tan", "Any"] { choose(tab, "Sleeve", shade) }
+  for shade in ["Indigo", "Tan", "Any"] { choose_shade(tab, "Sleeve", shade) }
   expect tab.texts(css("[aria-label='Shade of Sleeve'] option")).join(" ")
     == "Any Natural Honey Tan Cognac Chestnut Oxblood Espresso Olive Indigo Black"
 
@@ -103,7 +98,7 @@ test "each of the ten shades can be chosen, and each choice is one Undo" {
 test "a shade outlasts its quantity, its patterns, a reload and a backup, but not its order" {
   set_time_limit(120s)
   tab = open_tab("/")
-  choose(tab, "Padma tote", "Cognac")
+  choose_shade(tab, "Padma tote", "Cognac")
   for quantity in [0, 4] { order(tab, "Padma tote", quantity) }
   tab.click("Edit Padma tote")
   tab.type(css("[aria-label='Piece 1'] [name=length]"), "340")
@@ -130,7 +125,7 @@ test "a new style starts as Any, even with the id of a removed one" {
 test "a fourth cognac tote waits for cognac leather" {
   set_time_limit(120s)
   tab = open_tab("/")
-  choose(tab, "Padma tote", "Cognac")
+  choose_shade(tab, "Padma tote", "Cognac")
   lay_out_the_rest(tab)
   expect newly_laid(tab).size == 37 and tally(tab) == "1 cut · 8 complete · 1 to go"
   expect tab.is_visible("1 bag not started") and tab.is_visible(no_room_for("1 bag in Cognac"))
@@ -145,7 +140,7 @@ test "a fourth cognac tote waits for cognac leather" {
 test "pieces of another shade stay where they are, and are spare until Undo" {
   set_time_limit(120s)
   tab = open_tab("/")
-  choose(tab, "Padma tote", "Honey")
+  choose_shade(tab, "Padma tote", "Honey")
   expect saved(tab).pieces == sample.first_visit.pieces
   expect printed_list(tab, "H-01").chunks(3).map(row => "{row[1]}: {row[2]}") == [
     "Body: Spare",
@@ -159,7 +154,7 @@ test "pieces of another shade stay where they are, and are spare until Undo" {
   ]
   expect tab.count(css(".piece[aria-label$=accepted]")) == 7
     and tab.count(css(".spare button")) == 6
-  expect bags_of(tab, "Padma tote") == ["Bag 1 Missing Body ×2, Base ×1, Handle ×2"]
+  expect bags_of(tab, "Padma tote") == ["Bag 1 · Honey Missing Body ×2, Base ×1, Handle ×2"]
   expect tally(tab) == "1 cut · 0 complete · 9 to go"
 
   tab.click("Undo")
@@ -172,7 +167,7 @@ test "choosing Cognac after the layout only makes the honey tote's visible piece
   set_time_limit(120s)
   tab = open_laid_out()
   before = purposes(saved(tab))
-  choose(tab, "Padma tote", "Cognac")
+  choose_shade(tab, "Padma tote", "Cognac")
   after = purposes(saved(tab))
   tab.click("Layout")
   expect tab.texts(css(".spare button")).sorted()
@@ -180,7 +175,7 @@ test "choosing Cognac after the layout only makes the honey tote's visible piece
   expect before.count((id, name) => after[id] != name) == 5
   expect tally(tab) == "1 cut · 8 complete · 1 to go"
 
-  choose(tab, "Padma tote", "Any")
+  choose_shade(tab, "Padma tote", "Any")
   expect purposes(saved(tab)) == before
     and bags_of(tab, "Padma tote")[3] == "Bag 4 · Honey Complete"
 }
@@ -190,7 +185,7 @@ test "honey satchels are laid on the honey hide, and their card says so" {
   tab = open_tab("/")
   order(tab, "Padma tote", 0)
   order(tab, "Meghna satchel", 2)
-  choose(tab, "Meghna satchel", "Honey")
+  choose_shade(tab, "Meghna satchel", "Honey")
   tab.click("Layout")
   expect tab.texts(css(".style-card h3")) == ["Meghna satchel Honey", "Teesta pouch"]
   lay_out_the_rest(tab)
@@ -203,7 +198,7 @@ test "honey satchels are laid on the honey hide, and their card says so" {
 test "nothing is laid for a shade that's not in stock" {
   set_time_limit(120s)
   tab = open_tab("/")
-  choose(tab, "Meghna satchel", "Indigo")
+  choose_shade(tab, "Meghna satchel", "Indigo")
   lay_out_the_rest(tab)
   expect newly_laid(tab).size == 25 and not newly_laid(tab).any(it => satchel.parts.has(it.part))
   expect tally(tab) == "1 cut · 6 complete · 3 to go"
@@ -217,8 +212,8 @@ test "the notice counts the bags of each shade, among those of any" {
   (for_pouches, listed) =
     each(("Any", "2 in Indigo"), ("Tan", "2 in Indigo, 3 in Tan"), ("Indigo", "5 in Indigo"))
   tab = open_with(shop)
-  choose(tab, "Meghna satchel", "Indigo")
-  choose(tab, "Teesta pouch", for_pouches)
+  choose_shade(tab, "Meghna satchel", "Indigo")
+  choose_shade(tab, "Teesta pouch", for_pouches)
   lay_out_the_rest(tab)
   expect tab.is_visible(no_room_for("6 bags ({listed})"))
 }
@@ -226,7 +221,7 @@ test "the notice counts the bags of each shade, among those of any" {
 test "an olive pouch is laid, cut and recorded as olive" {
   set_time_limit(120s)
   tab = open_tab("/")
-  choose(tab, "Teesta pouch", "Olive")
+  choose_shade(tab, "Teesta pouch", "Olive")
   lay_out_the_rest(tab)
   expect visible_on(tab, pouch) == List.filled(6, 4)
   click_all(tab, ["Cut Teesta pouch 2", "Record as cut"])
@@ -237,7 +232,7 @@ test "an olive pouch is laid, cut and recorded as olive" {
 
 test "a finished bag of another shade still counts" {
   tab = open_tab("/")
-  choose(tab, "Teesta pouch", "Black")
+  choose_shade(tab, "Teesta pouch", "Black")
   tab.click("Layout")
   expect tab.is_visible("1 of 3 cut")
     and tab.has_text(css("[aria-label='Teesta pouch']"), "2 bags not started")

@@ -30,6 +30,7 @@
 .bag:hover { background: var(--paper) }
 .bag small { display: block; color: var(--muted-foreground) }
 .bag .complete { color: var(--good) }
+.bag .off-shade { color: var(--bad) }
 .bag .actions { display: grid; gap: .2rem }
 .slots { display: flex; flex-wrap: wrap; gap: .15rem }
 .slots span { display: flex }

@@ -2,6 +2,7 @@
 // that's marked late, or a pattern that's changed, can't leave an old verdict standing.
 import ./bags { Accepted, Bag, copies }
 import ./inspection { Finding, Laid, inspect, is_acceptable }
+import ./leather { Shade }
 import ./outline { Outline }
 import ./pattern { Footprint, Piece, Style }
 import ./record { unspoiled }
@@ -69,14 +70,9 @@ pub fn of(shop: Workshop) -> Plan {
   }
 
   findings = inspect_all(shop)
-  open = open_bags(shop)
-  grouping = share_out(
-    open,
-    still_to_make(shop),
-    shop.order.shades,
-    accepted(shop, findings),
-    copy shop.kept_for,
-  )
+  pool = accepted(shop, findings)
+  open = open_bags(shop, pool)
+  grouping = share_out(open, still_to_make(shop), shop.order.shades, pool, copy shop.kept_for)
   Plan { findings, bags: numbered(shop, open, grouping.bags), spare: grouping.spare }
 }
 
@@ -101,7 +97,7 @@ spec fn is_open(shop: Workshop, it: Open) -> Bool {
     and it.bag.pieces == unspoiled(record.cuts)
 }
 
-fn open_bags(shop: Workshop) -> List<Open> {
+fn open_bags(shop: Workshop, pool: [Accepted]) -> List<Open> {
   claim every it in result { is_open(shop, it) }
   claim every id: Int {
     shop.is_cut(id) or result.sum(it => copies(it.bag.pieces, id)) == 0
@@ -122,10 +118,30 @@ fn open_bags(shop: Workshop) -> List<Open> {
       open.count(it => it.position == i) == Int(i < position and other.status is :open)
     }
 
-    if record.status is :open { open.push(Open { position, bag: record.bag() }) }
+    if record.status is not :open { continue }
+    bag = Bag.of(record.style, unspoiled(record.cuts), required: required_of(shop, position, pool))
+    open.push(Open { position, bag })
   }
 
   open
+}
+
+// The shade that's ordered for an open bag gives way to the one that it was begun in. A bag can't
+// mix shades, and spoiling its cut pieces takes none of its laid ones out of it.
+fn required_of(shop: Workshop, position: Int, pool: [Accepted]) -> Shade? {
+  record = shop.records[position]
+  ordered = try shop.shade_ordered_for(record)
+  if record.bag().shade() is some(own) { return own }
+  if not shop.keeping_shade.has(position) { return ordered }
+
+  spoiled = record.cuts.last_where(cut => cut.piece.part.is_visible) else return ordered
+  is_still_laid = pool.any(it => {
+    it.piece.part.is_visible
+      and it.shade == spoiled.shade
+      and shop.kept_for.get(it.id) == :open_bag(position)
+  })
+
+  if is_still_laid { spoiled.shade } else { ordered }
 }
 
 fn numbered(shop: Workshop, open: [Open], bags: [Bag]) -> List<Planned> {

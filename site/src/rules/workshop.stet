@@ -33,7 +33,9 @@ pub type Refusal =
 // `cut_for` has the number of each piece that's been cut, and its bag's position in `records`.
 // `highest_serial` also counts bags that are no longer on record, as after Undo.
 // `kept_for` holds uncut pieces to their bags, so that a cut leaves the printed sheets true.
-// No other field has a default, or any JSON object would read as an empty workshop.
+// `keeping_shade` has the position of each bag that wasn't in the ordered shade when a piece of it
+// was spoiled, until a shade is chosen again.
+// The older fields have no default, or any JSON object would read as an empty workshop.
 pub type Workshop {
   pub readonly hides: Map<Int, Hide>,
   pub readonly styles: List<Style>,
@@ -42,6 +44,7 @@ pub type Workshop {
   pub readonly cut_for: Map<Int, Int>,
   pub readonly records: List<Record>,
   pub readonly kept_for: Map<Int, Keeper> = Map(),
+  pub readonly keeping_shade: Set<Int> = Set(),
   pub readonly highest_serial: Int,
   next_hide: Int,
   next_piece: Int,
@@ -280,6 +283,13 @@ pub fn Workshop.set_quantity(edit self, style_id: Int, quantity: Quantity) {
 
 // With none, the style's bags may be of any shade.
 pub fn Workshop.set_shade(edit self, style_id: Int, shade: Shade?) {
+  if shade == @ordered_shade(style_id) { return }
+  for position, record in @records {
+    if record.order == @order.number and record.style.id == style_id {
+      @keeping_shade.swap_remove(position)
+    }
+  }
+
   match shade {
     some(it) => @order.shades[style_id] = it
     none => @order.shades.retain((other, _) => other != style_id)
@@ -297,6 +307,11 @@ pub fn Workshop.start_next_order(edit self) {
 pub fn Workshop.ordered(self, style_id: Int) -> Quantity { @order.quantities.get(style_id) else 0 }
 
 pub fn Workshop.ordered_shade(self, style_id: Int) -> Shade? { @order.shades.get(style_id) }
+
+// The shade that a recorded bag's own order asks for.
+pub fn Workshop.shade_ordered_for(self, record: Record) -> Shade? {
+  if record.order == @order.number { @ordered_shade(record.style.id) } else { none }
+}
 
 // How many of this order's bags of a style are open or finished.
 pub fn Workshop.begun(self, style_id: Int) -> Int {
@@ -570,6 +585,8 @@ pub fn Workshop.spoil(edit self, id: Int, date: time.Date) {
   if @records[position].cuts[at].is_spoiled() { fail Refusal.already_spoiled }
   proof listed_once(@records[position].cuts, at)
   before = plan.of(self)
+  (own, ordered) = (@records[position].bag().shade(), @shade_ordered_for(@records[position]))
+  if own is not none and ordered is not none and own != ordered { @keeping_shade.add(position) }
   @records[position].spoil(at, date)
   @keep_bags(before)
 }

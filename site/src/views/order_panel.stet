@@ -151,6 +151,12 @@ view StyleCard(style: Style, is_earlier: Bool = false) {
 view BagRow(planned: Planned) {
   live bag = planned.bag
   live serial = labels.serial_of(store.shop, planned)
+  live ordered = if planned.position is some(position)
+      and store.shop.records.get(position) is some(record) {
+    store.shop.shade_ordered_for(record)
+  } else {
+    none
+  }
 
   <li
     class="bag"
@@ -165,8 +171,11 @@ view BagRow(planned: Planned) {
         "Order {planned.order}"
       }
       if @serial is some(it) { " · "<b class="serial">{bag_tag(it)}</b> }
-      if @bag.shade() is some(shade) { " · {shade.title}" }
+      if (@bag.shade() else @bag.required) is some(shade) { " · {shade.title}" }
       <Slots bag={@bag}/>
+      if @ordered is some(shade) and @bag.required is some(own) and own != shade {
+        <small class="off-shade">"Ordered in {shade.title}, but begun in {own.title}"</small>
+      }
       if @serial is not none {
         <small>"Cut: {parts_of(@bag.pieces.filter(it => store.shop.is_cut(it.id)))}"</small>
         <small>"Laid: {parts_of(store.shop.laid_for(planned))}"</small>

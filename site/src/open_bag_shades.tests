@@ -1,0 +1,119 @@
+// What an ordered shade means for a bag that has cut pieces already.
+import test_tabs { BrowserTab, css }
+import ./driving {
+  choose_shade, click_all, cut_hide, lay_out_the_rest, open_bags, open_with, printed_list,
+  save_from_another_tab, saved,
+}
+import ./rules/fixtures { plain_hide, pose, sleeve, small_workshop }
+import ./rules/pattern { Piece }
+
+with test_tabs
+
+// One sleeve is ordered. It has a tan panel on each of H-01 and H-03, and its lining on the black
+// H-02.
+fn one_sleeve() -> BrowserTab {
+  var shop = small_workshop()
+  shop.set_quantity(sleeve.id, 1)
+  _ = shop.add_hide(plain_hide())
+  for (part, hide) in [(0, 1), (0, 3), (1, 2)] {
+    _ = shop.lay(Piece { part: sleeve.parts[part], hide, pose: pose(200, 200) })
+  }
+
+  open_with(shop)
+}
+
+fn spoil_the_first_panel(tab: BrowserTab) {
+  click_all(tab, ["Layout", "Hide H-01"])
+  tab.focus("Panel, piece 1, cut for B-0002")
+  click_all(tab, ["Spoiled", "Record as spoiled"])
+}
+
+const bag = "Bag 1 · B-0002 ·"
+const begun_in_tan = "{bag} Tan Ordered in Black, but begun in Tan"
+
+test "an open bag with no cut, visible piece follows the order's shade" {
+  set_time_limit(120s)
+  tab = one_sleeve()
+  cut_hide(tab, "H-02")
+  choose_shade(tab, "Sleeve", "Indigo")
+  lay_out_the_rest(tab)
+  expect tab.has_text(css("body"), "No room was found for 1 bag in Indigo.")
+  expect open_bags(tab) == ["{bag} Indigo Cut: Lining ×1 Laid: nothing Missing Panel ×2"]
+  expect tab.texts(css(".spare button")) == ["Panel on H-01", "Panel on H-03"]
+
+  choose_shade(tab, "Sleeve", "Black")
+  lay_out_the_rest(tab)
+  expect open_bags(tab) == ["{bag} Black Cut: Lining ×1 Laid: Panel ×2 Complete, from H-02"]
+}
+
+test "an open bag with a cut, visible piece is finished in that shade, and says so" {
+  set_time_limit(120s)
+  tab = one_sleeve()
+  cut_hide(tab, "H-01")
+  choose_shade(tab, "Sleeve", "Black")
+  expect printed_list(tab, "H-03") == ["1", "Panel", "Sleeve 1"]
+  tab.click("Clear hide")
+  lay_out_the_rest(tab)
+  expect open_bags(tab)
+    == ["{begun_in_tan} Cut: Panel ×1 Laid: Lining ×1, Panel ×1 Complete, from H-01, H-02"]
+
+  click_all(tab, ["Give up B-0002", "Give it up"])
+  lay_out_the_rest(tab)
+  expect tab.texts(css(".bag")) == ["Bag 2 · Black Complete, from H-02 Cut"]
+}
+
+test "the notice names the shade that an open bag was begun in" {
+  set_time_limit(120s)
+  tab = one_sleeve()
+  cut_hide(tab, "H-01")
+  choose_shade(tab, "Sleeve", "Black")
+  var shop = saved(tab)
+  for hide in [1, 3] { shop.remove_hide(hide) }
+  save_from_another_tab(tab, shop)
+  lay_out_the_rest(tab)
+  expect tab.has_text(css("body"), "No room was found for 1 bag in Tan.")
+}
+
+// The sleeve's only cut piece is spoiled after Black has been ordered.
+fn spoiled_in_tan() -> BrowserTab {
+  tab = one_sleeve()
+  cut_hide(tab, "H-01")
+  choose_shade(tab, "Sleeve", "Black")
+  spoil_the_first_panel(tab)
+  tab
+}
+
+test "spoiling its last cut, visible piece takes no laid one out of a bag of another shade" {
+  set_time_limit(120s)
+  tab = spoiled_in_tan()
+  tab.reload()
+  expect open_bags(tab)
+    == ["{begun_in_tan} Cut: nothing Laid: Panel ×1, Lining ×1 Missing Panel ×1"]
+  cut_hide(tab, "H-02")
+  expect printed_list(tab, "H-03") == ["1", "Panel", "Sleeve 1"]
+  lay_out_the_rest(tab)
+  expect open_bags(tab)
+    == ["{begun_in_tan} Cut: Lining ×1 Laid: Panel ×2 Complete, from H-01, H-02, H-03"]
+}
+
+test "that bag takes the ordered shade once its pieces are taken off, or a shade is chosen again" {
+  set_time_limit(120s)
+  tab = spoiled_in_tan()
+  if each(true, false) {
+    click_all(tab, ["Hide H-03", "Clear hide", "Lay Panel of Sleeve"])
+  } else {
+    for shade in ["Any", "Black"] { choose_shade(tab, "Sleeve", shade) }
+  }
+
+  expect open_bags(tab) == ["{bag} Black Cut: nothing Laid: Lining ×1 Missing Panel ×2"]
+  expect printed_list(tab, "H-03") == ["1", "Panel", "Spare"]
+}
+
+test "a shade that's chosen after the spoiling holds at once" {
+  set_time_limit(120s)
+  tab = one_sleeve()
+  cut_hide(tab, "H-01")
+  spoil_the_first_panel(tab)
+  choose_shade(tab, "Sleeve", "Black")
+  expect printed_list(tab, "H-03") == ["1", "Panel", "Spare"]
+}
