@@ -117,3 +117,35 @@ test "a shade that's chosen after the spoiling holds at once" {
   choose_shade(tab, "Sleeve", "Black")
   expect printed_list(tab, "H-03") == ["1", "Panel", "Spare"]
 }
+
+test "an open bag keeps its shade when its style is changed or removed" {
+  set_time_limit(120s)
+  tab = one_sleeve()
+  cut_hide(tab, "H-02")
+  choose_shade(tab, "Sleeve", "Black")
+  if each(true, false) {
+    click_all(tab, ["Remove Sleeve", css("dialog button", text: "Remove")])
+  } else {
+    tab.click("Edit Sleeve")
+    tab.type(css("[aria-label='Piece 1'] [name=length]"), "180")
+    tab.click("Save style")
+  }
+
+  lay_out_the_rest(tab)
+  expect open_bags(tab) == ["{bag} Black Cut: Lining ×1 Laid: Panel ×2 Complete, from H-02"]
+}
+
+test "an open bag goes by its own order's shade, and not by the next one's" {
+  set_time_limit(120s)
+  (first, next, made) =
+    each(("Black", "Any", "Black"), ("Black", "Tan", "Black"), ("Any", "Black", "Tan"))
+  tab = one_sleeve()
+  cut_hide(tab, "H-02")
+  choose_shade(tab, "Sleeve", first)
+  click_all(tab, ["Start the next order", "Start it"])
+  choose_shade(tab, "Sleeve", next)
+  tab.reload()
+  lay_out_the_rest(tab)
+  expect open_bags(tab).map(row => Text(row.cut_text(", from").0))
+    == ["Order 1 · B-0002 · {made} Cut: Lining ×1 Laid: Panel ×2 Complete"]
+}

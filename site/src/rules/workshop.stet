@@ -33,6 +33,7 @@ pub type Refusal =
 // `cut_for` has the number of each piece that's been cut, and its bag's position in `records`.
 // `highest_serial` also counts bags that are no longer on record, as after Undo.
 // `kept_for` holds uncut pieces to their bags, so that a cut leaves the printed sheets true.
+// `earlier_shades` has the `shades` of earlier orders, by number, for their open bags.
 // `keeping_shade` has the position of each bag that wasn't in the ordered shade when a piece of it
 // was spoiled, until a shade is chosen again.
 // The older fields have no default, or any JSON object would read as an empty workshop.
@@ -44,6 +45,7 @@ pub type Workshop {
   pub readonly cut_for: Map<Int, Int>,
   pub readonly records: List<Record>,
   pub readonly kept_for: Map<Int, Keeper> = Map(),
+  pub readonly earlier_shades: Map<Int, Map<Int, Shade>> = Map(),
   pub readonly keeping_shade: Set<Int> = Set(),
   pub readonly highest_serial: Int,
   next_hide: Int,
@@ -239,7 +241,12 @@ pub fn Workshop.remove_style(edit self, id: Int) {
   staying = @laid_for_open_bags()
   @styles.retain(style => style.id != id)
   @order.quantities.retain((other, _) => other != id)
-  @order.shades.retain((other, _) => other != id)
+
+  // Its bags on record keep their shade. If there are none, a new style may be given this id.
+  if not @records.any(record => record.order == @order.number and record.style.id == id) {
+    @order.shades.retain((other, _) => other != id)
+  }
+
   @follow_patterns([], staying)
 }
 
@@ -300,6 +307,7 @@ pub fn Workshop.set_customer(edit self, take customer: Text) { @order.customer =
 
 // The hides stay, with the gaps that earlier orders left in them.
 pub fn Workshop.start_next_order(edit self) {
+  if not @order.shades.is_empty() { @earlier_shades[@order.number] = @order.shades }
   @order = Order { number: @order.number + 1, customer: "", quantities: Map(), shades: Map() }
   @lift(@pieces.keys())
 }
@@ -310,7 +318,8 @@ pub fn Workshop.ordered_shade(self, style_id: Int) -> Shade? { @order.shades.get
 
 // The shade that a recorded bag's own order asks for.
 pub fn Workshop.shade_ordered_for(self, record: Record) -> Shade? {
-  if record.order == @order.number { @ordered_shade(record.style.id) } else { none }
+  if record.order == @order.number { return @ordered_shade(record.style.id) }
+  (try @earlier_shades.get(record.order)).get(record.style.id)
 }
 
 // How many of this order's bags of a style are open or finished.
