@@ -34,6 +34,15 @@ type Step =
   | order(Few, Few)
   | change_style(Bool)
   | next_order
+  | shade(Bool, Asked)
+
+// No hide is indigo.
+table Asked | shade: Shade? {
+  any_shade | none
+  tan       | :tan
+  black     | :black
+  indigo    | :indigo
+}
 
 // Each hide is a grid of 4 by 3 places.
 fn begun(laid: [(PartNumber, HideNumber)]) -> Workshop {
@@ -67,6 +76,10 @@ fn names(shop: Workshop) -> Map<Int, Text> { labels.purposes(shop, plan.of(shop)
 
 fn can_take(planned: Planned, part: Part, hide: Hide) -> Bool {
   pieces = planned.bag.pieces
+  if part.is_visible and planned.bag.required is some(shade) and shade != hide.shade {
+    return false
+  }
+
   planned.bag.style.parts.has(part)
     and pieces.count(it => it.piece.part == part) < part.count
     and (not part.is_visible
@@ -111,12 +124,21 @@ fn take_step(edit shop: Workshop, step: Step) {
     }
     :change_style(is_narrow) => shop.save_style(if is_narrow { narrow } else { sleeve })
     :next_order => shop.start_next_order()
+    :shade(is_sleeve, asked) =>
+      shop.set_shade(if is_sleeve { sleeve.id } else { wallet.id }, asked.shade)
   }
 }
 
 // Each cut piece, with its bag's serial.
 fn cut_pieces(shop: Workshop) -> List<(Int, Piece, Int)> {
   shop.records.flat_map(it => it.cuts.map(cut => (cut.id, shop.pieces[cut.id], it.serial)))
+}
+
+fn check_sheets(shop: Workshop, step: Step, printed: Map<Int, Text>) {
+  if step is :cut_hide(_) | :cut_bag(_) | :spoil(_) {
+    now = names(shop)
+    expect printed.all((id, name) => shop.is_cut(id) or name == "Spare" or now[id] == name)
+  }
 }
 
 test "whatever the day's work, cut pieces stay put and the sheets stay true" (
@@ -129,10 +151,7 @@ test "whatever the day's work, cut pieces stay put and the sheets stay true" (
   for step in [Step.cut_hide(first_cut)] + steps[..] {
     (printed, cut) = (names(shop), cut_pieces(shop))
     take_step(edit shop, step)
-    if step is :cut_hide(_) | :cut_bag(_) | :spoil(_) {
-      now = names(shop)
-      expect printed.all((id, name) => shop.is_cut(id) or name == "Spare" or now[id] == name)
-    }
+    check_sheets(shop, step, printed)
 
     still_cut = cut_pieces(shop)
     expect cut.all(it => still_cut.has(it))
@@ -147,6 +166,53 @@ test "whatever the day's work, cut pieces stay put and the sheets stay true" (
   }
 
   expect json.try_decode<Workshop>(json.encode(shop)) == shop
+}
+
+// `asked` goes by order and style. A visible piece of another shade is only in a bag that was begun
+// in its shade, and no piece is spare that a bag of its shade is short of.
+fn check_shades(shop: Workshop, asked: Map<(Int, Int), Shade?>) {
+  current = plan.of(shop)
+  for planned in current.bags {
+    some(some(shade)) = asked.get((planned.order, planned.bag.style.id)) else {
+      expect planned.bag.required is none
+      continue
+    }
+
+    cuts = if planned.position is some(it) { copy shop.records[it].cuts } else { [] }
+    shown = cuts.filter(cut => cut.piece.part.is_visible)
+    laid = planned.bag.pieces.filter(it => it.piece.part.is_visible)
+    expect laid.all(it => it.shade == shade or shown.any(cut => cut.shade == it.shade))
+    own = laid.first()?.shade else shade
+    expect not current.spare.any(it => {
+      it.shade == own and planned.bag.missing().any(short => short.part == it.piece.part)
+    })
+  }
+}
+
+test "whenever shades are chosen, bags are made in them, and spoiling leaves the sheets true" (
+  laid: [(PartNumber, HideNumber); 16],
+  first_cut: HideNumber,
+  rounds: [(Bool, Asked, u8, Step); 4],
+) {
+  set_time_limit(5m)
+  var shop = begun(laid), asked = Map<(Int, Int), Shade?>()
+  shop.cut_hide(first_cut, today)
+  for (is_sleeve, choice, piece, other) in rounds {
+    for step in [Step.shade(is_sleeve, choice), :spoil(piece), other] {
+      (printed, pieces) = (names(shop), copy shop.pieces)
+      take_step(edit shop, step)
+      if step is :shade(for_sleeves, it) {
+        asked[(shop.order.number, if for_sleeves { sleeve.id } else { wallet.id })] = it.shade
+        expect shop.pieces == pieces
+      }
+
+      check_sheets(shop, step, printed)
+      check_shades(shop, asked)
+    }
+  }
+
+  expect json.try_decode<Workshop>(json.encode(shop)) == shop
+  check_shades(laid_out(shop), asked)
 }
 
 fn laid_out(take shop: Workshop) -> Workshop {
@@ -166,7 +232,7 @@ test "after any day's work, Lay out the rest serves open bags first, and with ro
   var shop = begun(laid)
   for step in [Step.cut_hide(first_cut)] + steps[..] { take_step(edit shop, step) }
   if has_room {
-    for shade in [Shade.tan, :black] { _ = shop.add_hide(plain_hide(shade: shade)) }
+    for shade in [Shade.tan, :black, :indigo] { _ = shop.add_hide(plain_hide(shade: shade)) }
   } else {
     for hide in [2, 4] { shop.remove_hide(hide) }
   }
