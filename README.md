@@ -18,6 +18,9 @@ It's written in Stet, whose pages are experimental. It has only been tried in Ch
   made in the ordered shade instead, give it up.
 - **Should an open bag keep its order's shade once the next order starts?** It does, since its customer
   still wants that shade, though the Order screen then shows Any. That shade can't be changed afterward.
+- **May an old slip be mended, though it changes how Any is grouped?** It's left, for rule 11. Rarely, an
+  open bag that's ordered in Any has its shade only from uncut pieces that it took over from another bag.
+  Laying a piece that it's missing can then turn it to another shade, so that the piece goes elsewhere.
 
 ## Using it
 
