@@ -69,6 +69,14 @@ pub fn of(shop: Workshop) -> Plan {
       == shop.left_to_make(style.id)
   }
 
+  // Each bag requires the shade that's ordered for it, unless it was begun in another.
+  claim every it in result.bags {
+    match it.position {
+      none => it.bag.required == shop.ordered_shade(it.bag.style.id)
+      some(position) => may_require(shop, position, it.bag.required)
+    }
+  }
+
   findings = inspect_all(shop)
   pool = accepted(shop, findings)
   open = open_bags(shop, pool)
@@ -90,11 +98,43 @@ pub spec fn is_made_of_sound_pieces(shop: Workshop, planned: Planned) -> Bool {
   }
 }
 
+// With Any, no shade is required. Otherwise it's that of the unspoiled, cut, visible pieces, or
+// else the ordered one, though a bag that's keeping its shade may require a spoiled piece's.
+spec fn may_require(shop: Workshop, position: Int, required: Shade?) -> Bool {
+  record = shop.records.get(position) else return false
+  ordered = shop.shade_ordered_for(record) else return required is none
+  shade = required else return false
+  (every it in unspoiled(record.cuts) { it.suits(required) })
+    and (shade == ordered or any cut in record.cuts {
+      cut.piece.part.is_visible
+        and cut.shade == shade
+        and (not cut.is_spoiled() or shop.keeping_shade.has(position))
+    })
+}
+
+// No visible piece goes into a bag whose customer asked for another shade, unless a visible piece
+// of its shade has been cut for that bag already.
+pub proof fn no_bag_is_begun_in_the_wrong_shade(shop: Workshop) {
+  claim if of(shop) returns current {
+    every planned in current.bags {
+      every it in planned.bag.pieces {
+        match planned.position {
+          none => it.suits(shop.ordered_shade(planned.bag.style.id))
+          some(position) => shop.records.get(position) is some(record)
+            and (it.suits(shop.shade_ordered_for(record))
+              or any cut in record.cuts { cut.piece.part.is_visible and cut.shade == it.shade })
+        }
+      }
+    }
+  }
+}
+
 spec fn is_open(shop: Workshop, it: Open) -> Bool {
   shop.records.get(it.position) is some(record)
     and record.status is :open
     and it.bag.style == record.style
     and it.bag.pieces == unspoiled(record.cuts)
+    and may_require(shop, it.position, it.bag.required)
 }
 
 fn open_bags(shop: Workshop, pool: [Accepted]) -> List<Open> {
@@ -120,6 +160,8 @@ fn open_bags(shop: Workshop, pool: [Accepted]) -> List<Open> {
 
     if record.status is not :open { continue }
     bag = Bag.of(record.style, unspoiled(record.cuts), required: required_of(shop, position, pool))
+    prove every it in bag.pieces { shop.is_cut(it.id) }
+    prove every id: Int { shop.is_cut(id) or copies(bag.pieces, id) == 0 }
     open.push(Open { position, bag })
   }
 
@@ -129,6 +171,9 @@ fn open_bags(shop: Workshop, pool: [Accepted]) -> List<Open> {
 // The shade that's ordered for an open bag gives way to the one that it was begun in. A bag can't
 // mix shades, and spoiling its cut pieces takes none of its laid ones out of it.
 fn required_of(shop: Workshop, position: Int, pool: [Accepted]) -> Shade? {
+  proved require 0 <= position < shop.records.size
+  claim may_require(shop, position, result)
+
   record = shop.records[position]
   ordered = try shop.shade_ordered_for(record)
   if record.bag().shade() is some(own) { return own }

@@ -228,6 +228,8 @@ pub fn Workshop.clear_hide(edit self, number: Int) {
 // Adds a style, or replaces the one with its id. Pieces that aren't cut yet follow their patterns,
 // unless they're for an open bag.
 pub fn Workshop.save_style(edit self, style: Style) {
+  claim identical(@order, old @order)
+
   staying = @laid_for_open_bags()
   match @styles.find_where(other => other.id == style.id) {
     some(position) => @styles[position] = style
@@ -285,11 +287,25 @@ fn Workshop.follow_patterns(edit self, changed: [Part], staying: Set<Int>) {
 }
 
 pub fn Workshop.set_quantity(edit self, style_id: Int, quantity: Quantity) {
+  claim identical(@order.shades, old @order.shades)
+
   @order.quantities[style_id] = quantity
 }
 
 // With none, the style's bags may be of any shade.
 pub fn Workshop.set_shade(edit self, style_id: Int, shade: Shade?) {
+  claim @ordered_shade(style_id) == shade
+  claim every other: Int {
+    other == style_id or @ordered_shade(other) == (old self).ordered_shade(other)
+  }
+
+  // It moves no piece, takes none off its hide, and changes no record or quantity.
+  claim identical(self, Workshop {
+    ..old self,
+    order: Order { ..old @order, shades: @order.shades },
+    keeping_shade: @keeping_shade,
+  })
+
   if shade == @ordered_shade(style_id) { return }
   for position, record in @records {
     if record.order == @order.number and record.style.id == style_id {
@@ -307,6 +323,12 @@ pub fn Workshop.set_customer(edit self, take customer: Text) { @order.customer =
 
 // The hides stay, with the gaps that earlier orders left in them.
 pub fn Workshop.start_next_order(edit self) {
+  // It starts with Any for every style, and the bags on record keep their own order's shades.
+  claim @order.shades.is_empty()
+  claim every record in @records {
+    if (old self).shade_ordered_for(record) is some(shade) { @shade_ordered_for(record) == shade }
+  }
+
   if not @order.shades.is_empty() { @earlier_shades[@order.number] = @order.shades }
   @order = Order { number: @order.number + 1, customer: "", quantities: Map(), shades: Map() }
   @lift(@pieces.keys())
