@@ -109,6 +109,22 @@ test "that bag takes the ordered shade once its pieces are taken off, or a shade
   expect printed_list(tab, "H-03") == ["1", "Panel", "Spare"]
 }
 
+test "if the bag then takes spare pieces of the ordered shade, each of their hides is named" {
+  set_time_limit(120s)
+  tab = one_sleeve()
+  cut_hide(tab, "H-01")
+  choose_shade(tab, "Sleeve", "Black")
+  var shop = saved(tab)
+  shop.clear_hide(3)
+  for hide in [2, shop.add_hide(plain_hide(shade: :black))] {
+    _ = shop.lay(Piece { part: sleeve.parts[0], hide, pose: pose(900, 600) })
+  }
+
+  save_from_another_tab(tab, shop)
+  spoil_the_first_panel(tab)
+  expect tab.is_visible("B-0002 takes 2 spare pieces, so print H-02, H-04 again.")
+}
+
 test "a shade that's chosen after the spoiling holds at once" {
   set_time_limit(120s)
   tab = one_sleeve()

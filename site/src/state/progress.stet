@@ -159,9 +159,14 @@ pub action spoil(cut: Cut) {
 
   (date, spare) = (today(), copy store.current.spare)
   if store.change(shop => shop.spoil(cut.id, date)) is none { return }
-  match spare.first_where(it => not store.current.spare.has(it)) {
-    some(it) => toasts.show("{tag} takes a spare piece, so print {hide_tag(it.piece.hide)} again.")
-    none => toasts.show("{tag} needs another {part}.")
+
+  // A bag that's now free to have the ordered shade may take several.
+  taken = spare.filter(it => not store.current.spare.has(it))
+  hides = Set.of(taken.map(it => it.piece.hide)).keys().sorted().map(hide_tag).join(", ")
+  match taken.size {
+    0 => toasts.show("{tag} needs another {part}.")
+    1 => toasts.show("{tag} takes a spare piece, so print {hides} again.")
+    else => toasts.show("{tag} takes {taken.size} spare pieces, so print {hides} again.")
   }
 }
 
