@@ -181,9 +181,14 @@ page is given to draw.
   holes and of other pieces, and stretches the right way. Every uncut piece gets a verdict, and is
   refused only for breaking one of the rules above. Working out a piece's outlines is only tested.
 - **Bags.** Only accepted pieces go into bags. Each accepted piece is in a bag, or else it's spare,
-  and then every bag has enough of that part or is of another shade. A bag's visible pieces are of
+  and then every bag has enough of that part, or has or requires another shade. A bag's visible pieces are of
   one shade, which is their hides'. It's called complete exactly when it has the right number of each
   of its style's parts, and it never has any other piece.
+- **Shades.** If a bag's order asks for a shade, its visible pieces are of that shade, or else of that of a
+  visible piece that's been cut for it. With Any, no shade is required of it. Choosing a shade moves no
+  piece, takes none off its hide, and changes no record, quantity or other style's shade. Changing a
+  quantity or a style's patterns leaves the shades alone. The next order has none, and the bags on record
+  keep theirs. Just when a bag keeps the shade of a spoiled piece is only tested.
 - **What's missing.** A bag's list names each part that's short, with how many, and no other. The
   plan has each open bag once, with its own patterns and its unspoiled pieces, and one new bag for each
   that's left of the order. Counting how many are left is only tested.
@@ -246,11 +251,15 @@ signed, so a source, a date or a highest serial that's been changed by hand goes
   square by square: all that's within 4 mm or inside a loop is marked, and nothing else beyond 8 mm.
   A flaw is drawn from the outline that pieces are inspected against, and a test reads that back.
 - That as many bags are completed as the pieces allow, while none is open, and that a newly laid piece
-  goes to the first open bag that's missing it. Both are tried on generated layouts.
+  goes to the first open bag that's missing it, but for the slip in the last question above. Both are
+  tried on generated layouts.
+- Rule 11. The sample is laid out and cut, and compared with a backup from before there were shades.
+- That an open bag keeps its shade when its style is removed, and which shades the notice names.
 - That the pieces laid for an open bag keep their patterns when its style changes, and that Give up
   frees them.
 - *Lay out the rest* and *Find a place*. They only propose, and their pieces are inspected like any
-  other. They're greedy, so they may miss a layout that a cutter would find.
+  other. They're greedy, so they may miss a layout that a cutter would find. Styles are laid in the page's
+  order, so one in Any may use up leather that a later one's shade needs.
 - The printed sheet, under Chromium's print styles. Each cutting line, face and flaw is measured
   against the hide, each label is read back, and the type of the numbers and the list is measured. The
   whole hide and the legend fit one sheet of A4 or Letter, even if the table was zoomed. Its colors, and
@@ -273,7 +282,8 @@ who each uncut piece is kept for: one open bag, or the new bags together. rules/
 
 The workshop is one of Stet's stored records, and a slot has a second copy of its highest serial. The
 first versions kept the workshop in a slot too, which is still read and never written. rules/earlier has
-the formats that earlier versions saved. They can't read what this one saves, or its backups.
+the formats that earlier versions saved. They can't read what this one saves, or its backups. The version
+just before shades can, but drops them.
 
 It uses Stet's look, data_table, undo, gestures, uploads, icons, dialog, toasts, tabs, menus, tooltips
 and shortcuts. It leaves extra/zoomable, which takes a drag for panning where this page needs it for

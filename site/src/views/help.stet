@@ -22,6 +22,9 @@ pub view Help() {
         "A bag is complete when it has all its pieces, and the visible ones are of one shade."
       </li>
       <li>
+        "If a style is ordered in a shade, a visible piece of another is spare, unless its bag was begun in that one."
+      </li>
+      <li>
         "Once a piece is cut, it's fixed and its hide is on record. Its bag is open until all its pieces are cut, and gets newly laid ones first."
       </li>
       <li>"If a cut piece is spoiled, say so from its gap or its passport, and cut another."</li>
