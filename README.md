@@ -173,56 +173,59 @@ Where the brief is silent, these were decided:
 
 ## What's proved
 
-These hold for every input. They're claims in site/src/rules, and they stop at the values that the
-page is given to draw.
+These hold for every input, and are claims in site/src/rules. They cover what the page works out. How it
+reads your clicks and draws the answers is only tested. An *edit* is any change but Undo, Redo, opening a
+backup or starting afresh, which replace the whole workshop.
 
-- **Inspection.** In a piece that passes, every square of the face is on the hide, of the required
-  grade or better, and free of blemishes. Every square of the whole piece is on the hide, clear of
-  holes and of other pieces, and stretches the right way. Every uncut piece gets a verdict, and is
-  refused only for breaking one of the rules above. Working out a piece's outlines is only tested.
-- **Bags.** Only accepted pieces go into bags. Each accepted piece is in a bag, or else it's spare,
-  and then every bag has enough of that part, or has or requires another shade. A bag's visible pieces are of
-  one shade, which is their hides'. It's called complete exactly when it has the right number of each
-  of its style's parts, and it never has any other piece.
-- **Shades.** If a bag's order asks for a shade, its visible pieces are of that shade, or else of that of a
-  visible piece that's been cut for it. With Any, no shade is required of it. Choosing a shade moves no
-  piece, takes none off its hide, and changes no record, quantity or other style's shade. Changing a
-  quantity or a style's patterns leaves the shades alone. The next order has none, and the bags on record
-  keep theirs. Just when a bag keeps the shade of a spoiled piece is only tested.
-- **What's missing.** A bag's list names each part that's short, with how many, and no other. The
-  plan has each open bag once, with its own patterns and its unspoiled pieces, and one new bag for each
-  that's left of the order. Counting how many are left is only tested.
-- **No piece is in two bags,** whether they're both planned, both cut, or one of each, or twice in one.
-- **Cutting.** A piece is cut only if it's accepted at that moment, and has the date that the page
-  passes in. Cutting a hide cuts just those of its pieces that are in a bag. A bag's own Cut is refused
-  unless the bag is complete, and otherwise finishes it and cuts nothing else. A new record has the
-  present order and customer. That a hide's pieces are recorded under the bags on its sheet is only tested.
-- **Records.** A bag is finished exactly when all its pieces are cut and unspoiled, and its unspoiled,
-  visible pieces are always of one shade. No edit moves a cut piece, changes its bag or its date, or
-  drops it from the records, even if it's spoiled. None loses its hide, or changes that hide's shade,
-  outline or source, unless that was blank. Undo and backups aren't edits: they replace the whole
-  workshop with another. That they ask before a cut piece goes is only tested.
+- **Inspection.** An accepted piece's whole face is on leather of the required grade or better, with no
+  blemish. The whole piece is on the hide, clear of holes and other pieces, and stretches the right way.
+  Every uncut piece is judged, and is refused only for breaking one of the rules above. Working out the
+  outlines of pieces and marks is only tested.
+- **Bags.** Only accepted pieces go into bags. A bag's visible pieces come from hides of one shade. It's
+  called complete exactly when it has the right number of each of its parts, and it never has any other
+  piece. An accepted piece is spare only if every bag has enough of that part, or needs another shade.
+- **A bag's shade.** If an unfinished bag is ordered in a shade, its visible pieces have that shade, or
+  that of a visible piece that's been cut for it, **even a spoiled one**. When it stops following a spoiled
+  piece's shade is only tested. A bag that's ordered in Any is held to no particular shade.
+- **Choosing a shade** moves no piece, takes none off its hide, and changes no record, quantity or other
+  style's shade. Changing a quantity or a pattern leaves the order's shades alone. The next order starts
+  with Any, and as it starts, an open bag keeps the shade that was ordered for it. That later work leaves
+  an earlier order's shades alone is only tested.
+- **What's missing.** A bag's list names each part that's short, with how many, and no other. Each open bag
+  is listed once, with its own patterns and its unspoiled pieces. There's one new bag for each that's left
+  of the order, but counting how many are left is only tested.
+- **No piece is in two bags,** or twice in one, whether it's cut or not.
+- **Cutting.** A piece is cut only if it's accepted at that moment, and it gets the date that the page gives.
+  *Cut this hide* cuts just those of its pieces that are in a bag. A bag's own *Cut* is refused unless the
+  bag is complete, and otherwise finishes it and cuts nothing else. A new record has the present order and
+  customer. That *Cut this hide* records each piece under the bag on its sheet is only tested.
+- **Records.** A bag is finished exactly when all its pieces are cut and unspoiled. Its unspoiled, visible
+  pieces are always of one shade. No edit moves a cut piece, changes its bag or its date, or drops it from
+  the records, even if it's spoiled. No edit deletes a hide that's been cut from, or changes its shade,
+  outline or source, except to fill in a blank source. That Undo and backups ask before a cut piece goes
+  is only tested.
 - **Spoiled and Give up.** Any cut piece can be spoiled, once. That dates the one piece, opens its bag,
-  and changes no other record. Only an open bag can be given up. All its pieces are then spoiled, and its
-  record never changes again.
-- **Sources.** A new hide is refused just if its source is blank, and no edit blanks a source. That the
-  form has no shade chosen beforehand, and passes on what the cutter gave, is only tested.
-- **Serials.** New records take the numbers after the workshop's highest, in turn. No record
-  is above that highest, and no edit lowers it. An earlier version's bags keep their serials, pieces
-  and dates as they're read. Carrying the highest through Undo, backups, an empty start and a reload is
-  only tested, and so is that several bags take theirs in the page's order.
-- **The printed list.** It has each of the hide's uncut pieces once, numbered from 1. A piece that's in
-  a bag or is spare has a name that says so, and any other is "Refused". Which number a bag has in its
-  name, and that the sheet draws each number on its own piece, are only tested.
-- **Traceability.** The rows for the table of pieces have each cut piece once, and no other. Each has
-  that piece's own bag, order, date and any date that it was spoiled, and its own hide's tag, shade and
-  source. No two bags on record have one serial number, and no two hides one tag. The CSV has a line for
-  each row, with the same cells, apart from a `'` that stops a spreadsheet from changing one, as it would
-  the lot 007.
+  and changes no other record. Only an open bag can be given up. All its cut pieces are then spoiled, and
+  no edit changes its record again.
+- **Sources.** A new hide is refused exactly when its source is blank, and no edit blanks a source. That the
+  form starts with no shade chosen is only tested.
+- **Serials.** New records take the numbers after the workshop's highest, in turn. No record is above that
+  highest, and no edit lowers it. It's only tested that the highest outlasts Undo, backups, an empty start
+  and a reload, and that several bags take their serials in the page's order.
+- **Older work.** An earlier version's bags keep their serials and pieces as they're read. That they keep
+  their dates, orders and customers is only tested.
+- **The printed list.** It has each of the hide's uncut pieces once, numbered from 1, with its own bag's
+  name, "Spare" or "Refused". It's only tested that each bag's name is right and no other bag's, and that
+  the sheet draws each number on its own piece.
+- **Traceability.** The table of pieces has one row for each cut piece, and no other. A row has that piece's
+  bag, order, customer and dates, and its hide's tag, shade and source. No two bags on record have the same
+  serial, and no two hides the same tag. The CSV has the same rows and cells, except that a `'` may be added
+  to stop a spreadsheet from changing a cell, such as the lot 007.
 
-Rule 9, that cutting or spoiling takes no uncut piece out of its bag and renames none, is **checked on
-every call**. The bags are worked out again afterward, and if a piece had moved, the step would fail and
-save nothing. That no step does fail so is only tested, on generated days of work.
+Rule 9, that cutting or spoiling takes no uncut piece out of its bag and renames no bag, is **checked on
+every call**. The bags are worked out again afterward, and if a piece had changed bags, the step would fail
+and save nothing. So what's said above of cutting and spoiling holds for a step that passes this check. That
+every step passes it is only tested, on generated days of work.
 
 ## What's checked as it's read
 
