@@ -1,5 +1,75 @@
 # Reviews
 
+## 2027-01-09, a second look
+
+This looked where the review below didn't, in the built page in Chromium. The code hasn't changed since that
+one. Four more bugs were found. None loses a record, or breaks one of SPEC.md's three rules.
+
+### Bugs
+
+**1. An open bag takes another bag's piece, and the printed sheets go wrong.** From a first visit:
+
+1. Press *Cut this hide* on H-01, which opens B-0003 (Padma tote 2).
+2. Press *Lay out the rest*. Every bag is complete. Note the printed lists.
+3. On H-02, take off Padma tote 2's Body. Or mark a blemish on it, so that it's refused.
+
+- **Right:** B-0003 is missing a Body, and totes 3 and 4 stay complete. README.md says "An open bag takes no
+  other bag's piece, even if there's no room for a new one, so that the sheets stay true", and the owner
+  settled that in TICKET.md. The page does just that if steps 1 and 2 are swapped.
+- **Seen:** B-0003 stays complete, with a Body that H-02's list gave to Padma tote 3. That cognac tote is then
+  incomplete and is renamed tote 4, and the honey tote 4 becomes tote 3. So five pieces on H-03, which wasn't
+  touched, no longer have the bag that's on its sheet.
+- A piece laid by hand is taken too. A Card slip that was laid after the cut, for a complete Teesta pouch 3,
+  went to the open pouch 2 when that one's own was cleared from its hide. There was no notice.
+
+**2. A search for a lot lists other lots' pieces.** From a first visit, lay out the rest and press *Cut 9 bags*.
+In Records, search for `lot 7`.
+
+- **Right:** B-0001's four pieces, the only ones from "Kushtia goat, lot 7". README.md says that the table can be
+  searched by lot, which is how a workshop finds the bags from a bad one.
+- **Seen:** all 54 pieces of all ten bags, with those of lots 41 and 38. In quotes, it finds nothing.
+- The whole source is no sure way round it. With lots 1 to 1,000 on record, each of 54 pieces,
+  `Savar tannery, lot 27` listed all 54,000. `lot 41` listed 3,218.
+
+**3. A style that's being typed is thrown away unasked.** From a first visit, choose H-04 and click the satchel's
+Strap, which finds no place. While that notice is up, for ten seconds, go to Order, edit the satchel, and change
+the Strap's length to 800. Press the notice's *Lay it anyway*, which can still be pressed beside the form.
+
+- **Right:** it asks first, or the form stays. README.md says that only Cancel drops such a style unasked.
+- **Seen:** the page goes to Layout, the form is gone, and the Strap is still 1,000 mm long. A new style is lost
+  in the same way, and Undo doesn't bring it back.
+
+**4. Tracing a hide again can add a second hide instead.** From a first visit, on Hides, click H-01 and press
+*Remove hide*. Press *Trace again* for H-02, and then Undo, which brings H-01 back. Click three corners, and close
+the outline.
+
+- **Right:** the outline is for H-02, which is still in stock. The heading says "Tracing H-02 again" throughout.
+- **Seen:** it asks "Which hide is this?", and the only way on adds the tracing as H-05. H-02 keeps its old
+  outline, so one skin is in stock twice.
+
+### For the owner to decide
+
+- **A hide's tag can be given out twice,** though a serial can't. Add H-05 and cut from it, open an earlier
+  backup, and add another hide. One CSV then has H-05 from lot A, and the next has H-05 from lot B.
+- **One Backspace too many removes the last mark.** Draw a zone, and click two corners of the next. Two presses
+  take those back, and a third removes the first zone, with no notice.
+- **Years of records slow every move.** With 10,000 bags on record, each nudge of a piece took 3 to 5 s.
+
+### What else was tried, and held
+
+- 40 hides with edges as fine as a hand tracing, of about 350 and 1,250 corners each. Laying out 99 bags took 14 s
+  and 18 s, and a nudge took 0.5 s and 1.4 s.
+- A 55 MB backup of 10,000 bags opened, outlasted a reload, and gave a CSV of 54,000 pieces. One that was empty,
+  cut short or doubled was refused. Undo of an opened backup asked first, and Redo brought it back exactly.
+- A phone's screen, by touch: a pinch that begins on a piece or with the Blemish tool, a source left half typed
+  for another hide, laying out and cutting.
+- Double clicks on *Lay out the rest*, *Record as cut*, *Start it*, *Add to stock*, *Remove hide* and *Put away*.
+- Escape again and again on the style form, Delete and Undo behind Help, Undo behind that form, and a hide
+  removed in a second tab while its source was being typed.
+- The sheet as a PDF, in dark mode and with a notice up, and a passport in dark mode.
+- Bengali, German and Arabic browsers, and time zones on both sides of UTC. A Bengali customer with `=`, a comma
+  and quotes reached the CSV and the passport. A source of invisible spaces was refused.
+
 ## 2027-01-09, after "Order a style in one shade"
 
 Two bugs were found. Neither loses a record, or breaks one of SPEC.md's three rules.
