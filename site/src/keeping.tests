@@ -1,0 +1,94 @@
+// Which bag a piece stays in while bags are open, whatever is done to the other pieces.
+import test_tabs { BrowserTab, css, open_tab }
+import ./driving {
+  click_all, cut_hide, lay_out_the_rest, open_bags, open_laid_out, printed_list, saved, stroke,
+}
+
+with test_tabs
+
+// Each row of the sample's printed lists, as in "H-02 Body: Padma tote 2".
+fn printed(tab: BrowserTab) -> List<Text> {
+  ["H-01", "H-02", "H-03", "H-04"].flat_map(tag => {
+    printed_list(tab, tag).chunks(3).map(row => "{tag} {row[1]}: {row[2]}")
+  })
+}
+
+// The numbers of a hide's uncut pieces that its printed list gives as this part of this bag.
+fn pieces_of(tab: BrowserTab, hide: Int, part: Str, bag: Str) -> List<Int> {
+  shop = saved(tab)
+  ids = shop.pieces.keys().filter(id => shop.pieces[id].hide == hide and not shop.is_cut(id))
+  printed_list(tab, "H-0{hide}")
+    .chunks(3)
+    .filter(row => row[1] == part and row[2] == bag)
+    .map(row => ids[(row[0].to_int() else panic("that's a number")) - 1])
+}
+
+fn take_off(tab: BrowserTab, hide: Int, part: Str, bag: Str) {
+  tab.focus("{part}, piece {pieces_of(tab, hide, part, bag)[0]}, accepted")
+  tab.click("Take off the hide")
+}
+
+fn tally(tab: BrowserTab) -> Text { tab.texts(css(".tally")).join("") }
+
+const second_body = "H-02 Body: Padma tote 2"
+
+const short_of_a_body =
+  "Bag 2 · B-0003 · Cognac Cut: Body ×1 Laid: Handle ×2, Base ×1, Inner pocket ×1 Missing Body ×1"
+
+// B-0003 is open before the other pieces are laid.
+fn laid_out_after_a_cut() -> BrowserTab {
+  tab = open_tab("/")
+  cut_hide(tab, "H-01")
+  lay_out_the_rest(tab)
+  tab.reload()
+  tab
+}
+
+test "an open bag takes no piece that was laid out after the cut, even one that's been refused" {
+  set_time_limit(5m)
+  tab = laid_out_after_a_cut()
+  sheets = printed(tab).filter(row => row != second_body)
+  take_off(tab, 2, "Body", "Padma tote 2")
+  expect open_bags(tab) == [short_of_a_body] and tally(tab) == "2 cut · 7 complete · 1 to go"
+  expect printed(tab) == sheets
+
+  before = saved(tab)
+  upper = pieces_of(tab, 2, "Body", "Padma tote 3").min_by(id => before.pieces[id].pose.at.y)
+  tab.focus("Body, piece {upper else 0}, accepted")
+  for _ in 0..10 { tab.press("down") }
+  expect tab.count(css(".piece.refused")) == 2
+  for _ in 0..10 { tab.press("up") }
+  expect printed(tab) == sheets
+
+  lay_out_the_rest(tab)
+  expect tab.is_visible("Laid 1 piece. Every bag is complete.")
+  expect printed(tab).filter(row => not row.ends_with("Body: Padma tote 2")) == sheets
+}
+
+test "nor does it when a blemish refuses its own" {
+  set_time_limit(5m)
+  tab = laid_out_after_a_cut()
+  sheets = printed(tab).map(row => row.replace(second_body, "H-02 Body: Refused"))
+  at = saved(tab).pieces[pieces_of(tab, 2, "Body", "Padma tote 2")[0]].pose.at
+  click_all(tab, ["Hides", "Blemish"])
+  stroke(tab, [(at.x, at.y)])
+  expect open_bags(tab) == [short_of_a_body] and printed(tab) == sheets
+}
+
+test "an open bag takes no piece that was laid by hand, until it's taken off and laid again" {
+  set_time_limit(5m)
+  tab = open_laid_out()
+  cut_hide(tab, "H-01")
+  take_off(tab, 2, "Card slip", "Teesta pouch 3")
+  click_all(tab, ["Hide H-04", "Lay Card slip of Teesta pouch"])
+  expect printed_list(tab, "H-04") == ["1", "Card slip", "Teesta pouch 3"]
+
+  take_off(tab, 3, "Card slip", "Teesta pouch 2")
+  expect open_bags(tab).last()
+    == "Bag 2 · B-0007 · Cognac Cut: Side ×2 Laid: Wrist loop ×1 Missing Card slip ×1"
+  expect tab.is_visible("Cut Teesta pouch 3")
+
+  take_off(tab, 4, "Card slip", "Teesta pouch 3")
+  tab.click("Lay Card slip of Teesta pouch")
+  expect printed_list(tab, "H-04") == ["1", "Card slip", "Teesta pouch 2"]
+}
