@@ -6,7 +6,7 @@ import ../nesting/nesting { Nester }
 import ./fixtures { box, lining, panel, plain_hide, pose, sleeve }
 import ./labels
 import ./leather { Hide, Shade }
-import ./pattern { Part, Piece, Style }
+import ./pattern { Part, Piece, Pose, Style }
 import ./plan { Planned }
 import ./workshop { Workshop }
 
@@ -15,6 +15,7 @@ const back = Part { ..panel, id: 8, name: "Back" }
 const wallet = Style { id: 4, name: "Wallet", look: :pouch, parts: [front, back] }
 const narrow = Style { ..sleeve, parts: [Part { ..sleeve.parts[0], width: 80 }, lining] }
 const parts: List<Part> = sleeve.parts + wallet.parts + [narrow.parts[0]]
+const far_off = pose(2000, 2000)
 const today = time.Date.of(2027, 1, 8) else panic("that's a date")
 
 // Hides 1 and 2 are tan, and 3 and 4 are black.
@@ -27,6 +28,8 @@ type Step =
   | lay(PartNumber, HideNumber)
   | lay_another(u8, HideNumber)
   | lift(u8)
+  | move(u8, Place)
+  | move_back(u8)
   | cut_hide(HideNumber)
   | cut_bag(u8)
   | spoil(u8)
@@ -35,6 +38,9 @@ type Step =
   | change_style(Bool)
   | next_order
   | shade(Bool, Asked)
+
+// Each of these refuses the piece, and the second refuses the other one too.
+type Place = off_the_hide | onto_another
 
 // No hide is indigo.
 table Asked | shade: Shade? {
@@ -60,12 +66,27 @@ fn begun(laid: [(PartNumber, HideNumber)]) -> Workshop {
   shop
 }
 
+fn free_place(shop: Workshop, hide: Int) -> Pose? {
+  places = List.filled_by(12, cell => pose(115 + 230 * (cell % 4), 65 + 130 * (cell / 4)))
+  places.first_where(at => not shop.pieces.any((_, it) => it.hide == hide and it.pose == at))
+}
+
 // Returns none if the hide is full.
 fn lay(edit shop: Workshop, part: Part, hide: Int) -> Int? {
-  places = List.filled_by(12, cell => pose(115 + 230 * (cell % 4), 65 + 130 * (cell / 4)))
-  free =
-    try places.first_where(at => not shop.pieces.any((_, it) => it.hide == hide and it.pose == at))
-  shop.lay(Piece { part, hide, pose: free })
+  shop.lay(Piece { part, hide, pose: try free_place(shop, hide) })
+}
+
+fn move_away(edit shop: Workshop, choice: u8, place: Place) {
+  id = one_of(plan.of(shop).findings.keys(), choice) else return
+  piece = shop.pieces[id]
+  other = shop.pieces.values().last_where(it => it.hide == piece.hide and it != piece)
+  shop.move(id, if place is :onto_another and other is some(it) { it.pose } else { far_off })
+}
+
+fn move_back(edit shop: Workshop, choice: u8) {
+  findings = plan.of(shop).findings
+  id = one_of(findings.keys().filter(it => not findings[it].is_empty()), choice) else return
+  shop.move(id, free_place(shop, shop.pieces[id].hide) else return)
 }
 
 fn one_of<T: Copy>(items: [T], choice: u8) -> T? {
@@ -132,6 +153,8 @@ fn take_step(edit shop: Workshop, step: Step) {
       if one_of(missing, choice) is some(it) { lay_and_check(edit shop, it.part, hide) }
     }
     :lift(choice) => if one_of(shop.pieces.keys(), choice) is some(id) { shop.lift([id]) }
+    :move(choice, place) => move_away(edit shop, choice, place)
+    :move_back(choice) => move_back(edit shop, choice)
     :cut_hide(hide) => shop.cut_hide(hide, today)
     :cut_bag(choice) => {
       complete = plan.of(shop).bags.filter(it => it.bag.is_complete())
@@ -282,6 +305,51 @@ test "after any day's work, Lay out the rest serves open bags first, and with ro
   for at, it in before.bags {
     if it.position is not none {
       expect current.bags[at].bag.pieces.size >= it.bag.pieces.size
+    }
+  }
+}
+
+// `owners` has the bag that each piece is in, or that's been missing it since it was refused. An
+// open bag goes by its position, and the new ones, which share pieces freely, all by none.
+fn check_owners(shop: Workshop, edit owners: Map<Int, Int?>, records_before: Int) {
+  current = plan.of(shop)
+  var now = Map<Int, Int?>()
+  for id, found in current.findings {
+    piece = shop.pieces[id]
+    bag = current.bags.first_where(it => it.bag.pieces.any(own => own.id == id))
+    if bag is some(it) { now[id] = it.position }
+    owner = owners.get(id) else continue
+    is_missed = current.bags.any(
+      it => it.position == owner and can_take(it, piece.part, shop.hides[piece.hide])
+    )
+    if bag?.position is some(taker) and taker < records_before and owner != taker {
+      expect not is_missed
+    }
+
+    if not found.is_empty() and is_missed and shop.records.size == records_before {
+      now[id] = owner
+    }
+  }
+
+  owners = now
+}
+
+test "an open bag takes no piece that another bag would miss, whenever and however it was laid" (
+  laid: [(PartNumber, HideNumber); 8],
+  first_cut: HideNumber,
+  is_laid_out: Bool,
+  rounds: [(u8, HideNumber, u8, Place, Step); 5],
+) {
+  set_time_limit(5m)
+  var shop = begun(laid), owners = Map<Int, Int?>()
+  shop.cut_hide(first_cut, today)
+  if is_laid_out { shop = laid_out(shop) }
+  check_owners(shop, edit owners, 0)
+  for (part, hide, piece, place, other) in rounds {
+    for step in [Step.lay_another(part, hide), :move(piece, place), other, :move_back(piece)] {
+      records_before = shop.records.size
+      take_step(edit shop, step)
+      check_owners(shop, edit owners, records_before)
     }
   }
 }
