@@ -85,6 +85,12 @@ pub fn click_all(tab: BrowserTab, targets: [Str]) {
   for target in targets { tab.click(target) }
 }
 
+pub fn order(tab: BrowserTab, style: Str, quantity: Int) {
+  tab.click("Order")
+  tab.type("Bags of {style}", "{quantity}")
+  tab.press("enter")
+}
+
 pub fn choose_shade(tab: BrowserTab, style: Str, shade: Str) {
   tab.click("Order")
   tab.type("Shade of {style}", shade)
@@ -105,6 +111,8 @@ pub fn open_laid_out() -> BrowserTab {
 pub fn cut_hide(tab: BrowserTab, tag: Str) {
   click_all(tab, ["Layout", "Hide {tag}", "Cut this hide", "Record as cut"])
 }
+
+pub fn tally(tab: BrowserTab) -> Text { tab.texts(css(".tally")).join("") }
 
 // The cells of a hide's printed list.
 pub fn printed_list(tab: BrowserTab, tag: Str) -> List<Text> {

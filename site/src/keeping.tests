@@ -1,8 +1,14 @@
-// Which bag a piece stays in while bags are open, whatever is done to the other pieces.
+// While bags are open, pieces stay in their bags and bags stay in their shades.
 import test_tabs { BrowserTab, css, open_tab }
 import ./driving {
-  click_all, cut_hide, lay_out_the_rest, open_bags, open_laid_out, printed_list, saved, stroke,
+  choose_shade, click_all, cut_hide, lay_out_the_rest, open_bags, open_laid_out, open_with, order,
+  printed_list, saved, stroke, tally,
 }
+import ./rules/fixtures { panel, plain_hide }
+import ./rules/leather { Hide, Shade }
+import ./rules/pattern { Part, Style }
+import ./rules/tracing { Animal }
+import ./sample/sample
 
 with test_tabs
 
@@ -27,8 +33,6 @@ fn take_off(tab: BrowserTab, hide: Int, part: Str, bag: Str) {
   tab.focus("{part}, piece {pieces_of(tab, hide, part, bag)[0]}, accepted")
   tab.click("Take off the hide")
 }
-
-fn tally(tab: BrowserTab) -> Text { tab.texts(css(".tally")).join("") }
 
 const second_body = "H-02 Body: Padma tote 2"
 
@@ -91,4 +95,76 @@ test "an open bag takes no piece that was laid by hand, until it's taken off and
   take_off(tab, 4, "Card slip", "Teesta pouch 3")
   tab.click("Lay Card slip of Teesta pouch")
   expect printed_list(tab, "H-04") == ["1", "Card slip", "Teesta pouch 2"]
+}
+
+fn lay_on(tab: BrowserTab, hide: Int, part: Str, style: Str) {
+  click_all(tab, ["Layout", "Hide H-0{hide}", "Lay {part} of {style}"])
+}
+
+fn spoil(tab: BrowserTab, gap: Str) {
+  click_all(tab, ["Layout", "Hide H-01"])
+  tab.focus("{gap}, cut for B-0002")
+  click_all(tab, ["Spoiled", "Record as spoiled"])
+}
+
+test "a bag that has gone over to its ordered shade stays in it when a refused piece is moved" {
+  set_time_limit(5m)
+  tab = open_tab("/")
+  for (style, quantity) in [("Padma tote", 0), ("Meghna satchel", 0), ("Teesta pouch", 2)] {
+    order(tab, style, quantity)
+  }
+
+  for (hide, part) in [(1, "Side"), (2, "Side"), (4, "Card slip")] {
+    lay_on(tab, hide, part, "Teesta pouch")
+  }
+
+  cut_hide(tab, "H-01")
+  choose_shade(tab, "Teesta pouch", "Honey")
+  spoil(tab, "Side, piece 13")
+  expect open_bags(tab)[0].starts_with("Bag 2 · B-0002 · Cognac")
+  tab.click("Hide H-02")
+  tab.focus("Side, piece 14, accepted")
+  for _ in 0..30 { tab.press("left") }
+  expect open_bags(tab)[0].starts_with("Bag 2 · B-0002 · Honey")
+
+  for part in ["Side", "Side", "Wrist loop"] { lay_on(tab, 3, part, "Teesta pouch") }
+  complete = "Bag 2 · B-0002 · Honey Cut: nothing Laid: Card slip ×1, Side ×2, Wrist loop ×1 Complete, from H-03, H-04"
+  expect open_bags(tab) == [complete]
+  tab.click("Hide H-02")
+  tab.focus("Side, piece 14, refused")
+  tab.click("Find a place")
+  expect open_bags(tab) == [complete] and printed_list(tab, "H-02") == ["1", "Side", "Spare"]
+  tab.reload()
+  expect open_bags(tab) == [complete]
+}
+
+// There are two tan cows and two black ones, and three wallets are ordered in Any.
+fn three_wallets() -> BrowserTab {
+  var shop = sample.patterns_only()
+  for shade in [Shade.tan, :tan, :black, :black] {
+    _ = shop.add_hide(Hide { ..plain_hide(shade: shade), outline: Animal.cow.outline(1) })
+  }
+
+  front = Part { ..panel, id: 20, name: "Front", length: 100 }
+  parts = [front, Part { ..front, id: 21, name: "Back" }]
+  shop.save_style(Style { id: 4, name: "Wallet", look: :pouch, parts })
+  shop.set_quantity(4, 3)
+  open_with(shop)
+}
+
+test "a tan bag stays tan when the tan piece that it's missing is laid" {
+  set_time_limit(5m)
+  tab = three_wallets()
+  for hide in [1, 3, 2] { lay_on(tab, hide, "Back", "Wallet") }
+  cut_hide(tab, "H-01")
+  spoil(tab, "Back, piece 1")
+  order(tab, "Wallet", 2)
+  expect open_bags(tab) == ["Bag 1 · B-0002 · Tan Cut: nothing Laid: Back ×1 Missing Front ×1"]
+
+  lay_on(tab, 4, "Back", "Wallet")
+  lay_on(tab, 2, "Front", "Wallet")
+  expect open_bags(tab)
+    == ["Bag 1 · B-0002 · Tan Cut: nothing Laid: Back ×1, Front ×1 Complete, from H-02"]
+  expect printed(tab)
+    == ["H-02 Back: Wallet 1", "H-02 Front: Wallet 1", "H-03 Back: Wallet 2", "H-04 Back: Spare"]
 }

@@ -3,7 +3,7 @@ import json
 import test_tabs { BrowserTab, css, open_tab }
 import ./driving {
   add_to_stock, choose_shade, click_all, cut_hide, download_backup, lay_out_the_rest, open_backup,
-  open_laid_out, open_with, printed_list, saved,
+  open_laid_out, open_with, order, printed_list, saved, tally,
 }
 import ./rules/fixtures { box, one_hide_cut, one_hide_cut_csv, plain_hide, sleeve, small_workshop }
 import ./rules/labels
@@ -15,12 +15,6 @@ import ./sample/sample
 import ./sample/styles { pouch, satchel }
 
 with test_tabs
-
-fn order(tab: BrowserTab, style: Str, quantity: Int) {
-  tab.click("Order")
-  tab.type("Bags of {style}", "{quantity}")
-  tab.press("enter")
-}
 
 // The shade that the Order screen shows for each style.
 fn shades(tab: BrowserTab) -> List<Text> {
@@ -37,8 +31,6 @@ fn bags_of(tab: BrowserTab, style: Str) -> List<Text> {
   tab.texts(css("[aria-label='{style}'] .bag > div:has(.slots)"))
     .map(row => Text(row.cut_text(", from").0))
 }
-
-fn tally(tab: BrowserTab) -> Text { tab.texts(css(".tally")).join("") }
 
 fn no_room_for(bags: Str) -> Text {
   "No room was found for {bags}. Add a hide, or move some pieces."
