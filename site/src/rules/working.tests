@@ -7,7 +7,7 @@ import ./fixtures { box, lining, panel, plain_hide, pose, sleeve }
 import ./labels
 import ./leather { Hide, Shade }
 import ./pattern { Part, Piece, Pose, Style }
-import ./plan { Planned }
+import ./plan { Plan, Planned }
 import ./workshop { Workshop }
 
 const front = Part { ..panel, id: 7, name: "Front" }
@@ -107,42 +107,26 @@ fn can_take(planned: Planned, part: Part, hide: Hide) -> Bool {
       or pieces.all(it => not it.piece.part.is_visible or it.shade == hide.shade))
 }
 
-// An open bag that has no cut, visible piece may change shade to take it, if its serial is lower.
+// The piece goes to the first open bag that's missing it.
 fn lay_and_check(edit shop: Workshop, part: Part, hide: Int) {
   first = plan.of(shop).bags
     .first_where(it => it.position is not none and can_take(it, part, shop.hides[hide]))
   id = lay(edit shop, part, hide) else return
   wanted = first?.position else return
-  if first is some(it) and has_slipped_to_another_shade(shop, it) { return }
   found = plan.of(shop).bags.first_where(it => it.bag.pieces.any(piece => piece.id == id))?.position
-  expect found is some(position)
-    and (position == wanted or (position < wanted and shop.records[position].bag().shade() is none))
+  expect found == wanted
 }
 
-// A known slip, which README.md puts to the owner: mending it would change how Any is grouped. The
-// bag had its shade only from pieces that were kept for another bag, and now has a different one.
-fn has_slipped_to_another_shade(shop: Workshop, was: Planned) -> Bool {
-  (some(position), some(shade), none) =
-    (was.position, was.bag.shade(), was.bag.required) else return false
-  shown = was.bag.pieces.filter(it => it.piece.part.is_visible)
-  shown.all(it => not shop.is_cut(it.id))
-    and shown.any(it => shop.kept_for.get(it.id) is some(keeper) and keeper != :open_bag(position))
-    and plan.of(shop).bags.any(it => it.position == position and it.bag.shade() != shade)
-}
-
-test "an open bag can slip to another shade and miss a new piece, but not if its shade is ordered" {
-  (asked, back_is_for, front_is_for) =
-    each((Asked.any_shade, "Wallet 1", "Wallet 2"), (Asked.tan, "Wallet 2", "Wallet 1"))
+test "an open bag that has its shade from another bag's old piece takes a new one of that shade" {
+  asked = each(Asked.any_shade, Asked.tan)
   var shop = begun([(3, 1), (3, 3), (3, 2)])
-  shop.cut_hide(1, today)
-  shop.spoil(1, today)
-  shop.set_quantity(wallet.id, 2)
-  shop.set_shade(wallet.id, asked.shade)
-  _ = lay(edit shop, back, 4)
+  for step in [Step.cut_hide(1), :spoil(0), :order(3, 2), :shade(false, asked), :lay(3, 4)] {
+    take_step(edit shop, step)
+  }
 
   // Wallet 1 is the open bag. Piece 3 is a tan Back, and piece 5 a tan Front.
-  expect names(shop)[3] == back_is_for
-  expect lay(edit shop, front, 2) == 5 and names(shop)[5] == front_is_for
+  take_step(edit shop, :lay(2, 2))
+  expect names(shop)[3] == "Wallet 1" and names(shop)[5] == "Wallet 1"
 }
 
 fn take_step(edit shop: Workshop, step: Step) {
@@ -351,5 +335,52 @@ test "an open bag takes no piece that another bag would miss, whenever and howev
       take_step(edit shop, step)
       check_owners(shop, edit owners, records_before)
     }
+  }
+}
+
+// A bag has the shade that it had while any of its visible pieces is cut or accepted. One that's
+// in its ordered shade stays in it.
+fn check_shades_stay(before: Plan, shop: Workshop) {
+  after = plan.of(shop)
+  for at, was in before.bags {
+    position = was.position else continue
+    now = after.bags[at].bag
+    shown = was.bag.pieces.filter(it => it.piece.part.is_visible)
+    if shown.any(it => shop.is_cut(it.id) or after.findings[it.id].is_empty()) {
+      expect now.shade() == was.bag.shade()
+    }
+
+    ordered = shop.shade_ordered_for(shop.records[position])
+    if was.bag.required == ordered { expect now.required == ordered }
+  }
+}
+
+type ByHand = lays(PartNumber, HideNumber) | moves(u8, Place) | moves_back(u8)
+
+test "no piece that's laid or moved by hand turns an open bag to another shade" (
+  laid: [(PartNumber, HideNumber); 8],
+  first_cut: HideNumber,
+  asked: (Asked, Asked),
+  quantities: (Few, Few),
+  work: [ByHand; 16],
+) {
+  set_time_limit(5m)
+  var shop = begun(laid)
+  for step in [Step.cut_hide(first_cut), :shade(true, asked.0), :shade(false, asked.1)] {
+    take_step(edit shop, step)
+  }
+
+  // With no cut piece left, nothing else holds a bag to its shade.
+  for _ in 0..shop.cut_for.size { take_step(edit shop, :spoil(0)) }
+  take_step(edit shop, :order(quantities.0, quantities.1))
+  for it in work {
+    before = plan.of(shop)
+    take_step(edit shop, match it {
+      :lays(part, hide) => :lay(part, hide)
+      :moves(piece, place) => :move(piece, place)
+      :moves_back(piece) => :move_back(piece)
+    })
+
+    check_shades_stay(before, shop)
   }
 }
