@@ -88,8 +88,12 @@ order, customer and patterns, whatever becomes of the quantity, the style or the
 earlier order is named by its serial. Rule 9 and open bags come before completing as many bags as
 possible.
 
-An open bag takes no other bag's piece, even if there's no room for a new one, so that the sheets stay
-true. To give it that piece, take the piece off its hide and lay it again.
+An open bag takes no other bag's piece, whenever and however it was laid, and even if there's no room for
+a new one, so that the sheets stay true. To give it that piece, take the piece off its hide and lay it again.
+It does take a spare piece, which includes one that its own bag has no more use for.
+
+A refused piece stays its bag's while that bag is missing it. If another has stood in for it meanwhile, the
+bag keeps whichever was laid first, unless another open bag is missing one. Then it keeps the stand-in.
 
 **Spoiled and Give up.** A spoiled piece stays in its bag's record with the date, and its leather stays
 used. Its bag is then missing that part, and is open again under the same serial. Giving up an open bag
@@ -280,8 +284,9 @@ In site/src, rules/ has the geometry, the inspection and the records, with no va
 searches for places, state/ has the page's vars, views/ draws them, and sample/ is the first visit's
 workshop. The page tests are beside app.stet, and the styles are in site/styles.
 
-The bags are worked out afresh after each change. To keep the sheets true, a cut or a spoiled piece notes
-who each uncut piece is kept for: one open bag, or the new bags together. rules/sharing goes by that.
+The bags are worked out afresh after each change. To keep the sheets true, each change first notes who each
+uncut piece is kept for: one open bag, or the new bags together. rules/keeping works that out from the plan
+that's on the page, and rules/sharing goes by it.
 
 The workshop is one of Stet's stored records, and a slot has a second copy of its highest serial. The
 first versions kept the workshop in a slot too, which is still read and never written. rules/earlier has

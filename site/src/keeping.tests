@@ -57,10 +57,10 @@ test "an open bag takes no piece that was laid out after the cut, even one that'
   expect printed(tab) == sheets
 
   before = saved(tab)
-  upper = pieces_of(tab, 2, "Body", "Padma tote 3").min_by(id => before.pieces[id].pose.at.y)
-  tab.focus("Body, piece {upper else 0}, accepted")
+  bodies = pieces_of(tab, 2, "Body", "Padma tote 3").sorted_by(id => before.pieces[id].pose.at.y)
+  tab.focus("Body, piece {bodies[0]}, accepted")
   for _ in 0..10 { tab.press("down") }
-  expect tab.count(css(".piece.refused")) == 2
+  expect bodies.size == 2 and bodies.all(id => tab.is_visible("Body, piece {id}, refused"))
   for _ in 0..10 { tab.press("up") }
   expect printed(tab) == sheets
 

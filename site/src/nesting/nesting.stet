@@ -30,8 +30,9 @@ pub type Nester {
 
 data Waiting { bag: Bag, open: Open? }
 
-// An open bag is to have the pieces with the numbers in `staying`, and `laid[from..to]`.
-data Served { position: Int, staying: List<Int>, from: Size, to: Size }
+// An open bag is to have the pieces with the numbers in `staying`, and `laid[from..to]`, in
+// place of those that it `had`.
+data Served { position: Int, had: List<Int>, staying: List<Int>, from: Size, to: Size }
 
 pub fn Nester.new(shop: Workshop) -> Nester {
   Plan { bags, spare, .. } = plan.of(shop)
@@ -61,7 +62,9 @@ pub fn Nester.step(edit self) -> Bool {
 pub fn Nester.lay_on(self, edit shop: Workshop) {
   var ids = List<Int>()
   for piece in @laid { ids.push(shop.lay(piece)) }
-  for it in @served { shop.keep_for(it.position, it.staying + ids[it.from..it.to]) }
+  for it in @served {
+    shop.keep_for(it.position, it.staying + ids[it.from..it.to], it.had)
+  }
 }
 
 // An open bag gets whatever fits, since it would take such a piece from any later bag.
@@ -69,8 +72,9 @@ fn Nester.serve(edit self, open: Open, bag: Bag) {
   from = @laid.size
   completed = @complete(open.bag, bag)
   if completed is none { @lay_what_fits(bag) }
+  had = bag.pieces[open.bag.pieces.size..].map(it => it.id)
   staying = (completed else bag).pieces[open.bag.pieces.size..].map(it => it.id)
-  @served.push(Served { position: open.position, staying, from, to: @laid.size })
+  @served.push(Served { position: open.position, had, staying, from, to: @laid.size })
 }
 
 // `cut` has the bag's cut pieces, which fix its shade if they show. If there's room for all that it

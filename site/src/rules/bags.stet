@@ -65,6 +65,13 @@ pub fn Bag.only(self, ids: Set<Int>) -> Bag {
   Bag { style: @style, pieces: @pieces.filter(it => ids.has(it.id)), required: @required }
 }
 
+// The same bag, with all but its first `cut` pieces in the order that they were laid in.
+pub fn Bag.sorted_after(self, cut: Int) -> Bag {
+  proved require 0 <= cut <= @pieces.size
+
+  Bag { ..self, pieces: @pieces[..cut] + @pieces[cut..].sorted_by(it => it.id) }
+}
+
 // It's none until the bag has a visible piece.
 pub fn Bag.shade(self) -> Shade? { @pieces.first_where(it => it.is_visible())?.shade }
 

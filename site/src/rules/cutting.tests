@@ -2,7 +2,8 @@
 import time
 import ./fixtures { lay_sleeve, lining, mark, plain_hide, pose, sleeve, small_workshop }
 import ./labels
-import ./pattern { Part, Piece, Style }
+import ./leather { Shade }
+import ./pattern { Part, Piece, Pose, Style }
 import ./plan
 import ./workshop { Refusal, Workshop }
 
@@ -94,6 +95,69 @@ test "a piece that a new bag no longer wants goes to an open one, ahead of a lat
   shop.set_quantity(sleeve.id, 0)
   later = lay(edit shop, lining, 2)
   expect purpose(shop, third) == "Sleeve 1" and purpose(shop, later) == "Sleeve 2"
+}
+
+// As the page does it.
+fn move(edit shop: Workshop, id: Int, to: Pose) {
+  shop.keep_as_planned(plan.of(shop))
+  shop.move(id, to)
+}
+
+const off_the_hide = pose(2500, 2000)
+
+test "a piece that's refused while its bag is opened goes back to that bag" {
+  var shop = two_laid()
+  move(edit shop, 6, off_the_hide)
+  shop.cut_hide(1, monday)
+  shop.lift([3])
+  move(edit shop, 6, pose(200, 400))
+  expect purpose(shop, 6) == "Sleeve 2"
+}
+
+test "a piece that's refused while the rest is laid out goes back to its bag" {
+  var shop = two_laid()
+  shop.cut_hide(1, monday)
+  move(edit shop, 6, off_the_hide)
+  shop.lift([3])
+
+  // That's what Lay out the rest does for a bag that it finds no room for.
+  shop.keep_for(1, [], [])
+  move(edit shop, 6, pose(200, 400))
+  expect purpose(shop, 6) == "Sleeve 2"
+}
+
+test "a spare piece only stands in for one that's refused" {
+  var shop = two_laid()
+  spare = lay(edit shop, lining, 2)
+  shop.cut_hide(1, monday)
+  move(edit shop, 3, off_the_hide)
+  expect purpose(shop, spare) == "Sleeve 1"
+  move(edit shop, 3, pose(200, 200))
+  expect purpose(shop, 3) == "Sleeve 1" and purpose(shop, spare) == "Spare"
+}
+
+test "but a piece that's standing in is never handed on to another open bag" {
+  var shop = two_laid()
+  shop.cut_hide(1, monday)
+  shop.lift([6])
+  move(edit shop, 3, off_the_hide)
+  stand_in = lay(edit shop, lining, 2)
+  move(edit shop, 3, pose(200, 200))
+  expect purpose(shop, stand_in) == "Sleeve 1" and purpose(shop, 3) == "Sleeve 2"
+}
+
+test "pieces go back to their own bags when a shade is chosen and then changed back" {
+  var shop = two_laid()
+  shop.lift([3])
+  shop.cut_hide(2, monday)
+  printed = labels.purposes(shop, plan.of(shop))
+  shop.lift([2])
+  for shade in [some(Shade.black), some(:olive), none] {
+    shop.keep_as_planned(plan.of(shop))
+    shop.set_shade(sleeve.id, shade)
+  }
+
+  expect [1, 4, 5].all(id => purpose(shop, id) == printed[id])
 }
 
 fn missing(shop: Workshop) -> List<Text> {

@@ -3,7 +3,7 @@ import ./bags { Accepted, Bag, Grouping, copies, group, has_grown, is_filled_fro
 import ./leather { Shade }
 import ./pattern { Style }
 
-// Who a piece was for at the last cut. An open bag goes by its position among the records. The new
+// Who a piece was for before the last change. An open bag goes by its position among the records. The new
 // bags count as one, since they're grouped afresh among themselves, which a cut doesn't upset.
 pub type Keeper = open_bag(Int) | new_bags
 
@@ -83,7 +83,10 @@ fn share_once(
     }
 
     own = serve(it.bag, edit rest, kept_for, :open_bag(it.position))
-    served.push(serve(own, edit rest, kept_for, none))
+    bag = serve(own, edit rest, kept_for, none)
+
+    // So that it's the same bag once all these pieces are kept for it.
+    served.push(bag.sorted_after(it.bag.pieces.size))
   }
 
   Grouping { bags, spare } = group(wanted, shades, rest)

@@ -68,7 +68,11 @@ fn begun(laid: [(PartNumber, HideNumber)]) -> Workshop {
 
 fn free_place(shop: Workshop, hide: Int) -> Pose? {
   places = List.filled_by(12, cell => pose(115 + 230 * (cell % 4), 65 + 130 * (cell / 4)))
-  places.first_where(at => not shop.pieces.any((_, it) => it.hide == hide and it.pose == at))
+  taken = plan.placed_on(shop, hide).map(it => it.footprint.cut)
+  places.first_where(at => {
+    line = panel.footprint(at).cut
+    taken.all(other => other.spot_on(line) is none)
+  })
 }
 
 // Returns none if the hide is full.
@@ -129,7 +133,15 @@ test "an open bag that has its shade from another bag's old piece takes a new on
   expect names(shop)[3] == "Wallet 1" and names(shop)[5] == "Wallet 1"
 }
 
+// The page does this before each change.
+fn keep_as_planned(edit shop: Workshop) {
+  before = plan.of(shop)
+  shop.keep_as_planned(before)
+  expect plan.of(shop) == before
+}
+
 fn take_step(edit shop: Workshop, step: Step) {
+  keep_as_planned(edit shop)
   match step {
     :lay(part, hide) => lay_and_check(edit shop, parts[part], hide)
     :lay_another(choice, hide) => {
@@ -252,6 +264,7 @@ test "whenever shades are chosen, bags are made in them, and spoiling leaves the
 fn laid_out(take shop: Workshop) -> Workshop {
   var nester = Nester(shop)
   while nester.step() {}
+  keep_as_planned(edit shop)
   nester.lay_on(edit shop)
   shop
 }

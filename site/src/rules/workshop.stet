@@ -2,6 +2,7 @@
 import json { Json }
 import time
 import ./bags { Accepted, Bag, copies, fit_together, is_whole }
+import ./keeping { keepers }
 import ./leather { Hide, Shade }
 import ./pattern { Part, Piece, Pose, Style, as_read }
 import ./plan { Plan, Planned }
@@ -32,7 +33,7 @@ pub type Refusal =
 
 // `cut_for` has the number of each piece that's been cut, and its bag's position in `records`.
 // `highest_serial` also counts bags that are no longer on record, as after Undo.
-// `kept_for` holds uncut pieces to their bags, so that a cut leaves the printed sheets true.
+// `kept_for` holds uncut pieces to their bags, so that open bags leave the printed sheets true.
 // `earlier_shades` has the `shades` of earlier orders, by number, for their open bags.
 // `keeping_shade` has the position of each bag that wasn't in the ordered shade when a piece of it
 // was spoiled, until a shade is chosen again.
@@ -204,9 +205,13 @@ pub fn Workshop.lay(edit self, take piece: Piece) -> Int {
   id
 }
 
-// Holds these uncut pieces to an open bag, in place of any that it had.
-pub fn Workshop.keep_for(edit self, position: Int, ids: [Int]) {
-  @kept_for.retain((_, keeper) => keeper != :open_bag(position))
+// Holds each uncut piece to the bag that it has in `current`, which is this workshop's plan. That
+// changes no bag, and has to come before each edit.
+pub fn Workshop.keep_as_planned(edit self, current: Plan) { @kept_for = keepers(self, current) }
+
+// Holds these uncut pieces to an open bag, in place of those that it `had`.
+pub fn Workshop.keep_for(edit self, position: Int, ids: [Int], had: [Int]) {
+  for id in had { @kept_for.swap_remove(id) }
   for id in ids { @kept_for[id] = :open_bag(position) }
 }
 
@@ -629,28 +634,15 @@ pub fn Workshop.give_up(edit self, position: Int, date: time.Date) {
   claim every other, record in old @records { other == position or @records[other] == record }
 
   if @records.get(position)?.status != :open { fail Refusal.not_open }
-  @kept_for = keepers(plan.of(self).bags.filter(it => it.position != position), @cut_for)
+  @keep_as_planned(plan.of(self))
+  @kept_for.retain((_, keeper) => keeper != :open_bag(position))
   @records[position].give_up(date)
 }
 
 // Holds each uncut piece to the bag that it had in the plan.
 fn Workshop.keep_bags(edit self, before: Plan) {
-  @kept_for = keepers(before.bags, @cut_for)
+  @kept_for = keepers(self, before)
   if not plan.keeps_bags(before, self, plan.of(self)) { panic("no uncut piece leaves its bag") }
-}
-
-fn keepers(bags: [Planned], cut_for: Map<Int, Int>) -> Map<Int, Keeper> {
-  var kept_for = Map<Int, Keeper>()
-  for planned in bags {
-    pieces = planned.bag.pieces
-    position = planned.position else pieces.filter_map(it => cut_for.get(it.id)).first()
-    keeper: Keeper = if position is some(it) { :open_bag(it) } else { :new_bags }
-    for it in pieces {
-      if not cut_for.has(it.id) { kept_for[it.id] = keeper }
-    }
-  }
-
-  kept_for
 }
 
 fn Workshop.is_on_the_table(self, bag: Bag) -> Bool {

@@ -67,12 +67,14 @@ fn save(take changed: Workshop) {
 pub fn change<R: Owned>(make_change: pure fn(edit Workshop) -> R fails Refusal) -> ignorable R? {
   if @is_loading or @is_unreadable { return none }
   var next = copy @shop
+  next.keep_as_planned(@current)
+  unchanged = copy next
   answer = make_change(edit next) catch refusal {
     toasts.show(explain(refusal), kind: :error)
     return none
   }
 
-  if next != @shop {
+  if next != unchanged {
     @history.record(copy @shop)
     save(next)
   }
