@@ -11,17 +11,6 @@ It's written in Stet, whose pages are experimental. It has only been tried in Ch
     stet prove          # proves the claims
     stet release        # writes the site to site/dist
 
-## Questions for the owner
-
-- **Should an open bag that was begun in another shade still count toward the order?** It does, and is
-  finished in the shade that it was begun in, since a bag can't mix shades. Its row says so. To have it
-  made in the ordered shade instead, give it up.
-- **Should an open bag keep its order's shade once the next order starts?** It does, since its customer
-  still wants that shade, though the Order screen then shows Any. That shade can't be changed afterward.
-- **May an old slip be mended, though it changes how Any is grouped?** It's left, for rule 11. Rarely, an
-  open bag that's ordered in Any has its shade only from uncut pieces that it took over from another bag.
-  Laying a piece that it's missing can then turn it to another shade, so that the piece goes elsewhere.
-
 ## Using it
 
 It opens on a sample that's part of the way through an order. **Workshop** starts an empty one.
@@ -60,8 +49,9 @@ closed on them. A half-drawn zone is dropped at once by Escape, or another tool,
    one shade.
 9. Cutting or spoiling takes no uncut piece out of its bag, and renames no bag.
 10. Choosing a shade moves no piece, and takes none off its hide.
-11. With Any for every style, in this order and in any open bag's own, pieces are laid and grouped just as
-    they were before an order could ask for a shade.
+11. An open bag takes no other bag's piece, unless that's taken off its hide and laid again.
+12. Laying or moving a piece by hand turns no open bag to another shade, unless that leaves all its visible
+    pieces refused.
 
 **Shades.** Each style is ordered in Any shade, or in one of the ten, in stock or not. Its bags then take
 their visible pieces from hides of that shade, and a visible piece of another is spare. *Lay out the
@@ -69,12 +59,17 @@ rest* tries no other shade, and names each one that it found no room in. The sha
 time, as one Undo step, and finished bags still count. It stays when the quantity or the patterns change,
 and the next order starts with Any, as do older work and backups.
 
-An open bag goes by its own order's shade, even once its style is removed or the next order has started.
-Rules 8 and 9 come first, so there are two exceptions:
+An open bag goes by its own order's shade, even once its style is removed or the next order has started,
+since its customer still wants that shade. The Order screen then shows Any, and the bag's shade can't be
+changed. Rules 8 and 9 come first, so there are two exceptions:
 
 - A bag that has an unspoiled, cut, visible piece stays in that piece's shade.
 - If the last such piece is spoiled, the visible pieces that are laid for the bag stay in it. It keeps their
-  shade until they're all taken off or refused, or the style's shade is changed.
+  shade until they're all taken off or refused, or the style's shade is changed. Once it has gone over to the
+  ordered shade it doesn't go back, and those pieces are no longer its own.
+
+A bag that was begun in another shade still counts toward its order, and its row says so. To have it made in
+the ordered shade instead, give it up.
 
 **Cutting.** *Cut this hide* cuts each of the hide's pieces that's in a bag, and leaves the refused and
 spare ones. A bag's own *Cut* needs it complete, and cuts what remains of it. Each piece has its own
@@ -88,12 +83,12 @@ order, customer and patterns, whatever becomes of the quantity, the style or the
 earlier order is named by its serial. Rule 9 and open bags come before completing as many bags as
 possible.
 
-An open bag takes no other bag's piece, whenever and however it was laid, and even if there's no room for
-a new one, so that the sheets stay true. To give it that piece, take the piece off its hide and lay it again.
-It does take a spare piece, which includes one that its own bag has no more use for.
+Rule 11 keeps the sheets true. It holds whenever and however the piece was laid, and even if there's no room
+for a new one. An open bag does take a spare piece, which includes one that its own bag has no more use for.
 
-A refused piece stays its bag's while that bag is missing it. If another has stood in for it meanwhile, the
-bag keeps whichever was laid first, unless another open bag is missing one. Then it keeps the stand-in.
+A refused piece stays its bag's while that bag is missing it. If an open bag has taken another in its place,
+it keeps whichever was laid first. It keeps the new one, though, if that's of another shade, or if another open
+bag is missing such a piece.
 
 **Spoiled and Give up.** A spoiled piece stays in its bag's record with the date, and its leather stays
 used. Its bag is then missing that part, and is open again under the same serial. Giving up an open bag
@@ -258,9 +253,10 @@ signed, so a source, a date or a highest serial that's been changed by hand goes
   square by square: all that's within 4 mm or inside a loop is marked, and nothing else beyond 8 mm.
   A flaw is drawn from the outline that pieces are inspected against, and a test reads that back.
 - That as many bags are completed as the pieces allow, while none is open, and that a newly laid piece
-  goes to the first open bag that's missing it, but for the slip in the last question above. Both are
-  tried on generated layouts.
-- Rule 11. The sample is laid out and cut, and compared with a backup from before there were shades.
+  goes to the first open bag that's missing it. Both are tried on generated layouts.
+- Rules 11 and 12, after each step of generated days in which pieces are laid, refused and brought back.
+- That with Any for every style and no bag open, pieces are laid and grouped as they were before there were
+  shades. The sample is laid out and cut, and compared with a backup from then.
 - That an open bag keeps its shade when its style is removed, and which shades the notice names.
 - That the pieces laid for an open bag keep their patterns when its style changes, and that Give up
   frees them.

@@ -25,14 +25,17 @@ pub fn keepers(shop: Workshop, current: Plan) -> Map<Int, Keeper> {
   }
 
   for planned in current.bags {
-    var bag = planned.bag
-    position = planned.position else bag.pieces.filter_map(it => shop.cut_for.get(it.id)).first()
-
-    // A bag that's just been opened takes with it the refused pieces that it's missing.
-    if planned.position is none { (bag, refused_of_new_bags) = top_up(bag, refused_of_new_bags) }
-    for it in bag.pieces {
+    pieces = planned.bag.pieces
+    position = planned.position else pieces.filter_map(it => shop.cut_for.get(it.id)).first()
+    for it in pieces {
       if not shop.is_cut(it.id) { kept_for[it.id] = keeper_at(position) }
     }
+
+    // A bag that's just been opened takes with it the refused pieces that it's missing.
+    if position == planned.position { continue }
+    (fuller, rest) = top_up(planned.bag, refused_of_new_bags)
+    for it in fuller.pieces[pieces.size..] { kept_for[it.id] = keeper_at(position) }
+    refused_of_new_bags = rest
   }
 
   kept_for
@@ -52,14 +55,15 @@ fn is_shut_out(it: Accepted, keeper: Keeper, current: Plan) -> Bool {
   })
 }
 
-// Whether a refused piece may go back to its open bag once it's accepted. It may push out a piece
-// that's stood in for it, unless another open bag would then take that one.
+// Whether a refused piece may go back to its open bag once it's accepted. It mustn't turn that bag
+// to another shade. It may push out a piece that's stood in for it, unless another open bag would
+// then take that one.
 fn may_go_back(it: Accepted, keeper: Keeper, current: Plan) -> Bool {
   :open_bag(position) = keeper else return false
   bag = current.bags.first_where(planned => planned.position == position)?.bag else return false
-  would_take(bag, it)
-    or is_shut_out(it, keeper, current)
-    or not current.bags.any(other => other.position is not none and would_take(other.bag, it))
+  if would_take(bag, it) or is_shut_out(it, keeper, current) { return true }
+  if it.piece.part.is_visible and bag.shade() != it.shade { return false }
+  not current.bags.any(other => other.position is not none and would_take(other.bag, it))
 }
 
 fn would_take(bag: Bag, it: Accepted) -> Bool { top_up(bag, [it]).1.is_empty() }

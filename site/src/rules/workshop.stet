@@ -36,7 +36,7 @@ pub type Refusal =
 // `kept_for` holds uncut pieces to their bags, so that open bags leave the printed sheets true.
 // `earlier_shades` has the `shades` of earlier orders, by number, for their open bags.
 // `keeping_shade` has the position of each bag that wasn't in the ordered shade when a piece of it
-// was spoiled, until a shade is chosen again.
+// was spoiled, until it goes over to that shade or another is chosen.
 // The older fields have no default, or any JSON object would read as an empty workshop.
 pub type Workshop {
   pub readonly hides: Map<Int, Hide>,
@@ -205,9 +205,19 @@ pub fn Workshop.lay(edit self, take piece: Piece) -> Int {
   id
 }
 
-// Holds each uncut piece to the bag that it has in `current`, which is this workshop's plan. That
-// changes no bag, and has to come before each edit.
-pub fn Workshop.keep_as_planned(edit self, current: Plan) { @kept_for = keepers(self, current) }
+// Holds each uncut piece to the bag that it has in `current`, which is this workshop's plan, and
+// each open bag to its shade. That changes no bag, and has to come before each edit.
+pub fn Workshop.keep_as_planned(edit self, current: Plan) {
+  claim identical(self, Workshop { ..old self, kept_for: @kept_for, keeping_shade: @keeping_shade })
+
+  @kept_for = keepers(self, current)
+  for planned in current.bags {
+    position = planned.position else continue
+    if planned.bag.required == @shade_ordered_for(@records[position]) {
+      @keeping_shade.swap_remove(position)
+    }
+  }
+}
 
 // Holds these uncut pieces to an open bag, in place of those that it `had`.
 pub fn Workshop.keep_for(edit self, position: Int, ids: [Int], had: [Int]) {
