@@ -187,6 +187,26 @@ test "honey satchels are laid on the honey hide, and their card says so" {
   expect visible_on(tab, satchel) == [1] + List.filled(10, 3)
 }
 
+test "totes in Any leave the cognac that the satchels are ordered in" {
+  set_time_limit(120s)
+  tab = open_tab("/")
+  choose_shade(tab, "Meghna satchel", "Cognac")
+  lay_out_the_rest(tab)
+  expect tab.is_visible("Laid 43 pieces. Every bag is complete.")
+  expect bags_of(tab, "Meghna satchel") == [1, 2, 3].map(bag => "Bag {bag} · Cognac Complete")
+  expect tally(tab) == "1 cut · 9 complete · 0 to go"
+  expect tab.texts(css(".style-card h3")) == ["Padma tote", "Meghna satchel Cognac", "Teesta pouch"]
+}
+
+test "nor do they use up the honey, though that's still too little" {
+  set_time_limit(120s)
+  tab = open_tab("/")
+  choose_shade(tab, "Meghna satchel", "Honey")
+  lay_out_the_rest(tab)
+  expect newly_laid(tab).size == 37 and tally(tab) == "1 cut · 8 complete · 1 to go"
+  expect tab.is_visible(no_room_for("1 bag in Honey"))
+}
+
 test "nothing is laid for a shade that's not in stock" {
   set_time_limit(120s)
   tab = open_tab("/")
