@@ -145,3 +145,36 @@ test "whatever is on the hides, no piece is moved or refused, and none is wasted
   bagged = plan.of(after).bags.filter(it => it.bag.is_complete()).sum(it => it.bag.pieces.size)
   expect bagged >= after.pieces.size - shop.pieces.size
 }
+
+type Asked = any_shade | tan | black
+type Few = Int where 0 <= it <= 3
+type Room = Int where 230 <= it <= 1200
+
+// The pieces of the styles with these ids, in the order that they were laid in.
+fn laid_for(shop: Workshop, ids: [Int]) -> List<Piece> {
+  shop.pieces.values().filter(it => ids.has(it.part.id / 10))
+}
+
+test "styles in a shade are laid in the page's order, and as if none in Any were ordered" (
+  orders: [(Asked, Few); 4],
+  room: (Room, Room),
+) {
+  set_time_limit(120s)
+  var shop = small_workshop(), in_a_shade = List<Int>(), in_any = List<Int>()
+  shop.remove_style(sleeve.id)
+  shop.replace_hide(1, Hide { ..plain_hide(), outline: box(0, 0, room.0, 260) })
+  shop.replace_hide(2, Hide { ..plain_hide(shade: :black), outline: box(0, 0, room.1, 260) })
+  for id, (asked, quantity) in orders {
+    parts = [Part { ..panel, id: 10 * id }, Part { ..lining, id: 10 * id + 1 }]
+    shop.save_style(Style { ..sleeve, id, name: "Style {id}", parts })
+    shop.set_quantity(id, quantity)
+    shop.set_shade(id, Shade.from_name(asked.name))
+    if asked is :any_shade { in_any.push(id) } else { in_a_shade.push(id) }
+  }
+
+  var alone = copy shop
+  for id in in_any { alone.set_quantity(id, 0) }
+  after = nested(shop)
+  expect laid_for(after, in_a_shade) == nested(alone).pieces.values()
+  expect after.pieces.values() == (in_a_shade + in_any).flat_map(id => laid_for(after, [id]))
+}
