@@ -55,7 +55,8 @@ closed on them. A half-drawn zone is dropped at once by Escape, or another tool,
 
 **Shades.** Each style is ordered in Any shade, or in one of the ten, in stock or not. Its bags then take
 their visible pieces from hides of that shade, and a visible piece of another is spare. *Lay out the
-rest* tries no other shade, and names each one that it found no room in. The shade can be changed at any
+rest* tries no other shade, and names each one that it found no room in. It serves open bags first, then the
+styles that are ordered in a shade, and then those in Any, each in the page's order. The shade can be changed at any
 time, as one Undo step, and finished bags still count. It stays when the quantity or the patterns change,
 and the next order starts with Any, as do older work and backups.
 
@@ -261,8 +262,8 @@ signed, so a source, a date or a highest serial that's been changed by hand goes
 - That the pieces laid for an open bag keep their patterns when its style changes, and that Give up
   frees them.
 - *Lay out the rest* and *Find a place*. They only propose, and their pieces are inspected like any
-  other. They're greedy, so they may miss a layout that a cutter would find. Styles are laid in the page's
-  order, so one in Any may use up leather that a later one's shade needs.
+  other. They're greedy, so they may miss a layout that a cutter would find. On generated orders, the styles
+  that have a shade are laid just as if none in Any were ordered.
 - The printed sheet, under Chromium's print styles. Each cutting line, face and flaw is measured
   against the hide, each label is read back, and the type of the numbers and the list is measured. The
   whole hide and the legend fit one sheet of A4 or Letter, even if the table was zoomed. Its colors, and

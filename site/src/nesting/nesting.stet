@@ -42,7 +42,9 @@ pub fn Nester.new(shop: Workshop) -> Nester {
     open: it.position.map(position => Open { position, bag: shop.records[position].bag() }),
   })
 
-  Nester { sheets, waiting: waiting.reversed(), spare }
+  // Open bags come first. Then a bag in Any mustn't use up the one shade that another can have.
+  in_turn = waiting.sorted_by(it => (it.open is none, it.open is none and it.bag.required is none))
+  Nester { sheets, waiting: in_turn.reversed(), spare }
 }
 
 // Tries the next bag, or returns false if there's none. For a new bag it lays all that's lacking or

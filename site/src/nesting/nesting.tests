@@ -94,6 +94,16 @@ test "an open bag is served before a new one" {
   expect sizes(nested(shop)) == [3, 0]
 }
 
+test "an open bag in Any is served before a new one that's ordered in a shade" {
+  var shop = with_the_lining_cut()
+  shop.start_next_order()
+  shop.set_quantity(sleeve.id, 1)
+  shop.set_shade(sleeve.id, :tan)
+  shop.remove_hide(2)
+  narrow_the_tan_hide(edit shop, 3)
+  expect sizes(nested(shop)) == [3, 0]
+}
+
 test "an open bag gets what fits, even if that isn't all that it lacks" {
   var shop = with_the_lining_cut()
   shop.clear_hide(1)
