@@ -1,0 +1,73 @@
+// Searching the table of pieces, which is how the bags from a bad lot are found.
+import test_tabs { BrowserTab, css, open_tab }
+import ./driving { click_all, csv_rows, lay_out_the_rest }
+
+with test_tabs
+
+// Only the first 25 are on the page, so this has the footer's count.
+fn search(tab: BrowserTab, typed: Str) -> Int {
+  tab.type(css("input[type=search]"), typed)
+  if tab.is_visible("Clear filters") { return 0 }
+  footer = tab.screen().lines().first_where(line => line.starts_with("1–")) else panic("no footer")
+  (footer.cut_text(" of ").1 else "").to_int() else panic("no count")
+}
+
+fn column(tab: BrowserTab, number: Int) -> List<Text> {
+  tab.texts(css("tbody td:nth-child({number})"))
+}
+
+fn cut_all(tab: BrowserTab) {
+  lay_out_the_rest(tab)
+  click_all(tab, ["Cut 9 bags", "Record as cut", "Records"])
+}
+
+test "a search lists just the pieces that have all its text in one cell" {
+  set_time_limit(120s)
+  tab = open_tab("/")
+  cut_all(tab)
+  for typed in ["lot 7", "kush"] {
+    expect search(tab, typed) == 4 and column(tab, 1) == List<Text>.filled(4, "B-0001")
+  }
+
+  for (typed, count) in [
+    ("LOT  41", 36),
+    ("savar tannery lot 38", 14),
+    ("H-02", 20),
+    ("B-0007", 6),
+    ("tote body", 0),
+    (" , ", 54),
+    ("lot 4", 0),
+  ] {
+    expect search(tab, typed) == count
+  }
+
+  expect csv_rows(tab).size == 54
+}
+
+test "a lot's number is whole in Bengali digits too" {
+  set_time_limit(120s)
+  tab = open_tab("/")
+  for (tag, source) in [("H-01", "সাভার, লট ১২"), ("H-02", "সাভার, লট ১২৩")] {
+    click_all(tab, ["Hides", "Hide {tag}"])
+    tab.type("Source", source)
+    tab.press("enter")
+  }
+
+  cut_all(tab)
+  expect search(tab, "লট ১২") == 16 and column(tab, 4) == List<Text>.filled(16, "H-01")
+  expect search(tab, "লট ১২৩") == 20 and column(tab, 4) == List<Text>.filled(20, "H-02")
+}
+
+test "a filter offers every hide during a search and narrows it, and Reset clears both" {
+  set_time_limit(120s)
+  tab = open_tab("/")
+  cut_all(tab)
+  expect search(tab, "lot 41") == 36
+  tab.click("Filter by Hide")
+  expect tab.screen().contains("[H-01] H-0116 [H-02] H-0220 [H-03] H-030 [H-04] H-040")
+  tab.click("H-02")
+  expect column(tab, 4) == List<Text>.filled(20, "H-02")
+  tab.press("escape")
+  tab.click("Reset")
+  expect tab.value(css("input[type=search]")) == "" and tab.is_visible("1–25 of 54")
+}
