@@ -118,6 +118,13 @@ to keep them where they are, clear them all, or go back to tracing. Keeping or c
 with the outline. Its pieces stay, and are inspected afresh. Marks never move by themselves, so if the
 new outline is shifted or scaled, clear them and mark the hide again.
 
+**Searching.** A search lists just the pieces that have all the typed text, unbroken, in one cell. Capitals,
+commas and extra spaces don't matter. The match may begin or end inside a word, but never inside a number, so
+`kush` finds Kushtia, and `lot 4` doesn't find lot 41. The CSV has every piece, whatever is searched for.
+
+7.5, 1,200 and 1,20,000 are each one number, and any other comma counts as a space. Accents don't matter
+either, and ১২ is the same number as 12. Hidden columns are searched too.
+
 **The sheet.** Each uncut piece has a number, from 1 for each hide, in type of at least 2 mm on A4 or
 Letter, with margins of up to 15 mm. Its words stay too if there's room. A list gives each number's
 part and its bag's name, "Spare" or "Refused", in 3.2 mm type. It may run on to more sheets, each of
@@ -264,6 +271,8 @@ signed, so a source, a date or a highest serial that's been changed by hand goes
 - *Lay out the rest* and *Find a place*. They only propose, and their pieces are inspected like any
   other. They're greedy, so they may miss a layout that a cutter would find. On generated orders, the styles
   that have a shade are laid just as if none in Any were ordered.
+- The search. It's tried on the page for 39 lots whose numbers overlap, each written in three ways, in Latin
+  and in Bengali digits.
 - The printed sheet, under Chromium's print styles. Each cutting line, face and flaw is measured
   against the hide, each label is read back, and the type of the numbers and the list is measured. The
   whole hide and the legend fit one sheet of A4 or Letter, even if the table was zoomed. Its colors, and
@@ -294,4 +303,5 @@ It uses Stet's look, data_table, undo, gestures, uploads, icons, dialog, toasts,
 and shortcuts. It leaves extra/zoomable, which takes a drag for panning where this page needs it for
 pieces and tracing, and uses extra/gestures instead. It leaves extra/panes too, since the side columns
 gain nothing from resizing, and become rows on a phone. The printed list is a plain table, since
-data_table's pages, sorting and search have no use on paper, and its head has to name the hide.
+data_table's pages, sorting and search have no use on paper, and its head has to name the hide. In Records,
+rules/search decides which rows match, since data_table takes each typed word by itself.

@@ -4,7 +4,7 @@ import time
 import ./driving { click_all, csv_rows, lay_out_the_rest, open_with }
 import ./rules/fixtures { panel, plain_hide, pose, sleeve, small_workshop }
 import ./rules/leather { Hide, hide_tag }
-import ./rules/pattern { Piece, Style }
+import ./rules/pattern { Part, Piece, Style }
 import ./rules/plan
 
 with test_tabs
@@ -78,42 +78,30 @@ test "a filter offers every hide during a search and narrows it, and Reset clear
 }
 
 // With these digits, one lot is often part of another, or of a date, a tag or a serial.
-table Digit | latin: Str | bengali: Str {
-  one       | "1"        | "১"
-  two       | "2"        | "২"
-  seven     | "7"        | "৭"
-}
-
-type Lot = List<Digit> where 1 <= it.size <= 3
-
-table Writing     | before: Str         | after: Str {
-  plain           | "lot "              | ""
-  after_a_tannery | "Tannery 12, LOT  " | ""
-  before_a_year   | "Savar,Lot "        | ", 2027"
-}
-
-test "a search for a lot lists every piece from that lot, and none from another" (
-  lots: [(Lot, Writing); 6],
-  is_bengali: Bool,
-) {
+test "a search for any lot of up to three digits lists all its pieces, and no other's" {
   set_time_limit(5m)
-  numbers =
-    lots.map(((lot, _)) => lot.map(it => if is_bengali { it.bengali } else { it.latin }).join(""))
-  var shop = small_workshop(), from_lot = Map<Text, List<Text>>()
-  shop.save_style(Style { ..sleeve, parts: [panel] })
+  digits = each(["1", "2", "7"], ["১", "২", "৭"])
+  pairs = digits.flat_map(first => digits.map(next => "{first}{next}"))
+  lots =
+    digits.map(it => "{it}") + pairs + pairs.flat_map(pair => digits.map(next => "{pair}{next}"))
+
+  // Each lot makes one bag, from three hides whose sources are written in different ways.
+  part = Part { ..panel, count: 3 }
+  var shop = small_workshop(), hides_of = Map<Text, List<Text>>()
+  shop.save_style(Style { ..sleeve, parts: [part] })
   shop.set_quantity(sleeve.id, lots.size)
-  for at, (_, writing) in lots {
-    source = "{writing.before}{numbers[at]}{writing.after}"
-    hide = shop.add_hide(Hide { ..plain_hide(), source })
-    _ = shop.lay(Piece { part: panel, hide, pose: pose(200, 200) })
-    from_lot.get_or_insert(numbers[at], []).push(hide_tag(hide))
+  for lot in lots {
+    for source in ["lot {lot}", "Tannery 12, LOT  {lot}", "Savar,Lot {lot}, 2027"] {
+      hide = shop.add_hide(Hide { ..plain_hide(), source })
+      _ = shop.lay(Piece { part, hide, pose: pose(200, 200) })
+      hides_of.get_or_insert(lot, []).push(hide_tag(hide))
+    }
   }
 
   shop.finish(plan.of(shop).bags, time.Date.of(2027, 1, 12) else panic("that's a date"))
   tab = open_with(shop)
   tab.click("Records")
-  for number, tags in from_lot {
-    _ = search(tab, "lot {number}")
-    expect column(tab, 4) == tags
+  for lot, tags in hides_of {
+    expect search(tab, "lot {lot}") == 3 and column(tab, 4) == tags
   }
 }

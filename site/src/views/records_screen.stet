@@ -1,9 +1,11 @@
 // The screen with the bags that are on record, and the source of every piece.
 import browser
+import fields
 import icons { Icon }
-import extra/data_table { DataTable }
-import ../rules/ledger
+import extra/data_table { Column, DataTable, Query }
+import ../rules/ledger { Entry }
 import ../rules/record { Record, Status, bag_tag }
+import ../rules/search { Plain }
 import ../state/progress
 import ../state/screen
 import ../state/store
@@ -103,31 +105,51 @@ view Tag(record: Record, on.open) {
   </button>
 }
 
+// The table's own search would take each word by itself, from any cell. So it's only shown `found`,
+// which has what was typed if the piece matches, and is otherwise empty.
+data Row { entry: Entry, found: Text }
+
+Row is fields.Fields
+
+fn column(field: Str, label: Str, filter: Bool = false) -> Column {
+  data_table.column("entry.{field}", label, filter: filter, searchable: false, also_shows: ["found"])
+}
+
 view Ledger(on.open: Int) {
-  live rows = ledger.entries(store.shop)
+  var query = Query {}
+  live entries = ledger.entries(store.shop)
+  live texts = @entries.map(Plain.of_row)
+  live typed = @query.search
+  live wanted = Plain.of(@typed)
+  live rows = List.filled_by(@entries.size, at => Row {
+    entry: @entries[at],
+    found: if @typed != "" and @texts[at].has(@wanted) { @typed } else { "" },
+  })
+
   live columns = [
-    data_table.column("bag", "Bag"),
-    data_table.column("style", "Style"),
-    data_table.column("piece", "Piece"),
-    data_table.column("hide", "Hide", filter: true),
-    data_table.column("shade", "Shade"),
-    data_table.column("source", "Source"),
-    data_table.column("customer", "Customer", filter: true),
-    data_table.column("date", "Cut on"),
-    data_table.column("spoiled_on", "Spoiled on"),
+    column("bag", "Bag"),
+    column("style", "Style"),
+    column("piece", "Piece"),
+    column("hide", "Hide", filter: true),
+    column("shade", "Shade"),
+    column("source", "Source"),
+    column("customer", "Customer", filter: true),
+    column("date", "Cut on"),
+    column("spoiled_on", "Spoiled on"),
   ]
-  live table = data_table.table(@rows, row => "{row.id}", @columns)
+  live table =
+    data_table.table(@rows, row => "{row.entry.id}", @columns, @query, on.query: @query = value)
 
   <header>
     <h2>"Every piece, and its hide"</h2>
-    <button on.click={Files.download(File([ledger.as_csv(@rows)], "cut-pieces.csv"))}>
+    <button on.click={Files.download(File([ledger.as_csv(@entries)], "cut-pieces.csv"))}>
       <Icon name={icons.download}/>"Download CSV"
     </button>
   </header>
   <DataTable table={@table} label="Cut pieces">
     view cell(row, field) {
       match field {
-        "bag" => <button class="link" on.click={on.open(row.position)}>{row.bag}</button>
+        "entry.bag" => <button class="link" on.click={on.open(row.entry.position)}>{row.entry.bag}</button>
         else => "{@table.cell_text(row, field)}"
       }
     }
