@@ -1,7 +1,8 @@
 // Work that isn't saved yet, and the ways of leaving it.
-import test_tabs { BrowserTab, css }
-import ./driving { open_with, source_field, stroke }
+import test_tabs { BrowserTab, css, open_tab }
+import ./driving { add_to_stock, click_all, cut_hide, open_with, saved, source_field, stroke }
 import ./rules/fixtures { small_workshop }
+import ./sample/sample
 
 with test_tabs
 
@@ -51,6 +52,58 @@ test "no way out of a tracing but Cancel drops it unasked" {
   tab.click(way_out)
   tab.click("Throw it away")
   expect tab.count(css(".trace")) == 0
+}
+
+const corners: List<(Int, Int)> = [(500, 400), (2500, 400), (2500, 1800), (500, 1800)]
+
+fn click_corners(tab: BrowserTab, count: Int) {
+  for corner in corners[..count] { stroke(tab, [corner]) }
+}
+
+fn corners_shown(tab: BrowserTab) -> Int {
+  if tab.count(css(".trace")) == 0 { return 0 }
+  (tab.attribute(css(".trace polyline"), "points") else "").words().list().size
+}
+
+test "a typical hide asks before it takes a tracing's place, and backing out keeps that" {
+  tab = open_tab("/")
+  click_all(tab, ["Hides", "Trace a hide"])
+  click_corners(tab, 4)
+  tab.click("Cow")
+  expect tab.has_text(css("dialog"), "Throw away this tracing?")
+  tab.click("Keep working")
+  expect corners_shown(tab) == 4 and not tab.is_visible("Hide H-05")
+
+  click_all(tab, ["Cow", "Throw it away", "Back to tracing"])
+  expect corners_shown(tab) == 4
+  click_all(tab, ["Cow", "Throw it away"])
+  add_to_stock(tab)
+  expect tab.is_visible("Hide H-05") and corners_shown(tab) == 0
+  cow = saved(tab).hides[5].outline
+  expect cow.corners.size > 100 and 1700 < cow.bounds.width() < 1900
+}
+
+test "a tracing stays when it's refused because its hide was cut in another tab" {
+  (tab, other) = (open_tab("/"), open_tab("/"))
+  click_all(tab, ["Hides", "Trace again"])
+  click_corners(tab, 3)
+  cut_hide(other, "H-01")
+  click_all(tab, ["Close the outline", "Keep the marks"])
+  expect tab.is_visible("A bag traces back to this hide, so its record has to stay.")
+  expect saved(tab).hides == sample.first_visit.hides and corners_shown(tab) == 3
+}
+
+test "a tracing stays with its own hide when Undo brings another back" {
+  tab = open_tab("/")
+  click_all(tab, ["Hides", "Hide H-01", "Remove hide", "Trace again"])
+  flaws = tab.count(css("#table .flaw"))
+  tab.click("Undo")
+  expect flaws > 0 and tab.count(css("#table .flaw")) == flaws
+  click_corners(tab, 3)
+  click_all(tab, ["Close the outline", "Keep the marks"])
+  (before, after) = (sample.first_visit.hides, saved(tab).hides)
+  expect after.size == 4 and after[1] == before[1] and tab.is_visible("About H-02")
+  expect after[2].outline.corners.size == 3 and after[2].marks == before[2].marks
 }
 
 fn typed_into(screen: Str, field: Str) -> BrowserTab {
