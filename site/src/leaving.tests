@@ -1,7 +1,10 @@
 // Work that isn't saved yet, and the ways of leaving it.
 import test_tabs { BrowserTab, css, open_tab }
-import ./driving { add_to_stock, click_all, cut_hide, open_with, saved, source_field, stroke }
-import ./rules/fixtures { small_workshop }
+import time
+import ./driving {
+  add_to_stock, click_all, cut_hide, open_with, save_from_another_tab, saved, source_field, stroke,
+}
+import ./rules/fixtures { lay_sleeve, one_hide_cut, small_workshop }
 import ./sample/sample
 
 with test_tabs
@@ -104,6 +107,82 @@ test "a tracing stays with its own hide when Undo brings another back" {
   (before, after) = (sample.first_visit.hides, saved(tab).hides)
   expect after.size == 4 and after[1] == before[1] and tab.is_visible("About H-02")
   expect after[2].outline.corners.size == 3 and after[2].marks == before[2].marks
+}
+
+// The labels of the buttons that can be pressed.
+fn buttons(tab: BrowserTab) -> List<Text> {
+  shown = tab.screen().split_text("[")[1..].map(it => Text(it.cut(']').0))
+  shown.filter(it => not it.contains("disabled")).map(it => Text(it.cut(':').0.cut(',').0))
+}
+
+// Goes through with whatever's been begun, unless it says that the tracing will go.
+fn agree_to_all_but_losing_it(tab: BrowserTab) {
+  question = tab.texts(css("dialog")).join("")
+  if question.contains("away") and question.contains("tracing") {
+    tab.press("escape")
+  } else if tab.is_visible("Add to stock") {
+    add_to_stock(tab)
+  } else if question != "" {
+    tab.click(css("dialog button:last-of-type"))
+  }
+}
+
+test "whichever button is pressed, the tracing stays unless the cutter agrees to lose it" {
+  set_time_limit(5m)
+  tab = open_with(small_workshop())
+  click_all(tab, ["Hides", each("Trace a hide", "Trace again")])
+  click_corners(tab, 4)
+  on_the_page = buttons(tab)
+  tab.click("Workshop")
+  all = buttons(tab)
+  tab.press("escape")
+  expect all.has("Records") and all.has("Hide H-02") and all.has("Bring back the sample")
+
+  // These work on the tracing itself, or only open the menu.
+  others: List<Text> = ["Cancel", "Close the outline", "Take back a point", "Undo", "Workshop"]
+  for button in all.filter(it => not others.has(it)) {
+    if not on_the_page.has(button) { tab.click("Workshop") }
+    if button == "Open a backup" {
+      tab.add_file("backup.json", "application/json", one_hide_cut.bytes)
+      tab.type(css(".workshop-menu input[type=file]"), "backup.json")
+    } else {
+      tab.click(button)
+    }
+
+    agree_to_all_but_losing_it(tab)
+    expect (button, corners_shown(tab)) == (button, 4)
+  }
+}
+
+type Meanwhile = an_earlier_hide_comes_back | it_goes_and_comes_back | it_is_cut
+
+test "whatever happens to the stock, an outline goes to its own hide, or else its tracing stays" {
+  set_time_limit(5m)
+  (meanwhile, is_clicked) = (each(Meanwhile.all), each(true, false))
+  var whole = small_workshop()
+  lay_sleeve(edit whole, 200)
+  var latest = copy whole
+  latest.remove_hide(1)
+  tab = open_with(latest)
+  tab.click("Hides")
+  if is_clicked { tab.click("Hide H-02") }
+  tab.click("Trace again")
+  click_corners(tab, 3)
+  match meanwhile {
+    :an_earlier_hide_comes_back => latest = whole
+    :it_goes_and_comes_back => {
+      save_from_another_tab(tab, sample.patterns_only())
+      latest = whole
+    }
+    :it_is_cut => latest.cut_hide(2, time.Date.of(2027, 1, 9) else panic("that's a date"))
+  }
+
+  save_from_another_tab(tab, latest)
+  tab.click("Close the outline")
+  expect tab.count(css("dialog")) == 0 and saved(tab).hides.keys() == latest.hides.keys()
+  expect saved(tab).hides.get(1) == latest.hides.get(1)
+  expect (saved(tab).hides[2].outline.corners.size, corners_shown(tab))
+    == if meanwhile is :it_is_cut { (4, 3) } else { (3, 0) }
 }
 
 fn typed_into(screen: Str, field: Str) -> BrowserTab {
