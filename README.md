@@ -32,7 +32,8 @@ isn't saved. If what's saved can't be read, it's kept until you replace it, and 
 gives it as it is.
 
 Only Cancel drops a tracing unasked, or a style that's being typed, and the browser asks before it's
-closed on them. A half-drawn zone is dropped at once by Escape, or another tool, hide or screen.
+closed on them. So the page asks before a typical hide or a backup takes a tracing's place, and a tracing
+stays if its outline is refused. A half-drawn zone is dropped at once by Escape, or another tool, hide or screen.
 
 ## The rules
 
@@ -116,7 +117,8 @@ even after a cut, and the records then show it. Only Undo or a backup brings the
 **Tracing again.** The hide's marks are shown meanwhile. If it has any, closing the outline asks whether
 to keep them where they are, clear them all, or go back to tracing. Keeping or clearing is one Undo step
 with the outline. Its pieces stay, and are inspected afresh. Marks never move by themselves, so if the
-new outline is shifted or scaled, clear them and mark the hide again.
+new outline is shifted or scaled, clear them and mark the hide again. The tracing stays with its own hide as
+long as that's in stock, and can otherwise be added as a new one.
 
 **Searching.** A search lists just the pieces that have all the typed text, unbroken, in one cell. Capitals,
 commas and extra spaces don't matter. The match may begin or end inside a word, but never inside a number, so

@@ -1,8 +1,8 @@
 // Every hide has a source and a shade, which are what its bags trace back to.
 import test_tabs { BrowserTab, css }
 import ./driving {
-  add_to_stock, close_by_a_tap_under, open_as_saved, open_with, save_from_another_tab, saved,
-  source_field, stroke,
+  add_to_stock, click_all, close_by_a_tap_under, open_as_saved, open_with, save_from_another_tab,
+  saved, source_field, stroke,
 }
 import ./rules/fixtures { plain_hide, small_workshop, ten_bags }
 import ./rules/leather { Shade }
@@ -86,7 +86,7 @@ fn close_a_new_outline(tab: BrowserTab, way: Way) {
     :button | :orphaned => tab.click("Close the outline")
     :click_on_the_ring => stroke(tab, [(500, 400)])
     :drag => stroke(tab, [(500, 400), (2500, 400), (2500, 1800), (500, 1800), (500, 410)])
-    :typical(animal) => tab.click(animal)
+    :typical(animal) => click_all(tab, [animal, "Throw it away"])
   }
 }
 
@@ -112,7 +112,10 @@ test "however a hide comes in, it has just the source and the shade that the cut
   // Backing out loses nothing, even if it's from a typical hide.
   tab.click("Back to tracing")
   expect tab.count(css(".trace")) == 1 and saved(tab).hides.values() == before
-  tab.click(if way is :typical(animal) { animal } else { "Close the outline" })
+  click_all(
+    tab,
+    if way is :typical(animal) { [animal, "Throw it away"] } else { ["Close the outline"] },
+  )
   add_to_stock(tab, source: " Natore lot 3 ", shade: shade.title)
   after = saved(tab).hides.values()
   expect after[..before.size] == before

@@ -5,6 +5,7 @@ import widgets/toasts
 import ../rules/plan
 import ../rules/workshop { Workshop }
 import ../sample/sample
+import ./outlining
 import ./screen
 import ./store
 
@@ -42,7 +43,8 @@ pub action restore_sample() {
 }
 
 fn replace_with(next: Workshop, question: Str) {
-  detail = "It replaces all the hides, styles and records that are here now."
+  tracing = if outlining.is_under_way { " Your tracing will be thrown away too." } else { "" }
+  detail = "It replaces all the hides, styles and records that are here now.{tracing}"
   if not await store.confirm(question, detail, "Replace") { return }
   screen.start_afresh()
   store.replace_all(next)

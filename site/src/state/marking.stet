@@ -129,14 +129,14 @@ pub fn turn_selected(degrees: Int) {
   select(after)
 }
 
-// Changes the hide that's on the table.
-pub fn change_hide(make_change: pure fn(edit Hide)) {
-  number = rack.number else return
+// Changes the hide that's on the table, or returns false if that's refused.
+pub fn change_hide(make_change: pure fn(edit Hide)) -> ignorable Bool {
+  number = rack.number else return false
   store.change(shop => {
     var hide = copy shop.hides.get(number) else fail Refusal.gone
     make_change(edit hide)
     shop.replace_hide(number, hide)
-  })
+  }) is not none
 }
 
 pub fn remove_hide() {

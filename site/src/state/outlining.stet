@@ -1,4 +1,5 @@
 // Traces the outline of a new hide, or of one that was traced badly.
+import widgets/dialog
 import widgets/toasts
 import ../rules/figures { Vec, outline_of }
 import ../rules/leather { Hide, Shade, hide_tag }
@@ -37,7 +38,12 @@ pub fn begin(next: Target) {
   marking.use(:pick)
   camera.reset()
   photos.discard()
-  if next is :again(number) and rack.hide is some(hide) { photos.take_from(number, hide.outline) }
+  if next is :again(number) and rack.hide is some(hide) {
+    // It may only have been on the table for being first, and an earlier hide could come back.
+    rack.show(number)
+    photos.take_from(number, hide.outline)
+  }
+
   (@target, @line) = (next, Trace())
 }
 
@@ -45,6 +51,15 @@ pub fn cancel() {
   if @target is not none { camera.reset() }
   (@target, @line) = (none, Trace())
   go_back()
+}
+
+pub fn may_be_thrown_away() -> Bool {
+  await dialog.confirm(
+    "Throw away this tracing?",
+    accept: "Throw it away",
+    decline: "Keep working",
+    is_destructive: true,
+  )
 }
 
 pub fn go_back() { @question = none }
@@ -81,16 +96,21 @@ pub fn answer_for_marks(keeps_marks: Bool) {
 
 fn replace_outline(outline: Outline, keeps_marks: Bool) {
   number = rack.number else return
-  marking.change_hide(it => {
+  is_replaced = marking.change_hide(it => {
     it.outline = copy outline
     if not keeps_marks { it.marks.clear() }
   })
 
+  if not is_replaced { return }
   photos.give_to(number, outline)
   cancel()
 }
 
-pub fn choose_typical(animal: Animal) {
+// Any tracing only goes once the typical hide is in stock.
+pub action choose_typical(animal: Animal) {
+  skip if running
+
+  if @is_under_way and not await may_be_thrown_away() { return }
   @question = :source_and_shade(animal.outline(u64.wrap(Random.below(1_000_000))))
 }
 

@@ -1,5 +1,4 @@
 // Which of the page's screens is showing.
-import widgets/dialog
 import ./camera
 import ./layout
 import ./marking
@@ -43,12 +42,7 @@ pub action trace_a_hide() {
 
 // Returns false if the cutter would rather go on with it.
 pub fn give_up_tracing() -> Bool {
-  agrees = await dialog.confirm(
-    "Throw away this tracing?",
-    accept: "Throw it away",
-    decline: "Keep working",
-    is_destructive: true,
-  )
+  agrees = await outlining.may_be_thrown_away()
   if agrees { outlining.cancel() }
   agrees
 }
