@@ -4,6 +4,7 @@ import ./driving { close_by_a_tap_under, is_near, open_with, save_from_another_t
 import ./rules/fixtures { box, mark, plain_hide, pose, sleeve, small_workshop }
 import ./rules/leather { Hide, Mark, MarkKind }
 import ./rules/pattern { Piece }
+import ./rules/plan
 import ./rules/workshop { Workshop }
 
 with test_tabs
@@ -96,6 +97,7 @@ test "any kind of mark is shown in its place, and nothing changes but what the c
   keeps = each(true, false)
   tab.click(if keeps { "Keep the marks" } else { "Clear the marks" })
   var expected = copy before
+  expected.keep_as_planned(plan.of(before))
   expected.replace_hide(1, Hide {
     ..before.hides[1],
     outline: saved(tab).hides[1].outline,
