@@ -39,6 +39,16 @@ test "a half-typed style outlasts Escape" {
   expect tab.count(css(".style-editor")) == 1 and tab.value("Style name") == "Belt bag"
 }
 
+test "a half-typed style outlasts Lay it anyway, on a notice that's still up" {
+  tab = open_tab("/")
+  click_all(tab, ["Hide H-04", "Lay Strap of Meghna satchel", "Order"])
+  tab.click(each("New style", "Edit Meghna satchel"))
+  tab.type("Style name", "Belt bag")
+  tab.click("Lay it anyway")
+  expect tab.count(css(".style-editor")) == 1 and tab.value("Style name") == "Belt bag"
+  expect saved(tab).pieces.values().last()?.part.name == "Strap"
+}
+
 test "no way out of a tracing but Cancel drops it unasked" {
   (start, way_out) = each(
     ("Trace a hide", "Order"),
