@@ -167,6 +167,9 @@ pub action lay_somewhere(part: Part) {
     screen.go_to(:layout)
     screen.show_hide(number)
     lay(Piece { part, hide: number, pose: middle })
+
+    // No key should act on a piece that's out of sight.
+    if screen.current is not :layout { select(none) }
   }
 }
 

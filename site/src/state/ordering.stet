@@ -6,6 +6,12 @@ import ../rules/workshop { Quantity }
 import ./progress
 import ./store
 
+// The style whose form is open, as it began.
+pub var editing: StyleDraft? = none
+
+pub fn open_form(draft: StyleDraft) { @editing = draft }
+pub fn close_form() { @editing = none }
+
 pub fn set_customer(name: Text) { store.change(shop => shop.set_customer(name.trim())) }
 
 pub fn set_quantity(style_id: Int, quantity: Quantity) {

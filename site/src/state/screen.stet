@@ -2,6 +2,7 @@
 import ./camera
 import ./layout
 import ./marking
+import ./ordering
 import ./outlining
 import ./progress
 import ./rack
@@ -18,6 +19,8 @@ pub var current = Screen.layout
 pub action go_to(next: Screen) {
   skip if running
 
+  // A style's form would go with its screen.
+  if ordering.editing is not none { return }
   if next == @current or (outlining.is_under_way and not await give_up_tracing()) { return }
   drop_everything()
   @current = next

@@ -12,7 +12,6 @@ import ./piece_drawing { PatternIcon }
 import ./style_editor { StyleEditor }
 
 pub view OrderScreen() {
-  var editing: StyleDraft? = none
   live order = store.shop.order
 
   <div class="sheet">
@@ -34,7 +33,7 @@ pub view OrderScreen() {
     </div>
     <header>
       <h2>"Styles"</h2>
-      <button on.click={@editing = StyleDraft {}}><Icon name={icons.plus}/>"New style"</button>
+      <button on.click={ordering.open_form(StyleDraft {})}><Icon name={icons.plus}/>"New style"</button>
     </header>
     if store.shop.styles.is_empty() {
       <p class="empty">
@@ -43,11 +42,11 @@ pub view OrderScreen() {
     }
     <div class="styles">
       for style in store.shop.styles key style.id {
-        <StyleSheet style={style} on.edit={@editing = StyleDraft.of(style)}/>
+        <StyleSheet style={style} on.edit={ordering.open_form(StyleDraft.of(style))}/>
       }
     </div>
   </div>
-  if @editing is some(draft) { <StyleEditor first={draft} on.close={@editing = none}/> }
+  if ordering.editing is some(draft) { <StyleEditor first={draft} on.close={ordering.close_form()}/> }
 }
 
 view Totals() {
