@@ -11,6 +11,15 @@ It's written in Stet, whose pages are experimental. It has only been tried in Ch
     stet prove          # proves the claims
     stet release        # writes the site to site/dist
 
+## Questions for the owner
+
+- **May an open bag take a piece that a bag with nothing cut has just let go of?** It does, since the piece
+  is then spare. That happens when the quantity is lowered. It also happens if spare pieces of another
+  shade come to fill that bag better, as they may while one of its own is refused. It then turns to that
+  shade, and only Undo gives back what the open bag took.
+- **Should a search still ignore accents, and take ১২ for 12?** It does, as it did before, so that no piece of
+  a bad lot is missed for how its source was typed.
+
 ## Using it
 
 It opens on a sample that's part of the way through an order. **Workshop** starts an empty one.
@@ -33,7 +42,8 @@ gives it as it is.
 
 Only Cancel drops a tracing unasked, or a style that's being typed, and the browser asks before it's
 closed on them. So the page asks before a typical hide or a backup takes a tracing's place, and a tracing
-stays if its outline is refused. A half-drawn zone is dropped at once by Escape, or another tool, hide or screen.
+stays if its outline is refused. A half-drawn zone is dropped at once by Escape, or another tool, hide or
+screen.
 
 ## The rules
 
@@ -57,9 +67,10 @@ stays if its outline is refused. A half-drawn zone is dropped at once by Escape,
 **Shades.** Each style is ordered in Any shade, or in one of the ten, in stock or not. Its bags then take
 their visible pieces from hides of that shade, and a visible piece of another is spare. *Lay out the
 rest* tries no other shade, and names each one that it found no room in. It serves open bags first, then the
-styles that are ordered in a shade, and then those in Any, each in the page's order. The shade can be changed at any
-time, as one Undo step, and finished bags still count. It stays when the quantity or the patterns change,
-and the next order starts with Any, as do older work and backups.
+styles that are ordered in a shade, and then those in Any, each in the page's order.
+
+The shade can be changed at any time, as one Undo step, and finished bags still count. It stays when the
+quantity or the patterns change, and the next order starts with Any, as do older work and backups.
 
 An open bag goes by its own order's shade, even once its style is removed or the next order has started,
 since its customer still wants that shade. The Order screen then shows Any, and the bag's shade can't be
@@ -68,7 +79,7 @@ changed. Rules 8 and 9 come first, so there are two exceptions:
 - A bag that has an unspoiled, cut, visible piece stays in that piece's shade.
 - If the last such piece is spoiled, the visible pieces that are laid for the bag stay in it. It keeps their
   shade until they're all taken off or refused, or the style's shade is changed. Once it has gone over to the
-  ordered shade it doesn't go back, and those pieces are no longer its own.
+  ordered shade it doesn't go back, even if a refused piece is accepted again.
 
 A bag that was begun in another shade still counts toward its order, and its row says so. To have it made in
 the ordered shade instead, give it up.
@@ -165,9 +176,9 @@ Where the brief is silent, these were decided:
   or to give, may be 15° off. It has to suit every patch that it touches, and the hide's own line
   too unless it's wholly inside one patch.
 - There are ten shades, and hides of the same shade match.
-- Uncut pieces may be grouped afresh after any change but a cut or a spoiled piece. Once a piece is cut
-  it's fixed, and so are its hide's shade, outline and any source. Such a hide is put away, and not
-  removed.
+- The bags with nothing cut may be grouped afresh after any change but a cut or a spoiled piece. Once a
+  piece is cut it's fixed, and so are its hide's shade, outline and any source. Such a hide is put away,
+  and not removed.
 - *Lay out the rest* lays whatever fits for an open bag, and all or nothing for any other. It may change
   an open bag's shade for want of room, but only if it's ordered in Any, and has no unspoiled, cut,
   visible piece.

@@ -41,6 +41,7 @@ test "a search lists just the pieces that have all its text in one cell" {
     ("B-0007", 6),
     ("tote body", 0),
     (" , ", 54),
+    ("&", 0),
     ("lot 4", 0),
   ] {
     expect search(tab, typed) == count
@@ -63,16 +64,17 @@ test "a lot's number is whole in Bengali digits too" {
   expect search(tab, "লট ১২৩") == 20 and column(tab, 4) == List<Text>.filled(20, "H-02")
 }
 
-test "a filter offers every hide during a search and narrows it, and Reset clears both" {
+test "what's found can be sorted, and filtered by any hide, and Reset brings back the rest" {
   set_time_limit(120s)
   tab = open_tab("/")
   cut_all(tab)
   expect search(tab, "lot 41") == 36
+  for _ in 0..2 { tab.click(css("th button", text: "Hide")) }
+  expect column(tab, 4) == List<Text>.filled(20, "H-02") + List<Text>.filled(5, "H-01")
   tab.click("Filter by Hide")
   expect tab.screen().contains("[H-01] H-0116 [H-02] H-0220 [H-03] H-030 [H-04] H-040")
   tab.click("H-02")
   expect column(tab, 4) == List<Text>.filled(20, "H-02")
-  tab.press("escape")
   tab.click("Reset")
   expect tab.value(css("input[type=search]")) == "" and tab.is_visible("1–25 of 54")
 }
