@@ -3,8 +3,9 @@ import ./bags { Accepted, Bag, Grouping, copies, group, has_grown, is_filled_fro
 import ./leather { Shade }
 import ./pattern { Style }
 
-// Who a piece was for before the last change. An open bag goes by its position among the records. The new
-// bags count as one, since they're grouped afresh among themselves, which a cut doesn't upset.
+// Who a piece was for before the last change. An open bag goes by its position among the records.
+// The new bags count as one, since they're grouped afresh among themselves, which a cut doesn't
+// upset.
 pub type Keeper = open_bag(Int) | new_bags
 
 // `bag` has its cut, unspoiled pieces.

@@ -33,7 +33,9 @@ pub view OrderScreen() {
     </div>
     <header>
       <h2>"Styles"</h2>
-      <button on.click={ordering.open_form(StyleDraft {})}><Icon name={icons.plus}/>"New style"</button>
+      <button on.click={ordering.open_form(StyleDraft {})}>
+        <Icon name={icons.plus}/>"New style"
+      </button>
     </header>
     if store.shop.styles.is_empty() {
       <p class="empty">
@@ -46,7 +48,9 @@ pub view OrderScreen() {
       }
     </div>
   </div>
-  if ordering.editing is some(draft) { <StyleEditor first={draft} on.close={ordering.close_form()}/> }
+  if ordering.editing is some(draft) {
+    <StyleEditor first={draft} on.close={ordering.close_form()}/>
+  }
 }
 
 view Totals() {

@@ -112,7 +112,8 @@ data Row { entry: Entry, found: Text }
 Row is fields.Fields
 
 fn column(field: Str, label: Str, filter: Bool = false) -> Column {
-  data_table.column("entry.{field}", label, filter: filter, searchable: false, also_shows: ["found"])
+  name = "entry.{field}"
+  data_table.column(name, label, filter: filter, searchable: false, also_shows: ["found"])
 }
 
 view Ledger(on.open: Int) {
@@ -149,7 +150,9 @@ view Ledger(on.open: Int) {
   <DataTable table={@table} label="Cut pieces">
     view cell(row, field) {
       match field {
-        "entry.bag" => <button class="link" on.click={on.open(row.entry.position)}>{row.entry.bag}</button>
+        "entry.bag" => <button class="link" on.click={on.open(row.entry.position)}>
+          {row.entry.bag}
+        </button>
         else => "{@table.cell_text(row, field)}"
       }
     }
