@@ -11,15 +11,6 @@ It's written in Stet, whose pages are experimental. It has only been tried in Ch
     stet prove          # proves the claims
     stet release        # writes the site to site/dist
 
-## Questions for the owner
-
-- **May an open bag take a piece that a bag with nothing cut has just let go of?** It does, since the piece
-  is then spare. That happens when the quantity is lowered. It also happens if spare pieces of another
-  shade come to fill that bag better, as they may while one of its own is refused. It then turns to that
-  shade, and only Undo gives back what the open bag took.
-- **Should a search still ignore accents, and take ১২ for 12?** It does, as it did before, so that no piece of
-  a bad lot is missed for how its source was typed.
-
 ## Using it
 
 It opens on a sample that's part of the way through an order. **Workshop** starts an empty one.
@@ -97,7 +88,8 @@ earlier order is named by its serial. Rule 9 and open bags come before completin
 possible.
 
 Rule 11 keeps the sheets true. It holds whenever and however the piece was laid, and even if there's no room
-for a new one. An open bag does take a spare piece, which includes one that its own bag has no more use for.
+for a new one. An open bag does take a spare piece, which includes one that a bag with nothing cut has let go
+of. That happens when the quantity is lowered, or when spare pieces of another shade fill that bag better.
 
 A refused piece stays its bag's while that bag is missing it. If an open bag has taken another in its place,
 it keeps whichever was laid first. It keeps the new one, though, if that's of another shade, or if another open
@@ -296,6 +288,13 @@ signed, so a source, a date or a highest serial that's been changed by hand goes
 - All else that the page shows and does: the drawings, figures, gestures, forms, tracing again, Undo,
   backups, and two tabs at once. The table of pieces and the downloaded CSV are read back cell by cell.
   The largest order that's tested is 60 bags on 20 hides, which takes a few seconds to lay out.
+
+## Limits
+
+- A hide's tag can be given out again, after an older backup or an empty start.
+- One Backspace too many removes the last mark, and marks that are exactly alike are removed together.
+- With 10,000 bags on record, moving a piece takes seconds.
+- Cut fails after a backup whose highest serial was set by hand to 9223372036854775807.
 
 ## The code
 
