@@ -1,10 +1,9 @@
 import json
-import test_tabs { BrowserTab, css, open_tab, role }
-import time
+import test_tabs { BrowserTab, css, open_tab }
 import ./driving {
   cut_hide, download_backup, open_backup, open_bags, open_laid_out, open_with, saved, saved_file,
 }
-import ./rules/fixtures { lay_sleeve, small_workshop }
+import ./rules/fixtures { lay_sleeve, small_workshop, today }
 import ./rules/leather { Shade }
 import ./rules/plan
 import ./rules/record { Cut }
@@ -88,7 +87,7 @@ fn with_cut_pieces_moved(from: Str, to: Str) -> Text {
   var shop = small_workshop()
   lay_sleeve(edit shop, 200)
   lay_sleeve(edit shop, 600)
-  shop.finish(plan.of(shop).bags, time.Date.of(2027, 1, 8) else panic("that's a date"))
+  shop.finish(plan.of(shop).bags, today)
   text = json.encode(shop)
   expect text.contains(from)
   text.replace(from, to)

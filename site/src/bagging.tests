@@ -1,18 +1,12 @@
-import json
 import test_tabs { BrowserTab, css, open_tab, wait }
 import ./driving { open_with, save_from_another_tab, saved }
-import ./rules/fixtures { box, lay_sleeve, plain_hide, pose, sleeve, small_workshop }
+import ./rules/fixtures {
+  box, lay_sleeve, plain_hide, pose, sleeve, small_workshop, with_one_laid, with_two_laid,
+}
 import ./rules/leather { Hide }
 import ./rules/pattern { Piece }
-import ./rules/workshop { Workshop }
 
 with test_tabs
-
-fn with_one_laid() -> Workshop {
-  var shop = small_workshop()
-  lay_sleeve(edit shop, 200)
-  shop
-}
 
 fn tally(tab: BrowserTab) -> List<Text> { tab.texts(css(".tally")) }
 
@@ -150,8 +144,7 @@ test "cutting the second bag doesn't rename the first" {
 }
 
 test "however many are ordered, every uncut piece says what it's for" {
-  var shop = with_one_laid()
-  lay_sleeve(edit shop, 400)
+  var shop = with_two_laid()
   _ = shop.lay(Piece { part: sleeve.parts[0], hide: 1, pose: pose(0, 800) })
   ordered = each(0..=3)
   shop.set_quantity(sleeve.id, ordered)

@@ -1,12 +1,11 @@
 // While bags are open, pieces stay in their bags and bags stay in their shades.
-import test_tabs { BrowserTab, css, open_tab }
+import test_tabs { BrowserTab, open_tab }
 import ./driving {
   choose_shade, click_all, cut_hide, lay_out_the_rest, open_bags, open_laid_out, open_with, order,
   printed_list, saved, stroke, tally,
 }
-import ./rules/fixtures { panel, plain_hide }
+import ./rules/fixtures { plain_hide, wallet }
 import ./rules/leather { Hide, Shade }
-import ./rules/pattern { Part, Style }
 import ./rules/tracing { Animal }
 import ./sample/sample
 
@@ -145,10 +144,8 @@ fn three_wallets() -> BrowserTab {
     _ = shop.add_hide(Hide { ..plain_hide(shade: shade), outline: Animal.cow.outline(1) })
   }
 
-  front = Part { ..panel, id: 20, name: "Front", length: 100 }
-  parts = [front, Part { ..front, id: 21, name: "Back" }]
-  shop.save_style(Style { id: 4, name: "Wallet", look: :pouch, parts })
-  shop.set_quantity(4, 3)
+  shop.save_style(wallet)
+  shop.set_quantity(wallet.id, 3)
   open_with(shop)
 }
 

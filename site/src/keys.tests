@@ -1,17 +1,9 @@
 import test_tabs { BrowserTab, css, open_tab }
 import ./driving { open_with, point, saved }
-import ./rules/fixtures { box, lay_sleeve, pose, small_workshop }
+import ./rules/fixtures { box, pose, small_workshop, with_one_laid }
 import ./rules/leather { MarkKind }
-import ./rules/workshop { Workshop }
 
 with test_tabs
-
-// Piece 1 is a panel at (200, 200).
-fn with_one_laid() -> Workshop {
-  var shop = small_workshop()
-  lay_sleeve(edit shop, 200)
-  shop
-}
 
 test "a piece is chosen, moved, turned and taken off by the keys alone" {
   tab = open_with(with_one_laid())

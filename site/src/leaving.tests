@@ -1,10 +1,9 @@
 // Work that isn't saved yet, and the ways of leaving it.
 import test_tabs { BrowserTab, css, open_tab }
-import time
 import ./driving {
   add_to_stock, click_all, cut_hide, open_with, save_from_another_tab, saved, source_field, stroke,
 }
-import ./rules/fixtures { lay_sleeve, one_hide_cut, small_workshop }
+import ./rules/fixtures { january, one_hide_cut, small_workshop, with_one_laid }
 import ./sample/sample
 
 with test_tabs
@@ -169,8 +168,7 @@ type Meanwhile = an_earlier_hide_comes_back | it_goes_and_comes_back | it_is_cut
 test "whatever happens to the stock, an outline goes to its own hide, or else its tracing stays" {
   set_time_limit(5m)
   (meanwhile, is_clicked) = (each(Meanwhile.all), each(true, false))
-  var whole = small_workshop()
-  lay_sleeve(edit whole, 200)
+  var whole = with_one_laid()
   var latest = copy whole
   latest.remove_hide(1)
   tab = open_with(latest)
@@ -184,7 +182,7 @@ test "whatever happens to the stock, an outline goes to its own hide, or else it
       save_from_another_tab(tab, sample.patterns_only())
       latest = whole
     }
-    :it_is_cut => latest.cut_hide(2, time.Date.of(2027, 1, 9) else panic("that's a date"))
+    :it_is_cut => latest.cut_hide(2, january(9))
   }
 
   save_from_another_tab(tab, latest)

@@ -1,16 +1,13 @@
-import test_tabs { BrowserTab, css, role }
-import ./driving { is_near, open_with, point, saved, stroke }
-import ./rules/fixtures { lay_sleeve, small_workshop }
+import test_tabs { BrowserTab, css }
+import ./driving { is_near, open_with, saved, stroke }
+import ./rules/fixtures { with_one_laid }
 import ./rules/leather { Mark }
-import ./rules/workshop { Workshop }
 
 with test_tabs
 
 // Hide 1 has panels at (200, 200) and (500, 200), which are part of a complete bag.
 fn open_hides() -> BrowserTab {
-  var shop = small_workshop()
-  lay_sleeve(edit shop, 200)
-  tab = open_with(shop)
+  tab = open_with(with_one_laid())
   tab.click("Hides")
   tab
 }

@@ -4,7 +4,7 @@ import ./driving {
   add_to_stock, click_all, csv_rows, cut_hide, lay_out_the_rest, open_bags, open_laid_out,
   open_with, printed_list, saved,
 }
-import ./rules/fixtures { lay_sleeve, small_workshop }
+import ./rules/fixtures { with_two_laid }
 
 with test_tabs
 
@@ -139,11 +139,7 @@ test "an open bag's pieces can be laid by hand, from its own patterns" {
 }
 
 // Two sleeves have their panels on H-01, and their linings on H-02.
-fn two_sleeves() -> BrowserTab {
-  var shop = small_workshop()
-  for y in [200, 400] { lay_sleeve(edit shop, y) }
-  open_with(shop)
-}
+fn two_sleeves() -> BrowserTab { open_with(with_two_laid()) }
 
 test "an open bag says what's cut, laid and missing, and only the rest is still to cut" {
   tab = two_sleeves()

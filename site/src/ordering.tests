@@ -1,14 +1,12 @@
 import test_tabs { BrowserTab, css, open_tab, role, wait }
 import ./driving { open_with, saved }
-import ./rules/fixtures { lay_sleeve, small_workshop }
+import ./rules/fixtures { with_one_laid }
 
 with test_tabs
 
 // One of the two sleeves is laid out.
 fn open_order() -> BrowserTab {
-  var shop = small_workshop()
-  lay_sleeve(edit shop, 200)
-  tab = open_with(shop)
+  tab = open_with(with_one_laid())
   tab.click("Order")
   tab
 }

@@ -1,9 +1,8 @@
 // The printed sheet, which is what the cutter cuts from.
 import test_tabs { BoundingBox, BrowserTab, css, open_tab, wait }
-import time
 import ./driving { open_with }
 import ./rules/fixtures {
-  box, lay_sleeve, lining, mark, panel, plain_hide, pose, sleeve, small_workshop,
+  box, lay_sleeve, lining, mark, panel, plain_hide, pose, sleeve, small_workshop, today,
 }
 import ./rules/leather { Hide }
 import ./rules/pattern { Part, Piece, Style }
@@ -28,7 +27,7 @@ fn under_way() -> Workshop {
   marks = [mark(:blemish, 990, 490, 1010, 510), mark(:hole, 1500, 200, 1540, 230)]
   shop.replace_hide(1, plain_hide(marks: marks))
   lay_sleeve(edit shop, 200)
-  shop.finish([plan.of(shop).bags[0]], time.Date.of(2027, 1, 8) else panic("that's a date"))
+  shop.finish([plan.of(shop).bags[0]], today)
   for (part, at) in [
     (sleeve.parts[0], pose(1890, 60)),
     (sleeve.parts[0], pose(60, 890, angle: 90)),

@@ -1,8 +1,9 @@
 import csv
-import test_tabs { BrowserTab, css, open_tab }
-import time
+import test_tabs { BrowserTab, css }
 import ./driving { click_all, open_as_saved, open_with }
-import ./rules/fixtures { lay_sleeve, lining, plain_hide, pose, sample_cut, sleeve, small_workshop }
+import ./rules/fixtures {
+  january, lay_sleeve, lining, plain_hide, pose, sample_cut, sleeve, small_workshop, with_one_laid,
+}
 import ./rules/leather { Hide }
 import ./rules/pattern { Piece }
 import ./rules/plan
@@ -12,8 +13,7 @@ with test_tabs
 
 // The first sleeve is tan with a black lining, and the second is the other way round.
 fn open_records() -> BrowserTab {
-  var shop = small_workshop()
-  lay_sleeve(edit shop, 200)
+  var shop = with_one_laid()
   for (part, hide, x) in [(sleeve.parts[0], 2, 900), (lining, 1, 900), (sleeve.parts[0], 2, 1200)] {
     _ = shop.lay(Piece { part, hide, pose: pose(x, 600) })
   }
@@ -24,8 +24,6 @@ fn open_records() -> BrowserTab {
 
 // Cuts all of the order's bags on this day of January.
 fn cut(edit shop: Workshop, day: Int) { shop.finish(plan.of(shop).bags, january(day)) }
-
-fn january(day: Int) -> time.Date { time.Date.of(2027, 1, day) else panic("that's a date") }
 
 fn records_of(shop: Workshop) -> BrowserTab {
   tab = open_with(shop)

@@ -2,17 +2,11 @@
 import json
 import test_tabs { BrowserTab, css, open_tab, wait }
 import ./driving { add_to_stock, download_backup, open_with, saved }
-import ./rules/fixtures { lay_sleeve, plain_hide, small_workshop }
+import ./rules/fixtures { plain_hide, with_one_laid }
 import ./rules/leather { Hide }
 import ./rules/workshop { Workshop }
 
 with test_tabs
-
-fn with_one_laid() -> Workshop {
-  var shop = small_workshop()
-  lay_sleeve(edit shop, 200)
-  shop
-}
 
 fn cut_a_bag(tab: BrowserTab) {
   tab.click("Cut Sleeve 1")

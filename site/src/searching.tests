@@ -1,8 +1,7 @@
 // Searching the table of pieces, which is how the bags from a bad lot are found.
 import test_tabs { BrowserTab, css, open_tab }
-import time
 import ./driving { click_all, csv_rows, lay_out_the_rest, open_with }
-import ./rules/fixtures { panel, plain_hide, pose, sleeve, small_workshop }
+import ./rules/fixtures { january, panel, plain_hide, pose, sleeve, small_workshop }
 import ./rules/leather { Hide, hide_tag }
 import ./rules/pattern { Part, Piece, Style }
 import ./rules/plan
@@ -100,7 +99,7 @@ test "a search for any lot of up to three digits lists all its pieces, and no ot
     }
   }
 
-  shop.finish(plan.of(shop).bags, time.Date.of(2027, 1, 12) else panic("that's a date"))
+  shop.finish(plan.of(shop).bags, january(12))
   tab = open_with(shop)
   tab.click("Records")
   for lot, tags in hides_of {

@@ -5,11 +5,11 @@ import ./driving {
   add_to_stock, choose_shade, click_all, cut_hide, download_backup, lay_out_the_rest, open_backup,
   open_laid_out, open_with, order, printed_list, saved, tally,
 }
-import ./rules/fixtures { box, one_hide_cut, one_hide_cut_csv, plain_hide, sleeve, small_workshop }
-import ./rules/labels
+import ./rules/fixtures {
+  box, one_hide_cut, one_hide_cut_csv, plain_hide, purposes, sleeve, small_workshop,
+}
 import ./rules/leather { Hide }
 import ./rules/pattern { Piece, Style }
-import ./rules/plan
 import ./rules/workshop { Workshop }
 import ./sample/sample
 import ./sample/styles { pouch, satchel }
@@ -152,8 +152,6 @@ test "pieces of another shade stay where they are, and are spare until Undo" {
   tab.click("Undo")
   expect shades(tab)[0] == "Any" and bags_of(tab, "Padma tote")[0] == "Bag 1 · Cognac Complete"
 }
-
-fn purposes(shop: Workshop) -> Map<Int, Text> { labels.purposes(shop, plan.of(shop)) }
 
 test "choosing Cognac after the layout only makes the honey tote's visible pieces spare" {
   set_time_limit(120s)

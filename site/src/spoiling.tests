@@ -4,7 +4,7 @@ import ./driving {
   click_all, csv_rows, cut_hide, lay_out_the_rest, open_bags, open_laid_out, open_with,
   printed_list, saved, stroke,
 }
-import ./rules/fixtures { lay_sleeve, small_workshop }
+import ./rules/fixtures { with_one_laid }
 import ./rules/plan
 
 with test_tabs
@@ -95,9 +95,7 @@ test "a bag that's given up is made afresh, and Undo goes back a step at a time"
 
 // A sleeve's panels are cut, at 200 and 500 along the row 200.
 fn with_panels_cut() -> BrowserTab {
-  var shop = small_workshop()
-  lay_sleeve(edit shop, 200)
-  tab = open_with(shop)
+  tab = open_with(with_one_laid())
   cut_hide(tab, "H-01")
   tab
 }

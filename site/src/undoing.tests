@@ -2,15 +2,13 @@
 import json
 import test_tabs { BrowserTab, css }
 import ./driving { add_to_stock, open_with, save_from_another_tab, saved, stroke }
-import ./rules/fixtures { lay_sleeve, small_workshop }
+import ./rules/fixtures { small_workshop, with_one_laid }
 import ./sample/sample
 
 with test_tabs
 
 fn with_one_cut() -> BrowserTab {
-  var shop = small_workshop()
-  lay_sleeve(edit shop, 200)
-  tab = open_with(shop)
+  tab = open_with(with_one_laid())
   tab.click("Cut Sleeve 1")
   tab.click("Record as cut")
   tab

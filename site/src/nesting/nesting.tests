@@ -1,6 +1,5 @@
-import time
 import ../rules/fixtures {
-  box, lay_sleeve, lining, mark, panel, plain_hide, pose, sleeve, small_workshop,
+  box, lining, mark, panel, plain_hide, pose, sleeve, small_workshop, today, with_one_laid,
 }
 import ../rules/leather { Hide, MarkKind }
 import ../rules/pattern { Stretch, Style }
@@ -69,12 +68,9 @@ test "with no hides, nothing is laid" {
   expect nested(shop).pieces.is_empty()
 }
 
-const today = time.Date.of(2027, 1, 11) else panic("that's a date")
-
 // One sleeve is open, with just its black lining cut. Both its panels are laid on the tan hide.
 fn with_the_lining_cut() -> Workshop {
-  var shop = small_workshop()
-  lay_sleeve(edit shop, 200)
+  var shop = with_one_laid()
   shop.cut_hide(2, today)
   shop
 }

@@ -1,22 +1,15 @@
 // Cutting a hide at a time, and the open bags that it leaves.
-import time
-import ./fixtures { lay_sleeve, lining, mark, plain_hide, pose, sleeve, small_workshop }
-import ./labels
+import ./fixtures {
+  january, lining, mark, plain_hide, pose, purposes, sleeve, small_workshop, with_two_laid,
+}
 import ./leather { Shade }
 import ./pattern { Part, Piece, Pose, Style }
 import ./plan
 import ./workshop { Refusal, Workshop }
 
-const monday = time.Date.of(2027, 1, 11) else panic("that's a date")
-const tuesday = time.Date.of(2027, 1, 12) else panic("that's a date")
+const monday = january(11)
+const tuesday = january(12)
 const panel = sleeve.parts[0]
-
-// Pieces 1, 2, 4 and 5 are panels on the tan hide, and 3 and 6 are linings on the black one.
-fn two_laid() -> Workshop {
-  var shop = small_workshop()
-  for y in [200, 400] { lay_sleeve(edit shop, y) }
-  shop
-}
 
 // Each piece gets a place of its own.
 fn lay(edit shop: Workshop, part: Part, hide: Int) -> Int {
@@ -24,16 +17,14 @@ fn lay(edit shop: Workshop, part: Part, hide: Int) -> Int {
   shop.lay(Piece { part, hide, pose: pose(125 + 250 * (count % 8), 600 + 130 * (count / 8)) })
 }
 
-fn purpose(shop: Workshop, id: Int) -> Text {
-  labels.purposes(shop, plan.of(shop)).get(id) else "Refused"
-}
+fn purpose(shop: Workshop, id: Int) -> Text { purposes(shop).get(id) else "Refused" }
 
 fn statuses(shop: Workshop) -> List<Text> {
   shop.records.map(record => "{record.serial} {record.status.name}")
 }
 
 test "a hide's bagged pieces are cut, and its spare and refused ones aren't" {
-  var shop = two_laid()
+  var shop = with_two_laid()
   spare = lay(edit shop, panel, 1)
   refused = shop.lay(Piece { part: panel, hide: 1, pose: pose(0, 0) })
   shop.cut_hide(1, monday)
@@ -45,7 +36,7 @@ test "a hide's bagged pieces are cut, and its spare and refused ones aren't" {
 }
 
 test "a bag's own Cut needs it complete, and cuts what remains on that day" {
-  var shop = two_laid()
+  var shop = with_two_laid()
   shop.cut_hide(1, monday)
   shop.lift([6])
   expect shop.finish([plan.of(shop).bags[1]], tuesday) fails Refusal.not_complete
@@ -55,7 +46,7 @@ test "a bag's own Cut needs it complete, and cuts what remains on that day" {
 }
 
 test "a scar on a later hide moves no cut piece, and leaves the other bag alone" {
-  var shop = two_laid()
+  var shop = with_two_laid()
   shop.cut_hide(1, monday)
   records = copy shop.records
   shop.replace_hide(2, plain_hide(shade: :black, marks: [mark(:blemish, 200, 200, 205, 205)]))
@@ -64,7 +55,7 @@ test "a scar on a later hide moves no cut piece, and leaves the other bag alone"
 }
 
 test "a newly laid piece goes to the open bag with the lowest serial that can take it" {
-  var shop = two_laid()
+  var shop = with_two_laid()
   shop.set_quantity(sleeve.id, 3)
   shop.cut_hide(1, monday)
   shop.clear_hide(2)
@@ -75,7 +66,7 @@ test "a newly laid piece goes to the open bag with the lowest serial that can ta
 }
 
 test "an open bag takes only the shade of its cut, visible pieces, if it has any" {
-  var shop = two_laid()
+  var shop = with_two_laid()
   shop.lift([2, 4, 5])
   shop.cut_hide(1, monday)
   shop.cut_hide(2, monday)
@@ -86,7 +77,7 @@ test "an open bag takes only the shade of its cut, visible pieces, if it has any
 }
 
 test "a piece that a new bag no longer wants goes to an open one, ahead of a later piece" {
-  var shop = two_laid()
+  var shop = with_two_laid()
   shop.set_quantity(sleeve.id, 3)
   third = lay(edit shop, lining, 2)
   shop.cut_hide(1, monday)
@@ -106,7 +97,7 @@ fn move(edit shop: Workshop, id: Int, to: Pose) {
 const off_the_hide = pose(2500, 2000)
 
 test "a piece that's refused while its bag is opened goes back to that bag" {
-  var shop = two_laid()
+  var shop = with_two_laid()
   move(edit shop, 6, off_the_hide)
   shop.cut_hide(1, monday)
   shop.lift([3])
@@ -115,7 +106,7 @@ test "a piece that's refused while its bag is opened goes back to that bag" {
 }
 
 test "a piece that's refused while the rest is laid out goes back to its bag" {
-  var shop = two_laid()
+  var shop = with_two_laid()
   shop.cut_hide(1, monday)
   move(edit shop, 6, off_the_hide)
   shop.lift([3])
@@ -127,7 +118,7 @@ test "a piece that's refused while the rest is laid out goes back to its bag" {
 }
 
 test "a spare piece only stands in for one that's refused" {
-  var shop = two_laid()
+  var shop = with_two_laid()
   spare = lay(edit shop, lining, 2)
   shop.cut_hide(1, monday)
   move(edit shop, 3, off_the_hide)
@@ -137,7 +128,7 @@ test "a spare piece only stands in for one that's refused" {
 }
 
 test "but a piece that's standing in is never handed on to another open bag" {
-  var shop = two_laid()
+  var shop = with_two_laid()
   shop.cut_hide(1, monday)
   shop.lift([6])
   move(edit shop, 3, off_the_hide)
@@ -147,10 +138,10 @@ test "but a piece that's standing in is never handed on to another open bag" {
 }
 
 test "pieces go back to their own bags when a shade is chosen and then changed back" {
-  var shop = two_laid()
+  var shop = with_two_laid()
   shop.lift([3])
   shop.cut_hide(2, monday)
-  printed = labels.purposes(shop, plan.of(shop))
+  printed = purposes(shop)
   shop.lift([2])
   for shade in [some(Shade.black), some(:olive), none] {
     shop.keep_as_planned(plan.of(shop))
@@ -165,7 +156,7 @@ fn missing(shop: Workshop) -> List<Text> {
 }
 
 test "a spoiled piece opens its bag again, and takes no other bag's piece" {
-  var shop = two_laid()
+  var shop = with_two_laid()
   shop.finish([plan.of(shop).bags[0]], monday)
   shop.spoil(1, tuesday)
   expect statuses(shop) == ["1 open"] and missing(shop) == ["Panel", ""]
@@ -194,7 +185,7 @@ test "spoiling a bag's last cut, visible piece doesn't swap its laid one for spa
 }
 
 test "a bag that's given up frees its uncut pieces, spoils its cut ones and no longer counts" {
-  var shop = two_laid()
+  var shop = with_two_laid()
   shop.cut_hide(1, monday)
   shop.spoil(1, monday)
   shop.lift([6])
@@ -210,7 +201,7 @@ test "a bag that's given up frees its uncut pieces, spoils its cut ones and no l
 }
 
 test "an open bag and its laid pieces keep their patterns, and other pieces follow the style" {
-  var shop = two_laid()
+  var shop = with_two_laid()
   shop.lift([4, 5])
   shop.cut_hide(1, monday)
   shop.save_style(Style { ..sleeve, parts: [panel, Part { ..lining, length: 150 }] })
@@ -226,7 +217,7 @@ test "an open bag and its laid pieces keep their patterns, and other pieces foll
 }
 
 test "an open bag from an earlier order goes by its serial, and is finished for that order" {
-  var shop = two_laid()
+  var shop = with_two_laid()
   shop.cut_hide(1, monday)
   shop.start_next_order()
   shop.set_quantity(sleeve.id, 1)
@@ -242,7 +233,7 @@ test "an open bag from an earlier order goes by its serial, and is finished for 
 }
 
 test "a new style that takes a removed one's name doesn't take its open bags' names" {
-  var shop = two_laid()
+  var shop = with_two_laid()
   shop.cut_hide(1, monday)
   shop.remove_style(sleeve.id)
   front = Part { ..panel, id: 9 }

@@ -1,8 +1,15 @@
 // Plain hides and patterns, whose answers can be worked out by hand.
+import time
+import ./labels
 import ./leather { Hide, Mark, MarkKind, Shade }
 import ./outline { Mm, Outline, Point }
 import ./pattern { Part, Piece, Pose, Style }
+import ./plan
 import ./workshop { Workshop }
+
+pub fn january(day: Int) -> time.Date { time.Date.of(2027, 1, day) else panic("that's a date") }
+
+pub const today = january(8)
 
 pub fn box(left: Mm, top: Mm, right: Mm, bottom: Mm) -> Outline {
   corners = [(left, top), (right, top), (right, bottom), (left, bottom)]
@@ -47,6 +54,13 @@ pub const sleeve = Style {
   parts: [Part { ..panel, count: 2 }, lining],
 }
 
+pub const wallet = Style {
+  id: 4,
+  name: "Wallet",
+  look: :pouch,
+  parts: [Part { ..panel, id: 7, name: "Front" }, Part { ..panel, id: 8, name: "Back" }],
+}
+
 // It has an order for two sleeves, and a tan hide and a black one, which are numbers 1 and 2.
 pub fn small_workshop() -> Workshop {
   var shop = Workshop()
@@ -64,6 +78,29 @@ pub fn lay_sleeve(edit shop: Workshop, y: Mm) {
   _ = shop.lay(Piece { part: sleeve.parts[0], hide: 1, pose: pose(500, y) })
   _ = shop.lay(Piece { part: lining, hide: 2, pose: pose(200, y) })
 }
+
+// Pieces 1 and 2 are panels on the tan hide, at (200, 200) and (500, 200), and 3 is the lining.
+pub fn with_one_laid() -> Workshop {
+  var shop = small_workshop()
+  lay_sleeve(edit shop, 200)
+  shop
+}
+
+// Pieces 4, 5 and 6 are the second sleeve's, along the row 400.
+pub fn with_two_laid() -> Workshop {
+  var shop = with_one_laid()
+  lay_sleeve(edit shop, 400)
+  shop
+}
+
+pub fn with_one_cut() -> Workshop {
+  var shop = with_one_laid()
+  shop.finish([plan.of(shop).bags[0]], today)
+  shop
+}
+
+// Each accepted piece's bag, or "Spare", by the piece's number.
+pub fn purposes(shop: Workshop) -> Map<Int, Text> { labels.purposes(shop, plan.of(shop)) }
 
 // The page saved this before records had serials of their own, so don't write it afresh. Nine
 // wallets were cut from hide 1, and the tenth from hide 2, which has no source. One more is laid

@@ -1,6 +1,5 @@
 import json
-import time
-import ./fixtures { lay_sleeve, sample_cut, sample_cut_csv, small_workshop }
+import ./fixtures { january, lay_sleeve, sample_cut, sample_cut_csv, small_workshop, today }
 import ./plan
 
 // One sleeve is cut, and `name` is both its panels' source and its customer.
@@ -11,7 +10,7 @@ fn csv_with(name: Str) -> List<List<Text>> {
   shop = json.decode<Workshop>(json.encode(shop).replace(`"Savar lot 1"`, json.quote(name)))
   shop.set_customer(name)
   lay_sleeve(edit shop, 200)
-  shop.finish([plan.of(shop).bags[0]], time.Date.of(2027, 1, 8) else panic("that's a date"))
+  shop.finish([plan.of(shop).bags[0]], today)
   csv.rows(as_csv(entries(shop)), ',')
 }
 
@@ -38,7 +37,7 @@ test "ten bags that an earlier version cut are ten finished bags, with the same 
 
 test "a spoiled piece keeps its row, with the day that it was spoiled" {
   var shop = json.decode<Workshop>(sample_cut)
-  shop.spoil(2, time.Date.of(2027, 1, 9) else panic("that's a date"))
+  shop.spoil(2, january(9))
   rows = csv.rows(as_csv(entries(shop)), ',')
   expect rows.size == 55 and rows[2][8..] == ["2027-01-07", "2027-01-09"]
   expect rows[1..].count(row => row[9] != "") == 1

@@ -1,10 +1,8 @@
+import ./fixtures { box }
+
 type Small = Int where 0 <= it <= 14
 
 fn polygon(corners: [(Mm, Mm)]) -> Outline { Outline(corners.map(((x, y)) => Point { x, y })) }
-
-fn box(left: Mm, top: Mm, right: Mm, bottom: Mm) -> Outline {
-  polygon([(left, top), (right, top), (right, bottom), (left, bottom)])
-}
 
 // Adds up the angles that the edges make at the square's middle, which shares nothing with the
 // code. The middle is nudged to the right, since one that's exactly on an edge counts as past it.

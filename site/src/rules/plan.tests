@@ -1,14 +1,9 @@
 // Whole layouts of two styles in two shades, against a count that's made without the plan.
 import json
-import time
-import ./fixtures { mark, panel, plain_hide, pose, sleeve }
+import ./fixtures { mark, plain_hide, pose, sleeve, today, wallet }
 import ./pattern { Part }
 
-const front = Part { ..panel, id: 7, name: "Front" }
-const back = Part { ..panel, id: 8, name: "Back" }
-const wallet = Style { id: 4, name: "Wallet", look: :pouch, parts: [front, back] }
 const parts: List<Part> = sleeve.parts + wallet.parts
-const today = time.Date.of(2027, 1, 8) else panic("that's a date")
 
 // Hides 1 and 2 are tan, and hide 3 is black. Each has a scar along its last column.
 type HideNumber = Int where 1 <= it <= 3

@@ -3,29 +3,28 @@ import json { Json }
 import time
 import ./bags { Accepted }
 import ./fixtures {
-  lay_sleeve, lining, mark, panel, plain_hide, pose, sleeve, small_workshop, ten_bags,
+  lining, mark, panel, plain_hide, pose, sleeve, ten_bags, today, wallet, with_one_cut,
+  with_two_laid,
 }
 import ./leather { Hide }
 import ./pattern { Part, Piece, Style }
-import ./plan
 import ./record { Cut, Status }
 import ./workshop { Order, Workshop }
 
-const wallet = Style { id: 4, name: "Wallet", look: :pouch, parts: [Part { ..panel, id: 7 }] }
+// The wallet as golden/first_format.json has it.
+const plain_wallet = Style { ..wallet, parts: [Part { ..panel, id: 7 }] }
 
 // A sleeve was cut for the first order, and since then its pattern has changed, its hide has been
 // marked and its lining's hide put away. A wallet is laid for the second.
 fn well_used() -> Workshop {
-  var shop = small_workshop()
-  lay_sleeve(edit shop, 200)
-  shop.finish([plan.of(shop).bags[0]], time.Date.of(2027, 1, 8) else panic("that's a date"))
+  var shop = with_one_cut()
   shop.save_style(Style { ..sleeve, parts: [Part { ..sleeve.parts[0], width: 150 }, lining] })
   shop.replace_hide(1, plain_hide(marks: [mark(:blemish, 200, 200, 205, 205)]))
   shop.remove_hide(2)
   shop.start_next_order()
-  shop.save_style(wallet)
-  shop.set_quantity(wallet.id, 1)
-  _ = shop.lay(Piece { part: wallet.parts[0], hide: 1, pose: pose(900, 600) })
+  shop.save_style(plain_wallet)
+  shop.set_quantity(plain_wallet.id, 1)
+  _ = shop.lay(Piece { part: plain_wallet.parts[0], hide: 1, pose: pose(900, 600) })
   shop
 }
 
@@ -122,7 +121,7 @@ test "a finished bag can't be short of a piece" {
 }
 
 test "a recorded bag can't have a piece too many, or one of another style" {
-  part = each(lining, wallet.parts[0])
+  part = each(lining, plain_wallet.parts[0])
   expect not opens_after(it => it.add_to_the_bag(part))
 }
 
@@ -151,7 +150,7 @@ test "a bag can't have been cut for an order that hasn't begun" {
 
 test "two styles can't have one id" {
   expect not opens_after(it => it.styles[1].id = sleeve.id)
-  expect not opens_after(it => it.styles.push(wallet))
+  expect not opens_after(it => it.styles.push(plain_wallet))
 }
 
 // The page uses the numbers below 1 for "none".
@@ -164,9 +163,8 @@ test "hides and pieces are numbered from 1, and no number comes round again" {
 
 // Two sleeves are open, with their tan panels cut: 1 and 2, and 4 and 5. Hide 2 is black.
 fn opens_while_open(tamper: fn(edit Backup)) -> Bool {
-  var shop = small_workshop()
-  for y in [200, 400] { lay_sleeve(edit shop, y) }
-  shop.cut_hide(1, time.Date.of(2027, 1, 8) else panic("that's a date"))
+  var shop = with_two_laid()
+  shop.cut_hide(1, today)
   opens_changed(shop, 3, tamper)
 }
 

@@ -1,22 +1,17 @@
 // Generated days at the bench. After each step, the rules are checked without the plan's own
 // helpers.
 import json
-import time
 import ../nesting/nesting { Nester }
-import ./fixtures { box, lining, panel, plain_hide, pose, sleeve }
+import ./fixtures { box, lining, panel, plain_hide, pose, purposes, sleeve, today, wallet }
 import ./labels
 import ./leather { Hide, Shade }
 import ./pattern { Part, Piece, Pose, Style }
 import ./plan { Plan, Planned }
 import ./workshop { Workshop }
 
-const front = Part { ..panel, id: 7, name: "Front" }
-const back = Part { ..panel, id: 8, name: "Back" }
-const wallet = Style { id: 4, name: "Wallet", look: :pouch, parts: [front, back] }
 const narrow = Style { ..sleeve, parts: [Part { ..sleeve.parts[0], width: 80 }, lining] }
 const parts: List<Part> = sleeve.parts + wallet.parts + [narrow.parts[0]]
 const far_off = pose(2000, 2000)
-const today = time.Date.of(2027, 1, 8) else panic("that's a date")
 
 // Hides 1 and 2 are tan, and 3 and 4 are black.
 type HideNumber = Int where 1 <= it <= 4
@@ -97,8 +92,6 @@ fn one_of<T: Copy>(items: [T], choice: u8) -> T? {
   if items.is_empty() { none } else { copy items[Int(choice) % items.size] }
 }
 
-fn names(shop: Workshop) -> Map<Int, Text> { labels.purposes(shop, plan.of(shop)) }
-
 fn can_take(planned: Planned, part: Part, hide: Hide) -> Bool {
   pieces = planned.bag.pieces
   if part.is_visible and planned.bag.required is some(shade) and shade != hide.shade {
@@ -130,7 +123,7 @@ test "an open bag that has its shade from another bag's old piece takes a new on
 
   // Wallet 1 is the open bag. Piece 3 is a tan Back, and piece 5 a tan Front.
   take_step(edit shop, :lay(2, 2))
-  expect names(shop)[3] == "Wallet 1" and names(shop)[5] == "Wallet 1"
+  expect purposes(shop)[3] == "Wallet 1" and purposes(shop)[5] == "Wallet 1"
 }
 
 // The page does this before each change.
@@ -182,7 +175,7 @@ fn cut_pieces(shop: Workshop) -> List<(Int, Piece, Int)> {
 
 fn check_sheets(shop: Workshop, step: Step, printed: Map<Int, Text>) {
   if step is :cut_hide(_) | :cut_bag(_) | :spoil(_) {
-    now = names(shop)
+    now = purposes(shop)
     expect printed.all((id, name) => shop.is_cut(id) or name == "Spare" or now[id] == name)
   }
 }
@@ -195,7 +188,7 @@ test "whatever the day's work, cut pieces stay put and the sheets stay true" (
   set_time_limit(5m)
   var shop = begun(laid)
   for step in [Step.cut_hide(first_cut)] + steps[..] {
-    (printed, cut) = (names(shop), cut_pieces(shop))
+    (printed, cut) = (purposes(shop), cut_pieces(shop))
     take_step(edit shop, step)
     check_sheets(shop, step, printed)
 
@@ -245,7 +238,7 @@ test "whenever shades are chosen, bags are made in them, and spoiling leaves the
   shop.cut_hide(first_cut, today)
   for (is_sleeve, choice, piece, other) in rounds {
     for step in [Step.shade(is_sleeve, choice), :spoil(piece), other] {
-      (printed, pieces) = (names(shop), copy shop.pieces)
+      (printed, pieces) = (purposes(shop), copy shop.pieces)
       take_step(edit shop, step)
       if step is :shade(for_sleeves, it) {
         asked[(shop.order.number, if for_sleeves { sleeve.id } else { wallet.id })] = it.shade

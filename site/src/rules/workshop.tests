@@ -1,23 +1,10 @@
 import ./fixtures {
-  box, lay_sleeve, lining, mark, plain_hide, pose, sleeve, small_workshop, ten_bags,
+  box, lay_sleeve, lining, mark, plain_hide, pose, sleeve, ten_bags, today, with_one_cut,
+  with_one_laid,
 }
 import ./pattern { Part }
 
-const today = time.Date.of(2027, 1, 8) else panic("that's a date")
-
 fn complete_bags(shop: Workshop) -> Int { plan.of(shop).bags.count(it => it.bag.is_complete()) }
-
-fn with_one_laid() -> Workshop {
-  var shop = small_workshop()
-  lay_sleeve(edit shop, 200)
-  shop
-}
-
-fn with_one_cut() -> Workshop {
-  var shop = with_one_laid()
-  shop.finish([plan.of(shop).bags[0]], today)
-  shop
-}
 
 test "a scar that's marked under a piece takes it out of its bag" {
   var shop = with_one_laid()
