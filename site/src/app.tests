@@ -1,4 +1,5 @@
 import test_tabs { css, open_tab, wait }
+import ./driving { tally }
 
 with test_tabs
 
@@ -15,7 +16,7 @@ test "a first visit shows the sample's hides, and each can be put on the table" 
 test "the sample shows each state of a piece, and can be finished" {
   set_time_limit(120s)
   tab = open_tab("/")
-  expect tab.texts(css(".tally")) == ["1 cut · 1 complete · 8 to go"]
+  expect tally(tab) == "1 cut · 1 complete · 8 to go"
   expect tab.texts(css(".bag small"))
     == ["Complete, from H-01", "Missing Body ×1, Base ×1, Handle ×2, Inner pocket ×1"]
 
@@ -24,7 +25,7 @@ test "the sample shows each state of a piece, and can be finished" {
   expect tab.texts(css(".checks .failed")) == ["A blemish would show"]
   tab.click("Lay out the rest")
   wait(1s)
-  expect tab.texts(css(".tally")) == ["1 cut · 9 complete · 0 to go"]
+  expect tally(tab) == "1 cut · 9 complete · 0 to go"
   expect tab.has_text(css(".strip"), "Click a pattern to lay it")
 }
 

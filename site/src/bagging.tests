@@ -1,5 +1,5 @@
-import test_tabs { BrowserTab, css, open_tab, wait }
-import ./driving { open_with, save_from_another_tab, saved }
+import test_tabs { css, open_tab, wait }
+import ./driving { cut_bag, lay_out_the_rest, open_with, save_from_another_tab, saved, tally }
 import ./rules/fixtures {
   box, lay_sleeve, plain_hide, pose, sleeve, small_workshop, with_one_laid, with_two_laid,
 }
@@ -7,8 +7,6 @@ import ./rules/leather { Hide }
 import ./rules/pattern { Piece }
 
 with test_tabs
-
-fn tally(tab: BrowserTab) -> List<Text> { tab.texts(css(".tally")) }
 
 test "the panel says what's missing, until the bag is complete" {
   tab = open_with(small_workshop())
@@ -20,7 +18,7 @@ test "the panel says what's missing, until the bag is complete" {
   tab.click("Hide H-02")
   tab.click("Lay Lining of Sleeve")
   expect tab.texts(css(".bag small")) == ["Complete, from H-01, H-02"]
-  expect tally(tab) == ["0 cut · 1 complete · 1 to go"] and tab.has_text(css(".bag"), "Tan")
+  expect tally(tab) == "0 cut · 1 complete · 1 to go" and tab.has_text(css(".bag"), "Tan")
 }
 
 test "each piece is labelled with its bag, and the labels follow a cut" {
@@ -28,8 +26,7 @@ test "each piece is labelled with its bag, and the labels follow a cut" {
   _ = shop.lay(Piece { part: sleeve.parts[0], hide: 1, pose: pose(900, 600) })
   tab = open_with(shop)
   expect tab.texts(css(".piece .note")) == ["Sleeve 1", "Sleeve 1", "Sleeve 2"]
-  tab.click("Cut Sleeve 1")
-  tab.click("Record as cut")
+  cut_bag(tab, "Sleeve 1")
   expect tab.texts(css(".piece .note")) == ["Sleeve 2"] and tab.texts(css(".bag b")) == ["Bag 2"]
 }
 
@@ -62,11 +59,10 @@ test "cutting a bag fixes its pieces, once the cutter confirms" {
   tab = open_with(with_one_laid())
   tab.click("Cut Sleeve 1")
   tab.click("Cancel")
-  expect tally(tab) == ["0 cut · 1 complete · 1 to go"]
-  tab.click("Cut Sleeve 1")
-  tab.click("Record as cut")
+  expect tally(tab) == "0 cut · 1 complete · 1 to go"
+  cut_bag(tab, "Sleeve 1")
   expect tab.is_visible("Recorded as B-0002.") and tab.is_visible("1 of 2 cut")
-  expect tally(tab) == ["1 cut · 0 complete · 1 to go"]
+  expect tally(tab) == "1 cut · 0 complete · 1 to go"
   expect tab.texts(css(".gap")) == ["B-0002", "B-0002"] and tab.count(css(".piece")) == 0
   expect tab.is_disabled("Clear hide")
 }
@@ -84,13 +80,12 @@ test "two tabs can't cut the same bag" {
 
 test "the rest of an order is laid out and cut" {
   tab = open_with(with_one_laid())
-  tab.click("Lay out the rest")
-  wait(1s)
+  lay_out_the_rest(tab)
   expect tab.is_visible("Laid 3 pieces. Every bag is complete.")
   tab.click("Cut 2 bags")
   tab.click("Record as cut")
   expect tab.is_visible("Recorded as B-0002 to B-0003.")
-  expect tally(tab) == ["2 cut · 0 complete · 0 to go"]
+  expect tally(tab) == "2 cut · 0 complete · 0 to go"
 }
 
 test "the page says how many bags it found no room for" {
@@ -99,10 +94,9 @@ test "the page says how many bags it found no room for" {
   shop.replace_hide(1, Hide { ..plain_hide(), outline: box(0, 0, 900, 130) })
   shop.set_quantity(sleeve.id, 3)
   tab = open_with(shop)
-  tab.click("Lay out the rest")
-  wait(1s)
+  lay_out_the_rest(tab)
   expect tab.is_visible("No room was found for 2 bags. Add a hide, or move some pieces.")
-  expect tally(tab) == ["0 cut · 1 complete · 2 to go"]
+  expect tally(tab) == "0 cut · 1 complete · 2 to go"
 }
 
 test "clearing a hide leaves the other hides' pieces" {
@@ -137,8 +131,7 @@ test "cutting the second bag doesn't rename the first" {
   lay_sleeve(edit shop, 400)
   lay_sleeve(edit shop, 600)
   tab = open_with(shop)
-  tab.click("Cut Sleeve 2")
-  tab.click("Record as cut")
+  cut_bag(tab, "Sleeve 2")
   expect tab.texts(css(".bag b")) == ["Bag 1", "Bag 3"]
   expect tab.texts(css(".piece .note")) == ["Sleeve 1", "Sleeve 1", "Sleeve 3", "Sleeve 3"]
 }

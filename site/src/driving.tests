@@ -2,6 +2,7 @@
 import csv
 import json
 import test_tabs { BrowserTab, css, open_blank_tab, open_tab, wait }
+import ./rules/fixtures { with_one_laid }
 import ./rules/workshop { Workshop }
 
 // The browser has shown the sample first, as any has, so B-0001 is taken.
@@ -61,10 +62,23 @@ pub fn stroke(tab: BrowserTab, places: [(Int, Int)]) {
   tab.pointer_up()
 }
 
+// They're well inside the tracing table.
+pub const four_corners: List<(Int, Int)> = [(500, 400), (2500, 400), (2500, 1800), (500, 1800)]
+
+pub fn click_corners(tab: BrowserTab, corners: [(Int, Int)]) {
+  for corner in corners { stroke(tab, [corner]) }
+}
+
+// How many corners the line that's being drawn has.
+pub fn corners_shown(tab: BrowserTab) -> Int {
+  if tab.count(css(".trace")) == 0 { return 0 }
+  (tab.attribute(css(".trace polyline"), "points") else "").words().list().size
+}
+
 // Traces an outline by taps, with its ring just where `target` will be once it's closed.
 pub fn close_by_a_tap_under(tab: BrowserTab, target: Str) {
   others: List<(Int, Int)> = [(2500, 1800), (2500, 400), (500, 400)]
-  for corner in others { stroke(tab, [corner]) }
+  click_corners(tab, others)
   tab.click("Close the outline")
   (it, table) = (tab.bounding_box(target), tab.bounding_box(css(".table-edge")))
   tab.click("Back to tracing")
@@ -96,6 +110,10 @@ pub fn choose_shade(tab: BrowserTab, style: Str, shade: Str) {
   tab.type("Shade of {style}", shade)
 }
 
+pub fn lay_on(tab: BrowserTab, tag: Str, part: Str, style: Str) {
+  click_all(tab, ["Layout", "Hide {tag}", "Lay {part} of {style}"])
+}
+
 pub fn lay_out_the_rest(tab: BrowserTab) {
   click_all(tab, ["Layout", "Lay out the rest"])
   wait(1s)
@@ -112,6 +130,24 @@ pub fn cut_hide(tab: BrowserTab, tag: Str) {
   click_all(tab, ["Layout", "Hide {tag}", "Cut this hide", "Record as cut"])
 }
 
+pub fn cut_bag(tab: BrowserTab, name: Str) {
+  click_all(tab, ["Layout", "Cut {name}", "Record as cut"])
+}
+
+// The sleeve is cut on the page, as B-0002, so Undo can take it back.
+pub fn open_and_cut_a_sleeve() -> BrowserTab {
+  tab = open_with(with_one_laid())
+  cut_bag(tab, "Sleeve 1")
+  tab
+}
+
+// `gap` is the label of the gap that the piece left in this hide.
+pub fn spoil(tab: BrowserTab, tag: Str, gap: Str) {
+  click_all(tab, ["Layout", "Hide {tag}"])
+  tab.focus(gap)
+  click_all(tab, ["Spoiled", "Record as spoiled"])
+}
+
 pub fn tally(tab: BrowserTab) -> Text { tab.texts(css(".tally")).join("") }
 
 // The cells of a hide's printed list.
@@ -121,6 +157,13 @@ pub fn printed_list(tab: BrowserTab, tag: Str) -> List<Text> {
   cells = tab.texts(css(".piece-list td"))
   tab.set_printing(false)
   cells
+}
+
+// Each row of the sample's printed lists, as in "H-02 Body: Padma tote 2".
+pub fn printed_rows(tab: BrowserTab) -> List<Text> {
+  ["H-01", "H-02", "H-03", "H-04"].flat_map(tag => {
+    printed_list(tab, tag).chunks(3).map(row => "{tag} {row[1]}: {row[2]}")
+  })
 }
 
 // The CSV's rows, without its headings.

@@ -1,8 +1,8 @@
 // While bags are open, pieces stay in their bags and bags stay in their shades.
 import test_tabs { BrowserTab, open_tab }
 import ./driving {
-  choose_shade, click_all, cut_hide, lay_out_the_rest, open_bags, open_laid_out, open_with, order,
-  printed_list, saved, stroke, tally,
+  choose_shade, click_all, cut_hide, lay_on, lay_out_the_rest, open_bags, open_laid_out, open_with,
+  order, printed_list, printed_rows, saved, spoil, stroke, tally,
 }
 import ./rules/fixtures { plain_hide, wallet }
 import ./rules/leather { Hide, Shade }
@@ -10,13 +10,6 @@ import ./rules/tracing { Animal }
 import ./sample/sample
 
 with test_tabs
-
-// Each row of the sample's printed lists, as in "H-02 Body: Padma tote 2".
-fn printed(tab: BrowserTab) -> List<Text> {
-  ["H-01", "H-02", "H-03", "H-04"].flat_map(tag => {
-    printed_list(tab, tag).chunks(3).map(row => "{tag} {row[1]}: {row[2]}")
-  })
-}
 
 // The numbers of a hide's uncut pieces that its printed list gives as this part of this bag.
 fn pieces_of(tab: BrowserTab, hide: Int, part: Str, bag: Str) -> List<Int> {
@@ -50,10 +43,10 @@ fn laid_out_after_a_cut() -> BrowserTab {
 test "an open bag takes no piece that was laid out after the cut, even one that's been refused" {
   set_time_limit(5m)
   tab = laid_out_after_a_cut()
-  sheets = printed(tab).filter(row => row != second_body)
+  sheets = printed_rows(tab).filter(row => row != second_body)
   take_off(tab, 2, "Body", "Padma tote 2")
   expect open_bags(tab) == [short_of_a_body] and tally(tab) == "2 cut · 7 complete · 1 to go"
-  expect printed(tab) == sheets
+  expect printed_rows(tab) == sheets
 
   before = saved(tab)
   bodies = pieces_of(tab, 2, "Body", "Padma tote 3").sorted_by(id => before.pieces[id].pose.at.y)
@@ -61,21 +54,21 @@ test "an open bag takes no piece that was laid out after the cut, even one that'
   for _ in 0..10 { tab.press("down") }
   expect bodies.size == 2 and bodies.all(id => tab.is_visible("Body, piece {id}, refused"))
   for _ in 0..10 { tab.press("up") }
-  expect printed(tab) == sheets
+  expect printed_rows(tab) == sheets
 
   lay_out_the_rest(tab)
   expect tab.is_visible("Laid 1 piece. Every bag is complete.")
-  expect printed(tab).filter(row => not row.ends_with("Body: Padma tote 2")) == sheets
+  expect printed_rows(tab).filter(row => not row.ends_with("Body: Padma tote 2")) == sheets
 }
 
 test "nor does it when a blemish refuses its own" {
   set_time_limit(5m)
   tab = laid_out_after_a_cut()
-  sheets = printed(tab).map(row => row.replace(second_body, "H-02 Body: Refused"))
+  sheets = printed_rows(tab).map(row => row.replace(second_body, "H-02 Body: Refused"))
   at = saved(tab).pieces[pieces_of(tab, 2, "Body", "Padma tote 2")[0]].pose.at
   click_all(tab, ["Hides", "Blemish"])
   stroke(tab, [(at.x, at.y)])
-  expect open_bags(tab) == [short_of_a_body] and printed(tab) == sheets
+  expect open_bags(tab) == [short_of_a_body] and printed_rows(tab) == sheets
 }
 
 test "an open bag takes no piece that was laid by hand, until it's taken off and laid again" {
@@ -96,16 +89,6 @@ test "an open bag takes no piece that was laid by hand, until it's taken off and
   expect printed_list(tab, "H-04") == ["1", "Card slip", "Teesta pouch 2"]
 }
 
-fn lay_on(tab: BrowserTab, hide: Int, part: Str, style: Str) {
-  click_all(tab, ["Layout", "Hide H-0{hide}", "Lay {part} of {style}"])
-}
-
-fn spoil(tab: BrowserTab, gap: Str) {
-  click_all(tab, ["Layout", "Hide H-01"])
-  tab.focus("{gap}, cut for B-0002")
-  click_all(tab, ["Spoiled", "Record as spoiled"])
-}
-
 test "a bag that has gone over to its ordered shade stays in it when a refused piece is moved" {
   set_time_limit(5m)
   tab = open_tab("/")
@@ -113,20 +96,20 @@ test "a bag that has gone over to its ordered shade stays in it when a refused p
     order(tab, style, quantity)
   }
 
-  for (hide, part) in [(1, "Side"), (2, "Side"), (4, "Card slip")] {
-    lay_on(tab, hide, part, "Teesta pouch")
+  for (tag, part) in [("H-01", "Side"), ("H-02", "Side"), ("H-04", "Card slip")] {
+    lay_on(tab, tag, part, "Teesta pouch")
   }
 
   cut_hide(tab, "H-01")
   choose_shade(tab, "Teesta pouch", "Honey")
-  spoil(tab, "Side, piece 13")
+  spoil(tab, "H-01", "Side, piece 13, cut for B-0002")
   expect open_bags(tab)[0].starts_with("Bag 2 · B-0002 · Cognac")
   tab.click("Hide H-02")
   tab.focus("Side, piece 14, accepted")
   for _ in 0..30 { tab.press("left") }
   expect open_bags(tab)[0].starts_with("Bag 2 · B-0002 · Honey")
 
-  for part in ["Side", "Side", "Wrist loop"] { lay_on(tab, 3, part, "Teesta pouch") }
+  for part in ["Side", "Side", "Wrist loop"] { lay_on(tab, "H-03", part, "Teesta pouch") }
   complete = "Bag 2 · B-0002 · Honey Cut: nothing Laid: Card slip ×1, Side ×2, Wrist loop ×1 Complete, from H-03, H-04"
   expect open_bags(tab) == [complete]
   tab.click("Hide H-02")
@@ -152,16 +135,16 @@ fn three_wallets() -> BrowserTab {
 test "a tan bag stays tan when the tan piece that it's missing is laid" {
   set_time_limit(5m)
   tab = three_wallets()
-  for hide in [1, 3, 2] { lay_on(tab, hide, "Back", "Wallet") }
+  for tag in ["H-01", "H-03", "H-02"] { lay_on(tab, tag, "Back", "Wallet") }
   cut_hide(tab, "H-01")
-  spoil(tab, "Back, piece 1")
+  spoil(tab, "H-01", "Back, piece 1, cut for B-0002")
   order(tab, "Wallet", 2)
   expect open_bags(tab) == ["Bag 1 · B-0002 · Tan Cut: nothing Laid: Back ×1 Missing Front ×1"]
 
-  lay_on(tab, 4, "Back", "Wallet")
-  lay_on(tab, 2, "Front", "Wallet")
+  lay_on(tab, "H-04", "Back", "Wallet")
+  lay_on(tab, "H-02", "Front", "Wallet")
   expect open_bags(tab)
     == ["Bag 1 · B-0002 · Tan Cut: nothing Laid: Back ×1, Front ×1 Complete, from H-02"]
-  expect printed(tab)
+  expect printed_rows(tab)
     == ["H-02 Back: Wallet 1", "H-02 Front: Wallet 1", "H-03 Back: Wallet 2", "H-04 Back: Spare"]
 }

@@ -1,5 +1,5 @@
 import test_tabs { BrowserTab, css, open_tab }
-import ./driving { open_with, point, saved }
+import ./driving { open_and_cut_a_sleeve, open_with, point, saved }
 import ./rules/fixtures { box, pose, small_workshop, with_one_laid }
 import ./rules/leather { MarkKind }
 
@@ -29,9 +29,7 @@ test "Escape puts a dragged piece back, and letting go then changes nothing" {
 }
 
 test "Undo takes back a cut, and Redo records it again" {
-  tab = open_with(with_one_laid())
-  tab.click("Cut Sleeve 1")
-  tab.click("Record as cut")
+  tab = open_and_cut_a_sleeve()
   tab.click("Undo")
   expect tab.has_text(css("dialog"), "Take 1 cut bag off the record?")
   tab.click("Take off the record")

@@ -1,5 +1,5 @@
 import test_tabs { becomes_true, css }
-import ./driving { open_with }
+import ./driving { open_with, tally }
 import ./sample/hides
 import ./sample/sample
 
@@ -22,5 +22,5 @@ test "sixty bags are laid out on twenty hides, and cut" {
   tab.click("Undo")
   tab.click("Cut 60 bags")
   tab.click("Record as cut")
-  expect tab.texts(css(".tally")) == ["60 cut · 0 complete · 0 to go"]
+  expect tally(tab) == "60 cut · 0 complete · 0 to go"
 }

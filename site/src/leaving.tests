@@ -1,7 +1,8 @@
 // Work that isn't saved yet, and the ways of leaving it.
 import test_tabs { BrowserTab, css, open_tab }
 import ./driving {
-  add_to_stock, click_all, cut_hide, open_with, save_from_another_tab, saved, source_field, stroke,
+  add_to_stock, click_all, click_corners, corners_shown, cut_hide, four_corners, open_with,
+  save_from_another_tab, saved, source_field, stroke,
 }
 import ./rules/fixtures { january, one_hide_cut, small_workshop, with_one_laid }
 import ./sample/sample
@@ -66,21 +67,10 @@ test "no way out of a tracing but Cancel drops it unasked" {
   expect tab.count(css(".trace")) == 0
 }
 
-const corners: List<(Int, Int)> = [(500, 400), (2500, 400), (2500, 1800), (500, 1800)]
-
-fn click_corners(tab: BrowserTab, count: Int) {
-  for corner in corners[..count] { stroke(tab, [corner]) }
-}
-
-fn corners_shown(tab: BrowserTab) -> Int {
-  if tab.count(css(".trace")) == 0 { return 0 }
-  (tab.attribute(css(".trace polyline"), "points") else "").words().list().size
-}
-
 test "a typical hide asks before it takes a tracing's place, and backing out keeps that" {
   tab = open_tab("/")
   click_all(tab, ["Hides", "Trace a hide"])
-  click_corners(tab, 4)
+  click_corners(tab, four_corners)
   tab.click("Cow")
   expect tab.has_text(css("dialog"), "Throw away this tracing?")
   tab.click("Keep working")
@@ -98,7 +88,7 @@ test "a typical hide asks before it takes a tracing's place, and backing out kee
 test "a tracing stays when it's refused because its hide was cut in another tab" {
   (tab, other) = (open_tab("/"), open_tab("/"))
   click_all(tab, ["Hides", "Trace again"])
-  click_corners(tab, 3)
+  click_corners(tab, four_corners[..3])
   cut_hide(other, "H-01")
   click_all(tab, ["Close the outline", "Keep the marks"])
   expect tab.is_visible("A bag traces back to this hide, so its record has to stay.")
@@ -111,7 +101,7 @@ test "a tracing stays with its own hide when Undo brings another back" {
   flaws = tab.count(css("#table .flaw"))
   tab.click("Undo")
   expect flaws > 0 and tab.count(css("#table .flaw")) == flaws
-  click_corners(tab, 3)
+  click_corners(tab, four_corners[..3])
   click_all(tab, ["Close the outline", "Keep the marks"])
   (before, after) = (sample.first_visit.hides, saved(tab).hides)
   expect after.size == 4 and after[1] == before[1] and tab.is_visible("About H-02")
@@ -140,7 +130,7 @@ test "whichever button is pressed, the tracing stays unless the cutter agrees to
   set_time_limit(5m)
   tab = open_with(small_workshop())
   click_all(tab, ["Hides", each("Trace a hide", "Trace again")])
-  click_corners(tab, 4)
+  click_corners(tab, four_corners)
   on_the_page = buttons(tab)
   tab.click("Workshop")
   all = buttons(tab)
@@ -175,7 +165,7 @@ test "whatever happens to the stock, an outline goes to its own hide, or else it
   tab.click("Hides")
   if is_clicked { tab.click("Hide H-02") }
   tab.click("Trace again")
-  click_corners(tab, 3)
+  click_corners(tab, four_corners[..3])
   match meanwhile {
     :an_earlier_hide_comes_back => latest = whole
     :it_goes_and_comes_back => {

@@ -1,5 +1,5 @@
 import test_tabs { BrowserTab, css }
-import ./driving { is_near, open_with, saved, stroke }
+import ./driving { click_corners, cut_bag, is_near, open_with, saved, stroke }
 import ./rules/fixtures { with_one_laid }
 import ./rules/leather { Mark }
 
@@ -58,7 +58,7 @@ test "a zone is drawn with one drag, or by clicking its corners" {
 test "a half-drawn zone doesn't survive Escape, another tool or another hide" {
   tab = open_hides()
   tab.click("Grade B")
-  for corner in [(300, 600), (900, 600), (900, 900)] { stroke(tab, [corner]) }
+  click_corners(tab, [(300, 600), (900, 600), (900, 900)])
   expect tab.is_visible("Close the zone")
   match each(0, 1, 2) {
     0 => tab.press("escape")
@@ -102,9 +102,7 @@ test "a hide's details are saved for that hide alone" {
 
 test "a hide that's been cut from keeps its record, and is put away and not removed" {
   tab = open_hides()
-  tab.click("Layout")
-  tab.click("Cut Sleeve 1")
-  tab.click("Record as cut")
+  cut_bag(tab, "Sleeve 1")
   tab.click("Hides")
   expect tab.is_disabled("Source") and tab.is_disabled("Olive")
   tab.click("Put away")

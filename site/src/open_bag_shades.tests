@@ -2,7 +2,7 @@
 import test_tabs { BrowserTab, css }
 import ./driving {
   choose_shade, click_all, cut_hide, lay_out_the_rest, open_bags, open_with, printed_list,
-  save_from_another_tab, saved,
+  save_from_another_tab, saved, spoil,
 }
 import ./rules/fixtures { plain_hide, pose, sleeve, small_workshop }
 import ./rules/pattern { Piece }
@@ -22,12 +22,7 @@ fn one_sleeve() -> BrowserTab {
   open_with(shop)
 }
 
-fn spoil_the_first_panel(tab: BrowserTab) {
-  click_all(tab, ["Layout", "Hide H-01"])
-  tab.focus("Panel, piece 1, cut for B-0002")
-  click_all(tab, ["Spoiled", "Record as spoiled"])
-}
-
+const first_panel = "Panel, piece 1, cut for B-0002"
 const bag = "Bag 1 · B-0002 ·"
 const begun_in_tan = "{bag} Tan Ordered in Black, but begun in Tan"
 
@@ -79,7 +74,7 @@ fn spoiled_in_tan() -> BrowserTab {
   tab = one_sleeve()
   cut_hide(tab, "H-01")
   choose_shade(tab, "Sleeve", "Black")
-  spoil_the_first_panel(tab)
+  spoil(tab, "H-01", first_panel)
   tab
 }
 
@@ -121,7 +116,7 @@ test "if the bag then takes spare pieces of the ordered shade, each of their hid
   }
 
   save_from_another_tab(tab, shop)
-  spoil_the_first_panel(tab)
+  spoil(tab, "H-01", first_panel)
   expect tab.is_visible("B-0002 takes 2 spare pieces, so print H-02, H-04 again.")
 }
 
@@ -129,7 +124,7 @@ test "a shade that's chosen after the spoiling holds at once" {
   set_time_limit(120s)
   tab = one_sleeve()
   cut_hide(tab, "H-01")
-  spoil_the_first_panel(tab)
+  spoil(tab, "H-01", first_panel)
   choose_shade(tab, "Sleeve", "Black")
   expect printed_list(tab, "H-03") == ["1", "Panel", "Spare"]
 }

@@ -2,13 +2,13 @@
 import test_tabs { BrowserTab, css, open_tab, wait }
 import ./driving {
   add_to_stock, click_all, csv_rows, cut_hide, lay_out_the_rest, open_bags, open_laid_out,
-  open_with, printed_list, saved,
+  open_with, printed_list, saved, tally,
 }
 import ./rules/fixtures { with_two_laid }
 
 with test_tabs
 
-fn on_record(tab: BrowserTab) -> List<Text> {
+fn saved_bags(tab: BrowserTab) -> List<Text> {
   saved(tab).records.map(it => "{it.serial} {it.style.name} {it.number} {it.status.name}")
 }
 
@@ -24,13 +24,13 @@ test "cutting H-01 finishes one bag and opens five, and the other sheets stay tr
   expect tab.has_text(css("dialog"), "16 pieces will be fixed in place")
   expect tab.has_text(css("dialog"), "1 refused or spare piece stays uncut.")
   tab.click("Cancel")
-  expect on_record(tab).size == 1
+  expect saved_bags(tab).size == 1
 
   cut_hide(tab, "H-01")
   expect tab.is_visible("Recorded 16 pieces, for B-0002 to B-0007.")
   expect tab.count(css(".gap")) == 16 and tab.is_disabled("Cut this hide")
   expect printed_list(tab, "H-01") == ["1", "Flap", "Refused"]
-  expect on_record(tab)[1..] == [
+  expect saved_bags(tab)[1..] == [
     "2 Padma tote 1 finished",
     "3 Padma tote 2 open",
     "4 Padma tote 3 open",
@@ -38,7 +38,7 @@ test "cutting H-01 finishes one bag and opens five, and the other sheets stay tr
     "6 Meghna satchel 2 open",
     "7 Teesta pouch 2 open",
   ]
-  expect tab.texts(css(".tally")) == ["2 cut · 8 complete · 0 to go"]
+  expect tally(tab) == "2 cut · 8 complete · 0 to go"
   expect open_bags(tab).last()
     == "Bag 2 · B-0007 · Cognac Cut: Side ×2 Laid: Wrist loop ×1, Card slip ×1 Complete, from H-01, H-02, H-03"
   expect ["H-02", "H-03"].map(tag => printed_list(tab, tag)) == sheets
@@ -56,13 +56,13 @@ test "the other hides are cut on the next day, and each piece has its own date" 
   cut_hide(tab, "H-02")
   expect saved(tab).records.filter(it => it.status is :finished).map(it => it.serial)
     == [1, 2, 3, 4, 5, 8]
-  expect on_record(tab).last() == "8 Teesta pouch 3 finished"
+  expect saved_bags(tab).last() == "8 Teesta pouch 3 finished"
   expect tab.texts(css(".bag:has(.serial) small", text: "Laid: Divider ×1")).size == 1
   expect tab.texts(css(".serial")) == ["B-0006", "B-0007"] and tab.is_visible("Laid: Card slip ×1")
 
   cut_hide(tab, "H-03")
-  expect on_record(tab)[8..] == ["9 Padma tote 4 finished", "10 Meghna satchel 3 finished"]
-  expect tab.texts(css(".tally")) == ["10 cut · 0 complete · 0 to go"]
+  expect saved_bags(tab)[8..] == ["9 Padma tote 4 finished", "10 Meghna satchel 3 finished"]
+  expect tally(tab) == "10 cut · 0 complete · 0 to go"
   rows = csv_rows(tab)
   expect rows.size == 54
   expect rows.filter(row => row[0] == "B-0003").map(row => "{row[3]} {row[8]}")
@@ -74,9 +74,9 @@ test "cutting H-02 first renames no bag, and newly laid pieces go to its open ba
   tab = open_laid_out()
   sheet = printed_list(tab, "H-01")
   cut_hide(tab, "H-02")
-  expect on_record(tab)[1..3] == ["2 Padma tote 2 open", "3 Padma tote 3 open"]
+  expect saved_bags(tab)[1..3] == ["2 Padma tote 2 open", "3 Padma tote 3 open"]
   expect printed_list(tab, "H-01") == sheet and sheet.count(cell => cell == "Padma tote 1") == 6
-  expect not on_record(tab).any(it => it.contains("Padma tote 1"))
+  expect not saved_bags(tab).any(it => it.contains("Padma tote 1"))
 
   click_all(tab, ["Clear hide", "Hide H-03", "Clear hide", "Lay Body of Padma tote"])
   expect last_laid_for(tab) == "Padma tote 1"
@@ -164,7 +164,7 @@ test "Undo asks before it takes back a piece, even if its bag stays on record" {
   tab.click("Cancel")
   expect saved(tab).cut_for.size == 6
   click_all(tab, ["Undo", "Take off the record"])
-  expect on_record(tab) == ["2 Sleeve 1 open", "3 Sleeve 2 open"]
+  expect saved_bags(tab) == ["2 Sleeve 1 open", "3 Sleeve 2 open"]
 }
 
 test "two tabs can't cut the same hide" {

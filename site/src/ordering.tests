@@ -1,5 +1,5 @@
-import test_tabs { BrowserTab, css, open_tab, role, wait }
-import ./driving { open_with, saved }
+import test_tabs { BrowserTab, css, open_tab, role }
+import ./driving { cut_bag, lay_out_the_rest, open_and_cut_a_sleeve, open_with, saved, tally }
 import ./rules/fixtures { with_one_laid }
 
 with test_tabs
@@ -21,9 +21,7 @@ test "the totals follow the quantity, and leave out what's been cut" {
   // A sleeve is three pieces of 220 by 120 mm, which is 0.8525 square feet.
   expect tab.texts(css(".stats dd")) == ["10", "10", "8.5 sq ft"]
   expect tab.is_visible("3 pieces, 0.9 sq ft")
-  tab.click("Layout")
-  tab.click("Cut Sleeve 1")
-  tab.click("Record as cut")
+  cut_bag(tab, "Sleeve 1")
   tab.click("Order")
   expect tab.texts(css(".stats dd")) == ["10", "9", "7.7 sq ft"]
 }
@@ -58,9 +56,7 @@ test "a new style is typed in, ordered and laid out" {
   ]
 
   tab.type("Bags of Belt bag", "1")
-  tab.click("Layout")
-  tab.click("Lay out the rest")
-  wait(1s)
+  lay_out_the_rest(tab)
   expect tab.is_visible("Laid 6 pieces. Every bag is complete.")
 }
 
@@ -132,26 +128,19 @@ test "removing a style takes its pieces off the hides" {
   expect tab.count(css(".style-sheet")) == 0 and saved(tab).pieces.is_empty()
 }
 
-fn with_one_cut() -> BrowserTab {
-  tab = open_order()
-  tab.click("Layout")
-  tab.click("Cut Sleeve 1")
-  tab.click("Record as cut")
-  tab.click("Order")
-  tab
-}
-
 test "the last order's bags don't count toward the next" {
-  tab = with_one_cut()
+  tab = open_and_cut_a_sleeve()
+  tab.click("Order")
   tab.click("Start the next order")
   tab.click("Start it")
   tab.type("Bags of Sleeve", "1")
   tab.click("Layout")
-  expect tab.texts(css(".tally")) == ["0 cut · 0 complete · 1 to go"]
+  expect tally(tab) == "0 cut · 0 complete · 1 to go"
 }
 
 test "a new style doesn't inherit the bags of one that was removed" {
-  tab = with_one_cut()
+  tab = open_and_cut_a_sleeve()
+  tab.click("Order")
   tab.click("Remove Sleeve")
   tab.click(css("dialog button", text: "Remove"))
 
@@ -188,10 +177,8 @@ test "a piece keeps its own pattern, though two tabs gave two patterns one id" {
   expect saved(first).styles.map(style => style.parts.map(part => part.id)) == [[1, 2], [2]]
 
   first.type("Bags of Wallet", "1")
-  first.click("Layout")
-  first.click("Lay out the rest")
-  wait(1s)
-  expect first.texts(css(".tally")) == ["0 cut · 3 complete · 0 to go"]
+  lay_out_the_rest(first)
+  expect tally(first) == "0 cut · 3 complete · 0 to go"
 
   first.click("Order")
   first.click("Edit Sleeve")

@@ -1,6 +1,6 @@
 // The printed sheet, which is what the cutter cuts from.
-import test_tabs { BoundingBox, BrowserTab, css, open_tab, wait }
-import ./driving { open_with }
+import test_tabs { BoundingBox, BrowserTab, css, open_tab }
+import ./driving { lay_out_the_rest, open_with }
 import ./rules/fixtures {
   box, lay_sleeve, lining, mark, panel, plain_hide, pose, sleeve, small_workshop, today,
 }
@@ -218,11 +218,6 @@ fn expect_numbers_apart(tab: BrowserTab, hide: Hide) {
     expect not inked.any(other => other.overlaps(ink))
     inked.push(ink)
   }
-}
-
-fn lay_out_the_rest(tab: BrowserTab) {
-  tab.click("Lay out the rest")
-  wait(1s)
 }
 
 test "the sample's card slip can be told by its number" {

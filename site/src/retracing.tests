@@ -1,6 +1,8 @@
 // Marks don't follow an outline that's traced again, so the cutter has to say what becomes of them.
 import test_tabs { BrowserTab, css }
-import ./driving { close_by_a_tap_under, is_near, open_with, save_from_another_tab, saved, stroke }
+import ./driving {
+  click_corners, close_by_a_tap_under, is_near, open_with, save_from_another_tab, saved, stroke,
+}
 import ./rules/fixtures { box, mark, plain_hide, pose, sleeve, small_workshop }
 import ./rules/leather { Hide, Mark, MarkKind }
 import ./rules/pattern { Piece }
@@ -19,7 +21,7 @@ fn with_marks(marks: List<Mark>) -> Workshop {
 
 fn trace_further_right(tab: BrowserTab) {
   tab.click("Trace again")
-  for corner in [(800, 400), (2800, 400), (2800, 1800), (800, 1800)] { stroke(tab, [corner]) }
+  click_corners(tab, [(800, 400), (2800, 400), (2800, 1800), (800, 1800)])
 }
 
 fn has_moved_right(tab: BrowserTab) -> Bool {

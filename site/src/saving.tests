@@ -1,17 +1,12 @@
 // What's left of the workshop after a power cut, and after years of use.
 import json
 import test_tabs { BrowserTab, css, open_tab, wait }
-import ./driving { add_to_stock, download_backup, open_with, saved }
+import ./driving { add_to_stock, cut_bag, download_backup, open_backup, open_with, saved }
 import ./rules/fixtures { plain_hide, with_one_laid }
 import ./rules/leather { Hide }
 import ./rules/workshop { Workshop }
 
 with test_tabs
-
-fn cut_a_bag(tab: BrowserTab) {
-  tab.click("Cut Sleeve 1")
-  tab.click("Record as cut")
-}
 
 // A browser that's killed keeps its files, but loses the texts that it stored in the last minute.
 fn lose_power_after(tab: BrowserTab, steps: fn()) {
@@ -26,7 +21,7 @@ fn lose_power_after(tab: BrowserTab, steps: fn()) {
 
 test "a bag that's been cut is still on record after a power cut" {
   tab = open_with(with_one_laid())
-  lose_power_after(tab, () => cut_a_bag(tab))
+  lose_power_after(tab, () => cut_bag(tab, "Sleeve 1"))
   expect tab.texts(css(".gap")) == ["B-0002", "B-0002"]
 }
 
@@ -75,11 +70,9 @@ test "a workshop of more than 5 MB is saved" {
   var shop = with_one_laid()
   _ = shop.add_hide(Hide { ..plain_hide(), source: "x".repeat(6_000_000) })
   tab = open_tab("/")
-  tab.add_file("backup.json", "application/json", json.encode(shop).bytes)
-  tab.click("Workshop")
-  tab.type(css("input[type=file]"), "backup.json")
+  open_backup(tab, json.encode(shop))
   tab.click("Replace")
-  cut_a_bag(tab)
+  cut_bag(tab, "Sleeve 1")
   tab.reload()
   expect tab.texts(css(".gap")) == ["B-0002", "B-0002"]
 }
@@ -89,7 +82,7 @@ test "a workshop that an earlier version saved is carried on, and never comes ba
   tab.store(:local, "workshop", json.encode(with_one_laid()))
   tab.reload()
   expect not tab.has_text(css(".strip"), "This is a sample")
-  cut_a_bag(tab)
+  cut_bag(tab, "Sleeve 1")
   tab.reload()
   expect tab.texts(css(".gap")) == ["B-0002", "B-0002"]
   expect saved(tab).hides == with_one_laid().hides
@@ -100,7 +93,7 @@ fn is_warned(tab: BrowserTab) -> Bool { tab.has_text(css("body"), "couldn't be s
 test "the page goes on saying that a cut isn't saved, and the browser asks before it's lost" {
   tab = open_with(with_one_laid())
   tab.set_storage_full(true)
-  cut_a_bag(tab)
+  cut_bag(tab, "Sleeve 1")
   expect tab.count(css("[role=alert] button")) == 0
   tab.click("Lay Panel of Sleeve")
   wait(1m)
@@ -112,7 +105,7 @@ test "the page goes on saying that a cut isn't saved, and the browser asks befor
 test "what couldn't be saved is in the backup, and is saved with the next change that can be" {
   tab = open_with(with_one_laid())
   tab.set_storage_full(true)
-  cut_a_bag(tab)
+  cut_bag(tab, "Sleeve 1")
   expect json.decode<Workshop>(download_backup(tab)).records.size == 1
   tab.set_storage_full(false)
   carry_out(tab, :quantity)

@@ -2,8 +2,8 @@
 import json
 import test_tabs { BrowserTab, css, open_blank_tab, open_tab }
 import ./driving {
-  add_to_stock, click_all, download_backup, lay_out_the_rest, open_as_saved, open_backup, open_with,
-  saved_file,
+  add_to_stock, click_all, cut_bag, download_backup, lay_out_the_rest, open_as_saved, open_backup,
+  open_with, order, saved_file,
 }
 import ./rules/fixtures { lay_sleeve, sleeve, small_workshop, ten_bags }
 import ./rules/workshop { Workshop }
@@ -17,24 +17,18 @@ fn cut_the_nine(tab: BrowserTab) {
   expect tab.is_visible("Recorded as B-0002 to B-0010.")
 }
 
-fn cut_the_first_tote(tab: BrowserTab) {
-  click_all(tab, ["Layout", "Cut Padma tote 1", "Record as cut"])
-}
-
 fn cut_a_pouch_after_an_empty_start(tab: BrowserTab) {
   click_all(tab, ["Workshop", "Start an empty workshop", "Replace"])
   tab.reload()
   click_all(tab, ["Trace a hide", "Cow"])
   add_to_stock(tab)
-  tab.click("Order")
-  tab.type("Bags of Teesta pouch", "1")
-  tab.press("enter")
+  order(tab, "Teesta pouch", 1)
   lay_out_the_rest(tab)
   click_all(tab, ["Cut Teesta pouch 1", "Record as cut"])
 }
 
 // The newest is first.
-fn on_record(tab: BrowserTab) -> List<Text> {
+fn tags_in_records(tab: BrowserTab) -> List<Text> {
   tab.click("Records")
   tab.texts(css(".tag b"))
 }
@@ -49,10 +43,10 @@ test "Redo brings bags back with their own serials, and a cut after Undo goes on
   expect tab.texts(css(".tag")) == as_cut and as_cut.size == 10
 
   click_all(tab, ["Undo", "Take off the record"])
-  cut_the_first_tote(tab)
+  cut_bag(tab, "Padma tote 1")
   expect tab.has_text(css("body"), "Recorded as B-0011.")
   expect tab.texts(css(".gap")) == List.filled(6, "B-0011")
-  expect on_record(tab) == ["B-0011", "B-0001"]
+  expect tags_in_records(tab) == ["B-0011", "B-0001"]
   tab.click("Download CSV")
   expect tab.downloads()[0].text().lines()[1..].map(line => line.cut(',').0)
     == List.filled(4, "B-0001") + List.filled(6, "B-0011")
@@ -68,10 +62,10 @@ test "an older backup, an empty start and a reload don't bring a serial round ag
   tab.reload()
   open_backup(tab, backup)
   tab.click("Replace")
-  cut_the_first_tote(tab)
-  expect on_record(tab) == ["B-0011", "B-0001"]
+  cut_bag(tab, "Padma tote 1")
+  expect tags_in_records(tab) == ["B-0011", "B-0001"]
   cut_a_pouch_after_an_empty_start(tab)
-  expect on_record(tab) == ["B-0012"]
+  expect tags_in_records(tab) == ["B-0012"]
 }
 
 test "a backup tells another browser of serials that are no longer on record" {
@@ -82,22 +76,22 @@ test "a backup tells another browser of serials that are no longer on record" {
   away = open_tab("/", browser: "phone")
   open_backup(away, download_backup(home))
   away.click("Replace")
-  cut_the_first_tote(away)
-  expect on_record(away) == ["B-0011", "B-0001"]
+  cut_bag(away, "Padma tote 1")
+  expect tags_in_records(away) == ["B-0011", "B-0001"]
 }
 
 test "an earlier version's bags keep their serials, and an empty start goes on from them" {
   set_time_limit(120s)
   tab = open_as_saved(ten_bags)
-  expect on_record(tab) == List.filled_by(10, i => "B-{(10 - i).zero_pad(4)}")
+  expect tags_in_records(tab) == List.filled_by(10, i => "B-{(10 - i).zero_pad(4)}")
   cut_a_pouch_after_an_empty_start(tab)
-  expect on_record(tab) == ["B-0011"]
+  expect tags_in_records(tab) == ["B-0011"]
 }
 
 test "the sample's serial counts too" {
   tab = open_tab("/")
   cut_a_pouch_after_an_empty_start(tab)
-  expect on_record(tab) == ["B-0002"]
+  expect tags_in_records(tab) == ["B-0002"]
 }
 
 fn three_to_cut() -> Workshop {

@@ -1,28 +1,22 @@
 // Pieces that are spoiled at the bench, and bags that are given up.
 import test_tabs { BrowserTab, css, open_tab }
 import ./driving {
-  click_all, csv_rows, cut_hide, lay_out_the_rest, open_bags, open_laid_out, open_with,
-  printed_list, saved, stroke,
+  click_all, csv_rows, cut_hide, lay_out_the_rest, open_bags, open_laid_out, open_with, order,
+  printed_list, saved, spoil, stroke, tally,
 }
 import ./rules/fixtures { with_one_laid }
 import ./rules/plan
 
 with test_tabs
 
-fn spoil_from_its_gap(tab: BrowserTab, label: Str) {
-  tab.focus(label)
-  click_all(tab, ["Spoiled", "Record as spoiled"])
-}
-
 test "a finished bag with a spoiled piece is open, and is finished again under its serial" {
   set_time_limit(120s)
   tab = open_tab("/")
-  tab.click("Hide H-04")
-  spoil_from_its_gap(tab, "Side, piece 1, cut for B-0001")
+  spoil(tab, "H-04", "Side, piece 1, cut for B-0001")
   expect open_bags(tab) == [
     "Bag 1 · B-0001 · Olive Cut: Side ×1, Wrist loop ×1, Card slip ×1 Laid: nothing Missing Side ×1",
   ]
-  expect tab.texts(css(".tally")) == ["0 cut · 1 complete · 9 to go"]
+  expect tally(tab) == "0 cut · 1 complete · 9 to go"
   expect tab.texts(css(".gap .note")) == ["Spoiled"]
     and not tab.is_visible(css("button", text: "Spoiled"))
 
@@ -53,7 +47,7 @@ test "a spoiled Handle takes none from the other sheets, and one more is laid fo
   sheets = ["H-02", "H-03"].map(tag => printed_list(tab, tag))
   expect sheets[0].count(cell => cell == "Handle") == 3
   cut_hide(tab, "H-01")
-  spoil_from_its_gap(tab, "Handle, piece 9, cut for B-0002")
+  spoil(tab, "H-01", "Handle, piece 9, cut for B-0002")
   expect tab.is_visible("Missing Handle ×1")
   tab.reload()
   expect ["H-02", "H-03"].map(tag => printed_list(tab, tag)) == sheets
@@ -117,12 +111,10 @@ test "a press chooses a gap and can't move it, and Spoiled asks first and is one
 
 test "if a spare piece takes a spoiled one's place, the page says which sheet to print again" {
   tab = with_panels_cut()
-  tab.click("Order")
-  tab.type("Bags of Sleeve", "1")
-  tab.press("enter")
+  order(tab, "Sleeve", 1)
   click_all(tab, ["Layout", "Lay Panel of Sleeve"])
   expect printed_list(tab, "H-01") == ["1", "Panel", "Spare"]
-  spoil_from_its_gap(tab, "Panel, piece 1, cut for B-0002")
+  spoil(tab, "H-01", "Panel, piece 1, cut for B-0002")
   expect tab.is_visible("B-0002 takes a spare piece, so print H-01 again.")
   expect printed_list(tab, "H-01") == ["1", "Panel", "Sleeve 1"]
 }

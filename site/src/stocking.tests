@@ -1,8 +1,8 @@
 // Every hide has a source and a shade, which are what its bags trace back to.
 import test_tabs { BrowserTab, css }
 import ./driving {
-  add_to_stock, click_all, close_by_a_tap_under, open_as_saved, open_with, save_from_another_tab,
-  saved, source_field, stroke,
+  add_to_stock, click_all, click_corners, close_by_a_tap_under, four_corners, open_as_saved,
+  open_with, save_from_another_tab, saved, source_field, stroke,
 }
 import ./rules/fixtures { plain_hide, small_workshop, ten_bags }
 import ./rules/leather { Shade }
@@ -10,14 +10,10 @@ import ./sample/sample
 
 with test_tabs
 
-fn trace_four_corners(tab: BrowserTab) {
-  for corner in [(500, 400), (2500, 400), (2500, 1800), (500, 1800)] { stroke(tab, [corner]) }
-}
-
 test "a traced hide goes into stock only with a source and a shade, and backing out keeps it" {
   tab = open_with(sample.patterns_only())
   tab.click("Trace your first hide")
-  trace_four_corners(tab)
+  click_corners(tab, four_corners)
   corners = tab.attribute(css(".trace polyline"), "points")
   for (source, has_shade, problem) in [
     ("   ", true, "Give the hide's source."),
@@ -80,7 +76,7 @@ fn close_a_new_outline(tab: BrowserTab, way: Way) {
     tab.click(target)
   }
 
-  if way is not :drag { trace_four_corners(tab) }
+  if way is not :drag { click_corners(tab, four_corners) }
   if way is :orphaned { save_from_another_tab(tab, small_workshop()) }
   match way {
     :button | :orphaned => tab.click("Close the outline")

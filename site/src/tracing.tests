@@ -1,6 +1,6 @@
 import codec
 import test_tabs { BrowserTab, becomes_true, css }
-import ./driving { add_to_stock, open_with, saved, stroke }
+import ./driving { add_to_stock, click_corners, open_with, saved, stroke }
 import ./rules/fixtures { small_workshop }
 import ./sample/sample
 
@@ -42,7 +42,7 @@ test "tracing a hide again changes only its outline" {
   tab.click("Hide H-02")
   expect tab.texts(css(".racked small")) == ["21.5 sq ft", "21.5 sq ft"]
   tab.click("Trace again")
-  for corner in [(100, 100), (1100, 100), (1100, 1100), (100, 1100)] { stroke(tab, [corner]) }
+  click_corners(tab, [(100, 100), (1100, 100), (1100, 1100), (100, 1100)])
   tab.click("Close the outline")
   hides = saved(tab).hides
   expect is_about(hides[2].outline.area(), 1000 * 1000) and hides[2].source == "Jessore lot 2"

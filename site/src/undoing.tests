@@ -1,21 +1,17 @@
 // What Undo and Redo mustn't take away by surprise.
 import json
 import test_tabs { BrowserTab, css }
-import ./driving { add_to_stock, open_with, save_from_another_tab, saved, stroke }
-import ./rules/fixtures { small_workshop, with_one_laid }
+import ./driving {
+  add_to_stock, click_corners, corners_shown, open_and_cut_a_sleeve, open_with,
+  save_from_another_tab, saved, stroke,
+}
+import ./rules/fixtures { small_workshop }
 import ./sample/sample
 
 with test_tabs
 
-fn with_one_cut() -> BrowserTab {
-  tab = open_with(with_one_laid())
-  tab.click("Cut Sleeve 1")
-  tab.click("Record as cut")
-  tab
-}
-
 test "one Undo too many doesn't take a cut bag off the record" {
-  tab = with_one_cut()
+  tab = open_and_cut_a_sleeve()
   tab.click("Hides")
   tab.click("Put away")
   tab.press("ctrl+z")
@@ -27,7 +23,7 @@ test "one Undo too many doesn't take a cut bag off the record" {
 type Past = cut | emptied | emptied_and_undone | other_records | other_records_and_undone
 
 fn after(past: Past) -> BrowserTab {
-  tab = with_one_cut()
+  tab = open_and_cut_a_sleeve()
   if past is :cut { return tab }
   tab.click("Workshop")
   if past is :emptied | :emptied_and_undone {
@@ -61,7 +57,7 @@ test "whatever came before, no record goes unless the cutter agrees" {
 }
 
 test "saying no leaves Undo and Redo as they were" {
-  tab = with_one_cut()
+  tab = open_and_cut_a_sleeve()
   tab.click("Hides")
   tab.click("Put away")
   for target in ["Undo", "Undo", "Cancel", "Redo"] { tab.click(target) }
@@ -70,9 +66,7 @@ test "saying no leaves Undo and Redo as they were" {
   expect saved(tab).records.is_empty() and tab.is_disabled("Undo")
 }
 
-fn click_corners(tab: BrowserTab) {
-  for corner in [(900, 700), (1400, 700), (1400, 950), (900, 950)] { stroke(tab, [corner]) }
-}
+const on_the_hide: List<(Int, Int)> = [(900, 700), (1400, 700), (1400, 950), (900, 950)]
 
 test "while a zone is being drawn, the Undo button takes back a corner, and not the last scar" {
   tab = open_with(small_workshop())
@@ -80,7 +74,7 @@ test "while a zone is being drawn, the Undo button takes back a corner, and not 
   tab.click("Blemish")
   stroke(tab, [(200, 200)])
   tab.click("Grade C")
-  click_corners(tab)
+  click_corners(tab, on_the_hide)
   tab.click("Undo")
   tab.click("Close the zone")
   marks = saved(tab).hides[1].marks
@@ -100,17 +94,17 @@ test "the button and the key both take back a point of any line, and change noth
   tab = with_a_new_hide()
   before = saved(tab)
   tab.click(each("Stretchy", "Trace again", "Trace a hide"))
-  click_corners(tab)
+  click_corners(tab, on_the_hide)
   if each(true, false) { tab.click("Undo") } else { tab.press("ctrl+z") }
   expect saved(tab) == before
-  expect (tab.attribute(css(".trace polyline"), "points") else "").words().list().size == 3
+  expect corners_shown(tab) == 3
 }
 
 test "if a hide goes while it's being drawn on, no other is changed and no tracing is lost" {
   tab = with_a_new_hide()
   is_tracing = each(true, false)
   tab.click(if is_tracing { "Trace again" } else { "Grade C" })
-  click_corners(tab)
+  click_corners(tab, on_the_hide)
   save_from_another_tab(tab, small_workshop())
   stroke(tab, [(900, 700)])
   if is_tracing { add_to_stock(tab) }
