@@ -1,13 +1,10 @@
-// While bags are open, pieces stay in their bags and bags stay in their shades.
+// While bags are open, pieces stay in their bags.
 import test_tabs { BrowserTab, open_tab }
 import ./driving {
-  choose_shade, click_all, cut_hide, lay_on, lay_out_the_rest, open_bags, open_laid_out, open_with,
-  order, printed_list, printed_rows, saved, spoil, stroke, tally,
+  click_all, cut_hide, lay_out_the_rest, open_bags, open_laid_out, printed_list, printed_rows,
+  saved, stroke, tally,
 }
-import ./rules/fixtures { plain_hide, wallet }
-import ./rules/leather { Hide, Shade }
-import ./rules/tracing { Animal }
-import ./sample/sample
+import ./rules/leather { Hide }
 
 with test_tabs
 
@@ -61,7 +58,7 @@ test "an open bag takes no piece that was laid out after the cut, even one that'
   expect printed_rows(tab).filter(row => not row.ends_with("Body: Padma tote 2")) == sheets
 }
 
-test "nor does it when a blemish refuses its own" {
+test "an open bag takes no other bag's piece when a blemish refuses its own" {
   set_time_limit(5m)
   tab = laid_out_after_a_cut()
   sheets = printed_rows(tab).map(row => row.replace(second_body, "H-02 Body: Refused"))
@@ -87,64 +84,4 @@ test "an open bag takes no piece that was laid by hand, until it's taken off and
   take_off(tab, 4, "Card slip", "Teesta pouch 3")
   tab.click("Lay Card slip of Teesta pouch")
   expect printed_list(tab, "H-04") == ["1", "Card slip", "Teesta pouch 2"]
-}
-
-test "a bag that has gone over to its ordered shade stays in it when a refused piece is moved" {
-  set_time_limit(5m)
-  tab = open_tab("/")
-  for (style, quantity) in [("Padma tote", 0), ("Meghna satchel", 0), ("Teesta pouch", 2)] {
-    order(tab, style, quantity)
-  }
-
-  for (tag, part) in [("H-01", "Side"), ("H-02", "Side"), ("H-04", "Card slip")] {
-    lay_on(tab, tag, part, "Teesta pouch")
-  }
-
-  cut_hide(tab, "H-01")
-  choose_shade(tab, "Teesta pouch", "Honey")
-  spoil(tab, "H-01", "Side, piece 13, cut for B-0002")
-  expect open_bags(tab)[0].starts_with("Bag 2 · B-0002 · Cognac")
-  tab.click("Hide H-02")
-  tab.focus("Side, piece 14, accepted")
-  for _ in 0..30 { tab.press("left") }
-  expect open_bags(tab)[0].starts_with("Bag 2 · B-0002 · Honey")
-
-  for part in ["Side", "Side", "Wrist loop"] { lay_on(tab, "H-03", part, "Teesta pouch") }
-  complete = "Bag 2 · B-0002 · Honey Cut: nothing Laid: Card slip ×1, Side ×2, Wrist loop ×1 Complete, from H-03, H-04"
-  expect open_bags(tab) == [complete]
-  tab.click("Hide H-02")
-  tab.focus("Side, piece 14, refused")
-  tab.click("Find a place")
-  expect open_bags(tab) == [complete] and printed_list(tab, "H-02") == ["1", "Side", "Spare"]
-  tab.reload()
-  expect open_bags(tab) == [complete]
-}
-
-// There are two tan cows and two black ones, and three wallets are ordered in Any.
-fn three_wallets() -> BrowserTab {
-  var shop = sample.patterns_only()
-  for shade in [Shade.tan, :tan, :black, :black] {
-    _ = shop.add_hide(Hide { ..plain_hide(shade: shade), outline: Animal.cow.outline(1) })
-  }
-
-  shop.save_style(wallet)
-  shop.set_quantity(wallet.id, 3)
-  open_with(shop)
-}
-
-test "a tan bag stays tan when the tan piece that it's missing is laid" {
-  set_time_limit(5m)
-  tab = three_wallets()
-  for tag in ["H-01", "H-03", "H-02"] { lay_on(tab, tag, "Back", "Wallet") }
-  cut_hide(tab, "H-01")
-  spoil(tab, "H-01", "Back, piece 1, cut for B-0002")
-  order(tab, "Wallet", 2)
-  expect open_bags(tab) == ["Bag 1 · B-0002 · Tan Cut: nothing Laid: Back ×1 Missing Front ×1"]
-
-  lay_on(tab, "H-04", "Back", "Wallet")
-  lay_on(tab, "H-02", "Front", "Wallet")
-  expect open_bags(tab)
-    == ["Bag 1 · B-0002 · Tan Cut: nothing Laid: Back ×1, Front ×1 Complete, from H-02"]
-  expect printed_rows(tab)
-    == ["H-02 Back: Wallet 1", "H-02 Front: Wallet 1", "H-03 Back: Wallet 2", "H-04 Back: Spare"]
 }

@@ -1,11 +1,14 @@
-// What an ordered shade means for a bag that has cut pieces already.
-import test_tabs { BrowserTab, css }
+// Which shade an open bag has, and when that may change.
+import test_tabs { BrowserTab, css, open_tab }
 import ./driving {
-  choose_shade, click_all, cut_hide, lay_out_the_rest, open_bags, open_with, printed_list,
-  save_from_another_tab, saved, spoil,
+  choose_shade, click_all, cut_hide, lay_on, lay_out_the_rest, open_bags, open_with, order,
+  printed_list, printed_rows, save_from_another_tab, saved, spoil,
 }
-import ./rules/fixtures { plain_hide, pose, sleeve, small_workshop }
+import ./rules/fixtures { plain_hide, pose, sleeve, small_workshop, wallet }
+import ./rules/leather { Hide, Shade }
 import ./rules/pattern { Piece }
+import ./rules/tracing { Animal }
+import ./sample/sample
 
 with test_tabs
 
@@ -78,7 +81,7 @@ fn spoiled_in_tan() -> BrowserTab {
   tab
 }
 
-test "spoiling its last cut, visible piece takes no laid one out of a bag of another shade" {
+test "a bag that was begun in another shade keeps its laid pieces when its cut one is spoiled" {
   set_time_limit(120s)
   tab = spoiled_in_tan()
   tab.reload()
@@ -91,7 +94,7 @@ test "spoiling its last cut, visible piece takes no laid one out of a bag of ano
     == ["{begun_in_tan} Cut: Lining ×1 Laid: Panel ×2 Complete, from H-01, H-02, H-03"]
 }
 
-test "that bag takes the ordered shade once its pieces are taken off, or a shade is chosen again" {
+test "a spoiled bag takes the ordered shade once its pieces are off, or a shade is chosen again" {
   set_time_limit(120s)
   tab = spoiled_in_tan()
   if each(true, false) {
@@ -104,7 +107,7 @@ test "that bag takes the ordered shade once its pieces are taken off, or a shade
   expect printed_list(tab, "H-03") == ["1", "Panel", "Spare"]
 }
 
-test "if the bag then takes spare pieces of the ordered shade, each of their hides is named" {
+test "if spoiling frees a bag to take spare pieces of its ordered shade, their hides are named" {
   set_time_limit(120s)
   tab = one_sleeve()
   cut_hide(tab, "H-01")
@@ -120,7 +123,7 @@ test "if the bag then takes spare pieces of the ordered shade, each of their hid
   expect tab.is_visible("B-0002 takes 2 spare pieces, so print H-02, H-04 again.")
 }
 
-test "a shade that's chosen after the spoiling holds at once" {
+test "a shade that's chosen after a bag's only cut piece is spoiled holds at once" {
   set_time_limit(120s)
   tab = one_sleeve()
   cut_hide(tab, "H-01")
@@ -159,4 +162,64 @@ test "an open bag goes by its own order's shade, and not by the next one's" {
   lay_out_the_rest(tab)
   expect open_bags(tab).map(row => Text(row.cut_text(", from").0))
     == ["Order 1 · B-0002 · {made} Cut: Lining ×1 Laid: Panel ×2 Complete"]
+}
+
+test "a bag that has gone over to its ordered shade stays in it when a refused piece is moved" {
+  set_time_limit(5m)
+  tab = open_tab("/")
+  for (style, quantity) in [("Padma tote", 0), ("Meghna satchel", 0), ("Teesta pouch", 2)] {
+    order(tab, style, quantity)
+  }
+
+  for (tag, part) in [("H-01", "Side"), ("H-02", "Side"), ("H-04", "Card slip")] {
+    lay_on(tab, tag, part, "Teesta pouch")
+  }
+
+  cut_hide(tab, "H-01")
+  choose_shade(tab, "Teesta pouch", "Honey")
+  spoil(tab, "H-01", "Side, piece 13, cut for B-0002")
+  expect open_bags(tab)[0].starts_with("Bag 2 · B-0002 · Cognac")
+  tab.click("Hide H-02")
+  tab.focus("Side, piece 14, accepted")
+  for _ in 0..30 { tab.press("left") }
+  expect open_bags(tab)[0].starts_with("Bag 2 · B-0002 · Honey")
+
+  for part in ["Side", "Side", "Wrist loop"] { lay_on(tab, "H-03", part, "Teesta pouch") }
+  complete = "Bag 2 · B-0002 · Honey Cut: nothing Laid: Card slip ×1, Side ×2, Wrist loop ×1 Complete, from H-03, H-04"
+  expect open_bags(tab) == [complete]
+  tab.click("Hide H-02")
+  tab.focus("Side, piece 14, refused")
+  tab.click("Find a place")
+  expect open_bags(tab) == [complete] and printed_list(tab, "H-02") == ["1", "Side", "Spare"]
+  tab.reload()
+  expect open_bags(tab) == [complete]
+}
+
+// There are two tan cows and two black ones, and three wallets are ordered in Any.
+fn three_wallets() -> BrowserTab {
+  var shop = sample.patterns_only()
+  for shade in [Shade.tan, :tan, :black, :black] {
+    _ = shop.add_hide(Hide { ..plain_hide(shade: shade), outline: Animal.cow.outline(1) })
+  }
+
+  shop.save_style(wallet)
+  shop.set_quantity(wallet.id, 3)
+  open_with(shop)
+}
+
+test "a tan bag stays tan when the tan piece that it's missing is laid" {
+  set_time_limit(5m)
+  tab = three_wallets()
+  for tag in ["H-01", "H-03", "H-02"] { lay_on(tab, tag, "Back", "Wallet") }
+  cut_hide(tab, "H-01")
+  spoil(tab, "H-01", "Back, piece 1, cut for B-0002")
+  order(tab, "Wallet", 2)
+  expect open_bags(tab) == ["Bag 1 · B-0002 · Tan Cut: nothing Laid: Back ×1 Missing Front ×1"]
+
+  lay_on(tab, "H-04", "Back", "Wallet")
+  lay_on(tab, "H-02", "Front", "Wallet")
+  expect open_bags(tab)
+    == ["Bag 1 · B-0002 · Tan Cut: nothing Laid: Back ×1, Front ×1 Complete, from H-02"]
+  expect printed_rows(tab)
+    == ["H-02 Back: Wallet 1", "H-02 Front: Wallet 1", "H-03 Back: Wallet 2", "H-04 Back: Spare"]
 }

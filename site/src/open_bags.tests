@@ -47,7 +47,7 @@ test "cutting H-01 finishes one bag and opens five, and the other sheets stay tr
   expect tab.is_disabled("Olive")
 }
 
-test "the other hides are cut on the next day, and each piece has its own date" {
+test "each piece has its own date when a bag's hides are cut on different days" {
   set_time_limit(120s)
   tab = open_laid_out()
   cut_hide(tab, "H-01")

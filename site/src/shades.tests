@@ -46,7 +46,7 @@ fn visible_on(tab: BrowserTab, style: Style) -> List<Int> {
 // A first visit has four cut pieces and eight laid ones.
 fn newly_laid(tab: BrowserTab) -> List<Piece> { saved(tab).pieces.values()[12..] }
 
-test "with no shade chosen, the sample is laid and grouped just as it was" {
+test "with no shade chosen, the sample is laid and grouped as in a backup from before shades" {
   set_time_limit(120s)
   tab = open_laid_out()
   expect tab.is_visible("Laid 43 pieces. Every bag is complete.")
@@ -196,7 +196,7 @@ test "totes in Any leave the cognac that the satchels are ordered in" {
   expect tab.texts(css(".style-card h3")) == ["Padma tote", "Meghna satchel Cognac", "Teesta pouch"]
 }
 
-test "nor do they use up the honey, though that's still too little" {
+test "totes in Any leave the honey that the satchels are ordered in, though it's too little" {
   set_time_limit(120s)
   tab = open_tab("/")
   choose_shade(tab, "Meghna satchel", "Honey")

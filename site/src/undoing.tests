@@ -56,7 +56,7 @@ test "whatever came before, no record goes unless the cutter agrees" {
   }
 }
 
-test "saying no leaves Undo and Redo as they were" {
+test "declining to take a bag off the record leaves Undo and Redo as they were" {
   tab = open_and_cut_a_sleeve()
   tab.click("Hides")
   tab.click("Put away")
@@ -90,7 +90,7 @@ fn with_a_new_hide() -> BrowserTab {
   tab
 }
 
-test "the button and the key both take back a point of any line, and change nothing that's saved" {
+test "Undo's button and key both take back a point of any line, and change nothing that's saved" {
   tab = with_a_new_hide()
   before = saved(tab)
   tab.click(each("Stretchy", "Trace again", "Trace a hide"))

@@ -104,7 +104,7 @@ test "a stroke with corners marks its line and what it went round, and no more" 
   expect wrong_square(stroke) is none
 }
 
-test "so does a stroke that curves" (seed: u64) {
+test "a curved stroke marks its line and what it went round, and no more" (seed: u64) {
   set_time_limit(120s)
   var rng = random.new(seed), at = Vec { x: 0.0, y: 0.0 }, heading = 360.0 * rng.float()
   var stroke = List<Vec>(), bend = 0.0
@@ -139,7 +139,7 @@ fn marks(places: [(Int, Int)], x: Int, y: Int) -> Bool {
   patch_round(through(places)).has(Point { x, y })
 }
 
-test "the ticket's scratch takes about 150 sq cm, and is one ring of a few corners" {
+test "a bent scratch of 1.2 m takes about 150 sq cm, and is one ring of a few corners" {
   patch = patch_round(through([(1000, 600), (1000, 1200), (1600, 1200)]))
   expect 13_500 <= patch.area() <= 15_000
   expect patch.rings().size == 1 and patch.corners.size <= 20

@@ -127,7 +127,7 @@ test "a spare piece only stands in for one that's refused" {
   expect purpose(shop, 3) == "Sleeve 1" and purpose(shop, spare) == "Spare"
 }
 
-test "but a piece that's standing in is never handed on to another open bag" {
+test "a piece that stands in for a refused one is never handed on to another open bag" {
   var shop = with_two_laid()
   shop.cut_hide(1, monday)
   shop.lift([6])
