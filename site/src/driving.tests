@@ -159,9 +159,10 @@ pub fn printed_list(tab: BrowserTab, tag: Str) -> List<Text> {
   cells
 }
 
-// Each row of the sample's printed lists, as in "H-02 Body: Padma tote 2".
+// Each row of the printed lists of the hides in stock, as in "H-02 Body: Padma tote 2".
 pub fn printed_rows(tab: BrowserTab) -> List<Text> {
-  ["H-01", "H-02", "H-03", "H-04"].flat_map(tag => {
+  tab.click("Layout")
+  tab.texts(css(".racked b")).flat_map(tag => {
     printed_list(tab, tag).chunks(3).map(row => "{tag} {row[1]}: {row[2]}")
   })
 }

@@ -49,6 +49,22 @@ test "a half-typed style outlasts Lay it anyway, on a notice that's still up" {
   expect saved(tab).pieces.values().last()?.part.name == "Strap"
 }
 
+test "Lay it anyway lays nothing while a hide is being traced, and leaves the tracing" {
+  tab = open_tab("/")
+  click_all(tab, ["Hide H-04", "Lay Strap of Meghna satchel", "Trace a hide"])
+  click_corners(tab, four_corners[..3])
+  tab.click("Lay it anyway")
+  expect tab.count(css("dialog")) == 0 and corners_shown(tab) == 3
+  expect tab.count(css("[aria-label='Hide H-04'] .small-piece:not(.is-cut)")) == 0
+}
+
+test "Lay it anyway goes back to the piece's own hide, from any screen, and chooses the piece" {
+  tab = open_tab("/")
+  click_all(tab, ["Hide H-04", "Lay Strap of Meghna satchel", "Hide H-02"])
+  click_all(tab, [each("Layout", "Order", "Trace a hide"), "Lay it anyway"])
+  expect tab.texts(css(".caption h2, .inspector h2")) == ["H-04 Olive", "Strap"]
+}
+
 test "no way out of a tracing but Cancel drops it unasked" {
   (start, way_out) = each(
     ("Trace a hide", "Order"),

@@ -63,6 +63,17 @@ test "a lot's number is whole in Bengali digits too" {
   expect search(tab, "লট ১২৩") == 20 and column(tab, 4) == List<Text>.filled(20, "H-02")
 }
 
+test "a search reads a hidden column, ignores accents and takes a Bengali digit for its number" {
+  set_time_limit(120s)
+  tab = open_tab("/")
+  cut_all(tab)
+  click_all(tab, ["Columns", css("label", text: "Source")])
+  expect tab.count(css("th")) == 8 and not tab.has_text(css("table"), "Kushtia")
+  for (typed, count) in [("kúshtia", 4), ("lot ৭", 4), ("lot ৪", 0)] {
+    expect search(tab, typed) == count
+  }
+}
+
 test "what's found can be sorted, and filtered by any hide, and Reset brings back the rest" {
   set_time_limit(120s)
   tab = open_tab("/")

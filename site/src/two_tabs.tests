@@ -45,3 +45,26 @@ test "nothing that was begun before another tab's work is carried out over it" {
   expect saved(stale) == latest
   expect stale.has_text(css("body"), "has changed")
 }
+
+// It's a first visit, and `button`'s question is answered after another tab has changed the order.
+fn cut_after_the_customer_changes(button: Str) -> BrowserTab {
+  (stale, busy) = (open_tab("/"), open_tab("/"))
+  stale.click(button)
+  busy.click("Order")
+  busy.type("Customer", "Dhanmondi Bags")
+  busy.press("enter")
+  stale.click("Record as cut")
+  stale
+}
+
+test "a bag's Cut goes ahead after another tab's change, if the bag is still the same" {
+  tab = cut_after_the_customer_changes("Cut Padma tote 1")
+  expect tab.is_visible("Recorded as B-0002.")
+  expect saved(tab).records[1..].map(it => it.customer) == ["Dhanmondi Bags"]
+}
+
+test "Cut this hide cuts nothing after any change in another tab" {
+  tab = cut_after_the_customer_changes("Cut this hide")
+  expect tab.is_visible("The workshop has changed meanwhile, so nothing was done.")
+  expect saved(tab).records.size == 1
+}

@@ -1,9 +1,9 @@
 // What Undo and Redo mustn't take away by surprise.
 import json
-import test_tabs { BrowserTab, css }
+import test_tabs { BrowserTab, css, open_tab }
 import ./driving {
-  add_to_stock, click_corners, corners_shown, open_and_cut_a_sleeve, open_with,
-  save_from_another_tab, saved, stroke,
+  add_to_stock, click_corners, corners_shown, cut_hide, lay_out_the_rest, open_and_cut_a_sleeve,
+  open_with, printed_rows, save_from_another_tab, saved, stroke,
 }
 import ./rules/fixtures { small_workshop }
 import ./sample/sample
@@ -64,6 +64,20 @@ test "declining to take a bag off the record leaves Undo and Redo as they were" 
   expect saved(tab).in_stock() == [2] and tab.is_disabled("Redo")
   for target in ["Undo", "Undo", "Take off the record"] { tab.click(target) }
   expect saved(tab).records.is_empty() and tab.is_disabled("Undo")
+}
+
+test "a change that changes nothing is no Undo step" {
+  set_time_limit(120s)
+  tab = open_tab("/")
+  cut_hide(tab, "H-01")
+  lay_out_the_rest(tab)
+  expect tab.is_visible("Laid 43 pieces. Every bag is complete.")
+  tab.click("Order")
+  tab.type("Customer", "Gulshan Leather House ")
+  tab.press("tab")
+  tab.click("Undo")
+  expect tab.count(css("dialog")) == 0 and saved(tab).records.map(it => it.serial) == [1, 2, 3]
+  expect printed_rows(tab) == ["H-01 Flap: Refused"]
 }
 
 const on_the_hide: List<(Int, Int)> = [(900, 700), (1400, 700), (1400, 950), (900, 950)]
