@@ -3,10 +3,9 @@ import test_tabs { BrowserTab, css }
 import ./driving {
   click_corners, close_by_a_tap_under, is_near, open_with, save_from_another_tab, saved, stroke,
 }
-import ./rules/fixtures { box, mark, plain_hide, pose, sleeve, small_workshop }
+import ./rules/fixtures { box, change, mark, plain_hide, pose, sleeve, small_workshop }
 import ./rules/leather { Hide, Mark, MarkKind }
 import ./rules/pattern { Piece }
-import ./rules/plan
 import ./rules/workshop { Workshop }
 
 with test_tabs
@@ -99,13 +98,13 @@ test "any kind of mark is shown in its place, and nothing changes but what the c
   keeps = each(true, false)
   tab.click(if keeps { "Keep the marks" } else { "Clear the marks" })
   var expected = copy before
-  expected.keep_as_planned(plan.of(before))
-  expected.replace_hide(1, Hide {
+  retraced = Hide {
     ..before.hides[1],
     outline: saved(tab).hides[1].outline,
     marks: if keeps { before.hides[1].marks } else { [] },
-  })
+  }
 
+  change(edit expected, it => it.replace_hide(1, copy retraced))
   expect has_moved_right(tab) and saved(tab) == expected.counting_on_from(1)
   tab.click("Undo")
   expect saved(tab) == before.counting_on_from(1) and tab.is_disabled("Undo")

@@ -1,23 +1,17 @@
 import ../rules/fixtures {
-  box, lining, mark, panel, plain_hide, pose, sleeve, small_workshop, today, with_one_laid,
+  box, laid_out, lining, mark, panel, plain_hide, pose, sleeve, small_workshop, today,
+  with_one_laid,
 }
 import ../rules/leather { Hide, MarkKind }
 import ../rules/pattern { Stretch, Style }
 import ../sample/sample
-
-fn nested(take shop: Workshop) -> Workshop {
-  var nester = Nester(shop)
-  while nester.step() {}
-  nester.lay_on(edit shop)
-  shop
-}
 
 fn shades_of_complete_bags(shop: Workshop) -> List<Shade?> {
   plan.of(shop).bags.map(it => it.bag).filter(bag => bag.is_complete()).map(bag => bag.shade())
 }
 
 test "the sample order is laid out in full, with nothing refused or spare" {
-  current = plan.of(nested(sample.not_begun()))
+  current = plan.of(laid_out(sample.not_begun()))
   expect current.bags.size == 10 and current.bags.all(it => it.bag.is_complete())
   expect current.findings.size == 4 * 6 + 3 * 6 + 3 * 4
   expect current.findings.all((_, found) => found.is_empty()) and current.spare.is_empty()
@@ -42,7 +36,7 @@ test "half a bag isn't laid on a shade that has no room for the rest" {
   var shop = small_workshop()
   shop.replace_hide(1, Hide { ..plain_hide(), outline: box(0, 0, 700, 130) })
   shop.remove_hide(2)
-  laid = nested(shop)
+  laid = laid_out(shop)
   expect shades_of_complete_bags(laid) == [some(Shade.tan)] and laid.pieces.size == 3
 }
 
@@ -50,7 +44,7 @@ test "a bag that's been started is finished in its own shade" {
   var shop = small_workshop()
   shop.set_quantity(sleeve.id, 1)
   _ = shop.lay(Piece { part: sleeve.parts[0], hide: 2, pose: pose(900, 500) })
-  laid = nested(shop)
+  laid = laid_out(shop)
   expect shades_of_complete_bags(laid) == [some(Shade.black)] and laid.pieces.size == 3
 }
 
@@ -59,13 +53,13 @@ test "two styles' parts that have one id each get a place of their own" {
   shop.save_style(Style { ..sleeve, parts: [Part { ..lining, length: 2000, width: 2000 }] })
   shop.save_style(Style { ..sleeve, id: 4, parts: [lining] })
   shop.set_quantity(4, 1)
-  expect nested(shop).pieces.values().map(piece => piece.part) == [lining]
+  expect laid_out(shop).pieces.values().map(piece => piece.part) == [lining]
 }
 
 test "with no hides, nothing is laid" {
   var shop = sample.patterns_only()
   shop.set_quantity(1, 2)
-  expect nested(shop).pieces.is_empty()
+  expect laid_out(shop).pieces.is_empty()
 }
 
 // One sleeve is open, with just its black lining cut. Both its panels are laid on the tan hide.
@@ -87,7 +81,7 @@ test "an open bag is served before a new one" {
   shop.clear_hide(1)
   shop.remove_hide(2)
   narrow_the_tan_hide(edit shop, 3)
-  expect sizes(nested(shop)) == [3, 0]
+  expect sizes(laid_out(shop)) == [3, 0]
 }
 
 test "an open bag in Any is served before a new one that's ordered in a shade" {
@@ -97,7 +91,7 @@ test "an open bag in Any is served before a new one that's ordered in a shade" {
   shop.set_shade(sleeve.id, :tan)
   shop.remove_hide(2)
   narrow_the_tan_hide(edit shop, 3)
-  expect sizes(nested(shop)) == [3, 0]
+  expect sizes(laid_out(shop)) == [3, 0]
 }
 
 test "an open bag gets what fits, even if that isn't all that it lacks" {
@@ -105,7 +99,7 @@ test "an open bag gets what fits, even if that isn't all that it lacks" {
   shop.clear_hide(1)
   shop.remove_hide(2)
   narrow_the_tan_hide(edit shop, 1)
-  expect sizes(nested(shop)) == [2, 0]
+  expect sizes(laid_out(shop)) == [2, 0]
 }
 
 test "an open bag changes shade for want of room, but not once a visible piece is cut" {
@@ -113,9 +107,9 @@ test "an open bag changes shade for want of room, but not once a visible piece i
   shop.set_quantity(sleeve.id, 1)
   shop.lift([2])
   narrow_the_tan_hide(edit shop, 1)
-  expect shades_of_complete_bags(nested(shop)) == [some(Shade.black)]
+  expect shades_of_complete_bags(laid_out(shop)) == [some(Shade.black)]
   shop.cut_hide(1, today)
-  expect nested(shop).pieces == shop.pieces
+  expect laid_out(shop).pieces == shop.pieces
 }
 
 type Across = Int where 0 <= it <= 700
@@ -145,7 +139,7 @@ test "whatever is on the hides, no piece is moved or refused, and none is wasted
     })
   }
 
-  after = nested(shop)
+  after = laid_out(shop)
   expect refused_in(after) == refused_in(shop)
   expect shop.pieces.all((id, piece) => after.pieces[id] == piece)
   bagged = plan.of(after).bags.filter(it => it.bag.is_complete()).sum(it => it.bag.pieces.size)
@@ -180,7 +174,7 @@ test "styles in a shade are laid in the page's order, and as if none in Any were
 
   var alone = copy shop
   for id in in_any { alone.set_quantity(id, 0) }
-  after = nested(shop)
-  expect laid_for(after, in_a_shade) == nested(alone).pieces.values()
+  after = laid_out(shop)
+  expect laid_for(after, in_a_shade) == laid_out(alone).pieces.values()
   expect after.pieces.values() == (in_a_shade + in_any).flat_map(id => laid_for(after, [id]))
 }

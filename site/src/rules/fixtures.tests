@@ -1,11 +1,12 @@
 // Plain hides and patterns, whose answers can be worked out by hand.
 import time
+import ../nesting/nesting { Nester }
 import ./labels
 import ./leather { Hide, Mark, MarkKind, Shade }
 import ./outline { Mm, Outline, Point }
 import ./pattern { Part, Piece, Pose, Style }
 import ./plan
-import ./workshop { Workshop }
+import ./workshop { Refusal, Workshop }
 
 pub fn january(day: Int) -> time.Date { time.Date.of(2027, 1, day) else panic("that's a date") }
 
@@ -101,6 +102,27 @@ pub fn with_one_cut() -> Workshop {
 
 // Each accepted piece's bag, or "Spare", by the piece's number.
 pub fn purposes(shop: Workshop) -> Map<Int, Text> { labels.purposes(shop, plan.of(shop)) }
+
+// Makes an edit as the page does. A test that calls a method directly skips the notes of who each
+// piece is kept for, which suits setting a workshop up, or trying one method by itself.
+pub fn change<R: Owned>(
+  edit shop: Workshop,
+  make_change: pure fn(edit Workshop) -> R fails Refusal,
+) -> ignorable R {
+  before = plan.of(shop)
+  (edited, (as_noted, answer)) = shop.edited(before, it => (plan.of(it), make_change(edit it)))
+  expect as_noted == before
+  if edited is some(next) { shop = next }
+  answer
+}
+
+// What Lay out the rest makes of it.
+pub fn laid_out(take shop: Workshop) -> Workshop {
+  var nester = Nester(shop)
+  while nester.step() {}
+  change(edit shop, it => nester.lay_on(edit it))
+  shop
+}
 
 // The page saved this before records had serials of their own, so don't write it afresh. Nine
 // wallets were cut from hide 1, and the tenth from hide 2, which has no source. One more is laid

@@ -99,7 +99,7 @@ pub spec fn is_made_of_sound_pieces(shop: Workshop, planned: Planned) -> Bool {
 }
 
 // With Any, no shade is required. Otherwise it's that of the unspoiled, cut, visible pieces, or
-// else the ordered one, though a bag that's keeping its shade may require a spoiled piece's.
+// else the ordered one, though a bag that was spoiled in another may require a spoiled piece's.
 spec fn may_require(shop: Workshop, position: Int, required: Shade?) -> Bool {
   record = shop.records.get(position) else return false
   ordered = shop.shade_ordered_for(record) else return required is none
@@ -234,7 +234,7 @@ fn numbered(shop: Workshop, open: [Open], bags: [Bag]) -> List<Planned> {
 }
 
 // Each piece that was in a bag, and is still uncut, is in the same bag under the same name.
-pub fn keeps_bags(before: Plan, shop: Workshop, after: Plan) -> Bool {
+pub fn no_piece_changed_bag(before: Plan, shop: Workshop, after: Plan) -> Bool {
   before.bags.all(was => was.bag.pieces.all(it => {
     shop.is_cut(it.id) or after.bags.any(now => is_same_bag(was, now) and now.bag.pieces.has(it))
   }))

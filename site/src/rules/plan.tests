@@ -13,7 +13,7 @@ type Few = Int where 0 <= it <= 4
 // The piece at each position lies in that cell of an 8 by 3 grid.
 type Layout = [(PartNumber, HideNumber); 24]
 
-fn laid_out(layout: Layout, sleeves: Few, wallets: Few) -> Workshop {
+fn with_layout(layout: Layout, sleeves: Few, wallets: Few) -> Workshop {
   var shop = Workshop()
   scar = mark(:blemish, 1870, 0, 1875, 1000)
   _ = shop.add_hide(plain_hide(marks: [scar]))
@@ -45,7 +45,7 @@ test "as many of each style are completed as the sound pieces allow" (
     if hide == 3 { black[part] += 1 } else { tan[part] += 1 }
   }
 
-  bags = complete(laid_out(layout, sleeves, wallets))
+  bags = complete(with_layout(layout, sleeves, wallets))
   expect bags.count(it => it.bag.style == sleeve)
     == min(min(tan[0] / 2 + black[0] / 2, tan[1] + black[1]), sleeves)
   expect bags.count(it => it.bag.style == wallet)
@@ -68,7 +68,7 @@ test "a printed sheet stays true, and a backup opens, whichever bags or hides ar
   layout: Layout,
   choices: [(u8, HideNumber?); 4],
 ) {
-  var shop = laid_out(layout, 4, 4)
+  var shop = with_layout(layout, 4, 4)
   printed = bag_names(shop)
   for (choice, hide) in choices {
     bags = complete(shop)

@@ -1,8 +1,9 @@
-// Generated days at the bench. After each step, the rules are checked without the plan's own
-// helpers.
+// Generated days at the bench. Each step is made as on the page, and then the rules are checked
+// without the plan's own helpers.
 import json
-import ../nesting/nesting { Nester }
-import ./fixtures { box, lining, panel, plain_hide, pose, purposes, sleeve, today, wallet }
+import ./fixtures {
+  box, change, laid_out, lining, panel, plain_hide, pose, purposes, sleeve, today, wallet,
+}
 import ./labels
 import ./leather { Hide, Shade }
 import ./pattern { Part, Piece, Pose, Style }
@@ -72,20 +73,23 @@ fn free_place(shop: Workshop, hide: Int) -> Pose? {
 
 // Returns none if the hide is full.
 fn lay(edit shop: Workshop, part: Part, hide: Int) -> Int? {
-  shop.lay(Piece { part, hide, pose: try free_place(shop, hide) })
+  piece = Piece { part, hide, pose: try free_place(shop, hide) }
+  change(edit shop, it => it.lay(piece))
 }
 
 fn move_away(edit shop: Workshop, choice: u8, place: Place) {
   id = one_of(plan.of(shop).findings.keys(), choice) else return
   piece = shop.pieces[id]
   other = shop.pieces.values().last_where(it => it.hide == piece.hide and it != piece)
-  shop.move(id, if place is :onto_another and other is some(it) { it.pose } else { far_off })
+  to = if place is :onto_another and other is some(it) { it.pose } else { far_off }
+  change(edit shop, it => it.move(id, to))
 }
 
 fn move_back(edit shop: Workshop, choice: u8) {
   findings = plan.of(shop).findings
   id = one_of(findings.keys().filter(it => not findings[it].is_empty()), choice) else return
-  shop.move(id, free_place(shop, shop.pieces[id].hide) else return)
+  to = free_place(shop, shop.pieces[id].hide) else return
+  change(edit shop, it => it.move(id, to))
 }
 
 fn one_of<T: Copy>(items: [T], choice: u8) -> T? {
@@ -126,45 +130,44 @@ test "an open bag that has its shade from another bag's old piece takes a new on
   expect purposes(shop)[3] == "Wallet 1" and purposes(shop)[5] == "Wallet 1"
 }
 
-// The page does this before each change.
-fn keep_as_planned(edit shop: Workshop) {
-  before = plan.of(shop)
-  shop.keep_as_planned(before)
-  expect plan.of(shop) == before
-}
-
 fn take_step(edit shop: Workshop, step: Step) {
-  keep_as_planned(edit shop)
   match step {
     :lay(part, hide) => lay_and_check(edit shop, parts[part], hide)
     :lay_another(choice, hide) => {
       missing = plan.of(shop).bags.flat_map(it => it.bag.missing())
       if one_of(missing, choice) is some(it) { lay_and_check(edit shop, it.part, hide) }
     }
-    :lift(choice) => if one_of(shop.pieces.keys(), choice) is some(id) { shop.lift([id]) }
+    :lift(choice) => if one_of(shop.pieces.keys(), choice) is some(id) {
+      change(edit shop, it => it.lift([id]))
+    }
     :move(choice, place) => move_away(edit shop, choice, place)
     :move_back(choice) => move_back(edit shop, choice)
-    :cut_hide(hide) => shop.cut_hide(hide, today)
+    :cut_hide(hide) => change(edit shop, it => it.cut_hide(hide, today))
     :cut_bag(choice) => {
       complete = plan.of(shop).bags.filter(it => it.bag.is_complete())
-      if one_of(complete, choice) is some(it) { shop.finish([it], today) }
+      if one_of(complete, choice) is some(bag) { change(edit shop, it => it.finish([bag], today)) }
     }
     :spoil(choice) => {
       good = shop.records.flat_map(it => it.bag().pieces)
-      if one_of(good, choice) is some(it) { shop.spoil(it.id, today) }
+      if one_of(good, choice) is some(cut) { change(edit shop, it => it.spoil(cut.id, today)) }
     }
     :give_up(choice) => {
       open = plan.of(shop).bags.filter_map(it => it.position)
-      if one_of(open, choice) is some(position) { shop.give_up(position, today) }
+      if one_of(open, choice) is some(position) {
+        change(edit shop, it => it.give_up(position, today))
+      }
     }
-    :order(sleeves, wallets) => {
-      shop.set_quantity(sleeve.id, sleeves)
-      shop.set_quantity(wallet.id, wallets)
+    :order(sleeves, wallets) => change(edit shop, it => {
+      it.set_quantity(sleeve.id, sleeves)
+      it.set_quantity(wallet.id, wallets)
+    })
+    :change_style(is_narrow) =>
+      change(edit shop, it => it.save_style(if is_narrow { narrow } else { sleeve }))
+    :next_order => change(edit shop, it => it.start_next_order())
+    :shade(is_sleeve, asked) => {
+      style_id = if is_sleeve { sleeve.id } else { wallet.id }
+      change(edit shop, it => it.set_shade(style_id, asked.shade))
     }
-    :change_style(is_narrow) => shop.save_style(if is_narrow { narrow } else { sleeve })
-    :next_order => shop.start_next_order()
-    :shade(is_sleeve, asked) =>
-      shop.set_shade(if is_sleeve { sleeve.id } else { wallet.id }, asked.shade)
   }
 }
 
@@ -235,7 +238,7 @@ test "whenever shades are chosen, bags are made in them, and spoiling leaves the
 ) {
   set_time_limit(5m)
   var shop = begun(laid), asked = Map<(Int, Int), Shade?>()
-  shop.cut_hide(first_cut, today)
+  take_step(edit shop, :cut_hide(first_cut))
   for (is_sleeve, choice, piece, other) in rounds {
     for step in [Step.shade(is_sleeve, choice), :spoil(piece), other] {
       (printed, pieces) = (purposes(shop), copy shop.pieces)
@@ -254,14 +257,6 @@ test "whenever shades are chosen, bags are made in them, and spoiling leaves the
   check_shades(laid_out(shop), asked)
 }
 
-fn laid_out(take shop: Workshop) -> Workshop {
-  var nester = Nester(shop)
-  while nester.step() {}
-  keep_as_planned(edit shop)
-  nester.lay_on(edit shop)
-  shop
-}
-
 test "after any day's work, Lay out the rest serves open bags first, and with room all the others" (
   laid: [(PartNumber, HideNumber); 16],
   first_cut: HideNumber,
@@ -272,9 +267,11 @@ test "after any day's work, Lay out the rest serves open bags first, and with ro
   var shop = begun(laid)
   for step in [Step.cut_hide(first_cut)] + steps[..] { take_step(edit shop, step) }
   if has_room {
-    for shade in [Shade.tan, :black, :indigo] { _ = shop.add_hide(plain_hide(shade: shade)) }
+    for shade in [Shade.tan, :black, :indigo] {
+      change(edit shop, it => it.add_hide(plain_hide(shade: shade)))
+    }
   } else {
-    for hide in [2, 4] { shop.remove_hide(hide) }
+    for hide in [2, 4] { change(edit shop, it => it.remove_hide(hide)) }
   }
 
   (before, after) = (plan.of(shop), laid_out(shop))
@@ -332,7 +329,7 @@ test "an open bag takes no piece that another bag would miss, whenever and howev
 ) {
   set_time_limit(5m)
   var shop = begun(laid), owners = Map<Int, Int?>()
-  shop.cut_hide(first_cut, today)
+  take_step(edit shop, :cut_hide(first_cut))
   if is_laid_out { shop = laid_out(shop) }
   check_owners(shop, edit owners, 0)
   for (part, hide, piece, place, other) in rounds {

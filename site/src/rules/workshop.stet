@@ -1,8 +1,7 @@
 // All that the page saves: the hides, the patterns, the order, the pieces and the bags' records.
 import json { Json }
 import time
-import ./bags { Accepted, Bag, copies, fit_together, is_whole }
-import ./keeping { keepers }
+import ./bags { Accepted, Bag, copies, fit_together, is_whole, top_up }
 import ./leather { Hide, Shade }
 import ./pattern { Part, Piece, Pose, Style, as_read }
 import ./plan { Plan, Planned }
@@ -11,6 +10,8 @@ import ./sharing { Keeper }
 
 part earlier/workshop
 part proofs/workshop
+part workshop/keeping
+part workshop/shades
 
 pub type Quantity = Int where 0 <= it <= 99, "Order from 0 to 99."
 
@@ -33,10 +34,9 @@ pub type Refusal =
 
 // `cut_for` has the number of each piece that's been cut, and its bag's position in `records`.
 // `highest_serial` also counts bags that are no longer on record, as after Undo.
-// `kept_for` holds uncut pieces to their bags, so that open bags leave the printed sheets true.
+// `kept_for` holds uncut pieces to their bags, as workshop/keeping.stet explains.
 // `earlier_shades` has the `shades` of earlier orders, by number, for their open bags.
-// `keeping_shade` has the position of each bag that wasn't in the ordered shade when a piece of it
-// was spoiled, until it goes over to that shade or another is chosen.
+// `keeping_shade` is about bags and not pieces, and workshop/shades.stet explains it.
 // The older fields have no default, or any JSON object would read as an empty workshop.
 pub type Workshop {
   pub readonly hides: Map<Int, Hide>,
@@ -205,26 +205,6 @@ pub fn Workshop.lay(edit self, take piece: Piece) -> Int {
   id
 }
 
-// Holds each uncut piece to the bag that it has in `current`, which is this workshop's plan, and
-// each open bag to its shade. That changes no bag, and has to come before each edit.
-pub fn Workshop.keep_as_planned(edit self, current: Plan) {
-  claim identical(self, Workshop { ..old self, kept_for: @kept_for, keeping_shade: @keeping_shade })
-
-  @kept_for = keepers(self, current)
-  for planned in current.bags {
-    position = planned.position else continue
-    if planned.bag.required == @shade_ordered_for(@records[position]) {
-      @keeping_shade.swap_remove(position)
-    }
-  }
-}
-
-// Holds these uncut pieces to an open bag, in place of those that it `had`.
-pub fn Workshop.keep_for(edit self, position: Int, ids: [Int], had: [Int]) {
-  for id in had { @kept_for.swap_remove(id) }
-  for id in ids { @kept_for[id] = :open_bag(position) }
-}
-
 pub fn Workshop.move(edit self, id: Int, pose: Pose) {
   piece = @pieces.get(id) else fail Refusal.gone
   if @is_cut(id) { fail Refusal.already_cut }
@@ -307,33 +287,6 @@ pub fn Workshop.set_quantity(edit self, style_id: Int, quantity: Quantity) {
   @order.quantities[style_id] = quantity
 }
 
-// With none, the style's bags may be of any shade.
-pub fn Workshop.set_shade(edit self, style_id: Int, shade: Shade?) {
-  claim @ordered_shade(style_id) == shade
-  claim every other: Int {
-    other == style_id or @ordered_shade(other) == (old self).ordered_shade(other)
-  }
-
-  // It moves no piece, takes none off its hide, and changes no record or quantity.
-  claim identical(self, Workshop {
-    ..old self,
-    order: Order { ..old @order, shades: @order.shades },
-    keeping_shade: @keeping_shade,
-  })
-
-  if shade == @ordered_shade(style_id) { return }
-  for position, record in @records {
-    if record.order == @order.number and record.style.id == style_id {
-      @keeping_shade.swap_remove(position)
-    }
-  }
-
-  match shade {
-    some(it) => @order.shades[style_id] = it
-    none => @order.shades.retain((other, _) => other != style_id)
-  }
-}
-
 pub fn Workshop.set_customer(edit self, take customer: Text) { @order.customer = customer }
 
 // The hides stay, with the gaps that earlier orders left in them.
@@ -350,14 +303,6 @@ pub fn Workshop.start_next_order(edit self) {
 }
 
 pub fn Workshop.ordered(self, style_id: Int) -> Quantity { @order.quantities.get(style_id) else 0 }
-
-pub fn Workshop.ordered_shade(self, style_id: Int) -> Shade? { @order.shades.get(style_id) }
-
-// The shade that a recorded bag's own order asks for.
-pub fn Workshop.shade_ordered_for(self, record: Record) -> Shade? {
-  if record.order == @order.number { return @ordered_shade(record.style.id) }
-  (try @earlier_shades.get(record.order)).get(record.style.id)
-}
 
 // How many of this order's bags of a style are open or finished.
 pub fn Workshop.begun(self, style_id: Int) -> Int {
@@ -428,7 +373,7 @@ pub fn Workshop.finish(edit self, bags: [Planned], date: time.Date) {
 
   // It refuses no bags that the plan has completed, and leaves each uncut piece in its bag.
   claim if plan.of(old self) returns before { succeeds == are_ready_to_cut(bags, before.bags) }
-  claim if succeeds { keeps_bags_of(old self, self) }
+  claim if succeeds { sheets_stay_true(old self, self) }
 
   before = plan.of(self)
   if not are_ready_to_cut(bags, before.bags) { fail Refusal.not_complete }
@@ -480,8 +425,10 @@ spec fn has_finished(shop: Workshop, bag: Bag) -> Bool {
   any record in shop.records { record.status is :finished and record.is_made_of(bag) }
 }
 
-spec fn keeps_bags_of(before: Workshop, now: Workshop) -> Bool {
-  if plan.of(before) returns was and plan.of(now) returns after { plan.keeps_bags(was, now, after) }
+spec fn sheets_stay_true(before: Workshop, now: Workshop) -> Bool {
+  if plan.of(before) returns was and plan.of(now) returns after {
+    plan.no_piece_changed_bag(was, now, after)
+  }
 }
 
 // The bag's pieces that are still to be cut.
@@ -527,7 +474,7 @@ fn Workshop.uncut_in(self, bags: [Planned]) -> Set<Int> {
 
 // Cuts each of the hide's pieces that's in a bag, complete or not.
 pub fn Workshop.cut_hide(edit self, hide: Int, date: time.Date) {
-  claim is_after_a_cut(self, old self, date) and keeps_bags_of(old self, self)
+  claim is_after_a_cut(self, old self, date) and sheets_stay_true(old self, self)
   claim if plan.of(old self) returns before {
     every id, piece in @pieces {
       @is_cut(id)
@@ -550,7 +497,7 @@ fn Workshop.cut(edit self, before: Plan, ids: Set<Int>, date: time.Date) {
     not is_cut_whole(old self, it.bag, ids) or has_finished(self, it.bag)
   }
 
-  claim if plan.of(self) returns after { plan.keeps_bags(before, self, after) }
+  claim if plan.of(self) returns after { plan.no_piece_changed_bag(before, self, after) }
 
   for at, planned in before.bags {
     invariant every i in at..before.bags.size { can_be_cut(self, before.bags[i], ids) }
@@ -560,7 +507,7 @@ fn Workshop.cut(edit self, before: Plan, ids: Set<Int>, date: time.Date) {
     @cut_from(planned, ids, date)
   }
 
-  @keep_bags(before)
+  @leave_pieces_in_their_bags(before)
 }
 
 fn Workshop.cut_from(edit self, planned: Planned, ids: Set<Int>, date: time.Date) {
@@ -607,7 +554,7 @@ fn Workshop.cut_from(edit self, planned: Planned, ids: Set<Int>, date: time.Date
 
 // The piece stays in its bag's record, and its leather stays used.
 pub fn Workshop.spoil(edit self, id: Int, date: time.Date) {
-  claim if fails { identical(self, old self) } else { keeps_bags_of(old self, self) }
+  claim if fails { identical(self, old self) } else { sheets_stay_true(old self, self) }
   claim succeeds == any record in old @records {
     any cut in record.cuts { cut.id == id and not cut.is_spoiled() }
   }
@@ -631,10 +578,9 @@ pub fn Workshop.spoil(edit self, id: Int, date: time.Date) {
   if @records[position].cuts[at].is_spoiled() { fail Refusal.already_spoiled }
   proof listed_once(@records[position].cuts, at)
   before = plan.of(self)
-  (own, ordered) = (@records[position].bag().shade(), @shade_ordered_for(@records[position]))
-  if own is not none and ordered is not none and own != ordered { @keeping_shade.add(position) }
+  @let_stay_off_shade(position)
   @records[position].spoil(at, date)
-  @keep_bags(before)
+  @leave_pieces_in_their_bags(before)
 }
 
 // Frees an open bag's uncut pieces, and spoils its cut ones.
@@ -644,15 +590,8 @@ pub fn Workshop.give_up(edit self, position: Int, date: time.Date) {
   claim every other, record in old @records { other == position or @records[other] == record }
 
   if @records.get(position)?.status != :open { fail Refusal.not_open }
-  @keep_as_planned(plan.of(self))
-  @kept_for.retain((_, keeper) => keeper != :open_bag(position))
+  @keep_nothing_for(position)
   @records[position].give_up(date)
-}
-
-// Holds each uncut piece to the bag that it had in the plan.
-fn Workshop.keep_bags(edit self, before: Plan) {
-  @kept_for = keepers(self, before)
-  if not plan.keeps_bags(before, self, plan.of(self)) { panic("no uncut piece leaves its bag") }
 }
 
 fn Workshop.is_on_the_table(self, bag: Bag) -> Bool {

@@ -66,15 +66,12 @@ fn save(take changed: Workshop) {
 // Makes one step that can be undone. If the workshop refuses it, this says why and returns none.
 pub fn change<R: Owned>(make_change: pure fn(edit Workshop) -> R fails Refusal) -> ignorable R? {
   if @is_loading or @is_unreadable { return none }
-  var next = copy @shop
-  next.keep_as_planned(@current)
-  unchanged = copy next
-  answer = make_change(edit next) catch refusal {
+  (edited, answer) = @shop.edited(@current, make_change) catch refusal {
     toasts.show(explain(refusal), kind: :error)
     return none
   }
 
-  if next != unchanged {
+  if take edited is some(next) {
     @history.record(copy @shop)
     save(next)
   }
