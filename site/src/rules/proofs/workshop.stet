@@ -1,57 +1,38 @@
-// What a cut needs to know of the plan, which only counts how often its bags list a piece.
+// What follows from the workshop's claims, and the lemmas that cutting and spoiling use.
 part of workshop
 
-// The bag's pieces with these numbers are uncut and still in place, and its record is as planned.
-spec fn can_be_cut(shop: Workshop, planned: Planned, ids: Set<Int>) -> Bool {
-  (every it in planned.bag.pieces {
-    not ids.has(it.id)
-      or (copies(planned.bag.pieces, it.id) <= 1
-        and not shop.is_cut(it.id)
-        and shop.pieces.get(it.id) == it.piece
-        and shop.hides.get(it.piece.hide)?.shade == it.shade)
-  })
-    and (every at in cut_count(shop, planned)..planned.bag.pieces.size {
-      not shop.is_cut(planned.bag.pieces[at].id)
-    })
-    and if planned.position is some(position) {
-      shop.records.get(position) is some(record)
-        and record.status is :open
-        and record.style == planned.bag.style
-        and unspoiled(record.cuts).is_prefix_of(planned.bag.pieces)
+// The brief's last rule, over the recorded bags and the planned ones together. That the planned
+// bags share nothing among themselves is a claim of `plan.of`.
+pub proof fn no_piece_is_in_two_bags(shop: Workshop, id: Int) {
+  claim every i, a in shop.records {
+    every j, b in shop.records { i == j or not (a.holds(id) and b.holds(id)) }
+  }
+
+  claim if plan.of(shop) returns planned {
+    every position, record in shop.records {
+      every it in planned.bags {
+        it.position == position or not (record.holds(id) and holds(it.bag, id))
+      }
     }
-}
+  }
 
-spec fn cut_count(shop: Workshop, planned: Planned) -> Int {
-  position = planned.position else return 0
-  record = shop.records.get(position) else return 0
-  unspoiled(record.cuts).size
-}
-
-// Of these bags' pieces, those with these numbers have been cut, and no other piece has.
-spec fn has_cut(now: Workshop, before: Workshop, bags: [Planned], ids: Set<Int>) -> Bool {
-  every id: Int {
-    now.is_cut(id) == (before.is_cut(id) or (ids.has(id) and any it in bags { holds(it.bag, id) }))
+  prove every it: Planned {
+    if plan.is_made_of_sound_pieces(shop, it) and holds(it.bag, id) {
+      shop.cut_for.get(id) is none or shop.cut_for.get(id) == it.position
+    }
+  } by {
+    cut_pieces_are_its_own(shop, it)
   }
 }
 
-spec fn is_cut_whole(shop: Workshop, bag: Bag, ids: Set<Int>) -> Bool {
-  is_whole(bag.style, bag.pieces)
-    and every it in bag.pieces { shop.is_cut(it.id) or ids.has(it.id) }
+pub proof fn no_two_bags_have_one_serial(shop: Workshop, earlier: Int, later: Int) {
+  require 0 <= earlier < later < shop.records.size
+  claim shop.records[earlier].serial < shop.records[later].serial
+
+  if earlier < later - 1 { no_two_bags_have_one_serial(shop, earlier, later - 1) }
 }
 
-spec fn are_apart(a: Planned, b: Planned, ids: Set<Int>) -> Bool {
-  (a.position is none or a.position != b.position)
-    and every it in a.bag.pieces { not ids.has(it.id) or not holds(b.bag, it.id) }
-}
-
-spec fn can_all_be_cut(shop: Workshop, bags: [Planned], ids: Set<Int>) -> Bool {
-  every i, a in bags {
-    can_be_cut(shop, a, ids)
-      and (every it in a.bag.pieces { not ids.has(it.id) or plan.is_ready(shop, it) })
-      and every j, b in bags { i == j or are_apart(a, b, ids) }
-  }
-}
-
+// What a cut needs to know of the plan, which only counts how often its bags list a piece.
 proof fn a_plan_can_be_cut(shop: Workshop, bags: [Planned], ids: Set<Int>) {
   require every id in ids { not shop.is_cut(id) }
   require every planned in bags { plan.is_made_of_sound_pieces(shop, planned) }
@@ -133,13 +114,6 @@ proof fn fit_with_those_cut(bag: Bag, cut: [Accepted], ids: Set<Int>) {
     (cut + chosen).count(it => it.piece.part == part)
       <= bag.pieces.count(it => it.piece.part == part)
   }
-}
-
-spec fn has_only_cut(now: Workshop, before: Workshop, bag: Bag) -> Bool {
-  identical(now.pieces, before.pieces)
-    and identical(now.hides, before.hides)
-    and identical(now.order, before.order)
-    and every id: Int { now.is_cut(id) == (before.is_cut(id) or holds(bag, id)) }
 }
 
 proof fn only_those(pieces: [Accepted], ids: Set<Int>) {
