@@ -31,7 +31,7 @@ test "a hide's bagged pieces are cut, and its spare and refused ones aren't" {
   change(edit shop, it => it.cut_hide(1, monday))
   expect shop.cut_for.keys() == [1, 2, 4, 5] and statuses(shop) == ["1 open", "2 open"]
   expect purpose(shop, spare) == "Spare" and purpose(shop, refused) == "Refused"
-  expect shop.made(sleeve.id) == 0 and shop.left_to_make(sleeve.id) == 0
+  expect shop.finished_count(sleeve.id) == 0 and shop.left_to_begin(sleeve.id) == 0
   expect shop.move(1, pose(900, 900)) fails Refusal.already_cut
   expect shop.replace_hide(1, plain_hide(shade: :olive)) fails Refusal.hide_in_record
 }
@@ -42,7 +42,7 @@ test "a bag's own Cut needs it complete, and cuts what remains on that day" {
   change(edit shop, it => it.lift([6]))
   expect shop.finish([plan.of(shop).bags[1]], tuesday) fails Refusal.not_complete
   change(edit shop, it => it.finish([plan.of(it).bags[0]], tuesday))
-  expect statuses(shop) == ["1 finished", "2 open"] and shop.made(sleeve.id) == 1
+  expect statuses(shop) == ["1 finished", "2 open"] and shop.finished_count(sleeve.id) == 1
   expect shop.records[0].cuts.map(cut => cut.date) == [monday, monday, tuesday]
 }
 
@@ -185,7 +185,7 @@ test "a bag that's given up frees its uncut pieces, spoils its cut ones and no l
   change(edit shop, it => it.spoil(1, monday))
   change(edit shop, it => it.lift([6]))
   change(edit shop, it => it.give_up(0, tuesday))
-  expect statuses(shop) == ["1 given_up", "2 open"] and shop.left_to_make(sleeve.id) == 1
+  expect statuses(shop) == ["1 given_up", "2 open"] and shop.left_to_begin(sleeve.id) == 1
   expect shop.records[0].cuts.map(cut => cut.spoiled_on) == [some(monday), some(tuesday)]
   expect purpose(shop, 3) == "Sleeve 2"
   next = lay(edit shop, panel, 1)
@@ -226,7 +226,7 @@ test "an open bag from an earlier order goes by its serial, and is finished for 
   change(edit shop, it => it.cut_hide(2, tuesday))
   expect shop.records.map(it => (it.status, it.order, it.customer))
     == [(:finished, 1, "Meghna Traders"), (:finished, 1, "Meghna Traders"), (:open, 2, "")]
-  expect shop.made(sleeve.id) == 0
+  expect shop.finished_count(sleeve.id) == 0
 }
 
 test "a new style that takes a removed one's name doesn't take its open bags' names" {

@@ -66,7 +66,7 @@ pub fn of(shop: Workshop) -> Plan {
   claim every it in result.bags { it.position is not none or shop.styles.has(it.bag.style) }
   claim every style in shop.styles {
     result.bags.count(it => it.position is none and it.bag.style == style)
-      == shop.left_to_make(style.id)
+      == shop.left_to_begin(style.id)
   }
 
   // Each bag requires the shade that's ordered for it, unless it was begun in another.
@@ -80,7 +80,7 @@ pub fn of(shop: Workshop) -> Plan {
   findings = inspect_all(shop)
   pool = accepted(shop, findings)
   open = open_bags(shop, pool)
-  grouping = share_out(open, still_to_make(shop), shop.order.shades, pool, copy shop.kept_for)
+  grouping = share_out(open, still_to_begin(shop), shop.order.shades, pool, copy shop.kept_for)
   Plan { findings, bags: numbered(shop, open, grouping.bags), spare: grouping.spare }
 }
 
@@ -398,19 +398,19 @@ fn has_cuts_that_overlap(shop: Workshop, number: Int) -> Bool {
 }
 
 // Has an entry for each bag of the order that has no cut piece yet.
-fn still_to_make(shop: Workshop) -> List<Style> {
+fn still_to_begin(shop: Workshop) -> List<Style> {
   claim every style in result { shop.styles.has(style) }
   claim every style in shop.styles {
-    result.count(other => other == style) == shop.left_to_make(style.id)
+    result.count(other => other == style) == shop.left_to_begin(style.id)
   }
 
   var wanted = List<Style>()
   for at, style in shop.styles {
     invariant every i, other in shop.styles {
-      wanted.count(it => it == other) == if i < at { shop.left_to_make(other.id) } else { 0 }
+      wanted.count(it => it == other) == if i < at { shop.left_to_begin(other.id) } else { 0 }
     }
 
-    wanted.grow_by(shop.left_to_make(style.id), style)
+    wanted.grow_by(shop.left_to_begin(style.id), style)
   }
 
   wanted

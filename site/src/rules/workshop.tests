@@ -28,7 +28,7 @@ test "a bag is finished once, and counts toward the order" {
   expect shop == with_one_laid()
   shop.finish([bag], today)
   expect shop.finish([bag], today) fails Refusal.not_complete
-  expect shop.made(sleeve.id) == 1
+  expect shop.finished_count(sleeve.id) == 1
   expect plan.of(shop).bags.map(it => it.bag.pieces.size) == [0]
 }
 

@@ -131,7 +131,7 @@ view StyleCard(style: Style, is_earlier: Bool = false) {
       if is_earlier {
         <small class="muted">"Earlier patterns"</small>
       } else if @ordered > 0 {
-        <small class="muted">"{store.shop.made(style.id)} of {@ordered} cut"</small>
+        <small class="muted">"{store.shop.finished_count(style.id)} of {@ordered} cut"</small>
       }
     </header>
     if not @bags.is_empty() {

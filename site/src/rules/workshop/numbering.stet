@@ -11,7 +11,7 @@ pub fn Workshop.next_numbers(self, style: Style) -> List<Int> {
     }
   }
 
-  wanted = @left_to_make(style.id)
+  wanted = @left_to_begin(style.id)
   var numbers = List<Int>(), number = 1
   while numbers.size < wanted {
     if not used.has(number) { numbers.push(number) }

@@ -24,28 +24,29 @@ pub fn Workshop.start_next_order(edit self) {
   @lift(@pieces.keys())
 }
 
-// How many of this order's bags of a style are open or finished.
-pub fn Workshop.begun(self, style_id: Int) -> Int {
-  @records.count(record => {
-    record.order == @order.number and record.style.id == style_id and record.status is not :given_up
-  })
+// Whether it's the record of one of this order's bags of this style, even a given-up one.
+fn Workshop.is_in_this_order(self, record: Record, style_id: Int) -> Bool {
+  record.order == @order.number and record.style.id == style_id
 }
 
-// How many of them are finished.
-pub fn Workshop.made(self, style_id: Int) -> Int {
-  @records.count(record => {
-    record.order == @order.number and record.style.id == style_id and record.status is :finished
-  })
+// How many of this order's bags of a style are finished.
+pub fn Workshop.finished_count(self, style_id: Int) -> Int {
+  @records.count(record => @is_in_this_order(record, style_id) and record.status is :finished)
+}
+
+// How many of them are open or finished.
+fn Workshop.begun_count(self, style_id: Int) -> Int {
+  @records.count(record => @is_in_this_order(record, style_id) and record.status is not :given_up)
 }
 
 // How many of them have no cut piece yet.
-pub fn Workshop.left_to_make(self, style_id: Int) -> Size {
-  max(0, @ordered(style_id) - @begun(style_id))
+pub fn Workshop.left_to_begin(self, style_id: Int) -> Size {
+  max(0, @ordered(style_id) - @begun_count(style_id))
 }
 
 // The leather that this order's open and new bags still need, in square millimetres.
 pub fn Workshop.area_to_cut(self) -> Int {
   open = @records.filter(record => record.order == @order.number and record.status is :open)
-  @styles.sum(style => style.area() * @left_to_make(style.id))
+  @styles.sum(style => style.area() * @left_to_begin(style.id))
     + open.sum(record => record.bag().missing().sum(it => it.part.flat().cut.area() * it.count))
 }

@@ -29,9 +29,7 @@ pub fn Workshop.set_shade(edit self, style_id: Int, shade: Shade?) {
 
   if shade == @ordered_shade(style_id) { return }
   for position, record in @records {
-    if record.order == @order.number and record.style.id == style_id {
-      @keeping_shade.swap_remove(position)
-    }
+    if @is_in_this_order(record, style_id) { @keeping_shade.swap_remove(position) }
   }
 
   match shade {

@@ -21,7 +21,7 @@ pub fn Workshop.remove_style(edit self, id: Int) {
   @order.quantities.retain((other, _) => other != id)
 
   // Its bags on record keep their shade. If there are none, a new style may be given this id.
-  if not @records.any(record => record.order == @order.number and record.style.id == id) {
+  if not @records.any(record => @is_in_this_order(record, id)) {
     @order.shades.retain((other, _) => other != id)
   }
 
