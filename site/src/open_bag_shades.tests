@@ -7,7 +7,7 @@ import ./driving {
 import ./rules/fixtures { plain_hide, pose, sleeve, small_workshop, wallet }
 import ./rules/leather { Hide, Shade }
 import ./rules/pattern { Piece }
-import ./rules/tracing { Animal }
+import ./rules/typical_hides { Animal }
 import ./sample/sample
 
 with test_tabs

@@ -7,7 +7,7 @@ import ./rules/fixtures {
 import ./rules/leather { Hide }
 import ./rules/pattern { Part, Piece, Style }
 import ./rules/plan
-import ./rules/tracing { Animal }
+import ./rules/typical_hides { Animal }
 import ./rules/workshop { Workshop }
 
 with test_tabs

@@ -2,7 +2,7 @@
 import ../rules/chalk { patch_round }
 import ../rules/figures { Vec, outline_of }
 import ../rules/leather { Hide, Mark, MarkKind, Shade }
-import ../rules/tracing { Animal, smoothed }
+import ../rules/typical_hides { Animal, smoothed }
 
 // Hundredths along the backbone and across it, as `Animal.place` takes them.
 type Places = List<(Int, Int)>

@@ -5,9 +5,9 @@ import widgets/toasts
 import ../rules/plan
 import ../rules/workshop { Workshop }
 import ../sample/sample
-import ./outlining
 import ./screen
 import ./store
+import ./tracing
 
 pub action download() {
   skip if running
@@ -43,8 +43,8 @@ pub action restore_sample() {
 }
 
 fn replace_with(next: Workshop, question: Str) {
-  tracing = if outlining.is_under_way { " Your tracing will be thrown away too." } else { "" }
-  detail = "It replaces all the hides, styles and records that are here now.{tracing}"
+  also = if tracing.is_under_way { " Your tracing will be thrown away too." } else { "" }
+  detail = "It replaces all the hides, styles and records that are here now.{also}"
   if not await store.confirm(question, detail, "Replace") { return }
   screen.start_afresh()
   store.replace_all(next)

@@ -3,7 +3,7 @@ import widgets/shortcuts { Command }
 import ./layout
 import ./marking
 import ./store
-import ./outlining
+import ./tracing
 
 pub type Action =
   | undo
@@ -65,7 +65,7 @@ const with_a_piece = general + for_a_piece + unlisted_for_a_piece
 const with_a_mark = general + for_a_mark
 const with_a_line = for_a_line + general
 
-live is_drawing = outlining.is_under_way or not marking.line.points.is_empty()
+live is_drawing = tracing.is_under_way or not marking.line.points.is_empty()
 pub live can_undo = @is_drawing or store.can_undo
 
 pub live available = if @is_drawing {
@@ -93,7 +93,7 @@ pub fn run(action: Action) {
     :escape => {
       layout.escape()
       marking.cancel()
-      outlining.interrupt()
+      tracing.interrupt()
     }
     :nudge(across, down) => layout.nudge(across, down)
     :turn(degrees) => layout.turn(degrees)
@@ -106,5 +106,5 @@ pub fn run(action: Action) {
 
 fn take_back_a_point() {
   marking.take_back_a_point()
-  outlining.take_back_a_point()
+  tracing.take_back_a_point()
 }

@@ -6,10 +6,10 @@ import ../rules/inspection { Finding, inspect }
 import ../rules/leather { hide_tag }
 import ../rules/pattern { Footprint, Part, Piece, Pose }
 import ../rules/plan { Placed }
-import ./outlining
 import ./rack
 import ./screen
 import ./store
+import ./tracing
 
 // A piece with its verdict. `cut_for` is its bag's serial, once it's been cut.
 pub data Shown {
@@ -159,7 +159,7 @@ pub action lay_somewhere(part: Part) {
 
   middle = Pose { at: hide.outline.bounds.middle(), angle: 0 }
   if await toasts.show_with_button(no_room(part, number), "Lay it anyway", kind: :warning) {
-    if outlining.is_under_way and not await screen.give_up_tracing() { return }
+    if tracing.is_under_way and not await screen.give_up_tracing() { return }
 
     // The pattern may have been changed while the notice was up.
     styles = store.shop.styles + store.current.bags.map(it => it.bag.style)

@@ -1,10 +1,10 @@
 // Marks the zones and flaws of the hide that's on the table.
 import widgets/toasts
 import ../rules/chalk { patch_round }
+import ../rules/drawn_line { DrawnLine }
 import ../rules/figures { Angle, Vec, angle_of, outline_of }
 import ../rules/leather { Hide, Mark, MarkKind }
 import ../rules/outline { Outline }
-import ../rules/trace { Trace }
 import ../rules/workshop { Refusal }
 import ./camera
 import ./rack
@@ -20,7 +20,7 @@ pub table Tool | title: Str | hint: Str {
 }
 
 pub var tool = Tool.pick
-pub var line = Trace()
+pub var line = DrawnLine()
 pub live is_marking_a_flaw = @tool is :blemish | :hole
 
 // The mark itself is kept, since Undo or another tab may change its place in the list.
@@ -38,7 +38,7 @@ pub live selected: Mark? = if @chosen is some(mark)
 task drop_the_line {
   restart on rack.number
 
-  @line = Trace()
+  @line = DrawnLine()
 }
 
 pub fn use(next: Tool) {
@@ -48,13 +48,13 @@ pub fn use(next: Tool) {
 
 pub fn select(mark: Mark?) { @chosen = mark }
 
-pub fn cancel() { (@line, @chosen) = (Trace(), none) }
+pub fn cancel() { (@line, @chosen) = (DrawnLine(), none) }
 
 pub fn press(at: Vec, reach: F64) {
   if @tool is :pick {
     select(mark_at(at, reach))
   } else if @is_marking_a_flaw {
-    @line = Trace.exactly_from(at)
+    @line = DrawnLine.exactly_from(at)
   } else {
     @line.press(at)
   }
@@ -87,7 +87,7 @@ pub fn release(reach: F64) {
 }
 
 pub fn finish() {
-  points = replace(edit @line, Trace()).points
+  points = replace(edit @line, DrawnLine()).points
   hide = rack.hide else return
   area = if @is_marking_a_flaw { patch_round(points) } else { outline_of(points) }
   if area.spot_on(hide.outline) is none {

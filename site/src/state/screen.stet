@@ -3,9 +3,9 @@ import ./camera
 import ./layout
 import ./marking
 import ./ordering
-import ./outlining
 import ./progress
 import ./rack
+import ./tracing
 
 pub table Screen | title: Str {
   order          | "Order"
@@ -21,7 +21,7 @@ pub action go_to(next: Screen) {
 
   // A style's form would go with its screen.
   if ordering.editing is not none { return }
-  if next == @current or (outlining.is_under_way and not await give_up_tracing()) { return }
+  if next == @current or (tracing.is_under_way and not await give_up_tracing()) { return }
   drop_everything()
   @current = next
 }
@@ -29,24 +29,24 @@ pub action go_to(next: Screen) {
 pub action show_hide(number: Int) {
   skip if running
 
-  if outlining.is_under_way and not await give_up_tracing() { return }
-  if number != rack.number or outlining.target is not none { drop_everything() }
+  if tracing.is_under_way and not await give_up_tracing() { return }
+  if number != rack.number or tracing.target is not none { drop_everything() }
   rack.show(number)
 }
 
 pub action trace_a_hide() {
   skip if running
 
-  if outlining.target == :new_hide { return }
-  if outlining.is_under_way and not await give_up_tracing() { return }
+  if tracing.target == :new_hide { return }
+  if tracing.is_under_way and not await give_up_tracing() { return }
   go_to(:hides)
-  outlining.begin(:new_hide)
+  tracing.begin(:new_hide)
 }
 
 // Returns false if the cutter would rather go on with it.
 pub fn give_up_tracing() -> Bool {
-  agrees = await outlining.may_be_thrown_away()
-  if agrees { outlining.cancel() }
+  agrees = await tracing.may_be_thrown_away()
+  if agrees { tracing.cancel() }
   agrees
 }
 
@@ -60,6 +60,6 @@ pub fn start_afresh() {
 fn drop_everything() {
   layout.select(none)
   marking.cancel()
-  outlining.cancel()
+  tracing.cancel()
   progress.spotlight(none)
 }

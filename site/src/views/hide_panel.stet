@@ -3,8 +3,8 @@ import icons { Icon }
 import ../rules/figures { Angle, angle_of }
 import ../rules/leather { Grade, Hide, Mark, MarkKind, Shade, hide_tag }
 import ../state/marking { Tool }
-import ../state/outlining
 import ../state/store
+import ../state/tracing
 import ./keep_open { SavedWhenLeft }
 
 pub view HidePanel(number: Int, hide: Hide) {
@@ -37,7 +37,7 @@ pub view HidePanel(number: Int, hide: Hide) {
     }
     <Details hide={hide} is_on_record={@is_on_record}/>
     <div class="row">
-      <button disabled={@is_on_record} on.click={outlining.begin(:again(number))}>
+      <button disabled={@is_on_record} on.click={tracing.begin(:again(number))}>
         <Icon name={icons.pencil_line}/>"Trace again"
       </button>
       <button on.click={marking.remove_hide()}>

@@ -2,10 +2,10 @@
 import icons { Icon }
 import ../rules/leather { Hide, hide_tag, square_feet }
 import ../rules/pattern { Piece }
-import ../state/outlining
 import ../state/rack
 import ../state/screen
 import ../state/store
+import ../state/tracing
 import ./svg { points, view_box }
 
 pub view Rack() {
@@ -15,7 +15,7 @@ pub view Rack() {
     }
     <button
       class="plain racked new"
-      aria-pressed={outlining.target == :new_hide}
+      aria-pressed={tracing.target == :new_hide}
       on.click={screen.trace_a_hide()}
     >
       <Icon name={icons.pencil_line}/>"Trace a hide"
@@ -29,7 +29,7 @@ view RackedHide(number: Int, hide: Hide) {
   <button
     class="plain racked"
     aria-label="Hide {hide_tag(number)}"
-    aria-pressed={rack.number == number and outlining.target != :new_hide}
+    aria-pressed={rack.number == number and tracing.target != :new_hide}
     on.click={screen.show_hide(number)}
   >
     <svg viewBox={view_box(hide.outline.bounds, room: 20)} aria-hidden="true">

@@ -5,26 +5,26 @@ import ../rules/leather { Hide, hide_tag }
 import ../state/camera
 import ../state/layout
 import ../state/marking
-import ../state/outlining
 import ../state/photos
 import ../state/rack
+import ../state/tracing
 import ./caption { Caption }
 import ./hide_drawing { HideDrawing }
 import ./hide_panel { HidePanel, PutAway }
 import ./hide_rack { NoHides, Rack }
 import ./legend { Legend }
+import ./line_drawing { LineDrawing }
 import ./outline_questions { MarksQuestion, NewHideForm }
 import ./svg { points, rings }
 import ./table { Table }
-import ./trace_drawing { TraceDrawing }
 import ./tracing_stage { Backdrop, TracingPanel, TracingStage }
 
 pub view HidesScreen() {
   <div class="bench">
     <Rack/>
     // A tap that closes an outline mustn't go on to press what has opened under the finger.
-    <div class="stage" on.touchend={if outlining.question is not none { event.prevent_default() }}>
-      if outlining.target is some(target) {
+    <div class="stage" on.touchend={if tracing.question is not none { event.prevent_default() }}>
+      if tracing.target is some(target) {
         <TracingStage target={target}/>
       } else if rack.number is some(number) and rack.hide is some(hide) {
         <Caption number={number} hide={hide}/>
@@ -35,7 +35,7 @@ pub view HidesScreen() {
       }
     </div>
     <aside class="side">
-      if outlining.target is some(target) {
+      if tracing.target is some(target) {
         <TracingPanel target={target}/>
       } else {
         if rack.number is some(number) and rack.hide is some(hide) {
@@ -45,8 +45,8 @@ pub view HidesScreen() {
       }
     </aside>
   </div>
-  if outlining.question is some(:source_and_shade(_)) { <NewHideForm/> }
-  if outlining.question is some(:marks(_, _)) { <MarksQuestion/> }
+  if tracing.question is some(:source_and_shade(_)) { <NewHideForm/> }
+  if tracing.question is some(:marks(_, _)) { <MarksQuestion/> }
 }
 
 view MarkingStrip() {
@@ -102,7 +102,7 @@ view MarkingTable(number: Int, hide: Hide) {
       />
     }
     if marking.selected is some(mark) { <path class="chosen-mark" d={rings(mark.area)}/> }
-    <TraceDrawing
+    <LineDrawing
       points={marking.line.points}
       pointer={@pointer}
       reach={@reach}

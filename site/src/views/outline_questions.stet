@@ -1,7 +1,7 @@
 // What's asked once an outline is closed: a new hide's source and shade, or an old one's marks.
 import widgets/dialog
 import ../rules/leather { Shade }
-import ../state/outlining
+import ../state/tracing
 import ./hide_panel { ShadePicker }
 import ./keep_open { KeepOpen }
 
@@ -12,11 +12,11 @@ pub view NewHideForm() {
 
   fn add() {
     @has_tried = true
-    if not @source.is_blank() and @shade is some(shade) { outlining.add(@source.trim(), shade) }
+    if not @source.is_blank() and @shade is some(shade) { tracing.add(@source.trim(), shade) }
   }
 
   <KeepOpen/>
-  <dialog.AlertDialog aria-label="New hide" on.close={outlining.go_back()}>
+  <dialog.AlertDialog aria-label="New hide" on.close={tracing.go_back()}>
     <form on.submit={add()}>
       <h2>"Which hide is this?"</h2>
       <p class="muted">"Each bag that's cut from it will trace back to this source and shade."</p>
@@ -31,7 +31,7 @@ pub view NewHideForm() {
         <p class="alert danger" role="alert">"Choose the hide's shade."</p>
       }
       <footer>
-        <button type="button" on.click={outlining.go_back()}>"Back to tracing"</button>
+        <button type="button" on.click={tracing.go_back()}>"Back to tracing"</button>
         <button class="primary">"Add to stock"</button>
       </footer>
     </form>
@@ -40,15 +40,15 @@ pub view NewHideForm() {
 
 // The focus starts on going back, since the key that closed the outline may still be down.
 pub view MarksQuestion() {
-  <dialog.AlertDialog class="marks-question" aria-label="Its marks" on.close={outlining.go_back()}>
+  <dialog.AlertDialog class="marks-question" aria-label="Its marks" on.close={tracing.go_back()}>
     <h2>"Keep this hide's marks?"</h2>
     <p>
       "They stay where they are on the table, and don't move with the outline. If they no longer lie on the real scars and zones, clear them all, and mark the hide again."
     </p>
     <footer>
-      <button autofocus on.click={outlining.go_back()}>"Back to tracing"</button>
-      <button on.click={outlining.answer_for_marks(keeps_marks: false)}>"Clear the marks"</button>
-      <button on.click={outlining.answer_for_marks(keeps_marks: true)}>"Keep the marks"</button>
+      <button autofocus on.click={tracing.go_back()}>"Back to tracing"</button>
+      <button on.click={tracing.answer_for_marks(keeps_marks: false)}>"Clear the marks"</button>
+      <button on.click={tracing.answer_for_marks(keeps_marks: true)}>"Keep the marks"</button>
     </footer>
   </dialog.AlertDialog>
 }

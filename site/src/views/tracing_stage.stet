@@ -3,22 +3,22 @@ import icons { Icon }
 import uploads
 import ../rules/figures { Vec, outline_of, table_top }
 import ../rules/leather { hide_tag }
-import ../rules/tracing { Animal }
+import ../rules/typical_hides { Animal }
 import ../state/camera
-import ../state/outlining { Target }
 import ../state/photos { Photo }
+import ../state/tracing { Target }
 import ./hide_drawing { LooseMarks }
 import ./keep_open { KeepOpen }
+import ./line_drawing { LineDrawing }
 import ./svg { points, view_box }
 import ./table { Table }
-import ./trace_drawing { TraceDrawing }
 
 pub view TracingStage(target: Target) {
   var pointer: Vec? = none
   live reach = camera.reach(table_top)
-  live size = outline_of(outlining.line.points).bounds
+  live size = outline_of(tracing.line.points).bounds
 
-  if outlining.is_under_way { <KeepOpen/> }
+  if tracing.is_under_way { <KeepOpen/> }
   <header class="caption">
     <h2>
       if target is :again(number) {
@@ -32,24 +32,24 @@ pub view TracingStage(target: Target) {
   <Table
     label="The tracing table"
     subject={table_top}
-    is_held={outlining.line.is_pressed()}
+    is_held={tracing.line.is_pressed()}
     is_drawing={true}
     on.press={
-      outlining.press(value)
+      tracing.press(value)
       @pointer = none
     }
-    on.drag={outlining.drag(value, @reach)}
+    on.drag={tracing.drag(value, @reach)}
     on.hover={@pointer = value}
-    on.release={outlining.release(@reach)}
-    on.interrupt={outlining.interrupt()}
+    on.release={tracing.release(@reach)}
+    on.interrupt={tracing.interrupt()}
   >
     if photos.waiting is some(photo) { <Backdrop photo={photo}/> }
     <rect class="table-edge" width={table_top.right} height={table_top.bottom}/>
-    if outlining.original is some(hide) {
+    if tracing.original is some(hide) {
       <polygon class="trace-of-piece" points={points(hide.outline)}/>
       <LooseMarks hide={hide}/>
     }
-    <TraceDrawing points={outlining.line.points} pointer={@pointer} reach={@reach}/>
+    <LineDrawing points={tracing.line.points} pointer={@pointer} reach={@reach}/>
   </Table>
   <div class="strip">
     <p>
@@ -58,19 +58,19 @@ pub view TracingStage(target: Target) {
     <div class="row">
       <button
         class="small primary"
-        disabled={outlining.line.points.size < 3}
-        on.click={outlining.finish()}
+        disabled={tracing.line.points.size < 3}
+        on.click={tracing.finish()}
       >
         "Close the outline"
       </button>
       <button
         class="small"
-        disabled={outlining.line.points.is_empty()}
-        on.click={outlining.take_back_a_point()}
+        disabled={tracing.line.points.is_empty()}
+        on.click={tracing.take_back_a_point()}
       >
         "Take back a point"
       </button>
-      <button class="small" on.click={outlining.cancel()}>"Cancel"</button>
+      <button class="small" on.click={tracing.cancel()}>"Cancel"</button>
     </div>
   </div>
 }
@@ -118,7 +118,7 @@ pub view TracingPanel(target: Target) {
       <h2>"Or try a typical hide"</h2>
       <div class="typical">
         for animal in Animal.all {
-          <button class="plain racked" on.click={outlining.choose_typical(animal)}>
+          <button class="plain racked" on.click={tracing.choose_typical(animal)}>
             <svg viewBox={view_box(table_top, room: -150)} aria-hidden="true">
               <polygon class="small-skin" points={points(animal.outline(1))} fill="#dcb88c"/>
             </svg>

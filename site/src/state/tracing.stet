@@ -1,11 +1,11 @@
 // Traces the outline of a new hide, or of one that was traced badly.
 import widgets/dialog
 import widgets/toasts
+import ../rules/drawn_line { DrawnLine }
 import ../rules/figures { Vec, outline_of }
 import ../rules/leather { Hide, Shade, hide_tag }
 import ../rules/outline { Outline }
-import ../rules/trace { Trace }
-import ../rules/tracing { Animal }
+import ../rules/typical_hides { Animal }
 import ../rules/workshop { Workshop }
 import ./camera
 import ./marking
@@ -23,7 +23,7 @@ pub type Question = source_and_shade(Outline) | marks(Outline, as_asked: Worksho
 const least_area = 100 * 100
 
 pub var target: Target? = none
-pub var line = Trace()
+pub var line = DrawnLine()
 pub var question: Question? = none
 pub live is_under_way = not @line.points.is_empty()
 
@@ -44,12 +44,12 @@ pub fn begin(next: Target) {
     photos.take_from(number, hide.outline)
   }
 
-  (@target, @line) = (next, Trace())
+  (@target, @line) = (next, DrawnLine())
 }
 
 pub fn cancel() {
   if @target is not none { camera.reset() }
-  (@target, @line) = (none, Trace())
+  (@target, @line) = (none, DrawnLine())
   go_back()
 }
 

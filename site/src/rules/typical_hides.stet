@@ -1,4 +1,4 @@
-// Smooth outlines, and the typical hides that can stand in for a tracing.
+// The typical hides that can stand in for a tracing, and the smoothing that rounds them.
 import random
 import ./figures { Vec, outline_of, table_top }
 import ./outline { Outline }
