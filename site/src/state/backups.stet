@@ -43,8 +43,7 @@ pub action restore_sample() {
 }
 
 fn replace_with(next: Workshop, question: Str) {
-  also = if tracing.is_under_way { " Your tracing will be thrown away too." } else { "" }
-  detail = "It replaces all the hides, styles and records that are here now.{also}"
+  detail = "It replaces all the hides, styles and records that are here now.{tracing.warning}"
   if not await store.confirm(question, detail, "Replace") { return }
   screen.start_afresh()
   store.replace_all(next)

@@ -159,17 +159,19 @@ pub action lay_somewhere(part: Part) {
 
   middle = Pose { at: hide.outline.bounds.middle(), angle: 0 }
   if await toasts.show_with_button(no_room(part, number), "Lay it anyway", kind: :warning) {
-    if tracing.is_under_way and not await screen.give_up_tracing() { return }
+    await lay_anyway(Piece { part, hide: number, pose: middle })
+  }
+}
 
-    // The pattern may have been changed while the notice was up.
-    styles = store.shop.styles + store.current.bags.map(it => it.bag.style)
-    if not styles.any(style => style.parts.has(part)) { return }
-    screen.go_to(:layout)
-    screen.show_hide(number)
-    lay(Piece { part, hide: number, pose: middle })
+// The notice can be pressed on any screen, and the pattern may have been changed meanwhile.
+fn lay_anyway(piece: Piece) {
+  // A tracing is always kept, and nothing is laid. This began on the Layout screen, and Stet's
+  // dialog declines a question from a screen that's been left, with a notice of its own.
+  if not await tracing.may_be_lost() { return }
 
-    // No key should act on a piece that's out of sight.
-    if screen.current is not :layout { select(none) }
+  styles = store.shop.styles + store.current.bags.map(it => it.bag.style)
+  if styles.any(style => style.parts.has(piece.part)) {
+    screen.show_piece(piece.hide, store.change(shop => shop.lay(piece)))
   }
 }
 

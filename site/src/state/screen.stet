@@ -1,4 +1,4 @@
-// Which of the page's screens is showing.
+// Which of the page's screens is showing, and the moves between screens and hides.
 import ./camera
 import ./layout
 import ./marking
@@ -16,38 +16,54 @@ pub table Screen | title: Str {
 
 pub var current = Screen.layout
 
-pub action go_to(next: Screen) {
+// A style's form would go with its screen.
+live is_held_by_a_form = ordering.editing is not none
+
+pub fn go_to(next: Screen) {
+  if next != @current and not @is_held_by_a_form { leave_for(:screen(next)) }
+}
+
+pub fn show_hide(number: Int) { leave_for(:hide(number)) }
+
+// While a style's form is open, this only puts the piece's hide on the table behind it.
+pub fn show_piece(hide: Int, id: Int?) {
+  if @is_held_by_a_form { show_hide(hide) } else { leave_for(:piece(hide, id)) }
+}
+
+pub fn trace_a_hide() {
+  if tracing.target != :new_hide { leave_for(:new_tracing) }
+}
+
+type Destination = screen(Screen) | hide(Int) | piece(hide: Int, id: Int?) | new_tracing
+
+// Every move away from a tracing comes through here, so none can lose it unasked.
+action leave_for(destination: Destination) {
   skip if running
 
-  // A style's form would go with its screen.
-  if ordering.editing is not none { return }
-  if next == @current or (tracing.is_under_way and not await give_up_tracing()) { return }
-  drop_everything()
+  if not await tracing.may_be_lost() { return }
+  match destination {
+    :screen(next) => switch_to(next)
+    :hide(number) => put_on_the_table(number)
+    :piece(hide, id) => {
+      switch_to(:layout)
+      put_on_the_table(hide)
+      layout.select(id)
+    }
+    :new_tracing => {
+      switch_to(:hides)
+      tracing.begin(:new_hide)
+    }
+  }
+}
+
+fn switch_to(next: Screen) {
+  if next != @current { drop_everything() }
   @current = next
 }
 
-pub action show_hide(number: Int) {
-  skip if running
-
-  if tracing.is_under_way and not await give_up_tracing() { return }
+fn put_on_the_table(number: Int) {
   if number != rack.number or tracing.target is not none { drop_everything() }
   rack.show(number)
-}
-
-pub action trace_a_hide() {
-  skip if running
-
-  if tracing.target == :new_hide { return }
-  if tracing.is_under_way and not await give_up_tracing() { return }
-  go_to(:hides)
-  tracing.begin(:new_hide)
-}
-
-// Returns false if the cutter would rather go on with it.
-pub fn give_up_tracing() -> Bool {
-  agrees = await tracing.may_be_thrown_away()
-  if agrees { tracing.cancel() }
-  agrees
 }
 
 // For when the whole workshop is replaced.

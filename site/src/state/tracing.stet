@@ -53,14 +53,19 @@ pub fn cancel() {
   go_back()
 }
 
-pub fn may_be_thrown_away() -> Bool {
-  await dialog.confirm(
-    "Throw away this tracing?",
-    accept: "Throw it away",
-    decline: "Keep working",
-    is_destructive: true,
-  )
+// Whatever would lose a tracing asks this first. It's true at once if there's none to lose.
+pub fn may_be_lost() -> Bool {
+  not @is_under_way
+    or await dialog.confirm(
+      "Throw away this tracing?",
+      accept: "Throw it away",
+      decline: "Keep working",
+      is_destructive: true,
+    )
 }
+
+// A step that has a question of its own adds this to it, and doesn't ask twice.
+pub live warning = if @is_under_way { " Your tracing will be thrown away too." } else { "" }
 
 pub fn go_back() { @question = none }
 
@@ -110,7 +115,7 @@ fn replace_outline(outline: Outline, keeps_marks: Bool) {
 pub action choose_typical(animal: Animal) {
   skip if running
 
-  if @is_under_way and not await may_be_thrown_away() { return }
+  if not await may_be_lost() { return }
   @question = :source_and_shade(animal.outline(u64.wrap(Random.below(1_000_000))))
 }
 
