@@ -211,3 +211,5 @@ pub fn lift() {
   store.change(shop => shop.lift([id]))
   select(none)
 }
+
+pub fn clear_hide(number: Int) { store.change(shop => shop.clear_hide(number)) }

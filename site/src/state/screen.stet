@@ -3,8 +3,8 @@ import ./camera
 import ./layout
 import ./marking
 import ./ordering
-import ./progress
 import ./rack
+import ./spotlight
 import ./tracing
 
 pub table Screen | title: Str {
@@ -77,5 +77,5 @@ fn drop_everything() {
   layout.select(none)
   marking.cancel()
   tracing.cancel()
-  progress.spotlight(none)
+  spotlight.point_at(none)
 }

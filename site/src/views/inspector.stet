@@ -6,7 +6,7 @@ import ../rules/inspection { Fault }
 import ../rules/pattern { Part, Stretch }
 import ../rules/record { bag_tag }
 import ../state/layout { Shown }
-import ../state/progress
+import ../state/recording
 import ../state/store
 
 pub view Inspector(shown: Shown) {
@@ -77,7 +77,7 @@ pub view GapInspector(shown: Shown) {
         <span class="badge danger" role="status">"Spoiled on {locale.date(day)}"</span>
       } else {
         <div class="row end">
-          <button class="small" on.click={progress.spoil(cut)}>"Spoiled"</button>
+          <button class="small" on.click={recording.spoil(cut)}>"Spoiled"</button>
         </div>
       }
     </header>

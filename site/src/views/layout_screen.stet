@@ -3,8 +3,8 @@ import icons { Icon }
 import ../rules/leather { Hide, hide_tag }
 import ../state/camera
 import ../state/layout
-import ../state/progress
 import ../state/rack
+import ../state/recording
 import ../state/store
 import ./caption { Caption }
 import ./hide_drawing { HideDrawing }
@@ -43,10 +43,14 @@ pub view LayoutScreen() {
 view HideButtons(number: Int) {
   live is_clear = layout.on_hide.all(it => it.cut_for is not none)
 
-  <button class="small" disabled={progress.to_cut.is_empty()} on.click={progress.cut_hide(number)}>
+  <button
+    class="small"
+    disabled={recording.to_cut.is_empty()}
+    on.click={recording.cut_hide(number)}
+  >
     <Icon name={icons.scissors}/>"Cut this hide"
   </button>
-  <button class="small" disabled={@is_clear} on.click={progress.clear_hide(number)}>
+  <button class="small" disabled={@is_clear} on.click={layout.clear_hide(number)}>
     "Clear hide"
   </button>
   <button class="small" on.click={Window.print()}><Icon name={icons.printer}/>"Print"</button>

@@ -6,12 +6,15 @@ import ../rules/leather { hide_tag }
 import ../rules/pattern { Style }
 import ../rules/plan { Planned }
 import ../rules/record { bag_tag }
+import ../state/laying_out
 import ../state/layout
 import ../state/progress
 import ../state/rack
+import ../state/recording
+import ../state/spotlight
 import ../state/store
 import ./bag_picture { BagPicture }
-import ./part_lists { missing_from, parts_of }
+import ./part_lists { hide_tags, missing_from, parts_of }
 import ./piece_drawing { PatternIcon }
 import ./tray { Tray }
 
@@ -30,7 +33,7 @@ pub view OrderPanel() {
 }
 
 view Summary() {
-  live total = progress.cut_count + store.current.bags.size
+  live total = progress.finished_count + store.current.bags.size
   live earlier = store.current.bags.size - progress.of_this_order.size
 
   <section class="summary" aria-label="Progress">
@@ -42,12 +45,12 @@ view Summary() {
       <p class="empty">"Nothing is ordered yet. Choose the bags under Order."</p>
     } else {
       <div class="meter" aria-hidden="true">
-        <i class="is-cut" style.flex-grow={progress.cut_count}></i>
+        <i class="is-cut" style.flex-grow={progress.finished_count}></i>
         <i class="is-complete" style.flex-grow={progress.complete.size}></i>
         <i style.flex-grow={progress.incomplete_count}></i>
       </div>
       <p class="tally">
-        "{progress.cut_count} cut · {progress.complete.size} complete · {progress.incomplete_count} to go"
+        "{progress.finished_count} cut · {progress.complete.size} complete · {progress.incomplete_count} to go"
       </p>
       if @earlier > 0 {
         <small class="muted">
@@ -58,19 +61,19 @@ view Summary() {
         if progress.incomplete_count > 0 {
           <button
             class="primary"
-            aria-busy={progress.lay_out_the_rest.running}
+            aria-busy={laying_out.lay_out_the_rest.running}
             disabled={rack.hide is none}
-            on.click={progress.lay_out_the_rest()}
+            on.click={laying_out.lay_out_the_rest()}
           >
             <Icon name={icons.wand_sparkles}/>"Lay out the rest"
           </button>
         }
-        if progress.lay_out_the_rest.running {
-          <small class="muted">"Bag {progress.searched} of {progress.incomplete_count}"</small>
+        if laying_out.lay_out_the_rest.running {
+          <small class="muted">"Bag {laying_out.searched} of {progress.incomplete_count}"</small>
         } else if progress.complete.size > 1 {
           <button
             class.primary={progress.incomplete_count == 0}
-            on.click={progress.cut(progress.complete)}
+            on.click={recording.cut_bags(progress.complete)}
           >
             <Icon name={icons.scissors}/>"Cut {progress.complete.size} bags"
           </button>
@@ -160,8 +163,8 @@ view BagRow(planned: Planned) {
 
   <li
     class="bag"
-    on.pointerenter={progress.spotlight(copy @bag)}
-    on.pointerleave={progress.spotlight(none)}
+    on.pointerenter={spotlight.point_at(copy @bag)}
+    on.pointerleave={spotlight.point_at(none)}
   >
     <BagPicture look={@bag.style.look} shade={@bag.shade()} is_whole={@bag.is_complete()}/>
     <div>
@@ -181,7 +184,7 @@ view BagRow(planned: Planned) {
         <small>"Laid: {parts_of(store.shop.laid_for(planned))}"</small>
       }
       if @bag.is_complete() {
-        <small class="complete">"Complete, from {progress.hide_tags(@bag)}"</small>
+        <small class="complete">"Complete, from {hide_tags(@bag)}"</small>
       } else {
         <small>"Missing {missing_from(@bag)}"</small>
       }
@@ -191,7 +194,7 @@ view BagRow(planned: Planned) {
         <button
           class="small"
           aria-label="Cut {labels.name_of(store.shop, planned)}"
-          on.click={progress.cut([planned])}
+          on.click={recording.cut_bags([planned])}
         >
           <Icon name={icons.scissors}/>"Cut"
         </button>
@@ -200,7 +203,7 @@ view BagRow(planned: Planned) {
         <button
           class="small ghost"
           aria-label="Give up {bag_tag(it)}"
-          on.click={progress.give_up(position)}
+          on.click={recording.give_up(position)}
         >
           "Give up"
         </button>

@@ -1,5 +1,6 @@
 // Puts some of a bag's pieces into words, as in "Body ×2, Base ×1".
 import ../rules/bags { Accepted, Bag }
+import ../rules/leather { hide_tag }
 import ../rules/pattern { Part }
 
 pub fn parts_of(pieces: [Accepted]) -> Text {
@@ -17,3 +18,6 @@ pub fn missing_from(bag: Bag) -> Text {
 }
 
 fn times(part: Part, count: Int) -> Text { "{part.name} ×{count}" }
+
+// As in "H-01, H-03".
+pub fn hide_tags(bag: Bag) -> Text { bag.hides().map(hide_tag).join(", ") }

@@ -6,7 +6,7 @@ import ../rules/figures { Vec }
 import ../rules/leather { hide_tag }
 import ../rules/pattern { Piece }
 import ../rules/record { Cut, Record, bag_tag }
-import ../state/progress
+import ../state/recording
 import ../state/store
 import ./bag_picture { BagPicture }
 import ./part_lists { missing_from, parts_of }
@@ -40,7 +40,7 @@ pub view Passport(position: Int, record: Record, on.close) {
     }
     <footer>
       if record.status is :open {
-        <button on.click={progress.give_up(position)}>"Give up"</button>
+        <button on.click={recording.give_up(position)}>"Give up"</button>
       }
       <button on.click={Window.print()}><Icon name={icons.printer}/>"Print"</button>
       <button autofocus on.click={on.close()}>"Close"</button>
@@ -128,7 +128,7 @@ view CutPiece(cut: Cut) {
       <button
         class="small"
         aria-label="Spoiled: {cut.piece.part.name}, piece {cut.id}"
-        on.click={progress.spoil(cut)}
+        on.click={recording.spoil(cut)}
       >
         "Spoiled…"
       </button>

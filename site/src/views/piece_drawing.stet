@@ -3,14 +3,15 @@ import ../rules/figures { Vec }
 import ../rules/pattern { Part, Piece, Pose }
 import ../rules/record { bag_tag }
 import ../state/layout { Shown }
-import ../state/progress
+import ../state/printed_list
+import ../state/spotlight
 import ../state/store
 import ./svg { points, view_box }
 
 pub view PieceDrawing(shown: Shown, number_size: Int) {
   live piece = shown.piece
   live note = if shown.findings.is_empty() {
-    progress.purposes.get(shown.id) else ""
+    printed_list.purposes.get(shown.id) else ""
   } else {
     "Refused"
   }
@@ -37,7 +38,7 @@ pub view PieceDrawing(shown: Shown, number_size: Int) {
       class="piece"
       class.refused={not shown.findings.is_empty()}
       class.inside={not @piece.part.is_visible}
-      class.dimmed={not progress.spotlit.is_empty() and not progress.spotlit.has(shown.id)}
+      class.dimmed={not spotlight.pieces.is_empty() and not spotlight.pieces.has(shown.id)}
       class.crowded={beside_words(@piece.part, @note, number_size) is none}
       role="button"
       tabindex="0"

@@ -4,7 +4,7 @@ import ../rules/labels { Listed }
 import ../rules/leather { Hide, hide_tag }
 import ../rules/outline { Bounds }
 import ../state/camera
-import ../state/progress
+import ../state/printed_list
 import ./piece_drawing { along, beside_words }
 
 // The numbers' type, in the table's millimetres. It's 2 mm once the drawing is fitted into 180 by
@@ -17,7 +17,7 @@ pub fn number_size(hide: Hide) -> Int {
 // They're drawn after all the pieces, so that none covers a number that overhangs.
 pub view PieceNumbers(hide: Hide, size: Int) {
   <g class="numbers" font-size={size}>
-    for row in progress.listed {
+    for row in printed_list.rows {
       <Number row={row} size={size} home={camera.home_for(hide.outline.bounds)}/>
     }
   </g>
@@ -47,7 +47,7 @@ view Number(row: Listed, size: Int, home: Bounds) {
 
 // A browser repeats a table's head on each sheet that it runs on to.
 pub view PieceList(number: Int, hide: Hide) {
-  if progress.listed.is_empty() { return }
+  if printed_list.rows.is_empty() { return }
 
   source = if hide.source.is_blank() { "" } else { " · {hide.source}" }
 
@@ -57,7 +57,7 @@ pub view PieceList(number: Int, hide: Hide) {
       <tr><th>"No."</th><th>"Part"</th><th>"Bag"</th></tr>
     </thead>
     <tbody>
-      for row in progress.listed {
+      for row in printed_list.rows {
         <tr><td><b>"{row.number}"</b></td><td>{row.piece.part.name}</td><td>{row.purpose}</td></tr>
       }
     </tbody>

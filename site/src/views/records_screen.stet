@@ -6,10 +6,10 @@ import extra/data_table { Column, DataTable, Query }
 import ../rules/ledger { Entry }
 import ../rules/record { Record, Status, bag_tag }
 import ../rules/search { Plain }
-import ../state/progress
 import ../state/screen
 import ../state/store
 import ./bag_picture { BagPicture }
+import ./part_lists { hide_tags }
 import ./passport { Passport }
 
 // Earlier bags are found in the table, though every open one has a tag.
@@ -96,7 +96,7 @@ view Tag(record: Record, on.open) {
       <span>{@bag.style.name}</span>
       <small>
         match record.status {
-          :finished => "From {progress.hide_tags(@bag)}"
+          :finished => "From {hide_tags(@bag)}"
           :open => "Open, with {@bag.pieces.size} of {@bag.style.piece_count()} cut"
           :given_up => "Given up"
         }
