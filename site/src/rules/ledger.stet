@@ -23,6 +23,39 @@ pub data Entry {
 
 pub Entry is fields.Fields
 
+// The one list of the records' columns, each named as its field of an Entry. The CSV has them all.
+// A spreadsheet would make a number of the lot 007, and a date of 3-4, unless they're words.
+pub table Column | heading: Str | format: csv.ColumnFormat | is_shown: Bool | has_filter: Bool {
+  bag            | "Bag"        | :general                 | true           | false
+  style          | "Style"      | :words                   | true           | false
+  piece          | "Piece"      | :words                   | true           | false
+  hide           | "Hide"       | :general                 | true           | true
+  shade          | "Shade"      | :general                 | true           | false
+  source         | "Source"     | :words                   | true           | false
+  order          | "Order"      | :general                 | false          | false
+  customer       | "Customer"   | :words                   | true           | true
+  date           | "Cut on"     | :general                 | true           | false
+  spoiled_on     | "Spoiled on" | :general                 | true           | false
+}
+
+// The page's table has these, and a search reads them.
+pub const shown_columns = Column.all.filter(column => column.is_shown)
+
+pub fn Entry.cell(self, column: Column) -> Text {
+  match column {
+    :bag => @bag
+    :style => @style
+    :piece => @piece
+    :hide => @hide
+    :shade => @shade
+    :source => @source
+    :order => "{@order}"
+    :customer => @customer
+    :date => @date
+    :spoiled_on => @spoiled_on
+  }
+}
+
 // The row is about a cut piece, and names the bag that has it and the hide that it was cut from.
 // This starts from the piece's number, where `entries` starts from the bags.
 spec fn traces_its_piece(shop: Workshop, row: Entry) -> Bool {
@@ -88,6 +121,7 @@ pub fn entries(shop: Workshop) -> List<Entry> {
   rows
 }
 
+// What a line of the CSV has to say. It's written out apart from `Column`, which it checks.
 spec fn cells_of(row: Entry) -> List<Text> {
   [
     row.bag,
@@ -103,14 +137,7 @@ spec fn cells_of(row: Entry) -> List<Text> {
   ]
 }
 
-const headings: List<Text> = [
-  "Bag", "Style", "Piece", "Hide", "Shade", "Source", "Order", "Customer", "Cut on", "Spoiled on",
-]
-
-// A spreadsheet would make a number of the lot 007, and a date of 3-4, unless they're words.
-const formats: List<csv.ColumnFormat> = [
-  :general, :words, :words, :general, :general, :words, :general, :words, :general, :general,
-]
+const headings = Column.all.map(column => Text(column.heading))
 
 // Without this, Excel garbles a name that's written in Bengali.
 const byte_order_mark = "\u{feff}"
@@ -120,7 +147,7 @@ pub fn as_csv(rows: [Entry]) -> Text {
   claim result.bytes.strip_prefix(byte_order_mark) is some(text)
     and csv.is_written_table(text, [headings] + rows.map(cells_of), ',', true)
 
-  var out = csv.Writer.for_people(',', columns: formats)
+  var out = csv.Writer.for_people(',', columns: Column.all.map(column => column.format))
   spec lines = [headings] + rows.map(cells_of)
   out.write_row(headings)
   proof csv.written_table_grows(out.pending_text(), "", lines, 0, out)
@@ -129,18 +156,7 @@ pub fn as_csv(rows: [Entry]) -> Text {
     invariant csv.is_written_table(out.pending_text(), lines[..at + 1], ',', true)
 
     spec before = out.pending_text()
-    out.write_row([
-      it.bag,
-      it.style,
-      it.piece,
-      it.hide,
-      it.shade,
-      it.source,
-      "{it.order}",
-      it.customer,
-      it.date,
-      it.spoiled_on,
-    ])
+    out.write_row(Column.all.map(column => it.cell(column)))
     proof csv.written_table_grows(out.pending_text(), before, lines, at + 1, out)
   }
 

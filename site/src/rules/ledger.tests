@@ -1,5 +1,7 @@
 import json
-import ./fixtures { january, lay_sleeve, sample_cut, sample_cut_csv, small_workshop, today }
+import ./fixtures {
+  january, lay_sleeve, sample_cut, sample_cut_csv, small_workshop, today, with_one_cut,
+}
 import ./plan
 
 // One sleeve is cut, and `name` is both its panels' source and its customer.
@@ -41,4 +43,13 @@ test "a spoiled piece keeps its row, with the day that it was spoiled" {
   rows = csv.rows(as_csv(entries(shop)), ',')
   expect rows.size == 55 and rows[2][8..] == ["2027-01-07", "2027-01-09"]
   expect rows[1..].count(row => row[9] != "") == 1
+}
+
+// The page's table draws, sorts and filters a column by its name, and a search goes by `cell`.
+test "each column's cell is the field that has its name" {
+  var shop = with_one_cut()
+  shop.spoil(1, january(9))
+  row = entries(shop)[0]
+  column = each(Column.all)
+  expect fields.values(row).first_where(it => it.name == column.name)?.text == row.cell(column)
 }

@@ -1,33 +1,25 @@
 // Which pieces a search of the records finds.
 import text_search
 import unicode
-import ./ledger { Entry }
+import ./ledger { Entry, shown_columns }
 
-// Text as it's compared, with no capitals, accents, commas or extra spaces.
-pub type Plain { text: Text }
+// A row's cells or what was typed, as a search compares them: with no capitals, accents, commas or
+// extra spaces.
+pub type SearchText { text: Text }
 
-pub fn Plain.of(written: Str) -> Plain {
-  Plain { text: unicode.words(without_commas(text_search.fold(unicode.nfc(written)))).join(" ") }
+pub fn SearchText.of(written: Str) -> SearchText {
+  SearchText {
+    text: unicode.words(without_commas(text_search.fold(unicode.nfc(written)))).join(" "),
+  }
 }
 
 // It has a line for each cell that the table shows, so no search can run from one into the next.
-pub fn Plain.of_row(row: Entry) -> Plain {
-  cells = [
-    row.bag,
-    row.style,
-    row.piece,
-    row.hide,
-    row.shade,
-    row.source,
-    row.customer,
-    row.date,
-    row.spoiled_on,
-  ]
-  Plain { text: cells.map(cell => Plain.of(cell).text).join("\n") }
+pub fn SearchText.of_row(row: Entry) -> SearchText {
+  SearchText { text: shown_columns.map(column => SearchText.of(row.cell(column)).text).join("\n") }
 }
 
 // Whether it has all of `wanted` in a piece that neither begins nor ends inside a number.
-pub fn Plain.has(self, wanted: Plain) -> Bool {
+pub fn SearchText.has(self, wanted: SearchText) -> Bool {
   var rest: Str = @text
   while rest.bytes.find_bytes(wanted.text) is some(offset) {
     at = @text.size - rest.size + offset
@@ -40,7 +32,7 @@ pub fn Plain.has(self, wanted: Plain) -> Bool {
 }
 
 // A number may have a decimal point.
-fn Plain.splits_a_number(self, at: Int) -> Bool {
+fn SearchText.splits_a_number(self, at: Int) -> Bool {
   (some(before), some(after)) =
     (@text.slice(0, at), @text.slice(at, @text.size)) else panic("a match is of whole characters")
   (ends_in_a_digit(before) and leading_digits(after.trim_prefix(".")) > 0)

@@ -1,4 +1,4 @@
-fn finds(cell: Str, typed: Str) -> Bool { Plain.of(cell).has(Plain.of(typed)) }
+fn finds(cell: Str, typed: Str) -> Bool { SearchText.of(cell).has(SearchText.of(typed)) }
 
 test finds {
   "Savar tannery, lot 38", "VAR  tannery,lo" => true

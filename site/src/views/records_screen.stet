@@ -1,16 +1,11 @@
 // The screen with the bags that are on record, and the source of every piece.
-import browser
-import fields
-import icons { Icon }
-import extra/data_table { Column, DataTable, Query }
-import ../rules/ledger { Entry }
 import ../rules/record { Record, Status, bag_tag }
-import ../rules/search { Plain }
 import ../state/screen
 import ../state/store
 import ./bag_picture { BagPicture }
 import ./part_lists { hide_tags }
 import ./passport { Passport }
+import ./piece_table { PieceTable }
 
 // Earlier bags are found in the table, though every open one has a tag.
 const most_tags = 12
@@ -54,7 +49,7 @@ pub view RecordsScreen() {
         <header><h2>"Given up"</h2></header>
         <Tags positions={latest(@given_up)} on.open={@opened = value}/>
       }
-      <Ledger on.open={@opened = value}/>
+      <PieceTable on.open={@opened = value}/>
     }
   </div>
   if @opened is some(position) and store.shop.records.get(position) is some(record) {
@@ -103,58 +98,4 @@ view Tag(record: Record, on.open) {
       </small>
     </span>
   </button>
-}
-
-// The table's own search would take each word by itself, from any cell. So it's only shown `found`,
-// which has what was typed if the piece matches, and is otherwise empty.
-data Row { entry: Entry, found: Text }
-
-Row is fields.Fields
-
-fn column(field: Str, label: Str, filter: Bool = false) -> Column {
-  name = "entry.{field}"
-  data_table.column(name, label, filter: filter, searchable: false, also_shows: ["found"])
-}
-
-view Ledger(on.open: Int) {
-  var query = Query {}
-  live entries = ledger.entries(store.shop)
-  live texts = @entries.map(Plain.of_row)
-  live typed = @query.search
-  live wanted = Plain.of(@typed)
-  live rows = List.filled_by(@entries.size, at => Row {
-    entry: @entries[at],
-    found: if @typed != "" and @texts[at].has(@wanted) { @typed } else { "" },
-  })
-
-  live columns = [
-    column("bag", "Bag"),
-    column("style", "Style"),
-    column("piece", "Piece"),
-    column("hide", "Hide", filter: true),
-    column("shade", "Shade"),
-    column("source", "Source"),
-    column("customer", "Customer", filter: true),
-    column("date", "Cut on"),
-    column("spoiled_on", "Spoiled on"),
-  ]
-  live table =
-    data_table.table(@rows, row => "{row.entry.id}", @columns, @query, on.query: @query = value)
-
-  <header>
-    <h2>"Every piece, and its hide"</h2>
-    <button on.click={Files.download(File([ledger.as_csv(@entries)], "cut-pieces.csv"))}>
-      <Icon name={icons.download}/>"Download CSV"
-    </button>
-  </header>
-  <DataTable table={@table} label="Cut pieces">
-    view cell(row, field) {
-      match field {
-        "entry.bag" => <button class="link" on.click={on.open(row.entry.position)}>
-          {row.entry.bag}
-        </button>
-        else => "{@table.cell_text(row, field)}"
-      }
-    }
-  </DataTable>
 }
