@@ -1,5 +1,5 @@
 import test_tabs { css, open_tab, wait }
-import ./driving { tally }
+import ./driving { click_all, cut_bag, lay_out_the_rest, stroke, tally }
 
 with test_tabs
 
@@ -27,6 +27,23 @@ test "the sample shows each state of a piece, and can be finished" {
   wait(1s)
   expect tally(tab) == "1 cut · 9 complete · 0 to go"
   expect tab.has_text(css(".strip"), "Click a pattern to lay it")
+}
+
+test "README.md's example goes from the sample to a finished bag's passport" {
+  set_time_limit(120s)
+  tab = open_tab("/")
+  expect tally(tab) == "1 cut · 1 complete · 8 to go"
+  stroke(tab, [(1585, 1250)])
+  expect tab.texts(css(".inspector h2, .checks .failed")) == ["Flap", "A blemish would show"]
+  lay_out_the_rest(tab)
+  expect tab.is_visible("Laid 43 pieces. Every bag is complete.")
+  cut_bag(tab, "Padma tote 1")
+  expect tab.is_visible("Recorded as B-0002.")
+
+  click_all(tab, ["Records", "Passport of B-0002"])
+  expect tab.texts(css(".passport :is(h2, .badge)")) == ["B-0002 Padma tote", "Finished"]
+  expect tab.texts(css(".origins :is(h3, p)")) == ["H-01 Cognac", "Savar tannery, lot 41"]
+  expect tab.count(css(".from-here")) == 6
 }
 
 test "every screen fits a phone" {
