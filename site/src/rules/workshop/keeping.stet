@@ -21,7 +21,7 @@ pub fn Workshop.edited<R: Owned>(
   (if next == noted { none } else { some(next) }, answer)
 }
 
-// It changes no bag.
+// Working the plan out again afterward gives the same bags.
 fn Workshop.note_the_plan(edit self, current: Plan) {
   claim identical(self, Workshop { ..old self, kept_for: @kept_for, keeping_shade: @keeping_shade })
 
@@ -29,7 +29,8 @@ fn Workshop.note_the_plan(edit self, current: Plan) {
   @note_bags_in_their_ordered_shade(current)
 }
 
-// Cutting and spoiling open bags, so they note the keepers again, from the plan `before` them.
+// A cut or a spoiled piece can open a bag, so each ends by noting the keepers again, from the plan
+// `before` it. If a piece has changed bags even so, the whole step fails.
 fn Workshop.leave_pieces_in_their_bags(edit self, before: Plan) {
   @note_keepers(before)
   if not plan.no_piece_changed_bag(before, self, plan.of(self)) {
